@@ -1,0 +1,95 @@
+// Places the members of a struct or a union, as the x86-64 System V ABI does.
+//
+// Sizes and alignments are in bytes. Offsets are in bits, because of bit-fields.
+
+// An x86-64 process can't address more than this.
+pub const max_bytes = 1 << 56
+
+pub type ByteCount = Int where 0 <= it <= max_bytes
+pub type BitCount = Int where 0 <= it <= 8 * max_bytes
+pub type Alignment = Int where 1 <= it <= 1 << 28  // The upper limit is GCC's.
+pub type BitWidth = Int where 0 <= it <= 128
+pub type Kind = struct | union
+
+pub data Shape { size: ByteCount, alignment: Alignment }
+
+pub data Member {
+  shape: Shape,
+  bit_width: BitWidth? = none,
+  is_named: Bool = true,
+  is_packed: Bool = false,
+  min_alignment: Alignment = 1,  // This is what an `aligned` attribute asks for.
+}
+
+pub data Layout { shape: Shape, offsets: List<BitCount> }
+
+pub fn Member.bits(self) -> BitCount {
+  if @bit_width is some(width) { width } else { 8 * @shape.size }
+}
+
+// The alignment that this member demands of the record around it.
+pub fn Member.alignment(self) -> Alignment {
+  if @bit_width is not none and not @is_named { return 1 }
+  max(if @is_packed { 1 } else { @shape.alignment }, @min_alignment)
+}
+
+// Returns the first offset, at or after `from`, at which a member may start.
+fn place(member: Member, from: BitCount) -> Int {
+  claim result >= from
+  claim if member.bit_width is none {
+    result % (8 * member.alignment()) == 0 and result - from < 8 * member.alignment()
+  }
+
+  width = member.bit_width else return from.round_up(8 * member.alignment())
+  unit = 8 * member.shape.alignment
+  straddles_units = not member.is_packed and from % unit + width > unit
+  if width == 0 or straddles_units { from.round_up(unit) } else { from }
+}
+
+// Returns none if the record would be larger than `max_bytes`.
+pub fn lay_out(kind: Kind, members: [Member], min_alignment: Alignment = 1) -> Layout? {
+  claim if result is some(layout) { layout.offsets.size == members.size }
+
+  // Every member lies inside the record.
+  claim if result is some(layout) {
+    every i, member in members { layout.offsets[i] + member.bits() <= 8 * layout.shape.size }
+  }
+
+  // A struct's members are in order and never overlap, and a union's all start at 0.
+  claim if result is some(layout) and kind is :struct {
+    every j in 0..members.size {
+      every i in 0..j { layout.offsets[i] + members[i].bits() <= layout.offsets[j] }
+    }
+  }
+
+  claim if result is some(layout) and kind is :union {
+    every offset in layout.offsets { offset == 0 }
+  }
+
+  // Every member but a bit-field starts at a multiple of its alignment.
+  claim if result is some(layout) {
+    every i, member in members {
+      if member.bit_width is none { layout.offsets[i] % (8 * member.alignment()) == 0 }
+    }
+  }
+
+  // The record is as aligned as any member, and stays so in an array.
+  claim if result is some(layout) {
+    layout.shape.size % layout.shape.alignment == 0
+      and every member in members { member.alignment() <= layout.shape.alignment }
+  }
+
+  var offsets = List<BitCount>(), end: BitCount = 0, alignment = min_alignment
+  for at, member in members {
+    invariant offsets.size == at
+    invariant every i in 0..at { offsets[i] + members[i].bits() <= end }
+
+    offset = if kind is :union { 0 } else { place(member, end) }
+    end = max(end, try BitCount.of(offset + member.bits()))
+    alignment = max(alignment, member.alignment())
+    offsets.push(offset)
+  }
+
+  size = try ByteCount.of(end.ceil_div(8).round_up(alignment))
+  Layout { shape: Shape { size, alignment }, offsets }
+}
