@@ -1,0 +1,136 @@
+// Splits C declarations into tokens, one at a time.
+
+pub data Invalid { line: Int, message: Text }
+
+pub type TokenKind = word | number | character | string | symbol | end
+pub data Token { kind: TokenKind, text: Str, line: Int }
+
+pub type Lexer {
+  pub readonly token: Token,
+  rest: Str,
+  line: Int = 1,
+  is_at_line_start: Bool = true,
+}
+
+const blanks = ascii_set(" \t\r\u{b}\u{c}")
+const word_bytes = ascii_set_where(c => c.is_letter() or c.is_digit() or c is '_' | '$')
+const long_symbols: List<Text> = ["...", "<<", ">>", "<=", ">=", "==", "!=", "&&", "||"]
+
+pub fn Lexer.new(source: Str) -> Lexer {
+  var lexer = Lexer {
+    token: Token { kind: :end, text: "", line: 1 },
+    rest: source.trim_prefix("\u{feff}"),
+  }
+
+  _ = lexer.advance()
+  lexer
+}
+
+// Moves to the next token, and returns the one that was current.
+pub fn Lexer.advance(edit self) -> Token {
+  @skip_to_token()
+  (kind, size) = @measure_token()
+  next = Token { kind, text: @rest[..size], line: @line }
+  @rest = @rest[size..]
+  @is_at_line_start = false
+  replace(edit @token, next)
+}
+
+// Returns the token after the current one.
+pub fn Lexer.peek(self) -> Token {
+  var ahead = copy self
+  _ = ahead.advance()
+  ahead.token
+}
+
+pub fn Lexer.eat(edit self, text: Str) -> Bool {
+  if @token.text != text { return false }
+  _ = @advance()
+  true
+}
+
+pub fn Lexer.demand(edit self, text: Str) {
+  if not @eat(text) { fail @expected("'{text}'") }
+}
+
+pub fn Lexer.error(self, message: Str) -> Invalid { Invalid { line: @token.line, message } }
+
+pub fn Lexer.expected(self, wanted: Str) -> Invalid {
+  found = if @token.kind is :end { "the end of the file" } else { "'{@token.text}'" }
+  @error("expected {wanted}, but found {found}")
+}
+
+fn Lexer.skip_to_token(edit self) {
+  loop {
+    @rest = @rest.trim_start_chars(blanks)
+    match @rest.get(0) else return {
+      '\n' => {
+        @skip(1)
+        @is_at_line_start = true
+      }
+      '/' if @rest.starts_with("//") => @skip_line()
+      '/' if @rest.starts_with("/*") => @skip_block_comment()
+      '#' if @is_at_line_start => @skip_directive()
+      else => return
+    }
+  }
+}
+
+fn Lexer.skip(edit self, size: Int) {
+  @line += @rest.bytes[..size].count(byte => byte == '\n')
+  @rest = @rest[size..]
+}
+
+// Stops before the line break. A line that ends in a backslash goes on in the next one.
+fn Lexer.skip_line(edit self) {
+  loop {
+    size = @rest.find_or_end('\n')
+    if size == @rest.size or not @rest[..size].trim_suffix("\r").ends_with("\\") {
+      return @skip(size)
+    }
+
+    @skip(size + 1)
+  }
+}
+
+fn Lexer.skip_block_comment(edit self) {
+  size = @rest[2..].find_bytes("*/")
+    else fail Invalid { line: @line, message: "this comment never ends" }
+  @skip(size + 4)
+}
+
+// Any other directive could change a layout, so it would be wrong to skip it.
+fn Lexer.skip_directive(edit self) {
+  directive = @rest[1..@rest.find_or_end('\n')].trim()
+  name = directive[..directive.skip(0, word_bytes)]
+  is_harmless = name == "include" or directive.words().list() == ["pragma", "once"]
+  if not is_harmless {
+    fail Invalid { line: @line, message: "#{directive} isn't supported" }
+  }
+
+  @skip(@rest[..@rest.find_or_end('\n')].cut_text("/*").0.size)
+}
+
+fn Lexer.measure_token(self) -> (TokenKind, Int) {
+  first = @rest.get(0) else return (:end, 0)
+  match first {
+    '0'..='9' => (:number, @rest.skip(0, word_bytes))
+    '\'' => (:character, @measure_quoted(first))
+    '"' => (:string, @measure_quoted(first))
+    _ if word_bytes.has(first) => (:word, @rest.skip(0, word_bytes))
+    '.' | '<' | '>' | '=' | '!' | '&' | '|' =>
+      (:symbol, long_symbols.first_where(symbol => @rest.starts_with(symbol))?.size else 1)
+    '!'..='~' => (:symbol, 1)
+    else => fail Invalid { line: @line, message: "this line has a character that C doesn't use" }
+  }
+}
+
+fn Lexer.measure_quoted(self, quote: u8) -> Int {
+  var at = 1
+  while @rest.get(at) is some(byte) and byte != '\n' {
+    if byte == quote { return at + 1 }
+    at += if byte == '\\' and @rest.get(at + 1) != '\n' { 2 } else { 1 }
+  }
+
+  fail Invalid { line: @line, message: "this quotation never ends" }
+}

@@ -1,0 +1,34 @@
+// Returns each token's text and line.
+fn tokens(source: Str) -> Text {
+  var lexer = Lexer.new(source), found = List<Text>()
+  while lexer.token.kind is not :end {
+    token = lexer.advance()
+    found.push("{token.text}@{token.line}")
+  }
+
+  found.join(" ")
+}
+
+test tokens {
+  "int*p[0x1F];"                    => "int@1 *@1 p@1 [@1 0x1F@1 ]@1 ;@1"
+  "a<<1<b,..."                      => "a@1 <<@1 1@1 <@1 b@1 ,@1 ...@1"
+  `'\'' "a\"//b"`                   => `'\''@1 "a\"//b"@1`
+  "\u{feff}a /* é\n */ b // c\r\nd" => "a@1 b@2 d@3"
+  "a // still \\\r\n a comment\nb"  => "a@1 b@3"
+  "#pragma once\n # include <stdint.h> /* for\n int32_t */\na" => "a@4"
+  ""                                => ""
+}
+
+test "what can't be read is refused, with its line" {
+  expect tokens("a\n/* b") fails Invalid { line: 2, message: "this comment never ends" }
+  expect tokens("\"a\nb\"") fails Invalid { line: 1, message: "this quotation never ends" }
+  expect tokens("é") fails Invalid { line: 1, .. }
+  expect tokens("\n#pragma pack(1)") fails Invalid {
+    line: 2,
+    message: "#pragma pack(1) isn't supported",
+  }
+}
+
+test "any text is split or refused" (source: Text) {
+  _ = tokens(source) catch Invalid(_) { "" }
+}
