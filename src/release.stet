@@ -1,0 +1,133 @@
+// One release of a library: its types, with their layouts, and its public functions. Names are
+// borrowed from the source text.
+import ./layout { Alignment, BitCount, ByteCount, Member, Shape }
+
+pub type TypeId = index of Release.types
+pub type RecordId = index of Release.records
+
+pub type Encoding = boolean | signed | unsigned | float | x87
+
+// Two scalars with the same size and encoding are the same to a compiled program.
+pub table Scalar | spelling: Str        | size: Alignment | encoding: Encoding {
+  bool           | "_Bool"              | 1               | :boolean
+  char           | "char"               | 1               | :signed
+  schar          | "signed char"        | 1               | :signed
+  uchar          | "unsigned char"      | 1               | :unsigned
+  short          | "short"              | 2               | :signed
+  ushort         | "unsigned short"     | 2               | :unsigned
+  int            | "int"                | 4               | :signed
+  uint           | "unsigned int"       | 4               | :unsigned
+  long           | "long"               | 8               | :signed
+  ulong          | "unsigned long"      | 8               | :unsigned
+  llong          | "long long"          | 8               | :signed
+  ullong         | "unsigned long long" | 8               | :unsigned
+  int128         | "__int128"           | 16              | :signed
+  uint128        | "unsigned __int128"  | 16              | :unsigned
+  float          | "float"              | 4               | :float
+  double         | "double"             | 8               | :float
+  ldouble        | "long double"        | 16              | :x87
+  float128       | "__float128"         | 16              | :float
+}
+
+pub fn Scalar.is_integer(self) -> Bool { @encoding is :signed | :unsigned }
+pub fn Scalar.shape(self) -> Shape { Shape { size: @size, alignment: @size } }
+
+pub type Form =
+  | void
+  | scalar(Scalar)
+  | pointer(TypeId)
+  | array(Array)
+  | function(Signature)
+  | record(RecordId)
+  | alias(Alias)
+
+pub data Array { element: TypeId, length: ByteCount? }
+pub data Signature { result: TypeId, parameters: List<Parameter>, is_variadic: Bool }
+
+// An array parameter keeps its array type, which shows that callers allocate the elements.
+pub data Parameter { name: Str?, type_id: TypeId }
+
+pub data Alias { name: Str, target: TypeId, line: Int }
+
+pub data Record {
+  kind: layout.Kind,
+  name: Str?,  // This is the tag, or else the name of its first typedef.
+  line: Int,
+  body: Body? = none,
+}
+
+// The fields of an anonymous struct or union are listed as those of the record around it.
+pub data Body { shape: Shape, fields: List<Field> }
+
+pub data Field { name: Str, type_id: TypeId, line: Int, offset: BitCount, member: Member }
+
+pub data Function { type_id: TypeId, line: Int }
+
+type Entry {
+  form: Form,
+  resolved: TypeId?,  // For an alias, this is the type at the end of its chain of aliases.
+  shape: Shape?,  // An alias or a record has none here, since a record may be defined later.
+}
+
+pub type Release {
+  types: List<Entry> = [],
+  pub records: List<Record> = [],
+  pub functions: Map<Str, Function> = Map(),
+}
+
+pub fn Release.new() -> Release { Release {} }
+
+// Returns none for an array whose elements have no size, or that's larger than `max_bytes`.
+pub fn Release.add_array(edit self, array: Array) -> TypeId? {
+  element = try @shape(array.element)
+  size = try ByteCount.of(try element.size.checked_mul(array.length else 0))
+  @push(Entry { form: :array(array), resolved: none, shape: Shape { ..element, size } })
+}
+
+pub fn Release.add(edit self, take form: Form) -> TypeId {
+  require form is not :array(_)
+
+  shape: Shape? = match form {
+    :scalar(scalar) => scalar.shape()
+    :pointer(_) => Shape { size: 8, alignment: 8 }
+    :void | :array(_) | :function(_) | :record(_) | :alias(_) => none
+  }
+
+  resolved: TypeId? = if form is :alias(alias) { @resolve(alias.target) } else { none }
+  @push(Entry { form, resolved, shape })
+}
+
+pub fn Release.add_record(edit self, take record: Record) -> TypeId {
+  @records.push(record)
+  @add(:record(RecordId.at(@records, @records.size - 1)))
+}
+
+fn Release.push(edit self, take entry: Entry) -> TypeId {
+  @types.push(entry)
+  TypeId.at(@types, @types.size - 1)
+}
+
+pub fn Release.resolve(self, id: TypeId) -> TypeId { @types[id].resolved else id }
+
+// The type as it was declared, which may be an alias.
+pub fn Release.declared_form(self, id: TypeId) -> read Form { @types[id].form }
+
+// The type behind any aliases.
+pub fn Release.form(self, id: TypeId) -> read Form { @types[@resolve(id)].form }
+
+// Returns none for void, a function and a record that isn't defined.
+pub fn Release.shape(self, id: TypeId) -> Shape? {
+  entry = @types[@resolve(id)]
+  if entry.form is :record(record) { @records[record].body?.shape } else { entry.shape }
+}
+
+pub fn Release.signature(self, id: TypeId) -> read Signature {
+  :function(signature) = @form(id) else panic("only a function type has a signature")
+  signature
+}
+
+pub fn Record.title(self) -> Text {
+  if @name is some(name) { "{@kind.name} {name}" } else { "unnamed {@kind.name}" }
+}
+
+pub fn Field.end(self) -> Int { @offset + @member.bits() }
