@@ -49,6 +49,9 @@ pub fn of(value: i128, integer_type: IntegerType) -> Constant {
 
 pub fn of_bool(holds: Bool) -> Constant { of(Int(holds), :int) }
 
+pub fn Constant.negated(self) -> Constant { of(-@value, @integer_type) }
+pub fn Constant.inverted(self) -> Constant { of(-@value - 1, @integer_type) }
+
 // Returns none unless the type is an integer of up to 8 bytes.
 pub fn Constant.cast(self, scalar: Scalar) -> Constant? {
   if not scalar.is_integer() or scalar.size > 8 { return none }

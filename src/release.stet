@@ -126,6 +126,43 @@ pub fn Release.signature(self, id: TypeId) -> read Signature {
   signature
 }
 
+// Whether a second declaration of a name agrees with its first.
+pub fn Release.is_same_type(self, first: TypeId, second: TypeId) -> Bool {
+  if first == second { return true }
+  var pending: List<(TypeId, TypeId)> = [(first, second)], seen = Set<(TypeId, TypeId)>()
+  while pending.pop() is some((a, b)) {
+    if @resolve(a) == @resolve(b) or not seen.add((a, b)) { continue }
+    if @form(a) is :function(x) and @form(b) is :function(y) {
+      if x.parameters.size != y.parameters.size or x.is_variadic != y.is_variadic { return false }
+      pending.push((x.result, y.result))
+      for at, parameter in x.parameters {
+        other = y.parameters[at].type_id
+        pending.push(match (@pointee(parameter.type_id), @pointee(other)) {
+          (some(p), some(q)) => (p, q)
+          else => (parameter.type_id, other)
+        })
+      }
+    } else if @form(a) is :array(x) and @form(b) is :array(y) and x.length == y.length {
+      pending.push((x.element, y.element))
+    } else if @form(a) is :pointer(x) and @form(b) is :pointer(y) {
+      pending.push((x, y))
+    } else {
+      return false
+    }
+  }
+
+  true
+}
+
+// What a parameter of this type points to, given that an array is passed as a pointer.
+pub fn Release.pointee(self, id: TypeId) -> TypeId? {
+  match @form(id) {
+    :pointer(target) => target
+    :array(array) => array.element
+    else => none
+  }
+}
+
 pub fn Record.title(self) -> Text {
   if @name is some(name) { "{@kind.name} {name}" } else { "unnamed {@kind.name}" }
 }

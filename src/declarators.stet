@@ -1,0 +1,140 @@
+// Declarators: the part of a declaration that has a name, such as `(*handlers[4])(int)`.
+part of parser
+
+// One step from a type to a pointer to it, an array of it or a function that returns it.
+type Derivation =
+  | pointer
+  | array(length: ByteCount?)
+  | function(parameters: List<Parameter>, is_variadic: Bool)
+
+// The derivations are in the order in which they apply to the base type.
+data Declarator { name: Str?, derivations: List<Derivation> }
+
+data Declared { name: Str?, type_id: TypeId, line: Int }
+
+fn Parser.parse_declared(edit self, specifiers: Specifiers) -> Declared {
+  line = @lexer.token.line
+  declarator = @parse_declarator()
+  var type_id = specifiers.base
+  for derivation in take declarator.derivations { type_id = @derive(type_id, derivation) }
+  Declared { name: declarator.name, type_id, line }
+}
+
+fn Parser.derive(edit self, base: TypeId, take derivation: Derivation) -> TypeId {
+  from derivation
+
+  match take derivation {
+    :pointer => @release.add(:pointer(base))
+    :array(length) => {
+      if @release.shape(base) is none or @is_open_array(base) {
+        fail @lexer.error("this array's elements have no known size")
+      }
+
+      @release.add_array(Array { element: base, length })
+        else fail @lexer.error("this array is too large")
+    }
+    :function(parameters, is_variadic) => {
+      if @release.form(base) is :array(_) | :function(_) {
+        fail @lexer.error("a function can't return an array or a function")
+      }
+
+      @release.add(:function(Signature { result: base, parameters, is_variadic }))
+    }
+  }
+}
+
+fn Parser.is_open_array(self, id: TypeId) -> Bool {
+  @release.form(id) is :array(array) and array.length is none
+}
+
+fn Parser.parse_declarator(edit self) -> Declarator {
+  max_depth max_nesting
+
+  var derivations = List<Derivation>()
+  while @lexer.eat("*") {
+    derivations.push(:pointer)
+    @skip_qualifiers()
+  }
+
+  var inner = Declarator { name: @eat_name(), derivations: [] }
+  if inner.name is none and @is_at_nested_declarator() {
+    @lexer.demand("(")
+    inner = @parse_declarator()
+    @lexer.demand(")")
+  }
+
+  first_suffix = derivations.size
+  loop {
+    if @lexer.eat("[") {
+      derivations.push(@parse_array_length())
+    } else if @lexer.eat("(") {
+      derivations.push(@parse_parameters())
+    } else {
+      break
+    }
+  }
+
+  derivations[first_suffix..].reverse()
+  derivations.extend(inner.derivations)
+  Declarator { name: inner.name, derivations }
+}
+
+fn Parser.skip_qualifiers(edit self) {
+  while keyword(@lexer.token.text) == :qualifier { _ = @lexer.advance() }
+}
+
+// Tells the parenthesis in `int (*)` from the one that starts a parameter list, in `int (char)`.
+fn Parser.is_at_nested_declarator(self) -> Bool {
+  if @lexer.token.text != "(" { return false }
+  next = @lexer.peek().text
+  next is not ")" | "..." and not @starts_type(next)
+}
+
+fn Parser.parse_array_length(edit self) -> Derivation {
+  _ = @lexer.eat("static")
+  @skip_qualifiers()
+  if @lexer.eat("]") { return :array(none) }
+  value = @parse_expression().value
+  length = ByteCount.of(value) else fail @lexer.error("an array can't have {value} elements")
+  @lexer.demand("]")
+  :array(length)
+}
+
+// An empty list means no parameters, as in C23.
+fn Parser.parse_parameters(edit self) -> Derivation {
+  var parameters = List<Parameter>(), names = Set<Str>(), is_variadic = false
+  if @lexer.eat(")") { return :function(parameters, is_variadic) }
+
+  loop {
+    is_variadic = @lexer.eat("...")
+    if is_variadic { break }
+
+    declared = @parse_declared(@parse_specifiers())
+    var type_id = declared.type_id
+    if @release.form(type_id) is :void {
+      if parameters.is_empty() and declared.name is none and @lexer.token.text == ")" { break }
+      fail @lexer.error("a parameter can't be void")
+    }
+
+    if @release.form(type_id) is :function(_) { type_id = @release.add(:pointer(type_id)) }
+    if declared.name is some(name) and not names.add(name) {
+      fail Invalid { line: declared.line, message: "there are two parameters named {name}" }
+    }
+
+    parameters.push(Parameter { name: declared.name, type_id })
+    if not @lexer.eat(",") { break }
+  }
+
+  @lexer.demand(")")
+  :function(parameters, is_variadic)
+}
+
+// Reads a type that has no name, as in a cast.
+fn Parser.parse_type_name(edit self) -> TypeId {
+  declared = @parse_declared(@parse_specifiers())
+  if declared.name is some(name) {
+    fail @lexer.error("expected a type alone, but found '{name}'")
+  }
+
+  declared.type_id
+}

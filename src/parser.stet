@@ -1,0 +1,185 @@
+// Reads C declarations into a Release, laying out each record where its definition ends.
+part declarators, expressions, records
+
+import ./constant { Constant, Operator }
+import ./layout { ByteCount, Member }
+import ./lexer { Invalid, Lexer }
+import ./release {
+  Alias, Array, Body, Field, Function, Parameter, Record, RecordId, Release, Scalar, Signature,
+  TypeId,
+}
+
+// C promises 63 levels of nested records, declarators and parentheses. This guards the stack.
+const max_nesting = 1000
+
+const standard_types: Str = embed "standard_types.h"
+
+type Parser {
+  lexer: Lexer,
+  release: Release,
+  void: TypeId,
+  scalars: List<TypeId>,  // These are in the order of Scalar's cases.
+  tags: Map<Str, TypeId> = Map(),
+  typedefs: Map<Str, TypeId> = Map(),
+  standard_typedefs: Map<Str, TypeId> = Map(),  // A release may define these names again.
+}
+
+pub fn parse(source: Str) -> Release {
+  var release = Release.new(), scalars = List<TypeId>()
+  void = release.add(:void)
+  for scalar in Scalar.all { scalars.push(release.add(:scalar(scalar))) }
+
+  var parser = Parser { lexer: Lexer.new(standard_types), release, void, scalars }
+  parser.parse_file()
+  parser.standard_typedefs = replace(edit parser.typedefs, Map())
+  parser.lexer = Lexer.new(source)
+  parser.parse_file()
+  parser.release
+}
+
+fn Parser.parse_file(edit self) {
+  while @lexer.token.kind is not :end {
+    @parse_declaration() catch TooDeep(_) { fail @lexer.error("this is nested too deeply") }
+  }
+}
+
+fn Parser.parse_declaration(edit self) {
+  if @lexer.eat(";") { return }
+  specifiers = @parse_specifiers()
+  if @lexer.eat(";") { return }
+
+  loop {
+    declared = @parse_declared(specifiers)
+    name = declared.name else fail @lexer.expected("a name")
+    if specifiers.is_typedef {
+      @define_typedef(Alias { name, target: declared.type_id, line: declared.line })
+    } else if @release.form(declared.type_id) is :function(_) and not specifiers.is_static {
+      @declare_function(name, Function { type_id: declared.type_id, line: declared.line })
+    }
+
+    if not @lexer.eat(",") { break }
+  }
+
+  @lexer.demand(";")
+}
+
+fn Parser.define_typedef(edit self, alias: Alias) {
+  from alias
+
+  if @typedefs.get(alias.name) is some(earlier) {
+    if @release.is_same_type(earlier, alias.target) { return }
+    fail Invalid { line: alias.line, message: "{alias.name} was already defined as another type" }
+  }
+
+  if @release.declared_form(alias.target) is :record(id) {
+    edit record = @release.records[id]
+    record.name = record.name else alias.name
+  }
+
+  @typedefs[alias.name] = @release.add(:alias(alias))
+}
+
+fn Parser.declare_function(edit self, name: Str, function: Function) {
+  from name
+
+  earlier = @release.functions.get_or_insert(name, function).type_id
+  if not @release.is_same_type(earlier, function.type_id) {
+    fail Invalid { line: function.line, message: "{name} was already declared with another type" }
+  }
+}
+
+fn Parser.find_typedef(self, name: Str) -> TypeId? {
+  @typedefs.get(name) else @standard_typedefs.get(name)
+}
+
+type Keyword = qualifier | storage | sign | length | basic | record
+
+table keyword(word: Str) -> Keyword? {
+  "const" or "volatile" or "restrict" => :qualifier
+  "typedef" or "static" or "extern" or "inline" or "register" or "_Noreturn" => :storage
+  "signed" or "unsigned"              => :sign
+  "short" or "long"                   => :length
+  "void" or "_Bool" or "char" or "int" or "__int128" => :basic
+  "float" or "double" or "__float128" => :basic
+  "struct" or "union"                 => :record
+  else                                => none
+}
+
+fn Parser.starts_type(self, word: Str) -> Bool {
+  keyword(word) is not none or @find_typedef(word) is not none
+}
+
+// Returns the current token if it's a name, and moves past it.
+fn Parser.eat_name(edit self) -> Str? {
+  if @lexer.token.kind is not :word or keyword(@lexer.token.text) is not none { return none }
+  @lexer.advance().text
+}
+
+// The part of a declaration that comes before its names, such as `static const unsigned long`.
+data Specifiers { base: TypeId, is_typedef: Bool, is_static: Bool }
+
+fn Parser.parse_specifiers(edit self) -> Specifiers {
+  var words = List<Str>(), named: TypeId? = none, is_typedef = false, is_static = false
+  loop {
+    word = @lexer.token.text
+    has_type = named is not none or not words.is_empty()
+    match keyword(word) {
+      some(:qualifier) => {}
+      some(:storage) => {
+        is_typedef = is_typedef or word == "typedef"
+        is_static = is_static or word == "static"
+      }
+      some(:sign | :length | :basic) => {
+        if named is not none { break }
+        words.push(word)
+      }
+      some(:record) => {
+        if has_type { break }
+        named = @parse_record()
+        continue
+      }
+      none => {
+        if has_type { break }
+        named = @find_typedef(word) else fail @lexer.expected("a type")
+      }
+    }
+
+    _ = @lexer.advance()
+  }
+
+  Specifiers { base: named else @basic_type(words), is_typedef, is_static }
+}
+
+fn Parser.basic_type(self, words: [Str]) -> TypeId {
+  if words is ["void"] { return @void }
+  scalar = scalar_named(words_of(words, :sign), words_of(words, :length), words_of(words, :basic))
+    else fail @lexer.error("{words.join(" ")} isn't a type")
+
+  @scalars[Int(scalar)]
+}
+
+fn words_of(words: [Str], kind: Keyword) -> Text {
+  words.filter(word => keyword(word) == kind).join(" ")
+}
+
+table scalar_named(sign: Str, length: Str, basic: Str) -> Scalar? {
+  ""             | ""          | "_Bool"      => :bool
+  ""             | ""          | "char"       => :char
+  "signed"       | ""          | "char"       => :schar
+  "unsigned"     | ""          | "char"       => :uchar
+  "" or "signed" | "short"     | "" or "int"  => :short
+  "unsigned"     | "short"     | "" or "int"  => :ushort
+  "" or "signed" | ""          | "" or "int"  => :int
+  "unsigned"     | ""          | "" or "int"  => :uint
+  "" or "signed" | "long"      | "" or "int"  => :long
+  "unsigned"     | "long"      | "" or "int"  => :ulong
+  "" or "signed" | "long long" | "" or "int"  => :llong
+  "unsigned"     | "long long" | "" or "int"  => :ullong
+  "" or "signed" | ""          | "__int128"   => :int128
+  "unsigned"     | ""          | "__int128"   => :uint128
+  ""             | ""          | "float"      => :float
+  ""             | ""          | "double"     => :double
+  ""             | "long"      | "double"     => :ldouble
+  ""             | ""          | "__float128" => :float128
+  _              | _           | _            => none
+}

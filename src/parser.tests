@@ -1,0 +1,82 @@
+import ./spelling { spell }
+
+// The type of the public function f.
+fn type_of_f(source: Str) -> Text {
+  release = parse(source)
+  function = release.functions.get("f") else return "not public"
+  spell(release, function.type_id)
+}
+
+test type_of_f {
+  "void f(void);"                                         => "void (void)"
+  "extern long unsigned int long g(), *const f();"        => "unsigned long long *(void)"
+  "int f(const char *format, ...);"                       => "int (char *, ...)"
+  "void (*f(int, void (*handler)(int)))(int);"            => "void (*(int, void (*)(int)))(int)"
+  "void f(int callback(char), int rows[static 2][3]);"    => "void (int (*)(char), int[2][3])"
+  "typedef uint8_t byte; typedef byte maker(size_t); maker f;" => "unsigned char (size_t)"
+  "typedef struct \{ int x; } point; point f(int point);" => "struct point (int)"
+  "typedef int t; typedef int t; int f(t a[]); t f(int *);" => "int (t[])"
+  "typedef unsigned size_t; size_t f(void);"              => "unsigned int (void)"
+  "static int f(void);"                                   => "not public"
+  "extern int (*f)(void);"                                => "not public"
+}
+
+// The size of struct s, and the offset of each field in bits.
+fn layout_of_s(source: Str) -> Text {
+  release = parse(source)
+  body = release.records.first_where(record => record.name == "s")?.body else return "not defined"
+  "{body.shape.size}: {body.fields.map(field => "{field.name}@{field.offset}").join(" ")}"
+}
+
+test layout_of_s {
+  "struct s;" => "not defined"
+  "struct s \{ char c, *p; struct s *next; short tail[]; };" => "24: c@0 p@64 next@128 tail@192"
+  "struct s \{ char c; union \{ int i; struct \{ char lo, hi; }; }; };" => "8: c@0 i@32 lo@32 hi@40"
+  "typedef struct t t; struct t \{ long double x; }; struct s \{ bool b; t m[2]; };" => "48: b@0 m@128"
+}
+
+fn length(expression: Str) -> Text {
+  layout_of_s("struct s \{ char c[{expression}]; };").cut(':').0
+}
+
+test length {
+  "1 + 2 * 3 - 4 - 1"                  => "2"
+  "(1 << 4 | 3) % 10"                  => "9"
+  "~0u >> 28"                          => "15"
+  "-1 < 0u ? 1 : !0 + 1"               => "2"
+  "sizeof(int *[3]) / _Alignof(short)" => "12"
+  "(uint8_t)-1 - 'a'"                  => "158"
+}
+
+fn refusal(source: Str) -> Text {
+  _ = parse(source) catch e { return "{e.line}: {e.message}" }
+  "accepted"
+}
+
+test refusal {
+  "\nfoo f(void);"                               => "2: expected a type, but found 'foo'"
+  "int f(void)"                                  => "1: expected ';', but found the end of the file"
+  "long float x;"                                => "1: long float isn't a type"
+  "struct s \{\n struct s inner; };"             => "2: this field's type has no known size"
+  "struct s \{ int a; };\nstruct s \{ int a; };" => "2: struct s is defined twice"
+  "struct s; union s *u;"                        => "1: the tag of union s is used for another kind of type"
+  "struct s \{ int a; union \{ int a; }; };"     => "1: there are two fields named a"
+  "struct s \{ int a[]; int b; };"               => "1: an array with no length has to be a struct's last field"
+  "struct s; struct s a[2];"                     => "1: this array's elements have no known size"
+  "int a[-1];"                                   => "1: an array can't have -1 elements"
+  "int a[1 / 0];"                                => "1: 1 / 0 has no value"
+  "int a[N];"                                    => "1: expected a constant, but found 'N'"
+  "int a[1L << 40][1L << 40];"                   => "1: this array is too large"
+  "struct s \{ char a[1L << 56], b; };"          => "1: struct s is too large"
+  "int f(int); int f(long);"                     => "1: f was already declared with another type"
+  "typedef int t; typedef int *t;"               => "1: t was already defined as another type"
+  "int f(int a, int a);"                         => "1: there are two parameters named a"
+  "int f(int, void);"                            => "1: a parameter can't be void"
+  "int f(void)[2];"                              => "1: a function can't return an array or a function"
+}
+
+test "deep nesting is refused before it overflows the stack" {
+  opening = each("int (", "struct \{", "void f(", "int a[sizeof(")
+  expect refusal(opening.repeat(5000)).starts_with("1: ")
+  expect refusal("int a[{each("(", "-", "1?1:").repeat(5000)}") == "1: this is nested too deeply"
+}

@@ -1,0 +1,103 @@
+// Definitions of structs and unions.
+part of parser
+
+// A member as it's written. One without a name is an anonymous struct or union.
+data DeclaredMember { declared: Declared, member: Member }
+
+fn Parser.parse_record(edit self) -> TypeId {
+  max_depth max_nesting
+
+  opening = @lexer.advance()
+  kind: layout.Kind = if opening.text == "union" { :union } else { :struct }
+  tag = @eat_name()
+  if tag is none and @lexer.token.text != "\{" { fail @lexer.expected("a name or '\{'") }
+
+  (type_id, id) = @find_or_add_record(Record { kind, name: tag, line: opening.line })
+  if not @lexer.eat("\{") { return type_id }
+
+  var members = List<DeclaredMember>()
+  while not @lexer.eat("}") { @parse_members(edit members) }
+
+  if @release.records[id].body is not none {
+    fail Invalid { line: opening.line, message: "{@release.records[id].title()} is defined twice" }
+  }
+
+  @release.records[id].line = opening.line
+  @release.records[id].body = @lay_out_body(@release.records[id], members)
+  type_id
+}
+
+fn Parser.find_or_add_record(edit self, record: Record) -> (TypeId, RecordId) {
+  from record
+
+  known = if record.name is some(tag) { @tags.get(tag) } else { none }
+  type_id = known else @release.add_record(copy record)
+  if record.name is some(tag) { @tags[tag] = type_id }
+  if @release.form(type_id) is :record(id) and @release.records[id].kind == record.kind {
+    return (type_id, id)
+  }
+
+  fail Invalid {
+    line: record.line,
+    message: "the tag of {record.title()} is used for another kind of type",
+  }
+}
+
+// Reads one declaration in a record, which may have several members.
+fn Parser.parse_members(edit self, edit members: List<DeclaredMember>) {
+  if @lexer.eat(";") { return }
+  specifiers = @parse_specifiers()
+  if specifiers.is_typedef or specifiers.is_static {
+    fail @lexer.error("a field can't be static or a typedef")
+  }
+
+  loop {
+    declared = @parse_declared(specifiers)
+    if declared.name is none and not @is_anonymous_record(declared.type_id) {
+      fail @lexer.expected("a field's name")
+    }
+
+    shape = @release.shape(declared.type_id)
+      else fail Invalid { line: declared.line, message: "this field's type has no known size" }
+
+    members.push(DeclaredMember { declared, member: Member { shape } })
+    if not @lexer.eat(",") { break }
+  }
+
+  @lexer.demand(";")
+}
+
+fn Parser.is_anonymous_record(self, type_id: TypeId) -> Bool {
+  @release.declared_form(type_id) is :record(id) and @release.records[id].name is none
+}
+
+fn Parser.lay_out_body(self, record: Record, members: [DeclaredMember]) -> Body {
+  placed = layout.lay_out(record.kind, members.map(written => written.member))
+    else fail Invalid { line: record.line, message: "{record.title()} is too large" }
+
+  var fields = List<Field>()
+  for at, written in members {
+    Declared { name, type_id, line } = written.declared
+    offset = placed.offsets[at]
+    if @is_open_array(type_id) and (record.kind is :union or at + 1 < members.size) {
+      fail Invalid { line, message: "an array with no length has to be a struct's last field" }
+    }
+
+    if name is some(field_name) {
+      fields.push(Field { name: field_name, type_id, line, offset, member: written.member })
+    } else if @release.form(type_id) is :record(id) and @release.records[id].body is some(inner) {
+      for field in inner.fields {
+        fields.push(Field { ..field, offset: offset + field.offset })
+      }
+    }
+  }
+
+  var names = Set<Str>()
+  for field in fields {
+    if not names.add(field.name) {
+      fail Invalid { line: field.line, message: "there are two fields named {field.name}" }
+    }
+  }
+
+  Body { shape: placed.shape, fields }
+}
