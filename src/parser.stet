@@ -10,7 +10,7 @@ import ./release {
 }
 
 // C promises 63 levels of nested records, declarators and parentheses. This guards the stack.
-const max_nesting = 1000
+const max_nesting = 256
 
 const standard_types: Str = embed "standard_types.h"
 

@@ -66,7 +66,7 @@ pub data Function { type_id: TypeId, line: Int }
 type Entry {
   form: Form,
   resolved: TypeId?,  // For an alias, this is the type at the end of its chain of aliases.
-  shape: Shape?,  // An alias or a record has none here, since a record may be defined later.
+  shape: Shape?,      // An alias or a record has none here, since a record may be defined later.
 }
 
 pub type Release {

@@ -1,0 +1,20 @@
+// Lists the layout of everything that a release defines.
+import ./release { Field, Release }
+import ./spelling { spell, spell_bytes, spell_offset }
+
+pub fn list_layouts(release: Release) -> Text {
+  var listing = ""
+  for record in release.records {
+    body = record.body else continue
+    listing.add(
+      "{record.title()}: {spell_bytes(body.shape.size)}, aligned to {body.shape.alignment}\n"
+    )
+    for field in body.fields {
+      listing.add(
+        "  {field.name}: {spell(release, field.type_id)}, at {spell_offset(field.offset)}\n"
+      )
+    }
+  }
+
+  listing
+}
