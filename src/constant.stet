@@ -47,6 +47,11 @@ pub fn of(value: i128, integer_type: IntegerType) -> Constant {
   Constant { value: wrap(value, integer_type.scalar), integer_type }
 }
 
+// Gives a value the first type that holds it.
+pub fn narrowest(value: i128) -> Constant? {
+  of(value, try IntegerType.all.first_where(candidate => fits(value, candidate.scalar)))
+}
+
 pub fn of_bool(holds: Bool) -> Constant { of(Int(holds), :int) }
 
 pub fn Constant.negated(self) -> Constant { of(-@value, @integer_type) }

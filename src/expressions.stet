@@ -51,7 +51,8 @@ fn Parser.parse_unary(edit self) -> Constant {
       known = match token.kind {
         :number => constant.parse_number(token.text)
         :character => constant.parse_character(token.text)
-        :word | :string | :symbol | :end => none
+        :word => @constants.get(token.text)
+        :string | :symbol | :end => none
       }
 
       known else fail Invalid {
@@ -74,6 +75,6 @@ fn Parser.parse_cast(edit self) -> Constant {
   target = @parse_type_name()
   @lexer.demand(")")
   operand = @parse_unary()
-  if @release.form(target) is :scalar(scalar) and operand.cast(scalar) is some(cast) { return cast }
+  if @release.scalar(target) is some(scalar) and operand.cast(scalar) is some(cast) { return cast }
   fail @lexer.error("a constant can only be cast to an integer of up to 8 bytes")
 }

@@ -16,5 +16,10 @@ pub fn list_layouts(release: Release) -> Text {
     }
   }
 
+  for enumeration in release.enumerations {
+    listing.add("{enumeration.title()}: {spell_bytes(enumeration.scalar.size)}\n")
+    for choice in enumeration.choices { listing.add("  {choice.name} = {choice.value}\n") }
+  }
+
   listing
 }

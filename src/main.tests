@@ -3,14 +3,19 @@ import server/scenarios { CommandResult, run_command, write_file }
 
 fn with_tool(scene: fn()) { scenarios.run(main, autostart: false, files: [], scene) }
 
-test "layout lists each record that's defined" with scenarios {
+test "layout lists each type that's defined" with scenarios {
   with_tool(() => {
-    write_file("a.h", "struct hidden; typedef struct \{ char tag; struct hidden *items[2]; } box;")
+    write_file(
+      "a.h",
+      "struct hidden; typedef struct \{ char tag; struct hidden *items[2]; } box; enum e \{ A = 3 };",
+    )
     expect run_command("layout a.h") == CommandResult {
       stdout: """
         struct box: 24 bytes, aligned to 8
           tag: char, at 0
           items: struct hidden *[2], at 8
+        enum e: 4 bytes
+          A = 3
 
         """,
     }

@@ -1,12 +1,12 @@
 // Reads C declarations into a Release, laying out each record where its definition ends.
-part declarators, expressions, records
+part declarators, enums, expressions, records
 
 import ./constant { Constant, Operator }
 import ./layout { ByteCount, Member }
 import ./lexer { Invalid, Lexer }
 import ./release {
-  Alias, Array, Body, Field, Function, Parameter, Record, RecordId, Release, Scalar, Signature,
-  TypeId,
+  Alias, Array, Body, Choice, Enumeration, Field, Function, Parameter, Record, RecordId, Release,
+  Scalar, Signature, TypeId,
 }
 
 // C promises 63 levels of nested records, declarators and parentheses. This guards the stack.
@@ -20,6 +20,7 @@ type Parser {
   void: TypeId,
   scalars: List<TypeId>,  // These are in the order of Scalar's cases.
   tags: Map<Str, TypeId> = Map(),
+  constants: Map<Str, Constant> = Map(),
   typedefs: Map<Str, TypeId> = Map(),
   standard_typedefs: Map<Str, TypeId> = Map(),  // A release may define these names again.
 }
@@ -74,6 +75,9 @@ fn Parser.define_typedef(edit self, alias: Alias) {
   if @release.declared_form(alias.target) is :record(id) {
     edit record = @release.records[id]
     record.name = record.name else alias.name
+  } else if @release.declared_form(alias.target) is :enumeration(id) {
+    edit enumeration = @release.enumerations[id]
+    enumeration.name = enumeration.name else alias.name
   }
 
   @typedefs[alias.name] = @release.add(:alias(alias))
@@ -92,7 +96,7 @@ fn Parser.find_typedef(self, name: Str) -> TypeId? {
   @typedefs.get(name) else @standard_typedefs.get(name)
 }
 
-type Keyword = qualifier | storage | sign | length | basic | record
+type Keyword = qualifier | storage | sign | length | basic | tagged
 
 table keyword(word: Str) -> Keyword? {
   "const" or "volatile" or "restrict" => :qualifier
@@ -101,7 +105,7 @@ table keyword(word: Str) -> Keyword? {
   "short" or "long"                   => :length
   "void" or "_Bool" or "char" or "int" or "__int128" => :basic
   "float" or "double" or "__float128" => :basic
-  "struct" or "union"                 => :record
+  "struct" or "union" or "enum"       => :tagged
   else                                => none
 }
 
@@ -133,9 +137,9 @@ fn Parser.parse_specifiers(edit self) -> Specifiers {
         if named is not none { break }
         words.push(word)
       }
-      some(:record) => {
+      some(:tagged) => {
         if has_type { break }
-        named = @parse_record()
+        named = if word == "enum" { @parse_enum() } else { @parse_record() }
         continue
       }
       none => {

@@ -48,12 +48,33 @@ test length {
   "(uint8_t)-1 - 'a'"                  => "158"
 }
 
+// The type that holds the last enum, and its values.
+fn last_enum(source: Str) -> Text {
+  release = parse(source)
+  enumeration = release.enumerations.last() else return "none"
+  "{enumeration.scalar.spelling} {enumeration.choices.map(choice => choice.value)}"
+}
+
+test last_enum {
+  "enum e \{ A, B, C = 10, D, };"                 => "unsigned int [0, 1, 10, 11]"
+  "enum \{ A = -2, B, C = A * B };"               => "int [-2, -1, 2]"
+  "enum \{ A = 1 << 31, B = 1u << 31 };"          => "long [-2147483648, 2147483648]"
+  "enum \{ A = 1u, B = -A };"                     => "int [1, -1]"
+  "enum \{ A = 1L << 40 }; enum \{ B = -A > 0 };" => "unsigned int [1]"
+  "enum e : uint8_t \{ A = 255 };"                => "unsigned char [255]"
+}
+
 fn refusal(source: Str) -> Text {
   _ = parse(source) catch e { return "{e.line}: {e.message}" }
   "accepted"
 }
 
 test refusal {
+  "enum e f(void);"                              => "1: enum e isn't defined"
+  "enum e : int8_t \{ A = 128 };"                => "1: this enum's values don't fit in its type"
+  "enum \{ A = ~0ul, B };"                       => "1: B is too large"
+  "enum \{ A }; enum \{ A };"                    => "1: there are two choices named A"
+  "struct e; enum e \{ A };"                     => "1: the tag e is already in use"
   "\nfoo f(void);"                               => "2: expected a type, but found 'foo'"
   "int f(void)"                                  => "1: expected ';', but found the end of the file"
   "long float x;"                                => "1: long float isn't a type"

@@ -4,6 +4,7 @@ import ./layout { Alignment, BitCount, ByteCount, Member, Shape }
 
 pub type TypeId = index of Release.types
 pub type RecordId = index of Release.records
+pub type EnumerationId = index of Release.enumerations
 
 pub type Encoding = boolean | signed | unsigned | float | x87
 
@@ -39,6 +40,7 @@ pub type Form =
   | array(Array)
   | function(Signature)
   | record(RecordId)
+  | enumeration(EnumerationId)
   | alias(Alias)
 
 pub data Array { element: TypeId, length: ByteCount? }
@@ -61,6 +63,9 @@ pub data Body { shape: Shape, fields: List<Field> }
 
 pub data Field { name: Str, type_id: TypeId, line: Int, offset: BitCount, member: Member }
 
+pub data Enumeration { name: Str?, line: Int, scalar: Scalar, choices: List<Choice> }
+pub data Choice { name: Str, value: i128, line: Int }
+
 pub data Function { type_id: TypeId, line: Int }
 
 type Entry {
@@ -72,6 +77,7 @@ type Entry {
 pub type Release {
   types: List<Entry> = [],
   pub records: List<Record> = [],
+  pub enumerations: List<Enumeration> = [],
   pub functions: Map<Str, Function> = Map(),
 }
 
@@ -89,6 +95,7 @@ pub fn Release.add(edit self, take form: Form) -> TypeId {
 
   shape: Shape? = match form {
     :scalar(scalar) => scalar.shape()
+    :enumeration(id) => @enumerations[id].scalar.shape()
     :pointer(_) => Shape { size: 8, alignment: 8 }
     :void | :array(_) | :function(_) | :record(_) | :alias(_) => none
   }
@@ -100,6 +107,11 @@ pub fn Release.add(edit self, take form: Form) -> TypeId {
 pub fn Release.add_record(edit self, take record: Record) -> TypeId {
   @records.push(record)
   @add(:record(RecordId.at(@records, @records.size - 1)))
+}
+
+pub fn Release.add_enumeration(edit self, take enumeration: Enumeration) -> TypeId {
+  @enumerations.push(enumeration)
+  @add(:enumeration(EnumerationId.at(@enumerations, @enumerations.size - 1)))
 }
 
 fn Release.push(edit self, take entry: Entry) -> TypeId {
@@ -119,6 +131,15 @@ pub fn Release.form(self, id: TypeId) -> read Form { @types[@resolve(id)].form }
 pub fn Release.shape(self, id: TypeId) -> Shape? {
   entry = @types[@resolve(id)]
   if entry.form is :record(record) { @records[record].body?.shape } else { entry.shape }
+}
+
+// The scalar that holds a value of this type, if it's a number or an enum.
+pub fn Release.scalar(self, id: TypeId) -> Scalar? {
+  match @form(id) {
+    :scalar(scalar) => scalar
+    :enumeration(enumeration) => @enumerations[enumeration].scalar
+    else => none
+  }
 }
 
 pub fn Release.signature(self, id: TypeId) -> read Signature {
@@ -165,6 +186,10 @@ pub fn Release.pointee(self, id: TypeId) -> TypeId? {
 
 pub fn Record.title(self) -> Text {
   if @name is some(name) { "{@kind.name} {name}" } else { "unnamed {@kind.name}" }
+}
+
+pub fn Enumeration.title(self) -> Text {
+  if @name is some(name) { "enum {name}" } else { "unnamed enum" }
 }
 
 pub fn Field.end(self) -> Int { @offset + @member.bits() }

@@ -20,6 +20,8 @@ fn spell_type(release: Release, outermost: TypeId, expands: Bool) -> Text {
       :void => return join("void", declarator)
       :scalar(scalar) => return join(scalar.spelling, declarator)
       :record(record) => return join(release.records[record].title(), declarator)
+      :enumeration(enumeration) =>
+        return join(release.enumerations[enumeration].title(), declarator)
       :alias(alias) => return join(alias.name, declarator)
       :pointer(target) => {
         declarator.insert(0, "*")

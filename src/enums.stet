@@ -1,0 +1,89 @@
+// Definitions of enums.
+part of parser
+
+fn Parser.parse_enum(edit self) -> TypeId {
+  max_depth max_nesting
+
+  line = @lexer.advance().line
+  tag = @eat_name()
+  fixed = @parse_underlying_type()
+  if not @lexer.eat("\{") {
+    name = tag else fail @lexer.expected("a name or '\{'")
+    if @tags.get(name) is some(known) and @release.form(known) is :enumeration(_) { return known }
+    fail Invalid { line, message: "enum {name} isn't defined" }
+  }
+
+  var choices = List<Choice>()
+  loop {
+    choices.push(@parse_choice(choices.last()?.value, fixed))
+    if not @lexer.eat(",") or @lexer.token.text == "}" { break }
+  }
+
+  @lexer.demand("}")
+  candidates: List<Scalar> = if fixed is some(scalar) {
+    [scalar]
+  } else {
+    [:uint, :int, :ulong, :long]
+  }
+
+  scalar = candidates.first_where(
+    candidate => choices.all(choice => constant.fits(choice.value, candidate))
+  ) else fail Invalid { line, message: "this enum's values don't fit in its type" }
+
+  // From here on, a choice that's too large for an int has its enum's type.
+  for choice in choices {
+    edit named = @constants[choice.name]
+    if named.integer_type is not :int {
+      named = named.cast(scalar) else panic("an enum is an integer")
+    }
+  }
+
+  type_id = @release.add_enumeration(Enumeration { name: tag, line, scalar, choices })
+  if tag is some(name) {
+    if @tags.has(name) {
+      fail Invalid { line, message: "the tag {name} is already in use" }
+    }
+
+    @tags[name] = type_id
+  }
+
+  type_id
+}
+
+// Reads the type in C23's `enum color : uint8_t`. Any other colon belongs to a bit-field.
+fn Parser.parse_underlying_type(edit self) -> Scalar? {
+  if @lexer.token.text != ":" or not @starts_type(@lexer.peek().text) { return none }
+  @lexer.demand(":")
+  base = @parse_specifiers().base
+  if @release.form(base) is :scalar(scalar) and scalar.is_integer() and scalar.size <= 8 {
+    return scalar
+  }
+
+  fail @lexer.error("an enum's type has to be an integer of up to 8 bytes")
+}
+
+fn Parser.parse_choice(edit self, previous: i128?, fixed: Scalar?) -> Choice {
+  line = @lexer.token.line
+  name = @eat_name() else fail @lexer.expected("a choice's name")
+  written = if @lexer.eat("=") {
+    @parse_expression()
+  } else {
+    constant.narrowest((previous else -1) + 1)
+      else fail Invalid { line, message: "{name} is too large" }
+  }
+
+  if @constants.has(name) {
+    fail Invalid { line, message: "there are two choices named {name}" }
+  }
+
+  @constants[name] = match fixed {
+    some(scalar) => written.cast(scalar) else panic("an enum is an integer")
+    none => if constant.fits(written.value, :int) {
+      constant.of(written.value, :int)
+    } else {
+      written
+    }
+  }
+
+  Choice { name, value: written.value, line }
+}
