@@ -10,14 +10,17 @@ type Derivation =
 // The derivations are in the order in which they apply to the base type.
 data Declarator { name: Str?, derivations: List<Derivation> }
 
-data Declared { name: Str?, type_id: TypeId, line: Int }
+data Declared { name: Str?, type_id: TypeId, line: Int, attributes: Attributes }
 
 fn Parser.parse_declared(edit self, specifiers: Specifiers) -> Declared {
   line = @lexer.token.line
   declarator = @parse_declarator()
   var type_id = specifiers.base
   for derivation in take declarator.derivations { type_id = @derive(type_id, derivation) }
-  Declared { name: declarator.name, type_id, line }
+
+  var attributes = specifiers.attributes
+  @parse_attributes(edit attributes)
+  Declared { name: declarator.name, type_id, line, attributes }
 }
 
 fn Parser.derive(edit self, base: TypeId, take derivation: Derivation) -> TypeId {
@@ -26,8 +29,9 @@ fn Parser.derive(edit self, base: TypeId, take derivation: Derivation) -> TypeId
   match take derivation {
     :pointer => @release.add(:pointer(base))
     :array(length) => {
-      if @release.shape(base) is none or @is_open_array(base) {
-        fail @lexer.error("this array's elements have no known size")
+      element = @known_shape(base)
+      if element.size % element.alignment != 0 {
+        fail @lexer.error("this array's elements can't all be aligned")
       }
 
       @release.add_array(Array { element: base, length })
@@ -41,6 +45,11 @@ fn Parser.derive(edit self, base: TypeId, take derivation: Derivation) -> TypeId
       @release.add(:function(Signature { result: base, parameters, is_variadic }))
     }
   }
+}
+
+fn Parser.known_shape(self, id: TypeId) -> layout.Shape {
+  if @release.shape(id) is some(shape) and not @is_open_array(id) { return shape }
+  fail @lexer.error("this type has no known size")
 }
 
 fn Parser.is_open_array(self, id: TypeId) -> Bool {
@@ -80,7 +89,11 @@ fn Parser.parse_declarator(edit self) -> Declarator {
 }
 
 fn Parser.skip_qualifiers(edit self) {
-  while keyword(@lexer.token.text) == :qualifier { _ = @lexer.advance() }
+  loop {
+    @skip_attributes()
+    if keyword(@lexer.token.text) != :qualifier { return }
+    _ = @lexer.advance()
+  }
 }
 
 // Tells the parenthesis in `int (*)` from the one that starts a parameter list, in `int (char)`.
@@ -134,6 +147,10 @@ fn Parser.parse_type_name(edit self) -> TypeId {
   declared = @parse_declared(@parse_specifiers())
   if declared.name is some(name) {
     fail @lexer.error("expected a type alone, but found '{name}'")
+  }
+
+  if declared.attributes != Attributes {} {
+    fail @lexer.error("packed and aligned aren't supported here")
   }
 
   declared.type_id

@@ -5,6 +5,8 @@ fn Parser.parse_enum(edit self) -> TypeId {
   max_depth max_nesting
 
   line = @lexer.advance().line
+  var attributes = Attributes {}
+  @parse_attributes(edit attributes)
   tag = @eat_name()
   fixed = @parse_underlying_type()
   if not @lexer.eat("\{") {
@@ -20,12 +22,15 @@ fn Parser.parse_enum(edit self) -> TypeId {
   }
 
   @lexer.demand("}")
-  candidates: List<Scalar> = if fixed is some(scalar) {
-    [scalar]
-  } else {
-    [:uint, :int, :ulong, :long]
+  @parse_attributes(edit attributes)
+  if attributes.alignment is not none { fail @lexer.error("an aligned enum isn't supported") }
+
+  var candidates: List<Scalar> = [:uint, :int, :ulong, :long]
+  if attributes.is_packed {
+    candidates = [Scalar.uchar, :schar, :ushort, :short] + candidates
   }
 
+  if fixed is some(written) { candidates = [written] }
   scalar = candidates.first_where(
     candidate => choices.all(choice => constant.fits(choice.value, candidate))
   ) else fail Invalid { line, message: "this enum's values don't fit in its type" }
@@ -65,6 +70,7 @@ fn Parser.parse_underlying_type(edit self) -> Scalar? {
 fn Parser.parse_choice(edit self, previous: i128?, fixed: Scalar?) -> Choice {
   line = @lexer.token.line
   name = @eat_name() else fail @lexer.expected("a choice's name")
+  @skip_attributes()
   written = if @lexer.eat("=") {
     @parse_expression()
   } else {

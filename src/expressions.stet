@@ -66,7 +66,7 @@ fn Parser.parse_unary(edit self) -> Constant {
 // Reads a type in parentheses, and returns its size and alignment.
 fn Parser.parse_shape(edit self) -> layout.Shape {
   @lexer.demand("(")
-  shape = @release.shape(@parse_type_name()) else fail @lexer.error("this type has no known size")
+  shape = @known_shape(@parse_type_name())
   @lexer.demand(")")
   shape
 }

@@ -53,6 +53,21 @@ pub fn Lexer.demand(edit self, text: Str) {
   if not @eat(text) { fail @expected("'{text}'") }
 }
 
+// Moves past the bracket that's current, and everything up to the one that closes it.
+pub fn Lexer.skip_group(edit self) {
+  var depth = 0
+  loop {
+    if @token.kind is :end { fail @expected("a closing bracket") }
+    match @advance().text {
+      "(" | "[" | "\{" => depth += 1
+      ")" | "]" | "}" => depth -= 1
+      else => {}
+    }
+
+    if depth <= 0 { return }
+  }
+}
+
 pub fn Lexer.error(self, message: Str) -> Invalid { Invalid { line: @token.line, message } }
 
 pub fn Lexer.expected(self, wanted: Str) -> Invalid {

@@ -1,6 +1,6 @@
 // Lists the layout of everything that a release defines.
 import ./release { Field, Release }
-import ./spelling { spell, spell_bytes, spell_offset }
+import ./spelling { spell_bytes, spell_field, spell_offset }
 
 pub fn list_layouts(release: Release) -> Text {
   var listing = ""
@@ -11,7 +11,7 @@ pub fn list_layouts(release: Release) -> Text {
     )
     for field in body.fields {
       listing.add(
-        "  {field.name}: {spell(release, field.type_id)}, at {spell_offset(field.offset)}\n"
+        "  {field.name}: {spell_field(release, field)}, at {spell_offset(field.offset)}\n"
       )
     }
   }

@@ -1,8 +1,8 @@
 // Reads C declarations into a Release, laying out each record where its definition ends.
-part declarators, enums, expressions, records
+part attributes, declarators, enums, expressions, records
 
 import ./constant { Constant, Operator }
-import ./layout { ByteCount, Member }
+import ./layout { Alignment, BitWidth, ByteCount, Member }
 import ./lexer { Invalid, Lexer }
 import ./release {
   Alias, Array, Body, Choice, Enumeration, Field, Function, Parameter, Record, RecordId, Release,
@@ -53,7 +53,8 @@ fn Parser.parse_declaration(edit self) {
     declared = @parse_declared(specifiers)
     name = declared.name else fail @lexer.expected("a name")
     if specifiers.is_typedef {
-      @define_typedef(Alias { name, target: declared.type_id, line: declared.line })
+      alignment = declared.attributes.alignment
+      @define_typedef(Alias { name, target: declared.type_id, line: declared.line, alignment })
     } else if @release.form(declared.type_id) is :function(_) and not specifiers.is_static {
       @declare_function(name, Function { type_id: declared.type_id, line: declared.line })
     }
@@ -68,7 +69,12 @@ fn Parser.define_typedef(edit self, alias: Alias) {
   from alias
 
   if @typedefs.get(alias.name) is some(earlier) {
-    if @release.is_same_type(earlier, alias.target) { return }
+    alignment = alias.alignment else @release.alias_alignment(alias.target)
+    if @release.is_same_type(earlier, alias.target)
+        and alignment == @release.alias_alignment(earlier) {
+      return
+    }
+
     fail Invalid { line: alias.line, message: "{alias.name} was already defined as another type" }
   }
 
@@ -96,17 +102,18 @@ fn Parser.find_typedef(self, name: Str) -> TypeId? {
   @typedefs.get(name) else @standard_typedefs.get(name)
 }
 
-type Keyword = qualifier | storage | sign | length | basic | tagged
+type Keyword = qualifier | storage | sign | length | basic | tagged | attribute
 
 table keyword(word: Str) -> Keyword? {
-  "const" or "volatile" or "restrict" => :qualifier
+  "const" or "volatile" or "restrict"        => :qualifier
   "typedef" or "static" or "extern" or "inline" or "register" or "_Noreturn" => :storage
-  "signed" or "unsigned"              => :sign
-  "short" or "long"                   => :length
+  "signed" or "unsigned"                     => :sign
+  "short" or "long"                          => :length
   "void" or "_Bool" or "char" or "int" or "__int128" => :basic
-  "float" or "double" or "__float128" => :basic
-  "struct" or "union" or "enum"       => :tagged
-  else                                => none
+  "float" or "double" or "__float128"        => :basic
+  "struct" or "union" or "enum"              => :tagged
+  "__attribute__" or "_Alignas" or "alignas" => :attribute
+  else                                       => none
 }
 
 fn Parser.starts_type(self, word: Str) -> Bool {
@@ -120,10 +127,11 @@ fn Parser.eat_name(edit self) -> Str? {
 }
 
 // The part of a declaration that comes before its names, such as `static const unsigned long`.
-data Specifiers { base: TypeId, is_typedef: Bool, is_static: Bool }
+data Specifiers { base: TypeId, is_typedef: Bool, is_static: Bool, attributes: Attributes }
 
 fn Parser.parse_specifiers(edit self) -> Specifiers {
   var words = List<Str>(), named: TypeId? = none, is_typedef = false, is_static = false
+  var attributes = Attributes {}
   loop {
     word = @lexer.token.text
     has_type = named is not none or not words.is_empty()
@@ -136,6 +144,10 @@ fn Parser.parse_specifiers(edit self) -> Specifiers {
       some(:sign | :length | :basic) => {
         if named is not none { break }
         words.push(word)
+      }
+      some(:attribute) => {
+        @parse_attributes(edit attributes)
+        continue
       }
       some(:tagged) => {
         if has_type { break }
@@ -151,7 +163,7 @@ fn Parser.parse_specifiers(edit self) -> Specifiers {
     _ = @lexer.advance()
   }
 
-  Specifiers { base: named else @basic_type(words), is_typedef, is_static }
+  Specifiers { base: named else @basic_type(words), is_typedef, is_static, attributes }
 }
 
 fn Parser.basic_type(self, words: [Str]) -> TypeId {

@@ -29,6 +29,10 @@ fn layout_of_s(source: Str) -> Text {
 }
 
 test layout_of_s {
+  "struct s \{ unsigned a : 3, : 0, b : 1; bool c : 1; };" => "8: a@0 b@32 c@33"
+  "struct s \{ char c; int i; } __attribute__((packed, deprecated(\"x\")));" => "5: c@0 i@8"
+  "struct __attribute__((__aligned__)) s \{ char c; _Alignas(long) char d; };" => "16: c@0 d@64"
+  "typedef long t __attribute__((aligned(2))); struct s \{ char c; t n; };" => "10: c@0 n@16"
   "struct s;" => "not defined"
   "struct s \{ char c, *p; struct s *next; short tail[]; };" => "24: c@0 p@64 next@128 tail@192"
   "struct s \{ char c; union \{ int i; struct \{ char lo, hi; }; }; };" => "8: c@0 i@32 lo@32 hi@40"
@@ -56,6 +60,7 @@ fn last_enum(source: Str) -> Text {
 }
 
 test last_enum {
+  "enum __attribute__((packed)) \{ A = -200 };"   => "short [-200]"
   "enum e \{ A, B, C = 10, D, };"                 => "unsigned int [0, 1, 10, 11]"
   "enum \{ A = -2, B, C = A * B };"               => "int [-2, -1, 2]"
   "enum \{ A = 1 << 31, B = 1u << 31 };"          => "long [-2147483648, 2147483648]"
@@ -70,30 +75,35 @@ fn refusal(source: Str) -> Text {
 }
 
 test refusal {
-  "enum e f(void);"                              => "1: enum e isn't defined"
-  "enum e : int8_t \{ A = 128 };"                => "1: this enum's values don't fit in its type"
-  "enum \{ A = ~0ul, B };"                       => "1: B is too large"
-  "enum \{ A }; enum \{ A };"                    => "1: there are two choices named A"
-  "struct e; enum e \{ A };"                     => "1: the tag e is already in use"
-  "\nfoo f(void);"                               => "2: expected a type, but found 'foo'"
-  "int f(void)"                                  => "1: expected ';', but found the end of the file"
-  "long float x;"                                => "1: long float isn't a type"
-  "struct s \{\n struct s inner; };"             => "2: this field's type has no known size"
-  "struct s \{ int a; };\nstruct s \{ int a; };" => "2: struct s is defined twice"
-  "struct s; union s *u;"                        => "1: the tag of union s is used for another kind of type"
-  "struct s \{ int a; union \{ int a; }; };"     => "1: there are two fields named a"
-  "struct s \{ int a[]; int b; };"               => "1: an array with no length has to be a struct's last field"
-  "struct s; struct s a[2];"                     => "1: this array's elements have no known size"
-  "int a[-1];"                                   => "1: an array can't have -1 elements"
-  "int a[1 / 0];"                                => "1: 1 / 0 has no value"
-  "int a[N];"                                    => "1: expected a constant, but found 'N'"
-  "int a[1L << 40][1L << 40];"                   => "1: this array is too large"
-  "struct s \{ char a[1L << 56], b; };"          => "1: struct s is too large"
-  "int f(int); int f(long);"                     => "1: f was already declared with another type"
-  "typedef int t; typedef int *t;"               => "1: t was already defined as another type"
-  "int f(int a, int a);"                         => "1: there are two parameters named a"
-  "int f(int, void);"                            => "1: a parameter can't be void"
-  "int f(void)[2];"                              => "1: a function can't return an array or a function"
+  "typedef int v __attribute__((vector_size(16)));" => "1: the attribute vector_size isn't supported"
+  "struct s \{ _Alignas(3) char c; };"              => "1: 3 isn't a power of two up to 2^28"
+  "struct s \{ int *__attribute__((aligned(16))) p; };" => "1: packed and aligned aren't supported here"
+  "struct s \{ char c : 9; };"                      => "1: this bit-field can't be 9 bits wide"
+  "struct s \{ float f : 1; };"                     => "1: a bit-field has to be an integer"
+  "enum e f(void);"                                 => "1: enum e isn't defined"
+  "enum e : int8_t \{ A = 128 };"                   => "1: this enum's values don't fit in its type"
+  "enum \{ A = ~0ul, B };"                          => "1: B is too large"
+  "enum \{ A }; enum \{ A };"                       => "1: there are two choices named A"
+  "struct e; enum e \{ A };"                        => "1: the tag e is already in use"
+  "\nfoo f(void);"                                  => "2: expected a type, but found 'foo'"
+  "int f(void)"                                     => "1: expected ';', but found the end of the file"
+  "long float x;"                                   => "1: long float isn't a type"
+  "struct s \{\n struct s inner; };"                => "2: this field's type has no known size"
+  "struct s \{ int a; };\nstruct s \{ int a; };"    => "2: struct s is defined twice"
+  "struct s; union s *u;"                           => "1: the tag of union s is used for another kind of type"
+  "struct s \{ int a; union \{ int a; }; };"        => "1: there are two fields named a"
+  "struct s \{ int a[]; int b; };"                  => "1: an array with no length has to be a struct's last field"
+  "struct s; struct s a[2];"                        => "1: this type has no known size"
+  "int a[-1];"                                      => "1: an array can't have -1 elements"
+  "int a[1 / 0];"                                   => "1: 1 / 0 has no value"
+  "int a[N];"                                       => "1: expected a constant, but found 'N'"
+  "int a[1L << 40][1L << 40];"                      => "1: this array is too large"
+  "struct s \{ char a[1L << 56], b; };"             => "1: struct s is too large"
+  "int f(int); int f(long);"                        => "1: f was already declared with another type"
+  "typedef int t; typedef int *t;"                  => "1: t was already defined as another type"
+  "int f(int a, int a);"                            => "1: there are two parameters named a"
+  "int f(int, void);"                               => "1: a parameter can't be void"
+  "int f(void)[2];"                                 => "1: a function can't return an array or a function"
 }
 
 test "deep nesting is refused before it overflows the stack" {

@@ -1,7 +1,7 @@
 // Definitions of structs and unions.
 part of parser
 
-// A member as it's written. One without a name is an anonymous struct or union.
+// A member as it's written. One without a name is padding, or an anonymous struct or union.
 data DeclaredMember { declared: Declared, member: Member }
 
 fn Parser.parse_record(edit self) -> TypeId {
@@ -9,6 +9,8 @@ fn Parser.parse_record(edit self) -> TypeId {
 
   opening = @lexer.advance()
   kind: layout.Kind = if opening.text == "union" { :union } else { :struct }
+  var attributes = Attributes {}
+  @parse_attributes(edit attributes)
   tag = @eat_name()
   if tag is none and @lexer.token.text != "\{" { fail @lexer.expected("a name or '\{'") }
 
@@ -17,13 +19,14 @@ fn Parser.parse_record(edit self) -> TypeId {
 
   var members = List<DeclaredMember>()
   while not @lexer.eat("}") { @parse_members(edit members) }
+  @parse_attributes(edit attributes)
 
   if @release.records[id].body is not none {
     fail Invalid { line: opening.line, message: "{@release.records[id].title()} is defined twice" }
   }
 
   @release.records[id].line = opening.line
-  @release.records[id].body = @lay_out_body(@release.records[id], members)
+  @release.records[id].body = @lay_out_body(@release.records[id], members, attributes)
   type_id
 }
 
@@ -52,39 +55,85 @@ fn Parser.parse_members(edit self, edit members: List<DeclaredMember>) {
   }
 
   loop {
-    declared = @parse_declared(specifiers)
-    if declared.name is none and not @is_anonymous_record(declared.type_id) {
-      fail @lexer.expected("a field's name")
-    }
-
-    shape = @release.shape(declared.type_id)
-      else fail Invalid { line: declared.line, message: "this field's type has no known size" }
-
-    members.push(DeclaredMember { declared, member: Member { shape } })
+    members.push(@parse_member(specifiers))
     if not @lexer.eat(",") { break }
   }
 
   @lexer.demand(";")
 }
 
+fn Parser.parse_member(edit self, specifiers: Specifiers) -> DeclaredMember {
+  declared = @parse_declared(specifiers)
+  is_named = declared.name is not none
+  var attributes = copy declared.attributes, bit_width: BitWidth? = none
+  if @lexer.eat(":") {
+    bit_width = @parse_bit_width(declared)
+    @parse_attributes(edit attributes)
+    if attributes.alignment is not none or @release.alias_alignment(declared.type_id) is not none {
+      fail @lexer.error("an aligned bit-field isn't supported")
+    }
+  } else if not is_named {
+    if not @is_anonymous_record(declared.type_id) { fail @lexer.expected("a field's name") }
+    if attributes != Attributes {} {
+      fail @lexer.error("packed and aligned aren't supported here")
+    }
+  }
+
+  shape = @release.shape(declared.type_id)
+    else fail Invalid { line: declared.line, message: "this field's type has no known size" }
+
+  min_alignment = attributes.alignment else 1
+  DeclaredMember {
+    declared,
+    member: Member { shape, bit_width, is_named, is_packed: attributes.is_packed, min_alignment },
+  }
+}
+
+fn Parser.parse_bit_width(edit self, declared: Declared) -> BitWidth {
+  widest = match @release.scalar(declared.type_id) {
+    some(:bool) => 1
+    some(scalar) if scalar.is_integer() => 8 * scalar.size
+    else => fail @lexer.error("a bit-field has to be an integer")
+  }
+
+  width = @parse_expression().value
+  narrowest = if declared.name is none { 0 } else { 1 }
+  if not narrowest <= width <= widest {
+    fail @lexer.error("this bit-field can't be {width} bits wide")
+  }
+
+  BitWidth(width)
+}
+
 fn Parser.is_anonymous_record(self, type_id: TypeId) -> Bool {
   @release.declared_form(type_id) is :record(id) and @release.records[id].name is none
 }
 
-fn Parser.lay_out_body(self, record: Record, members: [DeclaredMember]) -> Body {
-  placed = layout.lay_out(record.kind, members.map(written => written.member))
+fn Parser.lay_out_body(
+  self,
+  record: Record,
+  members: [DeclaredMember],
+  attributes: Attributes,
+) -> Body {
+  min_alignment = attributes.alignment else 1
+  with_packing = members.map(written => Member {
+    ..written.member,
+    is_packed: written.member.is_packed or attributes.is_packed,
+  })
+
+  placed = layout.lay_out(record.kind, with_packing, min_alignment)
     else fail Invalid { line: record.line, message: "{record.title()} is too large" }
 
   var fields = List<Field>()
   for at, written in members {
-    Declared { name, type_id, line } = written.declared
+    Declared { name, type_id, line, .. } = written.declared
     offset = placed.offsets[at]
     if @is_open_array(type_id) and (record.kind is :union or at + 1 < members.size) {
       fail Invalid { line, message: "an array with no length has to be a struct's last field" }
     }
 
     if name is some(field_name) {
-      fields.push(Field { name: field_name, type_id, line, offset, member: written.member })
+      fields.push(Field { name: field_name, type_id, line, offset, member: with_packing[at] })
     } else if @release.form(type_id) is :record(id) and @release.records[id].body is some(inner) {
       for field in inner.fields {
         fields.push(Field { ..field, offset: offset + field.offset })
@@ -99,5 +148,5 @@ fn Parser.lay_out_body(self, record: Record, members: [DeclaredMember]) -> Body 
     }
   }
 
-  Body { shape: placed.shape, fields }
+  Body { shape: placed.shape, fields, is_packed: attributes.is_packed, min_alignment }
 }

@@ -49,7 +49,8 @@ pub data Signature { result: TypeId, parameters: List<Parameter>, is_variadic: B
 // An array parameter keeps its array type, which shows that callers allocate the elements.
 pub data Parameter { name: Str?, type_id: TypeId }
 
-pub data Alias { name: Str, target: TypeId, line: Int }
+// An alias's alignment replaces its target's, whether it's higher or lower.
+pub data Alias { name: Str, target: TypeId, line: Int, alignment: Alignment? = none }
 
 pub data Record {
   kind: layout.Kind,
@@ -59,7 +60,7 @@ pub data Record {
 }
 
 // The fields of an anonymous struct or union are listed as those of the record around it.
-pub data Body { shape: Shape, fields: List<Field> }
+pub data Body { shape: Shape, fields: List<Field>, is_packed: Bool, min_alignment: Alignment }
 
 pub data Field { name: Str, type_id: TypeId, line: Int, offset: BitCount, member: Member }
 
@@ -72,6 +73,7 @@ type Entry {
   form: Form,
   resolved: TypeId?,  // For an alias, this is the type at the end of its chain of aliases.
   shape: Shape?,      // An alias or a record has none here, since a record may be defined later.
+  alias_alignment: Alignment? = none,
 }
 
 pub type Release {
@@ -100,8 +102,9 @@ pub fn Release.add(edit self, take form: Form) -> TypeId {
     :void | :array(_) | :function(_) | :record(_) | :alias(_) => none
   }
 
-  resolved: TypeId? = if form is :alias(alias) { @resolve(alias.target) } else { none }
-  @push(Entry { form, resolved, shape })
+  :alias(alias) = form else return @push(Entry { form, resolved: none, shape })
+  alias_alignment = alias.alignment else @alias_alignment(alias.target)
+  @push(Entry { form, resolved: @resolve(alias.target), shape, alias_alignment })
 }
 
 pub fn Release.add_record(edit self, take record: Record) -> TypeId {
@@ -130,8 +133,12 @@ pub fn Release.form(self, id: TypeId) -> read Form { @types[@resolve(id)].form }
 // Returns none for void, a function and a record that isn't defined.
 pub fn Release.shape(self, id: TypeId) -> Shape? {
   entry = @types[@resolve(id)]
-  if entry.form is :record(record) { @records[record].body?.shape } else { entry.shape }
+  shape = try if entry.form is :record(record) { @records[record].body?.shape } else { entry.shape }
+  Shape { size: shape.size, alignment: @alias_alignment(id) else shape.alignment }
 }
+
+// The alignment that a typedef has given this type, if any has.
+pub fn Release.alias_alignment(self, id: TypeId) -> Alignment? { @types[id].alias_alignment }
 
 // The scalar that holds a value of this type, if it's a number or an enum.
 pub fn Release.scalar(self, id: TypeId) -> Scalar? {

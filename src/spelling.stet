@@ -1,5 +1,5 @@
 // Writes types and positions as a C programmer would.
-import ./release { Release, Signature, TypeId }
+import ./release { Field, Release, Signature, TypeId }
 
 // Spells a type with its aliases expanded, so that it shows what a compiled program sees.
 pub fn spell(release: Release, id: TypeId) -> Text { spell_type(release, id, expands: true) }
@@ -50,6 +50,12 @@ fn join(base: Str, declarator: Str) -> Text {
   } else {
     "{base} {declarator}"
   }
+}
+
+// Spells a field's type, with its width if it's a bit-field.
+pub fn spell_field(release: Release, field: Field) -> Text {
+  spelled = spell(release, field.type_id)
+  if field.member.bit_width is some(width) { "{spelled}:{width}" } else { spelled }
 }
 
 // Spells an offset in bytes, followed by the bit if it's inside one.
