@@ -191,6 +191,26 @@ pub fn Release.pointee(self, id: TypeId) -> TypeId? {
   }
 }
 
+// The names of all records and enums.
+pub fn Release.type_names(self) -> Set<Str> {
+  var names = Set<Str>.of(@records.filter_map(record => record.name))
+  names.extend(@enumerations.filter_map(enumeration => enumeration.name))
+  names
+}
+
+// The enum that declares each choice.
+pub fn Release.choice_owners(self) -> Map<Str, EnumerationId> {
+  var owners = Map<Str, EnumerationId>()
+  for id: EnumerationId, enumeration in @enumerations {
+    for choice in enumeration.choices { owners[choice.name] = id }
+  }
+
+  owners
+}
+
+// Whether callers who only have a pointer to this record know nothing of its layout.
+pub fn Record.is_opaque(self) -> Bool { @body is none }
+
 pub fn Record.title(self) -> Text {
   if @name is some(name) { "{@kind.name} {name}" } else { "unnamed {@kind.name}" }
 }

@@ -1,0 +1,42 @@
+// Says how an old program reaches a type.
+import ./release { Parameter }
+import ./spelling { spell }
+import ./walk { PairId, Releases, Slot, Subject, Walk }
+
+// Spells the chain from a public function to a pair, in the old release's names and types. Each
+// link is a parameter, a result or a field of the type in the link before it.
+pub fn spell_chain(releases: Releases, walked: Walk, last: PairId) -> Text {
+  var links = List<Text>(), id = last
+  loop {
+    match walked.pairs[id].origin {
+      :function(name) => {
+        links.push("{name}()")
+        links.reverse()
+        return links.join(" > ")
+      }
+      :slot(owner, slot) => {
+        links.push(spell_link(releases, walked.pairs[owner].subject, slot))
+        id = owner
+      }
+    }
+  }
+}
+
+fn spell_link(releases: Releases, owner: Subject, slot: Slot) -> Text {
+  older = releases.older
+  match (owner, slot) {
+    (:signature(id, _), :result) => "result: {spell(older, older.signature(id).result)}"
+    (:signature(id, _), :parameter(at)) => {
+      parameter = older.signature(id).parameters[at]
+      "{parameter_label(parameter, at)}: {spell(older, parameter.type_id)}"
+    }
+    (:record(id, _), :field(at)) if older.records[id].body is some(body) => {
+      "field {body.fields[at].name}: {spell(older, body.fields[at].type_id)}"
+    }
+    else => panic("a slot belongs to its owner")
+  }
+}
+
+pub fn parameter_label(parameter: Parameter, at: Size) -> Text {
+  if parameter.name is some(name) { "parameter {name}" } else { "parameter {at + 1}" }
+}

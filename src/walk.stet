@@ -1,0 +1,322 @@
+// Follows the types of two releases side by side, from the public functions.
+//
+// Types are paired by where they're used, and not by name. The walk is breadth first and visits
+// each pair once, so it ends on recursive types, and each pair's chain is a shortest one.
+import ./matching { Item, Step }
+import ./release { Body, EnumerationId, RecordId, Release, Signature, TypeId }
+
+pub type PairId = index of Walk.pairs
+
+// Each case has the old release's type, and then the new one's.
+pub type Subject =
+  | signature(TypeId, TypeId)
+  | record(RecordId, RecordId)
+  | enumeration(EnumerationId, EnumerationId)
+
+// A place in an old type that has a type of its own.
+pub type Slot = result | parameter(Size) | field(Size)
+
+pub type Origin = function(name: Str) | slot(owner: PairId, slot: Slot)
+
+// How callers come to depend on a type's layout.
+pub type Exposure = passed | embedded | allocated
+
+// A difference between two types that matters to a compiled program. `alias` is the innermost
+// typedef that both releases use around the difference, if there is one.
+pub data Mismatch { kind: MismatchKind, alias: (TypeId, TypeId)? }
+pub type MismatchKind = type_changed | realigned(older: Int, newer: Int)
+
+// How a slot's two types relate. `held` is the record or enum whose bytes are in the slot itself.
+pub data Relation { mismatch: Mismatch? = none, held: PairId? = none }
+
+pub data Pair {
+  subject: Subject,
+  origin: Origin,
+  exposure: Exposure,
+  steps: List<Step> = [],          // These match up the parameters, the fields or the choices.
+  relations: List<Relation> = [],  // There's one for each step, and then one for a result.
+}
+
+pub type Walk {
+  pub readonly pairs: List<Pair> = [],
+  pub readonly handles: Set<RecordId> = Set(),
+  seen: Map<Subject, PairId> = Map(),
+  old_names: Set<Str>,
+  new_names: Set<Str>,
+  renamed_handles: Map<RecordId, RecordId> = Map(),
+  new_choices: Map<Str, EnumerationId>,
+}
+
+pub data Releases { older: read Release, newer: read Release }
+
+pub fn walk(releases: Releases) -> Walk {
+  var walked = Walk {
+    old_names: releases.older.type_names(),
+    new_names: releases.newer.type_names(),
+    new_choices: releases.newer.choice_owners(),
+  }
+
+  for name, function in releases.older.functions {
+    successor = releases.newer.functions.get(name) else continue
+    subject: Subject = :signature(function.type_id, successor.type_id)
+    walked.pairs.push(Pair { subject, origin: :function(name), exposure: :passed })
+  }
+
+  var next = 0
+  while next < walked.pairs.size {
+    walked.expand(releases, PairId.at(walked.pairs, next))
+    next += 1
+  }
+
+  walked
+}
+
+fn Walk.expand(edit self, releases: Releases, id: PairId) {
+  Releases { older, newer } = releases
+  match @pairs[id].subject {
+    :signature(a, b) => @expand_signatures(releases, id, older.signature(a), newer.signature(b))
+    :record(a, b) => if older.records[a].body is some(old_body)
+        and newer.records[b].body is some(new_body) {
+      @expand_bodies(releases, id, old_body, new_body)
+    }
+    :enumeration(a, b) => {
+      old_items = older.enumerations[a].choices.map(choice => Item {
+        name: choice.name,
+        place: (choice.value, 0),
+      })
+
+      new_items = newer.enumerations[b].choices.map(choice => Item {
+        name: choice.name,
+        place: (choice.value, 0),
+      })
+
+      @pairs[id].steps = matching.match_up(old_items, new_items)
+    }
+  }
+}
+
+// A position only identifies a parameter while the count stays the same.
+fn parameter_items(signature: Signature) -> List<Item> {
+  count = signature.parameters.size
+  List.filled_by(count, at => Item { name: signature.parameters[at].name, place: (at, count) })
+}
+
+fn Walk.expand_signatures(
+  edit self,
+  releases: Releases,
+  id: PairId,
+  older: Signature,
+  newer: Signature,
+) {
+  steps = matching.match_up(parameter_items(older), parameter_items(newer))
+  var relations = List<Relation>.filled(steps.size, Relation {})
+  for at, step in steps {
+    :kept(kept) = step else continue
+    types = (older.parameters[kept.older].type_id, newer.parameters[kept.newer].type_id)
+    relations[at] = @relate(releases, types, id, :parameter(kept.older))
+  }
+
+  relations.push(@relate(releases, (older.result, newer.result), id, :result))
+  @pairs[id].steps = steps
+  @pairs[id].relations = relations
+}
+
+fn field_items(body: Body) -> List<Item> {
+  body.fields.map(field => Item { name: field.name, place: (field.offset, field.member.bits()) })
+}
+
+fn Walk.expand_bodies(edit self, releases: Releases, id: PairId, older: Body, newer: Body) {
+  steps = matching.match_up(field_items(older), field_items(newer))
+  var relations = List<Relation>.filled(steps.size, Relation {})
+  for at, step in steps {
+    :kept(kept) = step else continue
+    types = (older.fields[kept.older].type_id, newer.fields[kept.newer].type_id)
+    relations[at] = @relate(releases, types, id, :field(kept.older))
+  }
+
+  @pairs[id].steps = steps
+  @pairs[id].relations = relations
+}
+
+fn Walk.visit(edit self, subject: Subject, origin: Origin, exposure: Exposure) -> PairId {
+  from origin
+
+  if @seen.get(subject) is some(known) { return known }
+  @pairs.push(Pair { subject, origin, exposure })
+  id = PairId.at(@pairs, @pairs.size - 1)
+  @seen[subject] = id
+  id
+}
+
+// Peels pointers and arrays off a slot's two types together, and visits what's inside them.
+fn Walk.relate(
+  edit self,
+  releases: Releases,
+  types: (TypeId, TypeId),
+  owner: PairId,
+  slot: Slot,
+) -> Relation {
+  Releases { older, newer } = releases
+  var a = types.0, b = types.1, alias: (TypeId, TypeId)? = none, mismatch: Mismatch? = none
+  var exposure: Exposure = if slot is :field(_) { :embedded } else { :passed }
+  var realignment: Mismatch? = none, is_in_slot = true, is_pointee = false
+  loop {
+    alias = releases.shared_alias(a, b) else alias
+    changed = Mismatch { kind: :type_changed, alias }
+    is_parameter = is_in_slot and slot is :parameter(_)
+    layer = releases.peel(a, b, is_parameter) else break
+    if layer.is_resized { mismatch = mismatch else changed }
+    if layer.is_indirect {
+      is_in_slot = false
+      exposure = :allocated
+    }
+
+    is_pointee = older.form(a) is :pointer(_)
+    realignment = realignment else releases.realignment(a, b, alias)
+    (a, b) = (layer.older, layer.newer)
+  }
+
+  origin: Origin = :slot(owner, slot)
+  var held: PairId? = none
+  match @pair_cores(releases, a, b, is_pointee) {
+    :same => {}
+    :different => mismatch = mismatch else Mismatch { kind: :type_changed, alias }
+    :depends_on(subject) => {
+      id = @visit(subject, origin, exposure)
+      if is_in_slot { held = id }
+    }
+    :handle => return Relation { mismatch }
+  }
+
+  Relation { mismatch: mismatch else realignment else releases.realignment(a, b, alias), held }
+}
+
+// What's inside a pointer or an array in each release.
+data Layer { older: TypeId, newer: TypeId, is_indirect: Bool, is_resized: Bool = false }
+
+fn Releases.peel(self, a: TypeId, b: TypeId, is_parameter: Bool) -> Layer? {
+  layer = Layer { older: try @older.pointee(a), newer: try @newer.pointee(b), is_indirect: true }
+  match (@older.form(a), @newer.form(b)) {
+    (:array(x), :array(y)) if is_parameter => {
+      // The library may now use more elements than an old caller passes.
+      is_resized = x.length is some(had) and y.length is some(has) and had != has
+      Layer { ..layer, is_resized }
+    }
+    (:array(x), :array(y)) => Layer {
+      ..layer,
+      is_indirect: false,
+      is_resized: (x.length else 0) != (y.length else 0),
+    }
+    (:pointer(_), :pointer(_)) => layer
+    else => if is_parameter { layer } else { none }
+  }
+}
+
+// Returns the innermost typedef that both types are declared through.
+fn Releases.shared_alias(self, outer_a: TypeId, outer_b: TypeId) -> (TypeId, TypeId)? {
+  var a = outer_a, b = outer_b, found: (TypeId, TypeId)? = none
+  while @older.declared_form(a) is :alias(x)
+      and @newer.declared_form(b) is :alias(y)
+      and x.name == y.name {
+    found = (a, b)
+    (a, b) = (x.target, y.target)
+  }
+
+  found
+}
+
+// Finds a change of alignment that comes from an attribute on a typedef.
+fn Releases.realignment(self, a: TypeId, b: TypeId, alias: (TypeId, TypeId)?) -> Mismatch? {
+  if @older.alias_alignment(a) == @newer.alias_alignment(b) { return none }
+  had = (try @older.shape(a)).alignment
+  has = (try @newer.shape(b)).alignment
+  if had == has { none } else { Mismatch { kind: :realigned(had, has), alias } }
+}
+
+type Verdict = same | different | handle | depends_on(Subject)
+
+// Judges the two types that are left when no more can be peeled off.
+fn Walk.pair_cores(
+  edit self,
+  releases: Releases,
+  a: TypeId,
+  b: TypeId,
+  is_pointee: Bool,
+) -> Verdict {
+  Releases { older, newer } = releases
+  if is_pointee and older.form(a) is :record(x) and older.records[x].is_opaque() {
+    @handles.add(x)
+    return if @is_same_handle(releases, x, b) { :handle } else { :different }
+  }
+
+  if is_pointee and is_raw_memory(older, a) and is_raw_memory(newer, b) { return :same }
+  match (older.form(a), newer.form(b)) {
+    (:void, :void) => :same
+    (:void, :record(y)) if is_pointee and newer.records[y].is_opaque() => :handle
+    (:function(_), :function(_)) => :depends_on(:signature(older.resolve(a), newer.resolve(b)))
+    (:record(x), :record(y)) => if @is_swap(older.records[x].name, newer.records[y].name) {
+      :different
+    } else if older.records[x].body is none {
+      :handle  // This is a parameter or a result that no old program could have used.
+    } else {
+      :depends_on(:record(x, y))
+    }
+    (:enumeration(x), :enumeration(y)) => if @is_swap(
+      older.enumerations[x].name,
+      newer.enumerations[y].name,
+    ) {
+      :different
+    } else {
+      :depends_on(:enumeration(x, y))
+    }
+    (:enumeration(x), :scalar(y)) => @pair_enum_with_integer(releases, x, y)
+    (:scalar(x), :enumeration(y)) => if x.is_integer()
+        and x.size == newer.enumerations[y].scalar.size {
+      :same
+    } else {
+      :different
+    }
+    (:scalar(x), :scalar(y)) if x.size == y.size and x.encoding == y.encoding => :same
+    else => :different
+  }
+}
+
+// A pointer to void or to any kind of char is a pointer to plain bytes.
+fn is_raw_memory(release: Release, id: TypeId) -> Bool {
+  release.form(id) is :void | :scalar(:char | :schar | :uchar)
+}
+
+// Whether one type was put in place of another, given that both releases declare both. Any other
+// change of name is a renaming.
+fn Walk.is_swap(self, old_name: Str?, new_name: Str?) -> Bool {
+  (some(had), some(has)) = (old_name, new_name) else return false
+  had != has and @new_names.has(had) and @old_names.has(has)
+}
+
+// A handle may be renamed, or become a `void *`. But old programs pass it from one function to
+// another, so it can't be split into two types.
+fn Walk.is_same_handle(edit self, releases: Releases, handle: RecordId, successor: TypeId) -> Bool {
+  :record(id) = releases.newer.form(successor) else return releases.newer.form(successor) is :void
+  name = releases.older.records[handle].name
+  if name == releases.newer.records[id].name { return true }
+  if name is some(had) and @new_names.has(had) { return false }
+  @renamed_handles.get_or_insert(handle, id) == id
+}
+
+// An enum may become an integer of its size, as long as its choices are still there to be compared.
+fn Walk.pair_enum_with_integer(
+  self,
+  releases: Releases,
+  id: EnumerationId,
+  integer: release.Scalar,
+) -> Verdict {
+  older = releases.older.enumerations[id]
+  if not integer.is_integer() or integer.size != older.scalar.size { return :different }
+  for choice in older.choices {
+    successor = @new_choices.get(choice.name) else continue
+    if releases.newer.enumerations[successor].scalar.size != integer.size { break }
+    return :depends_on(:enumeration(id, successor))
+  }
+
+  :different
+}
