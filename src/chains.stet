@@ -1,7 +1,20 @@
 // Says how an old program reaches a type.
 import ./release { Parameter }
 import ./spelling { spell }
-import ./walk { PairId, Releases, Slot, Subject, Walk }
+import ./walk { Pair, PairId, Releases, Slot, Subject, Walk }
+
+// Names a pair by its old type, and by its new one too if that has another name.
+pub fn title(releases: Releases, pair: Pair) -> Text {
+  if pair.origin is :function(name) { return "function {name}" }
+  Releases { older, newer } = releases
+  (had, has) = match pair.subject {
+    :signature(id, _) => return "callback {spell(older, id)}"
+    :record(a, b) => (older.records[a].title(), newer.records[b].title())
+    :enumeration(a, b) => (older.enumerations[a].title(), newer.enumerations[b].title())
+  }
+
+  if had == has { had } else { "{had} (now {has})" }
+}
 
 // Spells the chain from a public function to a pair, in the old release's names and types. Each
 // link is a parameter, a result or a field of the type in the link before it.

@@ -16,14 +16,14 @@ fn Parser.parse_declared(edit self, specifiers: Specifiers) -> Declared {
   line = @lexer.token.line
   declarator = @parse_declarator()
   var type_id = specifiers.base
-  for derivation in take declarator.derivations { type_id = @derive(type_id, derivation) }
+  for derivation in take declarator.derivations { type_id = @derive(type_id, derivation, line) }
 
   var attributes = specifiers.attributes
   @parse_attributes(edit attributes)
   Declared { name: declarator.name, type_id, line, attributes }
 }
 
-fn Parser.derive(edit self, base: TypeId, take derivation: Derivation) -> TypeId {
+fn Parser.derive(edit self, base: TypeId, take derivation: Derivation, line: Int) -> TypeId {
   from derivation
 
   match take derivation {
@@ -42,7 +42,7 @@ fn Parser.derive(edit self, base: TypeId, take derivation: Derivation) -> TypeId
         fail @lexer.error("a function can't return an array or a function")
       }
 
-      @release.add(:function(Signature { result: base, parameters, is_variadic }))
+      @release.add(:function(Signature { result: base, parameters, is_variadic, line }))
     }
   }
 }

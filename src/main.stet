@@ -2,15 +2,20 @@
 import cli
 import io
 import system
+import ./compare
 import ./lexer
 import ./listing
 import ./parser
 import ./release { Release }
+import ./report { Report }
+import ./walk { Releases }
 
 // Finds the changes to a C library's declarations that break programs already compiled against it.
 data Options { command: Command }
 
 type Command =
+  // explain what breaks, and exit with 1 if anything does
+  | compare(old_file: cli.File, new_file: cli.File)
   | layout(file: cli.File)  // print the layout of each type in a release
 
 Options is cli.Cli { command as "COMMAND" }
@@ -31,14 +36,31 @@ fn parse_release(file: cli.File, source: Str) -> Release {
   }
 }
 
+fn compare_files(old_file: cli.File, new_file: cli.File) -> u8 {
+  old_source = read_source(old_file)
+  new_source = read_source(new_file)
+  older = parse_release(old_file, old_source)
+  newer = parse_release(new_file, new_source)
+
+  releases = Releases { older, newer }
+  walked = walk.walk(releases)
+  findings = compare.compare(releases, walked)
+  written = Report { releases, walked, old_file: old_file.text(), new_file: new_file.text() }
+  io.with_stdout(add => written.write(findings, add))
+  if findings.break_count() == 0 { 0 } else { 1 }
+}
+
+fn list_file(file: cli.File) -> u8 {
+  source = read_source(file)
+  output = listing.list_layouts(parse_release(file, source))
+  io.with_stdout(add => add(output))
+  0
+}
+
 fn run(command: Command) -> u8 {
   match command {
-    :layout(file) => {
-      source = read_source(file)
-      output = listing.list_layouts(parse_release(file, source))
-      io.with_stdout(add => add(output))
-      0
-    }
+    :compare(old_file, new_file) => compare_files(old_file, new_file)
+    :layout(file) => list_file(file)
   }
 }
 

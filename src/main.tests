@@ -35,3 +35,47 @@ test "input that can't be used exits with 2, and says where" with scenarios {
     expect run_command("layout").exit_code == 2
   })
 }
+
+fn compare_texts(old_source: Str, new_source: Str) -> CommandResult {
+  write_file("old.h", old_source)
+  write_file("new.h", new_source)
+  run_command("compare old.h new.h")
+}
+
+test "compare exits with 0 if nothing breaks, and says what it compared" with scenarios {
+  with_tool(() => {
+    source = "struct size \{ int w, h; }; struct window *open(struct size);"
+    expect compare_texts(source, source) == CommandResult {
+      stdout: """
+        No breaks.
+        Compared 1 function, 1 record and 0 enums.
+        Held only by handle, and free to change: struct window.
+
+        """,
+    }
+  })
+}
+
+test "compare exits with 1 if a signature breaks" with scenarios {
+  with_tool(() => {
+    older = "void on_key(void (*handler)(char key));\nvoid beep(void);"
+    expect compare_texts(older, "\nvoid on_key(void (*handler)(int key));") == CommandResult {
+      exit_code: 1,
+      stdout: """
+        1. callback void (char): parameter key changed type (new.h:2)
+           callback void (char)
+             via on_key() > parameter handler: void (*)(char)
+             type of parameter key: char (1 byte) -> int (4 bytes)
+
+        2. function beep was removed (old.h:2)
+           function beep
+             via beep()
+             signature: void (void) -> absent
+
+        2 breaks from 2 root causes.
+        Compared 2 functions, 0 records and 0 enums.
+
+        """,
+    }
+  })
+}

@@ -44,7 +44,7 @@ pub type Form =
   | alias(Alias)
 
 pub data Array { element: TypeId, length: ByteCount? }
-pub data Signature { result: TypeId, parameters: List<Parameter>, is_variadic: Bool }
+pub data Signature { result: TypeId, parameters: List<Parameter>, is_variadic: Bool, line: Int }
 
 // An array parameter keeps its array type, which shows that callers allocate the elements.
 pub data Parameter { name: Str?, type_id: TypeId }

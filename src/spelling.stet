@@ -2,19 +2,22 @@
 import ./release { Field, Release, Signature, TypeId }
 
 // Spells a type with its aliases expanded, so that it shows what a compiled program sees.
-pub fn spell(release: Release, id: TypeId) -> Text { spell_type(release, id, expands: true) }
+pub fn spell(release: Release, id: TypeId) -> Text { spell_type(release, id, "", expands: true) }
 
 // Spells a parameter list, such as "(int, char *, ...)". Aliases keep their names here, since a few
 // typedefs of callbacks could otherwise expand to an enormous text.
-pub fn spell_parameters(release: Release, signature: Signature) -> Text {
-  var parts =
-    signature.parameters.map(parameter => spell_type(release, parameter.type_id, expands: false))
+pub fn spell_parameters(release: Release, signature: Signature, with_names: Bool = false) -> Text {
+  var parts = signature.parameters.map(parameter => {
+    name = if with_names { parameter.name else "" } else { "" }
+    spell_type(release, parameter.type_id, name, expands: false)
+  })
+
   if signature.is_variadic { parts.push("...") }
   if parts.is_empty() { "(void)" } else { "({parts.join(", ")})" }
 }
 
-fn spell_type(release: Release, outermost: TypeId, expands: Bool) -> Text {
-  var declarator = "", id = outermost
+fn spell_type(release: Release, outermost: TypeId, name: Str, expands: Bool) -> Text {
+  var declarator: Text = name, id = outermost
   loop {
     match if expands { release.form(id) } else { release.declared_form(id) } {
       :void => return join("void", declarator)

@@ -11,7 +11,8 @@ test "pointers, arrays and functions nest as in C" {
   expect spell(release, row) == "int[3]" and spell(release, row_pointer) == "int (*)[3]"
 
   parameters: List<Parameter> = [Parameter { name: "rows", type_id: row_pointer }]
-  function = release.add(:function(Signature { result: pointer, parameters, is_variadic: true }))
+  function =
+    release.add(:function(Signature { result: pointer, parameters, is_variadic: true, line: 1 }))
   callback = release.add(:pointer(function))
   expect spell(release, callback) == "int *(*)(int (*)[3], ...)"
 }
@@ -22,7 +23,8 @@ test "an alias is expanded, except in a parameter list" {
   alias = release.add(:alias(Alias { name: "node_t", target: node, line: 1 }))
   pointer = release.add(:pointer(alias))
   parameters: List<Parameter> = [Parameter { name: none, type_id: pointer }]
-  function = release.add(:function(Signature { result: pointer, parameters, is_variadic: false }))
+  function =
+    release.add(:function(Signature { result: pointer, parameters, is_variadic: false, line: 1 }))
   expect spell(release, function) == "struct node *(node_t *)"
   expect release.shape(alias) is none
 }

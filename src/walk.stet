@@ -156,7 +156,6 @@ fn Walk.relate(
   owner: PairId,
   slot: Slot,
 ) -> Relation {
-  Releases { older, newer } = releases
   var a = types.0, b = types.1, alias: (TypeId, TypeId)? = none, mismatch: Mismatch? = none
   var exposure: Exposure = if slot is :field(_) { :embedded } else { :passed }
   var realignment: Mismatch? = none, is_in_slot = true, is_pointee = false
@@ -171,7 +170,7 @@ fn Walk.relate(
       exposure = :allocated
     }
 
-    is_pointee = older.form(a) is :pointer(_)
+    is_pointee = releases.older.form(a) is :pointer(_)
     realignment = realignment else releases.realignment(a, b, alias)
     (a, b) = (layer.older, layer.newer)
   }

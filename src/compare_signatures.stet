@@ -1,0 +1,83 @@
+// Public functions and callbacks.
+part of compare
+
+fn Comparison.find_removed_functions(edit self) {
+  for name, function in @older.functions {
+    if @newer.functions.has(name) { continue }
+    cause = @findings.add_cause("function {name} was removed", :old_line(function.line))
+    older = spell(@older, function.type_id)
+    @findings.add_break(cause, Break {
+      site: :removed_function(name),
+      aspect: "signature",
+      older,
+      newer: absent,
+    })
+  }
+}
+
+fn Comparison.compare_signatures(
+  edit self,
+  site: PairId,
+  pair: Pair,
+  older: Signature,
+  newer: Signature,
+) {
+  if not keeps_positions(pair) or older.is_variadic != newer.is_variadic {
+    cause = @findings.add_cause("{@title(pair)}: its parameters changed", :new_line(newer.line))
+    had = spelling.spell_parameters(@older, older, with_names: true)
+    @add_break(
+      cause,
+      site,
+      "parameters",
+      had,
+      spelling.spell_parameters(@newer, newer, with_names: true),
+    )
+  }
+
+  for at, relation in pair.relations {
+    mismatch = relation.mismatch else continue
+    if at == pair.steps.size and @is_ignored_result(pair, older, newer) { continue }
+    _ = @report_mismatch(site, @describe_slot(pair, at, older, newer), mismatch)
+  }
+}
+
+fn keeps_positions(pair: Pair) -> Bool {
+  pair.steps.all(step => step is :kept(kept) and kept.older == kept.newer)
+}
+
+// Old callers never look at the register in which a public function now returns a value. That
+// doesn't go for a callback, whose result the library would now read.
+fn Comparison.is_ignored_result(self, pair: Pair, older: Signature, newer: Signature) -> Bool {
+  is_in_register = match @newer.scalar(newer.result) {
+    some(scalar) => scalar.encoding is not :x87  // A caller has to pop an x87 register.
+    none => @newer.form(newer.result) is :pointer(_)
+  }
+
+  pair.origin is :function(_) and @older.form(older.result) is :void and is_in_register
+}
+
+// Describes the parameter or the result that one of a pair's relations is about.
+fn Comparison.describe_slot(
+  self,
+  pair: Pair,
+  at: Size,
+  older: Signature,
+  newer: Signature,
+) -> Retyped {
+  result = Retyped {
+    owner: @title(pair),
+    label: "result",
+    line: newer.line,
+    older: older.result,
+    newer: newer.result,
+  }
+
+  some(:kept(kept)) = pair.steps.get(at) else return result
+  parameter = older.parameters[kept.older]
+  label = chains.parameter_label(parameter, kept.older)
+  Retyped { ..result, label, older: parameter.type_id, newer: newer.parameters[kept.newer].type_id }
+}
+
+fn Comparison.title(self, pair: Pair) -> Text {
+  chains.title(Releases { older: @older, newer: @newer }, pair)
+}

@@ -1,0 +1,72 @@
+// Writes the findings for the library's maintainer.
+import ./chains
+import ./findings { Cause, Findings, Site }
+import ./walk { Exposure, Pair, Releases, Walk }
+import ./release
+
+pub data Report { releases: Releases, walked: read Walk, old_file: Str, new_file: Str }
+
+// Passes the report on a piece at a time, since long chains can make it far larger than its input.
+pub fn Report.write<E>(self, findings: Findings, add: fn([u8]) fails E) {
+  var cause_count = 0
+  for cause in findings.causes {
+    if cause.breaks.is_empty() { continue }
+    cause_count += 1
+    add("{cause_count}. {@heading(cause)}\n")
+    for at, found in cause.breaks {
+      if at == 0 or cause.breaks[at - 1].site != found.site { add(@introduce(found.site)) }
+      add("     {found.aspect}: {found.older} -> {found.newer}\n")
+    }
+
+    add("\n")
+  }
+
+  if cause_count == 0 {
+    add("No breaks.\n")
+  } else {
+    add("{count(findings.break_count(), "break")} from {count(cause_count, "root cause")}.\n")
+  }
+
+  add(@coverage())
+}
+
+fn Report.heading(self, cause: Cause) -> Text {
+  match cause.location {
+    :old_line(line) => "{cause.summary} ({@old_file}:{line})"
+    :new_line(line) => "{cause.summary} ({@new_file}:{line})"
+  }
+}
+
+fn Report.introduce(self, site: Site) -> Text {
+  match site {
+    :removed_function(name) => "   function {name}\n     via {name}()\n"
+    :pair(id) => {
+      chain = chains.spell_chain(@releases, @walked, id)
+      "   {chains.title(@releases, @walked.pairs[id])}\n     via {chain}\n"
+    }
+  }
+}
+
+// Says what was compared, so that "No breaks" can't be mistaken for more than it is.
+fn Report.coverage(self) -> Text {
+  var records = Set<release.RecordId>(), enums = Set<release.EnumerationId>()
+  for pair in @walked.pairs {
+    match pair.subject {
+      :record(id, _) => records.add(id)
+      :enumeration(id, _) => enums.add(id)
+      :signature(_, _) => {}
+    }
+  }
+
+  older = @releases.older
+  var text = "Compared {count(older.functions.size, "function")}, {count(records.size, "record")}"
+  text.add(" and {count(enums.size, "enum")}.\n")
+  handles = @walked.handles.difference(records).map(id => older.records[id].title())
+  if not handles.is_empty() {
+    text.add("Held only by handle, and free to change: {handles.join(", ")}.\n")
+  }
+
+  text
+}
+
+fn count(number: Int, noun: Str) -> Text { number.with_noun(noun, "{noun}s") }
