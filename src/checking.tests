@@ -8,8 +8,7 @@ pub fn check(old_source: Str, new_source: Str) -> List<Text> {
   older = parser.parse(old_source)
   newer = parser.parse(new_source)
   releases = Releases { older, newer }
-  findings = compare.compare(releases, walk.walk(releases))
-  findings.causes.filter(cause => not cause.breaks.is_empty()).map(cause => {
+  compare.compare(releases, walk.walk(releases)).map(cause => {
     breaks = cause.breaks.map(found => "{found.aspect}: {found.older} -> {found.newer}")
     "{cause.summary} | {breaks.join(" | ")}"
   })

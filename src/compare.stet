@@ -1,42 +1,104 @@
 // Compares each pair of types that the walk reached, and traces every break to an edit.
-part compare_signatures
+part compare_enums, compare_signatures
 
 import ./chains
-import ./findings { Break, CauseId, Findings, Location }
-import ./release { Release, Signature, TypeId }
+import ./constant
+import ./matching { Step }
+import ./findings { Break, Cause, CauseId, Findings, Location }
+import ./release { Enumeration, Release, Signature, TypeId }
 import ./spelling { spell, spell_bytes }
 import ./walk { Mismatch, Pair, PairId, Relation, Releases, Walk }
 
 // The value of something that only one release has.
 const absent = "absent"
 
+// The edits that changed a record's or an enum's size and alignment. Whatever moves because it
+// holds that type is listed under them too.
+data Blame { size: CauseId? = none, alignment: CauseId? = none }
+
 type Comparison {
   older: read Release,
   newer: read Release,
   findings: Findings,
+  blames: SideTable<PairId, Blame>,
+  renumbered: Map<Str, CauseId> = Map(),
   typedef_causes: Map<TypeId, CauseId> = Map(),
 }
 
-pub fn compare(releases: Releases, walked: Walk) -> Findings {
-  var comparison = Comparison {
-    older: releases.older,
-    newer: releases.newer,
-    findings: Findings.new(),
-  }
-
-  for id: PairId, pair in walked.pairs {
-    if pair.subject is :signature(a, b) {
-      comparison.compare_signatures(
-        id,
-        pair,
-        releases.older.signature(a),
-        releases.newer.signature(b),
-      )
+pub fn compare(releases: Releases, walked: Walk) -> List<Cause> {
+  Releases { older, newer } = releases
+  blames = SideTable<PairId, Blame>.filled(walked.pairs, Blame {})
+  var comparison = Comparison { older, newer, findings: Findings.new(), blames }
+  for id in dependency_order(walked) {
+    pair = walked.pairs[id]
+    match pair.subject {
+      :enumeration(a, b) => {
+        blame = comparison.compare_enums(id, pair, older.enumerations[a], newer.enumerations[b])
+        comparison.blames[id] = blame
+      }
+      :record(_, _) => {}
+      :signature(a, b) =>
+        comparison.compare_signatures(id, pair, older.signature(a), newer.signature(b))
     }
   }
 
   comparison.find_removed_functions()
-  comparison.findings
+  comparison.findings.into_root_causes()
+}
+
+// Puts each pair after those that it can pass blame to. C defines a choice before it's used.
+fn dependency_order(walked: Walk) -> List<PairId> {
+  var order = List.filled_by(walked.pairs.size, at => PairId.at(walked.pairs, at))
+  order.sort_by(id => match walked.pairs[id].subject {
+    :enumeration(older, _) => (0, Int(older))
+    :record(_, _) => (1, 0)
+    :signature(_, _) => (2, 0)
+  })
+
+  order
+}
+
+fn Comparison.title(self, pair: Pair) -> Text {
+  chains.title(Releases { older: @older, newer: @newer }, pair)
+}
+
+// Returns a cause for each step that adds or removes an item. Neighbors that were added or removed
+// together are one edit. The two functions give an item's name and line.
+fn Comparison.blame_runs(
+  edit self,
+  pair: Pair,
+  noun: Str,
+  old_item: fn(Size) -> (Str, Int),
+  new_item: fn(Size) -> (Str, Int),
+) -> List<CauseId?> {
+  var causes = List<CauseId?>()
+  for run in pair.steps.chunks_by(step => (step is :added(_), step is :removed(_))) {
+    cause: CauseId? = match run[0] {
+      :kept(_) => none
+      :removed(first) => {
+        names = List.filled_by(run.size, at => old_item(first + at).0)
+        @findings.add_cause(
+          "{@title(pair)}: {were(noun, names)} removed",
+          :old_line(old_item(first).1),
+        )
+      }
+      :added(first) => {
+        names = List.filled_by(run.size, at => new_item(first + at).0)
+        @findings.add_cause(
+          "{@title(pair)}: {were(noun, names)} added",
+          :new_line(new_item(first).1),
+        )
+      }
+    }
+
+    causes.grow_by(run.size, cause)
+  }
+
+  causes
+}
+
+fn were(noun: Str, names: [Str]) -> Text {
+  if names is [name] { "{noun} {name} was" } else { "{noun}s {names.join(", ")} were" }
 }
 
 fn Comparison.add_break(

@@ -75,3 +75,41 @@ test "a handle may be renamed, but not exchanged or split" {
   ]
   expect not is_compatible(older, "struct a *open(void); void close(struct b *f);")
 }
+
+fn check_enum(older: Str, newer: Str) -> List<Text> {
+  check("enum e \{ {older} }; void f(enum e);", "enum e \{ {newer} }; void f(enum e);")
+}
+
+test "choices may be appended, renamed, or moved with their values" {
+  expect check_enum("A, B, OLD_B = B", each("A, B, C", "A, X", "B = 1, A = 0", "N = -1, A, B"))
+    .is_empty()
+}
+
+test "renumbered choices are listed under the edit that pushed them" {
+  expect check_enum("A, B, C, D = 9, E", "A, X, Y, B, C, D = 9, E")
+    == ["enum e: choices X, Y were added | value of B: 1 -> 3 | value of C: 2 -> 4"]
+  expect check_enum("A, B, C", "A, C")
+    == ["enum e: choice B was removed | value of B: 1 -> absent | value of C: 2 -> 1"]
+  expect check_enum("A, B, C", "C, A, B") == [
+    "enum e: its choices were reordered | value of C: 2 -> 0 | value of A: 0 -> 1 | value of B: 1 -> 2",
+  ]
+  expect check_enum("A = 1, B, C = 8, ALL = A | C", "A = 2, B, C = 8, ALL = A | C") == [
+    "enum e: choice A was given another value | value of A: 1 -> 2 | value of B: 2 -> 3 | value of ALL: 9 -> 10",
+  ]
+}
+
+test "an enum's size follows its values and its underlying type" {
+  expect check_enum("A", "A, BIG = 1L << 32") == ["enum e: choice BIG was added | size: 4 -> 8"]
+  expect check("enum e \{ A }; void f(enum e);", "enum e : char \{ A }; void f(enum e);")
+    == ["enum e: its underlying type changed | size: 4 -> 1"]
+}
+
+test "choices are still compared when a parameter becomes an int" {
+  expect check("enum e \{ A }; void f(enum e);", "enum \{ X, A }; void f(int);")
+    == ["enum e (now unnamed enum): choice X was added | value of A: 0 -> 1"]
+  expect not is_compatible("enum e \{ A }; void f(enum e);", "void f(int);")
+}
+
+test "an enum that no public function reaches may change" {
+  expect is_compatible("enum e \{ A }; void f(int);", "enum e \{ X, A }; void f(int);")
+}

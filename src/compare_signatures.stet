@@ -77,7 +77,3 @@ fn Comparison.describe_slot(
   label = chains.parameter_label(parameter, kept.older)
   Retyped { ..result, label, older: parameter.type_id, newer: newer.parameters[kept.newer].type_id }
 }
-
-fn Comparison.title(self, pair: Pair) -> Text {
-  chains.title(Releases { older: @older, newer: @newer }, pair)
-}

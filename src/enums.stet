@@ -71,7 +71,9 @@ fn Parser.parse_choice(edit self, previous: i128?, fixed: Scalar?) -> Choice {
   line = @lexer.token.line
   name = @eat_name() else fail @lexer.expected("a choice's name")
   @skip_attributes()
-  written = if @lexer.eat("=") {
+  first_mention = @mentions.size
+  is_explicit = @lexer.eat("=")
+  written = if is_explicit {
     @parse_expression()
   } else {
     constant.narrowest((previous else -1) + 1)
@@ -91,5 +93,11 @@ fn Parser.parse_choice(edit self, previous: i128?, fixed: Scalar?) -> Choice {
     }
   }
 
-  Choice { name, value: written.value, line }
+  Choice {
+    name,
+    value: written.value,
+    line,
+    is_explicit,
+    mentions: @mentions.split_off(first_mention),
+  }
 }

@@ -51,7 +51,10 @@ fn Parser.parse_unary(edit self) -> Constant {
       known = match token.kind {
         :number => constant.parse_number(token.text)
         :character => constant.parse_character(token.text)
-        :word => @constants.get(token.text)
+        :word => {
+          @mentions.push(token.text)
+          @constants.get(token.text)
+        }
         :string | :symbol | :end => none
       }
 

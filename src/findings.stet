@@ -14,7 +14,7 @@ pub data Break { site: Site, aspect: Text, older: Text, newer: Text } where olde
 // An edit to the declarations. It's harmless if it has no breaks.
 pub data Cause { summary: Text, location: Location, breaks: List<Break> }
 
-pub type Findings { pub readonly causes: List<Cause> = [] }
+pub type Findings { causes: List<Cause> = [] }
 
 pub fn Findings.new() -> Findings { Findings {} }
 
@@ -23,8 +23,29 @@ pub fn Findings.add_cause(edit self, take summary: Text, location: Location) -> 
   CauseId.at(@causes, @causes.size - 1)
 }
 
+// For an edit that several breaks may discover, and that `known` remembers.
+pub fn Findings.add_cause_once(
+  edit self,
+  edit known: CauseId?,
+  take summary: Text,
+  location: Location,
+) -> CauseId {
+  cause = known else @add_cause(summary, location)
+  known = cause
+  cause
+}
+
 pub fn Findings.add_break(edit self, cause: CauseId, take found: Break) {
   @causes[cause].breaks.push(found)
 }
 
-pub fn Findings.break_count(self) -> Int { @causes.sum(cause => cause.breaks.size) }
+// Returns the edits that broke something, in the order of their lines.
+pub fn Findings.into_root_causes(take self) -> List<Cause> {
+  var causes = take @causes
+  causes.retain(cause => not cause.breaks.is_empty())
+  causes.sort_by_int(cause => match cause.location {
+    :old_line(line) | :new_line(line) => line
+  })
+
+  causes
+}

@@ -44,10 +44,10 @@ fn compare_files(old_file: cli.File, new_file: cli.File) -> u8 {
 
   releases = Releases { older, newer }
   walked = walk.walk(releases)
-  findings = compare.compare(releases, walked)
+  causes = compare.compare(releases, walked)
   written = Report { releases, walked, old_file: old_file.text(), new_file: new_file.text() }
-  io.with_stdout(add => written.write(findings, add))
-  if findings.break_count() == 0 { 0 } else { 1 }
+  io.with_stdout(add => written.write(causes, add))
+  if causes.is_empty() { 0 } else { 1 }
 }
 
 fn list_file(file: cli.File) -> u8 {

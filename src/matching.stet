@@ -8,6 +8,22 @@ pub data Kept { older: Size, newer: Size, is_in_order: Bool }
 
 pub type Step = removed(Size) | added(Size) | kept(Kept)
 
+pub fn Step.older(self) -> Size? {
+  match self {
+    :removed(at) => at
+    :added(_) => none
+    :kept(kept) => kept.older
+  }
+}
+
+pub fn Step.newer(self) -> Size? {
+  match self {
+    :removed(_) => none
+    :added(at) => at
+    :kept(kept) => kept.newer
+  }
+}
+
 // Matches items by name. Of those that are left, two in the same place are one that was renamed,
 // since a compiled program has no names. The steps are in the new order, with each removal right
 // after the item that it used to follow.

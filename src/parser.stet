@@ -21,6 +21,7 @@ type Parser {
   scalars: List<TypeId>,  // These are in the order of Scalar's cases.
   tags: Map<Str, TypeId> = Map(),
   constants: Map<Str, Constant> = Map(),
+  mentions: List<Str> = [],  // These are the choices that expressions have used, in order.
   typedefs: Map<Str, TypeId> = Map(),
   standard_typedefs: Map<Str, TypeId> = Map(),  // A release may define these names again.
 }

@@ -65,7 +65,14 @@ pub data Body { shape: Shape, fields: List<Field>, is_packed: Bool, min_alignmen
 pub data Field { name: Str, type_id: TypeId, line: Int, offset: BitCount, member: Member }
 
 pub data Enumeration { name: Str?, line: Int, scalar: Scalar, choices: List<Choice> }
-pub data Choice { name: Str, value: i128, line: Int }
+
+pub data Choice {
+  name: Str,
+  value: i128,
+  line: Int,
+  is_explicit: Bool,    // Otherwise it's one more than the choice before it.
+  mentions: List<Str>,  // These are the choices that its value is worked out from.
+}
 
 pub data Function { type_id: TypeId, line: Int }
 

@@ -1,18 +1,15 @@
 // Writes the findings for the library's maintainer.
 import ./chains
-import ./findings { Cause, Findings, Site }
+import ./findings { Cause, Site }
 import ./walk { Exposure, Pair, Releases, Walk }
 import ./release
 
 pub data Report { releases: Releases, walked: read Walk, old_file: Str, new_file: Str }
 
 // Passes the report on a piece at a time, since long chains can make it far larger than its input.
-pub fn Report.write<E>(self, findings: Findings, add: fn([u8]) fails E) {
-  var cause_count = 0
-  for cause in findings.causes {
-    if cause.breaks.is_empty() { continue }
-    cause_count += 1
-    add("{cause_count}. {@heading(cause)}\n")
+pub fn Report.write<E>(self, causes: [Cause], add: fn([u8]) fails E) {
+  for position, cause in causes {
+    add("{position + 1}. {@heading(cause)}\n")
     for at, found in cause.breaks {
       if at == 0 or cause.breaks[at - 1].site != found.site { add(@introduce(found.site)) }
       add("     {found.aspect}: {found.older} -> {found.newer}\n")
@@ -21,10 +18,11 @@ pub fn Report.write<E>(self, findings: Findings, add: fn([u8]) fails E) {
     add("\n")
   }
 
-  if cause_count == 0 {
+  if causes.is_empty() {
     add("No breaks.\n")
   } else {
-    add("{count(findings.break_count(), "break")} from {count(cause_count, "root cause")}.\n")
+    break_count = causes.sum(cause => cause.breaks.size)
+    add("{count(break_count, "break")} from {count(causes.size, "root cause")}.\n")
   }
 
   add(@coverage())

@@ -1,0 +1,90 @@
+// Renumbered choices, and enums that changed size.
+part of compare
+
+fn Comparison.compare_enums(
+  edit self,
+  site: PairId,
+  pair: Pair,
+  older: Enumeration,
+  newer: Enumeration,
+) -> Blame {
+  from older, newer
+
+  title = @title(pair)
+  var causes = @blame_runs(
+    pair,
+    "choice",
+    at => (older.choices[at].name, older.choices[at].line),
+    at => (newer.choices[at].name, newer.choices[at].line),
+  )
+  var reordering: CauseId? = none
+  kept_values = unchanged_values(pair, older, newer)
+  for at, step in pair.steps {
+    if step is :removed(gone) and causes[at] is some(cause) {
+      choice = older.choices[gone]
+      if not kept_values.has(choice.value) {
+        @add_break(cause, site, "value of {choice.name}", "{choice.value}", absent)
+      }
+    }
+
+    :kept(kept) = step else continue
+    had = older.choices[kept.older]
+    has = newer.choices[kept.newer]
+    if had.value == has.value { continue }
+
+    cause = if had.is_explicit or has.is_explicit {
+      @blame_constants(had.mentions, has.mentions) else @findings.add_cause(
+        "{title}: choice {had.name} was given another value",
+        :new_line(has.line),
+      )
+    } else if kept.is_in_order {
+      causes[at - 1] else panic("a choice that counts on from an unchanged one is unchanged")
+    } else {
+      @findings.add_cause_once(
+        edit reordering,
+        "{title}: its choices were reordered",
+        :new_line(has.line),
+      )
+    }
+
+    @add_break(cause, site, "value of {had.name}", "{had.value}", "{has.value}")
+    @renumbered[had.name] = cause
+    causes[at] = cause
+  }
+
+  if older.scalar.size == newer.scalar.size { return Blame {} }
+  outgrown = pair.steps.find_where(step => needs_other_type(step, older, newer))
+  cause = outgrown.map(
+    at => causes[at] else panic("a value that's in both releases fits both types")
+  ) else @findings.add_cause("{title}: its underlying type changed", :new_line(newer.line))
+
+  @add_break(cause, site, "size", "{older.scalar.size}", "{newer.scalar.size}")
+  Blame { size: cause, alignment: cause }
+}
+
+// A choice may be dropped if it was a synonym for one of these.
+fn unchanged_values(pair: Pair, older: Enumeration, newer: Enumeration) -> Set<i128> {
+  var values = Set<i128>()
+  for step in pair.steps {
+    :kept(kept) = step else continue
+    value = older.choices[kept.older].value
+    if value == newer.choices[kept.newer].value { values.add(value) }
+  }
+
+  values
+}
+
+// Whether a choice has a value in one release that the other release's type can't hold.
+fn needs_other_type(step: Step, older: Enumeration, newer: Enumeration) -> Bool {
+  (step.older() is some(at) and not constant.fits(older.choices[at].value, newer.scalar))
+    or (step.newer() is some(at) and not constant.fits(newer.choices[at].value, older.scalar))
+}
+
+// Finds the edit that renumbered a choice which an expression uses in both releases.
+fn Comparison.blame_constants(self, old_mentions: [Str], new_mentions: [Str]) -> CauseId? {
+  for name in new_mentions {
+    if @renumbered.get(name) is some(cause) and old_mentions.has(name) { return cause }
+  }
+
+  none
+}
