@@ -1,12 +1,14 @@
 // Compares each pair of types that the walk reached, and traces every break to an edit.
-part compare_enums, compare_signatures
+part compare_enums, compare_records, compare_signatures
 
 import ./chains
 import ./constant
+import ./drift { Drift, Span }
+import ./room { Room }
 import ./matching { Step }
 import ./findings { Break, Cause, CauseId, Findings, Location }
-import ./release { Enumeration, Release, Signature, TypeId }
-import ./spelling { spell, spell_bytes }
+import ./release { Body, Enumeration, Field, Record, Release, Signature, TypeId }
+import ./spelling { spell, spell_bytes, spell_field, spell_offset }
 import ./walk { Mismatch, Pair, PairId, Relation, Releases, Walk }
 
 // The value of something that only one release has.
@@ -29,29 +31,32 @@ pub fn compare(releases: Releases, walked: Walk) -> List<Cause> {
   Releases { older, newer } = releases
   blames = SideTable<PairId, Blame>.filled(walked.pairs, Blame {})
   var comparison = Comparison { older, newer, findings: Findings.new(), blames }
-  for id in dependency_order(walked) {
+  for id in dependency_order(older, walked) {
     pair = walked.pairs[id]
-    match pair.subject {
-      :enumeration(a, b) => {
-        blame = comparison.compare_enums(id, pair, older.enumerations[a], newer.enumerations[b])
-        comparison.blames[id] = blame
-      }
-      :record(_, _) => {}
-      :signature(a, b) =>
+    blame = match pair.subject {
+      :enumeration(a, b) =>
+        comparison.compare_enums(id, pair, older.enumerations[a], newer.enumerations[b])
+      :record(a, b) => comparison.compare_records(id, pair, older.records[a], newer.records[b])
+      :signature(a, b) => {
         comparison.compare_signatures(id, pair, older.signature(a), newer.signature(b))
+        continue
+      }
     }
+
+    comparison.blames[id] = blame
   }
 
   comparison.find_removed_functions()
   comparison.findings.into_root_causes()
 }
 
-// Puts each pair after those that it can pass blame to. C defines a choice before it's used.
-fn dependency_order(walked: Walk) -> List<PairId> {
+// Puts each pair after those that it can pass blame to. C defines a choice before it's used,
+// and a record before it's embedded.
+fn dependency_order(older: Release, walked: Walk) -> List<PairId> {
   var order = List.filled_by(walked.pairs.size, at => PairId.at(walked.pairs, at))
   order.sort_by(id => match walked.pairs[id].subject {
-    :enumeration(older, _) => (0, Int(older))
-    :record(_, _) => (1, 0)
+    :enumeration(defined, _) => (0, Int(defined))
+    :record(defined, _) => (1, older.records[defined].body?.rank else panic("a pair is defined"))
     :signature(_, _) => (2, 0)
   })
 

@@ -113,3 +113,91 @@ test "choices are still compared when a parameter becomes an int" {
 test "an enum that no public function reaches may change" {
   expect is_compatible("enum e \{ A }; void f(int);", "enum e \{ X, A }; void f(int);")
 }
+
+fn check_struct(older: Str, newer: Str) -> List<Text> {
+  check("struct s \{ {older} }; void f(struct s *);", "struct s \{ {newer} }; void f(struct s *);")
+}
+
+test "fields may be renamed, respelled, or given an alternative in a union" {
+  newer =
+    each("int32_t a; long long b;", "int x; long y;", "int a; union \{ char raw[8]; long b; };")
+  expect check_struct("int a; long b;", newer).is_empty()
+  expect check_struct("unsigned a : 3; int b;", "uint8_t a : 3; int b;").is_empty()
+}
+
+test "moved fields are listed under the edit that pushed them" {
+  expect check_struct("int a, b, c;", "int a, x, y, b, c;") == [
+    "struct s: fields x, y were added | offset of x: absent -> 4 | offset of y: absent -> 8"
+      + " | offset of b: 4 -> 12 | offset of c: 8 -> 16 | size: 12 -> 20",
+  ]
+  expect check_struct("int a, b, c;", "int a, c;") == [
+    "struct s: field b was removed | offset of b: 4 -> absent | offset of c: 8 -> 4 | size: 12 -> 8",
+  ]
+  expect check_struct("char a, b; int c;", "char a; int c; char b;")
+    == ["struct s: its fields were reordered | offset of b: 1 -> 8 | size: 8 -> 12"]
+  expect check_struct("int a : 2, b : 6;", "int a : 3, b : 6;") == [
+    "struct s: field a changed type | type of field a: int:2 -> int:3 | offset of b: 0 bit 2 -> 0 bit 3",
+  ]
+  expect check_struct("char a, b;", "char a, : 8, b;")
+    == ["struct s: the padding before field b changed | offset of b: 1 -> 2 | size: 2 -> 3"]
+}
+
+test "an edit that padding absorbs isn't blamed for what moves later" {
+  expect check_struct("char a; int b, c;", "char a, x; int b; long c;") == [
+    "struct s: field x was added | offset of x: absent -> 1",
+    "struct s: field c changed type | type of field c: int (4 bytes) -> long (8 bytes) | size: 12 -> 16 | alignment: 4 -> 8",
+  ]
+}
+
+test "an edit that takes back part of a move isn't blamed for the rest" {
+  expect check_struct("char a, gone, b;", "char x[3], a, b;") == [
+    "struct s: field x was added | offset of x: absent -> 0 | offset of a: 0 -> 3 | offset of b: 2 -> 4 | size: 3 -> 5",
+    "struct s: field gone was removed | offset of gone: 1 -> absent",
+  ]
+}
+
+test "a union's new member is blamed if it grows or realigns the union" {
+  expect check_struct(
+    "int tag; union \{ int i; };",
+    "int tag; union \{ int i; double d; char c; };",
+  )
+    == [
+      "struct s: fields d, c were added | offset of i: 4 -> 8 | size: 8 -> 16 | alignment: 4 -> 8",
+    ]
+}
+
+test "attributes and kinds are causes too" {
+  expect check_struct("char a, b;", "char a; _Alignas(2) char b;") == [
+    "struct s: the attributes of field b changed | offset of b: 1 -> 2 | size: 2 -> 4 | alignment: 1 -> 2",
+  ]
+
+  older = "typedef struct \{ char a; int b; } s; void f(s *);"
+  expect check(older, older.replace("struct", "struct __attribute__((packed))"))
+    == ["struct s: its packing changed | offset of b: 4 -> 1 | size: 8 -> 5 | alignment: 4 -> 1"]
+  expect check(older, older.replace("struct", "struct __attribute__((aligned(16)))"))
+    == ["struct s: its alignment attribute changed | size: 8 -> 16 | alignment: 4 -> 16"]
+  expect check(older, older.replace("struct", "union"))
+    == ["struct s (now union s): it became a union | offset of b: 4 -> 0 | size: 8 -> 4"]
+  expect check(older, "typedef struct s s; void f(s *);")
+    == ["struct s: its definition was removed | size: 8 -> absent"]
+}
+
+test "a record may be renamed, and kept beside a new version" {
+  older = "struct s \{ int a; }; void f(struct s *);"
+  expect is_compatible(
+    older,
+    "struct s \{ long a; }; struct s_v1 \{ int a; }; void f(struct s_v1 *);",
+  )
+}
+
+test "using another record is a change to the slot, and not to either record" {
+  records = "struct a \{ int x; }; struct b \{ float y; };"
+  expect check("{records} void f(struct a *p);", "{records} void f(struct b *p);")
+    == ["function f: parameter p changed type | type of parameter p: struct a * -> struct b *"]
+}
+
+test "a change behind a pointer moves nothing in the record that holds the pointer" {
+  rest = "struct list \{ struct item *item; struct list *next; }; void f(struct list);"
+  expect check("struct item \{ int a; }; {rest}", "struct item \{ int a, b; }; {rest}")
+    == ["struct item: field b was added | offset of b: absent -> 4 | size: 4 -> 8"]
+}

@@ -19,6 +19,7 @@ type Parser {
   release: Release,
   void: TypeId,
   scalars: List<TypeId>,  // These are in the order of Scalar's cases.
+  definition_count: Int = 0,
   tags: Map<Str, TypeId> = Map(),
   constants: Map<Str, Constant> = Map(),
   mentions: List<Str> = [],  // These are the choices that expressions have used, in order.

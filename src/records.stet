@@ -25,6 +25,7 @@ fn Parser.parse_record(edit self) -> TypeId {
     fail Invalid { line: opening.line, message: "{@release.records[id].title()} is defined twice" }
   }
 
+  @definition_count += 1
   @release.records[id].line = opening.line
   @release.records[id].body = @lay_out_body(@release.records[id], members, attributes)
   type_id
@@ -136,7 +137,7 @@ fn Parser.lay_out_body(
       fields.push(Field { name: field_name, type_id, line, offset, member: with_packing[at] })
     } else if @release.form(type_id) is :record(id) and @release.records[id].body is some(inner) {
       for field in inner.fields {
-        fields.push(Field { ..field, offset: offset + field.offset })
+        fields.push(Field { ..field, offset: offset + field.offset, is_nested: true })
       }
     }
   }
@@ -148,5 +149,5 @@ fn Parser.lay_out_body(
     }
   }
 
-  Body { shape: placed.shape, fields, is_packed: attributes.is_packed, min_alignment }
+  Body { shape: placed.shape, fields, is_packed: attributes.is_packed, rank: @definition_count }
 }

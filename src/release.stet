@@ -60,9 +60,22 @@ pub data Record {
 }
 
 // The fields of an anonymous struct or union are listed as those of the record around it.
-pub data Body { shape: Shape, fields: List<Field>, is_packed: Bool, min_alignment: Alignment }
+pub data Body {
+  shape: Shape,
+  fields: List<Field>,
+  is_packed: Bool,
+  rank: Int,  // This is higher than the rank of any record that's embedded in this one.
+}
 
-pub data Field { name: Str, type_id: TypeId, line: Int, offset: BitCount, member: Member }
+// A nested field is one of an anonymous struct or union.
+pub data Field {
+  name: Str,
+  type_id: TypeId,
+  line: Int,
+  offset: BitCount,
+  member: Member,
+  is_nested: Bool = false,
+}
 
 pub data Enumeration { name: Str?, line: Int, scalar: Scalar, choices: List<Choice> }
 
@@ -225,5 +238,3 @@ pub fn Record.title(self) -> Text {
 pub fn Enumeration.title(self) -> Text {
   if @name is some(name) { "enum {name}" } else { "unnamed enum" }
 }
-
-pub fn Field.end(self) -> Int { @offset + @member.bits() }

@@ -1,0 +1,53 @@
+// While a record's fields are compared in order, tracks which edit has pushed the rest of them
+// along.
+import ./findings { CauseId }
+
+pub type Drift {
+  old_end: Int = 0,  // This is the bit at which the old release's fields so far end.
+  new_end: Int = 0,
+  cause: CauseId? = none,
+}
+
+// A field's first bit and its width. One that a release doesn't have is empty.
+pub data Span { start: Int = 0, bits: Int = 0 }
+
+pub fn Span.end(self) -> Int { @start + @bits }
+
+pub fn Drift.new() -> Drift { Drift {} }
+
+// Takes in a field, with the edits that moved it and that changed its size.
+pub fn Drift.advance(
+  edit self,
+  older: Span,
+  newer: Span,
+  moved_by: CauseId?,
+  resized_by: CauseId?,
+) {
+  // A union's later members start before the end, and so push nothing by moving.
+  if newer.start >= @new_end { @cause = moved_by else @cause }
+
+  growth = (newer.bits - older.bits).sign()
+  sets_end = if growth > 0 { newer.end() > @new_end } else { older.end() > @old_end }
+  @old_end = max(@old_end, older.end())
+  @new_end = max(@new_end, newer.end())
+
+  // An edit that only takes back part of the drift isn't the reason for what's left of it.
+  direction = (@new_end - @old_end).sign()
+  if direction == 0 {
+    @cause = none
+  } else if sets_end and (growth == direction or @cause is none) {
+    @cause = resized_by else @cause
+  }
+}
+
+// Says why the next field, or the record's end, is somewhere else. It starts at a multiple of
+// `old_unit` bits in one release and of `new_unit` in the other, and `realigned_by` is the edit, if
+// any, that changed how it's aligned.
+pub fn Drift.explain(self, old_unit: Int, new_unit: Int, realigned_by: CauseId?) -> CauseId? {
+  require old_unit > 0, new_unit > 0
+
+  as_before = @new_end.round_up(old_unit)
+  is_pushed = as_before != @old_end.round_up(old_unit)
+  is_realigned = as_before != @new_end.round_up(new_unit)
+  if is_pushed and not is_realigned { @cause else realigned_by } else { realigned_by else @cause }
+}
