@@ -201,3 +201,44 @@ test "a change behind a pointer moves nothing in the record that holds the point
   expect check("struct item \{ int a; }; {rest}", "struct item \{ int a, b; }; {rest}")
     == ["struct item: field b was added | offset of b: absent -> 4 | size: 4 -> 8"]
 }
+
+// Whether an opaque record may grow, if the release also has this declaration.
+fn may_grow(use: Str) -> Bool {
+  is_compatible(
+    "typedef opaque struct h \{ int opaque; } h; {use}",
+    "typedef opaque struct h \{ long x; int opaque; } h; {use}",
+  )
+}
+
+test may_grow {
+  "h *f(h *, h **);"                                 => true
+  "void f(h *all[4], void (*each)(h *));"            => true
+  "struct s \{ h *p[2]; }; void f(struct s);"        => true
+  "opaque struct outer \{ h inner; }; void f(struct outer *);" => true
+  "void f(h);"                                       => false
+  "h f(void);"                                       => false
+  "void f(h all[]);"                                 => false
+  "void f(h (*all)[2]);"                             => false
+  "typedef h boxed[1]; void f(boxed);"               => false
+  "struct s \{ h inner; }; void f(h *, struct s *);" => false
+  "void f(h *, void (*each)(h));"                    => false
+}
+
+test "what's only reached through a handle may change" {
+  rest = "opaque struct h \{ struct s *p; enum e kind; }; void f(struct h *);"
+  expect is_compatible(
+    "struct s \{ int a; }; enum e \{ A }; {rest}",
+    "struct s \{ long a; }; enum e \{ X, A }; {rest}",
+  )
+}
+
+test "only the old release's mark counts, since old programs were compiled with it" {
+  expect is_compatible(
+    "opaque struct h; struct h \{ int a; }; void f(struct h *);",
+    "struct h \{ long a; }; void f(struct h *);",
+  )
+  expect not is_compatible(
+    "struct h \{ int a; }; void f(struct h *);",
+    "opaque struct h \{ long a; }; void f(struct h *);",
+  )
+}

@@ -91,17 +91,48 @@ test "what moves in outer records is listed under the edit to the inner one" wit
         exit_code: 1,
         stdout: """
           1. struct point: field z was added (new.h:1)
-             struct point
+             struct point, which callers embed
                via draw() > parameter line: struct line * > field ends: struct point[2]
                offset of z: absent -> 8
                size: 8 -> 12
-             struct line
+             struct line, which callers allocate
                via draw() > parameter line: struct line *
                offset of color: 16 -> 24
                size: 20 -> 28
 
           4 breaks from 1 root cause.
           Compared 1 function, 2 records and 0 enums.
+
+          """,
+      }
+  })
+}
+
+test "the report tells a handle from an opaque record that callers hold after all" with scenarios {
+  with_tool(() => {
+    older = """
+      opaque struct session \{ int fd; };
+      opaque struct lock \{ int state; };
+      void send(struct session *s, struct lock *held);
+      struct lock make_lock(void);
+      """
+
+    expect compare_texts(
+      older,
+      older.replace("int state;", "int state, owner;").replace("int fd", "long fd"),
+    )
+      == CommandResult {
+        exit_code: 1,
+        stdout: """
+          1. struct lock: field owner was added (new.h:2)
+             struct lock, which is marked opaque, but which callers pass or receive by value
+               via make_lock() > result: struct lock
+               offset of owner: absent -> 4
+               size: 4 -> 8
+
+          2 breaks from 1 root cause.
+          Compared 2 functions, 1 record and 0 enums.
+          Held only by handle, and free to change: struct session.
 
           """,
       }

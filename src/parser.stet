@@ -158,6 +158,11 @@ fn Parser.parse_specifiers(edit self) -> Specifiers {
       }
       none => {
         if has_type { break }
+        if @is_at_opaque_mark() {
+          named = @parse_opaque_record()
+          continue
+        }
+
         named = @find_typedef(word) else fail @lexer.expected("a type")
       }
     }

@@ -31,6 +31,19 @@ fn Parser.parse_record(edit self) -> TypeId {
   type_id
 }
 
+// `opaque` is only a keyword before `struct` or `union`, since it's also a common name for a field.
+fn Parser.is_at_opaque_mark(self) -> Bool {
+  @lexer.token.text == "opaque" and @lexer.peek().text is "struct" | "union"
+}
+
+fn Parser.parse_opaque_record(edit self) -> TypeId {
+  @lexer.demand("opaque")
+  type_id = @parse_record()
+  :record(id) = @release.form(type_id) else panic("that was a record")
+  @release.records[id].is_marked_opaque = true
+  type_id
+}
+
 fn Parser.find_or_add_record(edit self, record: Record) -> (TypeId, RecordId) {
   from record
 

@@ -57,6 +57,7 @@ pub data Record {
   name: Str?,  // This is the tag, or else the name of its first typedef.
   line: Int,
   body: Body? = none,
+  is_marked_opaque: Bool = false,
 }
 
 // The fields of an anonymous struct or union are listed as those of the record around it.
@@ -229,7 +230,7 @@ pub fn Release.choice_owners(self) -> Map<Str, EnumerationId> {
 }
 
 // Whether callers who only have a pointer to this record know nothing of its layout.
-pub fn Record.is_opaque(self) -> Bool { @body is none }
+pub fn Record.is_opaque(self) -> Bool { @is_marked_opaque or @body is none }
 
 pub fn Record.title(self) -> Text {
   if @name is some(name) { "{@kind.name} {name}" } else { "unnamed {@kind.name}" }

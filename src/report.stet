@@ -40,9 +40,26 @@ fn Report.introduce(self, site: Site) -> Text {
     :removed_function(name) => "   function {name}\n     via {name}()\n"
     :pair(id) => {
       chain = chains.spell_chain(@releases, @walked, id)
-      "   {chains.title(@releases, @walked.pairs[id])}\n     via {chain}\n"
+      "   {@describe(@walked.pairs[id])}\n     via {chain}\n"
     }
   }
+}
+
+// Names a pair. For a record, this also says why callers depend on its layout.
+fn Report.describe(self, pair: Pair) -> Text {
+  title = chains.title(@releases, pair)
+  :record(id, _) = pair.subject else return title
+  if @releases.older.records[id].is_marked_opaque {
+    "{title}, which is marked opaque, but which callers {verb(pair.exposure)}"
+  } else {
+    "{title}, which callers {verb(pair.exposure)}"
+  }
+}
+
+table verb(exposure: Exposure) -> Str {
+  :passed    => "pass or receive by value"
+  :embedded  => "embed"
+  :allocated => "allocate"
 }
 
 // Says what was compared, so that "No breaks" can't be mistaken for more than it is.
