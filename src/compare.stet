@@ -130,7 +130,7 @@ fn Comparison.report_mismatch(
   cause = @blame_mismatch(slot, mismatch)
   match mismatch.kind {
     :realigned(had, has) => @add_break(cause, site, "alignment of {slot.label}", "{had}", "{has}")
-    :type_changed => {
+    :type_changed | :resized(_, _) => {
       var had = spell(@older, slot.older), has = spell(@newer, slot.newer)
       if @older.shape(slot.older) is some(a)
           and @newer.shape(slot.newer) is some(b)
@@ -147,6 +147,12 @@ fn Comparison.report_mismatch(
 }
 
 fn Comparison.blame_mismatch(edit self, slot: Retyped, mismatch: Mismatch) -> CauseId {
+  if mismatch.kind is :resized(a, b)
+      and @older.form(a) is :array(had)
+      and @newer.form(b) is :array(has) {
+    if @blame_constants(had.mentions, has.mentions) is some(cause) { return cause }
+  }
+
   (old_alias, new_alias) = mismatch.alias
     else return @findings.add_cause("{slot.owner}: {slot.label} changed type", :new_line(slot.line))
 

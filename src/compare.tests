@@ -242,3 +242,11 @@ test "only the old release's mark counts, since old programs were compiled with 
     "opaque struct h \{ long a; }; void f(struct h *);",
   )
 }
+
+test "an array that's sized by a choice is listed under the edit to the enum" {
+  rest = "COUNT }; struct s \{ char seen[COUNT], last; }; void f(struct s *, enum e);"
+  expect check("enum e \{ A, {rest}", "enum e \{ A, B, {rest}") == [
+    "enum e: choice B was added | value of COUNT: 1 -> 2"
+      + " | type of field seen: char[1] (1 byte) -> char[2] (2 bytes) | offset of last: 1 -> 2 | size: 2 -> 3",
+  ]
+}

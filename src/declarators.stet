@@ -4,7 +4,7 @@ part of parser
 // One step from a type to a pointer to it, an array of it or a function that returns it.
 type Derivation =
   | pointer
-  | array(length: ByteCount?)
+  | array(length: ByteCount?, mentions: List<Str>)
   | function(parameters: List<Parameter>, is_variadic: Bool)
 
 // The derivations are in the order in which they apply to the base type.
@@ -28,13 +28,13 @@ fn Parser.derive(edit self, base: TypeId, take derivation: Derivation, line: Int
 
   match take derivation {
     :pointer => @release.add(:pointer(base))
-    :array(length) => {
+    :array(length, mentions) => {
       element = @known_shape(base)
       if element.size % element.alignment != 0 {
         fail @lexer.error("this array's elements can't all be aligned")
       }
 
-      @release.add_array(Array { element: base, length })
+      @release.add_array(Array { element: base, length, mentions })
         else fail @lexer.error("this array is too large")
     }
     :function(parameters, is_variadic) => {
@@ -106,11 +106,12 @@ fn Parser.is_at_nested_declarator(self) -> Bool {
 fn Parser.parse_array_length(edit self) -> Derivation {
   _ = @lexer.eat("static")
   @skip_qualifiers()
-  if @lexer.eat("]") { return :array(none) }
+  if @lexer.eat("]") { return :array(none, []) }
+  first_mention = @mentions.size
   value = @parse_expression().value
   length = ByteCount.of(value) else fail @lexer.error("an array can't have {value} elements")
   @lexer.demand("]")
-  :array(length)
+  :array(length, @mentions.split_off(first_mention))
 }
 
 // An empty list means no parameters, as in C23.

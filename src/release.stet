@@ -43,7 +43,9 @@ pub type Form =
   | enumeration(EnumerationId)
   | alias(Alias)
 
-pub data Array { element: TypeId, length: ByteCount? }
+// `mentions` has the choices that the length is worked out from.
+pub data Array { element: TypeId, length: ByteCount?, mentions: List<Str> = [] }
+
 pub data Signature { result: TypeId, parameters: List<Parameter>, is_variadic: Bool, line: Int }
 
 // An array parameter keeps its array type, which shows that callers allocate the elements.
@@ -107,7 +109,7 @@ pub type Release {
 pub fn Release.new() -> Release { Release {} }
 
 // Returns none for an array whose elements have no size, or that's larger than `max_bytes`.
-pub fn Release.add_array(edit self, array: Array) -> TypeId? {
+pub fn Release.add_array(edit self, take array: Array) -> TypeId? {
   element = try @shape(array.element)
   size = try ByteCount.of(try element.size.checked_mul(array.length else 0))
   @push(Entry { form: :array(array), resolved: none, shape: Shape { ..element, size } })

@@ -24,7 +24,11 @@ pub type Exposure = passed | embedded | allocated
 // A difference between two types that matters to a compiled program. `alias` is the innermost
 // typedef that both releases use around the difference, if there is one.
 pub data Mismatch { kind: MismatchKind, alias: (TypeId, TypeId)? }
-pub type MismatchKind = type_changed | realigned(older: Int, newer: Int)
+
+pub type MismatchKind =
+  | type_changed
+  | resized(older: TypeId, newer: TypeId)
+  | realigned(older: Int, newer: Int)
 
 // How a slot's two types relate. `held` is the record or enum whose bytes are in the slot itself.
 pub data Relation { mismatch: Mismatch? = none, held: PairId? = none }
@@ -161,10 +165,12 @@ fn Walk.relate(
   var realignment: Mismatch? = none, is_in_slot = true, is_pointee = false
   loop {
     alias = releases.shared_alias(a, b) else alias
-    changed = Mismatch { kind: :type_changed, alias }
     is_parameter = is_in_slot and slot is :parameter(_)
     layer = releases.peel(a, b, is_parameter) else break
-    if layer.is_resized { mismatch = mismatch else changed }
+    if layer.is_resized {
+      mismatch = mismatch else Mismatch { kind: :resized(a, b), alias }
+    }
+
     if layer.is_indirect {
       is_in_slot = false
       exposure = :allocated
