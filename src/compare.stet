@@ -4,6 +4,7 @@ part compare_enums, compare_records, compare_signatures
 import ./chains
 import ./constant
 import ./drift { Drift, Span }
+import ./registers { Classifier }
 import ./room { Room }
 import ./matching { Step }
 import ./findings { Break, Cause, CauseId, Findings, Location }
@@ -16,11 +17,19 @@ const absent = "absent"
 
 // The edits that changed a record's or an enum's size and alignment. Whatever moves because it
 // holds that type is listed under them too.
-data Blame { size: CauseId? = none, alignment: CauseId? = none }
+data Blame {
+  size: CauseId? = none,
+  alignment: CauseId? = none,
+  // This is the first edit to any of its fields, however deeply embedded.
+  contents: CauseId? = none,
+}
 
 type Comparison {
   older: read Release,
   newer: read Release,
+  pairs: [Pair],
+  old_classifier: Classifier,
+  new_classifier: Classifier,
   findings: Findings,
   blames: SideTable<PairId, Blame>,
   renumbered: Map<Str, CauseId> = Map(),
@@ -30,7 +39,16 @@ type Comparison {
 pub fn compare(releases: Releases, walked: Walk) -> List<Cause> {
   Releases { older, newer } = releases
   blames = SideTable<PairId, Blame>.filled(walked.pairs, Blame {})
-  var comparison = Comparison { older, newer, findings: Findings.new(), blames }
+  var comparison = Comparison {
+    older,
+    newer,
+    pairs: walked.pairs,
+    old_classifier: Classifier.new(older),
+    new_classifier: Classifier.new(newer),
+    findings: Findings.new(),
+    blames,
+  }
+
   for id in dependency_order(older, walked) {
     pair = walked.pairs[id]
     blame = match pair.subject {

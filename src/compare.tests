@@ -250,3 +250,15 @@ test "an array that's sized by a choice is listed under the edit to the enum" {
       + " | type of field seen: char[1] (1 byte) -> char[2] (2 bytes) | offset of last: 1 -> 2 | size: 2 -> 3",
   ]
 }
+
+test "a union's new member breaks a call if it changes the registers" {
+  rest = "struct s \{ union u u; }; void by_pointer(struct s *); double by_value(struct s v);"
+  older = "union u \{ double d; }; {rest}"
+  expect is_compatible(older, "union u \{ double d; float f; }; {rest}")
+  expect check(older, "union u \{ double d; long n; }; {rest}")
+    == ["union u: field n was added | register classes of parameter v: SSE -> INTEGER"]
+  expect check(
+    "struct s \{ _Alignas(8) float f; }; struct s f(void);",
+    "struct s \{ _Alignas(8) float f; int : 8; }; struct s f(void);",
+  ) == ["struct s: its padding changed | register classes of result: SSE -> INTEGER"]
+}

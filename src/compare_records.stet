@@ -27,7 +27,10 @@ fn Comparison.compare_records(
 
   had = old_body.shape
   has = new_body.shape
-  var blame = Blame {}
+  var blame = Blame {
+    contents: rearranged else edits.first_where(edited => edited.contents is not none)?.contents,
+  }
+
   if had.alignment != has.alignment { blame.alignment = @blame_alignment(bodies, edits) }
   if had.size != has.size {
     cause = rearranged
@@ -98,7 +101,7 @@ fn Comparison.compare_fields(edit self, bodies: Bodies) -> List<Blame> {
       @add_break(cause, site, "offset of {field.name}", absent, spell_offset(field.offset))
     }
 
-    edits.push(Blame { size: cause, alignment: cause })
+    edits.push(Blame { size: cause, alignment: cause, contents: cause })
   }
 
   edits
@@ -125,7 +128,7 @@ fn Comparison.compare_field(
 ) -> Blame {
   retyped = @compare_field_types(bodies, had, has, relation.mismatch)
   inner = if relation.held is some(id) { @blames[id] } else { Blame {} }
-  var blame = Blame {}
+  var blame = Blame { contents: retyped else inner.contents }
   if had.member.bits() != has.member.bits() { blame.size = retyped else inner.size }
 
   is_bit_field = had.member.bit_width is not none or has.member.bit_width is not none
@@ -143,6 +146,7 @@ fn Comparison.compare_field(
     retyped else inner.alignment
   }
 
+  blame.contents = blame.contents else blame.alignment
   blame
 }
 

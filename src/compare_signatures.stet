@@ -35,10 +35,30 @@ fn Comparison.compare_signatures(
   }
 
   for at, relation in pair.relations {
-    mismatch = relation.mismatch else continue
-    if at == pair.steps.size and @is_ignored_result(pair, older, newer) { continue }
-    _ = @report_mismatch(site, @describe_slot(pair, at, older, newer), mismatch)
+    if relation.mismatch is some(mismatch) {
+      if at == pair.steps.size and @is_ignored_result(pair, older, newer) { continue }
+      _ = @report_mismatch(site, @describe_slot(pair, at, older, newer), mismatch)
+    } else if relation.held is some(held) and @changed_registers(held) is some((had, has)) {
+      slot = @describe_slot(pair, at, older, newer)
+      cause = @blames[held].contents else @findings.add_cause(
+        "{@title(@pairs[Int(held)])}: its padding changed",
+        :new_line(slot.line),
+      )
+
+      @blames[held].contents = cause
+      @add_break(cause, site, "register classes of {slot.label}", had, has)
+    }
   }
+}
+
+// Returns a record's old and new classes, if they differ. A new size is reported without them.
+fn Comparison.changed_registers(edit self, id: PairId) -> (Text, Text)? {
+  :record(a, b) = @pairs[Int(id)].subject else return none
+  (some(older), some(newer)) = (@older.records[a].body, @newer.records[b].body) else return none
+  if older.shape.size != newer.shape.size { return none }
+  had = @old_classifier.spell(@older.records[a])
+  has = @new_classifier.spell(@newer.records[b])
+  if had == has { none } else { (had, has) }
 }
 
 fn keeps_positions(pair: Pair) -> Bool {

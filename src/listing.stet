@@ -1,14 +1,16 @@
 // Lists the layout of everything that a release defines.
+import ./registers
 import ./release { Field, Release }
 import ./spelling { spell_bytes, spell_field, spell_offset }
 
 pub fn list_layouts(release: Release) -> Text {
-  var listing = ""
+  var listing = "", classifier = registers.Classifier.new(release)
   for record in release.records {
     body = record.body else continue
     listing.add(
       "{record.title()}: {spell_bytes(body.shape.size)}, aligned to {body.shape.alignment}\n"
     )
+    listing.add("  passed as {classifier.spell(record)}\n")
     for field in body.fields {
       listing.add(
         "  {field.name}: {spell_field(release, field)}, at {spell_offset(field.offset)}\n"

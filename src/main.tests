@@ -12,6 +12,7 @@ test "layout lists each type that's defined" with scenarios {
     expect run_command("layout a.h") == CommandResult {
       stdout: """
         struct box: 24 bytes, aligned to 8
+          passed as MEMORY
           tag: char, at 0
           items: struct hidden *[2], at 8
         enum e: 4 bytes

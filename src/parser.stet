@@ -5,8 +5,8 @@ import ./constant { Constant, Operator }
 import ./layout { Alignment, BitWidth, ByteCount, Member }
 import ./lexer { Invalid, Lexer }
 import ./release {
-  Alias, Array, Body, Choice, Enumeration, Field, Function, Parameter, Record, RecordId, Release,
-  Scalar, Signature, TypeId,
+  Alias, Array, Body, Choice, Enumeration, Field, Function, Parameter, PlacedMember, Record,
+  RecordId, Release, Scalar, Signature, TypeId,
 }
 
 // C promises 63 levels of nested records, declarators and parentheses. This guards the stack.

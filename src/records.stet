@@ -138,7 +138,7 @@ fn Parser.lay_out_body(
   placed = layout.lay_out(record.kind, with_packing, min_alignment)
     else fail Invalid { line: record.line, message: "{record.title()} is too large" }
 
-  var fields = List<Field>()
+  var fields = List<Field>(), placed_members = List<PlacedMember>()
   for at, written in members {
     Declared { name, type_id, line, .. } = written.declared
     offset = placed.offsets[at]
@@ -146,6 +146,7 @@ fn Parser.lay_out_body(
       fail Invalid { line, message: "an array with no length has to be a struct's last field" }
     }
 
+    placed_members.push(PlacedMember { type_id, offset, member: with_packing[at] })
     if name is some(field_name) {
       fields.push(Field { name: field_name, type_id, line, offset, member: with_packing[at] })
     } else if @release.form(type_id) is :record(id) and @release.records[id].body is some(inner) {
@@ -162,5 +163,11 @@ fn Parser.lay_out_body(
     }
   }
 
-  Body { shape: placed.shape, fields, is_packed: attributes.is_packed, rank: @definition_count }
+  Body {
+    shape: placed.shape,
+    members: placed_members,
+    fields,
+    is_packed: attributes.is_packed,
+    rank: @definition_count,
+  }
 }

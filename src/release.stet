@@ -62,13 +62,15 @@ pub data Record {
   is_marked_opaque: Bool = false,
 }
 
-// The fields of an anonymous struct or union are listed as those of the record around it.
 pub data Body {
   shape: Shape,
-  fields: List<Field>,
+  members: List<PlacedMember>,  // These are as they were written, with or without a name.
+  fields: List<Field>,  // These are all that have a name, including those of anonymous members.
   is_packed: Bool,
   rank: Int,  // This is higher than the rank of any record that's embedded in this one.
 }
+
+pub data PlacedMember { type_id: TypeId, offset: BitCount, member: Member }
 
 // A nested field is one of an anonymous struct or union.
 pub data Field {

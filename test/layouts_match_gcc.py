@@ -96,6 +96,7 @@ class Header:
     def add_record(self):
         title = self.name("union r" if self.chance(0.2) else "struct r")
         self.record_probes.append(f'printf("{title} %zu %zu\\n", sizeof({title}), _Alignof({title}));')
+        self.record_probes.append(f"REGISTERS({title});")
         self.declarations.append(f"{title} {self.body(title, 0)};")
         if self.chance(0.15):
             self.types.append(title)
@@ -112,6 +113,12 @@ static void print_first_bit(const char *name, unsigned char *bytes) {
   while (!(bytes[bit / 8] >> bit % 8 & 1)) bit++;
   printf("%s %zu\n", name, bit);
 }
+/* The two markers land in the first registers that the record before them leaves free. */
+#define REGISTERS(T) { static T x; ((void (*)(T, long, double))spy)(x, 777, 777.0); }
+static void print_used(long a, long b, long c, double x, double y, double z) {
+  printf("registers %d %d\n", a == 777 ? 0 : b == 777 ? 1 : 2, x == 777 ? 0 : y == 777 ? 1 : 2);
+}
+static void *volatile spy = print_used;
 #define FIELD(T, f) printf(#f " %zu\n", 8 * offsetof(T, f))
 #define BITS(T, f) { static T x; x.f = -1; print_first_bit(#f, (void *)&x); }
 #define CHOICE(c) c < 0 ? printf(#c " %ld\n", (long)c) : printf(#c " %lu\n", (unsigned long)c)
@@ -129,6 +136,8 @@ def listed_numbers(path):
         if not line.startswith(" "):
             is_named = not line.startswith("unnamed")
             line = re.sub(r":| bytes?|, aligned to", "", line)
+        elif line.startswith("  passed as"):
+            line = f"registers {line.split().count('INTEGER')} {line.split().count('SSE')}"
         elif field := re.fullmatch(r"  (\w+): .*, at (\d+)(?: bit (\d))?", line):
             line = f"{field[1]} {8 * int(field[2]) + int(field[3] or 0)}"
         if is_named:
@@ -145,7 +154,7 @@ def check(seed):
     with open("probe.c", "w") as file:
         file.write(PROBE + "int main(void) {\n" + "\n".join(header.record_probes + header.enum_probes) + "}")
 
-    subprocess.run(["gcc", "-w", "-Wno-packed-bitfield-compat", "probe.c", "-o", "probe"], check=True)
+    subprocess.run(["gcc", "-w", "-Wno-psabi", "-Wno-packed-bitfield-compat", "probe.c", "-o", "probe"], check=True)
     compiled, listed = output_of("./probe"), listed_numbers("types.h")
     for expected, found in zip(compiled, listed):
         assert expected == found, f"seed {seed}: GCC has '{expected}', but the listing has '{found}'"
