@@ -262,3 +262,17 @@ test "a union's new member breaks a call if it changes the registers" {
     "struct s \{ _Alignas(8) float f; int : 8; }; struct s f(void);",
   ) == ["struct s: its padding changed | register classes of result: SSE -> INTEGER"]
 }
+
+test "new fields may take reserved room, but no more" {
+  older = "int a; char _reserved1[8]; int z;"
+  expect check_struct(
+    older,
+    each("int a, x; char _reserved1[4]; int z;", "int a, x, y, z;", "int a, x[2], z;"),
+  ).is_empty()
+  expect check_struct(older, "int a, x[3], z;") == [
+    "struct s: field x was added | offset of x: absent -> 4 | offset of z: 12 -> 16 | size: 16 -> 20",
+  ]
+  expect check_struct(older, "int a, x; char _reserved1[8]; int z;")
+    == ["struct s: field x was added | offset of z: 12 -> 16 | size: 16 -> 20"]
+  expect not check_struct("int reserved_seats;", "float reserved_seats;").is_empty()
+}

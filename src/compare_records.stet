@@ -61,7 +61,7 @@ fn Comparison.blame_if(edit self, happened: Bool, bodies: Bodies, what: Str) -> 
 fn Comparison.compare_fields(edit self, bodies: Bodies) -> List<Blame> {
   from bodies
 
-  Bodies { site, pair, older, newer, line: _ } = bodies
+  Bodies { pair, older, newer, .. } = bodies
   repacked = @blame_if(older.is_packed != newer.is_packed, bodies, "its packing changed")
   runs = @blame_runs(
     pair,
@@ -69,42 +69,40 @@ fn Comparison.compare_fields(edit self, bodies: Bodies) -> List<Blame> {
     at => (older.fields[at].name, older.fields[at].line),
     at => (newer.fields[at].name, newer.fields[at].line),
   )
-  kept_room = if runs.any(run => run is not none) {
-    Room.of(bodies.kept_spans())
-  } else {
-    Room.of([])
-  }
+
+  if runs.any(run => run is not none) { @report_added_and_removed(bodies, runs) }
 
   var edits = List<Blame>()
   for at, step in pair.steps {
-    cause = runs[at] else {
-      :kept(kept) = step else panic("any other step is in a run")
-      edits.push(
-        @compare_field(
-          bodies,
-          older.fields[kept.older],
-          newer.fields[kept.newer],
-          pair.relations[at],
-          repacked,
-        )
-      )
-      continue
-    }
-
-    if step is :removed(gone) {
-      field = older.fields[gone]
-      @add_break(cause, site, "offset of {field.name}", spell_offset(field.offset), absent)
-    } else if step is :added(fresh) and not kept_room.overlaps(span(newer.fields[fresh])) {
-      // Old programs don't fill this in, even if it fits in what was padding. Only another member
-      // of a union is safe.
-      field = newer.fields[fresh]
-      @add_break(cause, site, "offset of {field.name}", absent, spell_offset(field.offset))
-    }
-
-    edits.push(Blame { size: cause, alignment: cause, contents: cause })
+    edits.push(
+      if step is :kept(kept) {
+        had = older.fields[kept.older]
+        @compare_field(bodies, had, newer.fields[kept.newer], pair.relations[at], repacked)
+      } else {
+        Blame { size: runs[at], alignment: runs[at], contents: runs[at] }
+      }
+    )
   }
 
   edits
+}
+
+// Old programs don't fill in a new field, even one that fits in what was padding. So it's only safe
+// as another member of a union, or in room that was reserved for it.
+fn Comparison.report_added_and_removed(edit self, bodies: Bodies, runs: [CauseId?]) {
+  kept_room = Room.of(bodies.kept_spans())
+  reserved_room = Room.of(bodies.older.fields.filter(field => field.is_reserved()).map(span))
+  for at, step in bodies.pair.steps {
+    cause = runs[at] else continue
+    if bodies.old_field(step) is some(gone) and not gone.is_reserved() {
+      @add_break(cause, bodies.site, "offset of {gone.name}", spell_offset(gone.offset), absent)
+    }
+
+    if bodies.new_field(step) is some(fresh) and not fresh.is_reserved() {
+      if kept_room.overlaps(span(fresh)) or reserved_room.contains(span(fresh)) { continue }
+      @add_break(cause, bodies.site, "offset of {fresh.name}", absent, spell_offset(fresh.offset))
+    }
+  }
 }
 
 fn span(field: Field) -> Span { Span { start: field.offset, bits: field.member.bits() } }
@@ -170,7 +168,10 @@ fn Comparison.compare_field_types(
     newer: has.type_id,
   }
 
-  if mismatch is some(found) and has_same_width and had.member.bit_width is none {
+  if mismatch is some(found)
+      and has_same_width
+      and had.member.bit_width is none
+      and not had.is_reserved() {
     return @report_mismatch(bodies.site, slot, found)
   }
 
@@ -179,7 +180,7 @@ fn Comparison.compare_field_types(
   has_same_sign = @older.form(had.type_id) is :scalar(a)
     and @newer.form(has.type_id) is :scalar(b)
     and a.encoding == b.encoding
-  if not (has_same_width and has_same_sign) {
+  if not (has_same_width and has_same_sign) and not had.is_reserved() {
     @add_break(
       cause,
       bodies.site,
@@ -227,13 +228,16 @@ fn Comparison.find_moved_fields(
           )
         }
 
-        @add_break(
-          cause,
-          bodies.site,
-          "offset of {had.name}",
-          spell_offset(had.offset),
-          spell_offset(has.offset),
-        )
+        if not had.is_reserved() {
+          @add_break(
+            cause,
+            bodies.site,
+            "offset of {had.name}",
+            spell_offset(had.offset),
+            spell_offset(has.offset),
+          )
+        }
+
         last_move = (shift, cause)
         moved_by = cause
       }

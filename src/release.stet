@@ -243,3 +243,8 @@ pub fn Record.title(self) -> Text {
 pub fn Enumeration.title(self) -> Text {
   if @name is some(name) { "enum {name}" } else { "unnamed enum" }
 }
+
+const numbering = ascii_set("_0123456789")
+
+// Whether this is room that a library has set aside for later, with a name such as __reserved2.
+pub fn Field.is_reserved(self) -> Bool { @name.trim_chars(numbering) == "reserved" }

@@ -20,12 +20,19 @@ pub fn Room.overlaps(self, span: Span) -> Bool {
   @first_past(span.start) is some(found) and found.start < span.end()
 }
 
+pub fn Room.contains(self, span: Span) -> Bool {
+  @first_past(span.start) is some(found) and found.start <= span.start and span.end() <= found.end()
+}
+
 fn Room.first_past(self, bit: Int) -> Span? {
   @spans.get(@spans.partition_point(span => span.end() <= bit))
 }
 
 test "a room has just the bits of its spans" (spans: List<(u8, u8)>, bit: u8) {
   room = Room.of(spans.map(((start, bits)) => Span { start, bits }))
-  expect room.overlaps(Span { start: bit, bits: 1 })
-    == spans.any(((start, bits)) => start <= bit < Int(start) + bits)
+  covered = [Int(bit), Int(bit) + 1].count(
+    at => spans.any(((start, bits)) => start <= at < Int(start) + bits)
+  )
+  expect room.overlaps(Span { start: bit, bits: 2 }) == (covered > 0)
+  expect room.contains(Span { start: bit, bits: 2 }) == (covered == 2)
 }
