@@ -1,7 +1,7 @@
 // GCC's attributes, and _Alignas.
 part of parser
 
-data Attributes { is_packed: Bool = false, alignment: Alignment? = none }
+data Attributes { is_packed: Bool = false, alignment: Alignment? = none, mode_size: Int? = none }
 
 // These change neither a layout nor a calling convention. An attribute that isn't known is refused.
 const harmless_attributes = Set<Text>.of([
@@ -42,10 +42,45 @@ fn Parser.parse_attribute(edit self, edit attributes: Attributes) {
     "packed" => attributes.is_packed = true
     "aligned" if @lexer.eat("(") => @parse_alignment(edit attributes)
     "aligned" => @set_alignment(edit attributes, largest_alignment)
+    "mode" => {
+      @lexer.demand("(")
+      attributes.mode_size =
+        mode_size(@lexer.token.text.trim_chars("_")) else fail @lexer.expected("an integer mode")
+      _ = @lexer.advance()
+      @lexer.demand(")")
+    }
     "visibility" => for text in ["(", `"default"`, ")"] { @lexer.demand(text) }
     _ if harmless_attributes.has(name) => if @lexer.token.text == "(" { @lexer.skip_group() }
     else => fail @lexer.error("the attribute {name} isn't supported")
   }
+}
+
+table mode_size(mode: Str) -> Int? {
+  "QI" or "byte"              => 1
+  "HI"                        => 2
+  "SI"                        => 4
+  "DI" or "word" or "pointer" => 8
+  "TI"                        => 16
+  else                        => none
+}
+
+// Gives an integer the size that a `mode` attribute asks for, as glibc does to register_t.
+fn Parser.apply_mode(self, type_id: TypeId, size: Int) -> TypeId {
+  if @release.form(type_id) is :scalar(written) and written.is_integer() {
+    for scalar in Scalar.all {
+      if scalar.size == size and scalar.encoding == written.encoding {
+        return @scalars[Int(scalar)]
+      }
+    }
+  }
+
+  fail @lexer.error("only an integer can have a mode")
+}
+
+// Reads the attributes of a record, an enum or a bit-field, none of which can have a mode here.
+fn Parser.parse_placement(edit self, edit attributes: Attributes) {
+  @parse_attributes(edit attributes)
+  if attributes.mode_size is not none { fail @lexer.error("a mode isn't supported here") }
 }
 
 // Reads a number or a type, and the closing parenthesis.
@@ -76,7 +111,5 @@ fn Parser.set_alignment(self, edit attributes: Attributes, value: i128) {
 fn Parser.skip_attributes(edit self) {
   var attributes = Attributes {}
   @parse_attributes(edit attributes)
-  if attributes != Attributes {} {
-    fail @lexer.error("packed and aligned aren't supported here")
-  }
+  if attributes != Attributes {} { fail @lexer.error("a layout attribute isn't supported here") }
 }

@@ -20,6 +20,7 @@ fn Parser.parse_declared(edit self, specifiers: Specifiers) -> Declared {
 
   var attributes = specifiers.attributes
   @parse_attributes(edit attributes)
+  if attributes.mode_size.take() is some(size) { type_id = @apply_mode(type_id, size) }
   Declared { name: declarator.name, type_id, line, attributes }
 }
 
@@ -107,6 +108,13 @@ fn Parser.parse_array_length(edit self) -> Derivation {
   _ = @lexer.eat("static")
   @skip_qualifiers()
   if @lexer.eat("]") { return :array(none, []) }
+
+  // In `void f(int n, int items[n])`, the length is only known when f is called.
+  if @parameters_in_scope.has(@lexer.token.text) {
+    while not @lexer.eat("]") { @lexer.skip_group() }
+    return :array(none, [])
+  }
+
   first_mention = @mentions.size
   value = @parse_expression().value
   length = ByteCount.of(value) else fail @lexer.error("an array can't have {value} elements")
@@ -119,6 +127,7 @@ fn Parser.parse_parameters(edit self) -> Derivation {
   var parameters = List<Parameter>(), names = Set<Str>(), is_variadic = false
   if @lexer.eat(")") { return :function(parameters, is_variadic) }
 
+  outer_count = @parameters_in_scope.size
   loop {
     is_variadic = @lexer.eat("...")
     if is_variadic { break }
@@ -135,10 +144,12 @@ fn Parser.parse_parameters(edit self) -> Derivation {
       fail Invalid { line: declared.line, message: "there are two parameters named {name}" }
     }
 
+    if declared.name is some(name) { @parameters_in_scope.push(name) }
     parameters.push(Parameter { name: declared.name, type_id })
     if not @lexer.eat(",") { break }
   }
 
+  @parameters_in_scope.truncate(outer_count)
   @lexer.demand(")")
   :function(parameters, is_variadic)
 }
@@ -151,7 +162,7 @@ fn Parser.parse_type_name(edit self) -> TypeId {
   }
 
   if declared.attributes != Attributes {} {
-    fail @lexer.error("packed and aligned aren't supported here")
+    fail @lexer.error("a layout attribute isn't supported here")
   }
 
   declared.type_id

@@ -6,7 +6,7 @@ fn Parser.parse_enum(edit self) -> TypeId {
 
   line = @lexer.advance().line
   var attributes = Attributes {}
-  @parse_attributes(edit attributes)
+  @parse_placement(edit attributes)
   tag = @eat_name()
   fixed = @parse_underlying_type()
   if not @lexer.eat("\{") {
@@ -22,7 +22,7 @@ fn Parser.parse_enum(edit self) -> TypeId {
   }
 
   @lexer.demand("}")
-  @parse_attributes(edit attributes)
+  @parse_placement(edit attributes)
   if attributes.alignment is not none { fail @lexer.error("an aligned enum isn't supported") }
 
   var candidates: List<Scalar> = [:uint, :int, :ulong, :long]

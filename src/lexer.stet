@@ -7,6 +7,7 @@ pub data Token { kind: TokenKind, text: Str, line: Int }
 
 pub type Lexer {
   pub readonly token: Token,
+  pub readonly is_in_system_header: Bool = false,
   rest: Str,
   line: Int = 1,
   is_at_line_start: Bool = true,
@@ -53,7 +54,7 @@ pub fn Lexer.demand(edit self, text: Str) {
   if not @eat(text) { fail @expected("'{text}'") }
 }
 
-// Moves past the bracket that's current, and everything up to the one that closes it.
+// Moves past the current token. If that opens a bracket, goes on past the one that closes it.
 pub fn Lexer.skip_group(edit self) {
   var depth = 0
   loop {
@@ -114,16 +115,28 @@ fn Lexer.skip_block_comment(edit self) {
   @skip(size + 4)
 }
 
-// Any other directive could change a layout, so it would be wrong to skip it.
+// Skips a directive that can't change a layout, and refuses any other.
 fn Lexer.skip_directive(edit self) {
-  directive = @rest[1..@rest.find_or_end('\n')].trim()
-  name = directive[..directive.skip(0, word_bytes)]
-  is_harmless = name == "include" or directive.words().list() == ["pragma", "once"]
-  if not is_harmless {
-    fail Invalid { line: @line, message: "#{directive} isn't supported" }
+  line = @rest[..@rest.find_or_end('\n')]
+  directive = line[1..].cut_text("/*").0.cut_text("//").0.trim()
+  match directive.words().list() {
+    [number, ..] if number.to_u64() is not none => {
+      // The preprocessor marks where lines come from, as in `# 1 "stdio.h" 1 3`. The 3 is for a
+      // system header.
+      @is_in_system_header = line.cut_last('"').1.map(flags => flags.words().has("3")) else false
+      return @skip(line.size)
+    }
+    ["include", "<stdarg.h>" | "<stdbool.h>" | "<stddef.h>" | "<stdint.h>"] => {}
+    ["pragma", "once"] | ["pragma", "GCC", "diagnostic", ..] => {}
+    ["pragma", "GCC", "visibility", "push(default)" | "pop"] => {}
+    ["pragma", ..] => fail Invalid { line: @line, message: "#{directive} isn't supported" }
+    else => fail Invalid {
+      line: @line,
+      message: "run this file through `cc -E` first, for #{directive}",
+    }
   }
 
-  @skip(@rest[..@rest.find_or_end('\n')].cut_text("/*").0.size)
+  @skip(line.cut_text("/*").0.size)
 }
 
 fn Lexer.measure_token(self) -> (TokenKind, Int) {

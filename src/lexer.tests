@@ -22,6 +22,7 @@ test tokens {
 test "what can't be read is refused, with its line" {
   expect tokens("a\n/* b") fails Invalid { line: 2, message: "this comment never ends" }
   expect tokens("\"a\nb\"") fails Invalid { line: 1, message: "this quotation never ends" }
+  expect tokens(each("#define N 4", `#include "types.h"`)) fails Invalid { line: 1, .. }
   expect tokens("é") fails Invalid { line: 1, .. }
   expect tokens("\n#pragma pack(1)") fails Invalid {
     line: 2,

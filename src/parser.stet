@@ -23,6 +23,7 @@ type Parser {
   tags: Map<Str, TypeId> = Map(),
   constants: Map<Str, Constant> = Map(),
   mentions: List<Str> = [],  // These are the choices that expressions have used, in order.
+  parameters_in_scope: List<Str> = [],
   typedefs: Map<Str, TypeId> = Map(),
   standard_typedefs: Map<Str, TypeId> = Map(),  // A release may define these names again.
 }
@@ -47,24 +48,51 @@ fn Parser.parse_file(edit self) {
 }
 
 fn Parser.parse_declaration(edit self) {
-  if @lexer.eat(";") { return }
+  if @lexer.eat(";") or @skip_static_assertion() { return }
   specifiers = @parse_specifiers()
   if @lexer.eat(";") { return }
 
   loop {
     declared = @parse_declared(specifiers)
     name = declared.name else fail @lexer.expected("a name")
+    symbol = @parse_symbol() else name
+    @skip_attributes()
     if specifiers.is_typedef {
       alignment = declared.attributes.alignment
       @define_typedef(Alias { name, target: declared.type_id, line: declared.line, alignment })
-    } else if @release.form(declared.type_id) is :function(_) and not specifiers.is_static {
-      @declare_function(name, Function { type_id: declared.type_id, line: declared.line })
+    } else if @release.form(declared.type_id) is :function(_) {
+      // This asks at the declaration's end, since it may begin with a system macro such as `bool`.
+      if not @lexer.is_in_system_header and not specifiers.is_static {
+        @declare_function(symbol, Function { type_id: declared.type_id, line: declared.line })
+      }
+
+      if @lexer.token.text == "\{" { return @lexer.skip_group() }
+    } else if @lexer.eat("=") {
+      while @lexer.token.text is not "," | ";" { @lexer.skip_group() }
     }
 
     if not @lexer.eat(",") { break }
   }
 
   @lexer.demand(";")
+}
+
+// Reads a label such as `__asm__("open64")`, which is the name that programs are linked to.
+fn Parser.parse_symbol(edit self) -> Str? {
+  if not @lexer.eat("__asm__") { return none }
+  @lexer.demand("(")
+  _ = @lexer.eat(`""`)  // This is the platform's prefix for symbols.
+  if @lexer.token.kind is not :string { fail @lexer.expected("a symbol in quotes") }
+  quoted = @lexer.advance().text
+  @lexer.demand(")")
+  quoted[1..quoted.size - 1]
+}
+
+fn Parser.skip_static_assertion(edit self) -> Bool {
+  if not (@lexer.eat("_Static_assert") or @lexer.eat("static_assert")) { return false }
+  @lexer.skip_group()
+  @lexer.demand(";")
+  true
 }
 
 fn Parser.define_typedef(edit self, alias: Alias) {
@@ -104,17 +132,20 @@ fn Parser.find_typedef(self, name: Str) -> TypeId? {
   @typedefs.get(name) else @standard_typedefs.get(name)
 }
 
-type Keyword = qualifier | storage | sign | length | basic | tagged | attribute
+type Keyword = qualifier | storage | sign | length | basic | tagged | attribute | unsupported
 
 table keyword(word: Str) -> Keyword? {
   "const" or "volatile" or "restrict"        => :qualifier
   "typedef" or "static" or "extern" or "inline" or "register" or "_Noreturn" => :storage
-  "signed" or "unsigned"                     => :sign
+  "__const" or "__volatile__" or "__restrict" or "__restrict__" or "__extension__" => :qualifier
+  "__inline" or "__inline__" or "__thread" or "_Thread_local" => :storage
+  "signed" or "__signed__" or "unsigned"     => :sign
   "short" or "long"                          => :length
   "void" or "_Bool" or "char" or "int" or "__int128" => :basic
   "float" or "double" or "__float128"        => :basic
   "struct" or "union" or "enum"              => :tagged
   "__attribute__" or "_Alignas" or "alignas" => :attribute
+  "_Atomic" or "_Complex" or "_BitInt" or "typeof" or "__typeof__" => :unsupported
   else                                       => none
 }
 
@@ -145,12 +176,13 @@ fn Parser.parse_specifiers(edit self) -> Specifiers {
       }
       some(:sign | :length | :basic) => {
         if named is not none { break }
-        words.push(word)
+        words.push(if word == "__signed__" { "signed" } else { word })
       }
       some(:attribute) => {
         @parse_attributes(edit attributes)
         continue
       }
+      some(:unsupported) => fail @lexer.error("{word} isn't supported")
       some(:tagged) => {
         if has_type { break }
         named = if word == "enum" { @parse_enum() } else { @parse_record() }

@@ -8,6 +8,7 @@ fn type_of_f(source: Str) -> Text {
 }
 
 test type_of_f {
+  "void f(int n, int items[restrict n + 1]);"             => "void (int, int[])"
   "void f(void);"                                         => "void (void)"
   "extern long unsigned int long g(), *const f();"        => "unsigned long long *(void)"
   "int f(const char *format, ...);"                       => "int (char *, ...)"
@@ -19,6 +20,27 @@ test type_of_f {
   "typedef unsigned size_t; size_t f(void);"              => "unsigned int (void)"
   "static int f(void);"                                   => "not public"
   "extern int (*f)(void);"                                => "not public"
+}
+
+test "the preprocessor's output is read, and system headers' functions aren't the library's" {
+  release = parse("""
+    # 1 "lib.h"
+    # 1 "stdio.h" 1 3 4
+    __extension__ typedef __signed__ int reg_t __attribute__ ((__mode__ (__word__)));
+    extern int vprintf (const char *__restrict, __builtin_va_list) __attribute__ ((__nothrow__));
+    # 2 "lib.h" 2
+    static const int limits[2] = \{ 1, (2) }, other = 3;
+    static inline int twice(int n) \{ if (n) \{ return 2 * n; } return '}'; }
+    _Static_assert(sizeof(int) == 4, "int");
+    # 5 "lib.h" 3 4
+    _Bool
+    # 5 "lib.h"
+    is_set(reg_t *r) __asm__ ("" "is_set_v2");
+    """)
+
+  expect release.functions.keys() == ["is_set_v2"]
+  register = release.signature(release.functions["is_set_v2"].type_id).parameters[0].type_id
+  expect spell(release, register) == "long *"
 }
 
 // The size of struct s, and the offset of each field in bits.
@@ -75,9 +97,12 @@ fn refusal(source: Str) -> Text {
 }
 
 test refusal {
+  "void f(int n); int a[n];"                        => "1: expected a constant, but found 'n'"
+  "double _Complex z;"                              => "1: _Complex isn't supported"
+  "enum \{ A } __attribute__((mode(QI)));"          => "1: a mode isn't supported here"
   "typedef int v __attribute__((vector_size(16)));" => "1: the attribute vector_size isn't supported"
   "struct s \{ _Alignas(3) char c; };"              => "1: 3 isn't a power of two up to 2^28"
-  "struct s \{ int *__attribute__((aligned(16))) p; };" => "1: packed and aligned aren't supported here"
+  "struct s \{ int *__attribute__((aligned(16))) p; };" => "1: a layout attribute isn't supported here"
   "struct s \{ char c : 9; };"                      => "1: this bit-field can't be 9 bits wide"
   "struct s \{ float f : 1; };"                     => "1: a bit-field has to be an integer"
   "enum e f(void);"                                 => "1: enum e isn't defined"

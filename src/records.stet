@@ -10,7 +10,7 @@ fn Parser.parse_record(edit self) -> TypeId {
   opening = @lexer.advance()
   kind: layout.Kind = if opening.text == "union" { :union } else { :struct }
   var attributes = Attributes {}
-  @parse_attributes(edit attributes)
+  @parse_placement(edit attributes)
   tag = @eat_name()
   if tag is none and @lexer.token.text != "\{" { fail @lexer.expected("a name or '\{'") }
 
@@ -19,7 +19,7 @@ fn Parser.parse_record(edit self) -> TypeId {
 
   var members = List<DeclaredMember>()
   while not @lexer.eat("}") { @parse_members(edit members) }
-  @parse_attributes(edit attributes)
+  @parse_placement(edit attributes)
 
   if @release.records[id].body is not none {
     fail Invalid { line: opening.line, message: "{@release.records[id].title()} is defined twice" }
@@ -62,7 +62,7 @@ fn Parser.find_or_add_record(edit self, record: Record) -> (TypeId, RecordId) {
 
 // Reads one declaration in a record, which may have several members.
 fn Parser.parse_members(edit self, edit members: List<DeclaredMember>) {
-  if @lexer.eat(";") { return }
+  if @lexer.eat(";") or @skip_static_assertion() { return }
   specifiers = @parse_specifiers()
   if specifiers.is_typedef or specifiers.is_static {
     fail @lexer.error("a field can't be static or a typedef")
@@ -82,15 +82,13 @@ fn Parser.parse_member(edit self, specifiers: Specifiers) -> DeclaredMember {
   var attributes = copy declared.attributes, bit_width: BitWidth? = none
   if @lexer.eat(":") {
     bit_width = @parse_bit_width(declared)
-    @parse_attributes(edit attributes)
+    @parse_placement(edit attributes)
     if attributes.alignment is not none or @release.alias_alignment(declared.type_id) is not none {
       fail @lexer.error("an aligned bit-field isn't supported")
     }
   } else if not is_named {
     if not @is_anonymous_record(declared.type_id) { fail @lexer.expected("a field's name") }
-    if attributes != Attributes {} {
-      fail @lexer.error("packed and aligned aren't supported here")
-    }
+    if attributes != Attributes {} { fail @lexer.error("a layout attribute isn't supported here") }
   }
 
   shape = @release.shape(declared.type_id)
