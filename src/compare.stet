@@ -6,7 +6,7 @@ import ./constant
 import ./drift { Drift, Span }
 import ./registers { Classifier }
 import ./room { Room }
-import ./matching { Step }
+import ./matching { Kept, Step }
 import ./findings { Break, Cause, CauseId, Findings, Location }
 import ./release { Body, Enumeration, Field, Record, Release, Signature, TypeId }
 import ./spelling { spell, spell_bytes, spell_field, spell_offset }

@@ -276,3 +276,19 @@ test "new fields may take reserved room, but no more" {
     == ["struct s: field x was added | offset of z: 12 -> 16 | size: 16 -> 20"]
   expect not check_struct("int reserved_seats;", "float reserved_seats;").is_empty()
 }
+
+test "reordering is blamed for what it moves, and not for another field's growth" {
+  expect check_struct("char a, b[1], c, d;", "char d, b[2], c, a;") == [
+    "struct s: field b changed type | type of field b: char[1] (1 byte) -> char[2] (2 bytes)"
+      + " | offset of c: 2 -> 3 | size: 4 -> 5",
+    "struct s: its fields were reordered | offset of d: 3 -> 0 | offset of a: 0 -> 4",
+  ]
+  expect check(
+    "struct s \{ double d; long n; }; void f(struct s);",
+    "struct s \{ long n; double d; }; void f(struct s);",
+  )
+    == [
+      "struct s: its fields were reordered | offset of n: 8 -> 0 | offset of d: 0 -> 8"
+        + " | register classes of parameter 1: SSE INTEGER -> INTEGER SSE",
+    ]
+}

@@ -23,18 +23,20 @@ fn Comparison.compare_records(
   bodies = Bodies { site, pair, older: old_body, newer: new_body, line: newer.line }
   rearranged = @blame_if(older.kind != newer.kind, bodies, "it became a {newer.kind.name}")
   edits = @compare_fields(bodies)
-  drift = @find_moved_fields(bodies, edits, rearranged)
+  moves = @find_moved_fields(bodies, edits, rearranged)
 
   had = old_body.shape
   has = new_body.shape
   var blame = Blame {
-    contents: rearranged else edits.first_where(edited => edited.contents is not none)?.contents,
+    contents: rearranged
+      else moves.reordering
+      else edits.first_where(edited => edited.contents is not none)?.contents,
   }
 
   if had.alignment != has.alignment { blame.alignment = @blame_alignment(bodies, edits) }
   if had.size != has.size {
     cause = rearranged
-      else drift.explain(8 * had.alignment, 8 * has.alignment, blame.alignment)
+      else bodies.explain_size(edits, moves, blame.alignment)
       else @blame_record(bodies, "its padding changed")
 
     @add_break(cause, site, "size", "{had.size}", "{has.size}")
@@ -193,13 +195,15 @@ fn Comparison.compare_field_types(
   cause
 }
 
+data Moves { drift: Drift, reordering: CauseId? }
+
 // `rearranged` is an edit that moved everything, such as making a union of a struct.
 fn Comparison.find_moved_fields(
   edit self,
   bodies: Bodies,
   edits: [Blame],
   rearranged: CauseId?,
-) -> Drift {
+) -> Moves {
   var drift = Drift.new(), last_move: (Int, CauseId)? = none, reordering: CauseId? = none
   realignments = bodies.realignments(edits)
   for at, step in bodies.pair.steps {
@@ -245,10 +249,34 @@ fn Comparison.find_moved_fields(
 
     old_span = bodies.old_field(step).map(span) else Span {}
     new_span = bodies.new_field(step).map(span) else Span {}
+    if step is :kept(kept) and not kept.is_in_order { drift.jump_to(old_span, new_span) }
     drift.advance(old_span, new_span, moved_by, edits[at].size)
   }
 
-  drift
+  Moves { drift, reordering }
+}
+
+// Says why a record's size changed.
+fn Bodies.explain_size(self, edits: [Blame], moves: Moves, realigned_by: CauseId?) -> CauseId? {
+  had = @older.shape
+  has = @newer.shape
+  if @pair.steps.all(step => step is not :kept(Kept { is_in_order: false, .. })) {
+    return moves.drift.explain(8 * had.alignment, 8 * has.alignment, realigned_by)
+  }
+
+  // With fields out of order, the drift says nothing about the record's end. So this blames the
+  // last field that changed size as the record did, and the order only if there's none.
+  var cause: CauseId? = none, furthest = 0
+  for at, step in @pair.steps {
+    old_span = @old_field(step).map(span) else Span {}
+    new_span = @new_field(step).map(span) else Span {}
+    end = if has.size > had.size { new_span.end() } else { old_span.end() }
+    if (new_span.bits - old_span.bits).sign() == (has.size - had.size).sign() and end >= furthest {
+      (cause, furthest) = (edits[at].size, end)
+    }
+  }
+
+  cause else moves.reordering else realigned_by
 }
 
 // A field starts at a multiple of this many bits.

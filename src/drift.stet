@@ -40,6 +40,15 @@ pub fn Drift.advance(
   }
 }
 
+// Call this before a field that's out of order, so that what follows is measured from its old
+// place.
+pub fn Drift.jump_to(edit self, older: Span, newer: Span) {
+  if newer.start < @new_end { return }
+  @old_end = older.start
+  @new_end = newer.start
+  @cause = none
+}
+
 // Says why the next field, or the record's end, is somewhere else. It starts at a multiple of
 // `old_unit` bits in one release and of `new_unit` in the other, and `realigned_by` is the edit, if
 // any, that changed how it's aligned.
