@@ -1,0 +1,63 @@
+#!/usr/bin/env python3
+"""Compares releases far larger and deeper than any real header. Pass a size to try another."""
+import os
+import subprocess
+import sys
+import time
+
+SIZE = int(sys.argv[1]) if len(sys.argv) > 1 else 100_000
+
+
+def compare(name, lines, old_text, new_text, verdict):
+    """Compares a release with itself, and then with a copy that has one edit."""
+    source = "\n".join(lines)
+    with open("old.h", "w") as old, open("new.h", "w") as new:
+        old.write(source)
+        new.write(source.replace(old_text, new_text, 1))
+
+    for other, code, expected in [("old.h", 0, "No breaks."), ("new.h", 1, verdict)]:
+        start = time.monotonic()
+        run = subprocess.run(
+            [os.environ["PROGRAM"], "compare", "old.h", other], capture_output=True, text=True, timeout=120
+        )
+        assert (run.returncode, run.stderr) == (code, ""), f"{name}: {run.returncode} {run.stderr}"
+        assert expected in run.stdout.splitlines(), f"{name}: {run.stdout[-300:]}"
+        print(f"{name}, {len(source) >> 20} MB, against {other}: {time.monotonic() - start:.2f} s")
+
+
+def records(template):
+    return [template.replace("THIS", str(n)).replace("LAST", str(n - 1)) for n in range(1, SIZE + 1)]
+
+
+compare(
+    "many functions",
+    ["struct base { int x; };"]
+    + records("struct rTHIS { struct base b; int a, c; char *s; };\nint fTHIS(struct rTHIS *r, int n);"),
+    "int x;", "int x, y, z;", f"{3 + 4 * SIZE:,} breaks from 1 root cause.",
+)
+compare(
+    "a ring of pointers",
+    [f"struct r0 {{ struct r{SIZE} *p; int x; }};"]
+    + records("struct rTHIS { struct rLAST *p, *q; };") + [f"void f(struct r{SIZE} *);"],
+    "int x;", "float x;", "1 break from 1 root cause.",
+)
+compare(
+    "unions in unions",
+    ["union r0 { float x; };"] + records("union rTHIS { union rLAST a, b; };") + [f"void f(union r{SIZE});"],
+    "float x;", "float x; int y;", "1 break from 1 root cause.",
+)
+compare(
+    "one wide record",
+    ["struct r { int x;"] + records("int mTHIS;") + ["}; void f(struct r *);"],
+    "int x;", "int x, y;", f"{SIZE + 2:,} breaks from 1 root cause.",
+)
+compare(
+    "one long enum",
+    ["enum e { X,"] + records("CTHIS,") + ["}; void f(enum e);"],
+    "X,", "X, Y,", f"{SIZE:,} breaks from 1 root cause.",
+)
+compare(
+    "callbacks of callbacks",
+    ["typedef void (*t0)(int);"] + records("typedef void (*tTHIS)(tLAST, tLAST);") + [f"void f(t{SIZE});"],
+    "(int)", "(long)", "1 break from 1 root cause.",
+)
