@@ -1,5 +1,5 @@
 // Compares each pair of types that the walk reached, and traces every break to an edit.
-part compare_enums, compare_records, compare_signatures
+part compare_enums, compare_moves, compare_records, compare_signatures
 
 import ./chains
 import ./constant

@@ -1,8 +1,16 @@
-// Moved fields, and records that changed size.
+// Records, and the edits that were made to their fields.
 part of compare
 
 // A record in both releases. `line` is where the new one is defined.
 data Bodies { site: PairId, pair: read Pair, older: read Body, newer: read Body, line: Int }
+
+fn Bodies.old_field(self, step: Step) -> Field? { @older.fields[try step.older()] }
+fn Bodies.new_field(self, step: Step) -> Field? { @newer.fields[try step.newer()] }
+
+// Where a step's field is in the old release and in the new one.
+fn Bodies.spans(self, step: Step) -> (Span, Span) {
+  (@old_field(step).map(span) else Span {}, @new_field(step).map(span) else Span {})
+}
 
 fn Comparison.compare_records(
   edit self,
@@ -193,132 +201,4 @@ fn Comparison.compare_field_types(
   }
 
   cause
-}
-
-data Moves { drift: Drift, reordering: CauseId? }
-
-// `rearranged` is an edit that moved everything, such as making a union of a struct.
-fn Comparison.find_moved_fields(
-  edit self,
-  bodies: Bodies,
-  edits: [Blame],
-  rearranged: CauseId?,
-) -> Moves {
-  var drift = Drift.new(), last_move: (Int, CauseId)? = none, reordering: CauseId? = none
-  realignments = bodies.realignments(edits)
-  for at, step in bodies.pair.steps {
-    var moved_by: CauseId? = none
-    if step is :kept(kept) {
-      had = bodies.older.fields[kept.older]
-      has = bodies.newer.fields[kept.newer]
-      shift = has.offset - had.offset
-      if shift == 0 {
-        last_move = none
-      } else {
-        cause = if rearranged is some(whole) {
-          whole
-        } else if last_move is some((last_shift, last_cause)) and last_shift == shift {
-          last_cause
-        } else if not kept.is_in_order {
-          @findings.add_cause_once(
-            edit reordering,
-            "{@title(bodies.pair)}: its fields were reordered",
-            :new_line(has.line),
-          )
-        } else {
-          drift.explain(unit(had), unit(has), realignments[at]) else @findings.add_cause(
-            "{@title(bodies.pair)}: the padding before field {had.name} changed",
-            :new_line(has.line),
-          )
-        }
-
-        if not had.is_reserved() {
-          @add_break(
-            cause,
-            bodies.site,
-            "offset of {had.name}",
-            spell_offset(had.offset),
-            spell_offset(has.offset),
-          )
-        }
-
-        last_move = (shift, cause)
-        moved_by = cause
-      }
-    }
-
-    old_span = bodies.old_field(step).map(span) else Span {}
-    new_span = bodies.new_field(step).map(span) else Span {}
-    if step is :kept(kept) and not kept.is_in_order { drift.jump_to(old_span, new_span) }
-    drift.advance(old_span, new_span, moved_by, edits[at].size)
-  }
-
-  Moves { drift, reordering }
-}
-
-// Says why a record's size changed.
-fn Bodies.explain_size(self, edits: [Blame], moves: Moves, realigned_by: CauseId?) -> CauseId? {
-  had = @older.shape
-  has = @newer.shape
-  if @pair.steps.all(step => step is not :kept(Kept { is_in_order: false, .. })) {
-    return moves.drift.explain(8 * had.alignment, 8 * has.alignment, realigned_by)
-  }
-
-  // With fields out of order, the drift says nothing about the record's end. So this blames the
-  // last field that changed size as the record did, and the order only if there's none.
-  var cause: CauseId? = none, furthest = 0
-  for at, step in @pair.steps {
-    old_span = @old_field(step).map(span) else Span {}
-    new_span = @new_field(step).map(span) else Span {}
-    end = if has.size > had.size { new_span.end() } else { old_span.end() }
-    if (new_span.bits - old_span.bits).sign() == (has.size - had.size).sign() and end >= furthest {
-      (cause, furthest) = (edits[at].size, end)
-    }
-  }
-
-  cause else moves.reordering else realigned_by
-}
-
-// A field starts at a multiple of this many bits.
-fn unit(field: Field) -> Int {
-  if field.member.bit_width is none { 8 * field.member.alignment() } else { 1 }
-}
-
-fn Bodies.old_field(self, step: Step) -> Field? { @older.fields[try step.older()] }
-fn Bodies.new_field(self, step: Step) -> Field? { @newer.fields[try step.newer()] }
-
-// The alignment that a step's field needs in the old release and in the new one.
-fn Bodies.alignments(self, step: Step) -> (Int, Int) {
-  (@old_field(step)?.member.alignment() else 1, @new_field(step)?.member.alignment() else 1)
-}
-
-// Returns, for each step, the edit that changed where its field may start. An anonymous member is
-// as aligned as its strictest field, so in one of those the edit may be to a later field.
-fn Bodies.realignments(self, edits: [Blame]) -> List<CauseId?> {
-  var found = List<CauseId?>.filled(edits.size, none), ahead: CauseId? = none, strictest = 0
-  for at, step in reverse @pair.steps {
-    is_nested = (@new_field(step) else @old_field(step))?.is_nested == true
-    if not is_nested { (ahead, strictest) = (none, 0) }
-    found[at] = edits[at].alignment else ahead
-
-    (had, has) = @alignments(step)
-    if is_nested and had != has and max(had, has) >= strictest {
-      (ahead, strictest) = (edits[at].alignment, max(had, has))
-    }
-  }
-
-  found
-}
-
-// A record's alignment changes when whatever sets the stricter of its two alignments does.
-fn Comparison.blame_alignment(edit self, bodies: Bodies, edits: [Blame]) -> CauseId {
-  stricter = max(bodies.older.shape.alignment, bodies.newer.shape.alignment)
-  for at, step in bodies.pair.steps {
-    (had, has) = bodies.alignments(step)
-    if had != has and max(had, has) == stricter and edits[at].alignment is some(cause) {
-      return cause
-    }
-  }
-
-  @blame_record(bodies, "its alignment attribute changed")
 }

@@ -1,0 +1,132 @@
+// Traces a field's new offset, and a record's new size and alignment, to an edit.
+part of compare
+
+// What's known about the fields of a record that have been compared so far.
+data Moves {
+  drift: Drift,
+  rearranged: CauseId?,  // This edit moved everything, as by making a union of a struct.
+  reordering: CauseId? = none,
+  last_shift: Int = 0,          // The last field that was kept moved by this many bits,
+  last_cause: CauseId? = none,  // because of this edit.
+}
+
+fn Comparison.find_moved_fields(
+  edit self,
+  bodies: Bodies,
+  edits: [Blame],
+  rearranged: CauseId?,
+) -> Moves {
+  var moves = Moves { drift: Drift.new(), rearranged }
+  realignments = bodies.realignments(edits)
+  for at, step in bodies.pair.steps {
+    (old_span, new_span) = bodies.spans(step)
+    :kept(kept) = step else {
+      moves.drift.advance(old_span, new_span, none, edits[at].size)
+      continue
+    }
+
+    shift = new_span.start - old_span.start
+    if shift == 0 {
+      moves.last_cause = none
+    } else {
+      // Fields that move together do so for the same reason.
+      inherited = if shift == moves.last_shift { moves.last_cause } else { none }
+      cause = inherited else @blame_move(edit moves, bodies, kept, realignments[at])
+      moves.last_cause = cause
+      field = bodies.older.fields[kept.older]
+      if not field.is_reserved() {
+        has = spell_offset(new_span.start)
+        @add_break(cause, bodies.site, "offset of {field.name}", spell_offset(field.offset), has)
+      }
+    }
+
+    moves.last_shift = shift
+    if not kept.is_in_order { moves.drift.jump_to(old_span, new_span) }
+    moves.drift.advance(old_span, new_span, moves.last_cause, edits[at].size)
+  }
+
+  moves
+}
+
+fn Comparison.blame_move(
+  edit self,
+  edit moves: Moves,
+  bodies: Bodies,
+  kept: Kept,
+  realigned_by: CauseId?,
+) -> CauseId {
+  if moves.rearranged is some(cause) { return cause }
+  had = bodies.older.fields[kept.older]
+  has = bodies.newer.fields[kept.newer]
+  title = @title(bodies.pair)
+  if not kept.is_in_order {
+    summary = "{title}: its fields were reordered"
+    return @findings.add_cause_once(edit moves.reordering, summary, :new_line(has.line))
+  }
+
+  if moves.drift.explain(unit(had), unit(has), realigned_by) is some(cause) { return cause }
+  @findings.add_cause("{title}: the padding before field {had.name} changed", :new_line(has.line))
+}
+
+// Says why a record's size changed.
+fn Bodies.explain_size(self, edits: [Blame], moves: Moves, realigned_by: CauseId?) -> CauseId? {
+  had = @older.shape
+  has = @newer.shape
+  if @pair.steps.all(step => step is not :kept(Kept { is_in_order: false, .. })) {
+    return moves.drift.explain(8 * had.alignment, 8 * has.alignment, realigned_by)
+  }
+
+  // With fields out of order, the drift says nothing about the record's end. So this blames the
+  // last field that changed size as the record did, and the order only if there's none.
+  var cause: CauseId? = none, furthest = 0
+  for at, step in @pair.steps {
+    (old_span, new_span) = @spans(step)
+    end = if has.size > had.size { new_span.end() } else { old_span.end() }
+    if (new_span.bits - old_span.bits).sign() == (has.size - had.size).sign() and end >= furthest {
+      (cause, furthest) = (edits[at].size, end)
+    }
+  }
+
+  cause else moves.reordering else realigned_by
+}
+
+// A field starts at a multiple of this many bits.
+fn unit(field: Field) -> Int {
+  if field.member.bit_width is none { 8 * field.member.alignment() } else { 1 }
+}
+
+// The alignment that a step's field needs in the old release and in the new one.
+fn Bodies.alignments(self, step: Step) -> (Int, Int) {
+  (@old_field(step)?.member.alignment() else 1, @new_field(step)?.member.alignment() else 1)
+}
+
+// Returns, for each step, the edit that changed where its field may start. An anonymous member is
+// as aligned as its strictest field, so in one of those the edit may be to a later field.
+fn Bodies.realignments(self, edits: [Blame]) -> List<CauseId?> {
+  var found = List<CauseId?>.filled(edits.size, none), ahead: CauseId? = none, strictest = 0
+  for at, step in reverse @pair.steps {
+    is_nested = (@new_field(step) else @old_field(step))?.is_nested == true
+    if not is_nested { (ahead, strictest) = (none, 0) }
+    found[at] = edits[at].alignment else ahead
+
+    (had, has) = @alignments(step)
+    if is_nested and had != has and max(had, has) >= strictest {
+      (ahead, strictest) = (edits[at].alignment, max(had, has))
+    }
+  }
+
+  found
+}
+
+// A record's alignment changes when whatever sets the stricter of its two alignments does.
+fn Comparison.blame_alignment(edit self, bodies: Bodies, edits: [Blame]) -> CauseId {
+  stricter = max(bodies.older.shape.alignment, bodies.newer.shape.alignment)
+  for at, step in bodies.pair.steps {
+    (had, has) = bodies.alignments(step)
+    if had != has and max(had, has) == stricter and edits[at].alignment is some(cause) {
+      return cause
+    }
+  }
+
+  @blame_record(bodies, "its alignment attribute changed")
+}
