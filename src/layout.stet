@@ -24,11 +24,16 @@ pub data Member {
 pub data Layout { shape: Shape, offsets: List<BitCount> }
 
 pub fn Member.bits(self) -> BitCount {
+  claim if @bit_width is none { result == 8 * @shape.size }
+
   if @bit_width is some(width) { width } else { 8 * @shape.size }
 }
 
 // The alignment that this member demands of the record around it.
 pub fn Member.alignment(self) -> Alignment {
+  // Only packing lets an ordinary member be less aligned than its type.
+  claim if @bit_width is none and not @is_packed { result >= @shape.alignment }
+
   if @bit_width is not none and not @is_named { return 1 }
   max(if @is_packed { 1 } else { @shape.alignment }, @min_alignment)
 }

@@ -28,6 +28,13 @@ pub fn Step.newer(self) -> Size? {
 // since a compiled program has no names. The steps are in the new order, with each removal right
 // after the item that it used to follow.
 pub fn match_up(older: [Item], newer: [Item]) -> List<Step> {
+  // A list that hasn't changed has nothing added, removed or out of order.
+  claim if older == newer {
+    result.size == older.size and every at, step in result {
+      step is :kept(kept) and kept.older == at and kept.newer == at and kept.is_in_order
+    }
+  }
+
   if older.size == newer.size and every at, item in older { item.name == newer[at].name } {
     return List.filled_by(older.size, at => Step.kept(Kept {
       older: at,
