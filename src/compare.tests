@@ -292,3 +292,16 @@ test "reordering is blamed for what it moves, and not for another field's growth
         + " | register classes of parameter 1: SSE INTEGER -> INTEGER SSE",
     ]
 }
+
+test "edits that take no room, or have no name, are still found" {
+  expect check_struct("char a, b;", "char a; short none[0]; char b;") == [
+    "struct s: field none was added | offset of none: absent -> 2 | offset of b: 1 -> 2 | size: 2 -> 4 | alignment: 1 -> 2",
+  ]
+  expect check_struct("union \{ int a, b; };", "struct \{ int a, b; };") == [
+    "struct s: an unnamed member around or before field b changed | offset of b: 0 -> 4 | size: 4 -> 8",
+  ]
+
+  older = "struct s \{ char a; union \{ int b; }; }; void f(struct s *);"
+  expect check(older, "struct __attribute__((packed)) {older.trim_prefix("struct ")}")
+    == ["struct s: its packing changed | offset of b: 4 -> 1 | size: 8 -> 5 | alignment: 4 -> 1"]
+}

@@ -64,8 +64,17 @@ fn Comparison.blame_move(
     return @findings.add_cause_once(edit moves.reordering, summary, :new_line(has.line))
   }
 
-  if moves.drift.explain(unit(had), unit(has), realigned_by) is some(cause) { return cause }
-  @findings.add_cause("{title}: the padding before field {had.name} changed", :new_line(has.line))
+  explained = moves.drift.explain(unit(had), unit(has), realigned_by) else bodies.repacked
+  if explained is some(cause) { return cause }
+
+  // All that's left is an edit to a member that has no name.
+  unnamed = if had.is_nested or has.is_nested {
+    "an unnamed member around or"
+  } else {
+    "the padding"
+  }
+
+  @findings.add_cause("{title}: {unnamed} before field {had.name} changed", :new_line(has.line))
 }
 
 // Says why a record's size changed.
@@ -128,5 +137,5 @@ fn Comparison.blame_alignment(edit self, bodies: Bodies, edits: [Blame]) -> Caus
     }
   }
 
-  @blame_record(bodies, "its alignment attribute changed")
+  bodies.repacked else @blame_record(bodies, "its alignment attribute changed")
 }

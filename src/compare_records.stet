@@ -1,8 +1,15 @@
 // Records, and the edits that were made to their fields.
 part of compare
 
-// A record in both releases. `line` is where the new one is defined.
-data Bodies { site: PairId, pair: read Pair, older: read Body, newer: read Body, line: Int }
+// A record in both releases.
+data Bodies {
+  site: PairId,
+  pair: read Pair,
+  older: read Body,
+  newer: read Body,
+  line: Int,                  // This is where the new one is defined.
+  repacked: CauseId? = none,  // This is the edit that packed or unpacked it.
+}
 
 fn Bodies.old_field(self, step: Step) -> Field? { @older.fields[try step.older()] }
 fn Bodies.new_field(self, step: Step) -> Field? { @newer.fields[try step.newer()] }
@@ -28,7 +35,9 @@ fn Comparison.compare_records(
     return Blame {}
   }
 
-  bodies = Bodies { site, pair, older: old_body, newer: new_body, line: newer.line }
+  var bodies = Bodies { site, pair, older: old_body, newer: new_body, line: newer.line }
+  repacked = @blame_if(old_body.is_packed != new_body.is_packed, bodies, "its packing changed")
+  bodies.repacked = repacked
   rearranged = @blame_if(older.kind != newer.kind, bodies, "it became a {newer.kind.name}")
   edits = @compare_fields(bodies)
   moves = @find_moved_fields(bodies, edits, rearranged)
@@ -45,6 +54,7 @@ fn Comparison.compare_records(
   if had.size != has.size {
     cause = rearranged
       else bodies.explain_size(edits, moves, blame.alignment)
+      else repacked
       else @blame_record(bodies, "its padding changed")
 
     @add_break(cause, site, "size", "{had.size}", "{has.size}")
@@ -72,7 +82,6 @@ fn Comparison.compare_fields(edit self, bodies: Bodies) -> List<Blame> {
   from bodies
 
   Bodies { pair, older, newer, .. } = bodies
-  repacked = @blame_if(older.is_packed != newer.is_packed, bodies, "its packing changed")
   runs = @blame_runs(
     pair,
     "field",
@@ -87,7 +96,7 @@ fn Comparison.compare_fields(edit self, bodies: Bodies) -> List<Blame> {
     edits.push(
       if step is :kept(kept) {
         had = older.fields[kept.older]
-        @compare_field(bodies, had, newer.fields[kept.newer], pair.relations[at], repacked)
+        @compare_field(bodies, had, newer.fields[kept.newer], pair.relations[at])
       } else {
         Blame { size: runs[at], alignment: runs[at], contents: runs[at] }
       }
@@ -132,7 +141,6 @@ fn Comparison.compare_field(
   had: Field,
   has: Field,
   relation: Relation,
-  repacked: CauseId?,
 ) -> Blame {
   retyped = @compare_field_types(bodies, had, has, relation.mismatch)
   inner = if relation.held is some(id) { @blames[id] } else { Blame {} }
@@ -143,8 +151,8 @@ fn Comparison.compare_field(
   if had.member.alignment() == has.member.alignment() and not is_bit_field { return blame }
 
   is_repacked = had.member.is_packed != has.member.is_packed
-  blame.alignment = if is_repacked and repacked is not none {
-    repacked
+  blame.alignment = if is_repacked and bodies.repacked is not none {
+    bodies.repacked
   } else if is_repacked or had.member.min_alignment != has.member.min_alignment {
     @findings.add_cause(
       "{@title(bodies.pair)}: the attributes of field {had.name} changed",

@@ -27,7 +27,7 @@ pub fn Drift.advance(
   if newer.start >= @new_end { @cause = moved_by else @cause }
 
   growth = (newer.bits - older.bits).sign()
-  sets_end = if growth > 0 { newer.end() > @new_end } else { older.end() > @old_end }
+  sets_end = (growth >= 0 and newer.end() > @new_end) or (growth <= 0 and older.end() > @old_end)
   @old_end = max(@old_end, older.end())
   @new_end = max(@new_end, newer.end())
 
