@@ -305,3 +305,26 @@ test "edits that take no room, or have no name, are still found" {
   expect check(older, "struct __attribute__((packed)) {older.trim_prefix("struct ")}")
     == ["struct s: its packing changed | offset of b: 4 -> 1 | size: 8 -> 5 | alignment: 4 -> 1"]
 }
+
+test "an enum can't be exchanged for another, or for an integer of another size" {
+  enums = "enum a \{ A }; enum b \{ B };"
+  expect check("{enums} void f(enum a);", "{enums} void f(enum b);")
+    == ["function f: parameter 1 changed type | type of parameter 1: enum a -> enum b"]
+  expect not is_compatible("{enums} void f(char);", "{enums} void f(enum a);")
+  expect not is_compatible(
+    "enum a \{ A }; void f(enum a);",
+    "enum \{ A, BIG = 1L << 32 }; void f(int);",
+  )
+}
+
+test "unnamed records and flexible arrays are followed" {
+  expect check_struct(
+    "int n; struct \{ short a; } items[];",
+    "int n; struct \{ short a, b; } items[0];",
+  ) == ["unnamed struct: field b was added | offset of b: absent -> 2 | size: 2 -> 4"]
+}
+
+test "an array in a record isn't a pointer, even of the same size" {
+  expect check_struct("long a[1];", "long *a;")
+    == ["struct s: field a changed type | type of field a: long[1] -> long *"]
+}

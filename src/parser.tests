@@ -97,6 +97,10 @@ fn refusal(source: Str) -> Text {
 }
 
 test refusal {
+  "typedef int *t[2]; typedef int *t[2];"           => "accepted"
+  "typedef int *t[2]; typedef int *t[3];"           => "1: t was already defined as another type"
+  "int f(int); int f(int, ...);"                    => "1: f was already declared with another type"
+  "int a[(float)1];"                                => "1: a constant can only be cast to an integer of up to 8 bytes"
   "void f(int n); int a[n];"                        => "1: expected a constant, but found 'n'"
   "double _Complex z;"                              => "1: _Complex isn't supported"
   "enum \{ A } __attribute__((mode(QI)));"          => "1: a mode isn't supported here"
