@@ -7,6 +7,10 @@
   pointer, yet its callers allocate the record. So a record is a handle only if the old release never
   defines it, or marks it `opaque`. Any other record counts as one that callers allocate, even if
   the library only ever returns pointers to it.
+- **Should exported variables be compared, or enums that are only passed as plain ints?** SPEC.md
+  starts from the public functions, so they're read but not compared.
+- **Is a new field that fits in old padding a break?** It's reported as one, since old programs
+  don't fill it in.
 
 ## Rules that must always hold
 1. A release compared with itself has no findings.
@@ -17,3 +21,40 @@
 5. Every reported break has a real chain of types from a public function.
 6. Each break is listed once, under an edit that caused it.
 7. A declaration that the checker can't lay out is refused, and never guessed at.
+
+## Other rules
+**What breaks**
+- Fields, choices and parameters are matched by name. Of the rest, two with the same offset and
+  width, value or position are one that was renamed, which breaks nothing.
+- New functions and new choices break nothing, and nor does dropping a synonym of a kept choice.
+- A union may gain a member, unless that changes its size, its alignment or the registers that it's
+  passed in. Registers are reported, by the ABI's class names, only if the size is the same.
+- A field named `reserved`, with any underscores or digits around that, may move, change or go, and
+  new fields may take its room.
+- Any change of a record's alignment is a break, and so is a change of a number's size or sign.
+- Qualifiers such as `const` are ignored, and aren't printed.
+- Pointers to `void` and to any kind of `char` are interchangeable. So are `void *` and a handle.
+- An integer may become an enum of its size. The reverse is allowed if the choices are still declared.
+- A public function that returned `void` may return a number or a pointer, other than a `long
+  double`. A callback may not.
+- A record or an enum may be renamed, and is then compared by its contents. If both releases declare
+  both names, it's a change of type. A handle may be renamed if its old name is gone, and all its
+  uses get the same new one.
+- An opaque record that callers hold by value is compared in full, like any other.
+- Nothing is compared behind a function or a field that was removed, or a slot that now has another
+  kind of type. That edit is reported by itself.
+
+**The report**
+- If several edits add up to one break, it's listed under the nearest one before it. A change of
+  registers is listed under the first edit to the record.
+- A length or a value that's worked out from a choice is traced to the edit that renumbered it, if
+  a public function reaches that enum. One from `sizeof` is a root cause of its own.
+- Root causes are in the order of their lines. A removal has its line in the old file.
+- A chain is a shortest one, in the old release's names. Typedefs are expanded, except in parameter
+  lists, and a type with no tag goes by its first typedef's name, as in `struct point_t`.
+
+**Input**
+- `f()` has no parameters, as in C23. A function with an `__asm__` label goes by that label.
+- A type can't be larger than 2^56 bytes, the most that x86-64 can address.
+- Brackets and expressions can be nested about 256 deep. Types that refer to each other by name can
+  be nested to any depth.

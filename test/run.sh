@@ -22,6 +22,15 @@ printf '/* Latin-1: \351 */ struct s { char c; long n; };\n' > old.h
 expect_exit 0 "$PROGRAM" layout old.h
 expect_text out 'n: long, at 8'
 
+# README.md shows the example's whole report.
+project=$(dirname "$0")/..
+cp -R "$project/example" example
+sed -n '/^```text$/,/^```$/p' "$project/README.md" | grep -v '^```' > expected
+expect_exit 1 "$PROGRAM" compare example/old.h example/new.h
+diff expected out
+expect_exit 0 "$PROGRAM" compare example/new.h example/new.h
+expect_text out 'No breaks.'
+
 expect_exit 2 "$PROGRAM" layout missing.h
 expect_text err 'no such file or folder'
 
