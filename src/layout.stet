@@ -25,6 +25,7 @@ pub data Layout { shape: Shape, offsets: List<BitCount> }
 
 pub fn Member.bits(self) -> BitCount {
   claim if @bit_width is none { result == 8 * @shape.size }
+  claim if @bit_width is some(width) { result == width }
 
   if @bit_width is some(width) { width } else { 8 * @shape.size }
 }
