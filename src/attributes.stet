@@ -25,14 +25,21 @@ fn Parser.parse_attributes(edit self, edit attributes: Attributes) {
       continue
     }
 
-    @lexer.demand("(")
-    @lexer.demand("(")
-    while not @lexer.eat(")") {
-      if not @lexer.eat(",") { @parse_attribute(edit attributes) }
-    }
-
-    @lexer.demand(")")
+    @parse_attribute_list(edit attributes)
   }
+}
+
+// Reads what follows `__attribute__`.
+fn Parser.parse_attribute_list(edit self, edit attributes: Attributes) {
+  max_depth max_nesting
+
+  @lexer.demand("(")
+  @lexer.demand("(")
+  while not @lexer.eat(")") {
+    if not @lexer.eat(",") { @parse_attribute(edit attributes) }
+  }
+
+  @lexer.demand(")")
 }
 
 fn Parser.parse_attribute(edit self, edit attributes: Attributes) {
@@ -78,8 +85,9 @@ fn Parser.apply_mode(self, type_id: TypeId, size: Int) -> TypeId {
 }
 
 // Reads the attributes of a record, an enum or a bit-field, none of which can have a mode here.
+// An _Alignas after a closing brace isn't one of them, but belongs to the name that's declared.
 fn Parser.parse_placement(edit self, edit attributes: Attributes) {
-  @parse_attributes(edit attributes)
+  while @lexer.eat("__attribute__") { @parse_attribute_list(edit attributes) }
   if attributes.mode_size is not none { fail @lexer.error("a mode isn't supported here") }
 }
 

@@ -47,9 +47,11 @@ pub fn of(value: i128, integer_type: IntegerType) -> Constant {
   Constant { value: wrap(value, integer_type.scalar), integer_type }
 }
 
-// Gives a value the first type that holds it.
-pub fn narrowest(value: i128) -> Constant? {
-  of(value, try IntegerType.all.first_where(candidate => fits(value, candidate.scalar)))
+// The value of the choice after this one. It has the same type, or else a wider one of that sign.
+pub fn Constant.successor(self) -> Constant? {
+  wider: IntegerType = if @integer_type.scalar.encoding is :signed { :long } else { :ulong }
+  next = @value + 1
+  of(next, try [@integer_type, wider].first_where(candidate => fits(next, candidate.scalar)))
 }
 
 pub fn of_bool(holds: Bool) -> Constant { of(Int(holds), :int) }

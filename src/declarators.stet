@@ -20,7 +20,12 @@ fn Parser.parse_declared(edit self, specifiers: Specifiers) -> Declared {
 
   var attributes = specifiers.attributes
   @parse_attributes(edit attributes)
-  if attributes.mode_size.take() is some(size) { type_id = @apply_mode(type_id, size) }
+  if attributes.mode_size.take() is some(size) {
+    // GCC's answer would depend on the order of the two attributes.
+    if attributes.alignment is not none { fail @lexer.error("an aligned mode isn't supported") }
+    type_id = @apply_mode(type_id, size)
+  }
+
   Declared { name: declarator.name, type_id, line, attributes }
 }
 

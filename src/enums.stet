@@ -17,7 +17,7 @@ fn Parser.parse_enum(edit self) -> TypeId {
 
   var choices = List<Choice>()
   loop {
-    choices.push(@parse_choice(choices.last()?.value, fixed))
+    choices.push(@parse_choice(choices.last().map(last => @constants[last.name]), fixed))
     if not @lexer.eat(",") or @lexer.token.text == "}" { break }
   }
 
@@ -67,7 +67,7 @@ fn Parser.parse_underlying_type(edit self) -> Scalar? {
   fail @lexer.error("an enum's type has to be an integer of up to 8 bytes")
 }
 
-fn Parser.parse_choice(edit self, previous: i128?, fixed: Scalar?) -> Choice {
+fn Parser.parse_choice(edit self, previous: Constant?, fixed: Scalar?) -> Choice {
   line = @lexer.token.line
   name = @eat_name() else fail @lexer.expected("a choice's name")
   @skip_attributes()
@@ -76,7 +76,7 @@ fn Parser.parse_choice(edit self, previous: i128?, fixed: Scalar?) -> Choice {
   written = if is_explicit {
     @parse_expression()
   } else {
-    constant.narrowest((previous else -1) + 1)
+    (previous else constant.of(-1, :int)).successor()
       else fail Invalid { line, message: "{name} is too large" }
   }
 

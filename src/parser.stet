@@ -25,6 +25,8 @@ type Parser {
   mentions: List<Str> = [],  // These are the choices that expressions have used, in order.
   parameters_in_scope: List<Str> = [],
   typedefs: Map<Str, TypeId> = Map(),
+  // This is the least alignment that a typedef gave each record before it was defined.
+  early_alignments: Map<RecordId, Alignment> = Map(),
   standard_typedefs: Map<Str, TypeId> = Map(),  // A release may define these names again.
 }
 
@@ -108,6 +110,7 @@ fn Parser.define_typedef(edit self, alias: Alias) {
     fail Invalid { line: alias.line, message: "{alias.name} was already defined as another type" }
   }
 
+  if alias.alignment is some(alignment) { @check_aligned_typedef(alias.target, alignment) }
   if @release.declared_form(alias.target) is :record(id) {
     edit record = @release.records[id]
     record.name = record.name else alias.name
@@ -117,6 +120,15 @@ fn Parser.define_typedef(edit self, alias: Alias) {
   }
 
   @typedefs[alias.name] = @release.add(:alias(alias))
+}
+
+// GCC doesn't always keep the alignment that a typedef gives to a type whose size isn't known yet.
+fn Parser.check_aligned_typedef(edit self, target: TypeId, alignment: Alignment) {
+  if @is_open_array(target) { fail @lexer.error("an aligned array needs a length") }
+  if @release.form(target) is :record(id) and @release.records[id].body is none {
+    edit least = @early_alignments.get_or_insert(id, alignment)
+    least = min(least, alignment)
+  }
 }
 
 fn Parser.declare_function(edit self, name: Str, function: Function) {

@@ -55,7 +55,10 @@ test layout_of_s {
   "struct s \{ char c; int i; } __attribute__((packed, deprecated(\"x\")));" => "5: c@0 i@8"
   "struct __attribute__((__aligned__)) s \{ char c; _Alignas(long) char d; };" => "16: c@0 d@64"
   "typedef long t __attribute__((aligned(2))); struct s \{ char c; t n; };" => "10: c@0 n@16"
-  "struct s;" => "not defined"
+  "struct s \{ char c; struct \{ long x; } _Alignas(32) i; char d; };" => "64: c@0 i@256 d@320"
+  "struct s \{ int x; } _Alignas(16) variable;" => "4: x@0"
+  "typedef struct u t __attribute__((aligned(8))); struct u \{ int x; }; struct s \{ char c; t u; };" => "16: c@0 u@64"
+  "struct s;"                                   => "not defined"
   "struct s \{ char c, *p; struct s *next; short tail[]; };" => "24: c@0 p@64 next@128 tail@192"
   "struct s \{ char c; union \{ int i; struct \{ char lo, hi; }; }; };" => "8: c@0 i@32 lo@32 hi@40"
   "typedef struct t t; struct t \{ long double x; }; struct s \{ bool b; t m[2]; };" => "48: b@0 m@128"
@@ -88,6 +91,9 @@ test last_enum {
   "enum \{ A = 1 << 31, B = 1u << 31 };"          => "long [-2147483648, 2147483648]"
   "enum \{ A = 1u, B = -A };"                     => "int [1, -1]"
   "enum \{ A = 1L << 40 }; enum \{ B = -A > 0 };" => "unsigned int [1]"
+  "enum \{ A = 1L << 31, B, C = -B > 0 };"        => "unsigned int [2147483648, 2147483649, 0]"
+  "enum \{ A = 1UL << 32, B, C = -B > 0 };"       => "unsigned long [4294967296, 4294967297, 1]"
+  "enum \{ A = 0x7fffffff, B };"                  => "unsigned int [2147483647, 2147483648]"
   "enum e : uint8_t \{ A = 255 };"                => "unsigned char [255]"
 }
 
@@ -109,6 +115,9 @@ test refusal {
   "struct s \{ int *__attribute__((aligned(16))) p; };" => "1: a layout attribute isn't supported here"
   "struct s \{ char c : 9; };"                      => "1: this bit-field can't be 9 bits wide"
   "struct s \{ float f : 1; };"                     => "1: a bit-field has to be an integer"
+  "typedef int t[] __attribute__((aligned(16)));"   => "1: an aligned array needs a length"
+  "typedef int t __attribute__((aligned(16), mode(QI)));" => "1: an aligned mode isn't supported"
+  "typedef struct s t __attribute__((aligned(2)));\nstruct s \{ int x; };" => "2: a typedef can't lower this record's alignment before it's defined"
   "enum e f(void);"                                 => "1: enum e isn't defined"
   "enum e : int8_t \{ A = 128 };"                   => "1: this enum's values don't fit in its type"
   "enum \{ A = ~0ul, B };"                          => "1: B is too large"

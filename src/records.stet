@@ -27,7 +27,15 @@ fn Parser.parse_record(edit self) -> TypeId {
 
   @definition_count += 1
   @release.records[id].line = opening.line
-  @release.records[id].body = @lay_out_body(@release.records[id], members, attributes)
+  body = @lay_out_body(@release.records[id], members, attributes)
+  if @early_alignments.get(id) is some(early) and early < body.shape.alignment {
+    fail Invalid {
+      line: opening.line,
+      message: "a typedef can't lower this record's alignment before it's defined",
+    }
+  }
+
+  @release.records[id].body = body
   type_id
 }
 

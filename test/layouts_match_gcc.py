@@ -52,14 +52,16 @@ class Header:
             f"({left} ? {right} : -1)",
         ])
 
+    def choice(self, name, earlier):
+        if earlier and self.chance(0.2):
+            return f"{name} = -{earlier[-1]} > 0"  # This shows whether the earlier one is signed.
+        # The shift and the mask keep the enum valid C: all of its values fit in one type.
+        return f"{name} = {self.expression(self.random.randrange(3))} >> 1 & ~3" if self.chance(0.6) else name
+
     def add_enum(self):
         title = self.name("enum e")
         names = [self.name("C") for _ in range(self.random.randint(1, 4))]
-        # The shift and the mask keep the enum valid C: all of its values fit in one type.
-        body = ", ".join(
-            f"{name} = {self.expression(self.random.randrange(3))} >> 1 & ~3" if self.chance(0.6) else name
-            for name in names
-        )
+        body = ", ".join(self.choice(name, names[:at]) for at, name in enumerate(names))
         self.declarations.append(f"{title} {{ {body} }} {PACKED if self.chance(0.3) else ''};")
         self.enum_probes.append(f'printf("{title} %zu\\n", sizeof({title}));')
         self.enum_probes += [f"CHOICE({name});" for name in names]
@@ -86,6 +88,8 @@ class Header:
         self.record_probes.append(f"FIELD({title}, {name});")
         if self.aligned_aliases and self.chance(0.1):
             return f"{self.random.choice(self.aligned_aliases)} {name} {self.attributes(0.1)};"
+        if self.chance(0.03):
+            return f"struct {{ int x; }} _Alignas(32) {name};"
         length = f"[{self.random.randrange(4)}]" if self.chance(0.2) else ""
         return f"{self.random.choice(self.types)} {name}{length} {self.attributes(0.1)};"
 
