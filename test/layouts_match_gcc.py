@@ -1,5 +1,10 @@
 #!/usr/bin/env python3
-"""Generates declarations, and checks that `layout` prints the numbers that GCC compiles."""
+"""Generates declarations, and checks that `layout` prints the numbers that GCC compiles.
+
+Where there's no GCC for x86-64 Linux, it compares with the digests of what GCC gave before. Pass a
+number of seeds to try more of them, which needs GCC.
+"""
+import hashlib
 import os
 import platform
 import random
@@ -15,6 +20,14 @@ INTEGERS = {
 OTHERS = ["float", "double", "long double", "void *", "size_t"]
 LITERALS = ["0", "1", "7", "255", "1u", "3L", "0x7fffffff", "0x80000000", "0xffffffffffUL", "'a'"]
 PACKED = "__attribute__((packed))"
+
+# These are the digests of GCC 12's numbers, by seed. If the generator changes, a run with GCC prints
+# the new ones.
+RECORDED = [
+    "2009e8a70b44dc08", "5c7916ad26c7ca10", "3678bf31089b2d1c", "64565a2452d90ec6",
+    "8c0e03fa32d57f34", "e400e6fadb0a95f7", "6552c07675294741", "7cbfd57a4fca7fce",
+]
+HAS_GCC = shutil.which("gcc") and (platform.system(), platform.machine()) == ("Linux", "x86_64")
 
 
 class Header:
@@ -149,26 +162,37 @@ def listed_numbers(path):
     return lines
 
 
+def compiled_numbers(header):
+    with open("probe.c", "w") as file:
+        file.write(PROBE + "int main(void) {\n" + "\n".join(header.record_probes + header.enum_probes) + "}")
+    subprocess.run(["gcc", "-w", "-Wno-psabi", "-Wno-packed-bitfield-compat", "probe.c", "-o", "probe"], check=True)
+    return output_of("./probe")
+
+
 def check(seed):
+    """Returns the digest of the listing's numbers, which are GCC's if it's here."""
     header = Header(seed)
     for _ in range(600):
         header.random.choice([header.add_enum, header.add_alias] + [header.add_record] * 4)()
     with open("types.h", "w") as file:
         file.write("\n".join(header.declarations))
-    with open("probe.c", "w") as file:
-        file.write(PROBE + "int main(void) {\n" + "\n".join(header.record_probes + header.enum_probes) + "}")
 
-    subprocess.run(["gcc", "-w", "-Wno-psabi", "-Wno-packed-bitfield-compat", "probe.c", "-o", "probe"], check=True)
-    compiled, listed = output_of("./probe"), listed_numbers("types.h")
-    for expected, found in zip(compiled, listed):
-        assert expected == found, f"seed {seed}: GCC has '{expected}', but the listing has '{found}'"
-    assert len(compiled) == len(listed) > 1000
+    listed = listed_numbers("types.h")
+    if HAS_GCC:
+        compiled = compiled_numbers(header)
+        for expected, found in zip(compiled, listed):
+            assert expected == found, f"seed {seed}: GCC has '{expected}', but the listing has '{found}'"
+        assert len(compiled) == len(listed) > 1000
+    return hashlib.sha256("\n".join(listed).encode()).hexdigest()[:16]
 
 
-if not shutil.which("gcc") or (platform.system(), platform.machine()) != ("Linux", "x86_64"):
-    with open(os.environ["SKIP_FILE"], "w") as reason:
-        reason.write("this needs GCC on x86-64 Linux")
-    sys.exit(0)
+digests = [check(seed) for seed in range(8)]
+assert digests == RECORDED, (
+    f"GCC agrees with the listings, so set RECORDED to {digests}" if HAS_GCC
+    else "the listings aren't what GCC gave before. Run this where there's GCC to see where"
+)
 
-for seed in range(int(sys.argv[1]) if len(sys.argv) > 1 else 8):
-    check(seed)
+if len(sys.argv) > 1:
+    assert HAS_GCC, "more seeds need GCC on x86-64 Linux"
+    for seed in range(len(RECORDED), int(sys.argv[1])):
+        check(seed)
