@@ -328,3 +328,14 @@ test "an array in a record isn't a pointer, even of the same size" {
   expect check_struct("long a[1];", "long *a;")
     == ["struct s: field a changed type | type of field a: long[1] -> long *"]
 }
+
+test "a typedef of a pointer to a handle is blamed for the fields that it moves" {
+  rest = "struct s \{ char c; ref r; }; void f(struct s *);"
+  expect check(
+    "typedef struct h *ref; {rest}",
+    "typedef struct h *ref __attribute__((aligned(16))); {rest}",
+  )
+    == [
+      "typedef ref changed | alignment of field r: 8 -> 16 | offset of r: 8 -> 16 | size: 16 -> 32 | alignment: 8 -> 16",
+    ]
+}

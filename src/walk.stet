@@ -190,7 +190,7 @@ fn Walk.relate(
       id = @visit(subject, origin, exposure)
       if is_in_slot { held = id }
     }
-    :handle => return Relation { mismatch }
+    :handle => return Relation { mismatch: mismatch else realignment }
   }
 
   Relation { mismatch: mismatch else realignment else releases.realignment(a, b, alias), held }
