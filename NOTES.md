@@ -29,6 +29,7 @@
 - New functions and new choices break nothing, and nor does dropping a synonym of a kept choice.
 - A union may gain a member, unless that changes its size, its alignment or the registers that it's
   passed in. Registers are reported, by the ABI's class names, only if the size is the same.
+- In a struct, a new array of no elements is a break unless it lies between two kept fields that touch.
 - A field named `reserved`, with any underscores or digits around that, may move, change or go, and
   new fields may take its room.
 - Any change of a record's alignment is a break, and so is a change of a number's size or sign.

@@ -339,3 +339,9 @@ test "a typedef of a pointer to a handle is blamed for the fields that it moves"
       "typedef ref changed | alignment of field r: 8 -> 16 | offset of r: 8 -> 16 | size: 16 -> 32 | alignment: 8 -> 16",
     ]
 }
+
+test "a union may gain an array of no elements" {
+  expect check_struct("union \{ int a; };", "union \{ int a; char raw[0]; };").is_empty()
+  expect check_struct("int a;", "int a; char tail[0];")
+    == ["struct s: field tail was added | offset of tail: absent -> 4"]
+}

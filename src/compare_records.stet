@@ -118,7 +118,11 @@ fn Comparison.report_added_and_removed(edit self, bodies: Bodies, runs: [CauseId
     }
 
     if bodies.new_field(step) is some(fresh) and not fresh.is_reserved() {
-      if kept_room.overlaps(span(fresh)) or reserved_room.contains(span(fresh)) { continue }
+      var room = span(fresh)
+
+      // An array of no elements shares its union's first bit.
+      if fresh.is_in_union { room.bits = max(room.bits, 1) }
+      if kept_room.overlaps(room) or reserved_room.contains(room) { continue }
       @add_break(cause, bodies.site, "offset of {fresh.name}", absent, spell_offset(fresh.offset))
     }
   }

@@ -79,6 +79,7 @@ pub data Field {
   line: Int,
   offset: BitCount,
   member: Member,
+  is_in_union: Bool,  // The innermost record around it is a union.
   is_nested: Bool = false,
 }
 
