@@ -1,6 +1,7 @@
 // Helpers for tests that compare two releases.
 import ./compare
 import ./parser
+import ./report { Report }
 import ./walk { Releases }
 
 // Returns a line for each root cause, in the form "cause | break | break".
@@ -17,3 +18,40 @@ pub fn check(old_source: Str, new_source: Str) -> List<Text> {
 pub fn is_compatible(old_source: Str, new_source: Str) -> Bool {
   check(old_source, new_source).is_empty()
 }
+
+// One break, with the lines that it's under.
+pub data Printed { cause: Text, subject: Text, chain: Text, change: Text }
+
+pub data Output { breaks: List<Printed>, closing: List<Text> }
+
+pub fn print_report(old_source: Str, new_source: Str) -> Output {
+  older = parser.parse(old_source)
+  newer = parser.parse(new_source)
+  releases = Releases { older, newer }
+  walked = walk.walk(releases)
+  var bytes = List<u8>()
+  Report { releases, walked, old_file: "old.h", new_file: "new.h" }.write(
+    compare.compare(releases, walked),
+    piece => bytes.extend(piece),
+  )
+
+  var output = Output { breaks: [], closing: [] }
+  var current = Printed { cause: "", subject: "", chain: "", change: "" }
+  for line in bytes.utf8_lossy().lines() {
+    if line.strip_prefix("     via ") is some(chain) {
+      current.chain = chain
+    } else if line.strip_prefix("     ") is some(change) {
+      output.breaks.push(Printed { ..current, change })
+    } else if line.strip_prefix("   ") is some(subject) {
+      current.subject = subject
+    } else if line.ends_with(")") {
+      current.cause = line
+    } else if not line.is_empty() {
+      output.closing.push(line)
+    }
+  }
+
+  output
+}
+
+pub fn Printed.title(self) -> Str { @subject.cut_text(", which ").0 }

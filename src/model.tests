@@ -1,4 +1,4 @@
-// A plain model of a library, for checking whole reports. It shares no code with the program.
+// A plain model of a library, for checking root causes. It shares no code with the program.
 import random { Rng }
 
 pub type Number = char | short | float | double
@@ -93,15 +93,6 @@ pub fn Library.title(self, n: Int) -> Text {
   "{if @records[n].is_union { "union" } else { "struct" }} r{n}"
 }
 
-// The type that a use leads to, if it's a record or an enum.
-pub fn Library.target(self, use: Use) -> Text? {
-  match use {
-    :number(_) => none
-    :choice(n) => "enum e{n}"
-    :pointer(n) | :value(n) | :pair(n) => @title(n)
-  }
-}
-
 // Declares `name`, or just spells the type if that's empty.
 pub fn Library.declare(self, use: Use, name: Str) -> Text {
   gap = if name.is_empty() { "" } else { " " }
@@ -129,98 +120,4 @@ pub fn Library.source(self) -> Text {
   }
 
   text
-}
-
-// Returns a size and an alignment.
-fn Library.measure(self, use: Use) -> (Int, Int) {
-  match use {
-    :number(:char) => (1, 1)
-    :number(:short) => (2, 2)
-    :number(:float) | :choice(_) => (4, 4)
-    :number(:double) | :pointer(_) => (8, 8)
-    :value(n) | :pair(n) => {
-      facts = @record_facts(n)
-      (facts["size"] * if use is :pair(_) { 2 } else { 1 }, facts["alignment"])
-    }
-  }
-}
-
-fn Library.record_facts(self, n: Int) -> Map<Text, Int> {
-  var facts = Map<Text, Int>(), end = 0, strictest = 1
-  for field in @records[n].fields {
-    (size, alignment) = @measure(field.use)
-    var offset = if @records[n].is_union { 0 } else { end }
-    while offset % alignment != 0 { offset += 1 }
-    facts["offset of {field.name}"] = offset
-    end = max(end, offset + size)
-    strictest = max(strictest, alignment)
-  }
-
-  while end % strictest != 0 { end += 1 }
-  facts["size"] = end
-  facts["alignment"] = strictest
-  facts
-}
-
-// Whether a caller who has this use knows the layout of what it leads to.
-pub fn Library.exposes(self, use: Use) -> Bool {
-  not (use is :pointer(n) and @records[n].is_opaque)
-}
-
-// The titles of the types that old programs depend on, by way of fields that `newer` still has.
-pub fn Library.exposed(self, newer: Library) -> Set<Text> {
-  var slots = copy @parameters, titles = Set<Text>()
-  while slots.pop() is some(slot) {
-    title = @target(slot.use) else continue
-    if not @exposes(slot.use) or not titles.add(title) { continue }
-    if slot.use is :pointer(n) | :value(n) | :pair(n) {
-      slots.extend(@records[n].fields.filter(field => newer.records[n].fields.has(field)))
-    }
-  }
-
-  titles
-}
-
-// Every number that both releases have and disagree on, as "struct r1, size: 4 -> 8".
-pub fn Library.differences(self, newer: Library) -> List<Text> {
-  exposed = @exposed(newer)
-  var found = List<Text>()
-  for n in 0..record_count {
-    if not exposed.has(@title(n)) { continue }
-    new_facts = newer.record_facts(n)
-    for aspect, had in @record_facts(n) {
-      if new_facts.get(aspect) is some(has) and has != had {
-        found.push("{@title(n)}, {aspect}: {had} -> {has}")
-      }
-    }
-  }
-
-  for n, choices in @enums {
-    if not exposed.has("enum e{n}") { continue }
-    for had, name in choices {
-      if newer.enums[n].find(name) is some(has) and has != had {
-        found.push("enum e{n}, value of {name}: {had} -> {has}")
-      }
-    }
-  }
-
-  found
-}
-
-// Follows a chain from a report, and returns the type that it ends at if every link is real.
-pub fn Library.follow(self, chain: Str) -> Text? {
-  links = chain.split_text(" > ")
-  function = try (try (try links[0].strip_prefix("f")).strip_suffix("()")).to_int()
-  var slots: List<Slot> = [try @parameters.get(function)], noun = "parameter", reached: Text? = none
-  for link in links[1..] {
-    use = (try slots.first_where(
-      slot => link == "{noun} {slot.name}: {@declare(slot.use, "")}"
-    )).use
-    if not @exposes(use) { return none }
-    reached = @target(use)
-    slots = if use is :pointer(n) | :value(n) | :pair(n) { @records[n].fields } else { [] }
-    noun = "field"
-  }
-
-  reached
 }

@@ -1,98 +1,75 @@
 // The rules in NOTES.md, checked on the printed reports of generated libraries.
-import random
-import ./compare
-import ./model { Library, Slot }
-import ./parser
+import ./checking { print_report }
+import ./model/compiling
+import ./model/editing { edited }
+import ./model/following
+import ./model/generating { Generator }
+import ./model/judging { judge }
 
 // Each test tries this many libraries for every seed.
 const rounds = 10
 
-data Printed { cause: Text, title: Text, chain: Text, change: Text }
-
-fn printed_breaks(old_library: Library, new_library: Library) -> List<Printed> {
-  old_source = old_library.source()
-  new_source = new_library.source()
-  older = parser.parse(old_source)
-  newer = parser.parse(new_source)
-  releases = Releases { older, newer }
-  walked = walk.walk(releases)
-  var output = List<u8>()
-  Report { releases, walked, old_file: "old.h", new_file: "new.h" }.write(
-    compare.compare(releases, walked),
-    piece => output.extend(piece),
-  )
-
-  var breaks = List<Printed>(), current = Printed { cause: "", title: "", chain: "", change: "" }
-  for line in output.utf8_lossy().lines() {
-    if line.strip_prefix("     via ") is some(chain) {
-      current.chain = chain
-    } else if line.strip_prefix("     ") is some(change) {
-      breaks.push(Printed { ..current, change })
-    } else if line.strip_prefix("   ") is some(subject) {
-      current.title = subject.cut(',').0
-    } else {
-      current.cause = line
-    }
-  }
-
-  breaks
-}
-
 test "a release compared with itself has no findings" (seed: u64) {
-  var rng = random.new(seed)
+  var generator = Generator.new(seed)
   for _ in 0..rounds {
-    library = model.random_library(edit rng)
-    expect printed_breaks(library, library).is_empty()
+    library = generator.library()
+    expect print_report(library.source(), library.source()).breaks.is_empty()
   }
 }
 
-test "every record that callers don't allocate or embed may grow" (seed: u64) {
-  var rng = random.new(seed)
+test "whatever callers don't allocate, embed or pass may change in any way" (seed: u64) {
+  var generator = Generator.new(seed)
   for _ in 0..rounds {
-    older = model.random_library(edit rng)
-    exposed = older.exposed(older)
+    older = generator.library()
+    exposed = following.exposed(compiling.compile(older) else panic("a generated library is valid"))
     var newer = copy older
-    for n in 0..newer.records.size {
-      if not exposed.has(older.title(n)) {
-        newer.records[n].fields.insert(0, Slot { name: "extra", use: :number(:double) })
+    for _ in 0..20 {
+      (candidate, places) = edited(newer, edit generator, 1)
+      is_hidden = older.definition(places[0]) is :record(_) and not exposed.has(places[0])
+      if is_hidden { newer = candidate }
+    }
+
+    expect print_report(older.source(), newer.source()).breaks == []
+  }
+}
+
+test "each break is reported once, exactly, with a real and shortest chain" (seed: u64) {
+  var generator = Generator.new(seed)
+  for _ in 0..rounds {
+    older = generator.library()
+    newer = edited(older, edit generator, 1 + generator.below(12)).0
+    judgment = judge(older, newer)
+    var printed = List<Text>()
+    for found in print_report(older.source(), newer.source()).breaks {
+      printed.push("{found.title()}, {found.chain.count(" > ")} links, {found.change}")
+      (n, holding) = following.follow(judgment.older, found.chain) else panic("{found} isn't real")
+      expect judgment.breaks.any(
+        ((site, _)) => site.older == n and judgment.title(site) == found.title()
+      )
+      if older.definition(n) is :record(record) {
+        mark = if record.is_marked { "is marked opaque, but which " } else { "" }
+        expect found.subject == "{found.title()}, which {mark}callers {holding}"
       }
     }
 
-    expect printed_breaks(older, newer).is_empty()
+    expected = judgment.breaks.map(
+      ((site, change)) => "{judgment.title(site)}, {site.depth} links, {change}"
+    )
+    expect printed.sorted() == expected.sorted()
   }
 }
 
-test "each number that changed is reported once, exactly, with a real chain" (seed: u64) {
-  var rng = random.new(seed)
-  for _ in 0..rounds {
-    older = model.random_library(edit rng)
-    var newer = copy older, edited = List<Text>(), numbers = List<Text>()
-    for n in 0..=rng.below(6) { edited.push(newer.edit_randomly(edit rng, "x{n}")) }
-
-    for found in printed_breaks(older, newer) {
-      expect edited.any(title => found.cause.contains(". {title}: "))
-      expect not found.cause.contains("padding") and not found.cause.contains("attribute")
-      if found.title.strip_prefix("function ") is some(name) {
-        expect found.chain == "{name}()"
-      } else {
-        expect older.follow(found.chain) == found.title
-      }
-
-      is_number = found.change.cut_text(" -> ").1?.to_int() is not none
-        and not found.change.contains("absent")
-      if is_number { numbers.push("{found.title}, {found.change}") }
-    }
-
-    expect numbers.sorted() == older.differences(newer).sorted()
+test "the generated edits cause every kind of break" {
+  var generator = Generator.new(1), changes = List<Text>()
+  for _ in 0..600 {
+    older = generator.library()
+    changes.extend(judge(older, edited(older, edit generator, 12).0).breaks.map(found => found.1))
   }
-}
 
-test "all that one edit breaks is under one root cause" (seed: u64) {
-  var rng = random.new(seed)
-  for _ in 0..rounds {
-    older = model.random_library(edit rng)
-    var newer = copy older
-    title = newer.edit_randomly(edit rng, "x")
-    expect printed_breaks(older, newer).all(found => found.cause.starts_with("1. {title}: "))
+  for kind in [
+    "signature:", "parameters:", "type of result", "type of parameter", "type of field", "size:",
+    "alignment:", "alignment of", "offset of", "value of", "register classes", " bit ", "absent ->",
+  ] {
+    expect changes.any(change => change.contains(kind))
   }
 }

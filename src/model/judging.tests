@@ -1,0 +1,328 @@
+// Works out what a report should say, from the rules in README.md and NOTES.md.
+import ./compiling { Compiled, Placed }
+import ./library { Enum, Library, Signature, Type }
+import ./printing { spell, spell_bytes, spell_field, spell_offset, spell_parameters }
+
+// An old declaration and the new one that's used in its place. `depth` is the length of the
+// shortest chain to them.
+pub data Reached { older: Int, newer: Int, depth: Int }
+
+pub data Judgment {
+  older: Compiled,
+  newer: Compiled,
+  reached: List<Reached> = [],
+  breaks: List<(Reached, Text)> = [],
+  handles: Map<Int, Int?> = Map(),  // Each has the record that it was renamed to, if it was.
+}
+
+pub fn judge(old_library: Library, new_library: Library) -> Judgment {
+  var judgment = Judgment {
+    older: compiling.compile(old_library) else panic("a generated library is valid"),
+    newer: compiling.compile(new_library) else panic("an edited library is valid"),
+  }
+
+  for n, declaration in old_library.declarations {
+    :function(signature) = declaration.definition else continue
+    site = Reached { older: n, newer: n, depth: 0 }
+    successor = new_library.declarations[n]
+    if successor.name == declaration.name and successor.definition is :function(_) {
+      judgment.reached.push(site)
+    } else {
+      judgment.expect_change(
+        site,
+        "signature",
+        printing.spell_signature(judgment.older, signature),
+        absent,
+      )
+    }
+  }
+
+  var next = 0
+  while judgment.reached.get(next) is some(site) {
+    match (old_library.definition(site.older), new_library.definition(site.newer)) {
+      (:record(_), :record(_)) => judgment.judge_records(site)
+      (:enum(had), :enum(has)) => judgment.judge_enums(site, had, has)
+      (:function(had) | :callback(had), :function(has) | :callback(has)) =>
+        judgment.judge_signatures(site, had, has)
+      else => panic("only declarations of one kind are paired")
+    }
+
+    next += 1
+  }
+
+  judgment
+}
+
+pub fn Judgment.title(self, site: Reached) -> Text {
+  had = @older.library.title(site.older)
+  has = @newer.library.title(site.newer)
+  match @older.library.definition(site.older) {
+    :callback(signature) => "callback {printing.spell_signature(@older, signature)}"
+    :function(_) => had
+    else => if had == has { had } else { "{had} (now {has})" }
+  }
+}
+
+const absent = "absent"
+
+fn Judgment.expect_change(edit self, site: Reached, aspect: Str, had: Str, has: Str) {
+  if had != has { @breaks.push((site, "{aspect}: {had} -> {has}")) }
+}
+
+// Each item has a name, which may be empty, and a place. Returns the old position of each new item.
+fn partners(older: [(Text, Text)], newer: [(Text, Text)]) -> List<Int?> {
+  var found: List<Int?> =
+    newer.map(item => older.find_where(other => not item.0.is_empty() and other.0 == item.0))
+  for at, item in newer {
+    for earlier, other in older {
+      if found[at] is none and other.1 == item.1 and not found.has(earlier) { found[at] = earlier }
+    }
+  }
+
+  found
+}
+
+fn Judgment.judge_enums(edit self, site: Reached, had: Enum, has: Enum) {
+  older = had.choices.map(choice => (choice.name, "{@older.values[choice.name]}"))
+  newer = has.choices.map(choice => (choice.name, "{@newer.values[choice.name]}"))
+  matched = partners(older, newer)
+  successors: List<Text> =
+    List.filled_by(older.size, at => matched.find(at).map(later => newer[later].1) else absent)
+  for at, (name, value) in older {
+    has_synonym = any other, choice in older { choice.1 == value and successors[other] == value }
+    if successors[at] == absent and has_synonym { continue }
+    @expect_change(site, "value of {name}", value, successors[at])
+  }
+
+  @expect_change(
+    site,
+    "size",
+    "{@older.shapes[site.older].size}",
+    "{@newer.shapes[site.newer].size}",
+  )
+}
+
+fn is_reserved(placed: Placed) -> Bool { placed.field.name.starts_with("_reserved") }
+fn covers(placed: Placed, bit: Int) -> Bool { placed.offset <= bit < placed.offset + placed.bits }
+fn item(placed: Placed) -> (Text, Text) { (placed.field.name, "{placed.offset} {placed.bits}") }
+
+fn Judgment.judge_records(edit self, site: Reached) {
+  had = @older.layout(site.older) else panic("only a record that's defined is reached")
+  has = @newer.layout(site.newer)
+    else return @expect_change(site, "size", "{had.shape.size}", absent)
+  @expect_change(site, "size", "{had.shape.size}", "{has.shape.size}")
+  @expect_change(site, "alignment", "{had.shape.alignment}", "{has.shape.alignment}")
+
+  matched = partners(had.fields.map(item), has.fields.map(item))
+  for at, gone in had.fields {
+    if not matched.has(at) and not is_reserved(gone) {
+      @expect_change(site, "offset of {gone.field.name}", spell_offset(gone.offset), absent)
+    }
+  }
+
+  kept =
+    has.fields.filter(placed => has.fields.find(placed) is some(at) and matched[at] is not none)
+  for at, placed in has.fields {
+    if matched[at] is some(earlier) {
+      @judge_fields(site, had.fields[earlier], placed)
+    } else if not is_reserved(placed)
+        and not may_add(placed, kept, had.fields.filter(is_reserved)) {
+      @expect_change(site, "offset of {placed.field.name}", absent, spell_offset(placed.offset))
+    }
+  }
+}
+
+// A new field is safe if it shares a bit with one that was kept, or if all its bits were reserved.
+fn may_add(fresh: Placed, kept: [Placed], reserved: [Placed]) -> Bool {
+  bits = List.filled_by(max(fresh.bits, 1), at => fresh.offset + at)
+  if bits.all(bit => reserved.any(placed => covers(placed, bit))) { return true }
+  if fresh.bits == 0 and not fresh.is_in_union {
+    return [fresh.offset - 1, fresh.offset].all(bit => kept.any(placed => covers(placed, bit)))
+  }
+
+  bits.any(bit => kept.any(placed => covers(placed, bit)))
+}
+
+fn Judgment.judge_fields(edit self, site: Reached, had: Placed, has: Placed) {
+  (a, b) = (had.field, has.field)
+  change = @judge_types(site, a.type, b.type, :value)
+  if is_reserved(had) { return }
+
+  @expect_change(site, "offset of {a.name}", spell_offset(had.offset), spell_offset(has.offset))
+  if a.width is none and b.width is none {
+    return @expect_retyping(site, "field {a.name}", a.type, b.type, change)
+  }
+
+  has_same_sign = @older.library.resolve(a.type) is :number(x)
+    and @newer.library.resolve(b.type) is :number(y)
+    and x.sort == y.sort
+  if a.width != b.width or (change is not :same and not has_same_sign) {
+    @expect_change(site, "type of field {a.name}", spell_field(@older, a), spell_field(@newer, b))
+  }
+}
+
+fn parameter_items(signature: Signature) -> List<(Text, Text)> {
+  count = signature.parameters.size
+  List.filled_by(count, at => (signature.parameters[at].name, "{at} of {count}"))
+}
+
+fn Judgment.judge_signatures(edit self, site: Reached, had: Signature, has: Signature) {
+  matched = partners(parameter_items(had), parameter_items(has))
+  in_place: List<Int?> = List.filled_by(had.parameters.size, at => some(at))
+  if matched != in_place or had.is_variadic != has.is_variadic {
+    older = spell_parameters(@older, had, true)
+    @expect_change(site, "parameters", older, spell_parameters(@newer, has, true))
+  }
+
+  for at, parameter in has.parameters {
+    earlier = matched[at] else continue
+    name = had.parameters[earlier].name
+    label = "parameter {if name.is_empty() { "{earlier + 1}" } else { name }}"
+    @judge_passed(site, label, had.parameters[earlier].type, parameter.type, :parameter)
+  }
+
+  is_ignored = @older.library.definition(site.older) is :function(_)
+    and @older.library.resolve(had.result) is :void
+    and @newer.library.record_of(has.result) is none
+  if not is_ignored {
+    @judge_passed(site, "result", had.result, has.result, :value)
+  }
+}
+
+fn Judgment.judge_passed(edit self, site: Reached, label: Str, had: Type, has: Type, use: Use) {
+  change = @judge_types(site, had, has, use)
+  @expect_retyping(site, label, had, has, change)
+  (some(x), some(y)) = (@older.library.record_of(had), @newer.library.record_of(has)) else return
+  if change is :same
+      and @older.shapes.get(x) is some(shape)
+      and @newer.shapes.get(y)?.size == shape.size {
+    older = printing.spell_registers(@older, x)
+    @expect_change(site, "register classes of {label}", older, printing.spell_registers(@newer, y))
+  }
+}
+
+fn Judgment.expect_retyping(
+  edit self,
+  site: Reached,
+  label: Str,
+  had: Type,
+  has: Type,
+  change: Change,
+) {
+  match change {
+    :same => {}
+    :realigned(from, to) => @expect_change(site, "alignment of {label}", "{from}", "{to}")
+    :different => {
+      var older = spell(@older, had), newer = spell(@newer, has)
+      if @older.shape(had) is some(a) and @newer.shape(has) is some(b) and a.size != b.size {
+        older.add(" ({spell_bytes(a.size)})")
+        newer.add(" ({spell_bytes(b.size)})")
+      }
+
+      @breaks.push((site, "type of {label}: {older} -> {newer}"))
+    }
+  }
+}
+
+type Use = value | parameter | pointee
+type Change = same | realigned(Int, Int) | different
+
+// Compares two types, and reaches whatever declarations they lead to.
+fn Judgment.judge_types(edit self, site: Reached, had: Type, has: Type, use: Use) -> Change {
+  a = @older.library.resolve(had)
+  b = @newer.library.resolve(has)
+  if use is :pointee and is_opaque(@older.library, a) and a is :named(handle) {
+    return if @is_same_handle(handle, b) { :same } else { :different }
+  }
+
+  if use is :pointee and a is :void and is_opaque(@newer.library, b) { return :same }
+  change: Change = match (a, b) {
+    (:pointer(x), :pointer(y)) => @judge_types(site, x, y, :pointee)
+    (:pointer(x), :array(y, _)) if use is :parameter => @judge_types(site, x, y, :pointee)
+    (:array(x, _), :pointer(y)) if use is :parameter => @judge_types(site, x, y, :value)
+    (:array(x, m), :array(y, n)) => {
+      inner = @judge_types(site, x, y, :value)
+      is_unbounded = use is :parameter and (m is none or n is none)
+      if is_unbounded or @older.count(m) == @newer.count(n) { inner } else { :different }
+    }
+    else => if @is_same_core(site, a, b, use) { :same } else { :different }
+  }
+
+  if change is not :different
+      and @older.given_alignment(had) != @newer.given_alignment(has)
+      and @older.shape(had) is some(x)
+      and @newer.shape(has) is some(y)
+      and x.alignment != y.alignment {
+    return :realigned(x.alignment, y.alignment)
+  }
+
+  change
+}
+
+pub fn is_opaque(library: Library, type: Type) -> Bool {
+  library.record_of(type) is some(n)
+    and library.definition(n) is :record(record)
+    and (record.is_marked or not record.is_defined)
+}
+
+fn declares(library: Library, name: Str) -> Bool {
+  library.declarations.any(declaration => declaration.name == name)
+}
+
+fn Judgment.is_same_handle(edit self, handle: Int, successor: Type) -> Bool {
+  edit renamed_to = @handles.get_or_insert(handle, none)
+  n = @newer.library.record_of(successor) else return successor is :void
+  name = @older.library.declarations[handle].name
+  if declares(@newer.library, name) { return @newer.library.declarations[n].name == name }
+  renamed_to = renamed_to else n
+  renamed_to == n
+}
+
+// Compares two types that aren't both pointers or both arrays.
+fn Judgment.is_same_core(edit self, site: Reached, had: Type, has: Type, use: Use) -> Bool {
+  is_bytes = [had, has].all(type => type is :void | :number(:char | :uchar))
+  match (had, has) {
+    _ if is_bytes and use is :pointee => true
+    (:void, :void) => true
+    (:number(x), :number(y)) => x.size == y.size and x.sort == y.sort
+    (:number(x), :named(y)) => is_integer_like(@newer, y, x)
+    (:named(x), :number(y)) => {
+      :enum(enum) = @older.library.definition(x) else return false
+      is_kept = enum.choices.any(choice => @newer.values.has(choice.name))
+      is_kept
+        and is_integer_like(@older, x, y)
+        and is_integer_like(@newer, x, y)
+        and @reach(site, x, x)
+    }
+    (:named(x), :named(y)) => {
+      (old_name, new_name) =
+        (@older.library.declarations[x].name, @newer.library.declarations[y].name)
+      is_exchanged =
+        x != y and declares(@newer.library, old_name) and declares(@older.library, new_name)
+      match (@older.library.definition(x), @newer.library.definition(y)) {
+        (:callback(_), :callback(_)) => @reach(site, x, y)
+        (:enum(_), :enum(_)) => not is_exchanged and @reach(site, x, y)
+        (:record(record), :record(_)) =>
+          not is_exchanged and (not record.is_defined or @reach(site, x, y))
+        else => false
+      }
+    }
+    else => false
+  }
+}
+
+// Whether declaration n is an enum that this number could stand for.
+fn is_integer_like(compiled: Compiled, n: Int, number: library.Number) -> Bool {
+  compiled.library.definition(n) is :enum(_)
+    and number.sort is :signed | :unsigned
+    and number.size == compiled.shapes[n].size
+}
+
+// Always returns true, since what differs inside a declaration is its own break and not its user's.
+fn Judgment.reach(edit self, from: Reached, older: Int, newer: Int) -> Bool {
+  if not @reached.any(site => site.older == older and site.newer == newer) {
+    @reached.push(Reached { older, newer, depth: from.depth + 1 })
+  }
+
+  true
+}
