@@ -43,7 +43,8 @@
   uses get the same new one.
 - An opaque record that callers hold by value is compared in full, like any other.
 - Nothing is compared behind a function or a field that was removed, or a slot that now has another
-  kind of type. That edit is reported by itself.
+  kind of type. That edit is reported by itself. An opaque record that callers held by value only
+  there isn't compared, but nor is it named as free to change.
 
 **The report**
 - If several edits add up to one break, it's listed under the nearest one before it. A change of

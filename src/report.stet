@@ -2,7 +2,7 @@
 import ./chains
 import ./findings { Cause, Site }
 import ./walk { Exposure, Pair, Releases, Walk }
-import ./release
+import ./release { EnumerationId, RecordId, Release }
 
 pub data Report { releases: Releases, walked: read Walk, old_file: Str, new_file: Str }
 
@@ -64,24 +64,29 @@ table verb(exposure: Exposure) -> Str {
 
 // Says what was compared, so that "No breaks" can't be mistaken for more than it is.
 fn Report.coverage(self) -> Text {
-  var records = Set<release.RecordId>(), enums = Set<release.EnumerationId>()
+  var enums = Set<EnumerationId>()
   for pair in @walked.pairs {
-    match pair.subject {
-      :record(id, _) => records.add(id)
-      :enumeration(id, _) => enums.add(id)
-      :signature(_, _) => {}
-    }
+    if pair.subject is :enumeration(id, _) { enums.add(id) }
   }
 
   older = @releases.older
+  records = @walked.records()
   var text = "Compared {count(older.functions.size, "function")}, {count(records.size, "record")}"
   text.add(" and {count(enums.size, "enum")}.\n")
-  handles = @walked.handles.difference(records).map(id => older.records[id].title())
+  handles =
+    free_handles(older, @walked.handles.difference(records)).map(id => older.records[id].title())
   if not handles.is_empty() {
     text.add("Held only by handle, and free to change: {handles.join(", ")}.\n")
   }
 
   text
+}
+
+// The walk stops at whatever was removed or retyped, where callers may have held a record by value.
+// So this walks the old release beside itself, if any of these handles is defined.
+fn free_handles(older: Release, take handles: Set<RecordId>) -> Set<RecordId> {
+  if handles.all(id => older.records[id].body is none) { return handles }
+  handles.difference(walk.walk(Releases { older, newer: older }).records())
 }
 
 fn count(number: Int, noun: Str) -> Text { number.with_noun(noun, "{noun}s") }

@@ -1,5 +1,5 @@
 // The rules in NOTES.md, checked on the printed reports of generated libraries.
-import ./checking { print_report }
+import ./checking { Output, print_report }
 import ./model/compiling
 import ./model/editing { edited }
 import ./model/following
@@ -57,6 +57,49 @@ test "each break is reported once, exactly, with a real and shortest chain" (see
     )
     expect printed.sorted() == expected.sorted()
   }
+}
+
+fn counted(count: Int, noun: Str) -> Text { "{count} {noun}{if count == 1 { "" } else { "s" }}" }
+
+test "the closing lines count what was found and compared, and name what's free" (seed: u64) {
+  var generator = Generator.new(seed)
+  for _ in 0..rounds {
+    older = generator.library()
+    newer = edited(older, edit generator, generator.below(12)).0
+    judgment = judge(older, newer)
+    Output { breaks, closing } = print_report(older.source(), newer.source())
+
+    causes = breaks.chunks_by(found => found.cause[..]).list()
+    expect every at, cause in causes { cause[0].cause.starts_with("{at + 1}. ") }
+    expect closing[0]
+      == if judgment.breaks.is_empty() {
+        "No breaks."
+      } else {
+        "{counted(judgment.breaks.size, "break")} from {counted(causes.size, "root cause")}."
+      }
+
+    compared = Set.of(judgment.reached.map(site => site.older))
+    functions =
+      counted(older.declarations.count(each => each.definition is :function(_)), "function")
+    records = counted(compared.count(n => older.definition(n) is :record(_)), "record")
+    enums = counted(compared.count(n => older.definition(n) is :enum(_)), "enum")
+    expect closing[1] == "Compared {functions}, {records} and {enums}."
+
+    exposed = following.exposed(judgment.older).filter(n => judgment.older.shapes.has(n))
+    free = judgment.handles.keys().filter(n => not exposed.has(n)).map(n => older.title(n))
+    expect closing[2..]
+      == if free.is_empty() {
+        []
+      } else {
+        ["Held only by handle, and free to change: {free.join(", ")}."]
+      }
+  }
+}
+
+test "a record isn't called free if a function that was removed passed it by value" {
+  rest = "opaque struct lock \{ int state; }; void take(struct lock *);"
+  expect print_report("{rest} struct lock make(void);", rest).closing
+    == ["1 break from 1 root cause.", "Compared 2 functions, 0 records and 0 enums."]
 }
 
 test "the generated edits cause every kind of break" {

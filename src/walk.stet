@@ -75,6 +75,11 @@ pub fn walk(releases: Releases) -> Walk {
   walked
 }
 
+// The old records whose layouts callers depend on.
+pub fn Walk.records(self) -> Set<RecordId> {
+  Set.of(@pairs.filter_map(pair => if pair.subject is :record(id, _) { id } else { none }))
+}
+
 fn Walk.expand(edit self, releases: Releases, id: PairId) {
   Releases { older, newer } = releases
   match @pairs[id].subject {
