@@ -345,3 +345,9 @@ test "a union may gain an array of no elements" {
   expect check_struct("int a;", "int a; char tail[0];")
     == ["struct s: field tail was added | offset of tail: absent -> 4"]
 }
+
+test "a new alignment is blamed on the typedef that has the attribute" {
+  older = "typedef char byte; typedef byte cell; typedef cell item; void f(item *p);"
+  expect check(older, older.replace("byte cell", "byte cell __attribute__((aligned(2)))"))
+    == ["typedef cell changed | alignment of parameter p: 1 -> 2"]
+}

@@ -222,13 +222,20 @@ fn Releases.peel(self, a: TypeId, b: TypeId, is_parameter: Bool) -> Layer? {
   }
 }
 
-// Returns the innermost typedef that both types are declared through.
-fn Releases.shared_alias(self, outer_a: TypeId, outer_b: TypeId) -> (TypeId, TypeId)? {
+// Returns the innermost typedef that both types are declared through, or else the first whose
+// attribute changed, if `stops_at_attribute`.
+fn Releases.shared_alias(
+  self,
+  outer_a: TypeId,
+  outer_b: TypeId,
+  stops_at_attribute: Bool = false,
+) -> (TypeId, TypeId)? {
   var a = outer_a, b = outer_b, found: (TypeId, TypeId)? = none
   while @older.declared_form(a) is :alias(x)
       and @newer.declared_form(b) is :alias(y)
       and x.name == y.name {
     found = (a, b)
+    if stops_at_attribute and x.alignment != y.alignment { break }
     (a, b) = (x.target, y.target)
   }
 
@@ -240,7 +247,8 @@ fn Releases.realignment(self, a: TypeId, b: TypeId, alias: (TypeId, TypeId)?) ->
   if @older.alias_alignment(a) == @newer.alias_alignment(b) { return none }
   had = (try @older.shape(a)).alignment
   has = (try @newer.shape(b)).alignment
-  if had == has { none } else { Mismatch { kind: :realigned(had, has), alias } }
+  if had == has { return none }
+  Mismatch { kind: :realigned(had, has), alias: @shared_alias(a, b, stops_at_attribute: true) else alias }
 }
 
 type Verdict = same | different | handle | depends_on(Subject)
