@@ -4,6 +4,7 @@ part compare_enums, compare_moves, compare_records, compare_signatures
 import ./chains
 import ./constant
 import ./drift { Drift, Span }
+import ./layout { Member }
 import ./registers { Classifier }
 import ./room { Room }
 import ./matching { Kept, Step }

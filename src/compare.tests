@@ -351,3 +351,35 @@ test "a new alignment is blamed on the typedef that has the attribute" {
   expect check(older, older.replace("byte cell", "byte cell __attribute__((aligned(2)))"))
     == ["typedef cell changed | alignment of parameter p: 1 -> 2"]
 }
+
+test "an edit to a field of an anonymous member is blamed for that member's padding" {
+  rest = "struct s \{ struct \{ t a; }; int b; }; void f(struct s *);"
+  expect check("typedef long t; {rest}", "typedef long t __attribute__((aligned(16))); {rest}") == [
+    "typedef t changed | alignment of field a: 8 -> 16 | offset of b: 8 -> 16 | size: 16 -> 32 | alignment: 8 -> 16",
+  ]
+
+  older = "union \{ long n; struct \{ char a, b; }; };"
+  expect check_struct(older, older.replace("char a,", "char a[2],")) == [
+    "struct s: field a changed type | type of field a: char (1 byte) -> char[2] (2 bytes) | offset of b: 1 -> 2",
+  ]
+}
+
+test "an anonymous member's attribute isn't taken for the record's" {
+  expect check_struct(
+    "struct \{ char a[4]; };",
+    "struct \{ char a[4]; } __attribute__((aligned(4)));",
+  ) == ["struct s: an unnamed member's alignment changed | alignment: 1 -> 4"]
+}
+
+test "other registers are blamed on the inner type that was edited" {
+  rest = "struct outer \{ struct inner i; }; void f(struct outer o);"
+  expect check(
+    "struct inner \{ _Alignas(8) float f; }; {rest}",
+    "struct inner \{ _Alignas(8) float f; int : 8; }; {rest}",
+  ) == ["struct inner: its padding changed | register classes of parameter o: SSE -> INTEGER"]
+
+  holder = "struct __attribute__((packed)) s \{ char c; union \{ enum e e; char raw[4]; }; }; void f(struct s);"
+  expect check("enum e \{ A }; {holder}", "enum e : char \{ A }; {holder}") == [
+    "enum e: its underlying type changed | size: 4 -> 1 | register classes of parameter 1: MEMORY -> INTEGER",
+  ]
+}

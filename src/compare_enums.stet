@@ -59,7 +59,7 @@ fn Comparison.compare_enums(
   ) else @findings.add_cause("{title}: its underlying type changed", :new_line(newer.line))
 
   @add_break(cause, site, "size", "{older.scalar.size}", "{newer.scalar.size}")
-  Blame { size: cause, alignment: cause }
+  Blame { size: cause, alignment: cause, contents: cause }
 }
 
 // A choice may be dropped if it was a synonym for one of these.

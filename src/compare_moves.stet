@@ -6,6 +6,9 @@ data Moves {
   drift: Drift,
   rearranged: CauseId?,  // This edit moved everything, as by making a union of a struct.
   reordering: CauseId? = none,
+  // This is the last edit to a field of an anonymous member, if the unnamed members are otherwise
+  // the same. It can change that member's padding, which the drift doesn't see.
+  nested_edit: CauseId? = none,
   last_shift: Int = 0,          // The last field that was kept moved by this many bits,
   last_cause: CauseId? = none,  // because of this edit.
 }
@@ -19,6 +22,10 @@ fn Comparison.find_moved_fields(
   var moves = Moves { drift: Drift.new(), rearranged }
   realignments = bodies.realignments(edits)
   for at, step in bodies.pair.steps {
+    if bodies.repadded is none and bodies.is_nested(step) {
+      moves.nested_edit = edits[at].alignment else edits[at].size else moves.nested_edit
+    }
+
     (old_span, new_span) = bodies.spans(step)
     :kept(kept) = step else {
       moves.drift.advance(old_span, new_span, none, edits[at].size)
@@ -48,6 +55,32 @@ fn Comparison.find_moved_fields(
   moves
 }
 
+type Unnamed =
+  | padding(Member)
+  | opening(kind: layout.Kind, is_packed: Bool, min_alignment: Int)
+  | closing
+
+// What's left of a record if all its fields are taken out.
+fn unnamed_members(release: Release, body: Body) -> List<Unnamed> {
+  var found = List<Unnamed>()
+  for written in body.members {
+    if written.member.is_named { continue }
+    if release.form(written.type_id) is :record(id) and release.records[id].body is some(inner) {
+      found.push(:opening(release.records[id].kind, inner.is_packed, inner.min_alignment))
+      found.append(unnamed_members(release, inner))
+      found.push(:closing)
+    } else {
+      found.push(:padding(written.member))
+    }
+  }
+
+  found
+}
+
+fn Bodies.is_nested(self, step: Step) -> Bool {
+  (@new_field(step) else @old_field(step))?.is_nested == true
+}
+
 fn Comparison.blame_move(
   edit self,
   edit moves: Moves,
@@ -64,7 +97,9 @@ fn Comparison.blame_move(
     return @findings.add_cause_once(edit moves.reordering, summary, :new_line(has.line))
   }
 
-  explained = moves.drift.explain(unit(had), unit(has), realigned_by) else bodies.repacked
+  explained = moves.drift.explain(unit(had), unit(has), realigned_by)
+    else bodies.repacked
+    else moves.nested_edit
   if explained is some(cause) { return cause }
 
   // All that's left is an edit to a member that has no name.
@@ -114,7 +149,7 @@ fn Bodies.alignments(self, step: Step) -> (Int, Int) {
 fn Bodies.realignments(self, edits: [Blame]) -> List<CauseId?> {
   var found = List<CauseId?>.filled(edits.size, none), ahead: CauseId? = none, strictest = 0
   for at, step in reverse @pair.steps {
-    is_nested = (@new_field(step) else @old_field(step))?.is_nested == true
+    is_nested = @is_nested(step)
     if not is_nested { (ahead, strictest) = (none, 0) }
     found[at] = edits[at].alignment else ahead
 
@@ -137,5 +172,10 @@ fn Comparison.blame_alignment(edit self, bodies: Bodies, edits: [Blame]) -> Caus
     }
   }
 
-  bodies.repacked else @blame_record(bodies, "its alignment attribute changed")
+  bodies.repacked
+    else if bodies.older.min_alignment != bodies.newer.min_alignment {
+      @blame_record(bodies, "its alignment attribute changed")
+    } else {
+      @blame_record(bodies, "an unnamed member's alignment changed")
+    }
 }

@@ -9,6 +9,7 @@ data Bodies {
   newer: read Body,
   line: Int,                  // This is where the new one is defined.
   repacked: CauseId? = none,  // This is the edit that packed or unpacked it.
+  repadded: CauseId? = none,  // This is the edit to its unnamed members, apart from their fields.
 }
 
 fn Bodies.old_field(self, step: Step) -> Field? { @older.fields[try step.older()] }
@@ -38,6 +39,8 @@ fn Comparison.compare_records(
   var bodies = Bodies { site, pair, older: old_body, newer: new_body, line: newer.line }
   repacked = @blame_if(old_body.is_packed != new_body.is_packed, bodies, "its packing changed")
   bodies.repacked = repacked
+  is_repadded = unnamed_members(@older, old_body) != unnamed_members(@newer, new_body)
+  bodies.repadded = @blame_if(is_repadded, bodies, "its padding changed")
   rearranged = @blame_if(older.kind != newer.kind, bodies, "it became a {newer.kind.name}")
   edits = @compare_fields(bodies)
   moves = @find_moved_fields(bodies, edits, rearranged)
@@ -47,7 +50,8 @@ fn Comparison.compare_records(
   var blame = Blame {
     contents: rearranged
       else moves.reordering
-      else edits.first_where(edited => edited.contents is not none)?.contents,
+      else edits.first_where(edited => edited.contents is not none)?.contents
+      else bodies.repadded,
   }
 
   if had.alignment != has.alignment { blame.alignment = @blame_alignment(bodies, edits) }
@@ -55,6 +59,8 @@ fn Comparison.compare_records(
     cause = rearranged
       else bodies.explain_size(edits, moves, blame.alignment)
       else repacked
+      else moves.nested_edit
+      else bodies.repadded
       else @blame_record(bodies, "its padding changed")
 
     @add_break(cause, site, "size", "{had.size}", "{has.size}")
@@ -65,6 +71,7 @@ fn Comparison.compare_records(
     @add_break(cause, site, "alignment", "{had.alignment}", "{has.alignment}")
   }
 
+  blame.contents = blame.contents else blame.size
   blame
 }
 

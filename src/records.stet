@@ -176,6 +176,7 @@ fn Parser.lay_out_body(
     members: placed_members,
     fields,
     is_packed: attributes.is_packed,
+    min_alignment,
     rank: @definition_count,
   }
 }

@@ -67,6 +67,7 @@ pub data Body {
   members: List<PlacedMember>,  // These are as they were written, with or without a name.
   fields: List<Field>,  // These are all that have a name, including those of anonymous members.
   is_packed: Bool,
+  min_alignment: Alignment,  // This is what its `aligned` attribute asks for.
   rank: Int,  // This is higher than the rank of any record that's embedded in this one.
 }
 

@@ -248,7 +248,10 @@ fn Releases.realignment(self, a: TypeId, b: TypeId, alias: (TypeId, TypeId)?) ->
   had = (try @older.shape(a)).alignment
   has = (try @newer.shape(b)).alignment
   if had == has { return none }
-  Mismatch { kind: :realigned(had, has), alias: @shared_alias(a, b, stops_at_attribute: true) else alias }
+  Mismatch {
+    kind: :realigned(had, has),
+    alias: @shared_alias(a, b, stops_at_attribute: true) else alias,
+  }
 }
 
 type Verdict = same | different | handle | depends_on(Subject)
