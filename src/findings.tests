@@ -1,32 +1,100 @@
 // Root causes, checked on the printed reports of generated libraries.
-import random
-import ./checking { print_report }
-import ./model
+import ./checking { Printed, print_report }
+import ./model/blaming
+import ./model/editing { edited }
+import ./model/following
+import ./model/generating { Generator }
+import ./model/judging { Judgment, judge }
+import ./model/library { first_line }
 
 // Each test tries this many libraries for every seed.
-const rounds = 10
+const rounds = 20
 
-test "each root cause is in a type that was edited" (seed: u64) {
-  var rng = random.new(seed)
+// By NOTES.md, a report may name a declaration whose own text wasn't edited: one that uses a
+// renamed type, one that's compared with another that took its place, or one that uses a choice of
+// an enum that wasn't reached.
+fn may_name_unedited(judgment: Judgment) -> Bool {
+  older = judgment.older.library
+  is_renamed = any n, declaration in older.declarations {
+    declaration.name != judgment.newer.library.declarations[n].name
+  }
+
+  has_unreached_change = any n, declaration in older.declarations {
+    declaration.definition is :enum(enum)
+      and not judgment.reached.any(site => site.older == n)
+      and enum.choices.any(
+        each => judgment.older.values[each.name] != judgment.newer.values.get(each.name)
+      )
+  }
+
+  is_renamed or has_unreached_change or judgment.reached.any(site => site.older != site.newer)
+}
+
+// Expects a break's cause to be true of the declaration at its line, and returns that declaration.
+fn check_cause(judgment: Judgment, found: Printed) -> Int {
+  (older, newer) = (judgment.older.library, judgment.newer.library)
+  (summary, some(place)) =
+    found.cause.trim_suffix(")").cut_last('(') else panic("a cause has a place")
+  (title, statement) = (summary.cut(' ').1 else "").trim().cut_text(": ")
+  expect place.starts_with("old.h:") == summary.ends_with("removed ")
+    or statement == "its definition was removed"
+
+  site = following.follow(judgment.older, found.chain)?.0 else panic("a chain is real")
+  if statement == "its definition was removed" {
+    expect title.starts_with(older.title(site)) and not judgment.newer.shapes.has(site)
+    return site
+  }
+
+  n = (place.cut(':').1?.to_int() else panic("a place has a line")) - first_line
+  expect blaming.can_affect(older, n, site)
+  if title == "{older.title(n)} was removed" {
+    expect newer.definition(n) is :nothing
+  } else {
+    own_title = judgment.title(judging.Reached { older: n, newer: n, depth: 0 })
+    expect title
+      == if older.definition(n) is :alias(_) { "typedef {own_title} changed" } else { own_title }
+    expect blaming.is_true(statement else "", older.definition(n), newer.definition(n))
+  }
+
+  n
+}
+
+test "each root cause is an edit that was made, to a type that the break depends on" (seed: u64) {
+  var generator = Generator.new(seed)
   for _ in 0..rounds {
-    older = model.random_library(edit rng)
-    var newer = copy older, edited = List<Text>()
-    for n in 0..=rng.below(6) { edited.push(newer.edit_randomly(edit rng, "x{n}")) }
-
+    older = generator.library()
+    newer = edited(older, edit generator, 1 + generator.below(12)).0
+    judgment = judge(older, newer)
+    if may_name_unedited(judgment) { continue }
     for found in print_report(older.source(), newer.source()).breaks {
-      expect edited.any(title => found.cause.contains(". {title}: "))
-      expect not found.cause.contains("padding") and not found.cause.contains("attribute")
+      _ = check_cause(judgment, found)
+    }
+  }
+}
+
+// Some single edits can't be told from several: those to unnamed members, and swaps of unnamed
+// parameters.
+fn may_look_like_several(judgment: Judgment, n: Int) -> Bool {
+  match (judgment.older.library.definition(n), judgment.newer.library.definition(n)) {
+    (:record(had), :record(has)) => blaming.has_other_unnamed(had.body, has.body)
+    (:function(had) | :callback(had), :function(has) | :callback(has)) => had.parameters.size
+        == has.parameters.size
+      and had.parameters.count(each => each.name.is_empty()) > 1
+    else => any _, declaration in judgment.older.library.declarations {
+      declaration.definition is :record(record) and blaming.has_named_padding(record.body)
     }
   }
 }
 
 test "all that one edit breaks is under one root cause" (seed: u64) {
-  var rng = random.new(seed)
+  var generator = Generator.new(seed)
   for _ in 0..rounds {
-    older = model.random_library(edit rng)
-    var newer = copy older
-    title = newer.edit_randomly(edit rng, "x")
-    breaks = print_report(older.source(), newer.source()).breaks
-    expect breaks.all(found => found.cause.starts_with("1. {title}: "))
+    older = generator.library()
+    (newer, places) = edited(older, edit generator, 1)
+    judgment = judge(older, newer)
+    if may_name_unedited(judgment) or may_look_like_several(judgment, places[0]) { continue }
+    for found in print_report(older.source(), newer.source()).breaks {
+      expect check_cause(judgment, found) == places[0] and found.cause.starts_with("1. ")
+    }
   }
 }
