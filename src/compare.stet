@@ -37,7 +37,17 @@ type Comparison {
   typedef_causes: Map<TypeId, CauseId> = Map(),
 }
 
+// A release is being compared with itself, and nothing has been found so far.
+spec fn Comparison.is_quiet(self) -> Bool {
+  identical(@older, @newer)
+    and identical(@old_classifier, @new_classifier)
+    and every pair in @pairs { pair.is_unchanged() }
+    and @findings.is_empty()
+}
+
 pub fn compare(releases: Releases, walked: Walk) -> List<Cause> {
+  claim if releases.are_same() and walked.is_unchanged() { result.is_empty() }
+
   Releases { older, newer } = releases
   blames = SideTable<PairId, Blame>.filled(walked.pairs, Blame {})
   var comparison = Comparison {
@@ -51,6 +61,8 @@ pub fn compare(releases: Releases, walked: Walk) -> List<Cause> {
   }
 
   for id in dependency_order(older, walked) {
+    invariant if releases.are_same() and walked.is_unchanged() { comparison.is_quiet() }
+
     pair = walked.pairs[id]
     blame = match pair.subject {
       :enumeration(a, b) =>
@@ -95,6 +107,10 @@ fn Comparison.blame_runs(
   old_item: fn(Size) -> (Str, Int),
   new_item: fn(Size) -> (Str, Int),
 ) -> List<CauseId?> {
+  claim if pair.is_unchanged() {
+    identical(self, old self) and every cause in result { cause is none }
+  }
+
   var causes = List<CauseId?>()
   for run in pair.steps.chunks_by(step => (step is :added(_), step is :removed(_))) {
     cause: CauseId? = match run[0] {

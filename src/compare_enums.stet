@@ -9,6 +9,7 @@ fn Comparison.compare_enums(
   newer: Enumeration,
 ) -> Blame {
   from older, newer
+  claim if (old self).is_quiet() and pair.is_unchanged() and identical(older, newer) { @is_quiet() }
 
   title = @title(pair)
   var causes = @blame_runs(

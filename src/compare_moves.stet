@@ -19,6 +19,8 @@ fn Comparison.find_moved_fields(
   edits: [Blame],
   rearranged: CauseId?,
 ) -> Moves {
+  claim if bodies.is_unchanged() { identical(self, old self) }
+
   var moves = Moves { drift: Drift.new(), rearranged }
   realignments = bodies.realignments(edits)
   for at, step in bodies.pair.steps {

@@ -12,6 +12,8 @@ data Bodies {
   repadded: CauseId? = none,  // This is the edit to its unnamed members, apart from their fields.
 }
 
+spec fn Bodies.is_unchanged(self) -> Bool { @pair.is_unchanged() and identical(@older, @newer) }
+
 fn Bodies.old_field(self, step: Step) -> Field? { @older.fields[try step.older()] }
 fn Bodies.new_field(self, step: Step) -> Field? { @newer.fields[try step.newer()] }
 
@@ -28,6 +30,7 @@ fn Comparison.compare_records(
   newer: Record,
 ) -> Blame {
   from pair, older, newer
+  claim if (old self).is_quiet() and pair.is_unchanged() and identical(older, newer) { @is_quiet() }
 
   old_body = older.body else panic("the walk only pairs a record that the old release defines")
   new_body = newer.body else {
@@ -87,6 +90,7 @@ fn Comparison.blame_if(edit self, happened: Bool, bodies: Bodies, what: Str) -> 
 // edits that changed the room and the alignment that its field needs.
 fn Comparison.compare_fields(edit self, bodies: Bodies) -> List<Blame> {
   from bodies
+  claim if bodies.is_unchanged() { identical(self, old self) }
 
   Bodies { pair, older, newer, .. } = bodies
   runs = @blame_runs(
@@ -153,6 +157,8 @@ fn Comparison.compare_field(
   has: Field,
   relation: Relation,
 ) -> Blame {
+  claim if identical(had, has) and relation.mismatch is none { identical(self, old self) }
+
   retyped = @compare_field_types(bodies, had, has, relation.mismatch)
   inner = if relation.held is some(id) { @blames[id] } else { Blame {} }
   var blame = Blame { contents: retyped else inner.contents }

@@ -2,6 +2,8 @@
 part of compare
 
 fn Comparison.find_removed_functions(edit self) {
+  claim if (old self).is_quiet() { @is_quiet() }
+
   for name, function in @older.functions {
     if @newer.functions.has(name) { continue }
     cause = @findings.add_cause("function {name} was removed", :old_line(function.line))
@@ -22,6 +24,8 @@ fn Comparison.compare_signatures(
   older: Signature,
   newer: Signature,
 ) {
+  claim if (old self).is_quiet() and pair.is_unchanged() and identical(older, newer) { @is_quiet() }
+
   if not keeps_positions(pair) or older.is_variadic != newer.is_variadic {
     cause = @findings.add_cause("{@title(pair)}: its parameters changed", :new_line(newer.line))
     had = spelling.spell_parameters(@older, older, with_names: true)
@@ -54,6 +58,8 @@ fn Comparison.compare_signatures(
 // Returns a record's old and new classes and its new line, if the classes differ. A new size is
 // reported without them.
 fn Comparison.changed_registers(edit self, id: PairId) -> (Text, Text, Int)? {
+  claim if (old self).is_quiet() { @is_quiet() and result is none }
+
   :record(a, b) = @pairs[Int(id)].subject else return none
   (some(older), some(newer)) = (@older.records[a].body, @newer.records[b].body) else return none
   if older.shape.size != newer.shape.size { return none }

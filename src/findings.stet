@@ -18,6 +18,8 @@ pub type Findings { causes: List<Cause> = [] }
 
 pub fn Findings.new() -> Findings { Findings {} }
 
+pub spec fn Findings.is_empty(self) -> Bool { @causes.is_empty() }
+
 pub fn Findings.add_cause(edit self, take summary: Text, location: Location) -> CauseId {
   @causes.push(Cause { summary, location, breaks: [] })
   CauseId.at(@causes, @causes.size - 1)

@@ -37,8 +37,13 @@ fn parse_release(file: cli.File, source: Str) -> Release {
 }
 
 fn compare_files(old_file: cli.File, new_file: cli.File) -> u8 {
-  old_source = read_source(old_file)
-  new_source = read_source(new_file)
+  compare_sources(old_file, read_source(old_file), new_file, read_source(new_file))
+}
+
+fn compare_sources(old_file: cli.File, old_source: Str, new_file: cli.File, new_source: Str) -> u8 {
+  // A release compared with itself has no findings.
+  claim if succeeds and old_source == new_source { result == 0 }
+
   older = parse_release(old_file, old_source)
   newer = parse_release(new_file, new_source)
 

@@ -109,6 +109,13 @@ pub type Release {
   pub enumerations: List<Enumeration> = [],
   pub functions: Map<Str, Function> = Map(),
 }
+  claim every entry in @types { entry.is_resolved_in(@types) }
+
+// An alias leads in one step to a type that isn't one.
+spec fn Entry.is_resolved_in(self, types: [Entry]) -> Bool {
+  id = @resolved else return @form is not :alias(_)
+  types.get(Int(id)) is some(target) and target.form is not :alias(_)
+}
 
 pub fn Release.new() -> Release { Release {} }
 
@@ -145,6 +152,8 @@ pub fn Release.add_enumeration(edit self, take enumeration: Enumeration) -> Type
 }
 
 fn Release.push(edit self, take entry: Entry) -> TypeId {
+  proved require entry.is_resolved_in(@types)
+
   @types.push(entry)
   TypeId.at(@types, @types.size - 1)
 }
@@ -155,7 +164,11 @@ pub fn Release.resolve(self, id: TypeId) -> TypeId { @types[id].resolved else id
 pub fn Release.declared_form(self, id: TypeId) -> read Form { @types[id].form }
 
 // The type behind any aliases.
-pub fn Release.form(self, id: TypeId) -> read Form { @types[@resolve(id)].form }
+pub fn Release.form(self, id: TypeId) -> read Form {
+  claim result is not :alias(_)
+
+  @types[@resolve(id)].form
+}
 
 // Returns none for void, a function and a record that isn't defined.
 pub fn Release.shape(self, id: TypeId) -> Shape? {

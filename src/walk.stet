@@ -53,7 +53,30 @@ pub type Walk {
 
 pub data Releases { older: read Release, newer: read Release }
 
+pub spec fn Releases.are_same(self) -> Bool { identical(@older, @newer) }
+
+pub spec fn Subject.is_same(self) -> Bool {
+  match self {
+    :signature(a, b) => a == b
+    :record(a, b) => a == b
+    :enumeration(a, b) => a == b
+  }
+}
+
+// A type is paired with itself, and each of its items is too.
+pub spec fn Pair.is_unchanged(self) -> Bool {
+  @subject.is_same()
+    and every step in @steps { step is :kept(kept) and kept.older == kept.newer }
+    and every relation in @relations { relation.mismatch is none }
+}
+
+pub spec fn Walk.is_unchanged(self) -> Bool {
+  every pair in @pairs { pair.is_unchanged() }
+}
+
 pub fn walk(releases: Releases) -> Walk {
+  claim if releases.are_same() { result.is_unchanged() }
+
   var walked = Walk {
     old_names: releases.older.type_names(),
     new_names: releases.newer.type_names(),
@@ -61,6 +84,8 @@ pub fn walk(releases: Releases) -> Walk {
   }
 
   for name, function in releases.older.functions {
+    invariant if releases.are_same() { walked.is_unchanged() }
+
     successor = releases.newer.functions.get(name) else continue
     subject: Subject = :signature(function.type_id, successor.type_id)
     walked.pairs.push(Pair { subject, origin: :function(name), exposure: :passed })
@@ -68,6 +93,8 @@ pub fn walk(releases: Releases) -> Walk {
 
   var next = 0
   while next < walked.pairs.size {
+    invariant if releases.are_same() { walked.is_unchanged() }
+
     walked.expand(releases, PairId.at(walked.pairs, next))
     next += 1
   }
@@ -81,6 +108,8 @@ pub fn Walk.records(self) -> Set<RecordId> {
 }
 
 fn Walk.expand(edit self, releases: Releases, id: PairId) {
+  claim if releases.are_same() and (old self).is_unchanged() { @is_unchanged() }
+
   Releases { older, newer } = releases
   match @pairs[id].subject {
     :signature(a, b) => @expand_signatures(releases, id, older.signature(a), newer.signature(b))
@@ -117,6 +146,10 @@ fn Walk.expand_signatures(
   older: Signature,
   newer: Signature,
 ) {
+  claim if releases.are_same() and identical(older, newer) and (old self).is_unchanged() {
+    @is_unchanged()
+  }
+
   steps = matching.match_up(parameter_items(older), parameter_items(newer))
   var relations = List<Relation>.filled(steps.size, Relation {})
   for at, step in steps {
@@ -135,6 +168,10 @@ fn field_items(body: Body) -> List<Item> {
 }
 
 fn Walk.expand_bodies(edit self, releases: Releases, id: PairId, older: Body, newer: Body) {
+  claim if releases.are_same() and identical(older, newer) and (old self).is_unchanged() {
+    @is_unchanged()
+  }
+
   steps = matching.match_up(field_items(older), field_items(newer))
   var relations = List<Relation>.filled(steps.size, Relation {})
   for at, step in steps {
@@ -165,10 +202,18 @@ fn Walk.relate(
   owner: PairId,
   slot: Slot,
 ) -> Relation {
+  claim if releases.are_same() and types.0 == types.1 {
+    result.mismatch is none and if (old self).is_unchanged() { @is_unchanged() }
+  }
+
   var a = types.0, b = types.1, alias: (TypeId, TypeId)? = none, mismatch: Mismatch? = none
   var exposure: Exposure = if slot is :field(_) { :embedded } else { :passed }
   var realignment: Mismatch? = none, is_in_slot = true, is_pointee = false
   loop {
+    invariant if releases.are_same() and types.0 == types.1 {
+      a == b and mismatch is none and realignment is none
+    }
+
     alias = releases.shared_alias(a, b) else alias
     is_parameter = is_in_slot and slot is :parameter(_)
     layer = releases.peel(a, b, is_parameter) else break
