@@ -114,7 +114,7 @@ pub type Release {
 // An alias leads in one step to a type that isn't one.
 spec fn Entry.is_resolved_in(self, types: [Entry]) -> Bool {
   id = @resolved else return @form is not :alias(_)
-  types.get(Int(id)) is some(target) and target.form is not :alias(_)
+  types.get(Int(id)) is some(target) and target.resolved is none and target.form is not :alias(_)
 }
 
 pub fn Release.new() -> Release { Release {} }
@@ -166,9 +166,43 @@ pub fn Release.declared_form(self, id: TypeId) -> read Form { @types[id].form }
 // The type behind any aliases.
 pub fn Release.form(self, id: TypeId) -> read Form {
   claim result is not :alias(_)
+  claim @find_form(id) is some(form) and identical(result, form)
 
   @types[@resolve(id)].form
 }
+
+// This is `form` for claims, which need an answer for any id.
+pub spec fn Release.find_form(self, id: TypeId) -> Form? {
+  entry = try @types.get(Int(id))
+  (try @types.get(Int(entry.resolved else id))).form
+}
+
+// The type that's left when this many pointers and arrays are taken off.
+pub spec fn Release.inside(self, id: TypeId, depth: Int) -> TypeId? {
+  if depth <= 0 { return id }
+  match try @find_form(try @inside(id, depth - 1)) {
+    :pointer(target) => target
+    :array(array) => array.element
+    else => none
+  }
+}
+
+pub spec fn Release.pointee_record(self, id: TypeId) -> Record? {
+  :pointer(target) = try @find_form(id) else return none
+  :record(held) = try @find_form(target) else return none
+  @records.get(Int(held))
+}
+
+// Whether this is a pointer to a record that's marked opaque or isn't defined.
+pub spec fn Release.is_handle(self, id: TypeId) -> Bool {
+  @pointee_record(id) is some(record) and (record.is_marked_opaque or record.body is none)
+}
+
+pub spec fn Release.find_alias_alignment(self, id: TypeId) -> Alignment? {
+  (try @types.get(Int(id))).alias_alignment
+}
+
+pub spec fn Release.find_body(self, id: RecordId) -> Body? { (try @records.get(Int(id))).body }
 
 // Returns none for void, a function and a record that isn't defined.
 pub fn Release.shape(self, id: TypeId) -> Shape? {

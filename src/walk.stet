@@ -2,6 +2,8 @@
 //
 // Types are paired by where they're used, and not by name. The walk is breadth first and visits
 // each pair once, so it ends on recursive types, and each pair's chain is a shortest one.
+part walk_rules
+
 import ./matching { Item, Step }
 import ./release { Body, EnumerationId, RecordId, Release, Signature, TypeId }
 
@@ -53,29 +55,9 @@ pub type Walk {
 
 pub data Releases { older: read Release, newer: read Release }
 
-pub spec fn Releases.are_same(self) -> Bool { identical(@older, @newer) }
-
-pub spec fn Subject.is_same(self) -> Bool {
-  match self {
-    :signature(a, b) => a == b
-    :record(a, b) => a == b
-    :enumeration(a, b) => a == b
-  }
-}
-
-// A type is paired with itself, and each of its items is too.
-pub spec fn Pair.is_unchanged(self) -> Bool {
-  @subject.is_same()
-    and every step in @steps { step is :kept(kept) and kept.older == kept.newer }
-    and every relation in @relations { relation.mismatch is none }
-}
-
-pub spec fn Walk.is_unchanged(self) -> Bool {
-  every pair in @pairs { pair.is_unchanged() }
-}
-
 pub fn walk(releases: Releases) -> Walk {
   claim if releases.are_same() { result.is_unchanged() }
+  claim has_real_chains(releases.older, result.pairs)
 
   var walked = Walk {
     old_names: releases.older.type_names(),
@@ -85,6 +67,7 @@ pub fn walk(releases: Releases) -> Walk {
 
   for name, function in releases.older.functions {
     invariant if releases.are_same() { walked.is_unchanged() }
+    invariant has_real_chains(releases.older, walked.pairs)
 
     successor = releases.newer.functions.get(name) else continue
     subject: Subject = :signature(function.type_id, successor.type_id)
@@ -94,6 +77,7 @@ pub fn walk(releases: Releases) -> Walk {
   var next = 0
   while next < walked.pairs.size {
     invariant if releases.are_same() { walked.is_unchanged() }
+    invariant has_real_chains(releases.older, walked.pairs)
 
     walked.expand(releases, PairId.at(walked.pairs, next))
     next += 1
@@ -108,6 +92,8 @@ pub fn Walk.records(self) -> Set<RecordId> {
 }
 
 fn Walk.expand(edit self, releases: Releases, id: PairId) {
+  proved require has_real_chains(releases.older, @pairs)
+  claim has_real_chains(releases.older, @pairs)
   claim if releases.are_same() and (old self).is_unchanged() { @is_unchanged() }
 
   Releases { older, newer } = releases
@@ -146,6 +132,11 @@ fn Walk.expand_signatures(
   older: Signature,
   newer: Signature,
 ) {
+  proved require has_real_chains(releases.older, @pairs)
+  proved require @pairs.get(Int(id))?.subject is some(:signature(own, _))
+    and releases.older.find_form(own) is some(:function(signature))
+    and identical(signature, older)
+  claim has_real_chains(releases.older, @pairs)
   claim if releases.are_same() and identical(older, newer) and (old self).is_unchanged() {
     @is_unchanged()
   }
@@ -153,6 +144,8 @@ fn Walk.expand_signatures(
   steps = matching.match_up(parameter_items(older), parameter_items(newer))
   var relations = List<Relation>.filled(steps.size, Relation {})
   for at, step in steps {
+    invariant has_real_chains(releases.older, @pairs) and extends(@pairs, old @pairs)
+
     :kept(kept) = step else continue
     types = (older.parameters[kept.older].type_id, newer.parameters[kept.newer].type_id)
     relations[at] = @relate(releases, types, id, :parameter(kept.older))
@@ -168,6 +161,11 @@ fn field_items(body: Body) -> List<Item> {
 }
 
 fn Walk.expand_bodies(edit self, releases: Releases, id: PairId, older: Body, newer: Body) {
+  proved require has_real_chains(releases.older, @pairs)
+  proved require @pairs.get(Int(id))?.subject is some(:record(own, _))
+    and releases.older.find_body(own) is some(body)
+    and identical(body, older)
+  claim has_real_chains(releases.older, @pairs)
   claim if releases.are_same() and identical(older, newer) and (old self).is_unchanged() {
     @is_unchanged()
   }
@@ -175,6 +173,8 @@ fn Walk.expand_bodies(edit self, releases: Releases, id: PairId, older: Body, ne
   steps = matching.match_up(field_items(older), field_items(newer))
   var relations = List<Relation>.filled(steps.size, Relation {})
   for at, step in steps {
+    invariant has_real_chains(releases.older, @pairs) and extends(@pairs, old @pairs)
+
     :kept(kept) = step else continue
     types = (older.fields[kept.older].type_id, newer.fields[kept.newer].type_id)
     relations[at] = @relate(releases, types, id, :field(kept.older))
@@ -202,6 +202,16 @@ fn Walk.relate(
   owner: PairId,
   slot: Slot,
 ) -> Relation {
+  proved require has_real_chains(releases.older, @pairs)
+  proved require @pairs.get(Int(owner)) is some(pair)
+    and slot_type(releases.older, pair.subject, slot) == types.0
+  claim has_real_chains(releases.older, @pairs) and extends(@pairs, old @pairs)
+
+  // A handle that keeps its name isn't a mismatch, whatever has happened to its record.
+  claim if releases.is_kept_handle(types.0, types.1) {
+    result.mismatch is none and result.held is none
+  }
+
   claim if releases.are_same() and types.0 == types.1 {
     result.mismatch is none and if (old self).is_unchanged() { @is_unchanged() }
   }
@@ -209,7 +219,20 @@ fn Walk.relate(
   var a = types.0, b = types.1, alias: (TypeId, TypeId)? = none, mismatch: Mismatch? = none
   var exposure: Exposure = if slot is :field(_) { :embedded } else { :passed }
   var realignment: Mismatch? = none, is_in_slot = true, is_pointee = false
+  spec var depth = 0
   loop {
+    invariant if releases.is_kept_handle(types.0, types.1) {
+      mismatch is none
+        and realignment is none
+        and depth <= 1
+        and releases.newer.inside(types.1, depth) == b
+    }
+
+    invariant depth >= 0 and releases.older.inside(types.0, depth) == a
+    invariant is_pointee
+      == (depth > 0
+        and releases.older.inside(types.0, depth - 1) is some(holder)
+        and releases.older.find_form(holder) is some(:pointer(_)))
     invariant if releases.are_same() and types.0 == types.1 {
       a == b and mismatch is none and realignment is none
     }
@@ -229,6 +252,7 @@ fn Walk.relate(
     is_pointee = releases.older.form(a) is :pointer(_)
     realignment = realignment else releases.realignment(a, b, alias)
     (a, b) = (layer.older, layer.newer)
+    spec depth += 1
   }
 
   origin: Origin = :slot(owner, slot)
@@ -237,6 +261,8 @@ fn Walk.relate(
     :same => {}
     :different => mismatch = mismatch else Mismatch { kind: :type_changed, alias }
     :depends_on(subject) => {
+      prove shows_at(releases.older, types.0, Depth { layers: depth }, subject)
+      prove shows(releases.older, types.0, subject)
       id = @visit(subject, origin, exposure)
       if is_in_slot { held = id }
     }
@@ -309,6 +335,9 @@ fn Walk.pair_cores(
   b: TypeId,
   is_pointee: Bool,
 ) -> Verdict {
+  claim identical(@pairs, old @pairs) and identical(@seen, old @seen)
+  claim if result is :depends_on(subject) { is_old_type(releases.older, subject, a) }
+
   Releases { older, newer } = releases
   if is_pointee and older.form(a) is :record(x) and older.records[x].is_opaque() {
     @handles.add(x)
