@@ -1,6 +1,7 @@
 // Says how an old program reaches a type.
 import ./release { Parameter }
 import ./spelling { spell }
+import ./unreachable { ruled_out }
 import ./walk { Pair, PairId, Releases, Slot, Subject, Walk }
 
 // Names a pair by its old type, and by its new one too if that has another name.
@@ -19,6 +20,8 @@ pub fn title(releases: Releases, pair: Pair) -> Text {
 // Spells the chain from a public function to a pair, in the old release's names and types. Each
 // link is a parameter, a result or a field of the type in the link before it.
 pub fn spell_chain(releases: Releases, walked: Walk, last: PairId) -> Text {
+  proved require walk.has_real_chains(releases.older, walked.pairs)
+
   var links = List<Text>(), id = last
   loop {
     match walked.pairs[id].origin {
@@ -36,6 +39,8 @@ pub fn spell_chain(releases: Releases, walked: Walk, last: PairId) -> Text {
 }
 
 fn spell_link(releases: Releases, owner: Subject, slot: Slot) -> Text {
+  proved require walk.slot_type(releases.older, owner, slot) is not none
+
   older = releases.older
   match (owner, slot) {
     (:signature(id, _), :result) => "result: {spell(older, older.signature(id).result)}"
@@ -46,7 +51,7 @@ fn spell_link(releases: Releases, owner: Subject, slot: Slot) -> Text {
     (:record(id, _), :field(at)) if older.records[id].body is some(body) => {
       "field {body.fields[at].name}: {spell(older, body.fields[at].type_id)}"
     }
-    else => panic("a slot belongs to its owner")
+    else => ruled_out("a slot belongs to its owner")
   }
 }
 

@@ -11,6 +11,7 @@ import ./matching { Kept, Step }
 import ./findings { Break, Cause, CauseId, Findings, Location }
 import ./release { Body, Enumeration, Field, Record, Release, Signature, TypeId }
 import ./spelling { spell, spell_bytes, spell_field, spell_offset }
+import ./unreachable { ruled_out }
 import ./walk { Mismatch, Pair, PairId, Relation, Releases, Walk }
 
 // The value of something that only one release has.
@@ -46,6 +47,7 @@ spec fn Comparison.is_quiet(self) -> Bool {
 }
 
 pub fn compare(releases: Releases, walked: Walk) -> List<Cause> {
+  proved require walk.has_real_chains(releases.older, walked.pairs)
   claim if releases.are_same() and walked.is_unchanged() { result.is_empty() }
 
   Releases { older, newer } = releases
@@ -84,10 +86,13 @@ pub fn compare(releases: Releases, walked: Walk) -> List<Cause> {
 // Puts each pair after those that it can pass blame to. C defines a choice before it's used,
 // and a record before it's embedded.
 fn dependency_order(older: Release, walked: Walk) -> List<PairId> {
+  proved require walk.has_real_chains(older, walked.pairs)
+
   var order = List.filled_by(walked.pairs.size, at => PairId.at(walked.pairs, at))
   order.sort_by(id => match walked.pairs[id].subject {
     :enumeration(defined, _) => (0, Int(defined))
-    :record(defined, _) => (1, older.records[defined].body?.rank else panic("a pair is defined"))
+    :record(defined, _) =>
+      (1, older.records[defined].body?.rank else ruled_out("a pair is defined"))
     :signature(_, _) => (2, 0)
   })
 
@@ -188,12 +193,11 @@ fn Comparison.blame_mismatch(edit self, slot: Retyped, mismatch: Mismatch) -> Ca
     if @blame_constants(had.mentions, has.mentions) is some(cause) { return cause }
   }
 
-  (old_alias, new_alias) = mismatch.alias
+  alias = mismatch.alias
     else return @findings.add_cause("{slot.owner}: {slot.label} changed type", :new_line(slot.line))
 
-  if @typedef_causes.get(old_alias) is some(known) { return known }
-  :alias(alias) = @newer.declared_form(new_alias) else panic("a mismatch's alias is a typedef")
+  if @typedef_causes.get(alias.older) is some(known) { return known }
   cause = @findings.add_cause("typedef {alias.name} changed", :new_line(alias.line))
-  @typedef_causes[old_alias] = cause
+  @typedef_causes[alias.older] = cause
   cause
 }

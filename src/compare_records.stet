@@ -30,9 +30,10 @@ fn Comparison.compare_records(
   newer: Record,
 ) -> Blame {
   from pair, older, newer
+  proved require older.body is not none
   claim if (old self).is_quiet() and pair.is_unchanged() and identical(older, newer) { @is_quiet() }
 
-  old_body = older.body else panic("the walk only pairs a record that the old release defines")
+  old_body = older.body else ruled_out("the walk only pairs a record that the old release defines")
   new_body = newer.body else {
     cause = @findings.add_cause("{@title(pair)}: its definition was removed", :new_line(newer.line))
     @add_break(cause, site, "size", "{old_body.shape.size}", absent)

@@ -8,6 +8,8 @@ pub data Report { releases: Releases, walked: read Walk, old_file: Str, new_file
 
 // Passes the report on a piece at a time, since long chains can make it far larger than its input.
 pub fn Report.write<E>(self, causes: [Cause], add: fn([u8]) fails E) {
+  proved require walk.has_real_chains(@releases.older, @walked.pairs)
+
   for position, cause in causes {
     add("{position + 1}. {@heading(cause)}\n")
     for at, found in cause.breaks {
@@ -36,6 +38,8 @@ fn Report.heading(self, cause: Cause) -> Text {
 }
 
 fn Report.introduce(self, site: Site) -> Text {
+  proved require walk.has_real_chains(@releases.older, @walked.pairs)
+
   match site {
     :removed_function(name) => "   function {name}\n     via {name}()\n"
     :pair(id) => {

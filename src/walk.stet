@@ -25,7 +25,10 @@ pub type Exposure = passed | embedded | allocated
 
 // A difference between two types that matters to a compiled program. `alias` is the innermost
 // typedef that both releases use around the difference, if there is one.
-pub data Mismatch { kind: MismatchKind, alias: (TypeId, TypeId)? }
+pub data Mismatch { kind: MismatchKind, alias: SharedAlias? }
+
+// A typedef that both releases have, with its line in the new one.
+pub data SharedAlias { older: TypeId, name: Str, line: Int }
 
 pub type MismatchKind =
   | type_changed
@@ -92,6 +95,7 @@ pub fn Walk.records(self) -> Set<RecordId> {
 }
 
 fn Walk.expand(edit self, releases: Releases, id: PairId) {
+  from releases
   proved require has_real_chains(releases.older, @pairs)
   claim has_real_chains(releases.older, @pairs)
   claim if releases.are_same() and (old self).is_unchanged() { @is_unchanged() }
@@ -132,6 +136,7 @@ fn Walk.expand_signatures(
   older: Signature,
   newer: Signature,
 ) {
+  from releases
   proved require has_real_chains(releases.older, @pairs)
   proved require @pairs.get(Int(id))?.subject is some(:signature(own, _))
     and releases.older.find_form(own) is some(:function(signature))
@@ -161,6 +166,7 @@ fn field_items(body: Body) -> List<Item> {
 }
 
 fn Walk.expand_bodies(edit self, releases: Releases, id: PairId, older: Body, newer: Body) {
+  from releases
   proved require has_real_chains(releases.older, @pairs)
   proved require @pairs.get(Int(id))?.subject is some(:record(own, _))
     and releases.older.find_body(own) is some(body)
@@ -216,7 +222,7 @@ fn Walk.relate(
     result.mismatch is none and if (old self).is_unchanged() { @is_unchanged() }
   }
 
-  var a = types.0, b = types.1, alias: (TypeId, TypeId)? = none, mismatch: Mismatch? = none
+  var a = types.0, b = types.1, alias: SharedAlias? = none, mismatch: Mismatch? = none
   var exposure: Exposure = if slot is :field(_) { :embedded } else { :passed }
   var realignment: Mismatch? = none, is_in_slot = true, is_pointee = false
   spec var depth = 0
@@ -300,12 +306,12 @@ fn Releases.shared_alias(
   outer_a: TypeId,
   outer_b: TypeId,
   stops_at_attribute: Bool = false,
-) -> (TypeId, TypeId)? {
-  var a = outer_a, b = outer_b, found: (TypeId, TypeId)? = none
+) -> SharedAlias? {
+  var a = outer_a, b = outer_b, found: SharedAlias? = none
   while @older.declared_form(a) is :alias(x)
       and @newer.declared_form(b) is :alias(y)
       and x.name == y.name {
-    found = (a, b)
+    found = SharedAlias { older: a, name: y.name, line: y.line }
     if stops_at_attribute and x.alignment != y.alignment { break }
     (a, b) = (x.target, y.target)
   }
@@ -314,7 +320,7 @@ fn Releases.shared_alias(
 }
 
 // Finds a change of alignment that comes from an attribute on a typedef.
-fn Releases.realignment(self, a: TypeId, b: TypeId, alias: (TypeId, TypeId)?) -> Mismatch? {
+fn Releases.realignment(self, a: TypeId, b: TypeId, alias: SharedAlias?) -> Mismatch? {
   if @older.alias_alignment(a) == @newer.alias_alignment(b) { return none }
   had = (try @older.shape(a)).alignment
   has = (try @newer.shape(b)).alignment
