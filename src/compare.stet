@@ -112,12 +112,21 @@ fn Comparison.blame_runs(
   old_item: fn(Size) -> (Str, Int),
   new_item: fn(Size) -> (Str, Int),
 ) -> List<CauseId?> {
+  claim result.size == pair.steps.size
+  claim every at, step in pair.steps { (result[at] is none) == (step is :kept(_)) }
   claim if pair.is_unchanged() {
     identical(self, old self) and every cause in result { cause is none }
   }
 
   var causes = List<CauseId?>()
-  for run in pair.steps.chunks_by(step => (step is :added(_), step is :removed(_))) {
+  runs = pair.steps.chunks_by(step => (step is :added(_), step is :removed(_)))
+  for done, run in runs {
+    invariant causes.size + runs[done..].flat_map(rest => rest).size == pair.steps.size
+    invariant pair.steps[causes.size..] == runs[done..].flat_map(rest => rest)
+    invariant every at, cause in causes { (cause is none) == (pair.steps[at] is :kept(_)) }
+
+    prove every at, step in run { step == pair.steps[causes.size + at] }
+    prove every step in run { (step is :kept(_)) == (run[0] is :kept(_)) }
     cause: CauseId? = match run[0] {
       :kept(_) => none
       :removed(first) => {

@@ -9,6 +9,7 @@ fn Comparison.compare_enums(
   newer: Enumeration,
 ) -> Blame {
   from older, newer
+  proved require matching.all_count_on(pair.steps)
   claim if (old self).is_quiet() and pair.is_unchanged() and identical(older, newer) { @is_quiet() }
 
   title = @title(pair)
@@ -21,6 +22,15 @@ fn Comparison.compare_enums(
   var reordering: CauseId? = none
   kept_values = unchanged_values(pair, older, newer)
   for at, step in pair.steps {
+    invariant causes.size == pair.steps.size
+    invariant every i, other in pair.steps {
+      if other is :kept(kept) {
+        i >= at or causes[i] is not none or keeps_value(kept, older, newer)
+      } else {
+        causes[i] is not none
+      }
+    }
+
     if step is :removed(gone) and causes[at] is some(cause) {
       choice = older.choices[gone]
       if not kept_values.has(choice.value) {
@@ -39,7 +49,7 @@ fn Comparison.compare_enums(
         :new_line(has.line),
       )
     } else if kept.is_in_order {
-      causes[at - 1] else panic("a choice that counts on from an unchanged one is unchanged")
+      causes[at - 1] else ruled_out("a choice that counts on from an unchanged one is unchanged")
     } else {
       @findings.add_cause_once(
         edit reordering,
@@ -56,11 +66,15 @@ fn Comparison.compare_enums(
   if older.scalar.size == newer.scalar.size { return Blame {} }
   outgrown = pair.steps.find_where(step => needs_other_type(step, older, newer))
   cause = outgrown.map(
-    at => causes[at] else panic("a value that's in both releases fits both types")
+    at => causes[at] else ruled_out("a value that's in both releases fits both types")
   ) else @findings.add_cause("{title}: its underlying type changed", :new_line(newer.line))
 
   @add_break(cause, site, "size", "{older.scalar.size}", "{newer.scalar.size}")
   Blame { size: cause, alignment: cause, contents: cause }
+}
+
+spec fn keeps_value(kept: Kept, older: Enumeration, newer: Enumeration) -> Bool {
+  older.choices.get(kept.older) is some(had) and newer.choices.get(kept.newer)?.value == had.value
 }
 
 // A choice may be dropped if it was a synonym for one of these.

@@ -17,7 +17,10 @@ fn Parser.parse_enum(edit self) -> TypeId {
 
   var choices = List<Choice>()
   loop {
-    choices.push(@parse_choice(choices.last().map(last => @constants[last.name]), fixed))
+    invariant release.are_numbered(choices)
+
+    previous = choices.last().map(last => Constant { ..@constants[last.name], value: last.value })
+    choices.push(@parse_choice(previous, fixed))
     if not @lexer.eat(",") or @lexer.token.text == "}" { break }
   }
 
@@ -31,19 +34,18 @@ fn Parser.parse_enum(edit self) -> TypeId {
   }
 
   if fixed is some(written) { candidates = [written] }
-  scalar = candidates.first_where(
-    candidate => choices.all(choice => constant.fits(choice.value, candidate))
-  ) else fail Invalid { line, message: "this enum's values don't fit in its type" }
+  enumeration = Enumeration.of(tag, line, choices, candidates)
+    else fail Invalid { line, message: "this enum's values don't fit in its type" }
 
   // From here on, a choice that's too large for an int has its enum's type.
-  for choice in choices {
+  for choice in enumeration.choices {
     edit named = @constants[choice.name]
     if named.integer_type is not :int {
-      named = named.cast(scalar) else panic("an enum is an integer")
+      named = named.cast(enumeration.scalar) else panic("an enum is an integer")
     }
   }
 
-  type_id = @release.add_enumeration(Enumeration { name: tag, line, scalar, choices })
+  type_id = @release.add_enumeration(enumeration)
   if tag is some(name) {
     if @tags.has(name) {
       fail Invalid { line, message: "the tag {name} is already in use" }
@@ -68,6 +70,8 @@ fn Parser.parse_underlying_type(edit self) -> Scalar? {
 }
 
 fn Parser.parse_choice(edit self, previous: Constant?, fixed: Scalar?) -> Choice {
+  claim if succeeds and not result.is_explicit { result.value == (previous?.value else -1) + 1 }
+
   line = @lexer.token.line
   name = @eat_name() else fail @lexer.expected("a choice's name")
   @skip_attributes()

@@ -24,6 +24,20 @@ pub fn Step.newer(self) -> Size? {
   }
 }
 
+// A step that's in order, and that doesn't follow an added or a removed item, is the next item in
+// both lists.
+pub spec fn counts_on(steps: [Step], at: Int) -> Bool {
+  some(:kept(kept)) = steps.get(at) else return true
+  if not kept.is_in_order { return true }
+  if at == 0 { return kept.older == 0 and kept.newer == 0 }
+  :kept(before) = steps[at - 1] else return true
+  kept.older == before.older + 1 and kept.newer == before.newer + 1
+}
+
+pub spec fn all_count_on(steps: [Step]) -> Bool {
+  every at in 0..steps.size { counts_on(steps, at) }
+}
+
 // Matches items by name. Of those that are left, two in the same place are one that was renamed,
 // since a compiled program has no names. The steps are in the new order, with each removal right
 // after the item that it used to follow.
@@ -34,6 +48,8 @@ pub fn match_up(older: [Item], newer: [Item]) -> List<Step> {
       step is :kept(kept) and kept.older == at and kept.newer == at and kept.is_in_order
     }
   }
+
+  claim all_count_on(result)
 
   if older.size == newer.size and every at, item in older { item.name == newer[at].name } {
     return List.filled_by(older.size, at => Step.kept(Kept {
@@ -51,6 +67,13 @@ pub fn match_up(older: [Item], newer: [Item]) -> List<Step> {
 
   var expected = add_removals(edit steps, is_kept, 0)
   for at, partner in partners {
+    invariant all_count_on(steps)
+    invariant match steps.last() {
+      none => expected == 0 and at == 0
+      some(:kept(last)) => expected == last.older + 1 and at == last.newer + 1
+      else => true
+    }
+
     if partner is some(earlier) {
       steps.push(:kept(Kept { older: earlier, newer: at, is_in_order: earlier == expected }))
       expected = add_removals(edit steps, is_kept, earlier + 1)
@@ -93,6 +116,9 @@ fn find_partners(older: [Item], newer: [Item]) -> List<Size?> {
 
 // Adds the run of removed items that starts at `from`, and returns the position after it.
 fn add_removals(edit steps: List<Step>, is_kept: [Bool], from: Size) -> Size {
+  claim (old steps).is_prefix_of(steps) and steps.size - (old steps).size == result - from
+  claim every at in (old steps).size..steps.size { steps[at] is :removed(_) }
+
   var at = from
   while at < is_kept.size and not is_kept[at] {
     steps.push(:removed(at))

@@ -1,5 +1,6 @@
 // One release of a library: its types, with their layouts, and its public functions. Names are
 // borrowed from the source text.
+import ./constant
 import ./layout { Alignment, BitCount, ByteCount, Member, Shape }
 
 pub type TypeId = index of Release.types
@@ -84,7 +85,37 @@ pub data Field {
   is_nested: Bool = false,
 }
 
-pub data Enumeration { name: Str?, line: Int, scalar: Scalar, choices: List<Choice> }
+pub type Enumeration {
+  pub name: Str?,
+  pub line: Int,
+  pub readonly scalar: Scalar,
+  pub readonly choices: List<Choice>,
+}
+  claim are_numbered(@choices)
+  claim every choice in @choices { constant.fits(choice.value, @scalar) }
+
+// A choice with no value of its own is one more than the one before it, or else 0.
+pub spec fn are_numbered(choices: [Choice]) -> Bool {
+  every at, choice in choices {
+    choice.is_explicit or choice.value == if at == 0 { 0 } else { choices[at - 1].value + 1 }
+  }
+}
+
+// Gives an enum the first of these types that holds all its values, if any does.
+pub fn Enumeration.of(
+  name: Str?,
+  line: Int,
+  take choices: List<Choice>,
+  types: [Scalar],
+) -> Enumeration? {
+  proved require are_numbered(choices)
+
+  scalar = try types.first_where(
+    candidate => choices.all(choice => constant.fits(choice.value, candidate))
+  )
+
+  Enumeration { name, line, scalar, choices }
+}
 
 pub data Choice {
   name: Str,

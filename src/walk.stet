@@ -55,6 +55,7 @@ pub type Walk {
   renamed_handles: Map<RecordId, RecordId> = Map(),
   new_choices: Map<Str, EnumerationId>,
 }
+  claim every pair in @pairs { matching.all_count_on(pair.steps) }
 
 pub data Releases { older: read Release, newer: read Release }
 
