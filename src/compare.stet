@@ -5,17 +5,15 @@ import ./chains
 import ./constant
 import ./drift { Drift, Span }
 import ./layout { Member }
+import ./measures { Change, Measure, absent }
 import ./registers { Classifier }
 import ./room { Room }
 import ./matching { Kept, Step }
 import ./findings { Break, Cause, CauseId, Findings, Location }
 import ./release { Body, Enumeration, Field, Record, Release, Signature, TypeId }
-import ./spelling { spell, spell_bytes, spell_field, spell_offset }
+import ./spelling { spell, spell_bytes, spell_field }
 import ./unreachable { ruled_out }
 import ./walk { Mismatch, Pair, PairId, Relation, Releases, Walk }
-
-// The value of something that only one release has.
-const absent = "absent"
 
 // The edits that changed a record's or an enum's size and alignment. Whatever moves because it
 // holds that type is listed under them too.
@@ -48,6 +46,7 @@ spec fn Comparison.is_quiet(self) -> Bool {
 
 pub fn compare(releases: Releases, walked: Walk) -> List<Cause> {
   proved require walk.has_real_chains(releases.older, walked.pairs)
+  proved require walk.are_matched(releases, walked.pairs)
   claim if releases.are_same() and walked.is_unchanged() { result.is_empty() }
 
   Releases { older, newer } = releases
@@ -99,8 +98,12 @@ fn dependency_order(older: Release, walked: Walk) -> List<PairId> {
   order
 }
 
-fn Comparison.title(self, pair: Pair) -> Text {
-  chains.title(Releases { older: @older, newer: @newer }, pair)
+fn Comparison.releases(self) -> Releases { Releases { older: @older, newer: @newer } }
+fn Comparison.title(self, pair: Pair) -> Text { chains.title(@releases(), pair) }
+
+// The pair at `site` is this one, and its steps are true.
+spec fn Comparison.is_at(self, site: PairId, pair: Pair) -> Bool {
+  @pairs.get(Int(site)) is some(own) and identical(own, pair) and pair.is_matched(@releases())
 }
 
 // Returns a cause for each step that adds or removes an item. Neighbors that were added or removed
@@ -164,6 +167,21 @@ fn Comparison.add_break(
   newer: Str,
 ) {
   @findings.add_break(cause, Break { site: :pair(site), aspect, older, newer })
+}
+
+// Every size, alignment, offset and choice's value that's reported goes through here.
+fn Comparison.add_change(
+  edit self,
+  cause: CauseId,
+  site: PairId,
+  measure: Measure,
+  older: i128?,
+  newer: i128?,
+) {
+  proved require @pairs.get(Int(site)) is some(pair)
+    and Change { measure, older, newer }.is_exact(@releases(), pair.subject)
+
+  @add_break(cause, site, measure.aspect(), measure.spell(older), measure.spell(newer))
 }
 
 // A field, a parameter or a result whose two types don't match.

@@ -9,6 +9,12 @@ fn Comparison.compare_enums(
   newer: Enumeration,
 ) -> Blame {
   from older, newer
+  proved require @is_at(site, pair)
+    and pair.subject is :enumeration(a, b)
+    and @older.enumerations.get(Int(a)) is some(had)
+    and identical(had, older)
+    and @newer.enumerations.get(Int(b)) is some(has)
+    and identical(has, newer)
   proved require matching.all_count_on(pair.steps)
   claim if (old self).is_quiet() and pair.is_unchanged() and identical(older, newer) { @is_quiet() }
 
@@ -34,7 +40,7 @@ fn Comparison.compare_enums(
     if step is :removed(gone) and causes[at] is some(cause) {
       choice = older.choices[gone]
       if not kept_values.has(choice.value) {
-        @add_break(cause, site, "value of {choice.name}", "{choice.value}", absent)
+        @add_change(cause, site, :value(choice.name), choice.value, none)
       }
     }
 
@@ -58,7 +64,7 @@ fn Comparison.compare_enums(
       )
     }
 
-    @add_break(cause, site, "value of {had.name}", "{had.value}", "{has.value}")
+    @add_change(cause, site, :value(had.name), had.value, has.value)
     @renumbered[had.name] = cause
     causes[at] = cause
   }
@@ -69,7 +75,7 @@ fn Comparison.compare_enums(
     at => causes[at] else ruled_out("a value that's in both releases fits both types")
   ) else @findings.add_cause("{title}: its underlying type changed", :new_line(newer.line))
 
-  @add_break(cause, site, "size", "{older.scalar.size}", "{newer.scalar.size}")
+  @add_change(cause, site, :size, older.scalar.size, newer.scalar.size)
   Blame { size: cause, alignment: cause, contents: cause }
 }
 

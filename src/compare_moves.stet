@@ -19,6 +19,7 @@ fn Comparison.find_moved_fields(
   edits: [Blame],
   rearranged: CauseId?,
 ) -> Moves {
+  proved require @is_comparing(bodies)
   claim if bodies.is_unchanged() { identical(self, old self) }
 
   var moves = Moves { drift: Drift.new(), rearranged }
@@ -44,8 +45,7 @@ fn Comparison.find_moved_fields(
       moves.last_cause = cause
       field = bodies.older.fields[kept.older]
       if not field.is_reserved() {
-        has = spell_offset(new_span.start)
-        @add_break(cause, bodies.site, "offset of {field.name}", spell_offset(field.offset), has)
+        @add_change(cause, bodies.site, :offset(field.name), field.offset, new_span.start)
       }
     }
 

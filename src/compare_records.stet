@@ -14,6 +14,15 @@ data Bodies {
 
 spec fn Bodies.is_unchanged(self) -> Bool { @pair.is_unchanged() and identical(@older, @newer) }
 
+spec fn Comparison.is_comparing(self, bodies: Bodies) -> Bool {
+  @is_at(bodies.site, bodies.pair)
+    and bodies.pair.subject is :record(a, b)
+    and @older.find_body(a) is some(had)
+    and identical(had, bodies.older)
+    and @newer.find_body(b) is some(has)
+    and identical(has, bodies.newer)
+}
+
 fn Bodies.old_field(self, step: Step) -> Field? { @older.fields[try step.older()] }
 fn Bodies.new_field(self, step: Step) -> Field? { @newer.fields[try step.newer()] }
 
@@ -31,12 +40,16 @@ fn Comparison.compare_records(
 ) -> Blame {
   from pair, older, newer
   proved require older.body is not none
+  proved require @is_at(site, pair)
+    and pair.subject is :record(a, b)
+    and identical(@older.find_body(a), older.body)
+    and identical(@newer.find_body(b), newer.body)
   claim if (old self).is_quiet() and pair.is_unchanged() and identical(older, newer) { @is_quiet() }
 
   old_body = older.body else ruled_out("the walk only pairs a record that the old release defines")
   new_body = newer.body else {
     cause = @findings.add_cause("{@title(pair)}: its definition was removed", :new_line(newer.line))
-    @add_break(cause, site, "size", "{old_body.shape.size}", absent)
+    @add_change(cause, site, :size, old_body.shape.size, none)
     return Blame {}
   }
 
@@ -67,12 +80,12 @@ fn Comparison.compare_records(
       else bodies.repadded
       else @blame_record(bodies, "its padding changed")
 
-    @add_break(cause, site, "size", "{had.size}", "{has.size}")
+    @add_change(cause, site, :size, had.size, has.size)
     blame.size = cause
   }
 
   if blame.alignment is some(cause) {
-    @add_break(cause, site, "alignment", "{had.alignment}", "{has.alignment}")
+    @add_change(cause, site, :alignment, had.alignment, has.alignment)
   }
 
   blame.contents = blame.contents else blame.size
@@ -91,6 +104,7 @@ fn Comparison.blame_if(edit self, happened: Bool, bodies: Bodies, what: Str) -> 
 // edits that changed the room and the alignment that its field needs.
 fn Comparison.compare_fields(edit self, bodies: Bodies) -> List<Blame> {
   from bodies
+  proved require @is_comparing(bodies)
   claim if bodies.is_unchanged() { identical(self, old self) }
 
   Bodies { pair, older, newer, .. } = bodies
@@ -121,12 +135,17 @@ fn Comparison.compare_fields(edit self, bodies: Bodies) -> List<Blame> {
 // Old programs don't fill in a new field, even one that fits in what was padding. So it's only safe
 // as another member of a union, or in room that was reserved for it.
 fn Comparison.report_added_and_removed(edit self, bodies: Bodies, runs: [CauseId?]) {
+  proved require @is_comparing(bodies)
+  proved require every at, step in bodies.pair.steps {
+    step is not :kept(_) or runs.get(at) is some(none)
+  }
+
   kept_room = Room.of(bodies.kept_spans())
   reserved_room = Room.of(bodies.older.fields.filter(field => field.is_reserved()).map(span))
   for at, step in bodies.pair.steps {
     cause = runs[at] else continue
     if bodies.old_field(step) is some(gone) and not gone.is_reserved() {
-      @add_break(cause, bodies.site, "offset of {gone.name}", spell_offset(gone.offset), absent)
+      @add_change(cause, bodies.site, :offset(gone.name), gone.offset, none)
     }
 
     if bodies.new_field(step) is some(fresh) and not fresh.is_reserved() {
@@ -135,7 +154,7 @@ fn Comparison.report_added_and_removed(edit self, bodies: Bodies, runs: [CauseId
       // An array of no elements shares its union's first bit.
       if fresh.is_in_union { room.bits = max(room.bits, 1) }
       if kept_room.overlaps(room) or reserved_room.contains(room) { continue }
-      @add_break(cause, bodies.site, "offset of {fresh.name}", absent, spell_offset(fresh.offset))
+      @add_change(cause, bodies.site, :offset(fresh.name), none, fresh.offset)
     }
   }
 }

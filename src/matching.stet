@@ -38,6 +38,33 @@ pub spec fn all_count_on(steps: [Step]) -> Bool {
   every at in 0..steps.size { counts_on(steps, at) }
 }
 
+pub spec fn has_name(items: [Item], name: Str?) -> Bool {
+  name is not none and any item in items { item.name == name }
+}
+
+pub spec fn has_distinct_names(items: [Item]) -> Bool {
+  every j in 0..items.size {
+    every i in 0..j { items[i].name is none or items[i].name != items[j].name }
+  }
+}
+
+// Only a name that's gone is removed or renamed, only a new one is added, and what's renamed stays
+// in its place.
+pub spec fn Step.is_true(self, older: [Item], newer: [Item]) -> Bool {
+  match self {
+    :removed(at) => older.get(at) is some(had) and not has_name(newer, had.name)
+    :added(at) => newer.get(at) is some(has) and not has_name(older, has.name)
+    :kept(kept) => older.get(kept.older) is some(had)
+      and newer.get(kept.newer) is some(has)
+      and (had.name == has.name or (had.place == has.place and not has_name(newer, had.name)))
+  }
+}
+
+// The parser refuses two items of one name, so nothing is claimed of those.
+pub spec fn is_matching(steps: [Step], older: [Item], newer: [Item]) -> Bool {
+  not has_distinct_names(older) or every step in steps { step.is_true(older, newer) }
+}
+
 // Matches items by name. Of those that are left, two in the same place are one that was renamed,
 // since a compiled program has no names. The steps are in the new order, with each removal right
 // after the item that it used to follow.
@@ -50,6 +77,7 @@ pub fn match_up(older: [Item], newer: [Item]) -> List<Step> {
   }
 
   claim all_count_on(result)
+  claim is_matching(result, older, newer)
 
   if older.size == newer.size and every at, item in older { item.name == newer[at].name } {
     return List.filled_by(older.size, at => Step.kept(Kept {
@@ -61,13 +89,22 @@ pub fn match_up(older: [Item], newer: [Item]) -> List<Step> {
 
   partners = find_partners(older, newer)
   var is_kept = List.filled(older.size, false), steps = List<Step>()
-  for partner in partners {
+  for done, partner in partners {
+    invariant is_kept.size == older.size
+    invariant every j in 0..done {
+      if partners[j] is some(i) { is_kept[i] }
+    }
+
     if partner is some(at) { is_kept[at] = true }
+  }
+
+  prove if has_distinct_names(older) {
+    every i, item in older { is_kept[i] or not has_name(newer, item.name) }
   }
 
   var expected = add_removals(edit steps, is_kept, 0)
   for at, partner in partners {
-    invariant all_count_on(steps)
+    invariant all_count_on(steps) and is_matching(steps, older, newer)
     invariant match steps.last() {
       none => expected == 0 and at == 0
       some(:kept(last)) => expected == last.older + 1 and at == last.newer + 1
@@ -85,27 +122,88 @@ pub fn match_up(older: [Item], newer: [Item]) -> List<Step> {
   steps
 }
 
+spec fn is_namesake(older: [Item], item: Item, partner: Size?) -> Bool {
+  partner is some(at) and at < older.size and older[at].name == item.name
+}
+
 // Returns the position among the old items of each new one that was kept.
 fn find_partners(older: [Item], newer: [Item]) -> List<Size?> {
+  claim result.size == newer.size
+  claim every j, item in newer {
+    if has_name(older, item.name) { is_namesake(older, item, result[j]) }
+  }
+
+  claim every j, item in newer {
+    if result[j] is some(i) {
+      i < older.size
+        and (older[i].name == item.name
+          or (older[i].place == item.place
+            and (not has_distinct_names(older) or not has_name(newer, older[i].name))))
+    }
+  }
+
   var by_name = Map<Str, Size>(), is_taken = List.filled(older.size, false)
   for at, item in older {
+    invariant every name, i in by_name { i < at and older[i].name == name }
+    invariant every i in 0..at {
+      if older[i].name is some(name) { by_name.has(name) }
+    }
+
     if item.name is some(name) { by_name[name] = at }
   }
 
   var partners = List<Size?>.filled(newer.size, none)
   for at, item in newer {
+    invariant partners.size == newer.size and is_taken.size == older.size
+    invariant every j in 0..newer.size {
+      if j < at and has_name(older, newer[j].name) {
+        is_namesake(older, newer[j], partners[j])
+      } else {
+        partners[j] is none
+      }
+    }
+
+    invariant every j in 0..at {
+      if partners[j] is some(i) { is_taken[i] }
+    }
+
     if item.name is some(name) and by_name.get(name) is some(partner) {
       partners[at] = partner
       is_taken[partner] = true
     }
   }
 
+  prove if has_distinct_names(older) {
+    every i, item in older { is_taken[i] or not has_name(newer, item.name) }
+  }
+
   var by_place = Map<(i128, Int), List<Size>>()
   for at, item in reverse older {
+    invariant every place, left in by_place {
+      every i in left {
+        i < older.size and older[i].place == place and not is_taken[i]
+      }
+    }
+
     if not is_taken[at] { by_place.get_or_insert(item.place, []).push(at) }
   }
 
   for at, item in newer {
+    invariant partners.size == newer.size
+    invariant every place, left in by_place {
+      every i in left {
+        i < older.size and older[i].place == place and not is_taken[i]
+      }
+    }
+
+    invariant every j in 0..newer.size {
+      if has_name(older, newer[j].name) {
+        is_namesake(older, newer[j], partners[j])
+      } else if partners[j] is some(i) {
+        i < older.size and older[i].place == newer[j].place and not is_taken[i]
+      }
+    }
+
     if partners[at] is none and edit by_place.get(item.place) is some(left) {
       partners[at] = left.pop()
     }
@@ -117,7 +215,9 @@ fn find_partners(older: [Item], newer: [Item]) -> List<Size?> {
 // Adds the run of removed items that starts at `from`, and returns the position after it.
 fn add_removals(edit steps: List<Step>, is_kept: [Bool], from: Size) -> Size {
   claim (old steps).is_prefix_of(steps) and steps.size - (old steps).size == result - from
-  claim every at in (old steps).size..steps.size { steps[at] is :removed(_) }
+  claim every at in (old steps).size..steps.size {
+    steps[at] is :removed(gone) and gone < is_kept.size and not is_kept[gone]
+  }
 
   var at = from
   while at < is_kept.size and not is_kept[at] {

@@ -5,7 +5,7 @@
 part walk_rules
 
 import ./matching { Item, Step }
-import ./release { Body, EnumerationId, RecordId, Release, Signature, TypeId }
+import ./release { Body, Enumeration, EnumerationId, RecordId, Release, Signature, TypeId }
 
 pub type PairId = index of Walk.pairs
 
@@ -62,6 +62,7 @@ pub data Releases { older: read Release, newer: read Release }
 pub fn walk(releases: Releases) -> Walk {
   claim if releases.are_same() { result.is_unchanged() }
   claim has_real_chains(releases.older, result.pairs)
+  claim are_matched(releases, result.pairs)
 
   var walked = Walk {
     old_names: releases.older.type_names(),
@@ -83,6 +84,8 @@ pub fn walk(releases: Releases) -> Walk {
     invariant if releases.are_same() { walked.is_unchanged() }
     invariant has_real_chains(releases.older, walked.pairs)
 
+    invariant every at, pair in walked.pairs { at >= next or pair.is_matched(releases) }
+
     walked.expand(releases, PairId.at(walked.pairs, next))
     next += 1
   }
@@ -98,7 +101,8 @@ pub fn Walk.records(self) -> Set<RecordId> {
 fn Walk.expand(edit self, releases: Releases, id: PairId) {
   from releases
   proved require has_real_chains(releases.older, @pairs)
-  claim has_real_chains(releases.older, @pairs)
+  claim has_real_chains(releases.older, @pairs) and expands_only(@pairs, old @pairs, id)
+  claim @pairs[id].is_matched(releases)
   claim if releases.are_same() and (old self).is_unchanged() { @is_unchanged() }
 
   Releases { older, newer } = releases
@@ -109,19 +113,16 @@ fn Walk.expand(edit self, releases: Releases, id: PairId) {
       @expand_bodies(releases, id, old_body, new_body)
     }
     :enumeration(a, b) => {
-      old_items = older.enumerations[a].choices.map(choice => Item {
-        name: choice.name,
-        place: (choice.value, 0),
-      })
-
-      new_items = newer.enumerations[b].choices.map(choice => Item {
-        name: choice.name,
-        place: (choice.value, 0),
-      })
-
-      @pairs[id].steps = matching.match_up(old_items, new_items)
+      old_items = choice_items(older.enumerations[a])
+      @pairs[id].steps = matching.match_up(old_items, choice_items(newer.enumerations[b]))
     }
   }
+}
+
+fn choice_items(enumeration: Enumeration) -> List<Item> {
+  claim identical(result, named_choices(enumeration))
+
+  enumeration.choices.map(choice => Item { name: choice.name, place: (choice.value, 0) })
 }
 
 // A position only identifies a parameter while the count stays the same.
@@ -142,7 +143,7 @@ fn Walk.expand_signatures(
   proved require @pairs.get(Int(id))?.subject is some(:signature(own, _))
     and releases.older.find_form(own) is some(:function(signature))
     and identical(signature, older)
-  claim has_real_chains(releases.older, @pairs)
+  claim has_real_chains(releases.older, @pairs) and expands_only(@pairs, old @pairs, id)
   claim if releases.are_same() and identical(older, newer) and (old self).is_unchanged() {
     @is_unchanged()
   }
@@ -163,6 +164,8 @@ fn Walk.expand_signatures(
 }
 
 fn field_items(body: Body) -> List<Item> {
+  claim identical(result, named_fields(body))
+
   body.fields.map(field => Item { name: field.name, place: (field.offset, field.member.bits()) })
 }
 
@@ -172,7 +175,8 @@ fn Walk.expand_bodies(edit self, releases: Releases, id: PairId, older: Body, ne
   proved require @pairs.get(Int(id))?.subject is some(:record(own, _))
     and releases.older.find_body(own) is some(body)
     and identical(body, older)
-  claim has_real_chains(releases.older, @pairs)
+  claim matching.is_matching(@pairs[id].steps, named_fields(older), named_fields(newer))
+  claim has_real_chains(releases.older, @pairs) and expands_only(@pairs, old @pairs, id)
   claim if releases.are_same() and identical(older, newer) and (old self).is_unchanged() {
     @is_unchanged()
   }

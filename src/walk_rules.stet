@@ -89,10 +89,15 @@ pub spec fn has_real_chains(older: Release, pairs: [Pair]) -> Bool {
   every at in 0..pairs.size { is_real_link(older, pairs, at) }
 }
 
-// Pairs were only added, or given their steps and relations.
+// Pairs were only added.
 spec fn extends(pairs: [Pair], earlier: [Pair]) -> Bool {
+  earlier.size <= pairs.size and every at, pair in earlier { identical(pairs[at], pair) }
+}
+
+// Only the pair at `id` was given steps and relations, and others may have been added.
+spec fn expands_only(pairs: [Pair], earlier: [Pair], id: PairId) -> Bool {
   earlier.size <= pairs.size and every at, pair in earlier {
-    pairs[at].subject == pair.subject and pairs[at].origin == pair.origin
+    if at == Int(id) { pairs[at].subject == pair.subject } else { identical(pairs[at], pair) }
   }
 }
 
@@ -104,4 +109,34 @@ spec fn Releases.is_kept_handle(self, a: TypeId, b: TypeId) -> Bool {
     and @newer.pointee_record(b) is some(has)
     and had.name == has.name
     and @older.find_alias_alignment(a) == @newer.find_alias_alignment(b)
+}
+
+pub spec fn named_fields(body: Body) -> [Item] {
+  body.fields.map(field => Item { name: field.name, place: (field.offset, field.member.bits()) })
+}
+
+pub spec fn named_choices(enumeration: Enumeration) -> [Item] {
+  enumeration.choices.map(choice => Item { name: choice.name, place: (choice.value, 0) })
+}
+
+// The pair's steps truly match up its fields or its choices.
+pub spec fn Pair.is_matched(self, releases: Releases) -> Bool {
+  match @subject {
+    :signature(_, _) => true
+    :record(a, b) => match (releases.older.find_body(a), releases.newer.find_body(b)) {
+      (some(had), some(has)) => matching.is_matching(@steps, named_fields(had), named_fields(has))
+      else => true
+    }
+    :enumeration(a, b) => match (
+      releases.older.enumerations.get(Int(a)),
+      releases.newer.enumerations.get(Int(b)),
+    ) {
+      (some(had), some(has)) => matching.is_matching(@steps, named_choices(had), named_choices(has))
+      else => true
+    }
+  }
+}
+
+pub spec fn are_matched(releases: Releases, pairs: [Pair]) -> Bool {
+  every pair in pairs { pair.is_matched(releases) }
 }

@@ -1,0 +1,67 @@
+// The numbers that old programs rely on, and what it means to report one exactly.
+import ./matching { Item }
+import ./spelling
+import ./walk { Releases, Subject }
+
+pub type Measure = size | alignment | offset(field: Str) | value(choice: Str)
+
+// A number in each release. It's none in one that doesn't have it. An offset is in bits.
+pub data Change { measure: Measure, older: i128?, newer: i128? }
+
+// Whether these are the numbers that the two releases give a type, and they differ.
+pub spec fn Change.is_exact(self, releases: Releases, subject: Subject) -> Bool {
+  if @older == @newer { return false }
+  match subject {
+    :signature(_, _) => false
+    :record(a, b) => {
+      had = releases.older.find_body(a) else return false
+      has = releases.newer.find_body(b)
+      match @measure {
+        :size => @older == had.shape.size
+          and if has is some(body) { @newer == body.shape.size } else { @newer is none }
+        :alignment =>
+          @older == had.shape.alignment and has is some(body) and @newer == body.shape.alignment
+        :offset(name) =>
+          has is some(body) and @is_of_item(name, walk.named_fields(had), walk.named_fields(body))
+        :value(_) => false
+      }
+    }
+    :enumeration(a, b) => {
+      had = releases.older.enumerations.get(Int(a)) else return false
+      has = releases.newer.enumerations.get(Int(b)) else return false
+      match @measure {
+        :size => @older == had.scalar.size and @newer == has.scalar.size
+        :value(name) => @is_of_item(name, walk.named_choices(had), walk.named_choices(has))
+        :alignment | :offset(_) => false
+      }
+    }
+  }
+}
+
+// This goes by the name alone, and not by how the items were matched.
+pub spec fn Change.is_of_item(self, name: Str, older: [Item], newer: [Item]) -> Bool {
+  not matching.has_distinct_names(older)
+    or (gives(older, name, @older) and gives(newer, name, @newer))
+}
+
+pub spec fn gives(items: [Item], name: Str, number: i128?) -> Bool {
+  place = number else return not matching.has_name(items, name)
+  any item in items { item.name == name and item.place.0 == place }
+}
+
+pub fn Measure.aspect(self) -> Text {
+  match self {
+    :size => "size"
+    :alignment => "alignment"
+    :offset(field) => "offset of {field}"
+    :value(choice) => "value of {choice}"
+  }
+}
+
+// The value of something that only one release has.
+pub const absent = "absent"
+
+pub fn Measure.spell(self, number: i128?) -> Text {
+  known = number else return absent
+  if self is :offset(_) { spelling.spell_offset(Int(known)) } else { "{known}" }
+}
