@@ -49,6 +49,13 @@ pub fn compare(releases: Releases, walked: Walk) -> List<Cause> {
   proved require walk.are_matched(releases, walked.pairs)
   claim if releases.are_same() and walked.is_unchanged() { result.is_empty() }
 
+  // If nothing is found, no function is gone, and no number has changed in any type that was
+  // reached.
+  claim if result.is_empty() {
+    every name, _ in releases.older.functions { releases.newer.functions.has(name) }
+      and every pair in walked.pairs { measures.keeps_numbers(releases, pair.subject) }
+  }
+
   Releases { older, newer } = releases
   blames = SideTable<PairId, Blame>.filled(walked.pairs, Blame {})
   var comparison = Comparison {
@@ -61,7 +68,12 @@ pub fn compare(releases: Releases, walked: Walk) -> List<Cause> {
     blames,
   }
 
-  for id in dependency_order(older, walked) {
+  order = dependency_order(older, walked)
+  for done, id in order {
+    invariant comparison.findings.has_breaks() or every earlier in order[..done] {
+      walked.pairs.get(Int(earlier)) is some(own) and measures.keeps_numbers(releases, own.subject)
+    }
+
     invariant if releases.are_same() and walked.is_unchanged() { comparison.is_quiet() }
 
     pair = walked.pairs[id]
@@ -86,6 +98,9 @@ pub fn compare(releases: Releases, walked: Walk) -> List<Cause> {
 // and a record before it's embedded.
 fn dependency_order(older: Release, walked: Walk) -> List<PairId> {
   proved require walk.has_real_chains(older, walked.pairs)
+  claim every at in 0..walked.pairs.size {
+    any id in result { Int(id) == at }
+  }
 
   var order = List.filled_by(walked.pairs.size, at => PairId.at(walked.pairs, at))
   order.sort_by(id => match walked.pairs[id].subject {
@@ -101,6 +116,11 @@ fn dependency_order(older: Release, walked: Walk) -> List<PairId> {
 fn Comparison.releases(self) -> Releases { Releases { older: @older, newer: @newer } }
 fn Comparison.title(self, pair: Pair) -> Text { chains.title(@releases(), pair) }
 
+// No break has been forgotten since then.
+spec fn Comparison.has_more_than(self, earlier: Comparison) -> Bool {
+  @findings.has_breaks() or not earlier.findings.has_breaks()
+}
+
 // The pair at `site` is this one, and its steps are true.
 spec fn Comparison.is_at(self, site: PairId, pair: Pair) -> Bool {
   @pairs.get(Int(site)) is some(own) and identical(own, pair) and pair.is_matched(@releases())
@@ -115,6 +135,7 @@ fn Comparison.blame_runs(
   old_item: fn(Size) -> (Str, Int),
   new_item: fn(Size) -> (Str, Int),
 ) -> List<CauseId?> {
+  claim @has_more_than(old self)
   claim result.size == pair.steps.size
   claim every at, step in pair.steps { (result[at] is none) == (step is :kept(_)) }
   claim if pair.is_unchanged() {

@@ -16,6 +16,8 @@ fn Comparison.compare_enums(
     and @newer.enumerations.get(Int(b)) is some(has)
     and identical(has, newer)
   proved require matching.all_count_on(pair.steps)
+  claim @has_more_than(old self)
+  claim @findings.has_breaks() or measures.keeps_numbers(@releases(), pair.subject)
   claim if (old self).is_quiet() and pair.is_unchanged() and identical(older, newer) { @is_quiet() }
 
   title = @title(pair)
@@ -28,6 +30,13 @@ fn Comparison.compare_enums(
   var reordering: CauseId? = none
   kept_values = unchanged_values(pair, older, newer)
   for at, step in pair.steps {
+    invariant @has_more_than(old self)
+    invariant @findings.has_breaks() or every i in 0..at {
+      if pair.steps[i].older() is some(own) {
+        measures.stays(own, walk.named_choices(older), walk.named_choices(newer))
+      }
+    }
+
     invariant causes.size == pair.steps.size
     invariant every i, other in pair.steps {
       if other is :kept(kept) {
@@ -85,6 +94,10 @@ spec fn keeps_value(kept: Kept, older: Enumeration, newer: Enumeration) -> Bool 
 
 // A choice may be dropped if it was a synonym for one of these.
 fn unchanged_values(pair: Pair, older: Enumeration, newer: Enumeration) -> Set<i128> {
+  claim every value in result {
+    any choice in newer.choices { choice.value == value }
+  }
+
   var values = Set<i128>()
   for step in pair.steps {
     :kept(kept) = step else continue

@@ -20,6 +20,8 @@ fn Comparison.find_moved_fields(
   rearranged: CauseId?,
 ) -> Moves {
   proved require @is_comparing(bodies)
+  claim @has_more_than(old self)
+  claim @findings.has_breaks() or every step in bodies.pair.steps { not bodies.moves_field(step) }
   claim if bodies.is_unchanged() { identical(self, old self) }
 
   var moves = Moves { drift: Drift.new(), rearranged }

@@ -23,6 +23,18 @@ spec fn Comparison.is_comparing(self, bodies: Bodies) -> Bool {
     and identical(has, bodies.newer)
 }
 
+spec fn Bodies.drops_field(self, step: Step) -> Bool {
+  step is :removed(at) and @older.fields.get(at) is some(had) and not had.is_reserved()
+}
+
+spec fn Bodies.moves_field(self, step: Step) -> Bool {
+  step is :kept(kept)
+    and @older.fields.get(kept.older) is some(had)
+    and @newer.fields.get(kept.newer) is some(has)
+    and had.offset != has.offset
+    and not had.is_reserved()
+}
+
 fn Bodies.old_field(self, step: Step) -> Field? { @older.fields[try step.older()] }
 fn Bodies.new_field(self, step: Step) -> Field? { @newer.fields[try step.newer()] }
 
@@ -44,6 +56,8 @@ fn Comparison.compare_records(
     and pair.subject is :record(a, b)
     and identical(@older.find_body(a), older.body)
     and identical(@newer.find_body(b), newer.body)
+  claim @has_more_than(old self)
+  claim @findings.has_breaks() or measures.keeps_numbers(@releases(), pair.subject)
   claim if (old self).is_quiet() and pair.is_unchanged() and identical(older, newer) { @is_quiet() }
 
   old_body = older.body else ruled_out("the walk only pairs a record that the old release defines")
@@ -105,6 +119,8 @@ fn Comparison.blame_if(edit self, happened: Bool, bodies: Bodies, what: Str) -> 
 fn Comparison.compare_fields(edit self, bodies: Bodies) -> List<Blame> {
   from bodies
   proved require @is_comparing(bodies)
+  claim @has_more_than(old self)
+  claim @findings.has_breaks() or every step in bodies.pair.steps { not bodies.drops_field(step) }
   claim if bodies.is_unchanged() { identical(self, old self) }
 
   Bodies { pair, older, newer, .. } = bodies
@@ -138,6 +154,11 @@ fn Comparison.report_added_and_removed(edit self, bodies: Bodies, runs: [CauseId
   proved require @is_comparing(bodies)
   proved require every at, step in bodies.pair.steps {
     step is not :kept(_) or runs.get(at) is some(none)
+  }
+
+  claim @has_more_than(old self)
+  claim @findings.has_breaks() or every at, step in bodies.pair.steps {
+    runs.get(at) is not some(some(_)) or not bodies.drops_field(step)
   }
 
   kept_room = Room.of(bodies.kept_spans())

@@ -2,6 +2,8 @@
 part of compare
 
 fn Comparison.find_removed_functions(edit self) {
+  claim @has_more_than(old self)
+  claim @findings.has_breaks() or every name, _ in @older.functions { @newer.functions.has(name) }
   claim if (old self).is_quiet() { @is_quiet() }
 
   for name, function in @older.functions {
@@ -24,6 +26,7 @@ fn Comparison.compare_signatures(
   older: Signature,
   newer: Signature,
 ) {
+  claim @has_more_than(old self)
   claim if (old self).is_quiet() and pair.is_unchanged() and identical(older, newer) { @is_quiet() }
 
   if not keeps_positions(pair) or older.is_variadic != newer.is_variadic {

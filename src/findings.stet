@@ -20,7 +20,15 @@ pub fn Findings.new() -> Findings { Findings {} }
 
 pub spec fn Findings.is_empty(self) -> Bool { @causes.is_empty() }
 
+pub spec fn Findings.has_breaks(self) -> Bool {
+  opaque
+
+  any cause in @causes { not cause.breaks.is_empty() }
+}
+
 pub fn Findings.add_cause(edit self, take summary: Text, location: Location) -> CauseId {
+  claim @has_breaks() == (old self).has_breaks()
+
   @causes.push(Cause { summary, location, breaks: [] })
   CauseId.at(@causes, @causes.size - 1)
 }
@@ -38,11 +46,15 @@ pub fn Findings.add_cause_once(
 }
 
 pub fn Findings.add_break(edit self, cause: CauseId, take found: Break) {
+  claim @has_breaks()
+
   @causes[cause].breaks.push(found)
 }
 
 // Returns the edits that broke something, in the order of their lines.
 pub fn Findings.into_root_causes(take self) -> List<Cause> {
+  claim if (old self).has_breaks() { not result.is_empty() }
+
   var causes = take @causes
   causes.retain(cause => not cause.breaks.is_empty())
   causes.sort_by_int(cause => match cause.location {

@@ -65,6 +65,15 @@ pub spec fn is_matching(steps: [Step], older: [Item], newer: [Item]) -> Bool {
   not has_distinct_names(older) or every step in steps { step.is_true(older, newer) }
 }
 
+pub spec fn has_step_for(steps: [Step], old_at: Int) -> Bool {
+  any step in steps { step.older() is some(at) and at == old_at }
+}
+
+// No old item is overlooked.
+pub spec fn covers(steps: [Step], old_count: Int) -> Bool {
+  every at in 0..old_count { has_step_for(steps, at) }
+}
+
 // Matches items by name. Of those that are left, two in the same place are one that was renamed,
 // since a compiled program has no names. The steps are in the new order, with each removal right
 // after the item that it used to follow.
@@ -78,19 +87,24 @@ pub fn match_up(older: [Item], newer: [Item]) -> List<Step> {
 
   claim all_count_on(result)
   claim is_matching(result, older, newer)
+  claim covers(result, older.size)
 
   if older.size == newer.size and every at, item in older { item.name == newer[at].name } {
-    return List.filled_by(older.size, at => Step.kept(Kept {
-      older: at,
-      newer: at,
-      is_in_order: true,
-    }))
+    steps =
+      List.filled_by(older.size, at => Step.kept(Kept { older: at, newer: at, is_in_order: true }))
+
+    prove every at in 0..older.size { steps[at].older() == at and has_step_for(steps, at) }
+    return steps
   }
 
   partners = find_partners(older, newer)
   var is_kept = List.filled(older.size, false), steps = List<Step>()
   for done, partner in partners {
     invariant is_kept.size == older.size
+    invariant every i in 0..older.size {
+      not is_kept[i] or any j in 0..done { partners[j] == i }
+    }
+
     invariant every j in 0..done {
       if partners[j] is some(i) { is_kept[i] }
     }
@@ -104,6 +118,11 @@ pub fn match_up(older: [Item], newer: [Item]) -> List<Step> {
 
   var expected = add_removals(edit steps, is_kept, 0)
   for at, partner in partners {
+    invariant every j in 0..at {
+      if partners[j] is some(i) { has_step_for(steps, i) }
+    }
+
+    invariant follows_on(steps, is_kept)
     invariant all_count_on(steps) and is_matching(steps, older, newer)
     invariant match steps.last() {
       none => expected == 0 and at == 0
@@ -119,7 +138,24 @@ pub fn match_up(older: [Item], newer: [Item]) -> List<Step> {
     }
   }
 
+  prove every i in 0..older.size { not is_kept[i] or has_step_for(steps, i) }
+  proof covers_all(steps, is_kept, older.size)
   steps
+}
+
+// Each removed item has a step if the item before it does.
+spec fn follows_on(steps: [Step], is_kept: [Bool]) -> Bool {
+  every at, was_kept in is_kept {
+    was_kept or (at > 0 and not has_step_for(steps, at - 1)) or has_step_for(steps, at)
+  }
+}
+
+proof fn covers_all(steps: [Step], is_kept: [Bool], count: Size) {
+  require count <= is_kept.size, follows_on(steps, is_kept)
+  require every at, was_kept in is_kept { not was_kept or has_step_for(steps, at) }
+  claim covers(steps, count)
+
+  if count > 0 { covers_all(steps, is_kept, count - 1) }
 }
 
 spec fn is_namesake(older: [Item], item: Item, partner: Size?) -> Bool {
@@ -214,6 +250,11 @@ fn find_partners(older: [Item], newer: [Item]) -> List<Size?> {
 
 // Adds the run of removed items that starts at `from`, and returns the position after it.
 fn add_removals(edit steps: List<Step>, is_kept: [Bool], from: Size) -> Size {
+  claim result >= is_kept.size or is_kept[result]
+  claim every at: Size {
+    has_step_for(steps, at) == (has_step_for(old steps, at) or from <= at < result)
+  }
+
   claim (old steps).is_prefix_of(steps) and steps.size - (old steps).size == result - from
   claim every at in (old steps).size..steps.size {
     steps[at] is :removed(gone) and gone < is_kept.size and not is_kept[gone]

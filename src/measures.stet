@@ -49,6 +49,36 @@ pub spec fn gives(items: [Item], name: Str, number: i128?) -> Bool {
   any item in items { item.name == name and item.place.0 == place }
 }
 
+// Whether a type has the same size and alignment in both releases, and each of its old choices and
+// fields is where it was. Reserved fields are let off.
+pub spec fn keeps_numbers(releases: Releases, subject: Subject) -> Bool {
+  opaque
+
+  match subject {
+    :signature(_, _) => true
+    :record(a, b) => releases.older.find_body(a) is some(had)
+      and releases.newer.find_body(b) is some(has)
+      and had.shape == has.shape
+      and every at, field in had.fields {
+        field.is_reserved() or stays(at, walk.named_fields(had), walk.named_fields(has))
+      }
+    :enumeration(a, b) => releases.older.enumerations.get(Int(a)) is some(had)
+      and releases.newer.enumerations.get(Int(b)) is some(has)
+      and had.scalar.size == has.scalar.size
+      and every at in 0..had.choices.size {
+        stays(at, walk.named_choices(had), walk.named_choices(has))
+      }
+  }
+}
+
+// The new item of this old one's name has its number. If the name is gone, another item has it.
+pub spec fn stays(at: Int, older: [Item], newer: [Item]) -> Bool {
+  had = older.get(at) else return false
+  not matching.has_distinct_names(older) or any has in newer {
+    has.place.0 == had.place.0 and (has.name == had.name or not matching.has_name(newer, had.name))
+  }
+}
+
 pub fn Measure.aspect(self) -> Text {
   match self {
     :size => "size"

@@ -175,7 +175,7 @@ fn Walk.expand_bodies(edit self, releases: Releases, id: PairId, older: Body, ne
   proved require @pairs.get(Int(id))?.subject is some(:record(own, _))
     and releases.older.find_body(own) is some(body)
     and identical(body, older)
-  claim matching.is_matching(@pairs[id].steps, named_fields(older), named_fields(newer))
+  claim matches(@pairs[id].steps, named_fields(older), named_fields(newer))
   claim has_real_chains(releases.older, @pairs) and expands_only(@pairs, old @pairs, id)
   claim if releases.are_same() and identical(older, newer) and (old self).is_unchanged() {
     @is_unchanged()

@@ -119,19 +119,23 @@ pub spec fn named_choices(enumeration: Enumeration) -> [Item] {
   enumeration.choices.map(choice => Item { name: choice.name, place: (choice.value, 0) })
 }
 
+pub spec fn matches(steps: [Step], older: [Item], newer: [Item]) -> Bool {
+  matching.is_matching(steps, older, newer) and matching.covers(steps, older.size)
+}
+
 // The pair's steps truly match up its fields or its choices.
 pub spec fn Pair.is_matched(self, releases: Releases) -> Bool {
   match @subject {
     :signature(_, _) => true
     :record(a, b) => match (releases.older.find_body(a), releases.newer.find_body(b)) {
-      (some(had), some(has)) => matching.is_matching(@steps, named_fields(had), named_fields(has))
+      (some(had), some(has)) => matches(@steps, named_fields(had), named_fields(has))
       else => true
     }
     :enumeration(a, b) => match (
       releases.older.enumerations.get(Int(a)),
       releases.newer.enumerations.get(Int(b)),
     ) {
-      (some(had), some(has)) => matching.is_matching(@steps, named_choices(had), named_choices(has))
+      (some(had), some(has)) => matches(@steps, named_choices(had), named_choices(has))
       else => true
     }
   }
