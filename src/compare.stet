@@ -13,7 +13,7 @@ import ./findings { Break, Cause, CauseId, Findings, Location }
 import ./release { Body, Enumeration, Field, Record, Release, Signature, TypeId }
 import ./spelling { spell, spell_bytes, spell_field }
 import ./unreachable { ruled_out }
-import ./walk { Mismatch, Pair, PairId, Relation, Releases, Walk }
+import ./walk { Mismatch, Pair, PairId, Relation, Releases, Subject, Walk }
 
 // The edits that changed a record's or an enum's size and alignment. Whatever moves because it
 // holds that type is listed under them too.
@@ -44,16 +44,22 @@ spec fn Comparison.is_quiet(self) -> Bool {
     and @findings.is_empty()
 }
 
+pub spec fn is_intact(releases: Releases, pairs: [Pair], subject: Subject) -> Bool {
+  measures.keeps_numbers(releases, subject) and walk.is_closed(releases.older, pairs, subject)
+}
+
 pub fn compare(releases: Releases, walked: Walk) -> List<Cause> {
   proved require walk.has_real_chains(releases.older, walked.pairs)
   proved require walk.are_matched(releases, walked.pairs)
+  proved require walk.is_complete(releases, walked.pairs)
   claim if releases.are_same() and walked.is_unchanged() { result.is_empty() }
 
-  // If nothing is found, no function is gone, and no number has changed in any type that was
-  // reached.
+  // If nothing is found, then the pairs have every public function and all that those expose,
+  // however deep, and no number has changed in any of them.
   claim if result.is_empty() {
-    every name, _ in releases.older.functions { releases.newer.functions.has(name) }
-      and every pair in walked.pairs { measures.keeps_numbers(releases, pair.subject) }
+    every name, function in releases.older.functions {
+      releases.newer.functions.has(name) and walk.has_function(walked.pairs, function.type_id)
+    } and every pair in walked.pairs { is_intact(releases, walked.pairs, pair.subject) }
   }
 
   Releases { older, newer } = releases
@@ -71,7 +77,7 @@ pub fn compare(releases: Releases, walked: Walk) -> List<Cause> {
   order = dependency_order(older, walked)
   for done, id in order {
     invariant comparison.findings.has_breaks() or every earlier in order[..done] {
-      walked.pairs.get(Int(earlier)) is some(own) and measures.keeps_numbers(releases, own.subject)
+      walked.pairs.get(Int(earlier)) is some(own) and is_intact(releases, walked.pairs, own.subject)
     }
 
     invariant if releases.are_same() and walked.is_unchanged() { comparison.is_quiet() }
@@ -123,7 +129,10 @@ spec fn Comparison.has_more_than(self, earlier: Comparison) -> Bool {
 
 // The pair at `site` is this one, and its steps are true.
 spec fn Comparison.is_at(self, site: PairId, pair: Pair) -> Bool {
-  @pairs.get(Int(site)) is some(own) and identical(own, pair) and pair.is_matched(@releases())
+  @pairs.get(Int(site)) is some(own)
+    and identical(own, pair)
+    and pair.is_matched(@releases())
+    and pair.is_expanded(@releases(), @pairs)
 }
 
 // Returns a cause for each step that adds or removes an item. Neighbors that were added or removed

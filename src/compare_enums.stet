@@ -17,7 +17,7 @@ fn Comparison.compare_enums(
     and identical(has, newer)
   proved require matching.all_count_on(pair.steps)
   claim @has_more_than(old self)
-  claim @findings.has_breaks() or measures.keeps_numbers(@releases(), pair.subject)
+  claim @findings.has_breaks() or is_intact(@releases(), @pairs, pair.subject)
   claim if (old self).is_quiet() and pair.is_unchanged() and identical(older, newer) { @is_quiet() }
 
   title = @title(pair)

@@ -35,6 +35,12 @@ spec fn Bodies.moves_field(self, step: Step) -> Bool {
     and not had.is_reserved()
 }
 
+spec fn Comparison.follows_field(self, bodies: Bodies, at: Int) -> Bool {
+  some(:kept(kept)) = bodies.pair.steps.get(at) else return true
+  had = bodies.older.fields.get(kept.older) else return false
+  had.is_reserved() or walk.is_followed(@older, @pairs, had.type_id)
+}
+
 fn Bodies.old_field(self, step: Step) -> Field? { @older.fields[try step.older()] }
 fn Bodies.new_field(self, step: Step) -> Field? { @newer.fields[try step.newer()] }
 
@@ -57,7 +63,7 @@ fn Comparison.compare_records(
     and identical(@older.find_body(a), older.body)
     and identical(@newer.find_body(b), newer.body)
   claim @has_more_than(old self)
-  claim @findings.has_breaks() or measures.keeps_numbers(@releases(), pair.subject)
+  claim @findings.has_breaks() or is_intact(@releases(), @pairs, pair.subject)
   claim if (old self).is_quiet() and pair.is_unchanged() and identical(older, newer) { @is_quiet() }
 
   old_body = older.body else ruled_out("the walk only pairs a record that the old release defines")
@@ -121,6 +127,8 @@ fn Comparison.compare_fields(edit self, bodies: Bodies) -> List<Blame> {
   proved require @is_comparing(bodies)
   claim @has_more_than(old self)
   claim @findings.has_breaks() or every step in bodies.pair.steps { not bodies.drops_field(step) }
+  claim @findings.has_breaks()
+    or every at in 0..bodies.pair.steps.size { @follows_field(bodies, at) }
   claim if bodies.is_unchanged() { identical(self, old self) }
 
   Bodies { pair, older, newer, .. } = bodies
@@ -135,6 +143,8 @@ fn Comparison.compare_fields(edit self, bodies: Bodies) -> List<Blame> {
 
   var edits = List<Blame>()
   for at, step in pair.steps {
+    invariant @findings.has_breaks() or every i in 0..at { @follows_field(bodies, i) }
+
     edits.push(
       if step is :kept(kept) {
         had = older.fields[kept.older]
@@ -198,8 +208,14 @@ fn Comparison.compare_field(
   has: Field,
   relation: Relation,
 ) -> Blame {
+  claim @has_more_than(old self)
+  claim @findings.has_breaks()
+    or relation.mismatch is none
+    or had.is_reserved()
+    or walk.is_followed(@older, @pairs, had.type_id)
   claim if identical(had, has) and relation.mismatch is none { identical(self, old self) }
 
+  proof walk.follows_plain_type(@older, @pairs, had.type_id)
   retyped = @compare_field_types(bodies, had, has, relation.mismatch)
   inner = if relation.held is some(id) { @blames[id] } else { Blame {} }
   var blame = Blame { contents: retyped else inner.contents }

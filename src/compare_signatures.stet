@@ -26,6 +26,11 @@ fn Comparison.compare_signatures(
   older: Signature,
   newer: Signature,
 ) {
+  proved require @is_at(site, pair)
+    and pair.subject is :signature(id, _)
+    and @older.find_form(id) is some(:function(had))
+    and identical(had, older)
+  claim @findings.has_breaks() or is_intact(@releases(), @pairs, pair.subject)
   claim @has_more_than(old self)
   claim if (old self).is_quiet() and pair.is_unchanged() and identical(older, newer) { @is_quiet() }
 
@@ -41,7 +46,13 @@ fn Comparison.compare_signatures(
     )
   }
 
+  proof walk.follows_plain_type(@older, @pairs, older.result)
   for at, relation in pair.relations {
+    invariant @findings.has_breaks() or every i in 0..at {
+      pair.relations[i].mismatch is none
+        or (i == pair.steps.size and walk.is_followed(@older, @pairs, older.result))
+    }
+
     if relation.mismatch is some(mismatch) {
       if at == pair.steps.size and @is_ignored_result(pair, older, newer) { continue }
       _ = @report_mismatch(site, @describe_slot(pair, at, older, newer), mismatch)

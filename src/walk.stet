@@ -56,6 +56,7 @@ pub type Walk {
   new_choices: Map<Str, EnumerationId>,
 }
   claim every pair in @pairs { matching.all_count_on(pair.steps) }
+  claim every subject, id in @seen { @pairs.get(Int(id))?.subject == subject }
 
 pub data Releases { older: read Release, newer: read Release }
 
@@ -63,6 +64,7 @@ pub fn walk(releases: Releases) -> Walk {
   claim if releases.are_same() { result.is_unchanged() }
   claim has_real_chains(releases.older, result.pairs)
   claim are_matched(releases, result.pairs)
+  claim is_complete(releases, result.pairs)
 
   var walked = Walk {
     old_names: releases.older.type_names(),
@@ -73,6 +75,12 @@ pub fn walk(releases: Releases) -> Walk {
   for name, function in releases.older.functions {
     invariant if releases.are_same() { walked.is_unchanged() }
     invariant has_real_chains(releases.older, walked.pairs)
+
+    invariant every done, own in releases.older.functions {
+      _rest.has(done)
+        or not releases.newer.functions.has(done)
+        or has_function(walked.pairs, own.type_id)
+    }
 
     successor = releases.newer.functions.get(name) else continue
     subject: Subject = :signature(function.type_id, successor.type_id)
@@ -85,6 +93,14 @@ pub fn walk(releases: Releases) -> Walk {
     invariant has_real_chains(releases.older, walked.pairs)
 
     invariant every at, pair in walked.pairs { at >= next or pair.is_matched(releases) }
+
+    invariant every at, pair in walked.pairs {
+      at >= next or pair.is_expanded(releases, walked.pairs)
+    }
+
+    invariant every name, own in releases.older.functions {
+      not releases.newer.functions.has(name) or has_function(walked.pairs, own.type_id)
+    }
 
     walked.expand(releases, PairId.at(walked.pairs, next))
     next += 1
@@ -102,7 +118,7 @@ fn Walk.expand(edit self, releases: Releases, id: PairId) {
   from releases
   proved require has_real_chains(releases.older, @pairs)
   claim has_real_chains(releases.older, @pairs) and expands_only(@pairs, old @pairs, id)
-  claim @pairs[id].is_matched(releases)
+  claim @pairs[id].is_matched(releases) and @pairs[id].is_expanded(releases, @pairs)
   claim if releases.are_same() and (old self).is_unchanged() { @is_unchanged() }
 
   Releases { older, newer } = releases
@@ -143,6 +159,7 @@ fn Walk.expand_signatures(
   proved require @pairs.get(Int(id))?.subject is some(:signature(own, _))
     and releases.older.find_form(own) is some(:function(signature))
     and identical(signature, older)
+  claim @pairs[id].is_expanded(releases, @pairs)
   claim has_real_chains(releases.older, @pairs) and expands_only(@pairs, old @pairs, id)
   claim if releases.are_same() and identical(older, newer) and (old self).is_unchanged() {
     @is_unchanged()
@@ -152,6 +169,14 @@ fn Walk.expand_signatures(
   var relations = List<Relation>.filled(steps.size, Relation {})
   for at, step in steps {
     invariant has_real_chains(releases.older, @pairs) and extends(@pairs, old @pairs)
+
+    invariant relations.size == steps.size
+    invariant every i in 0..at {
+      if steps[i] is :kept(done) and relations[i].mismatch is none {
+        older.parameters.get(done.older) is some(own)
+          and is_followed(releases.older, @pairs, own.type_id)
+      }
+    }
 
     :kept(kept) = step else continue
     types = (older.parameters[kept.older].type_id, newer.parameters[kept.newer].type_id)
@@ -175,6 +200,7 @@ fn Walk.expand_bodies(edit self, releases: Releases, id: PairId, older: Body, ne
   proved require @pairs.get(Int(id))?.subject is some(:record(own, _))
     and releases.older.find_body(own) is some(body)
     and identical(body, older)
+  claim @pairs[id].is_expanded(releases, @pairs)
   claim matches(@pairs[id].steps, named_fields(older), named_fields(newer))
   claim has_real_chains(releases.older, @pairs) and expands_only(@pairs, old @pairs, id)
   claim if releases.are_same() and identical(older, newer) and (old self).is_unchanged() {
@@ -185,6 +211,14 @@ fn Walk.expand_bodies(edit self, releases: Releases, id: PairId, older: Body, ne
   var relations = List<Relation>.filled(steps.size, Relation {})
   for at, step in steps {
     invariant has_real_chains(releases.older, @pairs) and extends(@pairs, old @pairs)
+
+    invariant relations.size == steps.size
+    invariant every i in 0..at {
+      if steps[i] is :kept(done) and relations[i].mismatch is none {
+        older.fields.get(done.older) is some(own)
+          and is_followed(releases.older, @pairs, own.type_id)
+      }
+    }
 
     :kept(kept) = step else continue
     types = (older.fields[kept.older].type_id, newer.fields[kept.newer].type_id)
@@ -197,6 +231,7 @@ fn Walk.expand_bodies(edit self, releases: Releases, id: PairId, older: Body, ne
 
 fn Walk.visit(edit self, subject: Subject, origin: Origin, exposure: Exposure) -> PairId {
   from origin
+  claim @pairs.get(Int(result))?.subject == subject
 
   if @seen.get(subject) is some(known) { return known }
   @pairs.push(Pair { subject, origin, exposure })
@@ -217,6 +252,7 @@ fn Walk.relate(
   proved require @pairs.get(Int(owner)) is some(pair)
     and slot_type(releases.older, pair.subject, slot) == types.0
   claim has_real_chains(releases.older, @pairs) and extends(@pairs, old @pairs)
+  claim if result.mismatch is none { is_followed(releases.older, @pairs, types.0) }
 
   // A handle that keeps its name isn't a mismatch, whatever has happened to its record.
   claim if releases.is_kept_handle(types.0, types.1) {
@@ -266,15 +302,26 @@ fn Walk.relate(
     spec depth += 1
   }
 
+  proof has_one_core(releases.older, types.0, depth)
   origin: Origin = :slot(owner, slot)
   var held: PairId? = none
-  match @pair_cores(releases, a, b, is_pointee) {
+  verdict = @pair_cores(releases, a, b, is_pointee)
+  prove if verdict is :same | :handle {
+    is_core(releases.older, types.0, depth) and exposed_at(releases.older, types.0, depth) is none
+  }
+
+  prove if verdict is :same | :handle { is_followed(releases.older, @pairs, types.0) }
+  match verdict {
     :same => {}
     :different => mismatch = mismatch else Mismatch { kind: :type_changed, alias }
     :depends_on(subject) => {
       prove shows_at(releases.older, types.0, Depth { layers: depth }, subject)
       prove shows(releases.older, types.0, subject)
       id = @visit(subject, origin, exposure)
+      prove is_old_type(releases.older, @pairs[id].subject, a)
+        and is_reached(releases.older, @pairs, a)
+      prove is_core(releases.older, types.0, depth)
+      prove is_followed(releases.older, @pairs, types.0)
       if is_in_slot { held = id }
     }
     :handle => return Relation { mismatch: mismatch else realignment }
@@ -348,6 +395,14 @@ fn Walk.pair_cores(
 ) -> Verdict {
   claim identical(@pairs, old @pairs) and identical(@seen, old @seen)
   claim if result is :depends_on(subject) { is_old_type(releases.older, subject, a) }
+  claim if result is :same | :handle {
+    match releases.older.find_form(a) {
+      some(:void | :scalar(_)) => true
+      some(:record(id)) => releases.older.records.get(Int(id)) is some(record)
+        and (record.body is none or (is_pointee and record.is_marked_opaque))
+      else => false
+    }
+  }
 
   Releases { older, newer } = releases
   if is_pointee and older.form(a) is :record(x) and older.records[x].is_opaque() {

@@ -61,9 +61,11 @@ pub spec data Depth { layers: Int }
 pub spec fn shows_at(older: Release, id: TypeId, depth: Depth, subject: Subject) -> Bool {
   older.inside(id, depth.layers) is some(core)
     and is_old_type(older, subject, core)
-    and not (depth.layers > 0
-      and older.inside(id, depth.layers - 1) is some(holder)
-      and older.is_handle(holder))
+    and not is_behind_handle(older, id, depth.layers)
+}
+
+pub spec fn is_behind_handle(older: Release, id: TypeId, depth: Int) -> Bool {
+  depth > 0 and older.inside(id, depth - 1) is some(holder) and older.is_handle(holder)
 }
 
 pub spec fn shows(older: Release, id: TypeId, subject: Subject) -> Bool {
@@ -143,4 +145,124 @@ pub spec fn Pair.is_matched(self, releases: Releases) -> Bool {
 
 pub spec fn are_matched(releases: Releases, pairs: [Pair]) -> Bool {
   every pair in pairs { pair.is_matched(releases) }
+}
+
+// The function type, enum or defined record that's this deep inside a type, unless it's behind a
+// handle.
+pub spec fn exposed_at(older: Release, id: TypeId, depth: Int) -> TypeId? {
+  if depth < 0 or is_behind_handle(older, id, depth) { return none }
+  core = try older.inside(id, depth)
+  match try older.find_form(core) {
+    :function(_) | :enumeration(_) => core
+    :record(record) if older.find_body(record) is not none => core
+    else => none
+  }
+}
+
+pub spec fn is_reached(older: Release, pairs: [Pair], id: TypeId) -> Bool {
+  any pair in pairs { is_old_type(older, pair.subject, id) }
+}
+
+// Whatever a slot of this type exposes has a pair.
+pub spec fn is_followed(older: Release, pairs: [Pair], id: TypeId) -> Bool {
+  opaque
+
+  every depth: Depth {
+    if exposed_at(older, id, depth.layers) is some(core) { is_reached(older, pairs, core) }
+  }
+}
+
+// The slot that relation `at` is about was followed, unless its two types don't match.
+pub spec fn Pair.follows(self, older: Release, pairs: [Pair], at: Int, slot: Slot) -> Bool {
+  relation = @relations.get(at) else return false
+  relation.mismatch is not none
+    or (slot_type(older, @subject, slot) is some(id) and is_followed(older, pairs, id))
+}
+
+pub spec fn Pair.is_expanded(self, releases: Releases, pairs: [Pair]) -> Bool {
+  older = releases.older
+  match @subject {
+    :enumeration(_, _) => true
+    :record(a, b) => older.find_body(a) is none
+      or releases.newer.find_body(b) is none
+      or every at, step in @steps {
+        if step is :kept(kept) { @follows(older, pairs, at, :field(kept.older)) }
+      }
+    :signature(a, _) => older.find_form(a) is some(:function(signature))
+      and matching.covers(@steps, signature.parameters.size)
+      and @follows(older, pairs, @steps.size, :result)
+      and every at, step in @steps {
+        if step is :kept(kept) { @follows(older, pairs, at, :parameter(kept.older)) }
+      }
+  }
+}
+
+// Every function that's in both releases has a pair, and every pair was expanded.
+pub spec fn is_complete(releases: Releases, pairs: [Pair]) -> Bool {
+  every name, function in releases.older.functions {
+    not releases.newer.functions.has(name) or has_function(pairs, function.type_id)
+  } and every pair in pairs { pair.is_expanded(releases, pairs) }
+}
+
+pub spec fn has_function(pairs: [Pair], id: TypeId) -> Bool {
+  any pair in pairs { pair.subject is :signature(own, _) and own == id }
+}
+
+// Whatever this type exposes has a pair too, unless that's through a reserved field.
+pub spec fn is_closed(older: Release, pairs: [Pair], subject: Subject) -> Bool {
+  opaque
+
+  match subject {
+    :enumeration(_, _) => true
+    :record(id, _) => older.find_body(id) is some(body) and every field in body.fields {
+      field.is_reserved() or is_followed(older, pairs, field.type_id)
+    }
+    :signature(id, _) => older.find_form(id) is some(:function(signature))
+      and is_followed(older, pairs, signature.result)
+      and every parameter in signature.parameters { is_followed(older, pairs, parameter.type_id) }
+  }
+}
+
+// Void and the numbers expose nothing.
+pub proof fn follows_plain_type(older: Release, pairs: [Pair], id: TypeId) {
+  claim if older.find_form(id) is some(:void | :scalar(_)) { is_followed(older, pairs, id) }
+
+  has_one_core(older, id, 0)
+}
+
+pub spec fn is_core(older: Release, id: TypeId, depth: Int) -> Bool {
+  depth >= 0
+    and older.inside(id, depth) is some(core)
+    and older.find_form(core) is not some(:pointer(_) | :array(_))
+}
+
+proof fn nothing_is_deeper(older: Release, id: TypeId, depth: Int, deeper: Int) {
+  require depth < deeper
+  claim if is_core(older, id, depth) { older.inside(id, deeper) is none }
+  decreases deeper - depth
+
+  if depth < deeper - 1 { nothing_is_deeper(older, id, depth, deeper - 1) }
+}
+
+// A type exposes nothing but what's inside all its pointers and arrays.
+pub proof fn has_one_core(older: Release, id: TypeId, depth: Int) {
+  claim every other: Depth {
+    if is_core(older, id, depth) and exposed_at(older, id, other.layers) is not none {
+      other.layers == depth
+    }
+  } by {
+    if other.layers > depth { nothing_is_deeper(older, id, depth, other.layers) }
+    if other.layers < depth { nothing_is_deeper(older, id, other.layers, depth) }
+  }
+}
+
+proof fn stays_followed(older: Release, pairs: [Pair], earlier: [Pair], id: TypeId) {
+  about is_followed(older, earlier, id), is_followed(older, pairs, id)
+  claim if is_followed(older, earlier, id) and keeps_subjects(pairs, earlier) {
+    is_followed(older, pairs, id)
+  }
+}
+
+spec fn keeps_subjects(pairs: [Pair], earlier: [Pair]) -> Bool {
+  earlier.size <= pairs.size and every at, pair in earlier { pairs[at].subject == pair.subject }
 }
