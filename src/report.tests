@@ -59,6 +59,18 @@ test "each break is reported once, exactly, with a real and shortest chain" (see
   }
 }
 
+// These share many names but little else, which tries the guards that aren't proved.
+test "two unrelated libraries are compared without a panic, and by real chains" (seed: u64) {
+  for round in 0..rounds {
+    var first = Generator.new(seed +% u64(round)), second = Generator.new(~seed +% u64(round))
+    older = first.library()
+    compiled = compiling.compile(older) else panic("a generated library is valid")
+    for found in print_report(older.source(), second.library().source()).breaks {
+      expect following.follow(compiled, found.chain) is not none
+    }
+  }
+}
+
 fn counted(count: Int, noun: Str) -> Text { "{count} {noun}{if count == 1 { "" } else { "s" }}" }
 
 test "the closing lines count what was found and compared, and name what's free" (seed: u64) {
