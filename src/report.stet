@@ -2,7 +2,7 @@
 import ./chains
 import ./findings { Cause, Site }
 import ./walk { Exposure, Pair, Releases, Walk }
-import ./release { EnumerationId, RecordId, Release }
+import ./release { EnumerationId, RecordId }
 
 pub data Report { releases: Releases, walked: read Walk, old_file: Str, new_file: Str }
 
@@ -77,8 +77,7 @@ fn Report.coverage(self) -> Text {
   records = @walked.records()
   var text = "Compared {count(older.functions.size, "function")}, {count(records.size, "record")}"
   text.add(" and {count(enums.size, "enum")}.\n")
-  handles =
-    free_handles(older, @walked.handles.difference(records)).map(id => older.records[id].title())
+  handles = @free_handles(@walked.handles.difference(records)).map(id => older.records[id].title())
   if not handles.is_empty() {
     text.add("Held only by handle, and free to change: {handles.join(", ")}.\n")
   }
@@ -86,10 +85,12 @@ fn Report.coverage(self) -> Text {
   text
 }
 
-// The walk stops at whatever was removed or retyped, where callers may have held a record by value.
-// So this walks the old release beside itself, if any of these handles is defined.
-fn free_handles(older: Release, take handles: Set<RecordId>) -> Set<RecordId> {
-  if handles.all(id => older.records[id].body is none) { return handles }
+// Callers may have held a record by value in a place where the walk stopped. If that's possible,
+// this walks the old release beside itself.
+fn Report.free_handles(self, take handles: Set<RecordId>) -> Set<RecordId> {
+  older = @releases.older
+  is_any_defined = handles.any(id => older.records[id].body is not none)
+  if not (is_any_defined and @walked.stopped_early(@releases)) { return handles }
   handles.difference(walk.walk(Releases { older, newer: older }).records())
 }
 

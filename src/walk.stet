@@ -114,6 +114,16 @@ pub fn Walk.records(self) -> Set<RecordId> {
   Set.of(@pairs.filter_map(pair => if pair.subject is :record(id, _) { id } else { none }))
 }
 
+// Whether anything was removed or retyped, and so wasn't followed.
+pub fn Walk.stopped_early(self, releases: Releases) -> Bool {
+  @pairs.count(pair => pair.origin is :function(_)) < releases.older.functions.size
+    or @pairs.any(pair => {
+      pair.steps.any(step => step is :removed(_))
+        or pair.relations.any(relation => relation.mismatch is not none)
+        or (pair.subject is :record(_, id) and releases.newer.records[id].body is none)
+    })
+}
+
 fn Walk.expand(edit self, releases: Releases, id: PairId) {
   from releases
   proved require has_real_chains(releases.older, @pairs)
