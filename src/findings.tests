@@ -98,3 +98,49 @@ test "all that one edit breaks is under one root cause" (seed: u64) {
     }
   }
 }
+
+// The model has each declaration on one line, so this has one item on each.
+test "a root cause is at the line of its edit, and they're in the order of those lines" {
+  older = """
+    enum e \{
+      A,
+      GONE = 7,
+      B = 1,
+    };
+    struct s \{
+      char a;
+      int b;
+      short dropped;
+    };
+    void removed(void);
+    struct u \{ _Alignas(8) float f; double d; };
+    void f(struct s *, enum e, struct u);
+    """
+
+  newer = """
+    // This moves every line.
+    enum e \{
+      A,
+      B = 2,
+    };
+    struct s \{
+      char a;
+      char added;
+      float b;
+    };
+
+    struct u \{ _Alignas(8) float f; int : 8; double d; };
+    void f(struct s *, enum e, struct u, ...);
+    """
+
+  expect Set.of(print_report(older, newer).breaks.map(found => found.cause)).keys() == [
+    "1. enum e: choice GONE was removed (old.h:3)",
+    "2. enum e: choice B was given another value (new.h:4)",
+    "3. struct s: field added was added (new.h:8)",
+    "4. struct s: field dropped was removed (old.h:9)",
+    "5. struct s: field b changed type (new.h:9)",
+    "6. function removed was removed (old.h:11)",
+    "7. struct u: its padding changed (new.h:12)",
+    "8. function f: its parameters changed (new.h:13)",
+  ]
+}

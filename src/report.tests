@@ -108,10 +108,14 @@ test "the closing lines count what was found and compared, and name what's free"
   }
 }
 
-test "a record isn't called free if a function that was removed passed it by value" {
+test "a record isn't called free if it was held by value in something that's gone" {
   rest = "opaque struct lock \{ int state; }; void take(struct lock *);"
   expect print_report("{rest} struct lock make(void);", rest).closing
     == ["1 break from 1 root cause.", "Compared 2 functions, 0 records and 0 enums."]
+
+  older = "{rest} struct s \{ struct lock held; }; void f(struct s *);"
+  expect print_report(older, "{rest} void f(struct s *);").closing
+    == ["1 break from 1 root cause.", "Compared 2 functions, 1 record and 0 enums."]
 }
 
 test "the generated edits cause every kind of break" {
