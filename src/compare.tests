@@ -383,3 +383,21 @@ test "other registers are blamed on the inner type that was edited" {
     "enum e: its underlying type changed | size: 4 -> 1 | register classes of parameter 1: MEMORY -> INTEGER",
   ]
 }
+
+test "new padding is blamed for what it moves, and not a harmless edit before it" {
+  expect check_struct("union \{ int n; }; char b;", "union \{ int n; char a; }; char : 8, b;")
+    == ["struct s: the padding before field b changed | offset of b: 4 -> 5"]
+}
+
+// The claims let reserved fields off, so this says which those are.
+fn may_be_retyped(name: Str) -> Bool { check_struct("int {name};", "float {name};").is_empty() }
+
+test may_be_retyped {
+  "reserved"       => true
+  "__reserved2__"  => true
+  "reserved_1"     => true
+  "reserved_seats" => false
+  "unreserved"     => false
+  "Reserved"       => false
+  "_1"             => false
+}

@@ -144,3 +144,12 @@ test "a root cause is at the line of its edit, and they're in the order of those
     "8. function f: its parameters changed (new.h:13)",
   ]
 }
+
+test "padding that moved to another register is at its record's new line" {
+  rest = "\nvoid f(struct s);"
+  breaks = print_report(
+    "struct s \{ long : 7; double d; }; {rest}",
+    "\n\nstruct s \{ double d; long : 7; }; {rest}",
+  ).breaks
+  expect breaks.any(found => found.cause.ends_with("struct s: its padding changed (new.h:3)"))
+}
