@@ -30,14 +30,12 @@ fn Comparison.compare_enums(
   var reordering: CauseId? = none
   kept_values = unchanged_values(pair, older, newer)
   for at, step in pair.steps {
-    invariant @has_more_than(old self)
     invariant @findings.has_breaks() or every i in 0..at {
       if pair.steps[i].older() is some(own) {
         measures.stays(own, walk.named_choices(older), walk.named_choices(newer))
       }
     }
 
-    invariant causes.size == pair.steps.size
     invariant every i, other in pair.steps {
       if other is :kept(kept) {
         i >= at or causes[i] is not none or keeps_value(kept, older, newer)

@@ -160,6 +160,8 @@ pub fn lay_out(kind: Kind, members: [Member], min_alignment: Alignment = 1) -> L
   for at, member in members {
     invariant offsets.size == at
     invariant every i in 0..at { offsets[i] + members[i].bits() <= end }
+
+    // In a struct, the last member so far is the one that ends last.
     invariant if kind is :struct { end == end_before(members, offsets, at) }
     invariant end == 0 or any i in 0..at { offsets[i] + members[i].bits() == end }
     invariant end <= 8 * members[..at].sum(earlier => earlier.padded_size())

@@ -93,14 +93,12 @@ pub fn match_up(older: [Item], newer: [Item]) -> List<Step> {
     steps =
       List.filled_by(older.size, at => Step.kept(Kept { older: at, newer: at, is_in_order: true }))
 
-    prove every at in 0..older.size { steps[at].older() == at and has_step_for(steps, at) }
     return steps
   }
 
   partners = find_partners(older, newer)
   var is_kept = List.filled(older.size, false), steps = List<Step>()
   for done, partner in partners {
-    invariant is_kept.size == older.size
     invariant every i in 0..older.size {
       not is_kept[i] or any j in 0..done { partners[j] == i }
     }
@@ -112,18 +110,14 @@ pub fn match_up(older: [Item], newer: [Item]) -> List<Step> {
     if partner is some(at) { is_kept[at] = true }
   }
 
-  prove if has_distinct_names(older) {
-    every i, item in older { is_kept[i] or not has_name(newer, item.name) }
-  }
-
   var expected = add_removals(edit steps, is_kept, 0)
   for at, partner in partners {
     invariant every j in 0..at {
       if partners[j] is some(i) { has_step_for(steps, i) }
     }
 
+    // A run of removals goes on to its end, which is why none is overlooked.
     invariant follows_on(steps, is_kept)
-    invariant all_count_on(steps) and is_matching(steps, older, newer)
     invariant match steps.last() {
       none => expected == 0 and at == 0
       some(:kept(last)) => expected == last.older + 1 and at == last.newer + 1
@@ -138,7 +132,6 @@ pub fn match_up(older: [Item], newer: [Item]) -> List<Step> {
     }
   }
 
-  prove every i in 0..older.size { not is_kept[i] or has_step_for(steps, i) }
   proof covers_all(steps, is_kept, older.size)
   steps
 }

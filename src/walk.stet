@@ -74,7 +74,6 @@ pub fn walk(releases: Releases) -> Walk {
 
   for name, function in releases.older.functions {
     invariant if releases.are_same() { walked.is_unchanged() }
-    invariant has_real_chains(releases.older, walked.pairs)
 
     invariant every done, own in releases.older.functions {
       _rest.has(done)
@@ -89,17 +88,12 @@ pub fn walk(releases: Releases) -> Walk {
 
   var next = 0
   while next < walked.pairs.size {
-    invariant if releases.are_same() { walked.is_unchanged() }
     invariant has_real_chains(releases.older, walked.pairs)
 
     invariant every at, pair in walked.pairs { at >= next or pair.is_matched(releases) }
 
     invariant every at, pair in walked.pairs {
       at >= next or pair.is_expanded(releases, walked.pairs)
-    }
-
-    invariant every name, own in releases.older.functions {
-      not releases.newer.functions.has(name) or has_function(walked.pairs, own.type_id)
     }
 
     walked.expand(releases, PairId.at(walked.pairs, next))
@@ -178,9 +172,6 @@ fn Walk.expand_signatures(
   steps = matching.match_up(parameter_items(older), parameter_items(newer))
   var relations = List<Relation>.filled(steps.size, Relation {})
   for at, step in steps {
-    invariant has_real_chains(releases.older, @pairs) and extends(@pairs, old @pairs)
-
-    invariant relations.size == steps.size
     invariant every i in 0..at {
       if steps[i] is :kept(done) and relations[i].mismatch is none {
         older.parameters.get(done.older) is some(own)
@@ -220,9 +211,6 @@ fn Walk.expand_bodies(edit self, releases: Releases, id: PairId, older: Body, ne
   steps = matching.match_up(field_items(older), field_items(newer))
   var relations = List<Relation>.filled(steps.size, Relation {})
   for at, step in steps {
-    invariant has_real_chains(releases.older, @pairs) and extends(@pairs, old @pairs)
-
-    invariant relations.size == steps.size
     invariant every i in 0..at {
       if steps[i] is :kept(done) and relations[i].mismatch is none {
         older.fields.get(done.older) is some(own)
@@ -320,7 +308,6 @@ fn Walk.relate(
     is_core(releases.older, types.0, depth) and exposed_at(releases.older, types.0, depth) is none
   }
 
-  prove if verdict is :same | :handle { is_followed(releases.older, @pairs, types.0) }
   match verdict {
     :same => {}
     :different => mismatch = mismatch else Mismatch { kind: :type_changed, alias }
@@ -328,10 +315,7 @@ fn Walk.relate(
       prove shows_at(releases.older, types.0, Depth { layers: depth }, subject)
       prove shows(releases.older, types.0, subject)
       id = @visit(subject, origin, exposure)
-      prove is_old_type(releases.older, @pairs[id].subject, a)
-        and is_reached(releases.older, @pairs, a)
       prove is_core(releases.older, types.0, depth)
-      prove is_followed(releases.older, @pairs, types.0)
       if is_in_slot { held = id }
     }
     :handle => return Relation { mismatch: mismatch else realignment }

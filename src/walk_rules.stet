@@ -251,6 +251,7 @@ pub proof fn has_one_core(older: Release, id: TypeId, depth: Int) {
       other.layers == depth
     }
   } by {
+    // Whichever of the two is deeper has nothing there.
     if other.layers > depth { nothing_is_deeper(older, id, depth, other.layers) }
     if other.layers < depth { nothing_is_deeper(older, id, other.layers, depth) }
   }
