@@ -29,7 +29,8 @@
 - New functions and new choices break nothing, and nor does dropping a synonym of a kept choice.
 - A union may gain a member, unless that changes its size, its alignment or the registers that it's
   passed in. Registers are reported, by the ABI's class names, only if the size is the same.
-- In a struct, a new array of no elements is a break unless it lies between two kept fields that touch.
+- In a struct, a new array of no elements is a break, unless it's in reserved room or between two
+  kept fields that touch.
 - A field named `reserved`, with any underscores or digits around that, may move, change or go, and
   new fields may take its room.
 - Any change of a record's alignment is a break, and so is a change of a number's size or sign.
@@ -49,6 +50,10 @@
 **The report**
 - If several edits add up to one break, it's listed under the nearest one before it. A change of
   registers is listed under the first edit to the record.
+- One edit to an unnamed member, or a swap of unnamed parameters, may be listed as several causes. An
+  unnamed bit-field whose typedef or enum changed is listed as a change of padding.
+- If a typedef is both renamed and changed, each use is a root cause of its own. So is each difference
+  between a callback or a renamed type and the one that took its place.
 - A length or a value that's worked out from a choice is traced to the edit that renumbered it, if
   a public function reaches that enum. One from `sizeof` is a root cause of its own.
 - Root causes are in the order of their lines. A removal has its line in the old file.

@@ -48,29 +48,63 @@ those of the preprocessed file. To mark a handle there, use a macro that's `opaq
 empty otherwise. `#pragma pack`, vector, complex and atomic types, and unknown attributes are refused.
 
 ## What's proved, and what's tested
-**Proved,** of the function that places a record's members, whenever it gives a layout:
-- Every member lies inside the record. A struct's are in order and never overlap, and a union's all
-  start at 0.
-- Every member but a bit-field starts at a multiple of its alignment, which is at least its type's
-  unless it's packed.
-- The record is as aligned as any member needs, and its size is a multiple of its alignment.
+The proofs start from what the parser has read, and stop before the report is printed. They cover the
+runs that finish, and rely on Stet's own library.
 
-It's also proved that matching an unchanged list of fields, choices or parameters finds nothing
-added, removed or reordered.
+**Proved**
+- **A release compared with itself has no findings.** The same text twice exits with 0, unless it's
+  refused or the output can't be written.
+- **Handles.** A record is only compared if a chain leads to it that goes through no handle. A handle's
+  old and new types match while its record keeps its name, whatever is in that record, unless a
+  typedef realigns the pointer. That the report then says nothing of it is only tested, and so are
+  pointers to handles and arrays of them.
+- **Exact numbers.** Each size or alignment that's reported of a record or an enum is the one in its
+  release. So is each offset and choice's value, going by the name, and it's only `absent` where
+  there's no such name. Changes of type, of parameters, of registers and of a typedef's alignment
+  are only tested.
+- **Real chains.** Each type that's compared has a chain from a public function, in which each link is
+  a parameter, a result or a field that leads to the next in the old release. That it's a shortest
+  one, and is spelled rightly, is only tested.
+- **No missed number.** If nothing is reported, no public function is gone, and every record, enum and
+  callback that they lead to was compared, however deep, except through handles and reserved fields.
+  Each record and enum has its old size, and each record its old alignment. Each choice, and each
+  field that isn't reserved, has its old value or offset, or its name is gone and another has that
+  number. Which new type an old one is compared with is only tested, and so is that *every* break is
+  listed once there's one.
+- **Tracing doesn't get stuck.** A renumbered choice or a resized enum always has a cause, a record
+  that's compared is defined in the old release, and each link of a chain belongs to its type. So the
+  panics for those cases can't be reached. That it's the right cause is only tested.
+- **Layouts,** given each member's size and alignment. Members lie inside the record. A union's all
+  start at 0. A struct's are in order and never overlap, and each is at the first offset that the ABI
+  allows, so a bit-field only straddles its unit if it's packed. The record's alignment is the
+  strictest that's asked for, and its size is the least multiple of that which holds everything. A
+  record isn't refused as too large if it would fit with the most padding that it could need.
 
-**Checked on every run:** a break's old and new values differ.
+The claims about offsets and choices' values suppose that no two fields or choices of an old type
+have one name. That the parser refuses those is only tested.
 
-**Only tested:** everything else, including the parser and the report as a whole.
+**Checked on every run:** indexes, arithmetic, that a break's old and new texts differ, and a few
+assumptions about what the parser built, as that a function has a signature and a field has a size.
+If one failed, the command would stop with exit code 101.
+
+**Only tested:** everything else, including the parser and the printing.
 - Sizes, alignments, offsets, choices' values and the number of registers of each kind that a record
-  takes are compared with what GCC compiles, on generated declarations.
-- Printed reports are compared with a plain model, on generated libraries with recursive types. A
-  release compared with itself has no findings, handles may grow, each changed number is reported
-  once and exactly, every chain is real, and one edit gives one root cause. The model has no
-  bit-fields, attributes, typedefs or callbacks, which have example tests.
+  takes are compared with what GCC compiles, on generated declarations. Where there's no GCC, they're
+  compared with digests of what it gave before.
+- Listings and printed reports are compared with the plain model in src/model, on generated libraries
+  and edits. Those have recursive types, bit-fields, anonymous members, attributes, typedefs,
+  callbacks, explicit values, reserved fields, undefined records and results. The list of breaks has
+  to match exactly, and so do the closing lines. Each chain has to be real and shortest.
+- Each root cause has to be true of the declaration that it names, and the break has to depend on
+  that. One edit has to give one cause. These two tests skip renamed types, and the edits that
+  NOTES.md says may be listed otherwise. Which of several edits to one type gets the blame has only
+  example tests, as do reports on `long double` and on callbacks without a typedef.
 - Releases with 100,000 records, fields, choices or levels of nesting by name are run through the
-  built program. Each took under a second. A report can be far larger than its input, since every
-  type that broke gets its whole chain.
+  built program. Each takes about a second or less. A report can be far larger than its input, since
+  every type that broke gets its whole chain.
 
 ## The code
 Each stage in src/ feeds the next: lexer and parser (with constant and layout) build a release, walk
 pairs up two releases' types, compare finds the breaks and their causes, and report prints them.
+The claims about a comparison are at the top of `walk`, `compare` and `Comparison.add_change`. Their
+terms are defined in walk_rules and measures.
