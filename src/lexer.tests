@@ -33,3 +33,9 @@ test "what can't be read is refused, with its line" {
 test "any text is split or refused" (source: Text) {
   _ = tokens(source) catch Invalid(_) { "" }
 }
+
+test "a comment doesn't swallow the declarations after it" {
+  expect tokens("#include <stdint.h> // see include/*.h\na /* b */") == "a@2"
+  expect tokens("// old Mac\ra") == "a@2"
+  expect tokens("/* *\\\n/ a /* b */") == "a@2"
+}
