@@ -39,3 +39,15 @@ test "a comment doesn't swallow the declarations after it" {
   expect tokens("// old Mac\ra") == "a@2"
   expect tokens("/* *\\\n/ a /* b */") == "a@2"
 }
+
+test "every comment ends where it does in C" {
+  line_break = each("\n", "\r\n", "\r")
+  directive = each("", "#pragma once ", "#include <stdint.h>")
+  inside = each("", "/*", "//", "*", "\"", "#x")
+  splice = each("", "\\{line_break}", "\\ \t{line_break}")
+  comment = each("//{inside}{splice} x", "/* {inside} x *{splice}/")
+
+  line = if splice.is_empty() { 3 } else { 4 }
+  expect tokens("a{line_break}{directive}{comment}{line_break}b /* x */ c")
+    == "a@1 b@{line} c@{line}"
+}
