@@ -13,7 +13,8 @@ pub type Lexer {
   is_at_line_start: Bool = true,
 }
 
-const blanks = ascii_set(" \t\r\u{b}\u{c}")
+const blanks = ascii_set(" \t\u{b}\u{c}")
+const line_ends = ascii_set("\r\n")
 const word_bytes = ascii_set_where(c => c.is_letter() or c.is_digit() or c is '_' | '$')
 const long_symbols: List<Text> = ["...", "<<", ">>", "<=", ">=", "==", "!=", "&&", "||"]
 
@@ -80,11 +81,11 @@ fn Lexer.skip_to_token(edit self) {
   loop {
     @rest = @rest.trim_start_chars(blanks)
     match @rest.get(0) else return {
-      '\n' => {
-        @skip(1)
+      '\n' | '\r' => {
+        _ = @skip_line_break()
         @is_at_line_start = true
       }
-      '/' if @rest.starts_with("//") => @skip_line()
+      '/' if @rest.starts_with("//") => @skip_line_comment()
       '/' if @rest.starts_with("/*") => @skip_block_comment()
       '#' if @is_at_line_start => @skip_directive()
       else => return
@@ -92,33 +93,59 @@ fn Lexer.skip_to_token(edit self) {
   }
 }
 
-fn Lexer.skip(edit self, size: Int) {
-  @line += @rest.bytes[..size].count(byte => byte == '\n')
-  @rest = @rest[size..]
+fn Lexer.skip(edit self, size: Int) { @rest = @rest[size..] }
+
+// What's left of the current line, without its line break.
+fn Lexer.rest_of_line(self) -> Str { @rest[..@rest.find_in(line_ends) else @rest.size] }
+
+// Like GCC, this takes LF, CR LF or CR alone. Returns false if there's none here.
+fn Lexer.skip_line_break(edit self) -> Bool {
+  @rest = @rest.strip_prefix("\r\n")
+    else @rest.strip_prefix("\n")
+    else @rest.strip_prefix("\r")
+    else return false
+  @line += 1
+  true
 }
 
-// Stops before the line break. A line that ends in a backslash goes on in the next one.
-fn Lexer.skip_line(edit self) {
-  loop {
-    size = @rest.find_or_end('\n')
-    if size == @rest.size or not @rest[..size].trim_suffix("\r").ends_with("\\") {
-      return @skip(size)
-    }
+// A backslash at the end of a line joins the next line to it. Returns false if there's none here.
+fn Lexer.skip_splice(edit self) -> Bool {
+  after = @rest.strip_prefix("\\")?.trim_start_chars(blanks) else return false
+  if after.get(0) is not some('\n' | '\r') { return false }
+  @rest = after
+  @skip_line_break()
+}
 
-    @skip(size + 1)
+// Stops before the line break.
+fn Lexer.skip_line_comment(edit self) {
+  loop {
+    line = @rest_of_line()
+    @skip(line.size)
+    if not (line.trim_end_chars(blanks).ends_with("\\") and @skip_line_break()) { return }
   }
 }
 
+const block_comment_stops = ascii_set("*\r\n")
+
 fn Lexer.skip_block_comment(edit self) {
-  size = @rest[2..].find_bytes("*/")
-    else fail Invalid { line: @line, message: "this comment never ends" }
-  @skip(size + 4)
+  line = @line
+  @skip(2)
+  while @rest.find_in(block_comment_stops) is some(size) {
+    @skip(size)
+    if @skip_line_break() { continue }
+    @skip(1)
+    while @skip_splice() {}
+    if @rest.starts_with("/") { return @skip(1) }
+  }
+
+  fail Invalid { line, message: "this comment never ends" }
 }
 
 // Skips a directive that can't change a layout, and refuses any other.
 fn Lexer.skip_directive(edit self) {
-  line = @rest[..@rest.find_or_end('\n')]
-  directive = line[1..].cut_text("/*").0.cut_text("//").0.trim()
+  line = @rest_of_line()
+  before_comment = line.cut_text("//").0.cut_text("/*").0
+  directive = before_comment[1..].trim()
   match directive.words().list() {
     [number, ..] if number.to_u64() is not none => {
       // The preprocessor marks where lines come from, as in `# 1 "stdio.h" 1 3`. The 3 is for a
@@ -136,7 +163,7 @@ fn Lexer.skip_directive(edit self) {
     }
   }
 
-  @skip(line.cut_text("/*").0.size)
+  @skip(before_comment.size)
 }
 
 fn Lexer.measure_token(self) -> (TokenKind, Int) {
