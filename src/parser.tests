@@ -149,3 +149,13 @@ test "deep nesting is refused before it overflows the stack" {
   expect refusal(opening.repeat(5000)).starts_with("1: ")
   expect refusal("int a[{each("(", "-", "1?1:").repeat(5000)}") == "1: this is nested too deeply"
 }
+
+// GCC drops the typedef's alignment in these, and puts x at byte 8.
+test "an aligned typedef with a qualifier isn't guessed at" {
+  source = each(
+    "typedef volatile long t __attribute__((aligned(2))); struct s \{ char c; t x[2]; };",
+    "typedef volatile long t[2] __attribute__((aligned(2))); struct s \{ char c; const t x; };",
+  )
+
+  expect refusal(source) == "1: GCC may drop this qualified typedef's alignment here"
+}
