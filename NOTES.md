@@ -64,7 +64,8 @@
 - `f()` has no parameters, as in C23. A function with an `__asm__` label goes by that label.
 - These are refused, since GCC doesn't always honor them: `aligned` together with `mode`, an aligned
   typedef of an array with no length, and a typedef that lowers the alignment of a record before
-  it's defined.
+  it's defined. So is an aligned typedef with a qualifier such as `const`, where it's an array's
+  element, or is an array that gets another qualifier.
 - A type can't be larger than 2^56 bytes, the most that x86-64 can address.
 - Brackets and expressions can be nested about 256 deep. Types that refer to each other by name can
   be nested to any depth.

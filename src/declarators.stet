@@ -3,20 +3,26 @@ part of parser
 
 // One step from a type to a pointer to it, an array of it or a function that returns it.
 type Derivation =
-  | pointer
+  | pointer(is_qualified: Bool)
   | array(length: ByteCount?, mentions: List<Str>)
   | function(parameters: List<Parameter>, is_variadic: Bool)
 
 // The derivations are in the order in which they apply to the base type.
 data Declarator { name: Str?, derivations: List<Derivation> }
 
-data Declared { name: Str?, type_id: TypeId, line: Int, attributes: Attributes }
+// An array is qualified if its elements are.
+data Declared { name: Str?, type_id: TypeId, line: Int, is_qualified: Bool, attributes: Attributes }
 
 fn Parser.parse_declared(edit self, specifiers: Specifiers) -> Declared {
   line = @lexer.token.line
   declarator = @parse_declarator()
+  @check_qualified_typedef(specifiers, declarator)
   var type_id = specifiers.base
-  for derivation in take declarator.derivations { type_id = @derive(type_id, derivation, line) }
+  var is_qualified = specifiers.is_qualified or @qualified_typedefs.has(type_id)
+  for derivation in take declarator.derivations {
+    if derivation is :pointer(is_own_qualified) { is_qualified = is_own_qualified }
+    type_id = @derive(type_id, derivation, line)
+  }
 
   var attributes = specifiers.attributes
   @parse_attributes(edit attributes)
@@ -26,14 +32,25 @@ fn Parser.parse_declared(edit self, specifiers: Specifiers) -> Declared {
     type_id = @apply_mode(type_id, size)
   }
 
-  Declared { name: declarator.name, type_id, line, attributes }
+  Declared { name: declarator.name, type_id, line, is_qualified, attributes }
+}
+
+// GCC rebuilds a qualified typedef without its alignment, to make an array of it or to qualify its
+// elements again.
+fn Parser.check_qualified_typedef(self, specifiers: Specifiers, declarator: Declarator) {
+  base = specifiers.base
+  if @release.alias_alignment(base) is none or not @qualified_typedefs.has(base) { return }
+  if declarator.derivations.first() is some(:array(_, _))
+      or (specifiers.is_qualified and @release.form(base) is :array(_)) {
+    fail @lexer.error("GCC may drop this qualified typedef's alignment here")
+  }
 }
 
 fn Parser.derive(edit self, base: TypeId, take derivation: Derivation, line: Int) -> TypeId {
   from derivation
 
   match take derivation {
-    :pointer => @release.add(:pointer(base))
+    :pointer(_) => @release.add(:pointer(base))
     :array(length, mentions) => {
       element = @known_shape(base)
       if element.size % element.alignment != 0 {
@@ -66,10 +83,7 @@ fn Parser.parse_declarator(edit self) -> Declarator {
   max_depth max_nesting
 
   var derivations = List<Derivation>()
-  while @lexer.eat("*") {
-    derivations.push(:pointer)
-    @skip_qualifiers()
-  }
+  while @lexer.eat("*") { derivations.push(:pointer(@eat_qualifiers())) }
 
   var inner = Declarator { name: @eat_name(), derivations: [] }
   if inner.name is none and @is_at_nested_declarator() {
@@ -94,11 +108,14 @@ fn Parser.parse_declarator(edit self) -> Declarator {
   Declarator { name: inner.name, derivations }
 }
 
-fn Parser.skip_qualifiers(edit self) {
+// Returns whether there were any.
+fn Parser.eat_qualifiers(edit self) -> Bool {
+  var has_any = false
   loop {
     @skip_attributes()
-    if keyword(@lexer.token.text) != :qualifier { return }
+    if keyword(@lexer.token.text) != :qualifier { return has_any }
     _ = @lexer.advance()
+    has_any = true
   }
 }
 
@@ -111,7 +128,7 @@ fn Parser.is_at_nested_declarator(self) -> Bool {
 
 fn Parser.parse_array_length(edit self) -> Derivation {
   _ = @lexer.eat("static")
-  @skip_qualifiers()
+  _ = @eat_qualifiers()
   if @lexer.eat("]") { return :array(none, []) }
 
   // In `void f(int n, int items[n])`, the length is only known when f is called.

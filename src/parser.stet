@@ -25,6 +25,7 @@ type Parser {
   mentions: List<Str> = [],  // These are the choices that expressions have used, in order.
   parameters_in_scope: List<Str> = [],
   typedefs: Map<Str, TypeId> = Map(),
+  qualified_typedefs: Set<TypeId> = Set(),
   // This is the least alignment that a typedef gave each record before it was defined.
   early_alignments: Map<RecordId, Alignment> = Map(),
   standard_typedefs: Map<Str, TypeId> = Map(),  // A release may define these names again.
@@ -62,6 +63,7 @@ fn Parser.parse_declaration(edit self) {
     if specifiers.is_typedef {
       alignment = declared.attributes.alignment
       @define_typedef(Alias { name, target: declared.type_id, line: declared.line, alignment })
+      if declared.is_qualified { @qualified_typedefs.add(@typedefs[name]) }
     } else if @release.form(declared.type_id) is :function(_) {
       // This asks at the declaration's end, since it may begin with a system macro such as `bool`.
       if not @lexer.is_in_system_header and not specifiers.is_static {
@@ -149,8 +151,8 @@ type Keyword = qualifier | storage | sign | length | basic | tagged | attribute 
 table keyword(word: Str) -> Keyword? {
   "const" or "volatile" or "restrict"        => :qualifier
   "typedef" or "static" or "extern" or "inline" or "register" or "_Noreturn" => :storage
-  "__const" or "__volatile__" or "__restrict" or "__restrict__" or "__extension__" => :qualifier
-  "__inline" or "__inline__" or "__thread" or "_Thread_local" => :storage
+  "__const" or "__volatile__" or "__restrict" or "__restrict__" => :qualifier
+  "__inline" or "__inline__" or "__thread" or "_Thread_local" or "__extension__" => :storage
   "signed" or "__signed__" or "unsigned"     => :sign
   "short" or "long"                          => :length
   "void" or "_Bool" or "char" or "int" or "__int128" => :basic
@@ -172,16 +174,22 @@ fn Parser.eat_name(edit self) -> Str? {
 }
 
 // The part of a declaration that comes before its names, such as `static const unsigned long`.
-data Specifiers { base: TypeId, is_typedef: Bool, is_static: Bool, attributes: Attributes }
+data Specifiers {
+  base: TypeId,
+  is_typedef: Bool,
+  is_static: Bool,
+  is_qualified: Bool,
+  attributes: Attributes,
+}
 
 fn Parser.parse_specifiers(edit self) -> Specifiers {
   var words = List<Str>(), named: TypeId? = none, is_typedef = false, is_static = false
-  var attributes = Attributes {}
+  var is_qualified = false, attributes = Attributes {}
   loop {
     word = @lexer.token.text
     has_type = named is not none or not words.is_empty()
     match keyword(word) {
-      some(:qualifier) => {}
+      some(:qualifier) => is_qualified = true
       some(:storage) => {
         is_typedef = is_typedef or word == "typedef"
         is_static = is_static or word == "static"
@@ -214,7 +222,13 @@ fn Parser.parse_specifiers(edit self) -> Specifiers {
     _ = @lexer.advance()
   }
 
-  Specifiers { base: named else @basic_type(words), is_typedef, is_static, attributes }
+  Specifiers {
+    base: named else @basic_type(words),
+    is_typedef,
+    is_static,
+    is_qualified,
+    attributes,
+  }
 }
 
 fn Parser.basic_type(self, words: [Str]) -> TypeId {

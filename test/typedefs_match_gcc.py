@@ -12,7 +12,7 @@ import re
 import shutil
 import subprocess
 
-RECORDED = ""
+RECORDED = "c345b9562ed5c4f9"
 HAS_GCC = shutil.which("gcc") and (platform.system(), platform.machine()) == ("Linux", "x86_64")
 
 ALIGNED = " __attribute__((aligned(2)))"
