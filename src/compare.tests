@@ -401,3 +401,11 @@ test may_be_retyped {
   "Reserved"       => false
   "_1"             => false
 }
+
+test "a negative choice breaks a bit-field whose top bit was in use" {
+  rest = "struct s \{ enum e kind : 2; }; void f(struct s *);"
+  expect check("enum e \{ A, B, C }; {rest}", "enum e \{ A, B, C, BAD = -1 }; {rest}")
+    == ["enum e: choice BAD was added | sign of field kind: unsigned -> signed"]
+  expect check_struct("int kind : 2;", "enum e \{ A } kind : 2;")
+    == ["struct s: field kind changed type | sign of field kind: signed -> unsigned"]
+}
