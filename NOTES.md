@@ -26,7 +26,8 @@
 **What breaks**
 - Fields, choices and parameters are matched by name. Of the rest, two with the same offset and
   width, value or position are one that was renamed, which breaks nothing.
-- New functions and new choices break nothing, and nor does dropping a synonym of a kept choice.
+- New functions break nothing, and nor does dropping a synonym of a kept choice. Nor do new choices,
+  unless they renumber others or change their enum's size or sign.
 - A union may gain a member, unless that changes its size, its alignment or the registers that it's
   passed in. Registers are reported, by the ABI's class names, only if the size is the same.
 - In a struct, a new array of no elements is a break, unless it's in reserved room or between two
@@ -34,6 +35,8 @@
 - A field named `reserved`, with any underscores or digits around that, may move, change or go, and
   new fields may take its room.
 - Any change of a record's alignment is a break, and so is a change of a number's size or sign.
+- A bit-field breaks if it changes sign, unless it was an enum with no choice that sets its top bit.
+  An enum is signed if it has a negative choice, so adding one can do this.
 - Qualifiers such as `const` are ignored, and aren't printed.
 - Pointers to `void` and to any kind of `char` are interchangeable. So are `void *` and a handle.
 - An integer may become an enum of its size. The reverse is allowed if the choices are still declared.

@@ -20,6 +20,7 @@ import ./walk { Mismatch, Pair, PairId, Relation, Releases, Subject, Walk }
 data Blame {
   size: CauseId? = none,
   alignment: CauseId? = none,
+  sign: CauseId? = none,  // Only an enum has one, and it only matters to a bit-field.
   // This is the first edit to any of its fields, however deeply embedded.
   contents: CauseId? = none,
 }

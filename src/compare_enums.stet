@@ -76,14 +76,15 @@ fn Comparison.compare_enums(
     causes[at] = cause
   }
 
-  if older.scalar.size == newer.scalar.size { return Blame {} }
+  if older.scalar == newer.scalar { return Blame {} }
   outgrown = pair.steps.find_where(step => needs_other_type(step, older, newer))
   cause = outgrown.map(
     at => causes[at] else ruled_out("a value that's in both releases fits both types")
   ) else @findings.add_cause("{title}: its underlying type changed", :new_line(newer.line))
 
+  if older.scalar.size == newer.scalar.size { return Blame { sign: cause } }
   @add_change(cause, site, :size, older.scalar.size, newer.scalar.size)
-  Blame { size: cause, alignment: cause, contents: cause }
+  Blame { size: cause, alignment: cause, sign: cause, contents: cause }
 }
 
 spec fn keeps_value(kept: Kept, older: Enumeration, newer: Enumeration) -> Bool {

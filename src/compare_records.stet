@@ -80,6 +80,7 @@ fn Comparison.compare_records(
   bodies.repadded = @blame_if(is_repadded, bodies, "its padding changed")
   rearranged = @blame_if(older.kind != newer.kind, bodies, "it became a {newer.kind.name}")
   edits = @compare_fields(bodies)
+  @find_changed_signs(bodies)
   moves = @find_moved_fields(bodies, edits, rearranged)
 
   had = old_body.shape
@@ -251,15 +252,7 @@ fn Comparison.compare_field_types(
   has_same_width = had.member.bit_width == has.member.bit_width
   if mismatch is none and has_same_width { return none }
 
-  label = "field {had.name}"
-  slot = Retyped {
-    owner: @title(bodies.pair),
-    label,
-    line: has.line,
-    older: had.type_id,
-    newer: has.type_id,
-  }
-
+  slot = @describe_field(bodies, had, has)
   if mismatch is some(found)
       and has_same_width
       and had.member.bit_width is none
@@ -276,11 +269,58 @@ fn Comparison.compare_field_types(
     @add_break(
       cause,
       bodies.site,
-      "type of {label}",
+      "type of {slot.label}",
       spell_field(@older, had),
       spell_field(@newer, has),
     )
   }
 
   cause
+}
+
+fn Comparison.describe_field(self, bodies: Bodies, had: Field, has: Field) -> Retyped {
+  Retyped {
+    owner: @title(bodies.pair),
+    label: "field {had.name}",
+    line: has.line,
+    older: had.type_id,
+    newer: has.type_id,
+  }
+}
+
+// An enum matches another enum or an integer whatever its sign. But a bit-field's top bit is
+// extended as it's read, so there the sign matters if old programs may set that bit.
+fn Comparison.find_changed_signs(edit self, bodies: Bodies) {
+  claim @has_more_than(old self)
+  claim if (old self).is_quiet() and bodies.is_unchanged() { identical(self, old self) }
+
+  for at, step in bodies.pair.steps {
+    :kept(kept) = step else continue
+    had = bodies.older.fields[kept.older]
+    has = bodies.newer.fields[kept.newer]
+    relation = bodies.pair.relations[at]
+    width = had.member.bit_width else continue
+    if has.member.bit_width != width or relation.mismatch is not none or had.is_reserved() {
+      continue
+    }
+
+    old_sign = @older.scalar(had.type_id)?.encoding else panic("a bit-field is an integer")
+    new_sign = @newer.scalar(has.type_id)?.encoding else panic("a bit-field is an integer")
+    if old_sign == new_sign or not may_set_bit(@older, had.type_id, width - 1) { continue }
+
+    cause = if @newer.form(has.type_id) is :enumeration(_) and relation.held is some(id) {
+      @blames[id].sign else panic("an enum with another sign has a cause")
+    } else {
+      alias = Releases { older: @older, newer: @newer }.shared_alias(had.type_id, has.type_id)
+      slot = @describe_field(bodies, had, has)
+      @blame_mismatch(slot, Mismatch { kind: :type_changed, alias })
+    }
+
+    @add_break(cause, bodies.site, "sign of field {had.name}", old_sign.name, new_sign.name)
+  }
+}
+
+fn may_set_bit(release: Release, integer: TypeId, bit: Int) -> Bool {
+  :enumeration(id) = release.form(integer) else return true
+  release.enumerations[id].choices.any(choice => (choice.value >> bit) & 1 == 1)
 }

@@ -347,7 +347,7 @@ fn Releases.peel(self, a: TypeId, b: TypeId, is_parameter: Bool) -> Layer? {
 
 // Returns the innermost typedef that both types are declared through, or else the first whose
 // attribute changed, if `stops_at_attribute`.
-fn Releases.shared_alias(
+pub fn Releases.shared_alias(
   self,
   outer_a: TypeId,
   outer_b: TypeId,

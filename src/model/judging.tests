@@ -158,7 +158,26 @@ fn Judgment.judge_fields(edit self, site: Reached, had: Placed, has: Placed) {
     and x.sort == y.sort
   if a.width != b.width or (change is not :same and not has_same_sign) {
     @expect_change(site, "type of field {a.name}", spell_field(@older, a), spell_field(@newer, b))
+  } else if change is :same and a.width is some(width) and uses_top_bit(@older, a.type, width) {
+    @expect_change(site, "sign of field {a.name}", sign(@older, a.type), sign(@newer, b.type))
   }
+}
+
+fn enum_values(compiled: Compiled, type: Type) -> List<Int>? {
+  :named(n) = compiled.library.resolve(type) else return none
+  :enum(enum) = compiled.library.definition(n) else return none
+  enum.choices.map(choice => compiled.values[choice.name])
+}
+
+fn uses_top_bit(compiled: Compiled, type: Type, width: Int) -> Bool {
+  values = enum_values(compiled, type) else return true
+  values.any(value => 2 * value.floor_mod(1 << width) >= 1 << width)
+}
+
+fn sign(compiled: Compiled, type: Type) -> Text {
+  if compiled.library.resolve(type) is :number(number) { return number.sort.name }
+  values = enum_values(compiled, type) else panic("a bit-field is a number or an enum")
+  if values.any(value => value < 0) { "signed" } else { "unsigned" }
 }
 
 fn parameter_items(signature: Signature) -> List<(Text, Text)> {
