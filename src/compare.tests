@@ -441,3 +441,15 @@ test "a bit-field breaks just if an old value would be read as another" {
 
   expect found.any(cause => cause.contains(" of field x: ")) == is_misread
 }
+
+test "a union may gain a struct, but a struct in it may not gain a field" {
+  older = "union \{ struct \{ int key; }; struct \{ int x, y; }; };"
+  expect check_struct(older, older.replace("key", "key, mods"))
+    == ["struct s: field mods was added | offset of mods: absent -> 4"]
+
+  members = "char a[5]; int b;"
+  expect check_struct(
+    "union \{ {members} };",
+    "union \{ {members} struct \{ short x, y, z, w; }; };",
+  ).is_empty()
+}
