@@ -3,8 +3,11 @@ import ./library { Body, Enum, Field, Library, Signature, Type, Value }
 
 pub data Shape { size: Int, alignment: Int }
 
-// The offset is in bits.
-pub data Placed { field: Field, offset: Int, bits: Int, is_in_union: Bool }
+// A record around a field, and which of its members has the field.
+pub data Branch { is_union: Bool, member: Int }
+
+// The offset is in bits, and the path starts at the outermost record.
+pub data Placed { field: Field, offset: Int, bits: Int, path: List<Branch> }
 
 // `fields` has those with names, however deep they are in anonymous members. `offsets` has those of
 // the members as they're written.
@@ -99,12 +102,18 @@ pub fn Compiled.lay_out(self, body: Body) -> Layout? {
   var end = 0, strictest = body.attributes.alignment else 1
   for at, member in body.members {
     var offset = if body.is_union { 0 } else { end }
+    path: List<Branch> = [Branch { is_union: body.is_union, member: at }]
     match member {
       :anonymous(group) => {
         inner = try @lay_out(group)
         alignment = if body.attributes.is_packed { 1 } else { inner.shape.alignment }
         offset = offset.round_up(8 * alignment)
-        fields.extend(inner.fields.map(each => Placed { ..each, offset: offset + each.offset }))
+        fields.extend(inner.fields.map(each => Placed {
+          ..each,
+          offset: offset + each.offset,
+          path: path + each.path,
+        }))
+
         end = max(end, offset + 8 * inner.shape.size)
         strictest = max(strictest, alignment)
       }
@@ -124,7 +133,7 @@ pub fn Compiled.lay_out(self, body: Body) -> Layout? {
 
         end = max(end, offset + bits)
         if not field.name.is_empty() {
-          fields.push(Placed { field, offset, bits, is_in_union: body.is_union })
+          fields.push(Placed { field, offset, bits, path })
           strictest = max(strictest, alignment)
         }
       }

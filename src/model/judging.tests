@@ -132,15 +132,24 @@ fn Judgment.judge_records(edit self, site: Reached) {
   }
 }
 
-// A new field is safe if it shares a bit with one that was kept, or if all its bits were reserved.
+// A new field is safe if all its bits were reserved, or if a union parts it from the kept field
+// that's its nearest relative.
 fn may_add(fresh: Placed, kept: [Placed], reserved: [Placed]) -> Bool {
   bits = List.filled_by(max(fresh.bits, 1), at => fresh.offset + at)
   if bits.all(bit => reserved.any(placed => covers(placed, bit))) { return true }
-  if fresh.bits == 0 and not fresh.is_in_union {
-    return [fresh.offset - 1, fresh.offset].all(bit => kept.any(placed => covers(placed, bit)))
+  if kept.map(placed => fork(fresh, placed)).max() is some(depth) and fresh.path[depth].is_union {
+    return true
   }
 
-  bits.any(bit => kept.any(placed => covers(placed, bit)))
+  fresh.bits == 0
+    and [fresh.offset - 1, fresh.offset].all(bit => kept.any(placed => covers(placed, bit)))
+}
+
+// The depth at which the paths to two fields part.
+fn fork(a: Placed, b: Placed) -> Int {
+  var depth = 0
+  while a.path[depth] == b.path[depth] { depth += 1 }
+  depth
 }
 
 fn Judgment.judge_fields(edit self, site: Reached, had: Placed, has: Placed) {
