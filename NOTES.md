@@ -29,7 +29,8 @@
 - New functions break nothing, and nor does dropping a synonym of a kept choice. Nor do new choices,
   unless they renumber others or change their enum's size or sign.
 - A union may gain a member, unless that changes its size, its alignment or the registers that it's
-  passed in. Registers are reported, by the ABI's class names, only if the size is the same.
+  passed in. A struct that was already one of its members may not gain a field, even if it's
+  anonymous. Registers are reported, by the ABI's class names, only if the size is the same.
 - In a struct, a new array of no elements is a break, unless it's in reserved room or between two
   kept fields that touch.
 - A field named `reserved`, with any underscores or digits around that, may move, change or go, and

@@ -7,6 +7,7 @@ data Bodies {
   pair: read Pair,
   older: read Body,
   newer: read Body,
+  new_kind: layout.Kind,
   line: Int,                  // This is where the new one is defined.
   repacked: CauseId? = none,  // This is the edit that packed or unpacked it.
   repadded: CauseId? = none,  // This is the edit to its unnamed members, apart from their fields.
@@ -73,7 +74,15 @@ fn Comparison.compare_records(
     return Blame {}
   }
 
-  var bodies = Bodies { site, pair, older: old_body, newer: new_body, line: newer.line }
+  var bodies = Bodies {
+    site,
+    pair,
+    older: old_body,
+    newer: new_body,
+    new_kind: newer.kind,
+    line: newer.line,
+  }
+
   repacked = @blame_if(old_body.is_packed != new_body.is_packed, bodies, "its packing changed")
   bodies.repacked = repacked
   is_repadded = unnamed_members(@older, old_body) != unnamed_members(@newer, new_body)
@@ -172,6 +181,7 @@ fn Comparison.report_added_and_removed(edit self, bodies: Bodies, runs: [CauseId
     runs.get(at) is not some(some(_)) or not bodies.drops_field(step)
   }
 
+  is_alternative = find_alternatives(@newer, bodies.new_kind, bodies.newer, bodies.kept_flags())
   kept_room = Room.of(bodies.kept_spans())
   reserved_room = Room.of(bodies.older.fields.filter(field => field.is_reserved()).map(span))
   for at, step in bodies.pair.steps {
@@ -180,18 +190,49 @@ fn Comparison.report_added_and_removed(edit self, bodies: Bodies, runs: [CauseId
       @add_change(cause, bodies.site, :offset(gone.name), gone.offset, none)
     }
 
-    if bodies.new_field(step) is some(fresh) and not fresh.is_reserved() {
-      var room = span(fresh)
-
-      // An array of no elements shares its union's first bit.
-      if fresh.is_in_union { room.bits = max(room.bits, 1) }
-      if kept_room.overlaps(room) or reserved_room.contains(room) { continue }
+    if step is :added(new_at) and not is_alternative[new_at] {
+      fresh = bodies.newer.fields[new_at]
+      room = span(fresh)
+      is_between_kept = room.bits == 0 and kept_room.overlaps(room)
+      if fresh.is_reserved() or reserved_room.contains(room) or is_between_kept { continue }
       @add_change(cause, bodies.site, :offset(fresh.name), none, fresh.offset)
     }
   }
 }
 
+// Returns, for each field, whether it's in a new member of a union that has a kept one too. Old
+// programs go on using the kept one.
+fn find_alternatives(
+  release: Release,
+  kind: layout.Kind,
+  body: Body,
+  is_kept: [Bool],
+) -> List<Bool> {
+  var found = List<Bool>()
+  may_gain = kind is :union and is_kept.has(true)
+  for written in body.members {
+    if written.member.is_named {
+      found.push(may_gain and not is_kept[found.size])
+    } else if release.form(written.type_id) is :record(id)
+        and release.records[id].body is some(inner) {
+      own = is_kept[found.size..][..inner.fields.size]
+      if own.has(true) {
+        found.append(find_alternatives(release, release.records[id].kind, inner, own))
+      } else {
+        found.grow_by(own.size, may_gain)
+      }
+    }
+  }
+
+  found
+}
+
 fn span(field: Field) -> Span { Span { start: field.offset, bits: field.member.bits() } }
+
+// Whether the old release had each of the new one's fields.
+fn Bodies.kept_flags(self) -> List<Bool> {
+  @pair.steps.filter(step => step is not :removed(_)).map(step => step is :kept(_))
+}
 
 // Where the new release has the fields that the old one had too.
 fn Bodies.kept_spans(self) -> List<Span> {

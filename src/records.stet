@@ -154,9 +154,7 @@ fn Parser.lay_out_body(
 
     placed_members.push(PlacedMember { type_id, offset, member: with_packing[at] })
     if name is some(field_name) {
-      member = with_packing[at]
-      is_in_union = record.kind is :union
-      fields.push(Field { name: field_name, type_id, line, offset, member, is_in_union })
+      fields.push(Field { name: field_name, type_id, line, offset, member: with_packing[at] })
     } else if @release.form(type_id) is :record(id) and @release.records[id].body is some(inner) {
       for field in inner.fields {
         fields.push(Field { ..field, offset: offset + field.offset, is_nested: true })

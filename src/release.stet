@@ -81,7 +81,6 @@ pub data Field {
   line: Int,
   offset: BitCount,
   member: Member,
-  is_in_union: Bool,  // The innermost record around it is a union.
   is_nested: Bool = false,
 }
 
