@@ -453,3 +453,9 @@ test "a union may gain a struct, but a struct in it may not gain a field" {
     "union \{ {members} struct \{ short x, y, z, w; }; };",
   ).is_empty()
 }
+
+test "a reserved callback may be put to use, and a reserved struct may shrink" {
+  expect check_struct("void (*reserved1)(void);", "void (*on_close)(int code);").is_empty()
+  expect check_struct("struct \{ int a[4]; } reserved;", "int x; struct \{ int a[3]; } reserved;")
+    .is_empty()
+}
