@@ -459,3 +459,29 @@ test "a reserved callback may be put to use, and a reserved struct may shrink" {
   expect check_struct("struct \{ int a[4]; } reserved;", "int x; struct \{ int a[3]; } reserved;")
     .is_empty()
 }
+
+// Each of these takes 8 bytes.
+const word_fields: List<Text> = [
+  "long NAME",
+  "char NAME[8]",
+  "void *NAME",
+  "struct h *NAME",
+  "void (*NAME)(void)",
+  "int (*NAME)(int)",
+  "void (*NAME)(struct \{ int a; })",
+  "struct \{ int a[2]; } NAME",
+  "struct \{ char b[8]; } NAME",
+  "struct \{ int a; } *NAME",
+  "struct pad \{ long a; } NAME",
+  "union ext \{ double d; } NAME",
+  "struct far \{ int b; } *NAME",
+  "enum \{ A } NAME[2]",
+  "enum \{ X, A } NAME[2]",
+  "enum kind \{ Y } *NAME",
+]
+
+test "any reserved field may become any other field of its size" {
+  older = each(word_fields).replace("NAME", "reserved")
+  newer = each(word_fields).replace("NAME", each("reserved", "used"))
+  expect check_struct("long first; {older};", "long first; {newer};") == []
+}
