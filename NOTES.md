@@ -34,7 +34,8 @@
 - In a struct, a new array of no elements is a break, unless it's in reserved room or between two
   kept fields that touch.
 - A field named `reserved`, with any underscores or digits around that, may move, change or go, and
-  new fields may take its room.
+  new fields may take its room. What it leads to is only compared if that's a record or an enum that
+  keeps its name.
 - Any change of a record's alignment is a break, and so is a change of a number's size or sign.
 - A bit-field breaks if it changes sign, unless it was an enum with no choice that sets its top bit.
   An enum is signed if it has a negative choice, so adding one can do this.

@@ -214,13 +214,14 @@ fn Walk.expand_bodies(edit self, releases: Releases, id: PairId, older: Body, ne
     invariant every i in 0..at {
       if steps[i] is :kept(done) and relations[i].mismatch is none {
         older.fields.get(done.older) is some(own)
-          and is_followed(releases.older, @pairs, own.type_id)
+          and (own.is_reserved() or is_followed(releases.older, @pairs, own.type_id))
       }
     }
 
     :kept(kept) = step else continue
-    types = (older.fields[kept.older].type_id, newer.fields[kept.newer].type_id)
-    relations[at] = @relate(releases, types, id, :field(kept.older))
+    had = older.fields[kept.older]
+    types = (had.type_id, newer.fields[kept.newer].type_id)
+    relations[at] = @relate(releases, types, id, :field(kept.older), had.is_reserved())
   }
 
   @pairs[id].steps = steps
@@ -245,12 +246,15 @@ fn Walk.relate(
   types: (TypeId, TypeId),
   owner: PairId,
   slot: Slot,
+  is_reserved: Bool = false,
 ) -> Relation {
   proved require has_real_chains(releases.older, @pairs)
   proved require @pairs.get(Int(owner)) is some(pair)
     and slot_type(releases.older, pair.subject, slot) == types.0
   claim has_real_chains(releases.older, @pairs) and extends(@pairs, old @pairs)
-  claim if result.mismatch is none { is_followed(releases.older, @pairs, types.0) }
+  claim if result.mismatch is none and not is_reserved {
+    is_followed(releases.older, @pairs, types.0)
+  }
 
   // A handle that keeps its name isn't a mismatch, whatever has happened to its record.
   claim if releases.is_kept_handle(types.0, types.1) {
@@ -311,6 +315,13 @@ fn Walk.relate(
   match verdict {
     :same => {}
     :different => mismatch = mismatch else Mismatch { kind: :type_changed, alias }
+    // A reserved field may be given another type, which isn't a version of the one that it had.
+    :depends_on(subject) if is_reserved and not releases.keeps_name(subject) => {
+      if releases.names(subject) != (none, none)
+          or releases.older.shape(a) != releases.newer.shape(b) {
+        mismatch = mismatch else Mismatch { kind: :type_changed, alias }
+      }
+    }
     :depends_on(subject) => {
       prove shows_at(releases.older, types.0, Depth { layers: depth }, subject)
       prove shows(releases.older, types.0, subject)
@@ -322,6 +333,18 @@ fn Walk.relate(
   }
 
   Relation { mismatch: mismatch else realignment else releases.realignment(a, b, alias), held }
+}
+
+fn Releases.names(self, subject: Subject) -> (Str?, Str?) {
+  match subject {
+    :signature(_, _) => (none, none)
+    :record(a, b) => (@older.records[a].name, @newer.records[b].name)
+    :enumeration(a, b) => (@older.enumerations[a].name, @newer.enumerations[b].name)
+  }
+}
+
+fn Releases.keeps_name(self, subject: Subject) -> Bool {
+  @names(subject) is (some(had), some(has)) and had == has
 }
 
 // What's inside a pointer or an array in each release.

@@ -179,6 +179,10 @@ pub spec fn Pair.follows(self, older: Release, pairs: [Pair], at: Int, slot: Slo
     or (slot_type(older, @subject, slot) is some(id) and is_followed(older, pairs, id))
 }
 
+pub spec fn is_reserved_field(older: Release, id: RecordId, at: Int) -> Bool {
+  older.find_body(id) is some(body) and body.fields.get(at) is some(field) and field.is_reserved()
+}
+
 pub spec fn Pair.is_expanded(self, releases: Releases, pairs: [Pair]) -> Bool {
   older = releases.older
   match @subject {
@@ -186,7 +190,9 @@ pub spec fn Pair.is_expanded(self, releases: Releases, pairs: [Pair]) -> Bool {
     :record(a, b) => older.find_body(a) is none
       or releases.newer.find_body(b) is none
       or every at, step in @steps {
-        if step is :kept(kept) { @follows(older, pairs, at, :field(kept.older)) }
+        if step is :kept(kept) {
+          is_reserved_field(older, a, kept.older) or @follows(older, pairs, at, :field(kept.older))
+        }
       }
     :signature(a, _) => older.find_form(a) is some(:function(signature))
       and matching.covers(@steps, signature.parameters.size)

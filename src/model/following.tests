@@ -34,7 +34,11 @@ fn shown_by(compiled: Compiled, slot: Slot) -> (Int, Text)? {
   loop {
     match compiled.library.resolve(type) {
       :void | :number(_) => return none
-      :named(n) => return (n, holding)
+      :named(n) => {
+        is_spare = slot.link.starts_with("field _reserved")
+          and compiled.library.definition(n) is :callback(_)
+        return if is_spare { none } else { (n, holding) }
+      }
       :pointer(target) => {
         if is_opaque(compiled.library, target) { return none }
         (type, holding) = (target, "allocate")

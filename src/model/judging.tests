@@ -154,8 +154,12 @@ fn fork(a: Placed, b: Placed) -> Int {
 
 fn Judgment.judge_fields(edit self, site: Reached, had: Placed, has: Placed) {
   (a, b) = (had.field, has.field)
+  known = @reached.size
   change = @judge_types(site, a.type, b.type, :value)
-  if is_reserved(had) { return }
+  if is_reserved(had) {
+    if @reached.get(known) is some(behind) and not @keeps_name(behind) { @reached.truncate(known) }
+    return
+  }
 
   @expect_change(site, "offset of {a.name}", spell_offset(had.offset), spell_offset(has.offset))
   if a.width is none and b.width is none {
@@ -170,6 +174,12 @@ fn Judgment.judge_fields(edit self, site: Reached, had: Placed, has: Placed) {
   } else if change is :same and a.width is some(width) and uses_top_bit(@older, a.type, width) {
     @expect_change(site, "sign of field {a.name}", sign(@older, a.type), sign(@newer, b.type))
   }
+}
+
+// Whether this is a record or an enum with the same name in both releases.
+fn Judgment.keeps_name(self, site: Reached) -> Bool {
+  had = @older.library.declarations[site.older]
+  had.definition is not :callback(_) and had.name == @newer.library.declarations[site.newer].name
 }
 
 fn enum_values(compiled: Compiled, type: Type) -> List<Int>? {
