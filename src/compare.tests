@@ -485,3 +485,10 @@ test "any reserved field may become any other field of its size" {
   newer = each(word_fields).replace("NAME", each("reserved", "used"))
   expect check_struct("long first; {older};", "long first; {newer};") == []
 }
+
+test "an array parameter is a pointer, to bytes or of 8 bytes" {
+  expect accepts("uint8_t key[32]", "const void *key")
+  expect check("void f(int a[]);", "void f(int a);") == [
+    "function f: parameter a changed type | type of parameter a: int[] (8 bytes) -> int (4 bytes)",
+  ]
+}
