@@ -492,3 +492,20 @@ test "an array parameter is a pointer, to bytes or of 8 bytes" {
     "function f: parameter a changed type | type of parameter a: int[] (8 bytes) -> int (4 bytes)",
   ]
 }
+
+fn check_parameter(older: Str, newer: Str) -> List<Text> {
+  types = "struct s \{ int x; }; enum e \{ A };"
+  check("{types} void f({older});", "{types} void f({newer});")
+}
+
+// Handles are left out, since an array of them shows that callers allocate them.
+test "a parameter gets the same report as an array as it does as a pointer" {
+  element = each("char", "unsigned char", "int", "long", "struct s", "enum e")
+  other =
+    each("void *", "char *", "signed char *", "int *", "struct s *", "enum e *", "int", "long")
+  (array, pointer) = ("{element} []", "{element} *")
+  expect check_parameter(array, other).map(cause => cause.replace("[]", " *"))
+    == check_parameter(pointer, other)
+  expect check_parameter(other, array).map(cause => cause.replace("[]", " *"))
+    == check_parameter(other, pointer)
+}
