@@ -41,6 +41,7 @@
   An enum is signed if it has a negative choice, so adding one can do this.
 - Qualifiers such as `const` are ignored, and aren't printed.
 - Pointers to `void` and to any kind of `char` are interchangeable. So are `void *` and a handle.
+- An array parameter is a pointer, but it breaks if both releases give it a length and those differ.
 - An integer may become an enum of its size. The reverse is allowed if the choices are still declared.
 - A public function that returned `void` may return a number or a pointer, other than a `long
   double`. A callback may not.

@@ -216,7 +216,20 @@ fn Comparison.add_change(
 }
 
 // A field, a parameter or a result whose two types don't match.
-data Retyped { owner: Text, label: Text, line: Int, older: TypeId, newer: TypeId }
+data Retyped {
+  owner: Text,
+  label: Text,
+  line: Int,
+  older: TypeId,
+  newer: TypeId,
+  is_parameter: Bool = false,
+}
+
+// An array parameter is passed as a pointer.
+fn Retyped.size(self, side: Release, id: TypeId) -> Int? {
+  if @is_parameter and side.form(id) is :array(_) { return release.pointer_shape.size }
+  (try side.shape(id)).size
+}
 
 // Records the break, and returns its cause. Every use of a typedef that changed shares one cause.
 fn Comparison.report_mismatch(
@@ -230,11 +243,11 @@ fn Comparison.report_mismatch(
     :realigned(had, has) => @add_break(cause, site, "alignment of {slot.label}", "{had}", "{has}")
     :type_changed | :resized(_, _) => {
       var had = spell(@older, slot.older), has = spell(@newer, slot.newer)
-      if @older.shape(slot.older) is some(a)
-          and @newer.shape(slot.newer) is some(b)
-          and a.size != b.size {
-        had.add(" ({spell_bytes(a.size)})")
-        has.add(" ({spell_bytes(b.size)})")
+      if slot.size(@older, slot.older) is some(a)
+          and slot.size(@newer, slot.newer) is some(b)
+          and a != b {
+        had.add(" ({spell_bytes(a)})")
+        has.add(" ({spell_bytes(b)})")
       }
 
       @add_break(cause, site, "type of {slot.label}", had, has)

@@ -116,5 +116,11 @@ fn Comparison.describe_slot(
   some(:kept(kept)) = pair.steps.get(at) else return result
   parameter = older.parameters[kept.older]
   label = chains.parameter_label(parameter, kept.older)
-  Retyped { ..result, label, older: parameter.type_id, newer: newer.parameters[kept.newer].type_id }
+  Retyped {
+    ..result,
+    label,
+    older: parameter.type_id,
+    newer: newer.parameters[kept.newer].type_id,
+    is_parameter: true,
+  }
 }

@@ -34,6 +34,8 @@ pub table Scalar | spelling: Str        | size: Alignment | encoding: Encoding {
 pub fn Scalar.is_integer(self) -> Bool { @encoding is :signed | :unsigned }
 pub fn Scalar.shape(self) -> Shape { Shape { size: @size, alignment: @size } }
 
+pub const pointer_shape = Shape { size: 8, alignment: 8 }
+
 pub type Form =
   | void
   | scalar(Scalar)
@@ -162,7 +164,7 @@ pub fn Release.add(edit self, take form: Form) -> TypeId {
   shape: Shape? = match form {
     :scalar(scalar) => scalar.shape()
     :enumeration(id) => @enumerations[id].scalar.shape()
-    :pointer(_) => Shape { size: 8, alignment: 8 }
+    :pointer(_) => pointer_shape
     :void | :array(_) | :function(_) | :record(_) | :alias(_) => none
   }
 

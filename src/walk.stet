@@ -268,6 +268,7 @@ fn Walk.relate(
   var a = types.0, b = types.1, alias: SharedAlias? = none, mismatch: Mismatch? = none
   var exposure: Exposure = if slot is :field(_) { :embedded } else { :passed }
   var realignment: Mismatch? = none, is_in_slot = true, is_pointee = false
+  var is_indirect = false  // Unlike is_pointee, this is also true inside an array parameter.
   spec var depth = 0
   loop {
     invariant if releases.is_kept_handle(types.0, types.1) {
@@ -299,6 +300,7 @@ fn Walk.relate(
     }
 
     is_pointee = releases.older.form(a) is :pointer(_)
+    is_indirect = layer.is_indirect
     realignment = realignment else releases.realignment(a, b, alias)
     (a, b) = (layer.older, layer.newer)
     spec depth += 1
@@ -307,7 +309,7 @@ fn Walk.relate(
   proof has_one_core(releases.older, types.0, depth)
   origin: Origin = :slot(owner, slot)
   var held: PairId? = none
-  verdict = @pair_cores(releases, a, b, is_pointee)
+  verdict = @pair_cores(releases, a, b, is_pointee, is_indirect)
   prove if verdict is :same | :handle {
     is_core(releases.older, types.0, depth) and exposed_at(releases.older, types.0, depth) is none
   }
@@ -409,6 +411,7 @@ fn Walk.pair_cores(
   a: TypeId,
   b: TypeId,
   is_pointee: Bool,
+  is_indirect: Bool,
 ) -> Verdict {
   claim identical(@pairs, old @pairs) and identical(@seen, old @seen)
   claim if result is :depends_on(subject) { is_old_type(releases.older, subject, a) }
@@ -427,7 +430,7 @@ fn Walk.pair_cores(
     return if @is_same_handle(releases, x, b) { :handle } else { :different }
   }
 
-  if is_pointee and is_raw_memory(older, a) and is_raw_memory(newer, b) { return :same }
+  if is_indirect and is_raw_memory(older, a) and is_raw_memory(newer, b) { return :same }
   match (older.form(a), newer.form(b)) {
     (:void, :void) => :same
     (:void, :record(y)) if is_pointee and newer.records[y].is_opaque() => :handle

@@ -252,7 +252,9 @@ fn Judgment.expect_retyping(
     :realigned(from, to) => @expect_change(site, "alignment of {label}", "{from}", "{to}")
     :different => {
       var older = spell(@older, had), newer = spell(@newer, has)
-      if @older.shape(had) is some(a) and @newer.shape(has) is some(b) and a.size != b.size {
+      if @older.shape(as_passed(@older, label, had)) is some(a)
+          and @newer.shape(as_passed(@newer, label, has)) is some(b)
+          and a.size != b.size {
         older.add(" ({spell_bytes(a.size)})")
         newer.add(" ({spell_bytes(b.size)})")
       }
@@ -262,7 +264,16 @@ fn Judgment.expect_retyping(
   }
 }
 
-type Use = value | parameter | pointee
+fn as_passed(compiled: Compiled, label: Str, type: Type) -> Type {
+  if label.starts_with("parameter") and compiled.library.resolve(type) is :array(element, _) {
+    return :pointer(element)
+  }
+
+  type
+}
+
+// An element is that of an array parameter.
+type Use = value | parameter | pointee | element
 type Change = same | realigned(Int, Int) | different
 
 // Compares two types, and reaches whatever declarations they lead to.
@@ -277,9 +288,9 @@ fn Judgment.judge_types(edit self, site: Reached, had: Type, has: Type, use: Use
   change: Change = match (a, b) {
     (:pointer(x), :pointer(y)) => @judge_types(site, x, y, :pointee)
     (:pointer(x), :array(y, _)) if use is :parameter => @judge_types(site, x, y, :pointee)
-    (:array(x, _), :pointer(y)) if use is :parameter => @judge_types(site, x, y, :value)
+    (:array(x, _), :pointer(y)) if use is :parameter => @judge_types(site, x, y, :element)
     (:array(x, m), :array(y, n)) => {
-      inner = @judge_types(site, x, y, :value)
+      inner = @judge_types(site, x, y, if use is :parameter { :element } else { :value })
       is_unbounded = use is :parameter and (m is none or n is none)
       if is_unbounded or @older.count(m) == @newer.count(n) { inner } else { :different }
     }
@@ -320,7 +331,7 @@ fn Judgment.is_same_handle(edit self, handle: Int, successor: Type) -> Bool {
 fn Judgment.is_same_core(edit self, site: Reached, had: Type, has: Type, use: Use) -> Bool {
   is_bytes = [had, has].all(type => type is :void | :number(:char | :uchar))
   match (had, has) {
-    _ if is_bytes and use is :pointee => true
+    _ if is_bytes and use is :pointee | :element => true
     (:void, :void) => true
     (:number(x), :number(y)) => x.size == y.size and x.sort == y.sort
     (:number(x), :named(y)) => is_integer_like(@newer, y, x)
