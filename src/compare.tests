@@ -509,3 +509,10 @@ test "a parameter gets the same report as an array as it does as a pointer" {
   expect check_parameter(other, array).map(cause => cause.replace("[]", " *"))
     == check_parameter(other, pointer)
 }
+
+test "an opaque record that callers hold can't grow behind its pointers" {
+  expect check(
+    "opaque struct h \{ int a; }; struct h make(void); void use(struct h *);",
+    "opaque struct h \{ long z, a; }; struct h_v1 \{ int a; }; struct h_v1 make(void); void use(struct h *);",
+  ) == ["function make: result changed type | type of result: struct h -> struct h_v1"]
+}
