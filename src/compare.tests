@@ -516,3 +516,26 @@ test "an opaque record that callers hold can't grow behind its pointers" {
     "opaque struct h \{ long z, a; }; struct h_v1 \{ int a; }; struct h_v1 make(void); void use(struct h *);",
   ) == ["function make: result changed type | type of result: struct h -> struct h_v1"]
 }
+
+test "whatever callers hold by value, the library never takes it for a larger record" {
+  holder = each(
+    "struct HELD make(void);",
+    "void fill(struct HELD all[]);",
+    "struct s \{ struct HELD in; }; void f(struct s *);",
+  )
+  pointer = "void use(struct POINTEE *);"
+  uses = each("{holder} {pointer}", "{pointer} {holder}")
+  older = "opaque struct h \{ int a; }; {uses.replace("HELD", "h").replace("POINTEE", "h")}"
+
+  // The old name goes to the record of the old size, to the larger one, or to neither.
+  (same, larger) = each(("h", "larger"), ("same", "h"), ("same", "larger"))
+  (held, pointee) = (each(same, larger), each(same, larger))
+  records = "opaque struct {same} \{ int a; }; opaque struct {larger} \{ int a, b; };"
+  newer = "{records} {uses.replace("HELD", held).replace("POINTEE", pointee)}"
+
+  if held == larger or pointee == larger {
+    expect not is_compatible(older, newer)
+  } else if larger != "h" {
+    expect is_compatible(older, newer)
+  }
+}
