@@ -48,7 +48,8 @@
 - A record or an enum may be renamed, and is then compared by its contents. If both releases declare
   both names, it's a change of type. A handle may be renamed if its old name is gone, and all its
   uses get the same new one.
-- An opaque record that callers hold by value is compared in full, like any other.
+- An opaque record that callers hold by value is compared in full, but may only be renamed as a
+  handle may.
 - Nothing is compared behind a function or a field that was removed, or a slot that now has another
   kind of type. That edit is reported by itself. An opaque record that callers held by value only
   there isn't compared, but nor is it named as free to change.

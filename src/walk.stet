@@ -437,6 +437,8 @@ fn Walk.pair_cores(
     (:function(_), :function(_)) => :depends_on(:signature(older.resolve(a), newer.resolve(b)))
     (:record(x), :record(y)) => if @is_swap(older.records[x].name, newer.records[y].name) {
       :different
+    } else if older.records[x].is_marked_opaque and not @is_same_handle(releases, x, b) {
+      :different  // Its pointers aren't followed, so they have to lead to this same record.
     } else if older.records[x].body is none {
       :handle  // This is a parameter or a result that no old program could have used.
     } else {

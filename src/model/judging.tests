@@ -12,7 +12,8 @@ pub data Judgment {
   newer: Compiled,
   reached: List<Reached> = [],
   breaks: List<(Reached, Text)> = [],
-  handles: Map<Int, Int?> = Map(),  // Each has the record that it was renamed to, if it was.
+  handles: Set<Int> = Set(),
+  renamed_to: Map<Int, Int> = Map(),  // This has the opaque records that were renamed.
 }
 
 pub fn judge(old_library: Library, new_library: Library) -> Judgment {
@@ -319,12 +320,15 @@ fn declares(library: Library, name: Str) -> Bool {
 }
 
 fn Judgment.is_same_handle(edit self, handle: Int, successor: Type) -> Bool {
-  edit renamed_to = @handles.get_or_insert(handle, none)
+  @handles.add(handle)
   n = @newer.library.record_of(successor) else return successor is :void
+  @follows_renaming(handle, n)
+}
+
+fn Judgment.follows_renaming(edit self, handle: Int, n: Int) -> Bool {
   name = @older.library.declarations[handle].name
   if declares(@newer.library, name) { return @newer.library.declarations[n].name == name }
-  renamed_to = renamed_to else n
-  renamed_to == n
+  @renamed_to.get_or_insert(handle, n) == n
 }
 
 // Compares two types that aren't both pointers or both arrays.
@@ -351,8 +355,12 @@ fn Judgment.is_same_core(edit self, site: Reached, had: Type, has: Type, use: Us
       match (@older.library.definition(x), @newer.library.definition(y)) {
         (:callback(_), :callback(_)) => @reach(site, x, y)
         (:enum(_), :enum(_)) => not is_exchanged and @reach(site, x, y)
-        (:record(record), :record(_)) =>
-          not is_exchanged and (not record.is_defined or @reach(site, x, y))
+        (:record(record), :record(_)) => {
+          (is_marked, is_defined) = (record.is_marked, record.is_defined)
+          not is_exchanged
+            and (not is_marked or @follows_renaming(x, y))
+            and (not is_defined or @reach(site, x, y))
+        }
         else => false
       }
     }
