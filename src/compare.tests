@@ -539,3 +539,9 @@ test "whatever callers hold by value, the library never takes it for a larger re
     expect is_compatible(older, newer)
   }
 }
+
+test "a field that takes another's place outside its union is that field, moved out" {
+  expect check_struct("union \{ long a; int b; };", "long x; union \{ int b; };") == [
+    "struct s: an unnamed member around or before field b changed | offset of b: 0 -> 8 | size: 8 -> 16",
+  ]
+}

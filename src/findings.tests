@@ -53,7 +53,7 @@ fn check_cause(judgment: Judgment, found: Printed) -> Int {
     own_title = judgment.title(judging.Reached { older: n, newer: n, depth: 0 })
     expect title
       == if older.definition(n) is :alias(_) { "typedef {own_title} changed" } else { own_title }
-    expect blaming.is_true(statement else "", older.definition(n), newer.definition(n))
+    expect blaming.is_true(statement else "", older.definition(n), judgment.with_old_names(n))
   }
 
   n

@@ -1,6 +1,6 @@
 // Works out what a report should say, from the rules in README.md and NOTES.md.
 import ./compiling { Compiled, Placed }
-import ./library { Enum, Library, Signature, Type }
+import ./library { Body, Definition, Enum, Library, Signature, Type }
 import ./printing { spell, spell_bytes, spell_field, spell_offset, spell_parameters }
 
 // An old declaration and the new one that's used in its place. `depth` is the length of the
@@ -106,6 +106,30 @@ fn Judgment.judge_enums(edit self, site: Reached, had: Enum, has: Enum) {
 fn is_reserved(placed: Placed) -> Bool { placed.field.name.starts_with("_reserved") }
 fn covers(placed: Placed, bit: Int) -> Bool { placed.offset <= bit < placed.offset + placed.bits }
 fn item(placed: Placed) -> (Text, Text) { (placed.field.name, "{placed.offset} {placed.bits}") }
+
+// The new definition of declaration n, in which each field that was renamed has its old name.
+pub fn Judgment.with_old_names(self, n: Int) -> Definition {
+  var definition = copy @newer.library.definition(n)
+  (some(had), some(has)) = (@older.layout(n), @newer.layout(n)) else return definition
+  var old_names = Map<Text, Text>()
+  for at, partner in partners(had.fields.map(item), has.fields.map(item)) {
+    if partner is some(earlier) {
+      old_names[has.fields[at].field.name] = had.fields[earlier].field.name
+    }
+  }
+
+  if edit definition is :record(record) { rename_fields(edit record.body, old_names) }
+  definition
+}
+
+fn rename_fields(edit body: Body, names: Map<Text, Text>) {
+  for edit member in body.members {
+    match edit member {
+      :anonymous(inner) => rename_fields(edit inner, names)
+      :field(field) => if names.get(field.name) is some(name) { field.name = name }
+    }
+  }
+}
 
 fn Judgment.judge_records(edit self, site: Reached) {
   had = @older.layout(site.older) else panic("only a record that's defined is reached")
