@@ -545,3 +545,10 @@ test "a field that takes another's place outside its union is that field, moved 
     "struct s: an unnamed member around or before field b changed | offset of b: 0 -> 8 | size: 8 -> 16",
   ]
 }
+
+test "handles without tags can't be exchanged" {
+  types = "typedef opaque struct \{ int fd; } *file; typedef opaque struct \{ long n; } *timer;"
+  expect check("{types} void stop(file);", "{types} void stop(timer);") == [
+    "function stop: parameter 1 changed type | type of parameter 1: struct file * -> struct timer *",
+  ]
+}
