@@ -552,3 +552,28 @@ test "handles without tags can't be exchanged" {
     "function stop: parameter 1 changed type | type of parameter 1: struct file * -> struct timer *",
   ]
 }
+
+// Each of these declares NAME as a handle.
+const handle_typedefs: List<Text> = [
+  "typedef struct NAME_s *NAME;",
+  "typedef opaque struct NAME_s \{ FIELDS } *NAME;",
+  "typedef opaque struct \{ FIELDS } NAME_t; typedef NAME_t *NAME;",
+  "typedef opaque struct \{ FIELDS } *NAME;",
+  "typedef opaque union \{ FIELDS } *NAME, NAME_t;",
+  "typedef opaque struct \{ FIELDS } **NAME;",
+]
+
+fn with_handles(typedef: Str, fields: Str, functions: Str) -> Text {
+  (typedef.replace("NAME", "a") + typedef.replace("NAME", "b")).replace("FIELDS", fields)
+    + functions
+}
+
+test "however a handle is declared, it may grow or be renamed, but not be exchanged" {
+  typedef = each(handle_typedefs)
+  functions = "a open(void); void close(a);"
+  older = with_handles(typedef, "int x;", functions)
+  expect is_compatible(older, with_handles(typedef, "int x; long y;", functions))
+  renamed = typedef.replace("NAME", "c").replace("FIELDS", "int x;")
+  expect is_compatible(older, "{renamed} c open(void); void close(c);")
+  expect not is_compatible(older, with_handles(typedef, "int x;", "a open(void); void close(b);"))
+}
