@@ -65,7 +65,8 @@
   a public function reaches that enum. One from `sizeof` is a root cause of its own.
 - Root causes are in the order of their lines. A removal has its line in the old file.
 - A chain is a shortest one, in the old release's names. Typedefs are expanded, except in parameter
-  lists, and a type with no tag goes by its first typedef's name, as in `struct point_t`.
+  lists, and a type with no tag goes by its first typedef's name, as in `struct point_t`. For an
+  opaque record, that may be a typedef of a pointer to it.
 
 **Input**
 - `f()` has no parameters, as in C23. A function with an `__asm__` label goes by that label.
