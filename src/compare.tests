@@ -577,3 +577,11 @@ test "however a handle is declared, it may grow or be renamed, but not be exchan
   expect is_compatible(older, "{renamed} c open(void); void close(c);")
   expect not is_compatible(older, with_handles(typedef, "int x;", "a open(void); void close(b);"))
 }
+
+test "a bit-field that's sized by a choice is listed under the edit to the enum" {
+  rest = "COUNT }; struct s \{ int seen : COUNT, last : 3; }; void f(struct s *, enum e);"
+  expect check("enum e \{ A, {rest}", "enum e \{ A, B, {rest}") == [
+    "enum e: choice B was added | value of COUNT: 1 -> 2"
+      + " | type of field seen: int:1 -> int:2 | offset of last: 0 bit 1 -> 0 bit 2",
+  ]
+}
