@@ -585,3 +585,24 @@ test "a bit-field that's sized by a choice is listed under the edit to the enum"
       + " | type of field seen: int:1 -> int:2 | offset of last: 0 bit 1 -> 0 bit 2",
   ]
 }
+
+test "one new choice is one root cause, whichever field's size is worked out from it" {
+  uses = each(
+    "char x[COUNT]",
+    "char x[2][COUNT + 1]",
+    "char (*x)[COUNT]",
+    "struct \{ char x[COUNT]; }",
+    "int x : COUNT",
+    "int x : 2 * COUNT",
+    "enum e x : COUNT",
+    "struct \{ int x : COUNT, y : 1; }",
+    "struct inner \{ int x : 30 * COUNT / 2, y : 9; } inner",
+    "enum \{ NEXT = COUNT + 1 } x : NEXT",
+  )
+
+  rest = "COUNT }; struct s \{ {uses}; int last : 3; }; void f(struct s *, enum e);"
+  causes = check("enum e \{ A, {rest}", "enum e \{ A, B, {rest}")
+  expect causes.size == 1
+  expect causes[0].starts_with("enum e: choice B was added")
+    and causes[0].contains("type of field x")
+}
