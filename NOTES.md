@@ -61,8 +61,9 @@
   unnamed bit-field whose typedef or enum changed is listed as a change of padding.
 - If a typedef is both renamed and changed, each use is a root cause of its own. So is each difference
   between a callback or a renamed type and the one that took its place.
-- A length or a value that's worked out from a choice is traced to the edit that renumbered it, if
-  a public function reaches that enum. One from `sizeof` is a root cause of its own.
+- A length, a named bit-field's width or a value that's worked out from a choice is traced to the
+  edit that renumbered it, if a public function reaches that enum. One from `sizeof` is a root cause
+  of its own, and so is an alignment or an unnamed bit-field's width.
 - Root causes are in the order of their lines. A removal has its line in the old file.
 - A chain is a shortest one, in the old release's names. Typedefs are expanded, except in parameter
   lists, and a type with no tag goes by its first typedef's name, as in `struct point_t`. For an

@@ -302,7 +302,14 @@ fn Comparison.compare_field_types(
   }
 
   // A bit-field's value only depends on its width and its sign, but its type may still move it.
-  cause = @blame_mismatch(slot, mismatch else Mismatch { kind: :type_changed, alias: none })
+  resized_by = if has_same_width {
+    none
+  } else {
+    @blame_constants(had.width_mentions, has.width_mentions)
+  }
+
+  cause = resized_by
+    else @blame_mismatch(slot, mismatch else Mismatch { kind: :type_changed, alias: none })
   has_same_sign = @older.form(had.type_id) is :scalar(a)
     and @newer.form(has.type_id) is :scalar(b)
     and a.encoding == b.encoding

@@ -2,7 +2,7 @@
 part of parser
 
 // A member as it's written. One without a name is padding, or an anonymous struct or union.
-data DeclaredMember { declared: Declared, member: Member }
+data DeclaredMember { declared: Declared, member: Member, width_mentions: List<Str> }
 
 fn Parser.parse_record(edit self) -> TypeId {
   max_depth max_nesting
@@ -88,6 +88,7 @@ fn Parser.parse_member(edit self, specifiers: Specifiers) -> DeclaredMember {
   declared = @parse_declared(specifiers)
   is_named = declared.name is not none
   var attributes = copy declared.attributes, bit_width: BitWidth? = none
+  first_mention = @mentions.size
   if @lexer.eat(":") {
     bit_width = @parse_bit_width(declared)
     @parse_placement(edit attributes)
@@ -106,6 +107,7 @@ fn Parser.parse_member(edit self, specifiers: Specifiers) -> DeclaredMember {
   DeclaredMember {
     declared,
     member: Member { shape, bit_width, is_named, is_packed: attributes.is_packed, min_alignment },
+    width_mentions: @mentions.split_off(first_mention),
   }
 }
 
@@ -154,7 +156,14 @@ fn Parser.lay_out_body(
 
     placed_members.push(PlacedMember { type_id, offset, member: with_packing[at] })
     if name is some(field_name) {
-      fields.push(Field { name: field_name, type_id, line, offset, member: with_packing[at] })
+      fields.push(Field {
+        name: field_name,
+        type_id,
+        line,
+        offset,
+        member: with_packing[at],
+        width_mentions: written.width_mentions,
+      })
     } else if @release.form(type_id) is :record(id) and @release.records[id].body is some(inner) {
       for field in inner.fields {
         fields.push(Field { ..field, offset: offset + field.offset, is_nested: true })

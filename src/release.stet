@@ -83,6 +83,7 @@ pub data Field {
   line: Int,
   offset: BitCount,
   member: Member,
+  width_mentions: List<Str>,  // These are the choices that a bit-field's width is worked out from.
   is_nested: Bool = false,
 }
 
