@@ -606,3 +606,8 @@ test "one new choice is one root cause, whichever field's size is worked out fro
   expect causes[0].starts_with("enum e: choice B was added")
     and causes[0].contains("type of field x")
 }
+
+test "a union with a long double is passed in memory either way" {
+  older = "union u \{ long double x; }; void f(union u);"
+  expect is_compatible(older, older.replace("x;", "x; double d;"))
+}
