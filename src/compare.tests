@@ -611,3 +611,22 @@ test "a union with a long double is passed in memory either way" {
   older = "union u \{ long double x; }; void f(union u);"
   expect is_compatible(older, older.replace("x;", "x; double d;"))
 }
+
+// A union of 16 bytes, and where section 3.2.3 of the ABI puts it.
+table Carried | members: Str                 | parameter: Str | result: Str {
+  x87         | "long double a;"             | "stack"        | "st0"
+  mixed       | "long double a; double b;"   | "stack"        | "stack"
+  integers    | "long double a; __int128 b;" | "rdi rsi"      | "rax rdx"
+  integer     | "__int128 a;"                | "rdi rsi"      | "rax rdx"
+  vector      | "__float128 a;"              | "xmm0"         | "xmm0"
+  halves      | "__float128 a; double b[2];" | "xmm0 xmm1"    | "xmm0 xmm1"
+}
+
+test "registers are reported just if a value is carried somewhere else" {
+  (older, newer) = (each(Carried.all), each(Carried.all))
+  uses = each("union u f(union u);", "void f(union u (*callback)(union u));")
+  report =
+    check("union u \{ {older.members} }; {uses}", "union u \{ {newer.members} }; {uses}").join("\n")
+  expect report.contains("register classes of parameter") == (older.parameter != newer.parameter)
+  expect report.contains("register classes of result") == (older.result != newer.result)
+}
