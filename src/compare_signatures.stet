@@ -56,7 +56,8 @@ fn Comparison.compare_signatures(
     if relation.mismatch is some(mismatch) {
       if at == pair.steps.size and @is_ignored_result(pair, older, newer) { continue }
       _ = @report_mismatch(site, @describe_slot(pair, at, older, newer), mismatch)
-    } else if relation.held is some(held) and @changed_registers(held) is some((had, has, line)) {
+    } else if relation.held is some(held)
+        and @changed_registers(held, is_parameter: at < pair.steps.size) is some((had, has, line)) {
       slot = @describe_slot(pair, at, older, newer)
       cause = @blames[held].contents else @findings.add_cause(
         "{@title(@pairs[Int(held)])}: its padding changed",
@@ -71,14 +72,14 @@ fn Comparison.compare_signatures(
 
 // Returns a record's old and new classes and its new line, if the classes differ. A new size is
 // reported without them.
-fn Comparison.changed_registers(edit self, id: PairId) -> (Text, Text, Int)? {
+fn Comparison.changed_registers(edit self, id: PairId, is_parameter: Bool) -> (Text, Text, Int)? {
   claim if (old self).is_quiet() { @is_quiet() and result is none }
 
   :record(a, b) = @pairs[Int(id)].subject else return none
   (some(older), some(newer)) = (@older.records[a].body, @newer.records[b].body) else return none
   if older.shape.size != newer.shape.size { return none }
-  had = @old_classifier.spell(@older.records[a])
-  has = @new_classifier.spell(@newer.records[b])
+  had = @old_classifier.spell(@older.records[a], is_parameter)
+  has = @new_classifier.spell(@newer.records[b], is_parameter)
   if had == has { none } else { (had, has, @newer.records[b].line) }
 }
 

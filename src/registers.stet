@@ -32,10 +32,12 @@ pub type Classifier {
 pub fn Classifier.new(release: Release) -> Classifier { Classifier { release } }
 
 // Spells a record's classes, as in "INTEGER SSE" or "MEMORY".
-pub fn Classifier.spell(edit self, record: Record) -> Text {
+pub fn Classifier.spell(edit self, record: Record, is_parameter: Bool = false) -> Text {
   loop {
     words = @classify_record(record, 0)
     if @pending.is_empty() {
+      // Only a result goes in an x87 register.
+      if is_parameter and words[0] is :x87 { return Class.memory.label }
       return if words[1] is :padding | :memory {
         words[0].label
       } else {
