@@ -630,3 +630,9 @@ test "registers are reported just if a value is carried somewhere else" {
   expect report.contains("register classes of parameter") == (older.parameter != newer.parameter)
   expect report.contains("register classes of result") == (older.result != newer.result)
 }
+
+test "a va_list isn't an array of numbers" {
+  expect check("void f(va_list args);", "void f(const uint64_t *args);") == [
+    "function f: parameter args changed type | type of parameter args: struct __va_list_tag[1] -> unsigned long *",
+  ]
+}
