@@ -1,4 +1,5 @@
 import ./checking { check, is_compatible }
+import ./release { Scalar }
 
 test "a function may be added, but not removed" {
   expect is_compatible("void f(void);", "void g(int); void f(void);")
@@ -635,4 +636,14 @@ test "a va_list isn't an array of numbers" {
   expect check("void f(va_list args);", "void f(const uint64_t *args);") == [
     "function f: parameter args changed type | type of parameter args: struct __va_list_tag[1] -> unsigned long *",
   ]
+}
+
+test "a va_list matches itself and nothing else" {
+  va_list = each("va_list", "__builtin_va_list")
+  expect accepts(va_list, "va_list") and check_struct("{va_list} x;", "va_list x;").is_empty()
+
+  base = each(Scalar.all.map(scalar => scalar.spelling) + ["void *"])
+  other = "{base} {each("x", "*x", "x[1]", "x[3]")}"
+  expect not accepts(va_list, other) and not accepts(other, va_list)
+  expect not check_struct("{va_list} x;", "{other};").is_empty()
 }
