@@ -6,6 +6,7 @@ import ./spelling { spell_bytes, spell_field, spell_offset }
 pub fn list_layouts(release: Release) -> Text {
   var listing = "", classifier = registers.Classifier.new(release)
   for record in release.records {
+    if record.is_built_in { continue }
     body = record.body else continue
     listing.add(
       "{record.title()}: {spell_bytes(body.shape.size)}, aligned to {body.shape.alignment}\n"

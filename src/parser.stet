@@ -39,6 +39,9 @@ pub fn parse(source: Str) -> Release {
   var parser = Parser { lexer: Lexer.new(standard_types), release, void, scalars }
   parser.parse_file()
   parser.standard_typedefs = replace(edit parser.typedefs, Map())
+  parser.tags.clear()
+  for edit record in parser.release.records { record.is_built_in = true }
+
   parser.lexer = Lexer.new(source)
   parser.parse_file()
   parser.release

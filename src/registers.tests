@@ -3,7 +3,9 @@ import ./parser { parse }
 fn classes(fields: Str) -> Text {
   release = parse("struct s \{ {fields} };")
   var classifier = Classifier.new(release)
-  classifier.spell(release.records[0])
+  classifier.spell(
+    release.records.first_where(record => record.name == "s") else panic("s is defined")
+  )
 }
 
 test classes {

@@ -63,6 +63,7 @@ pub data Record {
   line: Int,
   body: Body? = none,
   is_marked_opaque: Bool = false,
+  is_built_in: Bool = false,
 }
 
 pub data Body {

@@ -16,4 +16,7 @@ typedef float _Float32;
 typedef double _Float64, _Float32x;
 typedef long double _Float64x;
 typedef __float128 _Float128;
-typedef unsigned long __builtin_va_list[3], va_list[3]; /* This has the real one's shape. */
+typedef struct __va_list_tag {
+  unsigned int gp_offset, fp_offset;
+  void *overflow_arg_area, *reg_save_area;
+} __builtin_va_list[1], va_list[1];
