@@ -159,3 +159,8 @@ test "an aligned typedef with a qualifier isn't guessed at" {
 
   expect refusal(source) == "1: GCC may drop this qualified typedef's alignment here"
 }
+
+test "a later declaration doesn't undo static, or a label" {
+  expect type_of_f("static int f(void); int f(void) \{ return 1; }") == "not public"
+  expect parse(`int f(void); int f(void) __asm__("f_v2");`).functions.keys() == ["f_v2"]
+}
