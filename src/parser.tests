@@ -164,3 +164,14 @@ test "a later declaration doesn't undo static, or a label" {
   expect type_of_f("static int f(void); int f(void) \{ return 1; }") == "not public"
   expect parse(`int f(void); int f(void) __asm__("f_v2");`).functions.keys() == ["f_v2"]
 }
+
+test "a function is one symbol, or none if it's static, however often it's declared" {
+  storage = each("", "extern", "static")
+  (first_label, later_label) = (each("", `__asm__("g")`), each("", `__asm__("g")`))
+  last = each("", "extern int f(void);", "int f(void) \{ return 1; }")
+  source = "{storage} int f(void) {first_label}; int other(void); int f(void) {later_label}; {last}"
+
+  symbol = if first_label.is_empty() and later_label.is_empty() { "f" } else { "g" }
+  expected: List<Str> = if storage == "static" { ["other"] } else { [symbol, "other"] }
+  expect parse(source).functions.keys() == expected
+}
