@@ -70,7 +70,8 @@
   opaque record, that may be a typedef of a pointer to it.
 
 **Input**
-- `f()` has no parameters, as in C23. A function with an `__asm__` label goes by that label.
+- `f()` has no parameters, as in C23. A function goes by the first `__asm__` label that any of its
+  declarations has. Its parameters' names and array lengths are those of its first declaration.
 - These are refused, since GCC doesn't always honor them: `aligned` together with `mode`, an aligned
   typedef of an array with no length, and a typedef that lowers the alignment of a record before
   it's defined. So is an aligned typedef with a qualifier such as `const`, where it's an array's

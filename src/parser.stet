@@ -26,6 +26,10 @@ type Parser {
   parameters_in_scope: List<Str> = [],
   typedefs: Map<Str, TypeId> = Map(),
   qualified_typedefs: Set<TypeId> = Set(),
+  // These all go by a function's name in C, since any of its declarations may set them.
+  functions: Map<Str, Function> = Map(),
+  static_functions: Set<Str> = Set(),
+  labels: Map<Str, Str> = Map(),
   // This is the least alignment that a typedef gave each record before it was defined.
   early_alignments: Map<RecordId, Alignment> = Map(),
   standard_typedefs: Map<Str, TypeId> = Map(),  // A release may define these names again.
@@ -44,6 +48,7 @@ pub fn parse(source: Str) -> Release {
 
   parser.lexer = Lexer.new(source)
   parser.parse_file()
+  parser.release.functions = parser.functions_by_symbol()
   parser.release
 }
 
@@ -61,16 +66,20 @@ fn Parser.parse_declaration(edit self) {
   loop {
     declared = @parse_declared(specifiers)
     name = declared.name else fail @lexer.expected("a name")
-    symbol = @parse_symbol() else name
+    label = @parse_symbol()
     @skip_attributes()
     if specifiers.is_typedef {
       alignment = declared.attributes.alignment
       @define_typedef(Alias { name, target: declared.type_id, line: declared.line, alignment })
       if declared.is_qualified { @qualified_typedefs.add(@typedefs[name]) }
     } else if @release.form(declared.type_id) is :function(_) {
+      if specifiers.is_static { @static_functions.add(name) }
+      if label is some(symbol) { _ = @labels.get_or_insert(name, symbol) }
+
       // This asks at the declaration's end, since it may begin with a system macro such as `bool`.
-      if not @lexer.is_in_system_header and not specifiers.is_static {
-        @declare_function(symbol, Function { type_id: declared.type_id, line: declared.line })
+      if not @lexer.is_in_system_header and not @static_functions.has(name) {
+        function = Function { type_id: declared.type_id, line: declared.line }
+        declare_function(edit @functions, @release, name, function)
       }
 
       if @lexer.token.text == "\{" { return @lexer.skip_group() }
@@ -147,11 +156,25 @@ fn Parser.check_aligned_typedef(edit self, target: TypeId, alignment: Alignment)
   }
 }
 
-fn Parser.declare_function(edit self, name: Str, function: Function) {
+fn Parser.functions_by_symbol(self) -> Map<Str, Function> {
+  var by_symbol = Map<Str, Function>()
+  for name, function in @functions {
+    declare_function(edit by_symbol, @release, @labels.get(name) else name, function)
+  }
+
+  by_symbol
+}
+
+fn declare_function(
+  edit functions: Map<Str, Function>,
+  release: Release,
+  name: Str,
+  function: Function,
+) {
   from name
 
-  earlier = @release.functions.get_or_insert(name, function).type_id
-  if not @release.is_same_type(earlier, function.type_id) {
+  earlier = functions.get_or_insert(name, function).type_id
+  if not release.is_same_type(earlier, function.type_id) {
     fail Invalid { line: function.line, message: "{name} was already declared with another type" }
   }
 }
