@@ -175,3 +175,8 @@ test "a function is one symbol, or none if it's static, however often it's decla
   expected: List<Str> = if storage == "static" { ["other"] } else { [symbol, "other"] }
   expect parse(source).functions.keys() == expected
 }
+
+test "a stray comma doesn't double an anonymous member" {
+  expect refusal("struct s \{ struct \{ int : 8; },; };")
+    == "1: expected a field's name, but found ','"
+}
