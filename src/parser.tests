@@ -180,3 +180,10 @@ test "a stray comma doesn't double an anonymous member" {
   expect refusal("struct s \{ struct \{ int : 8; },; };")
     == "1: expected a field's name, but found ','"
 }
+
+test "a member may only go without a name and a width if it's a record by itself" {
+  base = each("int", "struct \{ int : 8; }", "union \{}")
+  declarators = List.filled_by(each(1..=3), at => each("", "x{at}"))
+  is_valid = not declarators.has("") or (declarators.size == 1 and base != "int")
+  expect (refusal("struct s \{ {base} {declarators.join(",")}; };") == "accepted") == is_valid
+}
