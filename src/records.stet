@@ -76,15 +76,17 @@ fn Parser.parse_members(edit self, edit members: List<DeclaredMember>) {
     fail @lexer.error("a field can't be static or a typedef")
   }
 
+  is_alone = @lexer.token.text == ";"
   loop {
-    members.push(@parse_member(specifiers))
+    members.push(@parse_member(specifiers, is_alone))
     if not @lexer.eat(",") { break }
   }
 
   @lexer.demand(";")
 }
 
-fn Parser.parse_member(edit self, specifiers: Specifiers) -> DeclaredMember {
+// `is_alone` says that nothing follows the specifiers, as with an anonymous member.
+fn Parser.parse_member(edit self, specifiers: Specifiers, is_alone: Bool) -> DeclaredMember {
   declared = @parse_declared(specifiers)
   is_named = declared.name is not none
   var attributes = copy declared.attributes, bit_width: BitWidth? = none
@@ -96,7 +98,10 @@ fn Parser.parse_member(edit self, specifiers: Specifiers) -> DeclaredMember {
       fail @lexer.error("an aligned bit-field isn't supported")
     }
   } else if not is_named {
-    if not @is_anonymous_record(declared.type_id) { fail @lexer.expected("a field's name") }
+    if not (is_alone and @is_anonymous_record(declared.type_id)) {
+      fail @lexer.expected("a field's name")
+    }
+
     if attributes != Attributes {} { fail @lexer.error("a layout attribute isn't supported here") }
   }
 
