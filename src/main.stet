@@ -44,6 +44,19 @@ fn compare_sources(old_file: cli.File, old_source: Str, new_file: cli.File, new_
   // A release compared with itself has no findings.
   claim if succeeds and old_source == new_source { result == 0 }
 
+  // The exit code is 0 only if the old text was compared with the new one, and nothing was found.
+  claim if succeeds and result == 0 {
+    any compare.compare(compared, _) returned found {
+      found.is_empty()
+        and any parse_release(_, first) returned had {
+          first == old_source and identical(had, compared.older)
+        }
+        and any parse_release(_, second) returned has {
+          second == new_source and identical(has, compared.newer)
+        }
+    }
+  }
+
   older = parse_release(old_file, old_source)
   newer = parse_release(new_file, new_source)
 
