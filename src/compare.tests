@@ -647,3 +647,11 @@ test "a va_list matches itself and nothing else" {
   expect not accepts(va_list, other) and not accepts(other, va_list)
   expect not check_struct("{va_list} x;", "{other};").is_empty()
 }
+
+test "packing an anonymous member is one edit, and not one to each of its fields" {
+  older = "struct \{ char a; int b; char c; long d; };"
+  expect check_struct(older, older.replace("struct", "struct __attribute__((packed))")) == [
+    "struct s: an unnamed member's packing changed | offset of b: 4 -> 1 | offset of c: 8 -> 5"
+      + " | offset of d: 16 -> 6 | size: 24 -> 14 | alignment: 8 -> 1",
+  ]
+}
