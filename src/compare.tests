@@ -655,3 +655,19 @@ test "packing an anonymous member is one edit, and not one to each of its fields
       + " | offset of d: 16 -> 6 | size: 24 -> 14 | alignment: 8 -> 1",
   ]
 }
+
+test "whatever an anonymous member holds, packing or unpacking it is one root cause" {
+  types = ["char", "int", "long"]
+  fields = "{each(types)} a; {each(types)} b{each("", " : 7")}; {each(types)} c;"
+  members = each(
+    "char first; struct PACKING \{ {fields} }; char last;",
+    "char first; union PACKING \{ {fields} }; char last;",
+    "union \{ short other; struct PACKING \{ {fields} }; };",
+    "struct PACKING \{ {fields} struct \{ int inner; }; char last; };",
+  )
+
+  (plain, packed) =
+    (members.replace("PACKING", ""), members.replace("PACKING", "__attribute__((packed))"))
+  causes = if each(true, false) { check_struct(plain, packed) } else { check_struct(packed, plain) }
+  expect causes.size <= 1 and causes.all(cause => cause.starts_with("struct s: an unnamed member"))
+}
