@@ -671,3 +671,10 @@ test "whatever an anonymous member holds, packing or unpacking it is one root ca
   causes = if each(true, false) { check_struct(plain, packed) } else { check_struct(packed, plain) }
   expect causes.size <= 1 and causes.all(cause => cause.starts_with("struct s: an unnamed member"))
 }
+
+test "padding before a packed anonymous member isn't a change of its packing" {
+  older = "struct __attribute__((packed)) \{ int a; };"
+  expect check_struct(older, "char : 8; {older}") == [
+    "struct s: an unnamed member around or before field a changed | offset of a: 0 -> 1 | size: 4 -> 5",
+  ]
+}

@@ -81,6 +81,16 @@ fn unnamed_members(release: Release, body: Body) -> List<Unnamed> {
   found
 }
 
+// Whether there are as many anonymous members as before, and one was packed or unpacked.
+fn has_other_packing(older: [Unnamed], newer: [Unnamed]) -> Bool {
+  (had, has) = (packings(older), packings(newer))
+  had.size == has.size and had != has
+}
+
+fn packings(unnamed: [Unnamed]) -> List<Bool> {
+  unnamed.filter_map(member => if member is :opening(_, is_packed, _) { is_packed } else { none })
+}
+
 fn Bodies.is_nested(self, step: Step) -> Bool {
   (@new_field(step) else @old_field(step))?.is_nested == true
 }
@@ -103,6 +113,7 @@ fn Comparison.blame_move(
 
   explained = moves.drift.explain(unit(had), unit(has), realigned_by)
     else bodies.repacked
+    else bodies.nested_repacked
     else moves.nested_edit
   if explained is some(cause) { return cause }
 
@@ -180,6 +191,6 @@ fn Comparison.blame_alignment(edit self, bodies: Bodies, edits: [Blame]) -> Caus
     else if bodies.older.min_alignment != bodies.newer.min_alignment {
       @blame_record(bodies, "its alignment attribute changed")
     } else {
-      @blame_record(bodies, "an unnamed member's alignment changed")
+      bodies.nested_repacked else @blame_record(bodies, "an unnamed member's alignment changed")
     }
 }

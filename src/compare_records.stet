@@ -11,6 +11,8 @@ data Bodies {
   line: Int,                  // This is where the new one is defined.
   repacked: CauseId? = none,  // This is the edit that packed or unpacked it.
   repadded: CauseId? = none,  // This is the edit to its unnamed members, apart from their fields.
+  // This is the edit that packed or unpacked one of its anonymous members.
+  nested_repacked: CauseId? = none,
 }
 
 spec fn Bodies.is_unchanged(self) -> Bool { @pair.is_unchanged() and identical(@older, @newer) }
@@ -85,8 +87,12 @@ fn Comparison.compare_records(
 
   repacked = @blame_if(old_body.is_packed != new_body.is_packed, bodies, "its packing changed")
   bodies.repacked = repacked
-  is_repadded = unnamed_members(@older, old_body) != unnamed_members(@newer, new_body)
-  bodies.repadded = @blame_if(is_repadded, bodies, "its padding changed")
+  (old_unnamed, new_unnamed) =
+    (unnamed_members(@older, old_body), unnamed_members(@newer, new_body))
+  bodies.repadded = @blame_if(old_unnamed != new_unnamed, bodies, "its padding changed")
+  is_nested_repacked = has_other_packing(old_unnamed, new_unnamed)
+  bodies.nested_repacked =
+    @blame_if(is_nested_repacked, bodies, "an unnamed member's packing changed")
   rearranged = @blame_if(older.kind != newer.kind, bodies, "it became a {newer.kind.name}")
   edits = @compare_fields(bodies)
   @find_changed_signs(bodies)
@@ -106,6 +112,7 @@ fn Comparison.compare_records(
     cause = rearranged
       else bodies.explain_size(edits, moves, blame.alignment)
       else repacked
+      else bodies.nested_repacked
       else moves.nested_edit
       else bodies.repadded
       else @blame_record(bodies, "its padding changed")
@@ -269,6 +276,10 @@ fn Comparison.compare_field(
   is_repacked = had.member.is_packed != has.member.is_packed
   blame.alignment = if is_repacked and bodies.repacked is not none {
     bodies.repacked
+  } else if is_repacked
+      and had.is_marked_packed == has.is_marked_packed
+      and bodies.nested_repacked is not none {
+    bodies.nested_repacked
   } else if is_repacked or had.member.min_alignment != has.member.min_alignment {
     @findings.add_cause(
       "{@title(bodies.pair)}: the attributes of field {had.name} changed",

@@ -168,6 +168,7 @@ fn Parser.lay_out_body(
         offset,
         member: with_packing[at],
         width_mentions: written.width_mentions,
+        is_marked_packed: written.member.is_packed,
       })
     } else if @release.form(type_id) is :record(id) and @release.records[id].body is some(inner) {
       for field in inner.fields {

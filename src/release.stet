@@ -85,6 +85,7 @@ pub data Field {
   offset: BitCount,
   member: Member,
   width_mentions: List<Str>,  // These are the choices that a bit-field's width is worked out from.
+  is_marked_packed: Bool,     // It has the attribute itself, whether or not its record does.
   is_nested: Bool = false,
 }
 
