@@ -11,6 +11,18 @@
   starts from the public functions, so they're read but not compared.
 - **Is a new field that fits in old padding a break?** It's reported as one, since old programs
   don't fill it in.
+- **Should a library that's installed as system headers be refused?** Functions in what `cc -E` marks
+  as system headers aren't public. So an old release that's included from the system's folders, or
+  an empty file, passes with "No breaks" and "Compared 0 functions". It could exit with 2 instead,
+  though that wouldn't catch a library of which only some headers are there.
+- **Should types be compared behind something that's already broken?** Nothing is followed through a
+  function or a field that was removed, a slot with another kind of type, or an unnamed parameter of
+  a list whose length changed. That edit is reported and the exit code is 1, but a change behind it
+  only shows once it's mended. The alternative is to pair those types by name.
+- **Should an opaque record be a handle if only an exported variable, an inline function or a record
+  that no function reaches holds it by value?** It is, and so it may grow.
+- **Must one edit always be one root cause?** The cases under "The report" are listed as several.
+  Every break is still there, with its exact values.
 
 ## Rules that must always hold
 1. A release compared with itself has no findings.
@@ -42,7 +54,8 @@
 - Qualifiers such as `const` are ignored, and aren't printed.
 - Pointers to `void` and to any kind of `char` are interchangeable. So are `void *` and a handle.
 - An array parameter is a pointer, but it breaks if both releases give it a length and those differ.
-- An integer may become an enum of its size. The reverse is allowed if the choices are still declared.
+- An integer may become an enum of its size. The reverse is allowed if the choices are still
+  declared, all in one enum.
 - A public function that returned `void` may return a number or a pointer, other than a `long
   double`. A callback may not.
 - A record or an enum may be renamed, and is then compared by its contents. If both releases declare
@@ -50,17 +63,18 @@
   uses get the same new one.
 - An opaque record that callers hold by value is compared in full, but may only be renamed as a
   handle may.
-- Nothing is compared behind a function or a field that was removed, or a slot that now has another
-  kind of type. That edit is reported by itself. An opaque record that callers held by value only
-  there isn't compared, but nor is it named as free to change.
+- An opaque record that callers held by value only in something that was removed isn't compared, but
+  nor is it named as free to change.
 
 **The report**
 - If several edits add up to one break, it's listed under the nearest one before it. A change of
   registers is listed under the first edit to the record.
-- One edit to an unnamed member, or a swap of unnamed parameters, may be listed as several causes. An
-  unnamed bit-field whose typedef or enum changed is listed as a change of padding.
-- If a typedef is both renamed and changed, each use is a root cause of its own. So is each difference
-  between a callback or a renamed type and the one that took its place.
+- One edit to an unnamed member, such as making a union of an anonymous struct, may be listed as
+  several causes. So may a swap of unnamed parameters, or an edit to a typedef that several public
+  functions are declared by. An unnamed bit-field whose typedef or enum changed is listed as a change
+  of padding.
+- If a typedef is both renamed and changed, each use is a root cause of its own. So is each
+  difference between a callback or a renamed type and the one that took its place.
 - A length, a named bit-field's width or a value that's worked out from a choice is traced to the
   edit that renumbered it, if a public function reaches that enum. One from `sizeof` is a root cause
   of its own, and so is an alignment or an unnamed bit-field's width.

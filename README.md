@@ -44,8 +44,10 @@ are taken to allocate every other record.
 
 **Real headers.** Run a header with macros or includes through `cc -E` first, and keep the line
 markers, which tell the library's functions from the system's. The report's line numbers are then
-those of the preprocessed file. To mark a handle there, use a macro that's `opaque` for this run and
-empty otherwise. `#pragma pack`, vector, complex and atomic types, and unknown attributes are refused.
+those of the preprocessed file. If the library's own headers are installed in a system folder, copy
+them out and use `-I`, or their functions are skipped. The report's count of functions shows whether
+they were found. To mark a handle there, use a macro that's `opaque` for this run and empty
+otherwise. `#pragma pack`, vector, complex and atomic types, and unknown attributes are refused.
 
 ## What's proved, and what's tested
 The proofs start from what the parser has read, and stop before the report is printed. They cover the
@@ -54,23 +56,24 @@ runs that finish, and rely on Stet's own library.
 **Proved**
 - **A release compared with itself has no findings.** The same text twice exits with 0, unless it's
   refused or the output can't be written.
-- **Handles.** A record is only compared if a chain leads to it that goes through no handle. A handle's
-  old and new types match while its record keeps its name, whatever is in that record, unless a
-  typedef realigns the pointer. That the report then says nothing of it is only tested, and so are
-  pointers to handles and arrays of them.
+- **`compare` only exits with 0** if it compared the old text with the new one, and found nothing.
+- **Handles.** A record is only compared if a chain leads to it that goes through no handle. A
+  handle's old and new types match while its record keeps its name, whatever is in that record,
+  unless a typedef realigns the pointer. That the report then says nothing of it is only tested, and
+  so are pointers to handles and arrays of them.
 - **Exact numbers.** Each size or alignment that's reported of a record or an enum is the one in its
   release. So is each offset and choice's value, going by the name, and it's only `absent` where
-  there's no such name. Changes of type, of parameters, of registers and of a typedef's alignment
-  are only tested.
-- **Real chains.** Each type that's compared has a chain from a public function, in which each link is
-  a parameter, a result or a field that leads to the next in the old release. That it's a shortest
-  one, and is spelled rightly, is only tested.
-- **No missed number.** If nothing is reported, no public function is gone, and every record, enum and
-  callback that they lead to was compared, however deep, except through handles and reserved fields.
-  Each record and enum has its old size, and each record its old alignment. Each choice, and each
-  field that isn't reserved, has its old value or offset, or its name is gone and another has that
-  number. Which new type an old one is compared with is only tested, and so is that *every* break is
-  listed once there's one.
+  there's no such name. Changes of type, of parameters, of registers, of a bit-field's sign and of a
+  typedef's alignment are only tested.
+- **Real chains.** Each type that's compared has a chain from a public function, in which each link
+  is a parameter, a result or a field that leads to the next in the old release. That it's a
+  shortest one, and is spelled rightly, is only tested.
+- **No missed number.** If nothing is reported, no public function is gone, and every record, enum
+  and callback that they lead to was compared, however deep, except through handles and reserved
+  fields. Each record and enum has its old size, and each record its old alignment. Each choice, and
+  each field that isn't reserved, has its old value or offset, or its name is gone and another has
+  that number. Which new type an old one is compared with is only tested. So are which new fields
+  break, which fields count as reserved, and that *every* break is listed once there's one.
 - **Tracing doesn't get stuck.** A renumbered choice or a resized enum always has a cause, a record
   that's compared is defined in the old release, and each link of a chain belongs to its type. So the
   panics for those cases can't be reached. That it's the right cause is only tested.
@@ -83,14 +86,15 @@ runs that finish, and rely on Stet's own library.
 The claims about offsets and choices' values suppose that no two fields or choices of an old type
 have one name. That the parser refuses those is only tested.
 
-**Checked on every run:** indexes, arithmetic, that a break's old and new texts differ, and a few
-assumptions about what the parser built, as that a function has a signature and a field has a size.
-If one failed, the command would stop with exit code 101.
+**Checked on every run:** indexes, arithmetic, that a break's old and new texts differ, that an
+enum's new sign has a cause, and a few assumptions about what the parser built, as that a function
+has a signature and a field has a size. If one failed, the command would stop with exit code 101.
 
 **Only tested:** everything else, including the parser and the printing.
 - Sizes, alignments, offsets, choices' values and the number of registers of each kind that a record
   takes are compared with what GCC compiles, on generated declarations. Where there's no GCC, they're
-  compared with digests of what it gave before.
+  compared with digests of what it gave before. So are the alignments of short chains of typedefs
+  with qualifiers.
 - Listings and printed reports are compared with the plain model in src/model, on generated libraries
   and edits. Those have recursive types, bit-fields, anonymous members, attributes, typedefs,
   callbacks, explicit values, reserved fields, undefined records and results. The list of breaks has
@@ -101,7 +105,8 @@ If one failed, the command would stop with exit code 101.
   example tests, as do reports on `long double` and on callbacks without a typedef.
 - Releases with 100,000 records, fields, choices or levels of nesting by name are run through the
   built program. Each takes about a second or less. A report can be far larger than its input, since
-  every type that broke gets its whole chain.
+  every type that broke gets its whole chain. Some shapes take quadratic time, such as a long chain
+  of typedefs of which every link is used: 10,000 links take about a second.
 
 ## The code
 Each stage in src/ feeds the next: lexer and parser (with constant and layout) build a release, walk
