@@ -90,6 +90,7 @@ pub fn walk(releases: Releases) -> Walk {
   while next < walked.pairs.size {
     invariant has_real_chains(releases.older, walked.pairs)
 
+    // Each pair before `next` has had its items matched up, and its slots followed.
     invariant every at, pair in walked.pairs { at >= next or pair.is_matched(releases) }
 
     invariant every at, pair in walked.pairs {
@@ -328,7 +329,6 @@ fn Walk.relate(
       prove shows_at(releases.older, types.0, Depth { layers: depth }, subject)
       prove shows(releases.older, types.0, subject)
       id = @visit(subject, origin, exposure)
-      prove is_core(releases.older, types.0, depth)
       if is_in_slot { held = id }
     }
     :handle => return Relation { mismatch: mismatch else realignment }
