@@ -139,3 +139,64 @@ test "the report tells a handle from an opaque record that callers hold after al
       }
   })
 }
+
+const no_functions = "abicheck: old.h: no public functions"
+
+test "an old release with no public function is refused" with scenarios {
+  with_tool(() => {
+    older = each("", "struct point \{ int x; };\nstatic inline int one(void) \{ return 1; }\n")
+    newer = each(older, "struct point \{ long x; };\nint two(void);\n")
+    expect compare_texts(older, newer)
+      == CommandResult { exit_code: 2, stderr: "{no_functions}, so there's nothing to compare\n" }
+  })
+}
+
+test "an old release that's all system headers is refused, with a way out" with scenarios {
+  with_tool(() => {
+    older = """
+      # 1 "z.c"
+      # 1 "include/z.h" 1 3 4
+      struct stream \{ int avail; };
+      int inflate(struct stream *s);
+      # 2 "z.c" 2
+
+      """
+
+    expect compare_texts(older, "struct stream \{ long avail; };\nint inflate(struct stream *s);\n")
+      == CommandResult {
+        exit_code: 2,
+        stderr: "{no_functions}, since those in system headers don't count. To count the library's"
+          + " own, copy its headers to another folder, and name that with -I when you run `cc -E`\n",
+      }
+  })
+}
+
+test "a file that can't be used is reported before a lack of functions" with scenarios {
+  with_tool(() => {
+    expect compare_texts("", "thing g(void);") == CommandResult {
+      exit_code: 2,
+      stderr: "abicheck: new.h:1: expected a type, but found 'thing'\n",
+    }
+
+    expect run_command("compare old.h gone.h")
+      == CommandResult { exit_code: 2, stderr: "abicheck: gone.h: no such file or folder\n" }
+  })
+}
+
+test "a new release with no public function has removed each old one" with scenarios {
+  with_tool(() => {
+    expect compare_texts("int one(void);\n", "struct point \{ int x; };\n") == CommandResult {
+      exit_code: 1,
+      stdout: """
+        1. function one was removed (old.h:1)
+           function one
+             via one()
+             signature: int (void) -> absent
+
+        1 break from 1 root cause.
+        Compared 1 function, 0 records and 0 enums.
+
+        """,
+    }
+  })
+}
