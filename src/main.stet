@@ -57,6 +57,15 @@ fn compare_sources(old_file: cli.File, old_source: Str, new_file: cli.File, new_
     }
   }
 
+  // It's never 0 unless some public function of the old release was among what was compared.
+  claim if succeeds and result == 0 {
+    any compare.compare(compared, followed) returned _ {
+      any name, function in compared.older.functions {
+        compared.newer.functions.has(name) and walk.has_function(followed.pairs, function.type_id)
+      }
+    }
+  }
+
   older = parse_release(old_file, old_source)
   newer = parse_release(new_file, new_source)
 

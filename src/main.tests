@@ -200,3 +200,21 @@ test "a new release with no public function has removed each old one" with scena
     }
   })
 }
+
+test "a release is refused just if none of its functions is public" with scenarios {
+  with_tool(() => {
+    no_function: List<Text> = ["", "extern int (*hook)(void);", "typedef int call(void);"]
+    own = each(no_function + ["static int hidden(void);", "int shown(void);"])
+    theirs = each(no_function + ["static int helper(void);", "int puts(const char *);"])
+    source = "# 1 \"sys.h\" 1 3\n{theirs}\n# 2 \"lib.h\" 2\n{own}\n"
+    ran = compare_texts(source, source)
+    if own == "int shown(void);" {
+      expect ran
+        == CommandResult { stdout: "No breaks.\nCompared 1 function, 0 records and 0 enums.\n" }
+    } else {
+      expect (ran.exit_code, ran.stdout, ran.stderr.lines().size) == (2, "", 1)
+      expect ran.stderr.starts_with(no_functions)
+      expect ran.stderr.contains("system headers") == not no_function.has(theirs)
+    }
+  })
+}
