@@ -11,10 +11,6 @@
   starts from the public functions, so they're read but not compared.
 - **Is a new field that fits in old padding a break?** It's reported as one, since old programs
   don't fill it in.
-- **Should a library that's installed as system headers be refused?** Functions in what `cc -E` marks
-  as system headers aren't public. So an old release that's included from the system's folders, or
-  an empty file, passes with "No breaks" and "Compared 0 functions". It could exit with 2 instead,
-  though that wouldn't catch a library of which only some headers are there.
 - **Should types be compared behind something that's already broken?** Nothing is followed through a
   function or a field that was removed, a slot with another kind of type, or an unnamed parameter of
   a list whose length changed. That edit is reported and the exit code is 1, but a change behind it
@@ -33,6 +29,7 @@
 5. Every reported break has a real chain of types from a public function.
 6. Each break is listed once, under an edit that caused it.
 7. A declaration that the checker can't lay out is refused, and never guessed at.
+8. `compare` only exits with 0 if it compared at least one public function.
 
 ## Other rules
 **What breaks**
@@ -84,6 +81,9 @@
   opaque record, that may be a typedef of a pointer to it.
 
 **Input**
+- A file that can't be read or understood, old or new, is reported before an old release's lack of
+  public functions. That error says how to get a library's own counted if system headers have any
+  function, even a static one.
 - `f()` has no parameters, as in C23. A function goes by the first `__asm__` label that any of its
   declarations has. Its parameters' names and array lengths are those of its first declaration.
 - These are refused, since GCC doesn't always honor them: `aligned` together with `mode`, an aligned

@@ -29,7 +29,8 @@ Held only by handle, and free to change: struct canvas.
 ```
 
 Sizes and offsets are in bytes. The exit code is 0 if nothing breaks, 1 if something does, and 2 if
-a file can't be read or understood. `out/abicheck layout example/new.h` prints one release's layouts.
+a file can't be read or understood, or the old release has no public function.
+`out/abicheck layout example/new.h` prints one release's layouts.
 
 ## Writing a release
 A release is a file of C declarations: structs, unions, enums, typedefs and functions, with arrays,
@@ -45,8 +46,10 @@ are taken to allocate every other record.
 **Real headers.** Run a header with macros or includes through `cc -E` first, and keep the line
 markers, which tell the library's functions from the system's. The report's line numbers are then
 those of the preprocessed file. If the library's own headers are installed in a system folder, copy
-them out and use `-I`, or their functions are skipped. The report's count of functions shows whether
-they were found. To mark a handle there, use a macro that's `opaque` for this run and empty
+them out and use `-I`, or their functions are skipped. If that leaves the old release with none, it's
+refused. But a library of which only some headers are system headers can't be told from one that uses
+the system's, so their functions are skipped with no warning. The report's count of functions shows
+whether they were found. To mark a handle there, use a macro that's `opaque` for this run and empty
 otherwise. `#pragma pack`, vector, complex and atomic types, and unknown attributes are refused.
 
 ## What's proved, and what's tested
@@ -56,7 +59,8 @@ runs that finish, and rely on Stet's own library.
 **Proved**
 - **A release compared with itself has no findings.** The same text twice exits with 0, unless it's
   refused or the output can't be written.
-- **`compare` only exits with 0** if it compared the old text with the new one, and found nothing.
+- **`compare` only exits with 0** if it compared the old text with the new one, found nothing, and
+  compared at least one public function. Which functions are public is only tested.
 - **Handles.** A record is only compared if a chain leads to it that goes through no handle. A
   handle's old and new types match while its record keeps its name, whatever is in that record,
   unless a typedef realigns the pointer. That the report then says nothing of it is only tested, and

@@ -36,6 +36,21 @@ fn parse_release(file: cli.File, source: Str) -> Release {
   }
 }
 
+// An old release with no public function would pass against any new one.
+fn check_has_functions(file: cli.File, older: Release) {
+  claim fails == older.functions.is_empty()
+
+  if not older.functions.is_empty() { return }
+  explanation: Text = if older.has_system_functions {
+    "since those in system headers don't count. To count the library's own, copy its headers to"
+      + " another folder, and name that with -I when you run `cc -E`"
+  } else {
+    "so there's nothing to compare"
+  }
+
+  fail Unusable { message: "{file.text()}: no public functions, {explanation}" }
+}
+
 fn compare_files(old_file: cli.File, new_file: cli.File) -> u8 {
   compare_sources(old_file, read_source(old_file), new_file, read_source(new_file))
 }
@@ -68,6 +83,7 @@ fn compare_sources(old_file: cli.File, old_source: Str, new_file: cli.File, new_
 
   older = parse_release(old_file, old_source)
   newer = parse_release(new_file, new_source)
+  check_has_functions(old_file, older)
 
   releases = Releases { older, newer }
   walked = walk.walk(releases)

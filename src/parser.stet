@@ -77,7 +77,9 @@ fn Parser.parse_declaration(edit self) {
       if label is some(symbol) { _ = @labels.get_or_insert(name, symbol) }
 
       // This asks at the declaration's end, since it may begin with a system macro such as `bool`.
-      if not @lexer.is_in_system_header and not @static_functions.has(name) {
+      if @lexer.is_in_system_header {
+        @release.has_system_functions = true
+      } else if not @static_functions.has(name) {
         function = Function { type_id: declared.type_id, line: declared.line }
         declare_function(edit @functions, @release, name, function)
       }

@@ -143,6 +143,7 @@ pub type Release {
   pub records: List<Record> = [],
   pub enumerations: List<Enumeration> = [],
   pub functions: Map<Str, Function> = Map(),
+  pub has_system_functions: Bool = false,  // Those in system headers aren't among `functions`.
 }
   claim every entry in @types { entry.is_resolved_in(@types) }
 
