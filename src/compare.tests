@@ -678,3 +678,24 @@ test "padding before a packed anonymous member isn't a change of its packing" {
     "struct s: an unnamed member around or before field a changed | offset of a: 0 -> 1 | size: 4 -> 5",
   ]
 }
+
+// The new release also has an enum named extra, which no function reaches.
+fn check_move(older: Str, newer: Str, extra: Str) -> List<Text> {
+  check(
+    "enum mode \{ {older} }; void f(enum mode);",
+    "enum extra \{ {extra} }; enum mode \{ {newer} }; void f(enum mode);",
+  )
+}
+
+test "choices that count on from one that moved out are listed under its move" {
+  expect check_move("READ, WRITE, APPEND, SYNC", "READ, WRITE, SYNC", "APPEND = 8") == [
+    "enum mode: choice APPEND was moved to enum extra | value of APPEND: 2 -> 8 | value of SYNC: 3 -> 2",
+  ]
+}
+
+test "a choice that moves and keeps its value is renamed, dropped or removed" {
+  expect check_move("READ, WRITE, APPEND", "MODE_READ, WRITE, MODE_APPEND", "APPEND = 2") == []
+  expect check_move("A, B, M = B", "A, B", "M = 1") == []
+  expect check_move("A, M", "A", "M = 1")
+    == ["enum mode: choice M was removed | value of M: 1 -> absent"]
+}
