@@ -699,3 +699,37 @@ test "a choice that moves and keeps its value is renamed, dropped or removed" {
   expect check_move("A, M", "A", "M = 1")
     == ["enum mode: choice M was removed | value of M: 1 -> absent"]
 }
+
+type Home = mode | extra | nowhere
+
+// Each of the old choices and one new one goes to either enum or to neither. The other enum may
+// come first or last, and a function may reach it.
+test "wherever a choice's name gets another value, both values are given once" {
+  names: List<Text> = ["A", "B", "NEW", "C"]
+  homes = List.filled_by(names.size, _ => each(Home.all))
+  var mode: List<Text> = ["FIRST"], extra: List<Text> = ["OTHER"]
+  for at, name in names {
+    if homes[at] is :mode { mode.push(name) }
+    if homes[at] is :extra { extra.push(name) }
+  }
+
+  functions = each("void f(enum mode);", "void f(enum mode); void g(enum extra);")
+  order = each("MODE EXTRA", "EXTRA MODE")
+  older = order
+    .replace("MODE", "enum mode \{ FIRST, A, B, C };")
+    .replace("EXTRA", "enum extra \{ OTHER };")
+  newer = order
+    .replace("MODE", "enum mode \{ {mode.join(", ")} };")
+    .replace("EXTRA", "enum extra \{ {extra.join(", ")} };")
+  causes = check("{older} {functions}", "{newer} {functions}")
+
+  for (name, had) in [("A", 1), ("B", 2), ("C", 3)] {
+    has = mode.find(name) else extra.find(name) else continue
+    if has == had { continue }
+    [cause] = causes.filter(each => each.contains("value of {name}:"))
+      else panic("{name} isn't listed once in {causes}")
+    expect cause.split_text(" | ").has("value of {name}: {had} -> {has}")
+    expect cause.starts_with("enum mode: choice {name} was moved to enum extra |")
+      == extra.has(name)
+  }
+}

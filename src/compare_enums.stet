@@ -31,9 +31,7 @@ fn Comparison.compare_enums(
   kept_values = unchanged_values(pair, older, newer)
   for at, step in pair.steps {
     invariant @findings.has_breaks() or every i in 0..at {
-      if pair.steps[i].older() is some(own) {
-        measures.stays(own, walk.named_choices(older), walk.named_choices(newer))
-      }
+      if pair.steps[i].older() is some(own) { measures.keeps_choice(own, older, newer, @newer) }
     }
 
     invariant every i, other in pair.steps {

@@ -31,6 +31,7 @@ fn may_name_unedited(judgment: Judgment) -> Bool {
 }
 
 // Expects a break's cause to be true of the declaration at its line, and returns that declaration.
+// For a choice's move, it returns the enum that the choice left.
 fn check_cause(judgment: Judgment, found: Printed) -> Int {
   (older, newer) = (judgment.older.library, judgment.newer.library)
   (summary, some(place)) =
@@ -46,6 +47,16 @@ fn check_cause(judgment: Judgment, found: Printed) -> Int {
   }
 
   n = (place.cut(':').1?.to_int() else panic("a place has a line")) - first_line
+  if statement?.words().list() is some(["choice", name, "was", "moved", ..]) {
+    source = older.owner(name) else panic("a choice that moved was in the old release")
+    expect (title, statement)
+      == (older.title(source), "choice {name} was moved to {newer.title(n)}")
+    expect n != source and newer.owner(name) == n
+    expect judgment.older.values[name] != judgment.newer.values[name]
+    expect blaming.can_affect(older, source, site) or blaming.can_affect(older, n, site)
+    return source
+  }
+
   expect blaming.can_affect(older, n, site)
   if title == "{older.title(n)} was removed" {
     expect newer.definition(n) is :nothing
@@ -72,18 +83,24 @@ test "each root cause is an edit that was made, to a type that the break depends
   }
 }
 
-// Some single edits can't be told from several: those to unnamed members, and swaps of unnamed
-// parameters.
+// Some single edits can't be told from several: those to unnamed members, swaps of unnamed
+// parameters, and the move of a choice that keeps its value.
 fn may_look_like_several(judgment: Judgment, n: Int) -> Bool {
-  match (judgment.older.library.definition(n), judgment.newer.library.definition(n)) {
-    (:record(had), :record(has)) => blaming.has_other_unnamed(had.body, has.body)
-    (:function(had) | :callback(had), :function(has) | :callback(has)) => had.parameters.size
-        == has.parameters.size
-      and had.parameters.count(each => each.name.is_empty()) > 1
-    else => any _, declaration in judgment.older.library.declarations {
-      declaration.definition is :record(record) and blaming.has_named_padding(record.body)
-    }
+  has_moved_with_value = any name, value in judgment.older.values {
+    judgment.newer.values.get(name) == value
+      and judgment.newer.library.owner(name) != judgment.older.library.owner(name)
   }
+
+  has_moved_with_value
+    or match (judgment.older.library.definition(n), judgment.newer.library.definition(n)) {
+      (:record(had), :record(has)) => blaming.has_other_unnamed(had.body, has.body)
+      (:function(had) | :callback(had), :function(has) | :callback(has)) => had.parameters.size
+          == has.parameters.size
+        and had.parameters.count(each => each.name.is_empty()) > 1
+      else => any _, declaration in judgment.older.library.declarations {
+        declaration.definition is :record(record) and blaming.has_named_padding(record.body)
+      }
+    }
 }
 
 test "all that one edit breaks is under one root cause" (seed: u64) {

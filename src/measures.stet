@@ -1,5 +1,6 @@
 // The numbers that old programs rely on, and what it means to report one exactly.
 import ./matching { Item }
+import ./release { Enumeration, Release }
 import ./spelling
 import ./walk { Releases, Subject }
 
@@ -31,7 +32,8 @@ pub spec fn Change.is_exact(self, releases: Releases, subject: Subject) -> Bool 
       has = releases.newer.enumerations.get(Int(b)) else return false
       match @measure {
         :size => @older == had.scalar.size and @newer == has.scalar.size
-        :value(name) => @is_of_item(name, walk.named_choices(had), walk.named_choices(has))
+        :value(name) =>
+          @is_of_choice(name, walk.named_choices(had), walk.named_choices(has), releases.newer)
         :alignment | :offset(_) => false
       }
     }
@@ -42,6 +44,24 @@ pub spec fn Change.is_exact(self, releases: Releases, subject: Subject) -> Bool 
 pub spec fn Change.is_of_item(self, name: Str, older: [Item], newer: [Item]) -> Bool {
   not matching.has_distinct_names(older)
     or (gives(older, name, @older) and gives(newer, name, @newer))
+}
+
+// A choice that has left its enum has the value that another one gives it. It's only absent if the
+// new release hasn't renumbered it.
+pub spec fn Change.is_of_choice(
+  self,
+  name: Str,
+  older: [Item],
+  newer: [Item],
+  new_release: Release,
+) -> Bool {
+  if not matching.has_distinct_names(older) { return true }
+  had = @older else return false
+  gives(older, name, had) and match @newer {
+    some(has) => gives(newer, name, has)
+      or (not matching.has_name(newer, name) and new_release.gives_choice(name, has))
+    none => not matching.has_name(newer, name) and not new_release.renumbers(name, had)
+  }
 }
 
 pub spec fn gives(items: [Item], name: Str, number: i128?) -> Bool {
@@ -65,10 +85,16 @@ pub spec fn keeps_numbers(releases: Releases, subject: Subject) -> Bool {
     :enumeration(a, b) => releases.older.enumerations.get(Int(a)) is some(had)
       and releases.newer.enumerations.get(Int(b)) is some(has)
       and had.scalar.size == has.scalar.size
-      and every at in 0..had.choices.size {
-        stays(at, walk.named_choices(had), walk.named_choices(has))
-      }
+      and every at in 0..had.choices.size { keeps_choice(at, had, has, releases.newer) }
   }
+}
+
+// An old choice stays in its enum's successor, and no enum at all gives its name another value.
+pub spec fn keeps_choice(at: Int, had: Enumeration, has: Enumeration, newer: Release) -> Bool {
+  choice = had.choices.get(at) else return false
+  stays(at, walk.named_choices(had), walk.named_choices(has))
+    and not (matching.has_distinct_names(walk.named_choices(had))
+      and newer.renumbers(choice.name, choice.value))
 }
 
 // The new item of this old one's name has its number. If the name is gone, another item has it.

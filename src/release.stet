@@ -308,6 +308,24 @@ pub fn Release.type_names(self) -> Set<Str> {
   names
 }
 
+// Whether any enum has a choice of this name.
+pub spec fn Release.has_choice(self, name: Str) -> Bool {
+  any enumeration in @enumerations {
+    any choice in enumeration.choices { choice.name == name }
+  }
+}
+
+pub spec fn Release.gives_choice(self, name: Str, value: i128) -> Bool {
+  any enumeration in @enumerations {
+    any choice in enumeration.choices { choice.name == name and choice.value == value }
+  }
+}
+
+// Whether this release gives a name some other value than this, in whichever enum.
+pub spec fn Release.renumbers(self, name: Str, value: i128) -> Bool {
+  @has_choice(name) and not @gives_choice(name, value)
+}
+
 // The enum that declares each choice.
 pub fn Release.choice_owners(self) -> Map<Str, EnumerationId> {
   var owners = Map<Str, EnumerationId>()

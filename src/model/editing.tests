@@ -1,9 +1,10 @@
 // Makes random edits to a modeled library, of every kind that a maintainer might.
 import ./compiling
 import ./generating { Generator }
-import ./library { Body, Declaration, Enum, Field, Library, Signature }
+import ./library { Body, Choice, Declaration, Enum, Field, Library, Signature }
 
-// Returns a library after some edits, and the declaration that each was in.
+// Returns a library after some edits, and the declaration that each was in. A choice's move is in
+// the enum that it left.
 pub fn edited(older: Library, edit generator: Generator, count: Int) -> (Library, List<Int>) {
   var newer = copy older, places = List<Int>()
   for _ in 0..count { places.push(edit_library(edit newer, edit generator)) }
@@ -15,7 +16,12 @@ fn edit_library(edit library: Library, edit generator: Generator) -> Int {
   loop {
     var candidate = copy library
     n = generator.below(library.declarations.size)
-    edit_declaration(edit candidate.declarations[n], edit generator, n)
+    if library.definition(n) is :enum(_) and generator.one_in(4) {
+      move_choice(edit candidate, edit generator, n)
+    } else {
+      edit_declaration(edit candidate.declarations[n], edit generator, n)
+    }
+
     if candidate != library and compiling.compile(candidate) is not none {
       library = candidate
       return n
@@ -93,6 +99,24 @@ fn edit_enum(edit enum: Enum, edit generator: Generator) {
     4 => enum.is_packed = not enum.is_packed
     else => enum.choices.insert(at + generator.below(2), generator.choice())
   }
+}
+
+// Moves one of enum n's choices to the other enum. A new choice may take its place.
+fn move_choice(edit library: Library, edit generator: Generator, n: Int) {
+  other = 1 - n
+  (:enum(from), :enum(to)) = (library.definition(n), library.definition(other))
+    else panic("a library begins with its two enums")
+  var source = copy from, target = copy to
+  at = generator.below(source.choices.size)
+  var choice = source.choices.remove(at)
+  if generator.one_in(2) {
+    source.choices.insert(at, Choice { ..choice, name: generator.name("C") })
+  }
+
+  if generator.one_in(2) { choice.value = generator.value() }
+  target.choices.insert(generator.below(target.choices.size + 1), choice)
+  library.declarations[n].definition = :enum(source)
+  library.declarations[other].definition = :enum(target)
 }
 
 fn edit_signature(edit signature: Signature, edit generator: Generator, n: Int) {

@@ -86,9 +86,24 @@ fn partners(older: [(Text, Text)], newer: [(Text, Text)]) -> List<Int?> {
 fn Judgment.judge_enums(edit self, site: Reached, had: Enum, has: Enum) {
   older = had.choices.map(choice => (choice.name, "{@older.values[choice.name]}"))
   newer = has.choices.map(choice => (choice.name, "{@newer.values[choice.name]}"))
-  matched = partners(older, newer)
-  successors: List<Text> =
-    List.filled_by(older.size, at => matched.find(at).map(later => newer[later].1) else absent)
+
+  // A name that any enum gives another value was renumbered, so no other choice is its new name.
+  renumbered: List<Text?> = had.choices.map(choice => match @newer.values.get(choice.name) {
+    some(value) if value != @older.values[choice.name] => some("{value}")
+    else => none
+  })
+
+  places: List<(Text, Text)> = List.filled_by(older.size, at => if renumbered[at] is none {
+    older[at]
+  } else {
+    (older[at].0, "nowhere")
+  })
+
+  matched = partners(places, newer)
+  successors: List<Text> = List.filled_by(
+    older.size,
+    at => renumbered[at] else matched.find(at).map(later => newer[later].1) else absent,
+  )
   for at, (name, value) in older {
     has_synonym = any other, choice in older { choice.1 == value and successors[other] == value }
     if successors[at] == absent and has_synonym { continue }
@@ -365,11 +380,11 @@ fn Judgment.is_same_core(edit self, site: Reached, had: Type, has: Type, use: Us
     (:number(x), :named(y)) => is_integer_like(@newer, y, x)
     (:named(x), :number(y)) => {
       :enum(enum) = @older.library.definition(x) else return false
-      is_kept = enum.choices.any(choice => @newer.values.has(choice.name))
-      is_kept
+      owners = enum.choices.filter_map(choice => @newer.library.owner(choice.name))
+      owners.first() is some(successor)
         and is_integer_like(@older, x, y)
-        and is_integer_like(@newer, x, y)
-        and @reach(site, x, x)
+        and is_integer_like(@newer, successor, y)
+        and @reach(site, x, successor)
     }
     (:named(x), :named(y)) => {
       (old_name, new_name) =

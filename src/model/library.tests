@@ -74,6 +74,13 @@ pub fn Library.record_of(self, type: Type) -> Int? {
   if @resolve(type) is :named(n) and @definition(n) is :record(_) { n } else { none }
 }
 
+// The position of the enum that has a choice of this name.
+pub fn Library.owner(self, name: Str) -> Int? {
+  @declarations.find_where(
+    each => each.definition is :enum(enum) and enum.choices.any(choice => choice.name == name)
+  )
+}
+
 // The first line declares every record, and then each declaration has a line of its own.
 pub const first_line = 2
 
