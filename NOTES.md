@@ -30,11 +30,17 @@
 6. Each break is listed once, under an edit that caused it.
 7. A declaration that the checker can't lay out is refused, and never guessed at.
 8. `compare` only exits with 0 if it compared at least one public function.
+9. If a compared enum had a choice, and the new release gives that name another value in any enum,
+   I'm told both values.
 
 ## Other rules
 **What breaks**
 - Fields, choices and parameters are matched by name. Of the rest, two with the same offset and
   width, value or position are one that was renamed, which breaks nothing.
+- A choice that left a compared enum, and has another value in some other enum, was renumbered. It's
+  neither renamed nor a dropped synonym. That other enum needn't be reached, and doesn't count as
+  compared because of this. A choice that moves and keeps its value is judged as if its name were
+  gone, and as a new choice in its new enum.
 - New functions break nothing, and nor does dropping a synonym of a kept choice. Nor do new choices,
   unless they renumber others or change their enum's size or sign.
 - A union may gain a member, unless that changes its size, its alignment or the registers that it's
@@ -52,7 +58,7 @@
 - Pointers to `void` and to any kind of `char` are interchangeable. So are `void *` and a handle.
 - An array parameter is a pointer, but it breaks if both releases give it a length and those differ.
 - An integer may become an enum of its size. The reverse is allowed if the choices are still
-  declared, all in one enum.
+  declared, all in one enum. It's compared with the enum that has the first of them that's left.
 - A public function that returned `void` may return a number or a pointer, other than a `long
   double`. A callback may not.
 - A record or an enum may be renamed, and is then compared by its contents. If both releases declare
@@ -66,10 +72,13 @@
 **The report**
 - If several edits add up to one break, it's listed under the nearest one before it. A change of
   registers is listed under the first edit to the record.
+- Each choice that's renumbered by a move to another enum is a root cause, at its new line. Under it
+  are the later choices that now count differently, in either enum, and what's worked out from it.
+  New choices that stand where it was are only blamed for a later value that rose.
 - One edit to an unnamed member, such as making a union of an anonymous struct, may be listed as
   several causes. So may a swap of unnamed parameters, or an edit to a typedef that several public
-  functions are declared by. An unnamed bit-field whose typedef or enum changed is listed as a change
-  of padding.
+  functions are declared by, or the move of a choice that keeps its value. An unnamed bit-field whose
+  typedef or enum changed is listed as a change of padding.
 - If a typedef is both renamed and changed, each use is a root cause of its own. So is each
   difference between a callback or a renamed type and the one that took its place.
 - A length, a named bit-field's width or a value that's worked out from a choice is traced to the

@@ -67,8 +67,9 @@ runs that finish, and rely on Stet's own library.
   so are pointers to handles and arrays of them.
 - **Exact numbers.** Each size or alignment that's reported of a record or an enum is the one in its
   release. So is each offset and choice's value, going by the name, and it's only `absent` where
-  there's no such name. Changes of type, of parameters, of registers, of a bit-field's sign and of a
-  typedef's alignment are only tested.
+  the type has no such name. A choice that left its enum is given a value that another enum gives it,
+  and is never `absent` if that's a new one. Changes of type, of parameters, of registers, of a
+  bit-field's sign and of a typedef's alignment are only tested.
 - **Real chains.** Each type that's compared has a chain from a public function, in which each link
   is a parameter, a result or a field that leads to the next in the old release. That it's a
   shortest one, and is spelled rightly, is only tested.
@@ -76,8 +77,9 @@ runs that finish, and rely on Stet's own library.
   and callback that they lead to was compared, however deep, except through handles and reserved
   fields. Each record and enum has its old size, and each record its old alignment. Each choice, and
   each field that isn't reserved, has its old value or offset, or its name is gone and another has
-  that number. Which new type an old one is compared with is only tested. So are which new fields
-  break, which fields count as reserved, and that *every* break is listed once there's one.
+  that number. No enum of the new release, reached or not, gives one of those choices another value.
+  Which new type an old one is compared with is only tested. So are which new fields break, which
+  fields count as reserved, and that *every* break is listed once there's one.
 - **Tracing doesn't get stuck.** A renumbered choice or a resized enum always has a cause, a record
   that's compared is defined in the old release, and each link of a chain belongs to its type. So the
   panics for those cases can't be reached. That it's the right cause is only tested.
@@ -87,8 +89,8 @@ runs that finish, and rely on Stet's own library.
   strictest that's asked for, and its size is the least multiple of that which holds everything. A
   record isn't refused as too large if it would fit with the most padding that it could need.
 
-The claims about offsets and choices' values suppose that no two fields or choices of an old type
-have one name. That the parser refuses those is only tested.
+The claims about offsets and choices' values suppose that no two fields of an old record, and no two
+choices of a release, have one name. That the parser refuses those is only tested.
 
 **Checked on every run:** indexes, arithmetic, that a break's old and new texts differ, that an
 enum's new sign has a cause, and a few assumptions about what the parser built, as that a function
@@ -101,8 +103,9 @@ has a signature and a field has a size. If one failed, the command would stop wi
   with qualifiers.
 - Listings and printed reports are compared with the plain model in src/model, on generated libraries
   and edits. Those have recursive types, bit-fields, anonymous members, attributes, typedefs,
-  callbacks, explicit values, reserved fields, undefined records and results. The list of breaks has
-  to match exactly, and so do the closing lines. Each chain has to be real and shortest.
+  callbacks, explicit values, choices that move to another enum, reserved fields, undefined records
+  and results. The list of breaks has to match exactly, and so do the closing lines. Each chain has
+  to be real and shortest.
 - Each root cause has to be true of the declaration that it names, and the break has to depend on
   that. One edit has to give one cause. These two tests skip renamed types, and the edits that
   NOTES.md says may be listed otherwise. Which of several edits to one type gets the blame has only

@@ -2,6 +2,7 @@
 part compare_enums, compare_moves, compare_records, compare_signatures
 
 import ./chains
+import ./choices { ChoiceIndex }
 import ./constant
 import ./drift { Drift, Span }
 import ./layout { Member }
@@ -29,6 +30,7 @@ type Comparison {
   older: read Release,
   newer: read Release,
   pairs: [Pair],
+  new_choices: read ChoiceIndex,
   old_classifier: Classifier,
   new_classifier: Classifier,
   findings: Findings,
@@ -53,6 +55,7 @@ pub fn compare(releases: Releases, walked: Walk) -> List<Cause> {
   proved require walk.has_real_chains(releases.older, walked.pairs)
   proved require walk.are_matched(releases, walked.pairs)
   proved require walk.is_complete(releases, walked.pairs)
+  proved require walked.new_choices.is_of(releases.newer)
   claim if releases.are_same() and walked.is_unchanged() { result.is_empty() }
 
   // If nothing is found, then the pairs have every public function and all that those expose,
@@ -69,12 +72,14 @@ pub fn compare(releases: Releases, walked: Walk) -> List<Cause> {
     older,
     newer,
     pairs: walked.pairs,
+    new_choices: walked.new_choices,
     old_classifier: Classifier.new(older),
     new_classifier: Classifier.new(newer),
     findings: Findings.new(),
     blames,
   }
 
+  moved = comparison.blame_moved_choices()
   order = dependency_order(older, walked)
   for done, id in order {
     invariant comparison.findings.has_breaks() or every earlier in order[..done] {
@@ -86,7 +91,7 @@ pub fn compare(releases: Releases, walked: Walk) -> List<Cause> {
     pair = walked.pairs[id]
     blame = match pair.subject {
       :enumeration(a, b) =>
-        comparison.compare_enums(id, pair, older.enumerations[a], newer.enumerations[b])
+        comparison.compare_enums(id, pair, older.enumerations[a], newer.enumerations[b], moved)
       :record(a, b) => comparison.compare_records(id, pair, older.records[a], newer.records[b])
       :signature(a, b) => {
         comparison.compare_signatures(id, pair, older.signature(a), newer.signature(b))
@@ -137,13 +142,15 @@ spec fn Comparison.is_at(self, site: PairId, pair: Pair) -> Bool {
 }
 
 // Returns a cause for each step that adds or removes an item. Neighbors that were added or removed
-// together are one edit. The two functions give an item's name and line.
+// together are one edit, apart from those with a `known_cause`. The other two functions give an
+// item's name and line.
 fn Comparison.blame_runs(
   edit self,
   pair: Pair,
   noun: Str,
   old_item: fn(Size) -> (Str, Int),
   new_item: fn(Size) -> (Str, Int),
+  known_cause: fn(Step) -> CauseId?,
 ) -> List<CauseId?> {
   claim @has_more_than(old self)
   claim result.size == pair.steps.size
@@ -153,7 +160,7 @@ fn Comparison.blame_runs(
   }
 
   var causes = List<CauseId?>()
-  runs = pair.steps.chunks_by(step => (step is :added(_), step is :removed(_)))
+  runs = pair.steps.chunks_by(step => (step is :added(_), step is :removed(_), known_cause(step)))
   for done, run in runs {
     invariant causes.size + runs[done..].flat_map(rest => rest).size == pair.steps.size
     invariant pair.steps[causes.size..] == runs[done..].flat_map(rest => rest)
@@ -163,6 +170,7 @@ fn Comparison.blame_runs(
     prove every step in run { (step is :kept(_)) == (run[0] is :kept(_)) }
     cause: CauseId? = match run[0] {
       :kept(_) => none
+      _ if known_cause(run[0]) is some(known) => known
       :removed(first) => {
         names = List.filled_by(run.size, at => old_item(first + at).0)
         @findings.add_cause(

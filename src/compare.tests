@@ -733,3 +733,57 @@ test "wherever a choice's name gets another value, both values are given once" {
       == extra.has(name)
   }
 }
+
+test "a move is parted from the edits beside it" {
+  expect check_move("A, X, M, Y, Z", "A", "M = 8") == [
+    "enum mode: choice M was moved to enum extra | value of M: 2 -> 8",
+    "enum mode: choice X was removed | value of X: 1 -> absent",
+    "enum mode: choices Y, Z were removed | value of Y: 3 -> absent | value of Z: 4 -> absent",
+  ]
+  expect check_move("A, M, B", "A, X, Y, B", "M = 8") == [
+    "enum mode: choice M was moved to enum extra | value of M: 1 -> 8",
+    "enum mode: choices X, Y were added | value of B: 2 -> 3",
+  ]
+  expect check_move("A, M, SAME = M", "A, RENAMED", "M = 8")
+    == ["enum mode: choice M was moved to enum extra | value of M: 1 -> 8"]
+}
+
+test "a new choice that takes back part of a move isn't blamed for the rest" {
+  expect check_move("A, M, N, B", "A, X, B", "M = 8, N") == [
+    "enum mode: choice M was moved to enum extra | value of M: 1 -> 8",
+    "enum mode: choice N was moved to enum extra | value of N: 2 -> 9 | value of B: 3 -> 2",
+  ]
+}
+
+test "values and sizes that follow from a choice are listed under its move" {
+  expect check_move("A, M, B = M + 1", "B = M + 1, A = 0", "M = 8")
+    == ["enum mode: choice M was moved to enum extra | value of B: 2 -> 9 | value of M: 1 -> 8"]
+  expect check_move("A, M = 1L << 32", "A", "M = 8")
+    == ["enum mode: choice M was moved to enum extra | value of M: 4294967296 -> 8 | size: 8 -> 4"]
+
+  rest =
+    "enum next \{ N = M + 1 }; struct s \{ int x : M; }; void f(enum mode, enum next, struct s *);"
+  expect check("enum mode \{ A, M }; {rest}", "enum mode \{ A }; enum \{ M = 3 }; {rest}") == [
+    "enum mode: choice M was moved to unnamed enum | value of M: 1 -> 3 | value of N: 2 -> 4"
+      + " | type of field x: int:1 -> int:3",
+  ]
+}
+
+test "choices that a move pushes along in its new enum are listed under it" {
+  rest = "void f(enum mode, enum extra);"
+  expect check(
+    "enum extra \{ P, Q }; enum mode \{ A, B, M }; {rest}",
+    "enum extra \{ P, M, Q }; enum mode \{ A, B }; {rest}",
+  ) == ["enum mode: choice M was moved to enum extra | value of Q: 1 -> 2 | value of M: 2 -> 1"]
+}
+
+test "a move names its enums as the rest of the report does, and is one cause" {
+  expect check(
+    "typedef enum \{ A, M } mode_t; void f(mode_t);",
+    "enum kind \{ A }; typedef enum \{ M = 8 } extra_t; void f(enum kind);",
+  ) == ["enum mode_t (now enum kind): choice M was moved to enum extra_t | value of M: 1 -> 8"]
+  expect check(
+    "enum e \{ A, M }; void f(enum e); void g(enum e);",
+    "enum e \{ A }; enum other \{ B }; enum extra \{ M = 8 }; void f(enum e); void g(enum other);",
+  ) == ["enum e: choice M was moved to enum extra | value of M: 1 -> 8 | value of M: 1 -> 8"]
+}

@@ -1,12 +1,41 @@
 // Renumbered choices, and enums that changed size.
 part of compare
 
+// Returns a cause for each choice that left a compared enum, and has another value in its new one.
+// This comes before any enum is compared, since a move can renumber others in both.
+fn Comparison.blame_moved_choices(edit self) -> Map<Str, CauseId> {
+  claim if (old self).is_quiet() { @is_quiet() }
+
+  var moved = Map<Str, CauseId>()
+  for pair in @pairs {
+    :enumeration(id, _) = pair.subject else continue
+    for step in pair.steps {
+      :removed(at) = step else continue
+      choice = @older.enumerations[id].choices[at]
+      found = @new_choices.find_renumbered(choice) else continue
+      if moved.has(choice.name) { continue }  // An old enum may be in several pairs.
+
+      target = @newer.enumerations[found.owner].title()
+      cause = @findings.add_cause(
+        "{@title(pair)}: choice {choice.name} was moved to {target}",
+        :new_line(found.line),
+      )
+
+      moved[choice.name] = cause
+      @renumbered[choice.name] = cause
+    }
+  }
+
+  moved
+}
+
 fn Comparison.compare_enums(
   edit self,
   site: PairId,
   pair: Pair,
   older: Enumeration,
   newer: Enumeration,
+  moved: Map<Str, CauseId>,
 ) -> Blame {
   from older, newer
   proved require @is_at(site, pair)
@@ -15,7 +44,7 @@ fn Comparison.compare_enums(
     and identical(had, older)
     and @newer.enumerations.get(Int(b)) is some(has)
     and identical(has, newer)
-  proved require matching.all_count_on(pair.steps)
+  proved require matching.all_count_on(pair.steps) and @new_choices.is_of(@newer)
   claim @has_more_than(old self)
   claim @findings.has_breaks() or is_intact(@releases(), @pairs, pair.subject)
   claim if (old self).is_quiet() and pair.is_unchanged() and identical(older, newer) { @is_quiet() }
@@ -26,6 +55,11 @@ fn Comparison.compare_enums(
     "choice",
     at => (older.choices[at].name, older.choices[at].line),
     at => (newer.choices[at].name, newer.choices[at].line),
+    step => match step {
+      :removed(at) => moved.get(older.choices[at].name)
+      :added(at) => moved.get(newer.choices[at].name)
+      :kept(_) => none
+    },
   )
   var reordering: CauseId? = none
   kept_values = unchanged_values(pair, older, newer)
@@ -44,7 +78,9 @@ fn Comparison.compare_enums(
 
     if step is :removed(gone) and causes[at] is some(cause) {
       choice = older.choices[gone]
-      if not kept_values.has(choice.value) {
+      if @new_choices.find_renumbered(choice) is some(found) {
+        @add_change(cause, site, :value(choice.name), choice.value, found.value)
+      } else if not kept_values.has(choice.value) {
         @add_change(cause, site, :value(choice.name), choice.value, none)
       }
     }
@@ -60,7 +96,14 @@ fn Comparison.compare_enums(
         :new_line(has.line),
       )
     } else if kept.is_in_order {
-      causes[at - 1] else ruled_out("a choice that counts on from an unchanged one is unchanged")
+      departure = if has.value < had.value {
+        find_departure(pair.steps[..at], older, moved)
+      } else {
+        none
+      }
+
+      causes[departure else (at - 1)]
+        else ruled_out("a choice that counts on from an unchanged one is unchanged")
     } else {
       @findings.add_cause_once(
         edit reordering,
@@ -83,6 +126,24 @@ fn Comparison.compare_enums(
   if older.scalar.size == newer.scalar.size { return Blame { sign: cause } }
   @add_change(cause, site, :size, older.scalar.size, newer.scalar.size)
   Blame { size: cause, alignment: cause, sign: cause, contents: cause }
+}
+
+// New choices that only fill some of the room which a move has left aren't why the next one's value
+// fell. So if a choice has moved out since the last kept step, this finds the last one that left.
+fn find_departure(steps: [Step], older: Enumeration, moved: Map<Str, CauseId>) -> Size? {
+  claim if result is some(at) { at < steps.size and steps[at] is :removed(_) }
+
+  var last: Size? = none
+  for at, step in reverse steps {
+    invariant if last is some(i) { i < steps.size and steps[i] is :removed(_) }
+
+    if step is :kept(_) { break }
+    :removed(gone) = step else continue
+    last = last else at
+    if moved.has(older.choices[gone].name) { return last }
+  }
+
+  none
 }
 
 spec fn keeps_value(kept: Kept, older: Enumeration, newer: Enumeration) -> Bool {

@@ -154,6 +154,7 @@ fn Comparison.compare_fields(edit self, bodies: Bodies) -> List<Blame> {
     "field",
     at => (older.fields[at].name, older.fields[at].line),
     at => (newer.fields[at].name, newer.fields[at].line),
+    _ => none,
   )
 
   if runs.any(run => run is not none) { @report_added_and_removed(bodies, runs) }

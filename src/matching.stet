@@ -3,6 +3,8 @@
 // `place` is where a compiled program finds the item, such as a field's offset and width.
 pub data Item { name: Str?, place: (i128, Int) }
 
+pub fn Item.is_among(self, names: Set<Str>) -> Bool { @name is some(name) and names.has(name) }
+
 // `is_in_order` says that it follows the same kept item in both releases.
 pub data Kept { older: Size, newer: Size, is_in_order: Bool }
 
@@ -60,6 +62,15 @@ pub spec fn Step.is_true(self, older: [Item], newer: [Item]) -> Bool {
   }
 }
 
+// Whether this step gives a new name to an old item that has one of these names.
+pub spec fn Step.renames_any(self, older: [Item], newer: [Item], names: Set<Str>) -> Bool {
+  self is :kept(kept)
+    and older.get(kept.older) is some(had)
+    and newer.get(kept.newer) is some(has)
+    and had.name != has.name
+    and had.is_among(names)
+}
+
 // The parser refuses two items of one name, so nothing is claimed of those.
 pub spec fn is_matching(steps: [Step], older: [Item], newer: [Item]) -> Bool {
   not has_distinct_names(older) or every step in steps { step.is_true(older, newer) }
@@ -75,9 +86,10 @@ pub spec fn covers(steps: [Step], old_count: Int) -> Bool {
 }
 
 // Matches items by name. Of those that are left, two in the same place are one that was renamed,
-// since a compiled program has no names. The steps are in the new order, with each removal right
-// after the item that it used to follow.
-pub fn match_up(older: [Item], newer: [Item]) -> List<Step> {
+// since a compiled program has no names, unless the old one is known to have `moved` to another
+// list. The steps are in the new order, with each removal right after the item that it used to
+// follow.
+pub fn match_up(older: [Item], newer: [Item], moved: Set<Str> = Set()) -> List<Step> {
   // A list that hasn't changed has nothing added, removed or out of order.
   claim if older == newer {
     result.size == older.size and every at, step in result {
@@ -88,6 +100,7 @@ pub fn match_up(older: [Item], newer: [Item]) -> List<Step> {
   claim all_count_on(result)
   claim is_matching(result, older, newer)
   claim covers(result, older.size)
+  claim every step in result { not step.renames_any(older, newer, moved) }
 
   if older.size == newer.size and every at, item in older { item.name == newer[at].name } {
     steps =
@@ -96,7 +109,7 @@ pub fn match_up(older: [Item], newer: [Item]) -> List<Step> {
     return steps
   }
 
-  partners = find_partners(older, newer)
+  partners = find_partners(older, newer, moved)
   var is_kept = List.filled(older.size, false), steps = List<Step>()
   for done, partner in partners {
     invariant every i in 0..older.size {
@@ -156,7 +169,7 @@ spec fn is_namesake(older: [Item], item: Item, partner: Size?) -> Bool {
 }
 
 // Returns the position among the old items of each new one that was kept.
-fn find_partners(older: [Item], newer: [Item]) -> List<Size?> {
+fn find_partners(older: [Item], newer: [Item], moved: Set<Str>) -> List<Size?> {
   claim result.size == newer.size
   claim every j, item in newer {
     if has_name(older, item.name) { is_namesake(older, item, result[j]) }
@@ -167,6 +180,7 @@ fn find_partners(older: [Item], newer: [Item]) -> List<Size?> {
       i < older.size
         and (older[i].name == item.name
           or (older[i].place == item.place
+            and not older[i].is_among(moved)
             and (not has_distinct_names(older) or not has_name(newer, older[i].name))))
     }
   }
@@ -210,18 +224,25 @@ fn find_partners(older: [Item], newer: [Item]) -> List<Size?> {
   for at, item in reverse older {
     invariant every place, left in by_place {
       every i in left {
-        i < older.size and older[i].place == place and not is_taken[i]
+        i < older.size
+          and older[i].place == place
+          and not is_taken[i]
+          and not older[i].is_among(moved)
       }
     }
 
-    if not is_taken[at] { by_place.get_or_insert(item.place, []).push(at) }
+    if is_taken[at] or item.is_among(moved) { continue }
+    by_place.get_or_insert(item.place, []).push(at)
   }
 
   for at, item in newer {
     invariant partners.size == newer.size
     invariant every place, left in by_place {
       every i in left {
-        i < older.size and older[i].place == place and not is_taken[i]
+        i < older.size
+          and older[i].place == place
+          and not is_taken[i]
+          and not older[i].is_among(moved)
       }
     }
 
@@ -229,7 +250,10 @@ fn find_partners(older: [Item], newer: [Item]) -> List<Size?> {
       if has_name(older, newer[j].name) {
         is_namesake(older, newer[j], partners[j])
       } else if partners[j] is some(i) {
-        i < older.size and older[i].place == newer[j].place and not is_taken[i]
+        i < older.size
+          and older[i].place == newer[j].place
+          and not is_taken[i]
+          and not older[i].is_among(moved)
       }
     }
 

@@ -326,16 +326,6 @@ pub spec fn Release.renumbers(self, name: Str, value: i128) -> Bool {
   @has_choice(name) and not @gives_choice(name, value)
 }
 
-// The enum that declares each choice.
-pub fn Release.choice_owners(self) -> Map<Str, EnumerationId> {
-  var owners = Map<Str, EnumerationId>()
-  for id: EnumerationId, enumeration in @enumerations {
-    for choice in enumeration.choices { owners[choice.name] = id }
-  }
-
-  owners
-}
-
 // Whether callers who only have a pointer to this record know nothing of its layout.
 pub fn Record.is_opaque(self) -> Bool { @is_marked_opaque or @body is none }
 

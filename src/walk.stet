@@ -4,6 +4,7 @@
 // each pair once, so it ends on recursive types, and each pair's chain is a shortest one.
 part walk_rules
 
+import ./choices { ChoiceIndex }
 import ./matching { Item, Step }
 import ./release { Body, Enumeration, EnumerationId, RecordId, Release, Signature, TypeId }
 
@@ -49,11 +50,11 @@ pub data Pair {
 pub type Walk {
   pub readonly pairs: List<Pair> = [],
   pub readonly handles: Set<RecordId> = Set(),
+  pub readonly new_choices: ChoiceIndex,
   seen: Map<Subject, PairId> = Map(),
   old_names: Set<Str>,
   new_names: Set<Str>,
   renamed_handles: Map<RecordId, RecordId> = Map(),
-  new_choices: Map<Str, EnumerationId>,
 }
   claim every pair in @pairs { matching.all_count_on(pair.steps) }
   claim every subject, id in @seen { @pairs.get(Int(id))?.subject == subject }
@@ -65,11 +66,12 @@ pub fn walk(releases: Releases) -> Walk {
   claim has_real_chains(releases.older, result.pairs)
   claim are_matched(releases, result.pairs)
   claim is_complete(releases, result.pairs)
+  claim result.new_choices.is_of(releases.newer)
 
   var walked = Walk {
     old_names: releases.older.type_names(),
     new_names: releases.newer.type_names(),
-    new_choices: releases.newer.choice_owners(),
+    new_choices: ChoiceIndex.new(releases.newer),
   }
 
   for name, function in releases.older.functions {
@@ -122,6 +124,7 @@ pub fn Walk.stopped_early(self, releases: Releases) -> Bool {
 fn Walk.expand(edit self, releases: Releases, id: PairId) {
   from releases
   proved require has_real_chains(releases.older, @pairs)
+  proved require @new_choices.is_of(releases.newer)
   claim has_real_chains(releases.older, @pairs) and expands_only(@pairs, old @pairs, id)
   claim @pairs[id].is_matched(releases) and @pairs[id].is_expanded(releases, @pairs)
   claim if releases.are_same() and (old self).is_unchanged() { @is_unchanged() }
@@ -133,11 +136,36 @@ fn Walk.expand(edit self, releases: Releases, id: PairId) {
         and newer.records[b].body is some(new_body) {
       @expand_bodies(releases, id, old_body, new_body)
     }
-    :enumeration(a, b) => {
-      old_items = choice_items(older.enumerations[a])
-      @pairs[id].steps = matching.match_up(old_items, choice_items(newer.enumerations[b]))
+    :enumeration(a, b) => @pairs[id].steps = @match_choices(older.enumerations[a], newer, b)
+  }
+}
+
+// A choice that has another value in some other enum wasn't renamed, whatever took its place.
+fn Walk.match_choices(self, had: Enumeration, newer: Release, id: EnumerationId) -> List<Step> {
+  proved require @new_choices.is_of(newer)
+  claim matching.all_count_on(result)
+  claim newer.enumerations.get(Int(id)) is some(has)
+    and matches(result, named_choices(had), named_choices(has))
+    and every step in result { not hides_move(step, had, has, newer) }
+  claim if identical(had, newer.enumerations[id]) {
+    every step in result { step is :kept(kept) and kept.older == kept.newer }
+  }
+
+  has = newer.enumerations[id]
+  var moved = Set<Str>()
+  for done, choice in had.choices {
+    invariant every earlier in had.choices[..done] {
+      moved.has(earlier.name)
+        or matching.has_name(named_choices(has), earlier.name)
+        or not newer.renumbers(earlier.name, earlier.value)
+    }
+
+    if @new_choices.find_renumbered(choice) is some(found) and found.owner != id {
+      moved.add(choice.name)
     }
   }
+
+  matching.match_up(choice_items(had), choice_items(has), moved)
 }
 
 fn choice_items(enumeration: Enumeration) -> List<Item> {
@@ -496,7 +524,7 @@ fn Walk.pair_enum_with_integer(
   older = releases.older.enumerations[id]
   if not integer.is_integer() or integer.size != older.scalar.size { return :different }
   for choice in older.choices {
-    successor = @new_choices.get(choice.name) else continue
+    successor = @new_choices.get(choice.name)?.owner else continue
     if releases.newer.enumerations[successor].scalar.size != integer.size { break }
     return :depends_on(:enumeration(id, successor))
   }

@@ -125,6 +125,14 @@ pub spec fn matches(steps: [Step], older: [Item], newer: [Item]) -> Bool {
   matching.is_matching(steps, older, newer) and matching.covers(steps, older.size)
 }
 
+// Whether a step takes a choice for renamed, though the new release gives its name another value.
+pub spec fn hides_move(step: Step, had: Enumeration, has: Enumeration, newer: Release) -> Bool {
+  step is :kept(kept)
+    and had.choices.get(kept.older) is some(choice)
+    and not matching.has_name(named_choices(has), choice.name)
+    and newer.renumbers(choice.name, choice.value)
+}
+
 // The pair's steps truly match up its fields or its choices.
 pub spec fn Pair.is_matched(self, releases: Releases) -> Bool {
   match @subject {
@@ -138,6 +146,7 @@ pub spec fn Pair.is_matched(self, releases: Releases) -> Bool {
       releases.newer.enumerations.get(Int(b)),
     ) {
       (some(had), some(has)) => matches(@steps, named_choices(had), named_choices(has))
+        and every step in @steps { not hides_move(step, had, has, releases.newer) }
       else => true
     }
   }

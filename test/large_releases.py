@@ -57,6 +57,11 @@ compare(
     "X,", "X, Y,", f"{SIZE:,} breaks from 1 root cause.",
 )
 compare(
+    "many choices that move",
+    ["enum e { X, Y,"] + records("CTHIS,") + ["}; void f(enum e);"],
+    "Y,", "Y }; enum other {", f"{SIZE:,} breaks from {SIZE:,} root causes.",
+)
+compare(
     "callbacks of callbacks",
     ["typedef void (*t0)(int);"] + records("typedef void (*tTHIS)(tLAST, tLAST);") + [f"void f(t{SIZE});"],
     "(int)", "(long)", "1 break from 1 root cause.",
