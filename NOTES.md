@@ -1,24 +1,7 @@
 # Notes
 
 ## Open questions
-- **What do declarations look like, and for which machine?** SPEC.md doesn't say. They are C, as in a
-  header, and are laid out as GCC does on x86-64 Linux.
-- **What makes a record a handle?** A signature can't tell: `stat(struct stat *)` takes only a
-  pointer, yet its callers allocate the record. So a record is a handle only if the old release never
-  defines it, or marks it `opaque`. Any other record counts as one that callers allocate, even if
-  the library only ever returns pointers to it.
-- **Should exported variables be compared, or enums that are only passed as plain ints?** SPEC.md
-  starts from the public functions, so they're read but not compared.
-- **Is a new field that fits in old padding a break?** It's reported as one, since old programs
-  don't fill it in.
-- **Should types be compared behind something that's already broken?** Nothing is followed through a
-  function or a field that was removed, a slot with another kind of type, or an unnamed parameter of
-  a list whose length changed. That edit is reported and the exit code is 1, but a change behind it
-  only shows once it's mended. The alternative is to pair those types by name.
-- **Should an opaque record be a handle if only an exported variable, an inline function or a record
-  that no function reaches holds it by value?** It is, and so it may grow.
-- **Must one edit always be one root cause?** The cases under "The report" are listed as several.
-  Every break is still there, with its exact values.
+None.
 
 ## Rules that must always hold
 1. A release compared with itself has no findings.
@@ -34,6 +17,16 @@
    I'm told both values.
 
 ## Other rules
+**What's compared**
+- Declarations are C, laid out as GCC does on x86-64 Linux.
+- A handle is a record that the old release never defines, or marks `opaque`. The mark is the
+  maintainer's word, and only the public functions overrule it. Any other record counts as one that
+  callers allocate, even if the library only ever returns pointers to it.
+- Exported variables, and enums that no public function reaches, aren't compared.
+- Nothing is compared behind something that's already reported as broken: a function or a field that
+  was removed, a slot with another kind of type, or an unnamed parameter of a list whose length
+  changed. A change behind it only shows once that's mended.
+
 **What breaks**
 - Fields, choices and parameters are matched by name. Of the rest, two with the same offset and
   width, value or position are one that was renamed, which breaks nothing.
@@ -43,6 +36,7 @@
   gone, and as a new choice in its new enum.
 - New functions break nothing, and nor does dropping a synonym of a kept choice. Nor do new choices,
   unless they renumber others or change their enum's size or sign.
+- A new field in old padding is a break, since old programs don't fill it in.
 - A union may gain a member, unless that changes its size, its alignment or the registers that it's
   passed in. A struct that was already one of its members may not gain a field, even if it's
   anonymous. Registers are reported, by the ABI's class names, only if the size is the same.
@@ -70,6 +64,8 @@
   nor is it named as free to change.
 
 **The report**
+- One edit may be listed as several causes, in the cases below. Every break is still there, with its
+  exact values.
 - If several edits add up to one break, it's listed under the nearest one before it. A change of
   registers is listed under the first edit to the record.
 - Each choice that's renumbered by a move to another enum is a root cause, at its new line. Under it

@@ -36,12 +36,15 @@ a file can't be read or understood, or the old release has no public function.
 A release is a file of C declarations: structs, unions, enums, typedefs and functions, with arrays,
 callbacks, bit-fields, anonymous members, constant expressions, and the `packed` and `aligned`
 attributes. `bool`, `size_t`, `va_list` and the exact-width integers are built in. Every function
-that isn't `static` is public.
+that isn't `static` is public. Exported variables, and enums that no public function reaches, aren't
+compared, even if callers pass such an enum's choices as plain ints.
 
 **Handles.** A record is a handle if the old release never defines it, or writes `opaque` before
 `struct` or `union`. It may then change freely, along with whatever only it leads to. That stops if
-the public functions show that callers pass it by value, embed it, or pass an array of it. Callers
-are taken to allocate every other record.
+the public functions show that callers pass it by value, embed it, or pass an array of it. The mark
+is your word, and nothing else overrules it: a record is still a handle if it's held by value in a
+variable, a `static inline` function or a record that no public function reaches. Callers are taken
+to allocate every other record.
 
 **Real headers.** Run a header with macros or includes through `cc -E` first, and keep the line
 markers, which tell the library's functions from the system's. The report's line numbers are then

@@ -115,6 +115,13 @@ test "an enum that no public function reaches may change" {
   expect is_compatible("enum e \{ A }; void f(int);", "enum e \{ X, A }; void f(int);")
 }
 
+test "an exported variable may change or go" {
+  expect is_compatible(
+    "extern int level; void f(void);",
+    "{each("extern long level;", "")} void f(void);",
+  )
+}
+
 fn check_struct(older: Str, newer: Str) -> List<Text> {
   check("struct s \{ {older} }; void f(struct s *);", "struct s \{ {newer} }; void f(struct s *);")
 }
@@ -216,6 +223,9 @@ test may_grow {
   "void f(h *all[4], void (*each)(h *));"            => true
   "struct s \{ h *p[2]; }; void f(struct s);"        => true
   "opaque struct outer \{ h inner; }; void f(struct outer *);" => true
+  "extern h shared; void f(h *);"                    => true
+  "static inline void g(h v) \{} void f(h *);"       => true
+  "struct unreached \{ h inner; }; void f(h *);"     => true
   "void f(h);"                                       => false
   "h f(void);"                                       => false
   "void f(h all[]);"                                 => false
