@@ -1,31 +1,38 @@
 # Notes
 
 ## Open questions
-None.
+- If every public function was removed, and the policy accepts each removal, should `compare` exit
+  with 0? It does, since no break is left and the report counts a removed function as compared. But
+  then no function of the new release was looked at.
+- Should `opaque struct handle` mark the record in `typedef struct { … } *handle;`? It doesn't, and
+  is listed as unused, since the report calls that record `unnamed struct`.
 
 ## Rules that must always hold
-1. A release compared with itself has no findings.
+1. A release compared with itself has no findings, whatever the policy.
 2. A record that callers only hold by an opaque handle may grow without being flagged.
 3. If an old program can reach a field that moved, a size that changed or a choice that was
-   renumbered, I'm told, however deep or recursive the types are.
+   renumbered, I'm told, however deep or recursive the types are. Only my policy can waive that.
 4. Every reported break gives exact old and new values: those that the C compiler would use.
 5. Every reported break has a real chain of types from a public function.
-6. Each break is listed once, under an edit that caused it.
+6. Each break that I haven't accepted is listed once, under an edit that caused it.
 7. A declaration that the checker can't lay out is refused, and never guessed at.
-8. `compare` only exits with 0 if it compared at least one public function.
+8. `compare` only exits with 0 if it compared at least one public function, whatever the policy.
 9. If a compared enum had a choice, and the new release gives that name another value in any enum,
-   I'm told both values.
+   I'm told both values, unless I've accepted them.
+10. An `accept` entry hides at most one break, and only one with exactly its subject, words and
+    values. Every other break is still reported.
+11. Once the lines that `accept` prints are appended to the policy, `compare` exits with 0.
 
 ## Other rules
 **What's compared**
 - Declarations are C, laid out as GCC does on x86-64 Linux.
-- A handle is a record that the old release never defines, or marks `opaque`. The mark is the
-  maintainer's word, and only the public functions overrule it. Any other record counts as one that
-  callers allocate, even if the library only ever returns pointers to it.
+- A handle is a record that the old release never defines, or that it or the policy marks `opaque`.
+  The mark is the maintainer's word, and only the public functions overrule it. Any other record
+  counts as one that callers allocate, even if the library only ever returns pointers to it.
 - Exported variables, and enums that no public function reaches, aren't compared.
 - Nothing is compared behind something that's already reported as broken: a function or a field that
   was removed, a slot with another kind of type, or an unnamed parameter of a list whose length
-  changed. A change behind it only shows once that's mended.
+  changed. A change behind it only shows once that's mended, and not when it's accepted.
 
 **What breaks**
 - Fields, choices and parameters are matched by name. Of the rest, two with the same offset and
@@ -85,10 +92,23 @@ None.
   lists, and a type with no tag goes by its first typedef's name, as in `struct point_t`. For an
   opaque record, that may be a typedef of a pointer to it.
 
+**The policy**
+- Any run of blanks may follow a keyword. An `accept` entry is well formed if it has text on both
+  sides of a `: `, and one that doesn't read like any break is just unused.
+- A pattern is matched against a function's `__asm__` label if it has one. An entry that matches a
+  function is used, even if a later one overrules it.
+- A system header's function that `public` brings in takes its place in the file's order. It's
+  refused if its declarations disagree, like any other. One that the library declares too goes by the
+  library's declaration.
+- A private function's declaration still has to be understood, and the types in it are still declared.
+- `opaque` only speaks for the old release. So a `void *` may only become a pointer to a record that
+  the new release itself marks or never defines.
+- Of several `accept` entries that read the same, the last are the ones left unused.
+
 **Input**
-- A file that can't be read or understood, old or new, is reported before an old release's lack of
-  public functions. That error says how to get a library's own counted if system headers have any
-  function, even a static one.
+- A release that can't be read or understood is reported first, then such a policy, and then an old
+  release's lack of public functions. That error says how to get a library's own counted if system
+  headers have any function, even a static one.
 - `f()` has no parameters, as in C23. A function goes by the first `__asm__` label that any of its
   declarations has. Its parameters' names and array lengths are those of its first declaration.
 - These are refused, since GCC doesn't always honor them: `aligned` together with `mode`, an aligned
