@@ -6,6 +6,7 @@ import ./compare
 import ./lexer
 import ./listing
 import ./parser
+import ./policy { Policy }
 import ./release { Release }
 import ./report { Report }
 import ./walk { Releases }
@@ -15,10 +16,15 @@ data Options { command: Command }
 
 type Command =
   // explain what breaks, and exit with 1 if anything does
-  | compare(old_file: cli.File, new_file: cli.File)
+  | compare(old_file: cli.File, new_file: cli.File, Comparing)
   | layout(file: cli.File)  // print the layout of each type in a release
 
+data Comparing {
+  policy: cli.File?,  // what's private, what's a handle, and which breaks are meant
+}
+
 Options is cli.Cli { command as "COMMAND" }
+Comparing is cli.Cli { policy as "--policy FILE" }
 
 data Unusable { message: Text }
 
@@ -31,9 +37,17 @@ fn read_source(file: cli.File) -> Text {
 fn parse_release(file: cli.File, source: Str) -> Release {
   from source
 
-  parser.parse(source) catch lexer.Invalid(e) {
-    fail Unusable { message: "{file.text()}:{e.line}: {e.message}" }
-  }
+  parser.parse(source) catch lexer.Invalid(e) { fail refusal(file, e) }
+}
+
+fn parse_policy(file: cli.File, source: Str) -> Policy {
+  from source
+
+  policy.parse(source) catch lexer.Invalid(e) { fail refusal(file, e) }
+}
+
+fn refusal(file: cli.File, invalid: lexer.Invalid) -> Unusable {
+  Unusable { message: "{file.text()}:{invalid.line}: {invalid.message}" }
 }
 
 // An old release with no public function would pass against any new one.
@@ -51,11 +65,17 @@ fn check_has_functions(file: cli.File, older: Release) {
   fail Unusable { message: "{file.text()}: no public functions, {explanation}" }
 }
 
-fn compare_files(old_file: cli.File, new_file: cli.File) -> u8 {
-  compare_sources(old_file, read_source(old_file), new_file, read_source(new_file))
+fn compare_files(old_file: cli.File, new_file: cli.File, policy_file: cli.File?) -> u8 {
+  compare_sources(old_file, read_source(old_file), new_file, read_source(new_file), policy_file)
 }
 
-fn compare_sources(old_file: cli.File, old_source: Str, new_file: cli.File, new_source: Str) -> u8 {
+fn compare_sources(
+  old_file: cli.File,
+  old_source: Str,
+  new_file: cli.File,
+  new_source: Str,
+  policy_file: cli.File?,
+) -> u8 {
   // A release compared with itself has no findings.
   claim if succeeds and old_source == new_source { result == 0 }
 
@@ -81,15 +101,29 @@ fn compare_sources(old_file: cli.File, old_source: Str, new_file: cli.File, new_
     }
   }
 
-  older = parse_release(old_file, old_source)
-  newer = parse_release(new_file, new_source)
-  check_has_functions(old_file, older)
+  // Errors in the releases come before any in the policy.
+  old_release = parse_release(old_file, old_source)
+  new_release = parse_release(new_file, new_source)
+  policy_source: Text = if policy_file is some(file) { read_source(file) } else { "" }
+  rules = if policy_file is some(file) {
+    parse_policy(file, policy_source)
+  } else {
+    Policy { entries: [] }
+  }
 
-  releases = Releases { older, newer }
+  older = rules.apply(old_release)
+  newer = rules.apply(new_release)
+  check_has_functions(old_file, older.release)
+
+  releases = Releases { older: older.release, newer: newer.release }
   walked = walk.walk(releases)
   causes = compare.compare(releases, walked)
   written = Report { releases, walked, old_file: old_file.text(), new_file: new_file.text() }
-  io.with_stdout(add => written.write(causes, add))
+  io.with_stdout(add => {
+    written.write(causes, add)
+    if policy_file is not none { add(report.policy_summary(rules, older)) }
+  })
+
   if causes.is_empty() { 0 } else { 1 }
 }
 
@@ -102,7 +136,7 @@ fn list_file(file: cli.File) -> u8 {
 
 fn run(command: Command) -> u8 {
   match command {
-    :compare(old_file, new_file) => compare_files(old_file, new_file)
+    :compare(old_file, new_file, options) => compare_files(old_file, new_file, options.policy)
     :layout(file) => list_file(file)
   }
 }

@@ -291,3 +291,96 @@ test "an array that's sized by a choice is listed under its move" with scenarios
       }
   })
 }
+
+fn run_with_policy(command: Str, old_source: Str, new_source: Str, rules: Str) -> CommandResult {
+  write_file("old.h", old_source)
+  write_file("new.h", new_source)
+  write_file("abi.policy", rules)
+  run_command("{command} old.h new.h --policy abi.policy")
+}
+
+test "a private function isn't counted, and starts no chain" with scenarios {
+  with_tool(() => {
+    older = """
+      struct cache \{ int hits; };
+      struct item \{ int id; };
+      struct box \{ struct item *first; };
+      void _lib_flush(struct cache *c, struct item *i);
+      void _lib_trace(int level);
+      void _lib_free(int slot);
+      void lib_open(struct box *b);
+      """
+
+    newer = """
+      struct cache \{ int hits, misses; };
+      struct item \{ int id, kind; };
+      struct box \{ struct item *first; };
+      void _lib_flush(struct cache *c, struct item *i);
+      void lib_open(struct box *b);
+      """
+
+    rules = """
+      # Internals
+
+      public _lib_trace
+        private _lib_*\r
+      public *_free*
+      private test_*
+      """
+
+    expect run_with_policy("compare", older, newer, rules) == CommandResult {
+      exit_code: 1,
+      stdout: """
+        1. struct item: field kind was added (new.h:2)
+           struct item, which callers allocate
+             via lib_open() > parameter b: struct box * > field first: struct item *
+             offset of kind: absent -> 4
+             size: 4 -> 8
+
+        2. function _lib_free was removed (old.h:6)
+           function _lib_free
+             via _lib_free()
+             signature: void (int) -> absent
+
+        3 breaks from 2 root causes.
+        Compared 2 functions, 2 records and 0 enums.
+        Left out: 2 private functions and 0 accepted breaks.
+        Unused policy line 6: private test_*
+
+        """,
+    }
+  })
+}
+
+test "an empty policy only adds a line that says what was left out" with scenarios {
+  with_tool(() => {
+    (older, newer) = ("int f(void);", each("int f(void);", "long f(void);"))
+    plain = compare_texts(older, newer)
+    stdout = "{plain.stdout}Left out: 0 private functions and 0 accepted breaks.\n"
+    expect run_with_policy("compare", older, newer, "") == CommandResult { ..plain, stdout }
+  })
+}
+
+test "a bad policy is reported after the releases, and before a lack of functions" with scenarios {
+  with_tool(() => {
+    command = "compare"
+    (source, bad_policy) = ("int lib_open(void);\n", "private *\nprivate lib_open lib_close\n")
+    for older in [source, ""] {
+      ran = run_with_policy(command, older, source, bad_policy)
+      expect (ran.exit_code, ran.stdout) == (2, "")
+      expect ran.stderr.starts_with("abicheck: abi.policy:2: expected `private PATTERN`")
+      expect run_command("{command} old.h new.h --policy gone")
+        == CommandResult { exit_code: 2, stderr: "abicheck: gone: no such file or folder\n" }
+    }
+
+    refused = CommandResult {
+      exit_code: 2,
+      stderr: "abicheck: new.h:1: expected a type, but found 'thing'\n",
+    }
+
+    expect run_with_policy(command, source, "thing g(void);", bad_policy) == refused
+    expect run_command("{command} old.h new.h --policy gone") == refused
+    expect run_with_policy(command, source, source, "private *\n")
+      == CommandResult { exit_code: 2, stderr: "{no_functions}, so there's nothing to compare\n" }
+  })
+}

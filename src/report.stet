@@ -1,6 +1,7 @@
 // Writes the findings for the library's maintainer.
 import ./chains
 import ./findings { Cause, Site }
+import ./policy { Applied, Policy }
 import ./walk { Exposure, Pair, Releases, Walk }
 import ./release { EnumerationId, RecordId }
 
@@ -92,6 +93,18 @@ fn Report.free_handles(self, take handles: Set<RecordId>) -> Set<RecordId> {
   is_any_defined = handles.any(id => older.records[id].body is not none)
   if not (is_any_defined and @walked.stopped_early(@releases)) { return handles }
   handles.difference(walk.walk(Releases { older, newer: older }).records())
+}
+
+// Says what a policy left out, and which of its entries did nothing.
+pub fn policy_summary(rules: Policy, older: Applied) -> Text {
+  var text = "Left out: {count(older.private_count, "private function")}"
+  text.add(" and {count(0, "accepted break")}.\n")
+  for entry in rules.entries {
+    if older.used_lines.has(entry.line) { continue }
+    text.add("Unused policy line {entry.line}: {entry.text}\n")
+  }
+
+  text
 }
 
 fn count(number: Int, noun: Str) -> Text { number.with_noun(noun, "{noun}s") }

@@ -1,0 +1,89 @@
+// What a library's maintainer says once, in a file, about every comparison.
+import ./lexer { Invalid }
+import ./patterns
+import ./release { Release }
+
+pub type Rule = private(pattern: Str) | public(pattern: Str)
+
+// `text` is the whole line, without the blanks around it.
+pub data Entry { line: Int, text: Str, rule: Rule }
+
+pub data Policy { entries: List<Entry> }
+
+pub fn parse(source: Str) -> Policy {
+  var entries = List<Entry>()
+  for at, written in source.lines() {
+    text = written.trim()
+    if text.is_empty() or text.starts_with("#") { continue }
+    rule = parse_rule(text) else fail Invalid { line: at + 1, message: "expected {forms}" }
+    entries.push(Entry { line: at + 1, text, rule })
+  }
+
+  Policy { entries }
+}
+
+const forms = "`private PATTERN` or `public PATTERN`"
+
+fn parse_rule(text: Str) -> Rule? {
+  match text.words().list() {
+    ["private", pattern] => :private(pattern)
+    ["public", pattern] => :public(pattern)
+    else => none
+  }
+}
+
+// A release as the policy has it. `private_count` is how many of its public functions were left
+// out, and `used_lines` has the entries that are about something in it.
+pub data Applied { release: Release, private_count: Int = 0, used_lines: Set<Int> = Set() }
+
+pub fn Policy.apply(self, take release: Release) -> Applied {
+  var applied = Applied { release }
+  if @entries.is_empty() { return applied }
+  applied.drop_private_functions(PatternIndex.new(@entries))
+  applied
+}
+
+fn Applied.drop_private_functions(edit self, index: PatternIndex) {
+  var dropped = Set<Str>()
+  for name, _ in @release.functions {
+    if index.decide(name, edit @used_lines) is some(:private(_)) { dropped.add(name) }
+  }
+
+  @release.functions.retain((name, _) => not dropped.has(name))
+  @private_count = dropped.size
+}
+
+// A policy may list every function by name, so only the patterns with a star are tried on each.
+type PatternIndex { entries: [Entry], by_name: Map<Str, List<Size>>, starred: List<Size> }
+
+fn PatternIndex.new(entries: [Entry]) -> PatternIndex {
+  var index = PatternIndex { entries, by_name: Map(), starred: [] }
+  for at, entry in entries {
+    pattern = entry.rule.pattern() else continue
+    if pattern.has('*') {
+      index.starred.push(at)
+    } else {
+      index.by_name.get_or_insert(pattern, []).push(at)
+    }
+  }
+
+  index
+}
+
+// Returns the rule of the last entry that matches a name, and notes each one that does as used.
+fn PatternIndex.decide(self, name: Str, edit used_lines: Set<Int>) -> Rule? {
+  var matching = @starred.filter(at => @entries[at].rule.matches(name))
+  if @by_name.get(name) is some(exact) { matching.extend(exact) }
+  for at in matching { used_lines.add(@entries[at].line) }
+  @entries[try matching.max()].rule
+}
+
+fn Rule.pattern(self) -> Str? {
+  match self {
+    :private(pattern) | :public(pattern) => pattern
+  }
+}
+
+fn Rule.matches(self, name: Str) -> Bool {
+  @pattern() is some(pattern) and patterns.matches(pattern, name)
+}
