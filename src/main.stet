@@ -6,7 +6,7 @@ import ./compare
 import ./lexer
 import ./listing
 import ./parser
-import ./policy { Policy }
+import ./policy { Applied, Policy }
 import ./release { Release }
 import ./report { Report }
 import ./walk { Releases }
@@ -44,6 +44,12 @@ fn parse_policy(file: cli.File, source: Str) -> Policy {
   from source
 
   policy.parse(source) catch lexer.Invalid(e) { fail refusal(file, e) }
+}
+
+fn apply_policy(rules: Policy, file: cli.File, take release: Release) -> Applied {
+  from release, rules
+
+  rules.apply(release) catch lexer.Invalid(e) { fail refusal(file, e) }
 }
 
 fn refusal(file: cli.File, invalid: lexer.Invalid) -> Unusable {
@@ -111,8 +117,8 @@ fn compare_sources(
     Policy { entries: [] }
   }
 
-  older = rules.apply(old_release)
-  newer = rules.apply(new_release)
+  older = apply_policy(rules, old_file, old_release)
+  newer = apply_policy(rules, new_file, new_release)
   check_has_functions(old_file, older.release)
 
   releases = Releases { older: older.release, newer: newer.release }

@@ -384,3 +384,58 @@ test "a bad policy is reported after the releases, and before a lack of function
       == CommandResult { exit_code: 2, stderr: "{no_functions}, so there's nothing to compare\n" }
   })
 }
+
+test "public brings in functions of system headers, but not static ones" with scenarios {
+  with_tool(() => {
+    older = """
+      # 1 "stdio.h" 1 3 4
+      int puts(const char *s);
+      # 1 "zip.h" 1 3 4
+      int zip_open(int mode);
+      int zip_close(int fd);
+      int zip_debug(void);
+      static int zip_helper(void) \{ return 0; }
+      """
+
+    newer = """
+      # 1 "zip.h" 1 3 4
+      int zip_open(long mode);
+      int zip_close(int fd);
+      """
+
+    rules = """
+      public zip_*
+      private zip_debug
+      public zip_helper
+      """
+
+    expect run_with_policy("compare", older, newer, rules) == CommandResult {
+      exit_code: 1,
+      stdout: """
+        1. function zip_open: parameter mode changed type (new.h:2)
+           function zip_open
+             via zip_open()
+             type of parameter mode: int (4 bytes) -> long (8 bytes)
+
+        1 break from 1 root cause.
+        Compared 2 functions, 0 records and 0 enums.
+        Left out: 0 private functions and 0 accepted breaks.
+        Unused policy line 3: public zip_helper
+
+        """,
+    }
+  })
+}
+
+test "a system header's declarations only have to agree if they're brought in" with scenarios {
+  with_tool(() => {
+    older = "int f(void);\n# 1 \"sys.h\" 1 3\nint g(int);\n"
+    newer = "{older}int g(long);\n"
+    expect compare_texts(older, newer).exit_code == 0
+    expect run_with_policy("compare", older, newer, "public *\nprivate g").exit_code == 0
+    expect run_with_policy("compare", older, newer, "public g") == CommandResult {
+      exit_code: 2,
+      stderr: "abicheck: new.h:4: g was already declared with another type\n",
+    }
+  })
+}

@@ -28,6 +28,7 @@ type Parser {
   qualified_typedefs: Set<TypeId> = Set(),
   // These all go by a function's name in C, since any of its declarations may set them.
   functions: Map<Str, Function> = Map(),
+  system_declarations: List<(Str, Function)> = [],
   static_functions: Set<Str> = Set(),
   labels: Map<Str, Str> = Map(),
   // This is the least alignment that a typedef gave each record before it was defined.
@@ -49,6 +50,7 @@ pub fn parse(source: Str) -> Release {
   parser.lexer = Lexer.new(source)
   parser.parse_file()
   parser.release.functions = parser.functions_by_symbol()
+  parser.release.system_declarations = parser.system_declarations_by_symbol()
   parser.release
 }
 
@@ -75,12 +77,13 @@ fn Parser.parse_declaration(edit self) {
     } else if @release.form(declared.type_id) is :function(_) {
       if specifiers.is_static { @static_functions.add(name) }
       if label is some(symbol) { _ = @labels.get_or_insert(name, symbol) }
+      function = Function { type_id: declared.type_id, line: declared.line }
 
       // This asks at the declaration's end, since it may begin with a system macro such as `bool`.
       if @lexer.is_in_system_header {
         @release.has_system_functions = true
+        @system_declarations.push((name, function))
       } else if not @static_functions.has(name) {
-        function = Function { type_id: declared.type_id, line: declared.line }
         declare_function(edit @functions, @release, name, function)
       }
 
@@ -167,7 +170,14 @@ fn Parser.functions_by_symbol(self) -> Map<Str, Function> {
   by_symbol
 }
 
-fn declare_function(
+fn Parser.system_declarations_by_symbol(self) -> List<(Str, Function)> {
+  @system_declarations
+    .filter(((name, _)) => not @static_functions.has(name))
+    .map(((name, function)) => (@labels.get(name) else name, function))
+}
+
+// Keeps a function's first declaration, and refuses a later one that disagrees with it.
+pub fn declare_function(
   edit functions: Map<Str, Function>,
   release: Release,
   name: Str,

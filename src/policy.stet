@@ -1,7 +1,8 @@
 // What a library's maintainer says once, in a file, about every comparison.
 import ./lexer { Invalid }
+import ./parser
 import ./patterns
-import ./release { Release }
+import ./release { Function, Release }
 
 pub type Rule = private(pattern: Str) | public(pattern: Str)
 
@@ -36,10 +37,13 @@ fn parse_rule(text: Str) -> Rule? {
 // out, and `used_lines` has the entries that are about something in it.
 pub data Applied { release: Release, private_count: Int = 0, used_lines: Set<Int> = Set() }
 
+// Fails if it brings in a function whose declarations disagree.
 pub fn Policy.apply(self, take release: Release) -> Applied {
   var applied = Applied { release }
   if @entries.is_empty() { return applied }
-  applied.drop_private_functions(PatternIndex.new(@entries))
+  index = PatternIndex.new(@entries)
+  applied.drop_private_functions(index)
+  applied.bring_in_system_functions(index)
   applied
 }
 
@@ -51,6 +55,24 @@ fn Applied.drop_private_functions(edit self, index: PatternIndex) {
 
   @release.functions.retain((name, _) => not dropped.has(name))
   @private_count = dropped.size
+}
+
+fn Applied.bring_in_system_functions(edit self, index: PatternIndex) {
+  var brought = Map<Str, Function>()
+  for (name, function) in @release.system_declarations {
+    if @release.functions.has(name) { continue }
+    if index.decide(name, edit @used_lines) is some(:public(_)) {
+      parser.declare_function(edit brought, @release, name, function)
+    }
+  }
+
+  if brought.is_empty() { return }
+  for name, function in brought { @release.functions[name] = function }
+
+  // The order of the functions decides between chains of one length.
+  var all = @release.functions.map((name, function) => (name, function))
+  all.sort_by_int(((_, function)) => function.line)
+  @release.functions = Map.of_pairs(all)
 }
 
 // A policy may list every function by name, so only the patterns with a star are tried on each.

@@ -41,3 +41,24 @@ test "no pattern matches a static function" {
   expect select("static int f(void); int g(void);", "public f\nprivate f*")
     == "g, 0 private, used []"
 }
+
+const system = "\n# 1 \"sys.h\" 1 3\n"
+const own = "\n# 1 \"lib.h\"\n"
+
+test "a system header's function is brought in at its place, and never counts as left out" {
+  source = "int a(void);{system}int b(void), c(void), d(void) __asm__(\"e\");{own}int f(void);"
+  expect select(source, "public *\nprivate c") == "a b e f, 0 private, used [1, 2]"
+  expect select(source, "private *\npublic e\npublic d") == "e, 2 private, used [1, 2]"
+}
+
+test "public doesn't bring in a static function, however often it's declared" {
+  source = "{system}static int f(void);{each(system, own)}int f(void) \{ return 1; }"
+  expect select(source, "public f") == ", 0 private, used []"
+}
+
+test "a function that the library declares too keeps that declaration, and is counted once" {
+  source = "{system}int f(int theirs), g(void);{own}int f(int ours);"
+  release = parse("public *").apply(parser.parse(source)).release
+  expect release.signature(release.functions["f"].type_id).parameters[0].name == "ours"
+  expect select(source, "private *") == ", 1 private, used [1]"
+}

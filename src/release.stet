@@ -144,6 +144,8 @@ pub type Release {
   pub enumerations: List<Enumeration> = [],
   pub functions: Map<Str, Function> = Map(),
   pub has_system_functions: Bool = false,  // Those in system headers aren't among `functions`.
+  // These are their declarations, in order and by symbol, unless they're static.
+  pub system_declarations: List<(Str, Function)> = [],
 }
   claim every entry in @types { entry.is_resolved_in(@types) }
 
