@@ -1,5 +1,8 @@
 // These tests run the real main on a simulated machine.
 import server/scenarios { CommandResult, run_command, write_file }
+import ./model/editing { edited }
+import ./model/generating { Generator }
+import ./model/library { Library }
 
 fn with_tool(scene: fn()) { scenarios.run(main, autostart: false, files: [], scene) }
 
@@ -436,6 +439,134 @@ test "a system header's declarations only have to agree if they're brought in" w
     expect run_with_policy("compare", older, newer, "public g") == CommandResult {
       exit_code: 2,
       stderr: "abicheck: new.h:4: g was already declared with another type\n",
+    }
+  })
+}
+
+test "a policy marks a handle, and only public functions overrule it" with scenarios {
+  with_tool(() => {
+    older = """
+      typedef struct \{ int fd; } conn;
+      struct token \{ int id; };
+      void conn_copy(conn c);
+      void conn_send(conn *c, struct token t);
+      """
+
+    newer = """
+      typedef struct \{ int fd; long sent; } conn;
+      struct token \{ int id, age; };
+      void conn_copy(conn c);
+      void conn_send(conn *c, struct token t);
+      """
+
+    rules = """
+      opaque struct conn
+      opaque struct token
+      opaque union token
+      private conn_copy
+      """
+
+    expect run_with_policy("compare", older, newer, rules) == CommandResult {
+      exit_code: 1,
+      stdout: """
+        1. struct token: field age was added (new.h:2)
+           struct token, which is marked opaque, but which callers pass or receive by value
+             via conn_send() > parameter t: struct token
+             offset of age: absent -> 4
+             size: 4 -> 8
+
+        2 breaks from 1 root cause.
+        Compared 1 function, 1 record and 0 enums.
+        Held only by handle, and free to change: struct conn.
+        Left out: 1 private function and 0 accepted breaks.
+        Unused policy line 3: opaque union token
+
+        """,
+    }
+  })
+}
+
+test "a policy's mark doesn't let a void pointer become a pointer to that record" with scenarios {
+  with_tool(() => {
+    (record, mark) = ("struct conn \{ int fd; };", each("", "opaque "))
+    older = "{record} void send(void *c);"
+    ran = run_with_policy(
+      "compare",
+      older,
+      "{mark}{record} void send(struct conn *c);",
+      "opaque struct conn",
+    )
+    expect ran.exit_code == if mark.is_empty() { 1 } else { 0 }
+  })
+}
+
+// A library's source, in which the declarations at these positions are in a system header.
+fn with_system_lines(library: Library, positions: Set<Int>) -> Text {
+  var text = ""
+  for at, line in library.source().lines() {
+    text.add("# 1 \"lib.h\"{if positions.has(at - 1) { " 3" } else { "" }}\n{line}\n")
+  }
+
+  text
+}
+
+// The entries that a maintainer could have written, and the edits that they stand for.
+data Drawn {
+  entries: List<Text> = [],
+  system: Set<Int> = Set(),  // These are the declarations that are in a system header.
+  private_count: Int = 0,
+  older: Library,
+  newer: Library,
+}
+
+fn draw_policy(older: Library, newer: Library, edit generator: Generator) -> Drawn {
+  var drawn = Drawn { older, newer }
+  for n, declaration in older.declarations {
+    if edit drawn.older.declarations[n].definition is :record(record) and generator.one_in(3) {
+      drawn.entries.push("opaque {older.title(n)}")
+      record.is_marked = true
+    }
+
+    if declaration.definition is not :function(_) { continue }
+    is_system = generator.one_in(3)
+    var is_public = not is_system
+    for _ in 0..generator.below(3) {
+      is_public = generator.one_in(2)
+      pattern = "{["", "*"][generator.below(2)]}{declaration.name}"
+      drawn.entries.push("{if is_public { "public" } else { "private" }} {pattern}")
+    }
+
+    if is_system { drawn.system.add(n) }
+    if is_public { continue }
+    if not is_system { drawn.private_count += 1 }
+    drawn.older.declarations[n].definition = :nothing
+    drawn.newer.declarations[n].definition = :nothing
+  }
+
+  drawn
+}
+
+test "a policy gives the report that editing the releases would" (seed: u64) with scenarios {
+  with_tool(() => {
+    var generator = Generator.new(seed)
+    older = generator.library()
+    newer = edited(older, edit generator, generator.below(16)).0
+    drawn = draw_policy(older, newer, edit generator)
+    ran = run_with_policy(
+      "compare",
+      with_system_lines(older, drawn.system),
+      with_system_lines(newer, drawn.system),
+      drawn.entries.join("\n"),
+    )
+
+    plain =
+      compare_texts(with_system_lines(drawn.older, Set()), with_system_lines(drawn.newer, Set()))
+    if plain.exit_code == 2 {
+      expect (ran.exit_code, ran.stdout) == (2, "") and ran.stderr.starts_with(no_functions)
+    } else {
+      left_out = drawn.private_count.with_noun("private function", "private functions")
+      stdout = "{plain.stdout}Left out: {left_out} and 0 accepted breaks.\n"
+      expect ran == CommandResult { ..plain, stdout }
     }
   })
 }

@@ -149,7 +149,7 @@ fn Parser.opaque_record_behind(self, pointer: TypeId) -> RecordId? {
   var id = pointer
   while @release.declared_form(id) is :pointer(target) { id = target }
   :record(record) = @release.declared_form(id) else return none
-  if @release.records[record].is_marked_opaque { record } else { none }
+  if @release.records[record].is_marked_opaque() { record } else { none }
 }
 
 // GCC doesn't always keep the alignment that a typedef gives to a type whose size isn't known yet.

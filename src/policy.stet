@@ -1,10 +1,11 @@
 // What a library's maintainer says once, in a file, about every comparison.
+import ./layout { Kind }
 import ./lexer { Invalid }
 import ./parser
 import ./patterns
 import ./release { Function, Release }
 
-pub type Rule = private(pattern: Str) | public(pattern: Str)
+pub type Rule = private(pattern: Str) | public(pattern: Str) | opaque(kind: Kind, name: Str)
 
 // `text` is the whole line, without the blanks around it.
 pub data Entry { line: Int, text: Str, rule: Rule }
@@ -23,12 +24,14 @@ pub fn parse(source: Str) -> Policy {
   Policy { entries }
 }
 
-const forms = "`private PATTERN` or `public PATTERN`"
+const forms = "`private PATTERN`, `public PATTERN`, `opaque struct NAME` or `opaque union NAME`"
 
 fn parse_rule(text: Str) -> Rule? {
   match text.words().list() {
     ["private", pattern] => :private(pattern)
     ["public", pattern] => :public(pattern)
+    ["opaque", "struct", name] => :opaque(:struct, name)
+    ["opaque", "union", name] => :opaque(:union, name)
     else => none
   }
 }
@@ -44,6 +47,7 @@ pub fn Policy.apply(self, take release: Release) -> Applied {
   index = PatternIndex.new(@entries)
   applied.drop_private_functions(index)
   applied.bring_in_system_functions(index)
+  applied.mark_handles(@entries)
   applied
 }
 
@@ -75,6 +79,25 @@ fn Applied.bring_in_system_functions(edit self, index: PatternIndex) {
   @release.functions = Map.of_pairs(all)
 }
 
+// Two records have one name if it's the tag of one, and the typedef of another that has no tag.
+fn Applied.mark_handles(edit self, entries: [Entry]) {
+  var named = Set<(Kind, Str)>(), found = Set<(Kind, Str)>()
+  for entry in entries {
+    if entry.rule is :opaque(kind, name) { named.add((kind, name)) }
+  }
+
+  for edit record in @release.records {
+    name = record.name else continue
+    if not named.has((record.kind, name)) { continue }
+    found.add((record.kind, name))
+    if record.mark is :unmarked { record.mark = :in_policy }
+  }
+
+  for entry in entries {
+    if entry.rule is :opaque(kind, name) and found.has((kind, name)) { @used_lines.add(entry.line) }
+  }
+}
+
 // A policy may list every function by name, so only the patterns with a star are tried on each.
 type PatternIndex { entries: [Entry], by_name: Map<Str, List<Size>>, starred: List<Size> }
 
@@ -103,6 +126,7 @@ fn PatternIndex.decide(self, name: Str, edit used_lines: Set<Int>) -> Rule? {
 fn Rule.pattern(self) -> Str? {
   match self {
     :private(pattern) | :public(pattern) => pattern
+    :opaque(_, _) => none
   }
 }
 

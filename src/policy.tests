@@ -14,6 +14,11 @@ test read {
   "public a\n\nprivate a b\nprivate"         => "bad line 3"
   "private a # why"                          => "bad line 1"
   "Private a"                                => "bad line 1"
+  "opaque  struct a\nopaque union b"         => "1: opaque  struct a; 2: opaque union b"
+  "opaque a"                                 => "bad line 1"
+  "opaque struct"                            => "bad line 1"
+  "opaque enum a"                            => "bad line 1"
+  "opaque struct a b"                        => "bad line 1"
   "privatea"                                 => "bad line 1"
 }
 
@@ -61,4 +66,19 @@ test "a function that the library declares too keeps that declaration, and is co
   release = parse("public *").apply(parser.parse(source)).release
   expect release.signature(release.functions["f"].type_id).parameters[0].name == "ours"
   expect select(source, "private *") == ", 1 private, used [1]"
+}
+
+test "opaque marks each record of that kind and name, and is used even if it was a handle" {
+  source = """
+    struct a \{ int x; }; typedef struct \{ int y; } a;
+    typedef struct b \{ int x; } b_t; union c \{ int x; };
+    struct d; opaque struct e \{ int x; }; typedef struct \{ int x; } *f;
+    """
+
+  entries: List<Text> =
+    ["a", "b_t", "c", "d", "e", "f", "*", "a"].map(name => "opaque struct {name}")
+  applied = parse(entries.join("\n")).apply(parser.parse(source))
+  marked = applied.release.records.filter(record => record.is_marked_opaque())
+  expect marked.map(record => record.title()) == ["struct a", "struct a", "struct d", "struct e"]
+  expect applied.used_lines == Set.of([1, 4, 5, 8])
 }

@@ -48,7 +48,7 @@ fn Parser.parse_opaque_record(edit self) -> TypeId {
   @lexer.demand("opaque")
   type_id = @parse_record()
   :record(id) = @release.form(type_id) else panic("that was a record")
-  @release.records[id].is_marked_opaque = true
+  @release.records[id].mark = :in_release
   type_id
 }
 

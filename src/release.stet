@@ -57,12 +57,15 @@ pub data Parameter { name: Str?, type_id: TypeId }
 // An alias's alignment replaces its target's, whether it's higher or lower.
 pub data Alias { name: Str, target: TypeId, line: Int, alignment: Alignment? = none }
 
+// Where a record is said to be opaque, if anywhere.
+pub type Mark = unmarked | in_release | in_policy
+
 pub data Record {
   kind: layout.Kind,
   name: Str?,  // This is the tag, or else the name of its first typedef.
   line: Int,
   body: Body? = none,
-  is_marked_opaque: Bool = false,
+  mark: Mark = :unmarked,
   is_built_in: Bool = false,
 }
 
@@ -233,7 +236,7 @@ pub spec fn Release.pointee_record(self, id: TypeId) -> Record? {
 
 // Whether this is a pointer to a record that's marked opaque or isn't defined.
 pub spec fn Release.is_handle(self, id: TypeId) -> Bool {
-  @pointee_record(id) is some(record) and (record.is_marked_opaque or record.body is none)
+  @pointee_record(id) is some(record) and (record.is_marked_opaque() or record.body is none)
 }
 
 pub spec fn Release.find_alias_alignment(self, id: TypeId) -> Alignment? {
@@ -328,8 +331,13 @@ pub spec fn Release.renumbers(self, name: Str, value: i128) -> Bool {
   @has_choice(name) and not @gives_choice(name, value)
 }
 
+pub fn Record.is_marked_opaque(self) -> Bool { @mark is not :unmarked }
+
 // Whether callers who only have a pointer to this record know nothing of its layout.
-pub fn Record.is_opaque(self) -> Bool { @is_marked_opaque or @body is none }
+pub fn Record.is_opaque(self) -> Bool { @is_marked_opaque() or @body is none }
+
+// The same, leaving out the policy, which only speaks for the old release.
+pub fn Record.is_declared_opaque(self) -> Bool { @mark is :in_release or @body is none }
 
 pub fn Record.title(self) -> Text {
   if @name is some(name) { "{@kind.name} {name}" } else { "unnamed {@kind.name}" }

@@ -54,7 +54,7 @@ fn Report.introduce(self, site: Site) -> Text {
 fn Report.describe(self, pair: Pair) -> Text {
   title = chains.title(@releases, pair)
   :record(id, _) = pair.subject else return title
-  if @releases.older.records[id].is_marked_opaque {
+  if @releases.older.records[id].is_marked_opaque() {
     "{title}, which is marked opaque, but which callers {verb(pair.exposure)}"
   } else {
     "{title}, which callers {verb(pair.exposure)}"

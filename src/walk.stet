@@ -447,7 +447,7 @@ fn Walk.pair_cores(
     match releases.older.find_form(a) {
       some(:void | :scalar(_)) => true
       some(:record(id)) => releases.older.records.get(Int(id)) is some(record)
-        and (record.body is none or (is_pointee and record.is_marked_opaque))
+        and (record.body is none or (is_pointee and record.is_marked_opaque()))
       else => false
     }
   }
@@ -461,11 +461,11 @@ fn Walk.pair_cores(
   if is_indirect and is_raw_memory(older, a) and is_raw_memory(newer, b) { return :same }
   match (older.form(a), newer.form(b)) {
     (:void, :void) => :same
-    (:void, :record(y)) if is_pointee and newer.records[y].is_opaque() => :handle
+    (:void, :record(y)) if is_pointee and newer.records[y].is_declared_opaque() => :handle
     (:function(_), :function(_)) => :depends_on(:signature(older.resolve(a), newer.resolve(b)))
     (:record(x), :record(y)) => if @is_swap(older.records[x].name, newer.records[y].name) {
       :different
-    } else if older.records[x].is_marked_opaque and not @is_same_handle(releases, x, b) {
+    } else if older.records[x].is_marked_opaque() and not @is_same_handle(releases, x, b) {
       :different  // Its pointers aren't followed, so they have to lead to this same record.
     } else if older.records[x].body is none {
       :handle  // This is a parameter or a result that no old program could have used.
