@@ -35,9 +35,13 @@ pub fn print_report(old_source: Str, new_source: Str) -> Output {
     piece => bytes.extend(piece),
   )
 
+  read_report(bytes.utf8_lossy())
+}
+
+pub fn read_report(text: Str) -> Output {
   var output = Output { breaks: [], closing: [] }
   var current = Printed { cause: "", subject: "", chain: "", change: "" }
-  for line in bytes.utf8_lossy().lines() {
+  for line in text.lines() {
     if line.strip_prefix("     via ") is some(chain) {
       current.chain = chain
     } else if line.strip_prefix("     ") is some(change) {

@@ -11,6 +11,8 @@ pub type Site = pair(PairId) | removed_function(name: Text)
 // Something that old programs rely on, such as "offset of x", and its value in each release.
 pub data Break { site: Site, aspect: Text, older: Text, newer: Text } where older != newer
 
+pub fn Break.change(self) -> Text { "{@aspect}: {@older} -> {@newer}" }
+
 // An edit to the declarations. It's harmless if it has no breaks.
 pub data Cause { summary: Text, location: Location, breaks: List<Break> }
 

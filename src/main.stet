@@ -2,6 +2,7 @@
 import cli
 import io
 import system
+import ./accepting
 import ./compare
 import ./lexer
 import ./listing
@@ -123,14 +124,14 @@ fn compare_sources(
 
   releases = Releases { older: older.release, newer: newer.release }
   walked = walk.walk(releases)
-  causes = compare.compare(releases, walked)
+  accepted = accepting.accept(rules.entries, releases, walked, compare.compare(releases, walked))
   written = Report { releases, walked, old_file: old_file.text(), new_file: new_file.text() }
   io.with_stdout(add => {
-    written.write(causes, add)
-    if policy_file is not none { add(report.policy_summary(rules, older)) }
+    written.write(accepted.left, add)
+    if policy_file is not none { add(report.policy_summary(rules, older, accepted)) }
   })
 
-  if causes.is_empty() { 0 } else { 1 }
+  if accepted.left.is_empty() { 0 } else { 1 }
 }
 
 fn list_file(file: cli.File) -> u8 {

@@ -5,7 +5,11 @@ import ./parser
 import ./patterns
 import ./release { Function, Release }
 
-pub type Rule = private(pattern: Str) | public(pattern: Str) | opaque(kind: Kind, name: Str)
+pub type Rule =
+  | private(pattern: Str)
+  | public(pattern: Str)
+  | opaque(kind: Kind, name: Str)
+  | accept(quoted: Str)  // This is the subject and the break together.
 
 // `text` is the whole line, without the blanks around it.
 pub data Entry { line: Int, text: Str, rule: Rule }
@@ -24,7 +28,8 @@ pub fn parse(source: Str) -> Policy {
   Policy { entries }
 }
 
-const forms = "`private PATTERN`, `public PATTERN`, `opaque struct NAME` or `opaque union NAME`"
+const forms = "`private PATTERN`, `public PATTERN`, `opaque struct NAME`, `opaque union NAME`"
+  + " or `accept SUBJECT: BREAK`"
 
 fn parse_rule(text: Str) -> Rule? {
   match text.words().list() {
@@ -32,6 +37,11 @@ fn parse_rule(text: Str) -> Rule? {
     ["public", pattern] => :public(pattern)
     ["opaque", "struct", name] => :opaque(:struct, name)
     ["opaque", "union", name] => :opaque(:union, name)
+    ["accept", ..] => {
+      quoted = text.trim_prefix("accept").trim_start()
+      (subject, change) = quoted.cut_text(": ")
+      if subject.is_empty() or change is none { none } else { :accept(quoted) }
+    }
     else => none
   }
 }
@@ -126,7 +136,7 @@ fn PatternIndex.decide(self, name: Str, edit used_lines: Set<Int>) -> Rule? {
 fn Rule.pattern(self) -> Str? {
   match self {
     :private(pattern) | :public(pattern) => pattern
-    :opaque(_, _) => none
+    :opaque(_, _) | :accept(_) => none
   }
 }
 

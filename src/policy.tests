@@ -19,6 +19,11 @@ test read {
   "opaque struct"                            => "bad line 1"
   "opaque enum a"                            => "bad line 1"
   "opaque struct a b"                        => "bad line 1"
+  "accept\tstruct a: size: 4 -> 8 "          => "1: accept\tstruct a: size: 4 -> 8"
+  "accept"                                   => "bad line 1"
+  "accept struct a"                          => "bad line 1"
+  "accept struct a: "                        => "bad line 1"
+  "accept : size: 4 -> 8"                    => "bad line 1"
   "privatea"                                 => "bad line 1"
 }
 

@@ -1,4 +1,5 @@
 // Writes the findings for the library's maintainer.
+import ./accepting { Accepted }
 import ./chains
 import ./findings { Cause, Site }
 import ./policy { Applied, Policy }
@@ -15,7 +16,7 @@ pub fn Report.write<E>(self, causes: [Cause], add: fn([u8]) fails E) {
     add("{position + 1}. {@heading(cause)}\n")
     for at, found in cause.breaks {
       if at == 0 or cause.breaks[at - 1].site != found.site { add(@introduce(found.site)) }
-      add("     {found.aspect}: {found.older} -> {found.newer}\n")
+      add("     {found.change()}\n")
     }
 
     add("\n")
@@ -96,11 +97,11 @@ fn Report.free_handles(self, take handles: Set<RecordId>) -> Set<RecordId> {
 }
 
 // Says what a policy left out, and which of its entries did nothing.
-pub fn policy_summary(rules: Policy, older: Applied) -> Text {
+pub fn policy_summary(rules: Policy, older: Applied, accepted: Accepted) -> Text {
   var text = "Left out: {count(older.private_count, "private function")}"
-  text.add(" and {count(0, "accepted break")}.\n")
-  for entry in rules.entries {
-    if older.used_lines.has(entry.line) { continue }
+  text.add(" and {count(accepted.places.size, "accepted break")}.\n")
+  for position, entry in rules.entries {
+    if older.used_lines.has(entry.line) or accepted.places.has(position) { continue }
     text.add("Unused policy line {entry.line}: {entry.text}\n")
   }
 
