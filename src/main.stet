@@ -18,6 +18,8 @@ data Options { command: Command }
 type Command =
   // explain what breaks, and exit with 1 if anything does
   | compare(old_file: cli.File, new_file: cli.File, Comparing)
+  // print the policy entries that would accept what breaks
+  | accept(old_file: cli.File, new_file: cli.File, Comparing)
   | layout(file: cli.File)  // print the layout of each type in a release
 
 data Comparing {
@@ -26,6 +28,9 @@ data Comparing {
 
 Options is cli.Cli { command as "COMMAND" }
 Comparing is cli.Cli { policy as "--policy FILE" }
+
+// How the breaks are printed.
+type Output = report | entries
 
 data Unusable { message: Text }
 
@@ -72,8 +77,20 @@ fn check_has_functions(file: cli.File, older: Release) {
   fail Unusable { message: "{file.text()}: no public functions, {explanation}" }
 }
 
-fn compare_files(old_file: cli.File, new_file: cli.File, policy_file: cli.File?) -> u8 {
-  compare_sources(old_file, read_source(old_file), new_file, read_source(new_file), policy_file)
+fn compare_files(
+  old_file: cli.File,
+  new_file: cli.File,
+  policy_file: cli.File?,
+  output: Output,
+) -> u8 {
+  compare_sources(
+    old_file,
+    read_source(old_file),
+    new_file,
+    read_source(new_file),
+    policy_file,
+    output,
+  )
 }
 
 fn compare_sources(
@@ -82,6 +99,7 @@ fn compare_sources(
   new_file: cli.File,
   new_source: Str,
   policy_file: cli.File?,
+  output: Output,
 ) -> u8 {
   // A release compared with itself has no findings.
   claim if succeeds and old_source == new_source { result == 0 }
@@ -126,9 +144,12 @@ fn compare_sources(
   walked = walk.walk(releases)
   accepted = accepting.accept(rules.entries, releases, walked, compare.compare(releases, walked))
   written = Report { releases, walked, old_file: old_file.text(), new_file: new_file.text() }
-  io.with_stdout(add => {
-    written.write(accepted.left, add)
-    if policy_file is not none { add(report.policy_summary(rules, older, accepted)) }
+  io.with_stdout(add => match output {
+    :report => {
+      written.write(accepted.left, add)
+      if policy_file is not none { add(report.policy_summary(rules, older, accepted)) }
+    }
+    :entries => written.write_entries(accepted.left, add)
   })
 
   if accepted.left.is_empty() { 0 } else { 1 }
@@ -143,7 +164,12 @@ fn list_file(file: cli.File) -> u8 {
 
 fn run(command: Command) -> u8 {
   match command {
-    :compare(old_file, new_file, options) => compare_files(old_file, new_file, options.policy)
+    :compare(old_file, new_file, options) =>
+      compare_files(old_file, new_file, options.policy, :report)
+    :accept(old_file, new_file, options) => {
+      _ = compare_files(old_file, new_file, options.policy, :entries)
+      0
+    }
     :layout(file) => list_file(file)
   }
 }

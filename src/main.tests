@@ -367,7 +367,7 @@ test "an empty policy only adds a line that says what was left out" with scenari
 
 test "a bad policy is reported after the releases, and before a lack of functions" with scenarios {
   with_tool(() => {
-    command = "compare"
+    command = each("compare", "accept")
     (source, bad_policy) = ("int lib_open(void);\n", "private *\nprivate lib_open lib_close\n")
     for older in [source, ""] {
       ran = run_with_policy(command, older, source, bad_policy)
@@ -715,5 +715,83 @@ test "each entry hides the first break left that reads as it does" (seed: u64) w
     hidden = (all.breaks.size - left.size).with_noun("accepted break", "accepted breaks")
     expect printed.closing
       == [verdict] + all.closing[1..] + ["Left out: 0 private functions and {hidden}."]
+  })
+}
+
+test "accept writes the entries that the policy lacks" with scenarios {
+  with_tool(() => {
+    entries = """
+      # struct point: fields z, w were added
+      accept struct point: offset of w: absent -> 12
+      accept struct point: size: 8 -> 16
+      # callback void (int): parameter 1 changed type
+      accept callback void (int): type of parameter 1: int (4 bytes) -> long (8 bytes)
+
+      """
+
+    expect run_with_policy("accept", old_shapes, new_shapes, shapes_policy)
+      == CommandResult { stdout: entries }
+    expect run_with_policy("compare", old_shapes, new_shapes, shapes_policy + entries)
+      == CommandResult {
+        stdout: """
+          No breaks.
+          Compared 1 function, 3 records and 1 enum.
+          Left out: 0 private functions and 8 accepted breaks.
+          Unused policy line 3: accept struct point: size: 8 -> 12
+
+          """,
+      }
+
+    expect run_with_policy("accept", old_shapes, new_shapes, shapes_policy + entries)
+      == CommandResult {}
+  })
+}
+
+test "accept needs no policy, and its entries work whatever a label has in it" with scenarios {
+  with_tool(() => {
+    label = each("f", " a: b ", "a, which b", "#", "a\rb", "é*")
+    (older, newer) = ("int f(void) __asm__(\"{label}\");", "int g(void);")
+    expect compare_texts(older, newer).exit_code == 1
+    entries =
+      "# function {label} was removed\naccept function {label}: signature: int (void) -> absent\n"
+    expect run_command("accept old.h new.h") == CommandResult { stdout: entries }
+    expect run_with_policy("compare", older, newer, entries).exit_code == 0
+  })
+}
+
+test "with what accept prints appended, any policy lets compare pass" (seed: u64) with scenarios {
+  with_tool(() => {
+    var generator = Generator.new(seed)
+    older = generator.library()
+    newer = edited(older, edit generator, 1 + generator.below(24)).0
+    drawn = draw_policy(older, newer, edit generator)
+    old_source = with_system_lines(older, drawn.system)
+    new_source = with_system_lines(newer, drawn.system)
+    var rules = drawn.entries.map(entry => "{entry}\n").join("")
+    for line in run_with_policy("accept", old_source, new_source, rules).stdout.lines() {
+      if generator.one_in(3) { rules.add("{line}\n") }
+    }
+
+    compared = run_with_policy("compare", old_source, new_source, rules)
+    written = run_with_policy("accept", old_source, new_source, rules)
+    if compared.exit_code == 2 {
+      expect written == compared
+      return
+    }
+
+    var expected = ""
+    for cause in read_report(compared.stdout.cut_text("Unused policy").0).breaks
+        .chunks_by(found => found.cause[..]) {
+      expected.add("# {unnumbered(cause[0]).cause.cut_last('(').0.trim_end()}\n")
+      for found in cause { expected.add("{entry_for(found)}\n") }
+    }
+
+    expect written == CommandResult { stdout: expected }
+    rules.add(written.stdout)
+    expect run_with_policy("compare", old_source, new_source, rules).exit_code == 0
+    for source in [old_source, new_source] {
+      itself = run_with_policy("compare", source, source, rules)
+      expect itself.stdout.starts_with("No breaks.") or itself.stderr.starts_with(no_functions)
+    }
   })
 }

@@ -32,6 +32,14 @@ pub fn Report.write<E>(self, causes: [Cause], add: fn([u8]) fails E) {
   add(@coverage())
 }
 
+// Writes the policy entries that would accept every one of these breaks.
+pub fn Report.write_entries<E>(self, causes: [Cause], add: fn([u8]) fails E) {
+  for cause in causes {
+    add("# {cause.summary}\n")
+    for found in cause.breaks { add("accept {accepting.quote(@releases, @walked, found)}\n") }
+  }
+}
+
 fn Report.heading(self, cause: Cause) -> Text {
   match cause.location {
     :old_line(line) => "{cause.summary} ({@old_file}:{line})"
