@@ -66,3 +66,41 @@ compare(
     ["typedef void (*t0)(int);"] + records("typedef void (*tTHIS)(tLAST, tLAST);") + [f"void f(t{SIZE});"],
     "(int)", "(long)", "1 break from 1 root cause.",
 )
+
+
+def run_with_policy(name, command, entries, code):
+    with open("abi.policy", "w") as policy:
+        policy.write("".join(f"{entry}\n" for entry in entries))
+
+    start = time.monotonic()
+    run = subprocess.run(
+        [os.environ["PROGRAM"], command, "old.h", "new.h", "--policy", "abi.policy"],
+        capture_output=True, text=True, timeout=120,
+    )
+    assert (run.returncode, run.stderr) == (code, ""), f"{name}: {run.returncode} {run.stderr}"
+    print(f"{name}, {len(entries):,} lines of policy: {time.monotonic() - start:.2f} s")
+    return run.stdout.splitlines()
+
+
+def check_large_policy():
+    """Names every function and record, and accepts breaks that differ and breaks that read the same."""
+    source = "\n".join(
+        records("struct hTHIS { int x; }; struct rTHIS { int x; }; void _pTHIS(struct hTHIS);")
+        + ['# 1 "lib.h" 3']
+        + records("void fTHIS(struct hTHIS *, struct rTHIS *, void (*)(int x));")
+    )
+    with open("old.h", "w") as old, open("new.h", "w") as new:
+        old.write(source)
+        new.write(source.replace("int x", "float x"))
+
+    entries = records("public fTHIS") + records("opaque struct hTHIS")
+    entries += [f"private _p*{n}" for n in range(100)]
+    entries += run_with_policy("writing entries", "accept", entries, 0)
+    report = run_with_policy("accepting them", "compare", entries, 0)
+    assert report[0] == "No breaks.", report[0]
+    assert f"Left out: {SIZE:,} private functions and {2 * SIZE:,} accepted breaks." in report
+    report = run_with_policy("accepting all but one", "compare", entries[:-1], 1)
+    assert "1 break from 1 root cause." in report
+
+
+check_large_policy()
