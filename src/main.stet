@@ -101,11 +101,12 @@ fn compare_sources(
   policy_file: cli.File?,
   output: Output,
 ) -> u8 {
-  // A release compared with itself has no findings.
+  // A release compared with itself has no findings, whatever the policy.
   claim if succeeds and old_source == new_source { result == 0 }
 
-  // The exit code is 0 only if the old text was compared with the new one, and nothing was found.
-  claim if succeeds and result == 0 {
+  // Without a policy, the exit code is 0 only if the old text was compared with the new one, and
+  // nothing was found.
+  claim if succeeds and result == 0 and policy_file is none {
     any compare.compare(compared, _) returned found {
       found.is_empty()
         and any parse_release(_, first) returned had {
@@ -117,11 +118,42 @@ fn compare_sources(
     }
   }
 
-  // It's never 0 unless some public function of the old release was among what was compared.
+  // With one, they were compared as it has them, and its entries accepted all that was found.
   claim if succeeds and result == 0 {
-    any compare.compare(compared, followed) returned _ {
-      any name, function in compared.older.functions {
-        compared.newer.functions.has(name) and walk.has_function(followed.pairs, function.type_id)
+    any compare.compare(compared, followed) returned found {
+      any accepting.accept(entries, releases, walked, offered) returned accepted {
+        identical((releases, walked, offered), (compared, followed, found))
+          and accepted.left.is_empty()
+          and any parse_release(_, first) returned had {
+            first == old_source
+              and any Policy.apply(rules, given) returned applied {
+                rules.entries == entries
+                  and identical(given, had)
+                  and identical(applied.release, compared.older)
+              }
+          }
+          and any parse_release(_, second) returned has {
+            second == new_source
+              and any Policy.apply(rules, given) returned applied {
+                rules.entries == entries
+                  and identical(given, has)
+                  and identical(applied.release, compared.newer)
+              }
+          }
+      }
+    }
+  }
+
+  // It's never 0 unless the old release has public functions, and each was followed into the new
+  // one. One that's gone can only be let off by a break that was found, and so accepted.
+  claim if succeeds and result == 0 {
+    any compare.compare(compared, followed) returned found {
+      not compared.older.functions.is_empty() and every name, function in compared.older.functions {
+        if compared.newer.functions.has(name) {
+          walk.has_function(followed.pairs, function.type_id)
+        } else {
+          not found.is_empty()
+        }
       }
     }
   }

@@ -3,7 +3,7 @@ import ./layout { Kind }
 import ./lexer { Invalid }
 import ./parser
 import ./patterns
-import ./release { Function, Release }
+import ./release { Function, Record, Release }
 
 pub type Rule =
   | private(pattern: Str)
@@ -50,8 +50,36 @@ fn parse_rule(text: Str) -> Rule? {
 // out, and `used_lines` has the entries that are about something in it.
 pub data Applied { release: Release, private_count: Int = 0, used_lines: Set<Int> = Set() }
 
+pub spec fn calls_private(entries: [Entry], name: Str) -> Bool {
+  any entry in entries {
+    entry.rule is :private(pattern) and patterns.matches(pattern, name)
+  }
+}
+
+pub spec fn calls_opaque(entries: [Entry], record: Record) -> Bool {
+  any entry in entries {
+    entry.rule is :opaque(kind, name) and record.kind == kind and record.name == name
+  }
+}
+
 // Fails if it brings in a function whose declarations disagree.
 pub fn Policy.apply(self, take release: Release) -> Applied {
+  claim if @entries.is_empty() { succeeds and identical(result.release, old release) }
+  claim if succeeds { result.release.has_types_of(old release) }
+
+  // A function is only left out, and a record is only marked, if an entry says so.
+  claim if succeeds {
+    every name, function in (old release).functions {
+      result.release.functions.get(name) == function or calls_private(@entries, name)
+    }
+  }
+
+  claim if succeeds {
+    every at, record in (old release).records {
+      result.release.records[at].mark == record.mark or calls_opaque(@entries, record)
+    }
+  }
+
   var applied = Applied { release }
   if @entries.is_empty() { return applied }
   index = PatternIndex.new(@entries)
@@ -62,8 +90,14 @@ pub fn Policy.apply(self, take release: Release) -> Applied {
 }
 
 fn Applied.drop_private_functions(edit self, index: PatternIndex) {
+  claim every name, function in (old @release).functions {
+    @release.functions.get(name) == function or calls_private(index.entries, name)
+  }
+
   var dropped = Set<Str>()
   for name, _ in @release.functions {
+    invariant every gone in dropped { calls_private(index.entries, gone) }
+
     if index.decide(name, edit @used_lines) is some(:private(_)) { dropped.add(name) }
   }
 
@@ -72,8 +106,14 @@ fn Applied.drop_private_functions(edit self, index: PatternIndex) {
 }
 
 fn Applied.bring_in_system_functions(edit self, index: PatternIndex) {
+  claim every name, function in (old @release).functions {
+    @release.functions.get(name) == function
+  }
+
   var brought = Map<Str, Function>()
   for (name, function) in @release.system_declarations {
+    invariant every added, _ in brought { not @release.functions.has(added) }
+
     if @release.functions.has(name) { continue }
     if index.decide(name, edit @used_lines) is some(:public(_)) {
       parser.declare_function(edit brought, @release, name, function)
@@ -91,8 +131,17 @@ fn Applied.bring_in_system_functions(edit self, index: PatternIndex) {
 
 // Two records have one name if it's the tag of one, and the typedef of another that has no tag.
 fn Applied.mark_handles(edit self, entries: [Entry]) {
+  claim @release.has_types_of(old @release)
+  claim every at, record in (old @release).records {
+    @release.records[at].mark == record.mark or calls_opaque(entries, record)
+  }
+
   var named = Set<(Kind, Str)>(), found = Set<(Kind, Str)>()
   for entry in entries {
+    invariant every key in named {
+      any own in entries { own.rule is :opaque(kind, name) and (kind, name) == key }
+    }
+
     if entry.rule is :opaque(kind, name) { named.add((kind, name)) }
   }
 
@@ -110,23 +159,30 @@ fn Applied.mark_handles(edit self, entries: [Entry]) {
 
 // A policy may list every function by name, so only the patterns with a star are tried on each.
 type PatternIndex { entries: [Entry], by_name: Map<Str, List<Size>>, starred: List<Size> }
-
-fn PatternIndex.new(entries: [Entry]) -> PatternIndex {
-  var index = PatternIndex { entries, by_name: Map(), starred: [] }
-  for at, entry in entries {
-    pattern = entry.rule.pattern() else continue
-    if pattern.has('*') {
-      index.starred.push(at)
-    } else {
-      index.by_name.get_or_insert(pattern, []).push(at)
-    }
+  claim every name, positions in @by_name {
+    every at in positions { @entries.get(at) is some(entry) and entry.rule.matches(name) }
   }
 
-  index
+fn PatternIndex.new(entries: [Entry]) -> PatternIndex {
+  claim result.entries == entries
+
+  var by_name = Map<Str, List<Size>>(), starred = List<Size>()
+  for at, entry in entries {
+    invariant every name, positions in by_name {
+      every earlier in positions { entries.get(earlier) is some(own) and own.rule.matches(name) }
+    }
+
+    pattern = entry.rule.pattern() else continue
+    if pattern.has('*') { starred.push(at) } else { by_name.get_or_insert(pattern, []).push(at) }
+  }
+
+  PatternIndex { entries, by_name, starred }
 }
 
 // Returns the rule of the last entry that matches a name, and notes each one that does as used.
 fn PatternIndex.decide(self, name: Str, edit used_lines: Set<Int>) -> Rule? {
+  claim if result is some(:private(_)) { calls_private(@entries, name) }
+
   var matching = @starred.filter(at => @entries[at].rule.matches(name))
   if @by_name.get(name) is some(exact) { matching.extend(exact) }
   for at in matching { used_lines.add(@entries[at].line) }

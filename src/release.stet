@@ -313,6 +313,16 @@ pub fn Release.type_names(self) -> Set<Str> {
   names
 }
 
+// Whether two releases have the same types and layouts, whichever records are marked opaque.
+pub spec fn Release.has_types_of(self, other: Release) -> Bool {
+  identical(@types, other.types)
+    and identical(@enumerations, other.enumerations)
+    and @records.size == other.records.size
+    and every at, record in @records {
+      identical(record, Record { ..other.records[at], mark: record.mark })
+    }
+}
+
 // Whether any enum has a choice of this name.
 pub spec fn Release.has_choice(self, name: Str) -> Bool {
   any enumeration in @enumerations {
