@@ -36,8 +36,8 @@ a file can't be read or understood, or the old release has no public function.
 A release is a file of C declarations: structs, unions, enums, typedefs and functions, with arrays,
 callbacks, bit-fields, anonymous members, constant expressions, and the `packed` and `aligned`
 attributes. `bool`, `size_t`, `va_list` and the exact-width integers are built in. Every function
-that isn't `static` is public. Exported variables, and enums that no public function reaches, aren't
-compared, even if callers pass such an enum's choices as plain ints.
+that isn't `static` is public, unless a policy says otherwise. Exported variables, and enums that no
+public function reaches, aren't compared, even if callers pass such an enum's choices as plain ints.
 
 **Handles.** A record is a handle if the old release never defines it, or writes `opaque` before
 `struct` or `union`. It may then change freely, along with whatever only it leads to. That stops if
@@ -49,21 +49,62 @@ to allocate every other record.
 **Real headers.** Run a header with macros or includes through `cc -E` first, and keep the line
 markers, which tell the library's functions from the system's. The report's line numbers are then
 those of the preprocessed file. If the library's own headers are installed in a system folder, copy
-them out and use `-I`, or their functions are skipped. If that leaves the old release with none, it's
-refused. But a library of which only some headers are system headers can't be told from one that uses
-the system's, so their functions are skipped with no warning. The report's count of functions shows
-whether they were found. To mark a handle there, use a macro that's `opaque` for this run and empty
-otherwise. `#pragma pack`, vector, complex and atomic types, and unknown attributes are refused.
+them out and use `-I`, or call their functions `public` in a policy. Otherwise those are skipped. If
+that leaves the old release with none, it's refused. But a library of which only some headers are
+system headers can't be told from one that uses the system's, so their functions are skipped with no
+warning. The report's count of functions shows whether they were found. To mark a handle there, use a
+policy, or a macro that's `opaque` for this run and empty otherwise. `#pragma pack`, vector, complex
+and atomic types, and unknown attributes are refused.
+
+## Writing a policy
+`compare OLD NEW --policy FILE` reads one entry from each line of FILE. It ignores blanks around a
+line, empty lines, and those that start with `#`. Any other line gives exit code 2.
+
+    # Only the library calls these, apart from one.
+    private _canvas_*
+    public _canvas_free
+    opaque struct canvas
+    accept struct point: size: 8 -> 12
+
+- **`private PATTERN` and `public PATTERN`** match a function's whole name as the report gives it,
+  and `*` stands for any run of characters. The last entry that matches decides, in both releases. A
+  private function isn't counted, starts no chain and overrules no `opaque`. `public` also brings in
+  functions of system headers, but never a `static` one. Keep such a pattern narrow, since the C
+  library may declare one symbol with two types, as with `stat64`, and bringing that in is refused.
+- **`opaque struct NAME` and `opaque union NAME`** mark each old record that the report would name so,
+  as if the old release had. Public functions still overrule the mark.
+- **`accept SUBJECT: BREAK`** hides one break that reads exactly so. SUBJECT is the line above `via`,
+  without any `, which …`, and BREAK is the break's own line. Where several read the same, entries
+  take them in the report's order. The exit code is 0 if no break is left.
+
+**What lies behind an accepted break stays uncompared.** If you accept that a function or a field was
+removed, or has another kind of type, then the types that only it led to aren't checked.
+
+With a policy, the report ends by counting the private functions and accepted breaks. Then it lists
+each entry that accepts no break, names no old record, or matches no old function that isn't `static`.
+Those don't change the exit code.
+
+`accept OLD NEW --policy FILE` prints an entry for each break that `compare` would print, under a
+comment with its root cause, and exits with 0. The policy is optional. Once you append those lines to
+it, after a line break if it doesn't end with one, `compare` exits with 0.
 
 ## What's proved, and what's tested
 The proofs start from what the parser has read, and stop before the report is printed. They cover the
-runs that finish, and rely on Stet's own library.
+runs that finish, and rely on Stet's own library. From "Handles" on, they're about the releases as
+the policy has them, and the breaks before any is accepted.
 
 **Proved**
-- **A release compared with itself has no findings.** The same text twice exits with 0, unless it's
-  refused or the output can't be written.
-- **`compare` only exits with 0** if it compared the old text with the new one, found nothing, and
-  compared at least one public function. Which functions are public is only tested.
+- **A release compared with itself has no findings,** whatever the policy. The same text twice exits
+  with 0, unless it or the policy is refused, or the output can't be written.
+- **`compare` only exits with 0** if it compared the old text with the new one, found nothing that
+  the policy doesn't accept, and compared at least one public function. A function whose removal is
+  accepted counts as compared. Which functions are public is only tested.
+- **An `accept` entry hides at most one break,** and only one that reads exactly as it does. Every
+  other break is left, under its own cause. How a break is put into words is only tested, and so are
+  that an entry does take the first such break, and the entries that `accept` writes.
+- **A policy changes no layout.** It only leaves out a function that a `private` entry matches, and
+  only marks a record that an `opaque` entry names. Reading the policy, what a pattern matches, which
+  entry wins, and the counts and unused entries are only tested.
 - **Handles.** A record is only compared if a chain leads to it that goes through no handle. A
   handle's old and new types match while its record keeps its name, whatever is in that record,
   unless a typedef realigns the pointer. That the report then says nothing of it is only tested, and
@@ -113,13 +154,19 @@ has a signature and a field has a size. If one failed, the command would stop wi
   that. One edit has to give one cause. These two tests skip renamed types, and the edits that
   NOTES.md says may be listed otherwise. Which of several edits to one type gets the blame has only
   example tests, as do reports on `long double` and on callbacks without a typedef.
+- On generated libraries, a policy has to give the report that editing the releases would. `accept`
+  entries have to hide what a plain search of the printed report finds, and `compare` has to pass
+  once what `accept` prints is appended.
 - Releases with 100,000 records, fields, choices or levels of nesting by name are run through the
   built program. Each takes about a second or less. A report can be far larger than its input, since
   every type that broke gets its whole chain. Some shapes take quadratic time, such as a long chain
-  of typedefs of which every link is used: 10,000 links take about a second.
+  of typedefs of which every link is used: 10,000 links take about a second. A policy of 600,000
+  lines for 200,000 functions takes about 3 seconds. Each pattern with a `*` is tried on every function.
 
 ## The code
-Each stage in src/ feeds the next: lexer and parser (with constant and layout) build a release, walk
-pairs up two releases' types, compare finds the breaks and their causes, and report prints them.
-The claims about a comparison are at the top of `walk`, `compare` and `Comparison.add_change`. Their
-terms are defined in walk_rules and measures.
+Each stage in src/ feeds the next: lexer and parser (with constant and layout) build a release, policy
+(with patterns) chooses its functions and marks its handles, walk pairs up two releases' types,
+compare finds the breaks and their causes, accepting takes out those that were meant, and report
+prints the rest. The claims about a comparison are at the top of `walk`, `compare` and
+`Comparison.add_change`. Their terms are defined in walk_rules and measures. Those about a policy are
+at the top of `Policy.apply` and `accept`.
