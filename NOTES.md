@@ -1,11 +1,12 @@
 # Notes
 
 ## Open questions
-- If every public function was removed, and the policy accepts each removal, should `compare` exit
-  with 0? It does, since no break is left and the report counts a removed function as compared. But
-  then no function of the new release was looked at.
-- Should `opaque struct handle` mark the record in `typedef struct { … } *handle;`? It doesn't, and
-  is listed as unused, since the report calls that record `unnamed struct`.
+- Should a `redirect` lapse once the old release declares OTHER too? Taken at its word, it would find
+  breaks in a release compared with itself, against rule 1. So it's set aside there, but only if the
+  two files have the same text. After any edit, even to a comment, a stale entry gives breaks.
+- Should a kept copy of an enum excuse renumbering the original? It doesn't, because of rule 9. If
+  OTHER takes `enum mode_v1 { READ_V1 }` and the new `enum mode` gives `READ` another value, that's
+  reported as a move, and has to be accepted.
 
 ## Rules that must always hold
 1. A release compared with itself has no findings, whatever the policy.
@@ -16,12 +17,14 @@
 5. Every reported break has a real chain of types from a public function.
 6. Each break that I haven't accepted is listed once, under an edit that caused it.
 7. A declaration that the checker can't lay out is refused, and never guessed at.
-8. `compare` only exits with 0 if it compared at least one public function, whatever the policy.
+8. `compare` only exits with 0 if it compared at least one public function, whatever the policy. A
+   function whose removal is accepted counts, even if that goes for every one.
 9. If a compared enum had a choice, and the new release gives that name another value in any enum,
    I'm told both values, unless I've accepted them.
 10. An `accept` entry hides at most one break, and only one with exactly its subject, words and
     values. Every other break is still reported.
 11. Once the lines that `accept` prints are appended to the policy, `compare` exits with 0.
+12. A redirected function is checked as strictly as any other, however deep its types go.
 
 ## Other rules
 **What's compared**
@@ -103,6 +106,16 @@
 - A private function's declaration still has to be understood, and the types in it are still declared.
 - `opaque` only speaks for the old release. So a `void *` may only become a pointer to a record that
   the new release itself marks or never defines.
+- `opaque struct NAME` also marks a record that would go by NAME once marked: one with no tag, whose
+  first typedef is NAME and is of a pointer to it. So does `opaque union NAME`. The record then goes
+  by NAME, and so does one that the new release writes that way, so swapping two such handles is a
+  break. If only the new release has such a record, it keeps the name that it has without a policy.
+- `redirect NAME to OTHER` compares the old NAME with the new OTHER. If the old release has a public
+  OTHER too, that's still compared. `redirect f to f` applies like any other entry.
+- OTHER may be in a system header, with or without a `public` entry. It's refused if its declarations
+  disagree, but only if its entry is the one that decides.
+- If the two releases have the same text and the redirects would give any break, accepted or not,
+  none of them applies, and all are listed as unused.
 - Of several `accept` entries that read the same, the last are the ones left unused.
 
 **Input**
