@@ -4,6 +4,7 @@ import io
 import system
 import ./accepting
 import ./compare
+import ./layout { Kind }
 import ./lexer
 import ./listing
 import ./parser
@@ -52,10 +53,15 @@ fn parse_policy(file: cli.File, source: Str) -> Policy {
   policy.parse(source) catch lexer.Invalid(e) { fail refusal(file, e) }
 }
 
-fn apply_policy(rules: Policy, file: cli.File, take release: Release) -> Applied {
-  from release, rules
+fn apply_policy(
+  rules: Policy,
+  file: cli.File,
+  take release: Release,
+  old_handles: Set<(Kind, Str)>,
+) -> Applied {
+  from release, rules, old_handles
 
-  rules.apply(release) catch lexer.Invalid(e) { fail refusal(file, e) }
+  rules.apply(release, old_handles) catch lexer.Invalid(e) { fail refusal(file, e) }
 }
 
 fn refusal(file: cli.File, invalid: lexer.Invalid) -> Unusable {
@@ -126,7 +132,7 @@ fn compare_sources(
           and accepted.left.is_empty()
           and any parse_release(_, first) returned had {
             first == old_source
-              and any Policy.apply(rules, given) returned applied {
+              and any Policy.apply(rules, given, _) returned applied {
                 rules.entries == entries
                   and identical(given, had)
                   and identical(applied.release, compared.older)
@@ -134,7 +140,7 @@ fn compare_sources(
           }
           and any parse_release(_, second) returned has {
             second == new_source
-              and any Policy.apply(rules, given) returned applied {
+              and any Policy.apply(rules, given, _) returned applied {
                 rules.entries == entries
                   and identical(given, has)
                   and identical(applied.release, compared.newer)
@@ -168,8 +174,9 @@ fn compare_sources(
     Policy { entries: [] }
   }
 
-  older = apply_policy(rules, old_file, old_release)
-  newer = apply_policy(rules, new_file, new_release)
+  old_handles = policy.handle_names(old_release)
+  older = apply_policy(rules, old_file, old_release, old_handles)
+  newer = apply_policy(rules, new_file, new_release, old_handles)
   check_has_functions(old_file, older.release)
 
   releases = Releases { older: older.release, newer: newer.release }

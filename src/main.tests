@@ -501,6 +501,49 @@ test "a policy's mark doesn't let a void pointer become a pointer to that record
   })
 }
 
+test "a policy marks a handle that's only named by a typedef of its pointer" with scenarios {
+  with_tool(() => {
+    kind = each("struct", "union")
+    older = "typedef {kind} \{ int fd; } *session;\nvoid hang_up(session s);\n"
+    newer = older.replace("int fd;", "long id; int fd;")
+    expect run_with_policy("compare", older, newer, "opaque {kind} session\n") == CommandResult {
+      stdout: """
+        No breaks.
+        Compared 1 function, 0 records and 0 enums.
+        Held only by handle, and free to change: {kind} session.
+        Left out: 0 private functions and 0 accepted breaks.
+
+        """,
+    }
+  })
+}
+
+test "such a handle can't be swapped for another, or change if it's held by value" with scenarios {
+  with_tool(() => {
+    older = "typedef struct \{ int x; } *a, value; typedef struct \{ int x; } *b; void f(a, value);"
+    newer = older.replace("f(a", "f(b").replace("int x", "float x")
+    ran = run_with_policy("accept", older, newer, "opaque struct a\nopaque struct b")
+    expect ran.stdout.lines().filter(line => not line.starts_with("#")) == [
+      "accept struct a: type of field x: int -> float",
+      "accept function f: register classes of parameter 2: INTEGER -> SSE",
+      "accept function f: type of parameter 1: struct a * -> struct b *",
+    ]
+  })
+}
+
+test "an entry for such a handle does nothing if only the new release has it" with scenarios {
+  with_tool(() => {
+    (older, newer) =
+      ("void f(void *s);", "typedef struct \{ int fd; } *session; void f(session s);")
+    plain = run_with_policy("compare", older, newer, "")
+    expect plain.stdout.contains("void * -> unnamed struct *")
+    expect run_with_policy("compare", older, newer, "opaque struct session") == CommandResult {
+      exit_code: 1,
+      stdout: "{plain.stdout}Unused policy line 1: opaque struct session\n",
+    }
+  })
+}
+
 // A library's source, in which the declarations at these positions are in a system header.
 fn with_system_lines(library: Library, positions: Set<Int>) -> Text {
   var text = ""

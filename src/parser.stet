@@ -136,20 +136,23 @@ fn Parser.define_typedef(edit self, alias: Alias) {
   } else if @release.declared_form(alias.target) is :enumeration(id) {
     edit enumeration = @release.enumerations[id]
     enumeration.name = enumeration.name else alias.name
-  } else if @opaque_record_behind(alias.target) is some(id) {
+  } else if @record_behind(alias.target) is some(id) and @release.records[id].name is none {
     // Handles are told apart by name, and this may be the only one that this handle gets.
     edit record = @release.records[id]
-    record.name = record.name else alias.name
+    if record.is_marked_opaque() {
+      record.name = alias.name
+    } else {
+      record.handle_name = record.handle_name else alias.name
+    }
   }
 
   @typedefs[alias.name] = @release.add(:alias(alias))
 }
 
-fn Parser.opaque_record_behind(self, pointer: TypeId) -> RecordId? {
+fn Parser.record_behind(self, pointer: TypeId) -> RecordId? {
   var id = pointer
   while @release.declared_form(id) is :pointer(target) { id = target }
-  :record(record) = @release.declared_form(id) else return none
-  if @release.records[record].is_marked_opaque() { record } else { none }
+  if @release.declared_form(id) is :record(record) { record } else { none }
 }
 
 // GCC doesn't always keep the alignment that a typedef gives to a type whose size isn't known yet.

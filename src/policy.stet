@@ -56,14 +56,27 @@ pub spec fn calls_private(entries: [Entry], name: Str) -> Bool {
   }
 }
 
-pub spec fn calls_opaque(entries: [Entry], record: Record) -> Bool {
+pub spec fn calls_opaque(entries: [Entry], kind: Kind, name: Str?) -> Bool {
   any entry in entries {
-    entry.rule is :opaque(kind, name) and record.kind == kind and record.name == name
+    entry.rule is :opaque(own_kind, own_name) and own_kind == kind and name == own_name
   }
 }
 
-// Fails if it brings in a function whose declarations disagree.
-pub fn Policy.apply(self, take release: Release) -> Applied {
+// A record is as it was, unless an entry has its name, or the name that it's now been given.
+pub spec fn is_marked_by(entries: [Entry], record: Record, had: Record) -> Bool {
+  (record.mark == had.mark and record.name == had.name)
+    or (calls_opaque(entries, had.kind, record.name)
+      and (record.name == had.name or record.name == had.handle_name))
+}
+
+// The names that a release's records would only go by once they're marked.
+pub fn handle_names(release: Release) -> Set<(Kind, Str)> {
+  Set.of(release.records.filter_map(record => record.handle_name.map(name => (record.kind, name))))
+}
+
+// `old_handles` has the old release's `handle_names`, whichever release this is, since `opaque`
+// only speaks for that one. Fails if it brings in a function whose declarations disagree.
+pub fn Policy.apply(self, take release: Release, old_handles: Set<(Kind, Str)>) -> Applied {
   claim if @entries.is_empty() { succeeds and identical(result.release, old release) }
   claim if succeeds { result.release.has_types_of(old release) }
 
@@ -76,7 +89,7 @@ pub fn Policy.apply(self, take release: Release) -> Applied {
 
   claim if succeeds {
     every at, record in (old release).records {
-      result.release.records[at].mark == record.mark or calls_opaque(@entries, record)
+      is_marked_by(@entries, result.release.records[at], record)
     }
   }
 
@@ -85,7 +98,7 @@ pub fn Policy.apply(self, take release: Release) -> Applied {
   index = PatternIndex.new(@entries)
   applied.drop_private_functions(index)
   applied.bring_in_system_functions(index)
-  applied.mark_handles(@entries)
+  applied.mark_handles(@entries, old_handles)
   applied
 }
 
@@ -130,10 +143,10 @@ fn Applied.bring_in_system_functions(edit self, index: PatternIndex) {
 }
 
 // Two records have one name if it's the tag of one, and the typedef of another that has no tag.
-fn Applied.mark_handles(edit self, entries: [Entry]) {
+fn Applied.mark_handles(edit self, entries: [Entry], old_handles: Set<(Kind, Str)>) {
   claim @release.has_types_of(old @release)
   claim every at, record in (old @release).records {
-    @release.records[at].mark == record.mark or calls_opaque(entries, record)
+    is_marked_by(entries, @release.records[at], record)
   }
 
   var named = Set<(Kind, Str)>(), found = Set<(Kind, Str)>()
@@ -146,10 +159,17 @@ fn Applied.mark_handles(edit self, entries: [Entry]) {
   }
 
   for edit record in @release.records {
-    name = record.name else continue
-    if not named.has((record.kind, name)) { continue }
-    found.add((record.kind, name))
-    if record.mark is :unmarked { record.mark = :in_policy }
+    if record.name is some(name) and named.has((record.kind, name)) {
+      found.add((record.kind, name))
+      if record.mark is :unmarked { record.mark = :in_policy }
+    }
+
+    key = (record.kind, record.handle_name else continue)
+    if named.has(key) and old_handles.has(key) {
+      found.add(key)
+      record.name = record.handle_name
+      record.mark = :in_policy
+    }
   }
 
   for entry in entries {

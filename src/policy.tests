@@ -27,9 +27,16 @@ test read {
   "privatea"                                 => "bad line 1"
 }
 
+fn apply_to_old(source: Str, policy_source: Str) -> Applied {
+  from source, policy_source
+
+  release = parser.parse(source)
+  parse(policy_source).apply(release, handle_names(release))
+}
+
 // The functions that are left, how many were left out, and the lines that were used.
 fn select(source: Str, policy_source: Str) -> Text {
-  applied = parse(policy_source).apply(parser.parse(source))
+  applied = apply_to_old(source, policy_source)
   names = applied.release.functions.keys().join(" ")
   "{names}, {applied.private_count} private, used {applied.used_lines.keys().sorted()}"
 }
@@ -68,7 +75,7 @@ test "public doesn't bring in a static function, however often it's declared" {
 
 test "a function that the library declares too keeps that declaration, and is counted once" {
   source = "{system}int f(int theirs), g(void);{own}int f(int ours);"
-  release = parse("public *").apply(parser.parse(source)).release
+  release = apply_to_old(source, "public *").release
   expect release.signature(release.functions["f"].type_id).parameters[0].name == "ours"
   expect select(source, "private *") == ", 1 private, used [1]"
 }
@@ -82,8 +89,34 @@ test "opaque marks each record of that kind and name, and is used even if it was
 
   entries: List<Text> =
     ["a", "b_t", "c", "d", "e", "f", "*", "a"].map(name => "opaque struct {name}")
-  applied = parse(entries.join("\n")).apply(parser.parse(source))
+  rules = entries.join("\n")
+  applied = apply_to_old(source, rules)
   marked = applied.release.records.filter(record => record.is_marked_opaque())
-  expect marked.map(record => record.title()) == ["struct a", "struct a", "struct d", "struct e"]
-  expect applied.used_lines == Set.of([1, 4, 5, 8])
+  expect marked.map(record => record.title())
+    == ["struct a", "struct a", "struct d", "struct e", "struct f"]
+  expect applied.used_lines == Set.of([1, 4, 5, 6, 8])
+}
+
+// The records that are marked, and the lines that were used.
+fn mark(source: Str, policy_source: Str) -> Text {
+  applied = apply_to_old(source, policy_source)
+  marked = applied.release.records.filter(record => record.is_marked_opaque())
+  "{marked.map(record => record.title()).join(", ")}, used {applied.used_lines.keys().sorted()}"
+}
+
+test "opaque marks a record just if a mark in the release would give it that name" {
+  kind = each("struct", "union")
+  tag = each("", "t")
+  names = each("*a", "**a", "*a, *b", "*b, *a", "*a, b", "b, *a", "*a[2]", "*a(void)", "(*a)[2]")
+  record = "{kind} {tag} \{ int x; } {names}; typedef a *c;"
+  is_named_so = mark("typedef opaque {record}", "") == "{kind} a, used []"
+  expect is_named_so == (tag == "" and names is "*a" | "**a" | "*a, *b" | "*a, b")
+  expect mark("typedef {record}", "opaque {kind} a\nopaque {kind} c")
+    == if is_named_so { "{kind} a, used [1]" } else { ", used []" }
+}
+
+test "a record with two names goes by its pointer's only if an entry has that one" {
+  source = "typedef struct \{ int x; } *a, b;"
+  expect mark(source, "opaque struct b\nopaque union a") == "struct b, used [1]"
+  expect mark(source, "opaque struct b\nopaque struct a") == "struct a, used [1, 2]"
 }

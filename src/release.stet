@@ -64,6 +64,8 @@ pub data Record {
   kind: layout.Kind,
   name: Str?,  // This is the tag, or else the name of its first typedef.
   line: Int,
+  // This is the name that a mark would have given it instead, from a typedef of a pointer to it.
+  handle_name: Str? = none,
   body: Body? = none,
   mark: Mark = :unmarked,
   is_built_in: Bool = false,
@@ -313,13 +315,13 @@ pub fn Release.type_names(self) -> Set<Str> {
   names
 }
 
-// Whether two releases have the same types and layouts, whichever records are marked opaque.
+// Whether two releases have the same types and layouts, whatever their records' marks and names.
 pub spec fn Release.has_types_of(self, other: Release) -> Bool {
   identical(@types, other.types)
     and identical(@enumerations, other.enumerations)
     and @records.size == other.records.size
     and every at, record in @records {
-      identical(record, Record { ..other.records[at], mark: record.mark })
+      identical(record, Record { ..other.records[at], mark: record.mark, name: record.name })
     }
 }
 
