@@ -9,6 +9,7 @@ import ./lexer
 import ./listing
 import ./parser
 import ./policy { Applied, Policy }
+import ./redirects
 import ./release { Release }
 import ./report { Report }
 import ./walk { Releases }
@@ -24,7 +25,7 @@ type Command =
   | layout(file: cli.File)  // print the layout of each type in a release
 
 data Comparing {
-  policy: cli.File?,  // what's private, what's a handle, and which breaks are meant
+  policy: cli.File?,  // what's private, a handle or redirected, and which breaks are meant
 }
 
 Options is cli.Cli { command as "COMMAND" }
@@ -176,17 +177,21 @@ fn compare_sources(
 
   old_handles = policy.handle_names(old_release)
   older = apply_policy(rules, old_file, old_release, old_handles)
+  redirected = redirects.find(rules.entries, older.release, new_release)
   newer = apply_policy(rules, new_file, new_release, old_handles)
   check_has_functions(old_file, older.release)
 
-  releases = Releases { older: older.release, newer: newer.release }
+  as_called = redirects.follow(redirected, take newer.release)
+  releases = Releases { older: older.release, newer: as_called }
   walked = walk.walk(releases)
   accepted = accepting.accept(rules.entries, releases, walked, compare.compare(releases, walked))
   written = Report { releases, walked, old_file: old_file.text(), new_file: new_file.text() }
   io.with_stdout(add => match output {
     :report => {
       written.write(accepted.left, add)
-      if policy_file is not none { add(report.policy_summary(rules, older, accepted)) }
+      if policy_file is not none {
+        add(report.policy_summary(rules, older, redirected, accepted))
+      }
     }
     :entries => written.write_entries(accepted.left, add)
   })

@@ -838,3 +838,198 @@ test "with what accept prints appended, any policy lets compare pass" (seed: u64
     }
   })
 }
+
+test "a redirected function is compared with the version that was kept" with scenarios {
+  with_tool(() => {
+    older = """
+      struct options \{ int mode; };
+      int db_open(const char *path, struct options *how);
+      """
+    newer = """
+      struct options \{ long limit; int mode; };
+      struct options_v1 \{ int mode; };
+      int db_open(const char *path, struct options *how, int flags);
+      int db_open_v1(const char *path, struct options_v1 *how);
+      """
+    rules = "redirect db_open to db_open_v1"
+    expect run_with_policy("compare", older, newer, rules) == CommandResult {
+      stdout: """
+        No breaks.
+        Compared 1 function, 1 record and 0 enums.
+        Left out: 0 private functions and 0 accepted breaks.
+
+        """,
+    }
+  })
+}
+
+test "a redirected function's breaks have its old name and their real lines" with scenarios {
+  with_tool(() => {
+    older = """
+      struct options \{ int mode; };
+      int db_open(struct options *how, int flags);
+      """
+    newer = """
+      struct options \{ int mode; int limit; };
+      void db_start(void);
+      int db_open_v1(struct options *how, long flags);
+      """
+    rules = "redirect db_open to db_open_v1"
+    expect run_with_policy("compare", older, newer, rules) == CommandResult {
+      exit_code: 1,
+      stdout: """
+        1. struct options: field limit was added (new.h:1)
+           struct options, which callers allocate
+             via db_open() > parameter how: struct options *
+             offset of limit: absent -> 4
+             size: 4 -> 8
+
+        2. function db_open: parameter flags changed type (new.h:3)
+           function db_open
+             via db_open()
+             type of parameter flags: int (4 bytes) -> long (8 bytes)
+
+        3 breaks from 2 root causes.
+        Compared 1 function, 1 record and 0 enums.
+        Left out: 0 private functions and 0 accepted breaks.
+
+        """,
+    }
+
+    expect run_with_policy("accept", older, newer, "{rules}\naccept struct options: size: 4 -> 8")
+      == CommandResult {
+        stdout: """
+          # struct options: field limit was added
+          accept struct options: offset of limit: absent -> 4
+          # function db_open: parameter flags changed type
+          accept function db_open: type of parameter flags: int (4 bytes) -> long (8 bytes)
+
+          """,
+      }
+  })
+}
+
+test "a function may be redirected to a private one" with scenarios {
+  with_tool(() => {
+    older = """
+      int f(int a);
+      void _log(int level);
+      """
+    newer = """
+      int f(int a, int b);
+      int _f_v1(int a);
+      """
+    rules = """
+      redirect f to _f_v1
+      private _*
+      """
+    expect run_with_policy("compare", older, newer, rules) == CommandResult {
+      stdout: """
+        No breaks.
+        Compared 1 function, 0 records and 0 enums.
+        Left out: 1 private function and 0 accepted breaks.
+
+        """,
+    }
+  })
+}
+
+test "a redirect needs an old public function and a new one that isn't static" with scenarios {
+  with_tool(() => {
+    older = """
+      int f(int a);
+      void _log(int level);
+      """
+    newer = """
+      int f(int a, int b);
+      static int f_v1(int a);
+      int f_v2(int a);
+      void log_v1(int level);
+      """
+    rules = """
+      private _*
+      redirect f to f_v0
+      redirect f to f_v1
+      redirect f* to f_v2
+      redirect _log to log_v1
+      """
+    expect run_with_policy("compare", older, newer, rules) == CommandResult {
+      exit_code: 1,
+      stdout: """
+        1. function f: its parameters changed (new.h:1)
+           function f
+             via f()
+             parameters: (int a) -> (int a, int b)
+
+        1 break from 1 root cause.
+        Compared 1 function, 0 records and 0 enums.
+        Left out: 1 private function and 0 accepted breaks.
+        Unused policy line 2: redirect f to f_v0
+        Unused policy line 3: redirect f to f_v1
+        Unused policy line 4: redirect f* to f_v2
+        Unused policy line 5: redirect _log to log_v1
+
+        """,
+    }
+  })
+}
+
+test "the last redirect that could apply decides" with scenarios {
+  with_tool(() => {
+    older = "int f(int a);"
+    newer = """
+      int f(int a);
+      int f_v1(int a);
+      long f_v2(int a);
+      """
+    rules = """
+      redirect f to f_v1
+      redirect f to f_v2
+      redirect f to f_v3
+      redirect f_v2 to f_v1
+      """
+    expect run_with_policy("compare", older, newer, rules) == CommandResult {
+      exit_code: 1,
+      stdout: """
+        1. function f: result changed type (new.h:3)
+           function f
+             via f()
+             type of result: int (4 bytes) -> long (8 bytes)
+
+        1 break from 1 root cause.
+        Compared 1 function, 0 records and 0 enums.
+        Left out: 0 private functions and 0 accepted breaks.
+        Unused policy line 1: redirect f to f_v1
+        Unused policy line 3: redirect f to f_v3
+        Unused policy line 4: redirect f_v2 to f_v1
+
+        """,
+    }
+  })
+}
+
+test "a redirect of any other form is refused" with scenarios {
+  with_tool(() => {
+    rules = "# The word \"to\" is missing.\nredirect f f_v1\n"
+    ran = run_with_policy("compare", "int f(int a);\n", "int f_v1(int a);\n", rules)
+    expect (ran.exit_code, ran.stdout) == (2, "")
+    expect ran.stderr.starts_with("abicheck: abi.policy:2: ")
+    expect ran.stderr.contains("`redirect NAME to OTHER`")
+  })
+}
+
+test "a kept copy of an enum doesn't excuse giving its old names other values" with scenarios {
+  with_tool(() => {
+    older = "enum mode \{ READ, WRITE }; void f(enum mode);"
+    kept = "enum mode_v1 \{ READ_V1, WRITE_V1 }; void f_v1(enum mode_v1);"
+    rules = "redirect f to f_v1"
+    expect run_with_policy(
+      "compare",
+      older,
+      "enum mode \{ READ, WRITE, SYNC }; {kept}",
+      rules,
+    ).exit_code == 0
+    ran = run_with_policy("compare", older, "enum mode \{ READ, SYNC, WRITE }; {kept}", rules)
+    expect read_report(ran.stdout).breaks.map(found => found.change) == ["value of WRITE: 1 -> 2"]
+  })
+}

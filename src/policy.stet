@@ -9,6 +9,7 @@ pub type Rule =
   | private(pattern: Str)
   | public(pattern: Str)
   | opaque(kind: Kind, name: Str)
+  | redirect(name: Str, other: Str)
   | accept(quoted: Str)  // This is the subject and the break together.
 
 // `text` is the whole line, without the blanks around it.
@@ -28,8 +29,8 @@ pub fn parse(source: Str) -> Policy {
   Policy { entries }
 }
 
-const forms = "`private PATTERN`, `public PATTERN`, `opaque struct NAME`, `opaque union NAME`"
-  + " or `accept SUBJECT: BREAK`"
+const forms = "`private PATTERN`, `public PATTERN`, `opaque struct NAME`, `opaque union NAME`,"
+  + " `redirect NAME to OTHER` or `accept SUBJECT: BREAK`"
 
 fn parse_rule(text: Str) -> Rule? {
   match text.words().list() {
@@ -37,6 +38,7 @@ fn parse_rule(text: Str) -> Rule? {
     ["public", pattern] => :public(pattern)
     ["opaque", "struct", name] => :opaque(:struct, name)
     ["opaque", "union", name] => :opaque(:union, name)
+    ["redirect", name, "to", other] => :redirect(name, other)
     ["accept", ..] => {
       quoted = text.trim_prefix("accept").trim_start()
       (subject, change) = quoted.cut_text(": ")
@@ -212,7 +214,7 @@ fn PatternIndex.decide(self, name: Str, edit used_lines: Set<Int>) -> Rule? {
 fn Rule.pattern(self) -> Str? {
   match self {
     :private(pattern) | :public(pattern) => pattern
-    :opaque(_, _) | :accept(_) => none
+    :opaque(_, _) | :redirect(_, _) | :accept(_) => none
   }
 }
 

@@ -24,6 +24,14 @@ test read {
   "accept struct a"                          => "bad line 1"
   "accept struct a: "                        => "bad line 1"
   "accept : size: 4 -> 8"                    => "bad line 1"
+  "redirect\ta  to\tb\nredirect to to to"    => "1: redirect\ta  to\tb; 2: redirect to to to"
+  "redirect"                                 => "bad line 1"
+  "redirect a b"                             => "bad line 1"
+  "redirect a to"                            => "bad line 1"
+  "redirect to b"                            => "bad line 1"
+  "redirect a TO b"                          => "bad line 1"
+  "redirect a to b c"                        => "bad line 1"
+  "redirect a to b to c"                     => "bad line 1"
   "privatea"                                 => "bad line 1"
 }
 

@@ -3,6 +3,7 @@ import ./accepting { Accepted }
 import ./chains
 import ./findings { Cause, Site }
 import ./policy { Applied, Policy }
+import ./redirects { Redirect }
 import ./walk { Exposure, Pair, Releases, Walk }
 import ./release { EnumerationId, RecordId }
 
@@ -105,11 +106,17 @@ fn Report.free_handles(self, take handles: Set<RecordId>) -> Set<RecordId> {
 }
 
 // Says what a policy left out, and which of its entries did nothing.
-pub fn policy_summary(rules: Policy, older: Applied, accepted: Accepted) -> Text {
+pub fn policy_summary(
+  rules: Policy,
+  older: Applied,
+  redirected: Map<Str, Redirect>,
+  accepted: Accepted,
+) -> Text {
   var text = "Left out: {count(older.private_count, "private function")}"
   text.add(" and {count(accepted.places.size, "accepted break")}.\n")
   for position, entry in rules.entries {
     if older.used_lines.has(entry.line) or accepted.places.has(position) { continue }
+    if entry.rule is :redirect(name, _) and redirected.get(name)?.position == position { continue }
     text.add("Unused policy line {entry.line}: {entry.text}\n")
   }
 

@@ -1,0 +1,26 @@
+// Sends old programs to the functions that the new release has kept for them.
+import ./policy { Entry }
+import ./release { Function, Release }
+
+// The function that old programs now call, and the position of the entry that says so.
+pub data Redirect { position: Size, target: Function }
+
+// Goes by the old function's name. `older` is as the policy has it, but `newer` is as it was read,
+// since a target may be private.
+pub fn find(entries: [Entry], older: Release, newer: Release) -> Map<Str, Redirect> {
+  var found = Map<Str, Redirect>()
+  for position, entry in reverse entries {
+    :redirect(name, other) = entry.rule else continue
+    if found.has(name) or not older.functions.has(name) { continue }
+    if newer.functions.get(other) is some(target) { found[name] = Redirect { position, target } }
+  }
+
+  found
+}
+
+// The new release as old programs see it. Each target stands under the old name, so whatever comes
+// later compares it like any other function.
+pub fn follow(redirected: Map<Str, Redirect>, take newer: Release) -> Release {
+  for name, redirect in redirected { newer.functions[name] = redirect.target }
+  newer
+}

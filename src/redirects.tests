@@ -1,0 +1,35 @@
+import ./parser
+
+// The line that each function of the new release is at for old programs, and the entries used.
+fn resolve(old_source: Str, new_source: Str, policy_source: Str) -> Text {
+  (older, newer) = (parser.parse(old_source), parser.parse(new_source))
+  found = find(policy.parse(policy_source).entries, older, newer)
+  lines = follow(found, newer).functions.map((name, function) => "{name}:{function.line}")
+  "{lines.join(" ")}, used {found.map((_, redirect) => redirect.position + 1).sorted()}"
+}
+
+const three = "int a(void);\nint b(void);\nint c(void);"
+
+test "entries don't chain, in either order, and two functions may trade places" {
+  chain = each("redirect a to b\nredirect b to c", "redirect b to c\nredirect a to b")
+  expect resolve(three, three, chain) == "a:2 b:3 c:3, used [1, 2]"
+  expect resolve(three, three, "redirect a to b\nredirect b to a") == "a:2 b:1 c:3, used [1, 2]"
+  expect resolve(three, "int c(void);", chain).starts_with("c:1 b:1, used")
+}
+
+test "several functions may have one target, and a function may be its own" {
+  expect resolve(three, three, "redirect a to c\nredirect b to c") == "a:3 b:3 c:3, used [1, 2]"
+  expect resolve(three, three, "redirect a to b\nredirect a to a") == "a:1 b:2 c:3, used [2]"
+}
+
+test "both names are labels, where a function has one" {
+  older = `int f(void) __asm__("x");`
+  newer = `int g(void) __asm__("y");`
+  expect resolve(older, newer, "redirect x to y\nredirect f to y\nredirect x to g")
+    == "y:1 x:1, used [1]"
+}
+
+test "only a function is a target" {
+  newer = each("int (*b)(void);", "typedef int b(void);", "static int b(void); int b(void);")
+  expect resolve(three, newer, "redirect a to b") == ", used []"
+}
