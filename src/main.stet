@@ -9,7 +9,7 @@ import ./lexer
 import ./listing
 import ./parser
 import ./policy { Applied, Policy }
-import ./redirects
+import ./redirects { Redirect }
 import ./release { Release }
 import ./report { Report }
 import ./walk { Releases }
@@ -82,6 +82,14 @@ fn check_has_functions(file: cli.File, older: Release) {
   }
 
   fail Unusable { message: "{file.text()}: no public functions, {explanation}" }
+}
+
+// Whether these redirects would give a release any break against itself.
+fn breaks_itself(release: Release, redirected: Map<Str, Redirect>) -> Bool {
+  if redirected.is_empty() { return false }
+  as_called = redirects.follow(redirected, release)
+  releases = Releases { older: release, newer: as_called }
+  not compare.compare(releases, walk.walk(releases)).is_empty()
 }
 
 fn compare_files(
@@ -177,9 +185,12 @@ fn compare_sources(
 
   old_handles = policy.handle_names(old_release)
   older = apply_policy(rules, old_file, old_release, old_handles)
-  redirected = redirects.find(rules.entries, older.release, new_release)
+  var redirected = redirects.find(rules.entries, older.release, new_release)
   newer = apply_policy(rules, new_file, new_release, old_handles)
   check_has_functions(old_file, older.release)
+
+  // A release has no findings against itself, and that outranks any redirect.
+  if old_source == new_source and breaks_itself(older.release, redirected) { redirected.clear() }
 
   as_called = redirects.follow(redirected, take newer.release)
   releases = Releases { older: older.release, newer: as_called }

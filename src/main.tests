@@ -1033,3 +1033,26 @@ test "a kept copy of an enum doesn't excuse giving its old names other values" w
     expect read_report(ran.stdout).breaks.map(found => found.change) == ["value of WRITE: 1 -> 2"]
   })
 }
+
+test "a redirect is set aside just if it would break a release against itself" with scenarios {
+  with_tool(() => {
+    source = "int f(int a, int b);\nint f_v1(int a);\nint f_v2(int a, int b);\n"
+    passed = """
+      No breaks.
+      Compared 3 functions, 0 records and 0 enums.
+      Left out: 0 private functions and 0 accepted breaks.
+
+      """
+
+    expect run_with_policy("compare", source, source, "redirect f to f_v1")
+      == CommandResult { stdout: "{passed}Unused policy line 1: redirect f to f_v1\n" }
+    expect run_with_policy("accept", source, source, "redirect f to f_v1") == CommandResult {}
+    expect run_with_policy("compare", source, source, "redirect f to f_v2")
+      == CommandResult { stdout: passed }
+
+    // Between two releases it applies, even if the old one declares the target too.
+    ran = run_with_policy("compare", source, "{source}void g(void);", "redirect f to f_v1")
+    expect read_report(ran.stdout).breaks.map(found => found.change)
+      == ["parameters: (int a, int b) -> (int a)"]
+  })
+}
