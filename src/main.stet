@@ -65,6 +65,17 @@ fn apply_policy(
   rules.apply(release, old_handles) catch lexer.Invalid(e) { fail refusal(file, e) }
 }
 
+fn find_redirects(
+  rules: Policy,
+  older: Release,
+  new_file: cli.File,
+  newer: Release,
+) -> Map<Str, Redirect> {
+  from rules
+
+  redirects.find(rules.entries, older, newer) catch lexer.Invalid(e) { fail refusal(new_file, e) }
+}
+
 fn refusal(file: cli.File, invalid: lexer.Invalid) -> Unusable {
   Unusable { message: "{file.text()}:{invalid.line}: {invalid.message}" }
 }
@@ -185,7 +196,7 @@ fn compare_sources(
 
   old_handles = policy.handle_names(old_release)
   older = apply_policy(rules, old_file, old_release, old_handles)
-  var redirected = redirects.find(rules.entries, older.release, new_release)
+  var redirected = find_redirects(rules, older.release, new_file, new_release)
   newer = apply_policy(rules, new_file, new_release, old_handles)
   check_has_functions(old_file, older.release)
 

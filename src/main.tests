@@ -1056,3 +1056,16 @@ test "a redirect is set aside just if it would break a release against itself" w
       == ["parameters: (int a, int b) -> (int a)"]
   })
 }
+
+test "a target's declarations only have to agree if its entry decides" with scenarios {
+  with_tool(() => {
+    (older, newer) = ("int f(int);", "int h(int);\n# 1 \"sys.h\" 1 3\nint g(int);\nint g(long);\n")
+    expect run_with_policy("compare", older, newer, "redirect f to g\nredirect f to h").exit_code
+      == 0
+    expect run_with_policy("compare", older, newer, "redirect f to h\nredirect f to g")
+      == CommandResult {
+        exit_code: 2,
+        stderr: "abicheck: new.h:4: g was already declared with another type\n",
+      }
+  })
+}

@@ -33,3 +33,12 @@ test "only a function is a target" {
   newer = each("int (*b)(void);", "typedef int b(void);", "static int b(void); int b(void);")
   expect resolve(three, newer, "redirect a to b") == ", used []"
 }
+
+const system = "# 1 \"sys.h\" 1 3\n"
+
+test "a target may be in a system header, unless it's static" {
+  newer =
+    "{system}int x(void);\nint x(void), z(void);\nstatic int y(void);\n# 1 \"lib.h\"\nint z(void);"
+  expect resolve(three, newer, "redirect a to x\nredirect b to y\nredirect c to z")
+    == "z:6 c:6 a:2, used [1, 3]"
+}
