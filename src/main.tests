@@ -1069,3 +1069,80 @@ test "a target's declarations only have to agree if its entry decides" with scen
       }
   })
 }
+
+// Draws `redirect` entries among a library's functions. Also returns, for each old function that's
+// redirected, the positions of the entry that decides and of its target.
+fn draw_redirects(
+  public: Library,
+  newer: Library,
+  edit generator: Generator,
+) -> (List<Text>, Map<Text, (Int, Int)>) {
+  var entries = List<Text>(), targets = Map<Text, (Int, Int)>()
+  for at in 0..generator.below(8) {
+    // The last four declarations are functions, unless they're missing. The one before is a record.
+    count = public.declarations.size
+    (had, m) = (public.declarations[count - 1 - generator.below(5)], count - 1 - generator.below(5))
+    entries.push("redirect {had.name} to {newer.declarations[m].name}")
+    if had.definition is :function(_) and newer.definition(m) is :function(_) {
+      targets[had.name] = (at, m)
+    }
+  }
+
+  (entries, targets)
+}
+
+// A release in which each redirected function is declared as its target is, on the target's line.
+fn with_targets(public: Library, whole: Library, targets: Map<Text, (Int, Int)>) -> Text {
+  var others = copy public
+  for edit declaration in others.declarations {
+    if targets.has(declaration.name) { declaration.definition = :nothing }
+  }
+
+  var lines: List<Text> = others.source().lines().map(line => "{line}")
+  for name, (_, m) in targets {
+    var renamed = copy whole
+    renamed.declarations[m].name = name
+    lines[m + 1].add(renamed.source().lines()[m + 1])
+  }
+
+  lines.map(line => "# 1 \"lib.h\"\n{line}\n").join("")
+}
+
+test "redirects give the report that declaring each target by the old name would" (seed: u64)
+    with scenarios {
+  with_tool(() => {
+    var generator = Generator.new(seed)
+    older = generator.library()
+    newer = edited(older, edit generator, generator.below(16)).0
+    drawn = draw_policy(older, newer, edit generator)
+    var (entries, targets) = draw_redirects(drawn.older, newer, edit generator)
+    old_source = with_system_lines(older, drawn.system)
+    new_source = with_system_lines(newer, drawn.system)
+    rules = (entries + drawn.entries).map(entry => "{entry}\n").join("")
+    ran = run_with_policy("compare", old_source, new_source, rules)
+
+    public_source = with_system_lines(drawn.older, Set())
+    var plain = compare_texts(public_source, with_targets(drawn.newer, newer, targets))
+    if plain.exit_code == 2 {
+      expect (ran.exit_code, ran.stdout) == (2, "") and ran.stderr.starts_with(no_functions)
+      return
+    }
+
+    if old_source == new_source and plain.exit_code == 1 {
+      targets.clear()
+      plain = compare_texts(public_source, public_source)
+    }
+
+    left_out = drawn.private_count.with_noun("private function", "private functions")
+    var stdout = "{plain.stdout}Left out: {left_out} and 0 accepted breaks.\n"
+    for at, entry in entries {
+      if targets.any((_, target) => target.0 == at) { continue }
+      stdout.add("Unused policy line {at + 1}: {entry}\n")
+    }
+
+    expect ran == CommandResult { ..plain, stdout }
+    accepted = rules + run_with_policy("accept", old_source, new_source, rules).stdout
+    expect run_with_policy("compare", old_source, new_source, accepted).exit_code == 0
+    expect run_with_policy("accept", new_source, new_source, rules).stdout == ""
+  })
+}

@@ -68,13 +68,13 @@ compare(
 )
 
 
-def run_with_policy(name, command, entries, code):
+def run_with_policy(name, command, entries, code, other="new.h"):
     with open("abi.policy", "w") as policy:
         policy.write("".join(f"{entry}\n" for entry in entries))
 
     start = time.monotonic()
     run = subprocess.run(
-        [os.environ["PROGRAM"], command, "old.h", "new.h", "--policy", "abi.policy"],
+        [os.environ["PROGRAM"], command, "old.h", other, "--policy", "abi.policy"],
         capture_output=True, text=True, timeout=120,
     )
     assert (run.returncode, run.stderr) == (code, ""), f"{name}: {run.returncode} {run.stderr}"
@@ -103,4 +103,33 @@ def check_large_policy():
     assert "1 break from 1 root cause." in report
 
 
+def check_many_redirects():
+    """Redirects every function, to a copy whose one edit is at the end of a long chain of records."""
+    source = "\n".join(
+        ["struct r0 { int x; };"]
+        + records("struct rTHIS { struct rLAST *p; }; typedef struct { int x; } *hTHIS;")
+        + records(f"void fTHIS(hTHIS, struct r{SIZE} *); void gTHIS(int);")
+    )
+    kept = "\n".join(
+        ["struct v0 { float x; };"]
+        + records("struct vTHIS { struct vLAST *p; };")
+        + ['# 1 "lib.h" 3']
+        + records(f"void _fTHIS(hTHIS, struct v{SIZE} *);")
+    )
+    with open("old.h", "w") as old, open("new.h", "w") as new:
+        old.write(source)
+        new.write(source.replace("int x; } *", "long x; } *") + "\n" + kept)
+
+    entries = records("opaque struct hTHIS") + records("redirect fTHIS to gTHIS")
+    report = run_with_policy("redirecting to itself", "compare", entries, 0, other="old.h")
+    assert report[0] == "No breaks.", report[0]
+
+    entries += records("redirect fTHIS to _fTHIS")
+    report = run_with_policy("redirecting", "compare", entries, 1)
+    assert report[2].startswith("     via f1() > ") and report[2].count(" > ") == SIZE + 1
+    assert report[3:6] == ["     type of field x: int -> float", "", "1 break from 1 root cause."]
+    assert sum(line.startswith("Unused") for line in report) == SIZE
+
+
 check_large_policy()
+check_many_redirects()
