@@ -144,7 +144,8 @@ fn compare_sources(
     }
   }
 
-  // With one, they were compared as it has them, and its entries accepted all that was found.
+  // With one, they were compared as it has them, and its entries accepted all that was found. Its
+  // redirects are only ever set aside for the same text twice.
   claim if succeeds and result == 0 {
     any compare.compare(compared, followed) returned found {
       any accepting.accept(entries, releases, walked, offered) returned accepted {
@@ -163,7 +164,15 @@ fn compare_sources(
               and any Policy.apply(rules, given, _) returned applied {
                 rules.entries == entries
                   and identical(given, has)
-                  and identical(applied.release, compared.newer)
+                  and any redirects.follow(sent, unsent) returned as_called {
+                    identical((unsent, as_called), (applied.release, compared.newer))
+                      and any redirects.find(listed, public, declared) returned wanted {
+                        listed == entries
+                          and identical((public, declared), (compared.older, has))
+                          and (identical(sent, wanted)
+                            or (old_source == new_source and sent.is_empty()))
+                      }
+                  }
               }
           }
       }
