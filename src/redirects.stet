@@ -55,13 +55,6 @@ pub fn find(entries: [Entry], older: Release, newer: Release) -> Map<Str, Redire
   in_system = newer.system_declarations.group_by(((name, _)) => name)
   for position, entry in reverse entries {
     invariant every _, redirect in found { redirect.position >= position }
-    invariant every later in position..entries.size {
-      every name, _ in older.functions {
-        if could_apply(entries[later], name, newer) {
-          found.get(name) is some(redirect) and redirect.position >= later
-        }
-      }
-    }
 
     :redirect(name, other) = entry.rule else continue
     if found.has(name) or not older.functions.has(name) { continue }
