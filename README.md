@@ -64,6 +64,7 @@ line, empty lines, and those that start with `#`. Any other line gives exit code
     private _canvas_*
     public _canvas_free
     opaque struct canvas
+    redirect canvas_open to canvas_open_v1
     accept struct point: size: 8 -> 12
 
 - **`private PATTERN` and `public PATTERN`** match a function's whole name as the report gives it,
@@ -72,7 +73,15 @@ line, empty lines, and those that start with `#`. Any other line gives exit code
   functions of system headers, but never a `static` one. Keep such a pattern narrow, since the C
   library may declare one symbol with two types, as with `stat64`, and bringing that in is refused.
 - **`opaque struct NAME` and `opaque union NAME`** mark each old record that the report would name so,
-  as if the old release had. Public functions still overrule the mark.
+  as if the old release had. That includes one that only goes by NAME once it's marked, as in
+  `typedef struct { … } *NAME;`. Public functions still overrule the mark.
+- **`redirect NAME to OTHER`** says that old programs now call OTHER. The old release's NAME is compared
+  with the new release's OTHER, and not with its NAME, which may be gone. Both are whole names as the
+  report gives them. NAME has to be an old public function. OTHER may be private or in a system header,
+  but not `static`. The report and `accept` entries still say NAME, with OTHER's lines. Of the entries
+  for one NAME that could apply, the last decides, and entries don't chain. Remove the entry once the
+  old release is one whose programs call the new NAME. If both files have the same text, redirects
+  that would give a break are set aside, along with all the others.
 - **`accept SUBJECT: BREAK`** hides one break that reads exactly so. SUBJECT is the line above `via`,
   without any `, which …`, and BREAK is the break's own line. Where several read the same, entries
   take them in the report's order. The exit code is 0 if no break is left.
@@ -81,8 +90,8 @@ line, empty lines, and those that start with `#`. Any other line gives exit code
 removed, or has another kind of type, then the types that only it led to aren't checked.
 
 With a policy, the report ends by counting the private functions and accepted breaks. Then it lists
-each entry that accepts no break, names no old record, or matches no old function that isn't `static`.
-Those don't change the exit code.
+each entry that accepts no break, names no old record, redirects nothing, or matches no old function
+that isn't `static`. Those don't change the exit code.
 
 `accept OLD NEW --policy FILE` prints an entry for each break that `compare` would print, under a
 comment with its root cause, and exits with 0. The policy is optional. Once you append those lines to
@@ -91,11 +100,13 @@ it, after a line break if it doesn't end with one, `compare` exits with 0.
 ## What's proved, and what's tested
 The proofs start from what the parser has read, and stop before the report is printed. They cover the
 runs that finish, and rely on Stet's own library. From "Handles" on, they're about the releases as
-the policy has them, and the breaks before any is accepted.
+the policy has them, with each redirect's target under the old name, and the breaks before any is
+accepted.
 
 **Proved**
 - **A release compared with itself has no findings,** whatever the policy. The same text twice exits
-  with 0, unless it or the policy is refused, or the output can't be written.
+  with 0, unless it or the policy is refused, or the output can't be written. With redirects, that's
+  checked on every such run, and they're set aside if they'd give a break.
 - **`compare` only exits with 0** if it compared the old text with the new one, found nothing that
   the policy doesn't accept, and compared at least one public function. A function whose removal is
   accepted counts as compared. Which functions are public is only tested.
@@ -103,8 +114,14 @@ the policy has them, and the breaks before any is accepted.
   other break is left, under its own cause. How a break is put into words is only tested, and so are
   that an entry does take the first such break, and the entries that `accept` writes.
 - **A policy changes no layout.** It only leaves out a function that a `private` entry matches, and
-  only marks a record that an `opaque` entry names. Reading the policy, what a pattern matches, which
-  entry wins, and the counts and unused entries are only tested.
+  only marks or renames a record that then goes by an `opaque` entry's name. Reading the policy, what
+  a pattern matches, which pattern wins, which typedef names a handle, and the counts and unused
+  entries are only tested.
+- **Redirects.** An old public function is redirected just if an entry names it and the new release
+  declares that entry's target, and the last such entry decides. The target takes its name in the new
+  release, and no other function or type changes, so all that follows holds of it too. Redirects are
+  only set aside for the same text twice. That they're kept there if they give no break is only
+  tested, and so is that a `static` function is no target.
 - **Handles.** A record is only compared if a chain leads to it that goes through no handle. A
   handle's old and new types match while its record keeps its name, whatever is in that record,
   unless a typedef realigns the pointer. That the report then says nothing of it is only tested, and
@@ -154,19 +171,21 @@ has a signature and a field has a size. If one failed, the command would stop wi
   that. One edit has to give one cause. These two tests skip renamed types, and the edits that
   NOTES.md says may be listed otherwise. Which of several edits to one type gets the blame has only
   example tests, as do reports on `long double` and on callbacks without a typedef.
-- On generated libraries, a policy has to give the report that editing the releases would. `accept`
-  entries have to hide what a plain search of the printed report finds, and `compare` has to pass
-  once what `accept` prints is appended.
+- On generated libraries, a policy has to give the report that editing the releases would, with or
+  without redirects. `accept` entries have to hide what a plain search of the printed report finds,
+  and `compare` has to pass once what `accept` prints is appended.
 - Releases with 100,000 records, fields, choices or levels of nesting by name are run through the
   built program. Each takes about a second or less. A report can be far larger than its input, since
   every type that broke gets its whole chain. Some shapes take quadratic time, such as a long chain
   of typedefs of which every link is used: 10,000 links take about a second. A policy of 600,000
-  lines for 200,000 functions takes about 3 seconds. Each pattern with a `*` is tried on every function.
+  lines for 200,000 functions takes about 3 seconds, and so does one with 200,000 redirects. Each
+  pattern with a `*` is tried on every function.
 
 ## The code
 Each stage in src/ feeds the next: lexer and parser (with constant and layout) build a release, policy
-(with patterns) chooses its functions and marks its handles, walk pairs up two releases' types,
-compare finds the breaks and their causes, accepting takes out those that were meant, and report
-prints the rest. The claims about a comparison are at the top of `walk`, `compare` and
-`Comparison.add_change`. Their terms are defined in walk_rules and measures. Those about a policy are
-at the top of `Policy.apply` and `accept`.
+(with patterns) chooses its functions and marks its handles, redirects puts kept functions under their
+old names, walk pairs up two releases' types, compare finds the breaks and their causes, accepting
+takes out those that were meant, and report prints the rest. The claims about a comparison are at the
+top of `walk`, `compare` and `Comparison.add_change`. Their terms are defined in walk_rules and
+measures. Those about a policy are at the top of `Policy.apply`, `redirects.find`, `redirects.follow`
+and `accept`.
