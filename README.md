@@ -98,10 +98,9 @@ comment with its root cause, and exits with 0. The policy is optional. Once you 
 it, after a line break if it doesn't end with one, `compare` exits with 0.
 
 ## What's proved, and what's tested
-The proofs start from what the parser has read, and stop before the report is printed. They cover the
-runs that finish, and rely on Stet's own library. From "Handles" on, they're about the releases as
-the policy has them, with each redirect's target under the old name, and the breaks before any is
-accepted.
+The proofs start from what the parser has read, and stop before a break is put into words. They cover
+the runs that finish, and rely on Stet's own library. From "Handles" on, they're about the releases
+after the policy has left out private functions, marked handles and applied redirects.
 
 **Proved**
 - **A release compared with itself has no findings,** whatever the policy. The same text twice exits
@@ -109,49 +108,56 @@ accepted.
   checked on every such run, and they're set aside if they'd give a break.
 - **`compare` only exits with 0** if it compared the old text with the new one, found nothing that
   the policy doesn't accept, and compared at least one public function. A function whose removal is
-  accepted counts as compared. Which functions are public is only tested.
+  accepted counts as compared.
 - **An `accept` entry hides at most one break,** and only one that reads exactly as it does. Every
-  other break is left, under its own cause. How a break is put into words is only tested, and so are
-  that an entry does take the first such break, and the entries that `accept` writes.
-- **A policy changes no layout.** It only leaves out a function that a `private` entry matches, and
-  only marks or renames a record that then goes by an `opaque` entry's name. Reading the policy, what
-  a pattern matches, which pattern wins, which typedef names a handle, and the counts and unused
-  entries are only tested.
-- **Redirects.** An old public function is redirected just if an entry names it and the new release
-  declares that entry's target, and the last such entry decides. The target takes its name in the new
-  release, and no other function or type changes, so all that follows holds of it too. Redirects are
-  only set aside for the same text twice. That they're kept there if they give no break is only
-  tested, and so is that a `static` function is no target.
-- **Handles.** A record is only compared if a chain leads to it that goes through no handle. A
-  handle's old and new types match while its record keeps its name, whatever is in that record,
-  unless a typedef realigns the pointer. That the report then says nothing of it is only tested, and
-  so are pointers to handles and arrays of them.
-- **Exact numbers.** Each size or alignment that's reported of a record or an enum is the one in its
-  release. So is each offset and choice's value, going by the name, and it's only `absent` where
-  the type has no such name. A choice that left its enum is given a value that another enum gives it,
-  and is never `absent` if that's a new one. Changes of type, of parameters, of registers, of a
-  bit-field's sign and of a typedef's alignment are only tested.
+  other break that was found stays under its own cause. That the entry takes the first such break is
+  only tested, and so are the entries that `accept` writes.
+- **A policy changes no layout.** It leaves out no function unless a `private` entry matches it, and
+  marks or renames no record unless an `opaque` entry names it. What a pattern matches, which pattern
+  wins and which typedef names a handle are only tested.
+- **Redirects.** An old public function is redirected exactly when an entry names it and the new
+  release declares that entry's target. The last such entry decides. The target then stands under the
+  old name, and nothing else in the new release changes. Redirects are only set aside when both files
+  have the same text. That they're kept there if they give no break is only tested, and so is that a
+  `static` function is no target.
+- **Handles.** A record that public functions only reach through handles isn't compared. A handle that
+  keeps its name counts as the same type whatever its record now holds, unless a typedef realigns the
+  pointer. That the report then says nothing of it is only tested. So are handles that are renamed or
+  swapped, and pointers to handles and arrays of them.
+- **Exact numbers.** A record's or an enum's reported size and alignment, a field's offset and a
+  choice's value are those that the checker worked out for each release. A field or a choice is only
+  `absent` if its type doesn't have that name. A choice that got another value in another enum is
+  reported with that value.
 - **Real chains.** Each type that's compared has a chain from a public function, in which each link
   is a parameter, a result or a field that leads to the next in the old release. That it's a
-  shortest one, and is spelled rightly, is only tested.
-- **No missed number.** If nothing is reported, no public function is gone, and every record, enum
-  and callback that they lead to was compared, however deep, except through handles and reserved
+  shortest one is only tested.
+- **No missed number, if no break at all is found.** Then no public function is gone, and every record,
+  enum and callback that they lead to was compared, however deep, except through handles and reserved
   fields. Each record and enum has its old size, and each record its old alignment. Each choice, and
   each field that isn't reserved, has its old value or offset, or its name is gone and another has
-  that number. No enum of the new release, reached or not, gives one of those choices another value.
-  Which new type an old one is compared with is only tested. So are which new fields break, which
-  fields count as reserved, and that *every* break is listed once there's one.
-- **Tracing doesn't get stuck.** A renumbered choice or a resized enum always has a cause, a record
-  that's compared is defined in the old release, and each link of a chain belongs to its type. So the
-  panics for those cases can't be reached. That it's the right cause is only tested.
+  that number. No enum of the new release gives one of those choices another value. **This says
+  nothing once there's a break, even one that you've accepted.** That every other break is then listed
+  is only tested.
+- **Two kinds of crash can't happen.** The checker always finds a cause for a renumbered choice or a
+  resized enum, and can always follow a chain's links. That it's the right cause is only tested.
 - **Layouts,** given each member's size and alignment. Members lie inside the record. A union's all
   start at 0. A struct's are in order and never overlap, and each is at the first offset that the ABI
   allows, so a bit-field only straddles its unit if it's packed. The record's alignment is the
   strictest that's asked for, and its size is the least multiple of that which holds everything. A
   record isn't refused as too large if it would fit with the most padding that it could need.
 
-The claims about offsets and choices' values suppose that no two fields of an old record, and no two
-choices of a release, have one name. That the parser refuses those is only tested.
+**Those rules share these gaps,** which are only tested:
+- **Reading the files.** That includes which functions are public, which records are marked opaque,
+  and which fields count as reserved. It also includes refusing two fields or two choices of one name,
+  which the proofs about offsets and values take for granted.
+- **That the numbers are GCC's.** Placing a record's members is proved. The sizes of numbers and
+  arrays, constant expressions, attributes, and the offsets of an anonymous member's fields aren't.
+- **Which new function or type an old one is compared with.** So it's proved that a redirect's target
+  takes the old name, but only tested that the old function is then compared with it.
+- **Every other kind of break.** No proof says that the checker finds, or rightly reports, a changed
+  parameter list, a new field, or another type for a field, a parameter or a result. Nor does any cover
+  registers, a bit-field's width or sign, or a typedef's alignment.
+- **The report's text,** including its line numbers, its counts and the unused entries.
 
 **Checked on every run:** indexes, arithmetic, that a break's old and new texts differ, that an
 enum's new sign has a cause, and a few assumptions about what the parser built, as that a function
