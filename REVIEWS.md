@@ -87,3 +87,108 @@ from README.md or NOTES.md, or nearly do.
 - **These aren't compared:** an enum whose choices are passed as plain ints, an exported variable's
   record, and a handle whose fields a `static inline` function in the header reads.
 - **A function may lose `noreturn`,** though old callers have no code after the call. No page says so.
+
+## 2027-01-06, a second look at the same code
+Bugs 1 to 4 are still open, so the numbers go on from there. Tried on the built program:
+- About 70 pairs written by hand, on unions, tags and typedefs, array parameters and alignment.
+- 36,676 random structs, unions and enums with two edits each, to see which edit gets the blame.
+- 12,600 placings of `packed`, `aligned`, `_Alignas` and `mode`. For the 4,166 that both it and GCC
+  read, they agreed on the size, alignment and offsets of the struct that holds the type.
+- 42 system headers with their line markers, under seven sets of flags. Where it read them, it counted
+  just the library's own function.
+- 30,000 real headers that were cut short or damaged, and ten shapes nested 50,000 deep or more. None
+  panicked. Enums of 50,000 choices that were split up or removed took under a second.
+
+### Bugs, worst first
+**5. An anonymous union may grow into old padding, with no break.**
+
+    /* old */ struct req { long id; union { short port; char tag; }; };
+    /* new */ struct req { long id; union { short port; char tag; int port32; }; };
+    int send_req(struct req *r);  /* in both */
+
+- Right: a break. NOTES.md lets a union gain a member "unless that changes its size", which went from
+  2 to 4, and says that a new field in old padding is a break. With GCC, an old caller that set `port`
+  to 80 in used memory gave the new library a `port32` of 1431634000. If the union is a field with a
+  name, `size: 2 -> 4` is reported.
+- It printed `No breaks.` and exited with 0. It does the same when `long id; int flags;` becomes
+  `long id; union { int flags; long flags64; };`, and when `int a; char reserved;` becomes
+  `int a; union { char reserved; int flags; };`, which takes more than the reserved room.
+
+**6. An array parameter's length isn't compared if it begins with another parameter.** The old release
+is `void hex(int n, char out[n]);`, and the new one is `void hex(int n, char out[n * 2]);`.
+
+- Right: a break, or a refusal under rule 7. NOTES.md says that an array parameter "breaks if both
+  releases give it a length and those differ", and old callers' buffers are now half as long as they
+  need to be. `out[16]` to `out[32]` is reported.
+- It printed `No breaks.` and exited with 0. It does the same when the last parameter of
+  `void fill(int rows, int cols, double (*m)[cols]);` becomes `double (*m)[rows]`, which resizes each row.
+
+**7. One type put in place of another goes unreported if a tag is added or renamed too.**
+
+    /* old */                                /* new */
+    typedef enum { RED, GREEN } color;       typedef enum { RED, GREEN } color;
+    typedef enum { SMALL, LARGE } size;      typedef enum size_e { SMALL, LARGE } size;
+    void paint(color c);                     void paint(size c);
+    void resize(size s);                     void resize(size s);
+
+- Right: a break in `paint`, which old programs pass a color. Both releases declare `color` and `size`,
+  and NOTES.md says "If both releases declare both names, it's a change of type." Without the new tag,
+  which no compiled program can see, `enum color -> enum size` is reported.
+- It printed `No breaks.` and exited with 0. So it does for records. Given
+  `typedef struct _Point { int x, y; } Point;` and `typedef struct _Size { int w, h; } Size;`,
+  `place(Point *p)` may become `place(Size *p)` in the release that drops the tags' underscores.
+
+**8. With two edits to one type, a break may be listed under the one that didn't cause it.** In 1,125
+of the 36,676 pairs, a number was blamed on an edit that makes no difference to it, with or without
+the other edit. Rule 6 forbids that. These aren't edits that add up, for which NOTES.md has a rule.
+In each case here, a public function takes the type or a pointer to it.
+
+- `struct s { int a; char b; }` becomes `{ int x; int a; char b; char y; }`. `size: 8 -> 12` belongs
+  under `field x was added`, since `x` alone gives 12 and `y` alone gives 8. It's listed under `y`.
+- `enum e { A, B, C }` becomes `{ B, A, Y, C }`. `value of C: 2 -> 3` belongs under `choice Y was
+  added`, since the swap leaves `C` at 2. It's listed under `its choices were reordered`, and the
+  report never mentions `Y`.
+- `struct s { long a, b; int c; }` becomes `{ long b, a, y; int c; }`. `offset of c: 16 -> 24` belongs
+  under `field y was added`. It's listed under `its fields were reordered`.
+
+**9. A record that's only named by an aligned typedef gets a false break, with a wrong old value.**
+
+    /* old */ typedef struct { float v[4]; } vec __attribute__((aligned(16))); void f(vec *p);
+    /* new */ typedef struct { _Alignas(16) float v[4]; } vec; void f(vec *p);
+
+- Right: `No breaks.` GCC gives `vec` a size and an alignment of 16 in both, and rule 4 asks for the
+  compiler's values. The record has no other name for callers to use.
+- It reported `alignment: 4 -> 16` for `struct vec`, and exited with 1. `layout` also says that the old
+  one is `aligned to 4`.
+
+**10. A union that renames one member and gains another may get a false break.** With
+`void set(union value *v);`, `union value { long i; double d; }` becomes
+`{ void *p; long integer; double d; }`.
+
+- Right: `No breaks.` NOTES.md allows both edits. That's the answer if `p` is written after `integer`,
+  which is the same layout.
+- It reported `type of field i: long -> void *`, and exited with 1.
+
+**More inputs for bug 3.** GCC accepts each of these, no page lists it as refused, and it gave exit
+code 2:
+- Any header that includes <wchar.h>, through `cc -O2 -E`: `expected ';', but found '__asm'`.
+- `typedef enum e e_t; enum e { A };`: `enum e isn't defined`.
+- `enum e { A = 'abcd' };`: `expected a constant`.
+- `enum e { A = 32 >= 32 ? ~0u : (1u << 32) - 1 };`, as a macro for masks gives: `1 << 32 has no value`.
+
+### Gaps for the owner to decide
+These follow from README.md or NOTES.md. All but the last two gave `No breaks.` and exit code 0.
+- **An enum may be replaced by an unrelated new one,** as a renaming, even though the old one is still
+  declared. `f(enum color)` may become `f(enum size)` if only the new release has `enum size`.
+- **A handle may be merged into a type that was already there,** as a renaming. If `struct h` is gone,
+  `f(struct h *)` may now take another of the old handles, or a record that callers allocate.
+- **An `accept` entry may hide a break in another callback.** The entry written for an `int` that became
+  a `long` in `typedef void (*log_fn)(int)` only says `callback void (int)`. It hides that change in an
+  `exit_fn` instead, if `log_fn` is unchanged, and isn't listed as unused.
+- **A field may be taken out of use** by renaming it `reserved`, though old programs still rely on it.
+- **A function may become `inline`,** without `static`, though the library may then have no symbol for it.
+- **With `-D_GNU_SOURCE`, a header that includes <sys/socket.h> is refused,** for `transparent_union`.
+  So is one that includes <netinet/in.h> or <netdb.h>.
+- **NOTES.md reads otherwise than the program behaves, in two harmless places.** A new negative choice
+  changes its enum's sign, but is only a break in a bit-field. And `its definition was removed` has its
+  line in the new file, and not the old.
