@@ -1146,3 +1146,64 @@ test "redirects give the report that declaring each target by the old name would
     expect run_with_policy("accept", new_source, new_source, rules).stdout == ""
   })
 }
+
+test "a redirect lapses once the old release's programs call the function itself" with scenarios {
+  with_tool(() => {
+    older = """
+      int db_open(const char *path);
+      int db_open_v1(const char *path);
+      """
+    newer = """
+      int db_open(const char *path, int flags);
+      int db_open_v1(const char *path);
+      """
+    rules = "redirect db_open to db_open_v1\nprivate *_v1\n"
+    expect run_with_policy("compare", older, newer, rules) == CommandResult {
+      exit_code: 1,
+      stdout: """
+        1. function db_open: its parameters changed (new.h:1)
+           function db_open
+             via db_open()
+             parameters: (char *path) -> (char *path, int flags)
+
+        1 break from 1 root cause.
+        Compared 1 function, 0 records and 0 enums.
+        Left out: 1 private function and 0 accepted breaks.
+        Unused policy line 1: redirect db_open to db_open_v1
+
+        """,
+    }
+  })
+}
+
+test "a redirect to a function that both releases have only applies if its own is gone"
+    with scenarios {
+  with_tool(() => {
+    older = """
+      struct o \{ int a; long b; };
+      struct o_v1 \{ int a; };
+      int db_open(struct o *x);
+      int db_open_v1(struct o_v1 *x);
+      void db_close(int fd);
+      void db_end(int fd);
+      """
+    newer = """
+      struct o \{ int a; long b; };
+      struct o_v1 \{ int a; };
+      int db_open(struct o *x);
+      int db_open_v1(struct o_v1 *x);
+      void db_close(int fd);
+      /* Old programs that call db_end now get db_close. */
+      """
+    rules = "redirect db_open to db_open_v1\nredirect db_end to db_close\n"
+    expect run_with_policy("compare", older, newer, rules) == CommandResult {
+      stdout: """
+        No breaks.
+        Compared 4 functions, 2 records and 0 enums.
+        Left out: 0 private functions and 0 accepted breaks.
+        Unused policy line 1: redirect db_open to db_open_v1
+
+        """,
+    }
+  })
+}
