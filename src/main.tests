@@ -1207,3 +1207,49 @@ test "a redirect to a function that both releases have only applies if its own i
     }
   })
 }
+
+test "other comments and spacing give no findings, whatever the policy" (seed: u64) with scenarios {
+  with_tool(() => {
+    var generator = Generator.new(seed)
+    library = generator.library()
+    drawn = draw_policy(library, library, edit generator)
+    rules = (draw_redirects(drawn.older, library, edit generator).0 + drawn.entries).join("\n")
+    source = with_system_lines(library, drawn.system)
+    respaced = source.replace(";", [" ;", ";\n\n", "; /* why */"][generator.below(3)])
+    for (older, newer) in [(source, respaced), (respaced, source)] {
+      ran = run_with_policy("compare", older, newer, rules)
+      expect ran.stdout.starts_with("No breaks.") or ran.stderr.starts_with(no_functions)
+    }
+  })
+}
+
+// The ways in which a release may have a function, and whether programs can then link to it.
+table Presence  | source: Str                             | has_symbol: Bool {
+  missing       | ""                                      | false
+  own           | "int NAME(TYPE);"                       | true
+  labeled       | `int other_NAME(TYPE) __asm__("NAME");` | true
+  system        | "\n# 1 \"sys.h\" 1 3\nint NAME(TYPE);\n# 2 \"lib.h\" 2\n" | true
+  static        | "static int NAME(TYPE);"                | false
+  system_static | "\n# 1 \"sys.h\" 1 3\nstatic int NAME(TYPE);\n# 2 \"lib.h\" 2\n" | false
+}
+
+fn Presence.declare(self, name: Str, type: Str) -> Text {
+  @source.replace("NAME", name).replace("TYPE", type)
+}
+
+test "a function is compared with whichever one the old release's programs will call"
+    with scenarios {
+  with_tool(() => {
+    (old_target, new_function) = (each(Presence.all), each(Presence.all))
+    older = "int f(char); {old_target.declare("f_v1", "short")}"
+    newer = "int f_v1(short); {new_function.declare("f", "long")}"
+    rules = "redirect f to f_v1\npublic f\n{each("", "private f_v1")}"
+    ran = run_with_policy("compare", older, newer, rules)
+
+    is_stale = old_target.has_symbol and new_function.has_symbol
+    called = if is_stale { "long (8 bytes)" } else { "short (2 bytes)" }
+    expect read_report(ran.stdout).breaks.map(found => found.change)
+      == ["type of parameter 1: char (1 byte) -> {called}"]
+    expect ran.stdout.contains("Unused policy line 1:") == is_stale
+  })
+}
