@@ -1,15 +1,11 @@
 # Notes
 
 ## Open questions
-- Should a `redirect` lapse once the old release declares OTHER too? Taken at its word, it would find
-  breaks in a release compared with itself, against rule 1. So it's set aside there, but only if the
-  two files have the same text. After any edit, even to a comment, a stale entry gives breaks.
-- Should a kept copy of an enum excuse renumbering the original? It doesn't, because of rule 9. If
-  OTHER takes `enum mode_v1 { READ_V1 }` and the new `enum mode` gives `READ` another value, that's
-  reported as a move, and has to be accepted.
+None.
 
 ## Rules that must always hold
-1. A release compared with itself has no findings, whatever the policy.
+1. A release compared with itself has no findings, whatever the policy, even if its comments or
+   spacing differ.
 2. A record that callers only hold by an opaque handle may grow without being flagged.
 3. If an old program can reach a field that moved, a size that changed or a choice that was
    renumbered, I'm told, however deep or recursive the types are. Only my policy can waive that.
@@ -111,11 +107,13 @@
   by NAME, and so does one that the new release writes that way, so swapping two such handles is a
   break. If only the new release has such a record, it keeps the name that it has without a policy.
 - `redirect NAME to OTHER` compares the old NAME with the new OTHER. If the old release has a public
-  OTHER too, that's still compared. `redirect f to f` applies like any other entry.
+  OTHER too, that's still compared.
+- A redirect that has lapsed decides nothing, so an earlier one for its NAME may apply. `redirect f to
+  f` always lapses. A NAME that's `static` in the new release isn't declared there.
+- A kept copy of an enum doesn't excuse renumbering the original. If OTHER takes `enum mode_v1 {
+  READ_V1 }` and the new `enum mode` gives `READ` another value, that's reported as a move.
 - OTHER may be in a system header, with or without a `public` entry. It's refused if its declarations
   disagree, but only if its entry is the one that decides.
-- If the two releases have the same text and the redirects would give any break, accepted or not,
-  none of them applies, and all are listed as unused.
 - Of several `accept` entries that read the same, the last are the ones left unused.
 
 **Input**

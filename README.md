@@ -79,9 +79,10 @@ line, empty lines, and those that start with `#`. Any other line gives exit code
   with the new release's OTHER, and not with its NAME, which may be gone. Both are whole names as the
   report gives them. NAME has to be an old public function. OTHER may be private or in a system header,
   but not `static`. The report and `accept` entries still say NAME, with OTHER's lines. Of the entries
-  for one NAME that could apply, the last decides, and entries don't chain. Remove the entry once the
-  old release is one whose programs call the new NAME. If both files have the same text, redirects
-  that would give a break are set aside, along with all the others.
+  for one NAME that could apply, the last decides, and entries don't chain. An entry lapses, and is
+  unused, if the old release declares OTHER too and the new one still declares NAME, since that old
+  release's programs call NAME itself. A private function or one in a system header counts as declared,
+  and a `static` one doesn't.
 - **`accept SUBJECT: BREAK`** hides one break that reads exactly so. SUBJECT is the line above `via`,
   without any `, which …`, and BREAK is the break's own line. Where several read the same, entries
   take them in the report's order. The exit code is 0 if no break is left.

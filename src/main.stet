@@ -68,12 +68,15 @@ fn apply_policy(
 fn find_redirects(
   rules: Policy,
   older: Release,
+  old_names: Set<Str>,
   new_file: cli.File,
   newer: Release,
 ) -> Map<Str, Redirect> {
   from rules
 
-  redirects.find(rules.entries, older, newer) catch lexer.Invalid(e) { fail refusal(new_file, e) }
+  redirects.find(rules.entries, older, old_names, newer) catch lexer.Invalid(e) {
+    fail refusal(new_file, e)
+  }
 }
 
 fn refusal(file: cli.File, invalid: lexer.Invalid) -> Unusable {
@@ -93,14 +96,6 @@ fn check_has_functions(file: cli.File, older: Release) {
   }
 
   fail Unusable { message: "{file.text()}: no public functions, {explanation}" }
-}
-
-// Whether these redirects would give a release any break against itself.
-fn breaks_itself(release: Release, redirected: Map<Str, Redirect>) -> Bool {
-  if redirected.is_empty() { return false }
-  as_called = redirects.follow(redirected, release)
-  releases = Releases { older: release, newer: as_called }
-  not compare.compare(releases, walk.walk(releases)).is_empty()
 }
 
 fn compare_files(
@@ -144,8 +139,7 @@ fn compare_sources(
     }
   }
 
-  // With one, they were compared as it has them, and its entries accepted all that was found. Its
-  // redirects are only ever set aside for the same text twice.
+  // With one, they were compared as it has them, and its entries accepted all that was found.
   claim if succeeds and result == 0 {
     any compare.compare(compared, followed) returned found {
       any accepting.accept(entries, releases, walked, offered) returned accepted {
@@ -166,11 +160,13 @@ fn compare_sources(
                   and identical(given, has)
                   and any redirects.follow(sent, unsent) returned as_called {
                     identical((unsent, as_called), (applied.release, compared.newer))
-                      and any redirects.find(listed, public, declared) returned wanted {
+                      and any redirects.find(listed, public, old_names, declared) returned wanted {
                         listed == entries
                           and identical((public, declared), (compared.older, has))
-                          and (identical(sent, wanted)
-                            or (old_source == new_source and sent.is_empty()))
+                          and identical(sent, wanted)
+                          and any parse_release(_, first) returned had {
+                            first == old_source and identical(old_names, had.function_names())
+                          }
                       }
                   }
               }
@@ -204,13 +200,11 @@ fn compare_sources(
   }
 
   old_handles = policy.handle_names(old_release)
+  old_functions = old_release.function_names()
   older = apply_policy(rules, old_file, old_release, old_handles)
-  var redirected = find_redirects(rules, older.release, new_file, new_release)
+  redirected = find_redirects(rules, older.release, old_functions, new_file, new_release)
   newer = apply_policy(rules, new_file, new_release, old_handles)
   check_has_functions(old_file, older.release)
-
-  // A release has no findings against itself, and that outranks any redirect.
-  if old_source == new_source and breaks_itself(older.release, redirected) { redirected.clear() }
 
   as_called = redirects.follow(redirected, take newer.release)
   releases = Releases { older: older.release, newer: as_called }

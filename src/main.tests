@@ -1034,7 +1034,8 @@ test "a kept copy of an enum doesn't excuse giving its old names other values" w
   })
 }
 
-test "a redirect is set aside just if it would break a release against itself" with scenarios {
+test "a redirect lapses whether or not it would give a break, or the texts are the same"
+    with scenarios {
   with_tool(() => {
     source = "int f(int a, int b);\nint f_v1(int a);\nint f_v2(int a, int b);\n"
     passed = """
@@ -1048,12 +1049,9 @@ test "a redirect is set aside just if it would break a release against itself" w
       == CommandResult { stdout: "{passed}Unused policy line 1: redirect f to f_v1\n" }
     expect run_with_policy("accept", source, source, "redirect f to f_v1") == CommandResult {}
     expect run_with_policy("compare", source, source, "redirect f to f_v2")
-      == CommandResult { stdout: passed }
-
-    // Between two releases it applies, even if the old one declares the target too.
-    ran = run_with_policy("compare", source, "{source}void g(void);", "redirect f to f_v1")
-    expect read_report(ran.stdout).breaks.map(found => found.change)
-      == ["parameters: (int a, int b) -> (int a)"]
+      == CommandResult { stdout: "{passed}Unused policy line 1: redirect f to f_v2\n" }
+    expect run_with_policy("compare", source, "{source}void g(void);", "redirect f to f_v1")
+      == CommandResult { stdout: "{passed}Unused policy line 1: redirect f to f_v1\n" }
   })
 }
 
@@ -1070,10 +1068,15 @@ test "a target's declarations only have to agree if its entry decides" with scen
   })
 }
 
+fn has_function(library: Library, name: Str) -> Bool {
+  library.declarations.any(each => each.name == name and each.definition is :function(_))
+}
+
 // Draws `redirect` entries among a library's functions. Also returns, for each old function that's
 // redirected, the positions of the entry that decides and of its target.
 fn draw_redirects(
   public: Library,
+  older: Library,
   newer: Library,
   edit generator: Generator,
 ) -> (List<Text>, Map<Text, (Int, Int)>) {
@@ -1083,7 +1086,8 @@ fn draw_redirects(
     count = public.declarations.size
     (had, m) = (public.declarations[count - 1 - generator.below(5)], count - 1 - generator.below(5))
     entries.push("redirect {had.name} to {newer.declarations[m].name}")
-    if had.definition is :function(_) and newer.definition(m) is :function(_) {
+    has_lapsed = has_function(older, newer.declarations[m].name) and has_function(newer, had.name)
+    if had.definition is :function(_) and newer.definition(m) is :function(_) and not has_lapsed {
       targets[had.name] = (at, m)
     }
   }
@@ -1112,25 +1116,23 @@ test "redirects give the report that declaring each target by the old name would
     with scenarios {
   with_tool(() => {
     var generator = Generator.new(seed)
-    older = generator.library()
+    var older = generator.library()
     newer = edited(older, edit generator, generator.below(16)).0
+
+    // Most entries would lapse, unless the new release has a function that the old one lacks.
+    older.declarations[older.declarations.size - 1].definition = :nothing
     drawn = draw_policy(older, newer, edit generator)
-    var (entries, targets) = draw_redirects(drawn.older, newer, edit generator)
+    (entries, targets) = draw_redirects(drawn.older, older, newer, edit generator)
     old_source = with_system_lines(older, drawn.system)
     new_source = with_system_lines(newer, drawn.system)
     rules = (entries + drawn.entries).map(entry => "{entry}\n").join("")
     ran = run_with_policy("compare", old_source, new_source, rules)
 
     public_source = with_system_lines(drawn.older, Set())
-    var plain = compare_texts(public_source, with_targets(drawn.newer, newer, targets))
+    plain = compare_texts(public_source, with_targets(drawn.newer, newer, targets))
     if plain.exit_code == 2 {
       expect (ran.exit_code, ran.stdout) == (2, "") and ran.stderr.starts_with(no_functions)
       return
-    }
-
-    if old_source == new_source and plain.exit_code == 1 {
-      targets.clear()
-      plain = compare_texts(public_source, public_source)
     }
 
     left_out = drawn.private_count.with_noun("private function", "private functions")
@@ -1213,7 +1215,8 @@ test "other comments and spacing give no findings, whatever the policy" (seed: u
     var generator = Generator.new(seed)
     library = generator.library()
     drawn = draw_policy(library, library, edit generator)
-    rules = (draw_redirects(drawn.older, library, edit generator).0 + drawn.entries).join("\n")
+    rules =
+      (draw_redirects(drawn.older, library, library, edit generator).0 + drawn.entries).join("\n")
     source = with_system_lines(library, drawn.system)
     respaced = source.replace(";", [" ;", ";\n\n", "; /* why */"][generator.below(3)])
     for (older, newer) in [(source, respaced), (respaced, source)] {

@@ -10,12 +10,12 @@ pub spec fn declares(release: Release, name: Str, function: Function) -> Bool {
   release.functions.get(name) == function or release.system_declarations.has((name, function))
 }
 
-// Whether an entry is for this function, and the new release declares its target.
-pub spec fn could_apply(entry: Entry, name: Str, newer: Release) -> Bool {
+// Whether an entry is for this function, the new release declares its target, and it hasn't lapsed.
+pub spec fn could_apply(entry: Entry, name: Str, old_names: Set<Str>, newer: Release) -> Bool {
   entry.rule is :redirect(own, other)
     and own == name
-    and (newer.functions.has(other)
-      or any (known, _) in newer.system_declarations { known == other })
+    and newer.declares_function(other)
+    and not (old_names.has(other) and newer.declares_function(name))
 }
 
 // The old function is public, its entry names it, and the target has the entry's other name.
@@ -33,18 +33,27 @@ pub spec fn Redirect.is_true(
 }
 
 // Goes by the old function's name. `older` is as the policy has it, but `newer` is as it was read,
-// since a target may be private. Fails if a target's declarations disagree.
-pub fn find(entries: [Entry], older: Release, newer: Release) -> Map<Str, Redirect> {
+// since a target may be private. So are `old_names`, which are the old release's `function_names`.
+// Fails if a target's declarations disagree.
+pub fn find(
+  entries: [Entry],
+  older: Release,
+  old_names: Set<Str>,
+  newer: Release,
+) -> Map<Str, Redirect> {
   from entries
   claim if succeeds {
-    every name, redirect in result { redirect.is_true(name, entries, older, newer) }
+    every name, redirect in result {
+      redirect.is_true(name, entries, older, newer)
+        and could_apply(entries[redirect.position], name, old_names, newer)
+    }
   }
 
   // No entry that could apply is overlooked, unless a later one decides.
   claim if succeeds {
     every position, entry in entries {
       every name, _ in older.functions {
-        if could_apply(entry, name, newer) {
+        if could_apply(entry, name, old_names, newer) {
           result.get(name) is some(redirect) and redirect.position >= position
         }
       }
@@ -58,6 +67,9 @@ pub fn find(entries: [Entry], older: Release, newer: Release) -> Map<Str, Redire
 
     :redirect(name, other) = entry.rule else continue
     if found.has(name) or not older.functions.has(name) { continue }
+
+    // If the old release had both versions, then its programs call the one that they name.
+    if old_names.has(other) and (newer.functions.has(name) or in_system.has(name)) { continue }
     target =
       newer.functions.get(other) else agreed(newer, other, in_system.get(other) else continue)
     found[name] = Redirect { position, target }

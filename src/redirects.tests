@@ -3,23 +3,30 @@ import ./parser
 // The line that each function of the new release is at for old programs, and the entries used.
 fn resolve(old_source: Str, new_source: Str, policy_source: Str) -> Text {
   (older, newer) = (parser.parse(old_source), parser.parse(new_source))
-  found = find(policy.parse(policy_source).entries, older, newer)
+  found = find(policy.parse(policy_source).entries, older, older.function_names(), newer)
   lines = follow(found, newer).functions.map((name, function) => "{name}:{function.line}")
   "{lines.join(" ")}, used {found.map((_, redirect) => redirect.position + 1).sorted()}"
 }
 
 const three = "int a(void);\nint b(void);\nint c(void);"
 
-test "entries don't chain, in either order, and two functions may trade places" {
+test "entries don't chain, in either order" {
   chain = each("redirect a to b\nredirect b to c", "redirect b to c\nredirect a to b")
-  expect resolve(three, three, chain) == "a:2 b:3 c:3, used [1, 2]"
-  expect resolve(three, three, "redirect a to b\nredirect b to a") == "a:2 b:1 c:3, used [1, 2]"
+  expect resolve("int a(void), b(void);", "\nint b(void);\nint c(void);", chain)
+    == "b:3 c:3 a:2, used [1, 2]"
   expect resolve(three, "int c(void);", chain).starts_with("c:1 b:1, used")
 }
 
-test "several functions may have one target, and a function may be its own" {
-  expect resolve(three, three, "redirect a to c\nredirect b to c") == "a:3 b:3 c:3, used [1, 2]"
-  expect resolve(three, three, "redirect a to b\nredirect a to a") == "a:1 b:2 c:3, used [2]"
+test "several functions may have one target" {
+  expect resolve("int a(void), b(void);", three, "redirect a to c\nredirect b to c")
+    == "a:3 b:3 c:3, used [1, 2]"
+}
+
+test "entries lapse among functions that both releases have, and an earlier one then decides" {
+  stale = each("redirect a to b\nredirect b to a", "redirect a to c", "redirect a to a")
+  expect resolve(three, three, stale) == "a:1 b:2 c:3, used []"
+  expect resolve(three, "{three}\nint d(void);", "redirect a to d\n{stale}")
+    == "a:4 b:2 c:3 d:4, used [1]"
 }
 
 test "both names are labels, where a function has one" {

@@ -308,6 +308,20 @@ pub fn Release.pointee(self, id: TypeId) -> TypeId? {
   }
 }
 
+// Whether programs could link to a function of this name, in the library or in the system.
+pub spec fn Release.declares_function(self, name: Str) -> Bool {
+  @functions.has(name) or any (known, _) in @system_declarations { known == name }
+}
+
+pub fn Release.function_names(self) -> Set<Str> {
+  claim every name: Str { result.has(name) == @declares_function(name) }
+
+  var names = Set<Str>()
+  for name, _ in @functions { names.add(name) }
+  for (name, _) in @system_declarations { names.add(name) }
+  names
+}
+
 // The names of all records and enums.
 pub fn Release.type_names(self) -> Set<Str> {
   var names = Set<Str>.of(@records.filter_map(record => record.name))
