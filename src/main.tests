@@ -1256,3 +1256,73 @@ test "a function is compared with whichever one the old release's programs will 
     expect ran.stdout.contains("Unused policy line 1:") == is_stale
   })
 }
+
+test "a function is the library's even if a system header's macro declared it" with scenarios {
+  with_tool(() => {
+    older = """
+      # 0 "lib.h"
+      # 0 "<built-in>"
+      # 0 "<command-line>"
+      # 1 "lib.h"
+      # 1 "sys/declare.h" 1 3 4
+
+
+      # 2 "sys/declare.h" 3 4
+      int system_call(int n);
+      # 2 "lib.h" 2
+
+      # 2 "lib.h"
+      struct ticket \{ int id; };
+
+      # 3 "lib.h" 3 4
+      void free_ticket(struct
+      # 3 "lib.h"
+      ticket
+      # 3 "lib.h" 3 4
+      *p);
+
+      # 4 "lib.h"
+      int version(void);
+      """
+    newer = """
+      # 0 "lib.h"
+      # 0 "<built-in>"
+      # 0 "<command-line>"
+      # 1 "lib.h"
+      # 1 "sys/declare.h" 1 3 4
+
+
+      # 2 "sys/declare.h" 3 4
+      int system_call(int n);
+      # 2 "lib.h" 2
+
+      # 2 "lib.h"
+      struct ticket \{ int kind; int id; };
+
+      # 3 "lib.h" 3 4
+      void free_ticket(struct
+      # 3 "lib.h"
+      ticket
+      # 3 "lib.h" 3 4
+      *p);
+
+      # 4 "lib.h"
+      int version(void);
+      """
+    expect compare_texts(older, newer) == CommandResult {
+      exit_code: 1,
+      stdout: """
+        1. struct ticket: field kind was added (new.h:13)
+           struct ticket, which callers allocate
+             via free_ticket() > parameter p: struct ticket *
+             offset of kind: absent -> 0
+             offset of id: 0 -> 4
+             size: 4 -> 8
+
+        3 breaks from 1 root cause.
+        Compared 2 functions, 1 record and 0 enums.
+
+        """,
+    }
+  })
+}
