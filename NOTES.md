@@ -120,6 +120,9 @@ None.
 - A release that can't be read or understood is reported first, then such a policy, and then an old
   release's lack of public functions. That error says how to get a library's own counted if system
   headers have any function, even a static one.
+- A header is a system header if the line marker that enters it or returns to it says so, or from
+  its `#pragma GCC system_header` on. Only the count of lines between markers tells that pragma from
+  a macro of such a header, so there the preprocessor's lines have to be left as it wrote them.
 - `f()` has no parameters, as in C23. A function goes by the first `__asm__` label that any of its
   declarations has. Its parameters' names and array lengths are those of its first declaration.
 - These are refused, since GCC doesn't always honor them: `aligned` together with `mode`, an aligned

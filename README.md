@@ -47,7 +47,8 @@ variable, a `static inline` function or a record that no public function reaches
 to allocate every other record.
 
 **Real headers.** Run a header with macros or includes through `cc -E` first, and keep the line
-markers, which tell the library's functions from the system's. The report's line numbers are then
+markers, which tell the library's functions from the system's. A declaration belongs to the header
+that it stands in, whichever macro wrote it. The report's line numbers are
 those of the preprocessed file. If the library's own headers are installed in a system folder, copy
 them out and use `-I`, or call their functions `public` in a policy. Otherwise those are skipped. If
 that leaves the old release with none, it's refused. But a library of which only some headers are

@@ -1,4 +1,5 @@
 // Splits C declarations into tokens, one at a time.
+import ./markers { Header }
 
 pub data Invalid { line: Int, message: Text }
 
@@ -7,7 +8,7 @@ pub data Token { kind: TokenKind, text: Str, line: Int }
 
 pub type Lexer {
   pub readonly token: Token,
-  pub readonly is_in_system_header: Bool = false,
+  pub readonly header: Header = Header.new(),
   rest: Str,
   line: Int = 1,
   is_at_line_start: Bool = true,
@@ -147,10 +148,9 @@ fn Lexer.skip_directive(edit self) {
   before_comment = line.cut_text("//").0.cut_text("/*").0
   directive = before_comment[1..].trim()
   match directive.words().list() {
-    [number, ..] if number.to_u64() is not none => {
-      // The preprocessor marks where lines come from, as in `# 1 "stdio.h" 1 3`. The 3 is for a
-      // system header.
-      @is_in_system_header = line.cut_last('"').1.map(flags => flags.words().has("3")) else false
+    [first, ..] if first.to_u64() is some(number) => {
+      is_after_token = @token.kind is not :end and @token.line == @line - 1
+      @header.follow(line, number, @line, is_after_token)
       return @skip(line.size)
     }
     ["include", "<stdarg.h>" | "<stdbool.h>" | "<stddef.h>" | "<stdint.h>"] => {}

@@ -548,7 +548,8 @@ test "an entry for such a handle does nothing if only the new release has it" wi
 fn with_system_lines(library: Library, positions: Set<Int>) -> Text {
   var text = ""
   for at, line in library.source().lines() {
-    text.add("# 1 \"lib.h\"{if positions.has(at - 1) { " 3" } else { "" }}\n{line}\n")
+    header = if positions.has(at - 1) { `"sys.h" 3` } else { `"lib.h"` }
+    text.add("# 1 {header}\n{line}\n")
   }
 
   text

@@ -78,9 +78,7 @@ fn Parser.parse_declaration(edit self) {
       if specifiers.is_static { @static_functions.add(name) }
       if label is some(symbol) { _ = @labels.get_or_insert(name, symbol) }
       function = Function { type_id: declared.type_id, line: declared.line }
-
-      // This asks at the declaration's end, since it may begin with a system macro such as `bool`.
-      if @lexer.is_in_system_header {
+      if @lexer.header.is_system {
         @release.has_system_functions = true
         @system_declarations.push((name, function))
       } else if not @static_functions.has(name) {

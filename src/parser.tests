@@ -43,6 +43,24 @@ test "the preprocessor's output is read, and system headers' functions aren't th
   expect spell(release, register) == "long *"
 }
 
+// Whether a function is public if it comes after these lines.
+fn is_public_after(lines: Str) -> Bool {
+  parse("# 1 \"lib.h\"\n{lines.replace("'", "\"")}\nint f(void);").functions.has("f")
+}
+
+test is_public_after {
+  "\n# 1 'lib.h' 3 4"                                      => true
+  "\n# 1 'lib.h' 3"                                        => true
+  "int a;\n# 20 'lib.h' 3"                                 => true
+  "# 1 'sys.h' 1 3 4\n\n# 1 'sys.h'"                       => false
+  "# 1 'sys.h' 1 3 4\n# 2 'lib.h' 2"                       => true
+  "# 1 'sys.h' 1 3 4\n# 1 'inner.h' 1 3 4\n# 2 'sys.h' 2 3 4" => false
+  "# 1 'sys.h' 1 3 4\n# 18446744073709551615"              => false
+  "# 1 'pragma.h' 1\nint a;\n  \n# 3 'pragma.h' 3"         => false
+  "# 1 'pragma.h' 1\n# 20 'pragma.h' 3\n\n# 20 'pragma.h'" => false
+  "# 1 'pragma.h' 1\n  \n# 2 'pragma.h' 3\n# 2 'lib.h' 2"  => true
+}
+
 // The size of struct s, and the offset of each field in bits.
 fn layout_of_s(source: Str) -> Text {
   release = parse(source)
