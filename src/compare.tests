@@ -465,6 +465,61 @@ test "a union may gain a struct, but a struct in it may not gain a field" {
   ).is_empty()
 }
 
+// Each of these puts anonymous members around IT.
+const nestings: List<Text> = [
+  "IT",
+  "union \{ IT };",
+  "struct \{ IT };",
+  "union \{ struct \{ IT }; };",
+  "struct \{ union \{ IT }; };",
+  "union \{ union \{ IT }; };",
+]
+
+// In each of these, IT is in a struct, and is followed by padding if it takes 2 bytes.
+const padded_places: List<Text> = [
+  "long id; IT",
+  "IT long last;",
+  "IT int : 16; int last;",
+  "struct \{ long id; IT }; long last;",
+  "union \{ char raw[16]; struct \{ long id; IT }; };",
+  "union \{ long whole; struct \{ IT } __attribute__((aligned(8))); };",
+]
+
+test "a field in old padding is reported, however many anonymous members are around it" {
+  (place, inner) = (each(padded_places), each(nestings))
+  (outer, wraps) = (each(nestings), each(true, false))
+  kept = "short {each("port", "reserved")};"
+  older = place.replace("IT", if wraps { kept } else { outer.replace("IT", "union \{ {kept} };") })
+  for (type, is_too_wide) in [("int", true), ("short", false)] {
+    grown = "union \{ {kept} {inner.replace("IT", "{type} fresh;")} };"
+    found = check_struct(older, place.replace("IT", outer.replace("IT", grown)))
+    expect found.size == Int(is_too_wide)
+    expect found.all(cause => cause.contains("field fresh was added | offset of fresh: absent -> "))
+  }
+}
+
+test "a new member may take any of the old union's room, but not that of a struct that it wraps" {
+  members = "struct \{ char a; long b; };"
+  place = each(nestings)
+  newer = place.replace("IT", "union \{ {members} char raw[16]; };")
+  expect check_struct(place.replace("IT", "union \{ {members} };"), newer) == []
+  expect check_struct(members, newer)
+    == ["struct s: field raw was added | offset of raw: absent -> 0"]
+}
+
+test "a member that fits in the old union isn't reported because the union was pushed along" {
+  expect check_struct(
+    "long id; union \{ short a; };",
+    "long id; short x; union \{ short a; char b; };",
+  ) == ["struct s: field x was added | offset of x: absent -> 8 | offset of a: 8 -> 10"]
+
+  // Reserved fields move unreported, so here nothing else would show it.
+  expect check_struct(
+    "long id; char reserved;",
+    "long id; char reserved2; union \{ char reserved, b; };",
+  ) == ["struct s: field b was added | offset of b: absent -> 9"]
+}
+
 test "a reserved callback may be put to use, and a reserved struct may shrink" {
   expect check_struct("void (*reserved1)(void);", "void (*on_close)(int code);").is_empty()
   expect check_struct("struct \{ int a[4]; } reserved;", "int x; struct \{ int a[3]; } reserved;")

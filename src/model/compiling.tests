@@ -3,8 +3,8 @@ import ./library { Body, Enum, Field, Library, Signature, Type, Value }
 
 pub data Shape { size: Int, alignment: Int }
 
-// A record around a field, and which of its members has the field.
-pub data Branch { is_union: Bool, member: Int }
+// A record around a field, which of its members has the field, and the bits that the record takes.
+pub data Branch { is_union: Bool, member: Int, offset: Int = 0, bits: Int = 0 }
 
 // The offset is in bits, and the path starts at the outermost record.
 pub data Placed { field: Field, offset: Int, bits: Int, path: List<Branch> }
@@ -111,7 +111,7 @@ pub fn Compiled.lay_out(self, body: Body) -> Layout? {
         fields.extend(inner.fields.map(each => Placed {
           ..each,
           offset: offset + each.offset,
-          path: path + each.path,
+          path: path + each.path.map(branch => Branch { ..branch, offset: offset + branch.offset }),
         }))
 
         end = max(end, offset + 8 * inner.shape.size)
@@ -143,6 +143,7 @@ pub fn Compiled.lay_out(self, body: Body) -> Layout? {
   }
 
   size = end.round_up(8 * strictest) / 8
+  for edit placed in fields { placed.path[0].bits = 8 * size }
   Layout { shape: Shape { size, alignment: strictest }, fields, offsets }
 }
 

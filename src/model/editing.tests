@@ -67,7 +67,10 @@ fn edit_body(edit body: Body, edit generator: Generator, n: Int) {
       1 => body.attributes.is_packed = not body.attributes.is_packed
       else => body.attributes.alignment = generator.alignment(2)
     }
-    9 => body.members[at] = :anonymous(Body { is_union: true, members: [body.members[at]] })
+    9 => {
+      gained = List.filled_by(generator.below(3), _ => generator.member(n, 1))
+      body.members[at] = :anonymous(Body { is_union: true, members: [body.members[at]] + gained })
+    }
     else => match edit body.members[at] {
       :anonymous(inner) => edit_body(edit inner, edit generator, n)
       :field(field) => edit_field(edit field, edit generator, n)

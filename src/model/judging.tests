@@ -1,5 +1,5 @@
 // Works out what a report should say, from the rules in README.md and NOTES.md.
-import ./compiling { Compiled, Placed }
+import ./compiling { Branch, Compiled, Placed }
 import ./library { Body, Definition, Enum, Library, Signature, Type }
 import ./printing { spell, spell_bytes, spell_field, spell_offset, spell_parameters }
 
@@ -160,30 +160,82 @@ fn Judgment.judge_records(edit self, site: Reached) {
     }
   }
 
-  kept =
-    has.fields.filter(placed => has.fields.find(placed) is some(at) and matched[at] is not none)
+  var kept = List<Kept>()
+  for at, partner in matched {
+    if partner is some(earlier) {
+      kept.push(Kept { had: had.fields[earlier], has: has.fields[at] })
+    }
+  }
+
   for at, placed in has.fields {
     if matched[at] is some(earlier) {
       @judge_fields(site, had.fields[earlier], placed)
-    } else if not is_reserved(placed)
-        and not may_add(placed, kept, had.fields.filter(is_reserved)) {
+    } else if not is_reserved(placed) and not may_add(placed, kept, had.fields) {
       @expect_change(site, "offset of {placed.field.name}", absent, spell_offset(placed.offset))
     }
   }
 }
 
+data Kept { had: Placed, has: Placed }
+
 // A new field is safe if all its bits were reserved, or if a union parts it from the kept field
-// that's its nearest relative.
-fn may_add(fresh: Placed, kept: [Placed], reserved: [Placed]) -> Bool {
+// that's its nearest relative, and it takes no padding.
+fn may_add(fresh: Placed, kept: [Kept], older: [Placed]) -> Bool {
   bits = List.filled_by(max(fresh.bits, 1), at => fresh.offset + at)
-  if bits.all(bit => reserved.any(placed => covers(placed, bit))) { return true }
-  if kept.map(placed => fork(fresh, placed)).max() is some(depth) and fresh.path[depth].is_union {
+  if bits.all(bit => older.any(placed => is_reserved(placed) and covers(placed, bit))) {
     return true
   }
 
+  if kept.map(each => fork(fresh, each.has)).max() is some(depth) and fresh.path[depth].is_union {
+    return not takes_padding(fresh, depth, kept, older)
+  }
+
   fresh.bits == 0
-    and [fresh.offset - 1, fresh.offset].all(bit => kept.any(placed => covers(placed, bit)))
+    and [fresh.offset - 1, fresh.offset].all(bit => kept.any(each => covers(each.has, bit)))
 }
+
+// Whether a new member of the union at this depth has a bit that was padding in a struct around
+// that union, and wouldn't have fitted in the union as it was.
+fn takes_padding(fresh: Placed, depth: Int, kept: [Kept], older: [Placed]) -> Bool {
+  relatives = kept.filter(each => fork(fresh, each.has) == depth)
+  var padding = Set<Int>(), room = Set<Int>()
+  for relative in relatives {
+    path = relative.had.path
+    room.extend(bits_from(relative.had.offset, relative.had.bits))
+    for level, branch in path {
+      members = kept.filter(each => is_under(each.had, path[..level]))
+      has_others = members.any(each => not relatives.has(each))
+      is_outer = members == relatives and unions(path[..level]) <= unions(fresh.path[..depth])
+      if branch.is_union and not has_others { room.extend(bits_from(branch.offset, branch.bits)) }
+      if not branch.is_union and (has_others or is_outer) {
+        padding.add_all(padding_at(path, level, older))
+      }
+    }
+  }
+
+  anchor = relatives.first_where(each => not is_reserved(each.had))
+  shift = anchor.map(each => each.has.offset - each.had.offset) else 0
+  bits = bits_from(fresh.offset, fresh.bits)
+  bits.any(bit => padding.has(bit))
+    and bits.any(bit => padding.has(bit - shift) or not room.has(bit - shift))
+}
+
+// The bits of the struct at this level of a path that none of its fields or unions takes.
+fn padding_at(path: [Branch], level: Int, fields: [Placed]) -> Set<Int> {
+  var taken = Set<Int>()
+  for placed in fields.filter(each => is_under(each, path[..level])) {
+    taken.extend(match placed.path[level..].first_where(branch => branch.is_union) {
+      some(branch) => bits_from(branch.offset, branch.bits)
+      none => bits_from(placed.offset, placed.bits)
+    })
+  }
+
+  Set.of(bits_from(path[level].offset, path[level].bits)).difference(taken)
+}
+
+fn bits_from(offset: Int, count: Int) -> List<Int> { List.filled_by(count, at => offset + at) }
+fn is_under(placed: Placed, path: [Branch]) -> Bool { placed.path.first_items(path.size) == path }
+fn unions(path: [Branch]) -> Int { path.count(branch => branch.is_union) }
 
 // The depth at which the paths to two fields part.
 fn fork(a: Placed, b: Placed) -> Int {
