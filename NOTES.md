@@ -1,7 +1,8 @@
 # Notes
 
 ## Open questions
-None.
+- Is a struct's padding still padding if a reserved field lies over it, as in `union { struct { char a;
+  int b; }; char reserved[8]; }`? It's taken for reserved room, so new fields may have it unreported.
 
 ## Rules that must always hold
 1. A release compared with itself has no findings, whatever the policy, even if its comments or
@@ -21,6 +22,8 @@ None.
     values. Every other break is still reported.
 11. Once the lines that `accept` prints are appended to the policy, `compare` exits with 0.
 12. A redirected function is checked as strictly as any other, however deep its types go.
+13. If a struct gains a field in its old padding, I'm told, however many anonymous members are around
+    that field. A new field that's itself reserved doesn't count.
 
 ## Other rules
 **What's compared**
@@ -43,9 +46,12 @@ None.
 - New functions break nothing, and nor does dropping a synonym of a kept choice. Nor do new choices,
   unless they renumber others or change their enum's size or sign.
 - A new field in old padding is a break, since old programs don't fill it in.
-- A union may gain a member, unless that changes its size, its alignment or the registers that it's
-  passed in. A struct that was already one of its members may not gain a field, even if it's
-  anonymous. Registers are reported, by the ABI's class names, only if the size is the same.
+- An anonymous union's new member is a new field if it takes any old padding of a struct around it,
+  also where a new union wraps an old or reserved field. It's fine if it fits in reserved room or in
+  the old union, with that union's own padding and its members', even if the union has moved.
+- Otherwise a union may gain a member, unless that changes a record's size, alignment or registers.
+  A struct that was already one of its members may not gain a field, even if it's anonymous.
+  Registers are reported, by the ABI's class names, only if the size is the same.
 - In a struct, a new array of no elements is a break, unless it's in reserved room or between two
   kept fields that touch.
 - A field named `reserved`, with any underscores or digits around that, may move, change or go, and

@@ -1,10 +1,11 @@
 // Compares each pair of types that the walk reached, and traces every break to an edit.
 part compare_enums, compare_moves, compare_records, compare_signatures
 
+import ./alternatives { Outline }
 import ./chains
 import ./choices { ChoiceIndex }
 import ./constant
-import ./drift { Drift, Span }
+import ./drift { Drift, Span, span }
 import ./layout { Member }
 import ./measures { Change, Measure, absent }
 import ./registers { Classifier }

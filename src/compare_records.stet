@@ -7,6 +7,7 @@ data Bodies {
   pair: read Pair,
   older: read Body,
   newer: read Body,
+  old_kind: layout.Kind,
   new_kind: layout.Kind,
   line: Int,                  // This is where the new one is defined.
   repacked: CauseId? = none,  // This is the edit that packed or unpacked it.
@@ -81,6 +82,7 @@ fn Comparison.compare_records(
     pair,
     older: old_body,
     newer: new_body,
+    old_kind: older.kind,
     new_kind: newer.kind,
     line: newer.line,
   }
@@ -177,7 +179,7 @@ fn Comparison.compare_fields(edit self, bodies: Bodies) -> List<Blame> {
 }
 
 // Old programs don't fill in a new field, even one that fits in what was padding. So it's only safe
-// as another member of a union, or in room that was reserved for it.
+// as another member of a union that takes none of that, or in room that was reserved for it.
 fn Comparison.report_added_and_removed(edit self, bodies: Bodies, runs: [CauseId?]) {
   proved require @is_comparing(bodies)
   proved require every at, step in bodies.pair.steps {
@@ -189,8 +191,15 @@ fn Comparison.report_added_and_removed(edit self, bodies: Bodies, runs: [CauseId
     runs.get(at) is not some(some(_)) or not bodies.drops_field(step)
   }
 
-  is_alternative = find_alternatives(@newer, bodies.new_kind, bodies.newer, bodies.kept_flags())
-  kept_room = Room.of(bodies.kept_spans())
+  kept = bodies.pair.steps.filter_map(step => if step is :kept(both) { both } else { none })
+  safe_members = alternatives.find(
+    Outline.new(@older, bodies.old_kind, bodies.older),
+    Outline.new(@newer, bodies.new_kind, bodies.newer),
+    kept,
+    bodies.pair.steps.filter_map(step => if step is :added(at) { at } else { none }),
+  )
+
+  kept_room = Room.of(kept.map(both => span(bodies.newer.fields[both.newer])))
   reserved_room = Room.of(bodies.older.fields.filter(field => field.is_reserved()).map(span))
   for at, step in bodies.pair.steps {
     cause = runs[at] else continue
@@ -198,7 +207,7 @@ fn Comparison.report_added_and_removed(edit self, bodies: Bodies, runs: [CauseId
       @add_change(cause, bodies.site, :offset(gone.name), gone.offset, none)
     }
 
-    if step is :added(new_at) and not is_alternative[new_at] {
+    if step is :added(new_at) and not safe_members.has(new_at) {
       fresh = bodies.newer.fields[new_at]
       room = span(fresh)
       is_between_kept = room.bits == 0 and kept_room.overlaps(room)
@@ -206,49 +215,6 @@ fn Comparison.report_added_and_removed(edit self, bodies: Bodies, runs: [CauseId
       @add_change(cause, bodies.site, :offset(fresh.name), none, fresh.offset)
     }
   }
-}
-
-// Returns, for each field, whether it's in a new member of a union that has a kept one too. Old
-// programs go on using the kept one.
-fn find_alternatives(
-  release: Release,
-  kind: layout.Kind,
-  body: Body,
-  is_kept: [Bool],
-) -> List<Bool> {
-  var found = List<Bool>()
-  may_gain = kind is :union and is_kept.has(true)
-  for written in body.members {
-    if written.member.is_named {
-      found.push(may_gain and not is_kept[found.size])
-    } else if release.form(written.type_id) is :record(id)
-        and release.records[id].body is some(inner) {
-      own = is_kept[found.size..][..inner.fields.size]
-      if own.has(true) {
-        found.append(find_alternatives(release, release.records[id].kind, inner, own))
-      } else {
-        found.grow_by(own.size, may_gain)
-      }
-    }
-  }
-
-  found
-}
-
-fn span(field: Field) -> Span { Span { start: field.offset, bits: field.member.bits() } }
-
-// Whether the old release had each of the new one's fields.
-fn Bodies.kept_flags(self) -> List<Bool> {
-  @pair.steps.filter(step => step is not :removed(_)).map(step => step is :kept(_))
-}
-
-// Where the new release has the fields that the old one had too.
-fn Bodies.kept_spans(self) -> List<Span> {
-  @pair.steps.filter_map(step => if step is :kept(kept) {
-    span(@newer.fields[kept.newer])
-  } else {
-    none
-  })
 }
 
 fn Comparison.compare_field(

@@ -1,6 +1,7 @@
 // While a record's fields are compared in order, tracks which edit has pushed the rest of them
 // along.
 import ./findings { CauseId }
+import ./release { Field }
 
 pub type Drift {
   old_end: Int = 0,  // This is the bit at which the old release's fields so far end.
@@ -10,6 +11,8 @@ pub type Drift {
 
 // A field's first bit and its width. One that a release doesn't have is empty.
 pub data Span { start: Int = 0, bits: Int = 0 }
+
+pub fn span(field: Field) -> Span { Span { start: field.offset, bits: field.member.bits() } }
 
 pub fn Span.end(self) -> Int { @start + @bits }
 
