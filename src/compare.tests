@@ -644,6 +644,51 @@ test "however a handle is declared, it may grow or be renamed, but not be exchan
   expect not is_compatible(older, with_handles(typedef, "int x;", "a open(void); void close(b);"))
 }
 
+// Each of these declares a type that's passed as NAME, and that may have a TAG.
+const tagged_typedefs: List<Text> = [
+  "typedef enum TAG \{ NAME_first } NAME;",
+  "typedef struct TAG \{ int x; } NAME;",
+  "typedef union TAG \{ int x; } NAME_t; typedef NAME_t *NAME;",
+  "typedef struct TAG \{ int x; } NAME_as_TAG; typedef NAME_as_TAG NAME;",
+  "typedef opaque struct TAG \{ int x; } *NAME;",
+  "typedef opaque struct TAG \{ int x; } NAME;",
+  "typedef struct NAME_TAG \{ int x; } *NAME;",
+  "typedef struct NAME_TAG \{ int x; } NAME[1];",
+  "typedef struct NAME_TAG *NAME;",
+]
+
+fn with_tags(typedef: Str, tags: (Str, Str)) -> Text {
+  typedef.replace("TAG", tags.0).replace("NAME", "a")
+    + typedef.replace("TAG", tags.1).replace("NAME", "b")
+}
+
+test "whatever happens to their tags, a break is found just if one type takes another's place" {
+  typedef = each(tagged_typedefs)
+  older = with_tags(typedef, (each("", "a", "_a"), each("", "b", "_b")))
+  newer = with_tags(typedef, (each("", "a", "_a"), each("", "b", "_b")))
+  expect check("{older} void f(a p);", "{newer} void f(a p);") == []
+  expect check("{older} void f(a p);", "{newer} void f(b p);").map(cause => cause.cut('|').0)
+    == ["function f: parameter p changed type "]
+}
+
+test "a typedef that now names another type is a break, though both have new tags" {
+  older =
+    "typedef struct _a \{ int x; } a; typedef struct _b \{ int x; } b; typedef a t; void f(t *p);"
+  expect check(older, older.replace("_", "").replace("a t;", "b t;"))
+    == ["typedef t changed | type of parameter p: struct _a * -> struct b *"]
+}
+
+test "a new tag breaks nothing, even if it's spelled as another type's typedef" {
+  older = "typedef struct \{ int x; } a; typedef union \{ long y; } b; void f(a *, b *);"
+  expect is_compatible(older, older.replace("struct", "struct b"))
+}
+
+test "a va_list can't be exchanged for a record" {
+  expect check_parameter("va_list", "struct s *") == [
+    "function f: parameter 1 changed type | type of parameter 1: struct __va_list_tag[1] -> struct s *",
+  ]
+}
+
 test "a bit-field that's sized by a choice is listed under the edit to the enum" {
   rest = "COUNT }; struct s \{ int seen : COUNT, last : 3; }; void f(struct s *, enum e);"
   expect check("enum e \{ A, {rest}", "enum e \{ A, B, {rest}") == [

@@ -410,6 +410,30 @@ fn declares(library: Library, name: Str) -> Bool {
   library.declarations.any(declaration => declaration.name == name)
 }
 
+// The record or enum that another library declares by this one's tag, or else by one of its
+// typedefs.
+fn namesake(library: Library, n: Int, other: Library) -> Int? {
+  if declares(other, library.declarations[n].name) { return n }
+  for at, declaration in library.declarations {
+    if named_by(library, at) == n
+        and declares(other, declaration.name)
+        and named_by(other, at) is some(found) {
+      return found
+    }
+  }
+
+  none
+}
+
+// The record or enum that declaration n is a typedef of, or of pointers to it or arrays of it.
+fn named_by(library: Library, n: Int) -> Int? {
+  :alias(alias) = library.definition(n) else return none
+  var type = alias.target
+  while type is :pointer(inner) | :array(inner, _) { type = inner }
+  :named(found) = library.resolve(type) else return none
+  if library.definition(found) is :callback(_) { none } else { found }
+}
+
 fn Judgment.is_same_handle(edit self, handle: Int, successor: Type) -> Bool {
   @handles.add(handle)
   n = @newer.library.record_of(successor) else return successor is :void
@@ -439,10 +463,8 @@ fn Judgment.is_same_core(edit self, site: Reached, had: Type, has: Type, use: Us
         and @reach(site, x, successor)
     }
     (:named(x), :named(y)) => {
-      (old_name, new_name) =
-        (@older.library.declarations[x].name, @newer.library.declarations[y].name)
-      is_exchanged =
-        x != y and declares(@newer.library, old_name) and declares(@older.library, new_name)
+      is_exchanged = (namesake(@older.library, x, @newer.library) else y) != y
+        and (namesake(@newer.library, y, @older.library) else x) != x
       match (@older.library.definition(x), @newer.library.definition(y)) {
         (:callback(_), :callback(_)) => @reach(site, x, y)
         (:enum(_), :enum(_)) => not is_exchanged and @reach(site, x, y)
