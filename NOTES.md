@@ -68,8 +68,10 @@
 - A public function that returned `void` may return a number or a pointer, other than a `long
   double`. A callback may not.
 - A record or an enum may be renamed, and is then compared by its contents. If both releases declare
-  both names, it's a change of type. A handle may be renamed if its old name is gone, and all its
-  uses get the same new one.
+  both types, by tag or by typedef, it's a change of type, and that goes for handles too. A typedef of
+  a pointer or an array counts. If a type's names now lead to several types, its tag decides, and then
+  its first typedef that's left. Adding or renaming a tag breaks nothing by itself.
+- A handle may be renamed if its old name is gone, and all its uses get the same new one.
 - An opaque record that callers hold by value is compared in full, but may only be renamed as a
   handle may.
 - An opaque record that callers held by value only in something that was removed isn't compared, but

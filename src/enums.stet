@@ -11,7 +11,10 @@ fn Parser.parse_enum(edit self) -> TypeId {
   fixed = @parse_underlying_type()
   if not @lexer.eat("\{") {
     name = tag else fail @lexer.expected("a name or '\{'")
-    if @tags.get(name) is some(known) and @release.form(known) is :enumeration(_) { return known }
+    if @release.tags.get(name) is some(known) and @release.form(known) is :enumeration(_) {
+      return known
+    }
+
     fail Invalid { line, message: "enum {name} isn't defined" }
   }
 
@@ -47,11 +50,11 @@ fn Parser.parse_enum(edit self) -> TypeId {
 
   type_id = @release.add_enumeration(enumeration)
   if tag is some(name) {
-    if @tags.has(name) {
+    if @release.tags.has(name) {
       fail Invalid { line, message: "the tag {name} is already in use" }
     }
 
-    @tags[name] = type_id
+    @release.tags[name] = type_id
   }
 
   type_id

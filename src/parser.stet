@@ -20,7 +20,6 @@ type Parser {
   void: TypeId,
   scalars: List<TypeId>,  // These are in the order of Scalar's cases.
   definition_count: Int = 0,
-  tags: Map<Str, TypeId> = Map(),
   constants: Map<Str, Constant> = Map(),
   mentions: List<Str> = [],  // These are the choices that expressions have used, in order.
   parameters_in_scope: List<Str> = [],
@@ -44,7 +43,7 @@ pub fn parse(source: Str) -> Release {
   var parser = Parser { lexer: Lexer.new(standard_types), release, void, scalars }
   parser.parse_file()
   parser.standard_typedefs = replace(edit parser.typedefs, Map())
-  parser.tags.clear()
+  parser.release.tags.clear()
   for edit record in parser.release.records { record.is_built_in = true }
 
   parser.lexer = Lexer.new(source)
@@ -144,7 +143,24 @@ fn Parser.define_typedef(edit self, alias: Alias) {
     }
   }
 
+  core = @written_core(alias.target)
+  if @release.form(core) is :record(_) | :enumeration(_) {
+    @release.typedef_names[alias.name] = core
+  }
+
   @typedefs[alias.name] = @release.add(:alias(alias))
+}
+
+// The type that's left when one declarator's pointers and arrays are taken off.
+fn Parser.written_core(self, outermost: TypeId) -> TypeId {
+  var id = outermost
+  loop {
+    id = match @release.declared_form(id) {
+      :pointer(target) => target
+      :array(array) => array.element
+      else => return @release.resolve(id)
+    }
+  }
 }
 
 fn Parser.record_behind(self, pointer: TypeId) -> RecordId? {

@@ -55,9 +55,9 @@ fn Parser.parse_opaque_record(edit self) -> TypeId {
 fn Parser.find_or_add_record(edit self, record: Record) -> (TypeId, RecordId) {
   from record
 
-  known = if record.name is some(tag) { @tags.get(tag) } else { none }
+  known = if record.name is some(tag) { @release.tags.get(tag) } else { none }
   type_id = known else @release.add_record(copy record)
-  if record.name is some(tag) { @tags[tag] = type_id }
+  if record.name is some(tag) { @release.tags[tag] = type_id }
   if @release.form(type_id) is :record(id) and @release.records[id].kind == record.kind {
     return (type_id, id)
   }

@@ -147,6 +147,9 @@ pub type Release {
   types: List<Entry> = [],
   pub records: List<Record> = [],
   pub enumerations: List<Enumeration> = [],
+  pub tags: Map<Str, TypeId> = Map(),
+  // This has the record or enum that a typedef is of, or is of pointers to or arrays of.
+  pub typedef_names: Map<Str, TypeId> = Map(),
   pub functions: Map<Str, Function> = Map(),
   pub has_system_functions: Bool = false,  // Those in system headers aren't among `functions`.
   // These are their declarations, in order and by symbol, unless they're static.
@@ -320,6 +323,15 @@ pub fn Release.function_names(self) -> Set<Str> {
   for name, _ in @functions { names.add(name) }
   for (name, _) in @system_declarations { names.add(name) }
   names
+}
+
+// The name that a report gives this type, if it's a record or an enum that has one.
+pub fn Release.name(self, id: TypeId) -> Str? {
+  match @form(id) {
+    :record(record) => @records[record].name
+    :enumeration(enumeration) => @enumerations[enumeration].name
+    else => none
+  }
 }
 
 // The names of all records and enums.

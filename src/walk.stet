@@ -6,6 +6,7 @@ part walk_rules
 
 import ./choices { ChoiceIndex }
 import ./matching { Item, Step }
+import ./namesakes { Namesakes }
 import ./release { Body, Enumeration, EnumerationId, RecordId, Release, Signature, TypeId }
 
 pub type PairId = index of Walk.pairs
@@ -52,7 +53,7 @@ pub type Walk {
   pub readonly handles: Set<RecordId> = Set(),
   pub readonly new_choices: ChoiceIndex,
   seen: Map<Subject, PairId> = Map(),
-  old_names: Set<Str>,
+  namesakes: Namesakes,
   new_names: Set<Str>,
   renamed_handles: Map<RecordId, RecordId> = Map(),
 }
@@ -69,7 +70,7 @@ pub fn walk(releases: Releases) -> Walk {
   claim result.new_choices.is_of(releases.newer)
 
   var walked = Walk {
-    old_names: releases.older.type_names(),
+    namesakes: Namesakes.new(releases.older, releases.newer),
     new_names: releases.newer.type_names(),
     new_choices: ChoiceIndex.new(releases.newer),
   }
@@ -455,7 +456,8 @@ fn Walk.pair_cores(
   Releases { older, newer } = releases
   if is_pointee and older.form(a) is :record(x) and older.records[x].is_opaque() {
     @handles.add(x)
-    return if @is_same_handle(releases, x, b) { :handle } else { :different }
+    is_same = @is_same_handle(releases, x, b) and not @is_swap(releases, a, b)
+    return if is_same { :handle } else { :different }
   }
 
   if is_indirect and is_raw_memory(older, a) and is_raw_memory(newer, b) { return :same }
@@ -463,7 +465,7 @@ fn Walk.pair_cores(
     (:void, :void) => :same
     (:void, :record(y)) if is_pointee and newer.records[y].is_declared_opaque() => :handle
     (:function(_), :function(_)) => :depends_on(:signature(older.resolve(a), newer.resolve(b)))
-    (:record(x), :record(y)) => if @is_swap(older.records[x].name, newer.records[y].name) {
+    (:record(x), :record(y)) => if @is_swap(releases, a, b) {
       :different
     } else if older.records[x].is_marked_opaque() and not @is_same_handle(releases, x, b) {
       :different  // Its pointers aren't followed, so they have to lead to this same record.
@@ -472,10 +474,7 @@ fn Walk.pair_cores(
     } else {
       :depends_on(:record(x, y))
     }
-    (:enumeration(x), :enumeration(y)) => if @is_swap(
-      older.enumerations[x].name,
-      newer.enumerations[y].name,
-    ) {
+    (:enumeration(x), :enumeration(y)) => if @is_swap(releases, a, b) {
       :different
     } else {
       :depends_on(:enumeration(x, y))
@@ -499,9 +498,9 @@ fn is_raw_memory(release: Release, id: TypeId) -> Bool {
 
 // Whether one type was put in place of another, given that both releases declare both. Any other
 // change of name is a renaming.
-fn Walk.is_swap(self, old_name: Str?, new_name: Str?) -> Bool {
-  (some(had), some(has)) = (old_name, new_name) else return false
-  had != has and @new_names.has(had) and @old_names.has(has)
+fn Walk.is_swap(self, releases: Releases, a: TypeId, b: TypeId) -> Bool {
+  Releases { older, newer } = releases
+  older.name(a) != newer.name(b) and @namesakes.are_distinct(older.resolve(a), newer.resolve(b))
 }
 
 // A handle may be renamed, or become a `void *`. But old programs pass it from one function to
