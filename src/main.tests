@@ -1413,3 +1413,46 @@ test "a new tag doesn't hide that one type was put in place of another" with sce
     }
   })
 }
+
+test "a handle whose uses get different new names is reported at each of them" with scenarios {
+  with_tool(() => {
+    older = """
+      struct db; struct cur;
+      void db_sync(struct db *d);
+      struct db *db_open(void);
+      void db_close(struct db *d);
+      struct cur *cur_new(void);
+      """
+    newer = """
+      struct xdb; struct cur;
+      void db_sync(struct cur *d);
+      struct xdb *db_open(void);
+      void db_close(struct xdb *d);
+      struct cur *cur_new(void);
+      """
+    expect compare_texts(older, newer) == CommandResult {
+      exit_code: 1,
+      stdout: """
+        1. function db_sync: parameter d changed type (new.h:2)
+           function db_sync
+             via db_sync()
+             type of parameter d: struct db * -> struct cur *
+
+        2. function db_open: result changed type (new.h:3)
+           function db_open
+             via db_open()
+             type of result: struct db * -> struct xdb *
+
+        3. function db_close: parameter d changed type (new.h:4)
+           function db_close
+             via db_close()
+             type of parameter d: struct db * -> struct xdb *
+
+        3 breaks from 3 root causes.
+        Compared 4 functions, 0 records and 0 enums.
+        Held only by handle, and free to change: struct db, struct cur.
+
+        """,
+    }
+  })
+}
