@@ -77,6 +77,65 @@ test "a handle may be renamed, but not exchanged or split" {
   expect not is_compatible(older, "struct a *open(void); void close(struct b *f);")
 }
 
+// Each of these uses a HANDLE in a declaration that's called NAME.
+const handle_uses: List<Text> = [
+  "void NAME(HANDLE *);",
+  "HANDLE **NAME(void);",
+  "void NAME(HANDLE);",
+  "struct NAME \{ HANDLE *h; }; void use_NAME(struct NAME *);",
+]
+
+test "each use of a renamed handle is reported just if the new names differ, in any order" {
+  uses: List<Text> = [each(handle_uses), each(handle_uses), "void NAME(HANDLE *);"]
+  names = List.filled_by(3, _ => each("xdb", "cur", "fresh"))
+  var older = List<Text>(), newer = List<Text>()
+  for at, use in uses {
+    older.push(use.replace("NAME", "n{at}").replace("HANDLE", "struct db"))
+    newer.push(use.replace("NAME", "n{at}").replace("HANDLE", "struct {names[at]}"))
+  }
+
+  old_types = "opaque struct db \{ int x; }; opaque struct cur \{ int x; };"
+  new_types = "{old_types.replace("db", "xdb")} opaque struct fresh \{ int x; };"
+  for order in [[0, 1, 2], [1, 2, 0], [2, 1, 0]] {
+    causes = check(old_types + order.map(at => older[at]).join(""), new_types + newer.join(""))
+    reported = causes.map(cause => cause.cut(':').0.last_bytes(2)).sorted().join(" ")
+    expect reported == if Set.of(names).size > 1 { "n0 n1 n2" } else { "" }
+  }
+}
+
+test "a void pointer or a reserved field doesn't give a handle a second new name" {
+  other = each("void f(HANDLE *);", "struct s \{ HANDLE *reserved; }; void f(struct s *);")
+  successor = if other.contains("reserved") { "struct cur" } else { "void" }
+  rest = "struct t \{ struct db *d; }; void g(struct t *);"
+  expect check(
+    other.replace("HANDLE", "struct db") + rest,
+    other.replace("HANDLE", successor) + rest.replace("db", "xdb"),
+  ) == []
+}
+
+test "a wrong handle is reported even inside the renamed record itself" {
+  expect check(
+    "opaque struct db \{ struct db *next; }; void f(struct db d);",
+    "opaque struct xdb \{ struct cur *next; }; void f(struct xdb d);",
+  )
+    == [
+      "struct db (now struct xdb): field next changed type | type of field next: struct db * -> struct cur *",
+      "function f: parameter d changed type | type of parameter d: struct db -> struct xdb",
+    ]
+}
+
+test "what's behind a handle's reported uses doesn't count against another handle" {
+  expect check(
+    "opaque struct h \{ struct db *d; }; void f(struct h a, struct h b, struct db *d);",
+    "opaque struct x \{ struct xdb *d; }; opaque struct y \{ struct cur *d; };"
+      + " void f(struct x a, struct y b, struct xdb *d);",
+  )
+    == [
+      "function f: parameter a changed type | type of parameter a: struct h -> struct x",
+      "function f: parameter b changed type | type of parameter b: struct h -> struct y",
+    ]
+}
+
 fn check_enum(older: Str, newer: Str) -> List<Text> {
   check("enum e \{ {older} }; void f(enum e);", "enum e \{ {newer} }; void f(enum e);")
 }

@@ -59,6 +59,27 @@ test "each break is reported once, exactly, with a real and shortest chain" (see
   }
 }
 
+test "the order of the functions never decides which breaks are reported" (seed: u64) {
+  var generator = Generator.new(seed)
+  for _ in 0..rounds {
+    older = generator.library()
+    var newer = edited(older, edit generator, 24).0
+    for edit declaration in newer.declarations {
+      if declaration.definition is :record(_) { declaration.name.add("_v2") }
+    }
+
+    // The last four declarations are the functions.
+    var reversed = copy older
+    reversed.declarations[older.declarations.size - 4..].reverse()
+    judgment = judge(older, newer)
+    expected = judgment.breaks.map(((site, change)) => "{judgment.title(site)}: {change}").sorted()
+    for library in [older, reversed] {
+      breaks = print_report(library.source(), newer.source()).breaks
+      expect breaks.map(found => "{found.title()}: {found.change}").sorted() == expected
+    }
+  }
+}
+
 // These share many names but little else, which tries the guards that aren't proved.
 test "two unrelated libraries are compared without a panic, and by real chains" (seed: u64) {
   for round in 0..rounds {

@@ -13,11 +13,35 @@ pub data Judgment {
   reached: List<Reached> = [],
   breaks: List<(Reached, Text)> = [],
   handles: Set<Int> = Set(),
-  renamed_to: Map<Int, Int> = Map(),  // This has the opaque records that were renamed.
+  renamings: Set<(Int, Int)> = Set(),  // This has each new record that a renamed handle's uses got.
+  reported: Set<Int>,                  // Each use of these handles is a break,
+  unfollowed: Set<Int>,                // and nothing is compared behind the uses of these.
 }
 
-pub fn judge(old_library: Library, new_library: Library) -> Judgment {
+// Nothing is compared behind a split handle's uses, unless its other name is only found behind
+// such.
+pub fn judge(older: Library, newer: Library) -> Judgment {
+  trusting = judge_with(older, newer, Set(), Set())
+  suspected = trusting.split_handles()
+  if suspected.is_empty() { return trusting }
+  evident = judge_with(older, newer, Set(), suspected).split_handles()
+  judge_with(older, newer, judge_with(older, newer, Set(), evident).split_handles(), evident)
+}
+
+fn Judgment.split_handles(self) -> Set<Int> {
+  handles = @renamings.keys().map(((handle, _)) => handle)
+  Set.of(handles.filter(handle => handles.count(other => other == handle) > 1))
+}
+
+fn judge_with(
+  old_library: Library,
+  new_library: Library,
+  reported: Set<Int>,
+  unfollowed: Set<Int>,
+) -> Judgment {
   var judgment = Judgment {
+    reported,
+    unfollowed,
     older: compiling.compile(old_library) else panic("a generated library is valid"),
     newer: compiling.compile(new_library) else panic("an edited library is valid"),
   }
@@ -246,10 +270,11 @@ fn fork(a: Placed, b: Placed) -> Int {
 
 fn Judgment.judge_fields(edit self, site: Reached, had: Placed, has: Placed) {
   (a, b) = (had.field, has.field)
-  known = @reached.size
+  (known, renamings) = (@reached.size, copy @renamings)
   change = @judge_types(site, a.type, b.type, :value)
   if is_reserved(had) {
     if @reached.get(known) is some(behind) and not @keeps_name(behind) { @reached.truncate(known) }
+    @renamings = renamings
     return
   }
 
@@ -372,8 +397,9 @@ type Change = same | realigned(Int, Int) | different
 fn Judgment.judge_types(edit self, site: Reached, had: Type, has: Type, use: Use) -> Change {
   a = @older.library.resolve(had)
   b = @newer.library.resolve(has)
+  is_split = @note_renaming(a, b)
   if use is :pointee and is_opaque(@older.library, a) and a is :named(handle) {
-    return if @is_same_handle(handle, b) { :same } else { :different }
+    return if @is_same_handle(handle, b) and not is_split { :same } else { :different }
   }
 
   if use is :pointee and a is :void and is_opaque(@newer.library, b) { return :same }
@@ -386,7 +412,7 @@ fn Judgment.judge_types(edit self, site: Reached, had: Type, has: Type, use: Use
       is_unbounded = use is :parameter and (m is none or n is none)
       if is_unbounded or @older.count(m) == @newer.count(n) { inner } else { :different }
     }
-    else => if @is_same_core(site, a, b, use) { :same } else { :different }
+    else => if @is_same_core(site, a, b, use) and not is_split { :same } else { :different }
   }
 
   if change is not :different
@@ -440,10 +466,20 @@ fn Judgment.is_same_handle(edit self, handle: Int, successor: Type) -> Bool {
   @follows_renaming(handle, n)
 }
 
-fn Judgment.follows_renaming(edit self, handle: Int, n: Int) -> Bool {
+fn Judgment.follows_renaming(self, handle: Int, n: Int) -> Bool {
   name = @older.library.declarations[handle].name
   if declares(@newer.library, name) { return @newer.library.declarations[n].name == name }
-  @renamed_to.get_or_insert(handle, n) == n
+  not @unfollowed.has(handle)
+}
+
+// Returns whether this is a use of a renamed handle that has to be reported.
+fn Judgment.note_renaming(edit self, had: Type, has: Type) -> Bool {
+  (some(handle), some(n)) =
+    (@older.library.record_of(had), @newer.library.record_of(has)) else return false
+  name = @older.library.declarations[handle].name
+  if not is_opaque(@older.library, had) or declares(@newer.library, name) { return false }
+  @renamings.add((handle, n))
+  @reported.has(handle)
 }
 
 // Compares two types that aren't both pointers or both arrays.
