@@ -24,6 +24,7 @@
 12. A redirected function is checked as strictly as any other, however deep its types go.
 13. If a struct gains a field in its old padding, I'm told, however many anonymous members are around
     that field. A new field that's itself reserved doesn't count.
+14. The order in which functions are declared never decides which wrong handles I'm told about.
 
 ## Other rules
 **What's compared**
@@ -71,7 +72,10 @@
   both types, by tag or by typedef, it's a change of type, and that goes for handles too. A typedef of
   a pointer or an array counts. If a type's names now lead to several types, its tag decides, and then
   its first typedef that's left. Adding or renaming a tag breaks nothing by itself.
-- A handle may be renamed if its old name is gone, and all its uses get the same new one.
+- A handle may be renamed if its old name is gone, and all its uses get the same new one. If they get
+  different ones, each is a change of type, even if a typedef that was kept leads to one of them. A
+  use that becomes a `void *`, or is in a reserved field, doesn't count. The record behind such a use
+  is only compared if the other name couldn't be found otherwise.
 - An opaque record that callers hold by value is compared in full, but may only be renamed as a
   handle may.
 - An opaque record that callers held by value only in something that was removed isn't compared, but

@@ -94,8 +94,9 @@ test "each use of a renamed handle is reported just if the new names differ, in 
     newer.push(use.replace("NAME", "n{at}").replace("HANDLE", "struct {names[at]}"))
   }
 
-  old_types = "opaque struct db \{ int x; }; opaque struct cur \{ int x; };"
-  new_types = "{old_types.replace("db", "xdb")} opaque struct fresh \{ int x; };"
+  handle = each("opaque struct NAME \{ int x; };", "struct NAME;")
+  old_types = ["db", "cur"].map(name => handle.replace("NAME", name)).join("")
+  new_types = ["xdb", "cur", "fresh"].map(name => handle.replace("NAME", name)).join("")
   for order in [[0, 1, 2], [1, 2, 0], [2, 1, 0]] {
     causes = check(old_types + order.map(at => older[at]).join(""), new_types + newer.join(""))
     reported = causes.map(cause => cause.cut(':').0.last_bytes(2)).sorted().join(" ")

@@ -48,6 +48,12 @@ pub data Pair {
   relations: List<Relation> = [],  // There's one for each step, and then one for a result.
 }
 
+// The handles that earlier passes found to be split.
+data KnownSplits {
+  reported: Set<RecordId> = Set(),    // Each use of these is a mismatch.
+  unfollowed: Set<RecordId> = Set(),  // These aren't compared, even if callers hold them by value.
+}
+
 pub type Walk {
   pub readonly pairs: List<Pair> = [],
   pub readonly handles: Set<RecordId> = Set(),
@@ -56,6 +62,8 @@ pub type Walk {
   namesakes: Namesakes,
   new_names: Set<Str>,
   renamed_handles: Map<RecordId, RecordId> = Map(),
+  split_handles: Set<RecordId> = Set(),  // The uses of these got more than one new name.
+  known_splits: KnownSplits,
 }
   claim every pair in @pairs { matching.all_count_on(pair.steps) }
   claim every subject, id in @seen { @pairs.get(Int(id))?.subject == subject }
@@ -69,7 +77,26 @@ pub fn walk(releases: Releases) -> Walk {
   claim is_complete(releases, result.pairs)
   claim result.new_choices.is_of(releases.newer)
 
+  // No use of a renamed handle can be judged until all of them have been seen.
+  trusting = walk_once(releases, KnownSplits {})
+  if trusting.split_handles.is_empty() { return trusting }
+
+  // A handle's other name may only turn up inside the record of a split one. So the walk only stops
+  // at the handles that are split without looking there, and reports all that it then finds.
+  unfollowed = walk_once(releases, KnownSplits { unfollowed: trusting.split_handles }).split_handles
+  reported = walk_once(releases, KnownSplits { unfollowed }).split_handles
+  walk_once(releases, KnownSplits { reported, unfollowed })
+}
+
+fn walk_once(releases: Releases, take known_splits: KnownSplits) -> Walk {
+  claim if releases.are_same() { result.is_unchanged() }
+  claim has_real_chains(releases.older, result.pairs)
+  claim are_matched(releases, result.pairs)
+  claim is_complete(releases, result.pairs)
+  claim result.new_choices.is_of(releases.newer)
+
   var walked = Walk {
+    known_splits,
     namesakes: Namesakes.new(releases.older, releases.newer),
     new_names: releases.newer.type_names(),
     new_choices: ChoiceIndex.new(releases.newer),
@@ -336,6 +363,13 @@ fn Walk.relate(
     spec depth += 1
   }
 
+  if not is_reserved and @find_renaming(releases, a, b) is some((handle, successor)) {
+    if @renamed_handles.get_or_insert(handle, successor) != successor { @split_handles.add(handle) }
+    if @known_splits.reported.has(handle) {
+      mismatch = mismatch else Mismatch { kind: :type_changed, alias }
+    }
+  }
+
   proof has_one_core(releases.older, types.0, depth)
   origin: Origin = :slot(owner, slot)
   var held: PairId? = none
@@ -456,8 +490,7 @@ fn Walk.pair_cores(
   Releases { older, newer } = releases
   if is_pointee and older.form(a) is :record(x) and older.records[x].is_opaque() {
     @handles.add(x)
-    is_same = @is_same_handle(releases, x, b) and not @is_swap(releases, a, b)
-    return if is_same { :handle } else { :different }
+    return if @is_same_handle(releases, a, b) { :handle } else { :different }
   }
 
   if is_indirect and is_raw_memory(older, a) and is_raw_memory(newer, b) { return :same }
@@ -467,7 +500,7 @@ fn Walk.pair_cores(
     (:function(_), :function(_)) => :depends_on(:signature(older.resolve(a), newer.resolve(b)))
     (:record(x), :record(y)) => if @is_swap(releases, a, b) {
       :different
-    } else if older.records[x].is_marked_opaque() and not @is_same_handle(releases, x, b) {
+    } else if older.records[x].is_marked_opaque() and not @is_same_handle(releases, a, b) {
       :different  // Its pointers aren't followed, so they have to lead to this same record.
     } else if older.records[x].body is none {
       :handle  // This is a parameter or a result that no old program could have used.
@@ -505,12 +538,20 @@ fn Walk.is_swap(self, releases: Releases, a: TypeId, b: TypeId) -> Bool {
 
 // A handle may be renamed, or become a `void *`. But old programs pass it from one function to
 // another, so it can't be split into two types.
-fn Walk.is_same_handle(edit self, releases: Releases, handle: RecordId, successor: TypeId) -> Bool {
-  :record(id) = releases.newer.form(successor) else return releases.newer.form(successor) is :void
-  name = releases.older.records[handle].name
-  if name == releases.newer.records[id].name { return true }
-  if name is some(had) and @new_names.has(had) { return false }
-  @renamed_handles.get_or_insert(handle, id) == id
+fn Walk.is_same_handle(self, releases: Releases, a: TypeId, b: TypeId) -> Bool {
+  if releases.newer.form(b) is not :record(_) { return releases.newer.form(b) is :void }
+  if releases.older.name(a) == releases.newer.name(b) { return true }
+  (handle, _) = @find_renaming(releases, a, b) else return false
+  not @known_splits.unfollowed.has(handle) and not @is_swap(releases, a, b)
+}
+
+// Returns the two records, if the old one is a handle whose name is gone.
+fn Walk.find_renaming(self, releases: Releases, a: TypeId, b: TypeId) -> (RecordId, RecordId)? {
+  (:record(handle), :record(id)) = (releases.older.form(a), releases.newer.form(b)) else return none
+  had = releases.older.records[handle]
+  if not had.is_opaque() or had.name == releases.newer.records[id].name { return none }
+  if had.name is some(name) and @new_names.has(name) { return none }
+  (handle, id)
 }
 
 // An enum may become an integer of its size, as long as its choices are still there to be compared.
