@@ -1456,3 +1456,37 @@ test "a handle whose uses get different new names is reported at each of them" w
     }
   })
 }
+
+test "GCC's short spellings, nested attributes and variable lengths are read" with scenarios {
+  with_tool(() => {
+    older = """
+      typedef void *(__attribute__((alloc_size(1))) *alloc_fn)(unsigned long size);
+      void set_alloc(alloc_fn f);
+      void on_error(void (*handler)(void) __attribute((noreturn)));
+      void decode(int n, const char in[(n)], int *m, char out[(*m)]);
+      void hex(int n, char out[2 * n]);
+      int wide(int c) __asm("wide64");
+      """
+    newer = """
+      typedef void *(__attribute__((alloc_size(1))) *alloc_fn)(unsigned long size);
+      void set_alloc(alloc_fn f);
+      void on_error(void (*handler)(void) __attribute((noreturn)));
+      void decode(int n, const char in[(n)], int *m, char out[(*m)]);
+      void hex(int n, char out[3 * n]);
+      int wide(long c) __asm("wide64");
+      """
+    expect compare_texts(older, newer) == CommandResult {
+      exit_code: 1,
+      stdout: """
+        1. function wide64: parameter c changed type (new.h:6)
+           function wide64
+             via wide64()
+             type of parameter c: int (4 bytes) -> long (8 bytes)
+
+        1 break from 1 root cause.
+        Compared 5 functions, 0 records and 0 enums.
+
+        """,
+    }
+  })
+}
