@@ -205,3 +205,83 @@ test "a member may only go without a name and a width if it's a record by itself
   is_valid = not declarators.has("") or (declarators.size == 1 and base != "int")
   expect (refusal("struct s \{ {base} {declarators.join(",")}; };") == "accepted") == is_valid
 }
+
+test "an attribute that changes no layout changes no type, wherever it stands" {
+  declaration = each(
+    "@ int @ *@ f(@ char @ *c @) @;",
+    "int (@ f)(void (@ *handler)(@ int) @);",
+    "void (@ *f(int (@ *)(void), int (@ (@ *@))[2]))(int);",
+    "void f(int (@ char), int (@ size_t), int (@ n));",
+    "typedef void *(@ *alloc)(long) @; void f(alloc);",
+    "struct @ s \{ int (@ *m)(void) @, n : 3 @; } @ f(enum @ e \{ A @ } @);",
+  )
+
+  attribute =
+    "{each("__attribute__", "__attribute")}(({each("", "unused", "unused, nonnull(1)")})) "
+  expect type_of_f(declaration.replace("@", attribute.repeat(each(1, 2))))
+    == type_of_f(declaration.replace("@", ""))
+}
+
+test "a short spelling is laid out, linked or refused as the long one is" {
+  source = each(
+    "struct __attribute__((packed)) s \{ char c; int n; };",
+    "struct s \{ char c; int n __attribute__((aligned(16))); } __attribute__((aligned(64)));",
+    `struct s { char c; }; int f(void) __asm__("g"), h(void) __asm__("" "i");`,
+  )
+
+  short = source.replace("__(", "(")
+  expect layout_of_s(short) == layout_of_s(source)
+  expect parse(short).functions.keys() == parse(source).functions.keys()
+  expect refusal("struct s \{ int ({each("__attribute__", "__attribute")}((aligned(16))) *p); };")
+    == "1: a layout attribute isn't supported here"
+}
+
+// Each of these has the value of its X, and is constant if that is.
+const wrappers: List<Text> = [
+  "X", "(X)", "1 * X", "X + 0", "- -X", "(long)X", "(enum n)X", "1 ? X : 0", "sizeof(char) * X",
+]
+
+// What a parameter's length may be worked out from, and that length if it's constant.
+table Operand | spelling: Str    | length: Str {
+  number      | "3"              | "3"
+  choice      | "THREE"          | "3"
+  tag         | "sizeof(enum n)" | "4"
+  parameter   | "n"              | ""
+  pointee     | "*p"             | ""
+  element     | "p[0]"           | ""
+  call        | "count(p)"       | ""
+  size        | "sizeof *p * n"  | ""
+  hidden      | "HIDDEN"         | ""
+  variable    | "limit"          | ""
+}
+
+test "an array parameter has a length just if that's constant, however it's written" {
+  operand = each(Operand.all)
+  written = each(wrappers).replace("X", each(wrappers).replace("X", operand.spelling))
+  expect type_of_f(
+    "enum n \{ THREE = 3, HIDDEN }; extern int limit; int count(int *);"
+      + " void f(int n, int *p, int HIDDEN, char a[{written}]);"
+  ) == "void (int, int *, int, char[{operand.length}])"
+}
+
+test "a variable length needs no other parameter, and may be left open or be in a callback" {
+  expect type_of_f("int limit(void); void f(char a[limit()], char b[*]);")
+    == "void (char[], char[])"
+  expect type_of_f("void f(int n, void g(char a[2 * n]), char b[2 * n]);")
+    == "void (int, void (*)(char[]), char[])"
+}
+
+test "a length that's unknown, or that would decide a layout, is still refused" {
+  source = each(
+    "void f(int n, char a[2 * N]);",
+    "void f(int n, char a[sizeof(n)]);",
+    "void f(int n, char a[sizeof *n]);",
+    "void f(int n, char a[2 * n);",
+    "void f(int n); void g(char a[2 * n]);",
+    "int n; void f(int); struct s \{ int x; char a[2 * n]; };",
+    "void f(int n, struct s \{ int x; char a[2 * n]; } *p);",
+    "void f(int n, struct s \{ int x; char a[n]; } *p);",
+  )
+
+  expect refusal(source) != "accepted"
+}
