@@ -64,6 +64,7 @@
 - Qualifiers such as `const` are ignored, and aren't printed.
 - Pointers to `void` and to any kind of `char` are interchangeable. So are `void *` and a handle.
 - An array parameter is a pointer, but it breaks if both releases give it a length and those differ.
+  A length that isn't constant, since it uses a parameter, a variable or a function, counts as none.
 - An integer may become an enum of its size. The reverse is allowed if the choices are still
   declared, all in one enum. It's compared with the enum that has the first of them that's left.
 - A public function that returned `void` may return a number or a pointer, other than a `long
@@ -135,6 +136,7 @@
 - A header is a system header if the line marker that enters it or returns to it says so, or from
   its `#pragma GCC system_header` on. Only the count of lines between markers tells that pragma from
   a macro of such a header, so there the preprocessor's lines have to be left as it wrote them.
+- `__attribute` and `__asm` are read as `__attribute__` and `__asm__`, and errors spell them so.
 - `f()` has no parameters, as in C23. A function goes by the first `__asm__` label that any of its
   declarations has. Its parameters' names and array lengths are those of its first declaration.
 - These are refused, since GCC doesn't always honor them: `aligned` together with `mode`, an aligned

@@ -38,6 +38,8 @@ callbacks, bit-fields, anonymous members, constant expressions, and the `packed`
 attributes. `bool`, `size_t`, `va_list` and the exact-width integers are built in. Every function
 that isn't `static` is public, unless a policy says otherwise. Exported variables, and enums that no
 public function reaches, aren't compared, even if callers pass such an enum's choices as plain ints.
+An array parameter's length that isn't constant counts as no length, so `out[n]` may become
+`out[n * 2]` unreported.
 
 **Handles.** A record is a handle if the old release never defines it, or writes `opaque` before
 `struct` or `union`. It may then change freely, along with whatever only it leads to. That stops if

@@ -88,6 +88,7 @@ fn Parser.parse_declarator(edit self) -> Declarator {
   var inner = Declarator { name: @eat_name(), derivations: [] }
   if inner.name is none and @is_at_nested_declarator() {
     @lexer.demand("(")
+    @skip_attributes()
     inner = @parse_declarator()
     @lexer.demand(")")
   }
@@ -122,7 +123,10 @@ fn Parser.eat_qualifiers(edit self) -> Bool {
 // Tells the parenthesis in `int (*)` from the one that starts a parameter list, in `int (char)`.
 fn Parser.is_at_nested_declarator(self) -> Bool {
   if @lexer.token.text != "(" { return false }
-  next = @lexer.peek().text
+  var ahead = copy @lexer
+  ahead.demand("(")
+  while ahead.eat("__attribute__") { ahead.skip_group() }
+  next = ahead.token.text
   next is not ")" | "..." and not @starts_type(next)
 }
 
@@ -131,8 +135,7 @@ fn Parser.parse_array_length(edit self) -> Derivation {
   _ = @eat_qualifiers()
   if @lexer.eat("]") { return :array(none, []) }
 
-  // In `void f(int n, int items[n])`, the length is only known when f is called.
-  if @parameters_in_scope.has(@lexer.token.text) {
+  if @is_among_parameters and @is_at_variable_length() {
     while not @lexer.eat("]") { @lexer.skip_group() }
     return :array(none, [])
   }
@@ -144,12 +147,33 @@ fn Parser.parse_array_length(edit self) -> Derivation {
   :array(length, @mentions.split_off(first_mention))
 }
 
+// In `void f(int n, int items[2 * n])`, the length is only known when f is called.
+fn Parser.is_at_variable_length(self) -> Bool {
+  var ahead = copy @lexer, depth = 0
+  if ahead.eat("*") and ahead.token.text == "]" { return true }
+  while depth >= 0 and ahead.token.kind is not :end {
+    match ahead.advance().text {
+      "(" | "[" => depth += 1
+      ")" | "]" => depth -= 1
+      // Neither a tag nor what's only measured is a value.
+      "struct" | "union" | "enum" | "sizeof" | "_Alignof" | "alignof" | "__alignof__" => {
+        while ahead.eat("*") {}
+        ahead.skip_group()
+      }
+      word => if @parameters_in_scope.has(word) or @globals.has(word) { return true }
+    }
+  }
+
+  false
+}
+
 // An empty list means no parameters, as in C23.
 fn Parser.parse_parameters(edit self) -> Derivation {
   var parameters = List<Parameter>(), names = Set<Str>(), is_variadic = false
   if @lexer.eat(")") { return :function(parameters, is_variadic) }
 
   outer_count = @parameters_in_scope.size
+  was_among_parameters = replace(edit @is_among_parameters, true)
   loop {
     is_variadic = @lexer.eat("...")
     if is_variadic { break }
@@ -172,6 +196,7 @@ fn Parser.parse_parameters(edit self) -> Derivation {
   }
 
   @parameters_in_scope.truncate(outer_count)
+  @is_among_parameters = was_among_parameters
   @lexer.demand(")")
   :function(parameters, is_variadic)
 }

@@ -33,10 +33,18 @@ pub fn Lexer.new(source: Str) -> Lexer {
 pub fn Lexer.advance(edit self) -> Token {
   @skip_to_token()
   (kind, size) = @measure_token()
-  next = Token { kind, text: @rest[..size], line: @line }
+  next = Token { kind, text: long_spelling(@rest[..size]), line: @line }
   @rest = @rest[size..]
   @is_at_line_start = false
   replace(edit @token, next)
+}
+
+fn long_spelling(text: Str) -> Str {
+  match text {
+    "__attribute" => "__attribute__"
+    "__asm" => "__asm__"
+    else => text
+  }
 }
 
 // Returns the token after the current one.

@@ -23,6 +23,8 @@ type Parser {
   constants: Map<Str, Constant> = Map(),
   mentions: List<Str> = [],  // These are the choices that expressions have used, in order.
   parameters_in_scope: List<Str> = [],
+  is_among_parameters: Bool = false,  // Only there may an array's length be variable.
+  globals: Set<Str> = Set(),          // These are the variables and the functions.
   typedefs: Map<Str, TypeId> = Map(),
   qualified_typedefs: Set<TypeId> = Set(),
   // These all go by a function's name in C, since any of its declarations may set them.
@@ -69,6 +71,7 @@ fn Parser.parse_declaration(edit self) {
     name = declared.name else fail @lexer.expected("a name")
     label = @parse_symbol()
     @skip_attributes()
+    if not specifiers.is_typedef { @globals.add(name) }
     if specifiers.is_typedef {
       alignment = declared.attributes.alignment
       @define_typedef(Alias { name, target: declared.type_id, line: declared.line, alignment })

@@ -18,7 +18,9 @@ fn Parser.parse_record(edit self) -> TypeId {
   if not @lexer.eat("\{") { return type_id }
 
   var members = List<DeclaredMember>()
+  was_among_parameters = replace(edit @is_among_parameters, false)
   while not @lexer.eat("}") { @parse_members(edit members) }
+  @is_among_parameters = was_among_parameters
   @parse_placement(edit attributes)
 
   if @release.records[id].body is not none {
