@@ -1490,3 +1490,30 @@ test "GCC's short spellings, nested attributes and variable lengths are read" wi
     }
   })
 }
+
+test "an enum that becomes an integer is compared with the enum of its own name" with scenarios {
+  with_tool(() => {
+    older = """
+      enum mode \{ READ, WRITE, APPEND };
+      void f(enum mode m);
+      """
+    newer = """
+      enum mode \{ WRITE = 1, APPEND };
+      enum legacy \{ READ = 7 };
+      void f(int m);
+      """
+    expect compare_texts(older, newer) == CommandResult {
+      exit_code: 1,
+      stdout: """
+        1. enum mode: choice READ was moved to enum legacy (new.h:2)
+           enum mode
+             via f() > parameter m: enum mode
+             value of READ: 0 -> 7
+
+        1 break from 1 root cause.
+        Compared 1 function, 0 records and 1 enum.
+
+        """,
+    }
+  })
+}
