@@ -388,6 +388,30 @@ test "an enum can't be exchanged for another, or for an integer of another size"
   )
 }
 
+type Fate = kept | renumbered | moved | moved_and_renumbered | removed
+
+test "becoming an integer doesn't change what's said of an enum's choices, wherever they go" {
+  fates = List.filled_by(3, _ => each(Fate.all))
+  var own = "EXTRA = 20", other = "OTHER = 30"
+  for at, fate in fates {
+    choice = ", C{at} = {if fate is :renumbered | :moved_and_renumbered { at + 10 } else { at }}"
+    if fate is :kept | :renumbered { own.add(choice) }
+    if fate is :moved | :moved_and_renumbered { other.add(choice) }
+  }
+
+  // The enum goes by a tag or by a typedef, and may gain a tag.
+  (old_tag, new_tag) = each(("mode", "mode"), ("", ""), ("", "mode_e"))
+  older = "typedef enum {old_tag} \{ C0, C1, C2 } mode; void f(mode m);"
+  newer = "enum other \{ {other} }; typedef enum {new_tag} \{ {own} } mode;"
+  found = check(older, "{newer} void f(int m);")
+  if own.contains("C") {
+    expect found == check(older, "{newer} void f(mode m);")
+  } else {
+    // With none of its choices, the enum of its own name makes no difference.
+    expect found == check(older, "enum other \{ {other} }; void f(int m);")
+  }
+}
+
 test "unnamed records and flexible arrays are followed" {
   expect check_struct(
     "int n; struct \{ short a; } items[];",

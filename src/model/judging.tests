@@ -493,7 +493,8 @@ fn Judgment.is_same_core(edit self, site: Reached, had: Type, has: Type, use: Us
     (:named(x), :number(y)) => {
       :enum(enum) = @older.library.definition(x) else return false
       owners = enum.choices.filter_map(choice => @newer.library.owner(choice.name))
-      owners.first() is some(successor)
+      own = namesake(@older.library, x, @newer.library)
+      (owners.first_where(owner => owner == own) else owners.first()) is some(successor)
         and is_integer_like(@older, x, y)
         and is_integer_like(@newer, successor, y)
         and @reach(site, x, successor)
