@@ -66,7 +66,8 @@
 - An array parameter is a pointer, but it breaks if both releases give it a length and those differ.
   A length that isn't constant, since it uses a parameter, a variable or a function, counts as none.
 - An integer may become an enum of its size. The reverse is allowed if the choices are still
-  declared, all in one enum. It's compared with the enum that has the first of them that's left.
+  declared, all in one enum. It's compared with the new enum of its own name, by tag or by typedef, if
+  that still has any of them, and otherwise with the one that has the first of them that's left.
 - A public function that returned `void` may return a number or a pointer, other than a `long
   double`. A callback may not.
 - A record or an enum may be renamed, and is then compared by its contents. If both releases declare

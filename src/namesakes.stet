@@ -8,6 +8,8 @@ pub fn Namesakes.new(older: Release, newer: Release) -> Namesakes {
   Namesakes { of_older: match_names(older, newer), of_newer: match_names(newer, older) }
 }
 
+pub fn Namesakes.in_newer(self, older: TypeId) -> TypeId? { @of_older.get(older) }
+
 // Whether the other release declares each of these types too, and not as the other one.
 pub fn Namesakes.are_distinct(self, older: TypeId, newer: TypeId) -> Bool {
   (some(now), some(before)) = (@of_older.get(older), @of_newer.get(newer)) else return false

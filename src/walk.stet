@@ -61,6 +61,7 @@ pub type Walk {
   seen: Map<Subject, PairId> = Map(),
   namesakes: Namesakes,
   new_names: Set<Str>,
+  heirs: Map<EnumerationId, EnumerationId?> = Map(),  // This remembers what `find_heir` gave.
   renamed_handles: Map<RecordId, RecordId> = Map(),
   split_handles: Set<RecordId> = Set(),  // The uses of these got more than one new name.
   known_splits: KnownSplits,
@@ -512,7 +513,7 @@ fn Walk.pair_cores(
     } else {
       :depends_on(:enumeration(x, y))
     }
-    (:enumeration(x), :scalar(y)) => @pair_enum_with_integer(releases, x, y)
+    (:enumeration(x), :scalar(y)) => @pair_enum_with_integer(releases, a, x, y)
     (:scalar(x), :enumeration(y)) => if x.is_integer()
         and x.size == newer.enumerations[y].scalar.size {
       :same
@@ -556,18 +557,32 @@ fn Walk.find_renaming(self, releases: Releases, a: TypeId, b: TypeId) -> (Record
 
 // An enum may become an integer of its size, as long as its choices are still there to be compared.
 fn Walk.pair_enum_with_integer(
-  self,
+  edit self,
   releases: Releases,
+  a: TypeId,
   id: EnumerationId,
   integer: release.Scalar,
 ) -> Verdict {
-  older = releases.older.enumerations[id]
-  if not integer.is_integer() or integer.size != older.scalar.size { return :different }
-  for choice in older.choices {
-    successor = @new_choices.get(choice.name)?.owner else continue
-    if releases.newer.enumerations[successor].scalar.size != integer.size { break }
-    return :depends_on(:enumeration(id, successor))
+  Releases { older, newer } = releases
+  if not integer.is_integer() or integer.size != older.enumerations[id].scalar.size {
+    return :different
   }
 
-  :different
+  if not @heirs.has(id) { @heirs[id] = @find_heir(releases, a, older.enumerations[id]) }
+  heir = @heirs[id] else return :different
+  if newer.enumerations[heir].scalar.size != integer.size { return :different }
+  :depends_on(:enumeration(id, heir))
+}
+
+// Of the new enums that have any of an old one's choices, returns the one of its own name, or else
+// the one with the first of them.
+fn Walk.find_heir(self, releases: Releases, a: TypeId, had: Enumeration) -> EnumerationId? {
+  owners = had.choices.filter_map(choice => @new_choices.get(choice.name)?.owner)
+  if @namesakes.in_newer(releases.older.resolve(a)) is some(namesake)
+      and releases.newer.form(namesake) is :enumeration(own)
+      and owners.has(own) {
+    return own
+  }
+
+  owners.first()
 }
