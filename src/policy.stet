@@ -81,6 +81,7 @@ pub fn handle_names(release: Release) -> Set<(Kind, Str)> {
 pub fn Policy.apply(self, take release: Release, old_handles: Set<(Kind, Str)>) -> Applied {
   claim if @entries.is_empty() { succeeds and identical(result.release, old release) }
   claim if succeeds { result.release.has_types_of(old release) }
+  claim if succeeds { result.release.has_only_functions_of(old release) }
 
   // A function is only left out, and a record is only marked, if an entry says so.
   claim if succeeds {
@@ -109,6 +110,8 @@ fn Applied.drop_private_functions(edit self, index: PatternIndex) {
     @release.functions.get(name) == function or calls_private(index.entries, name)
   }
 
+  claim every name, _ in @release.functions { (old @release).functions.has(name) }
+
   var dropped = Set<Str>()
   for name, _ in @release.functions {
     invariant every gone in dropped { calls_private(index.entries, gone) }
@@ -125,9 +128,13 @@ fn Applied.bring_in_system_functions(edit self, index: PatternIndex) {
     @release.functions.get(name) == function
   }
 
+  claim @release.has_only_functions_of(old @release)
+
   var brought = Map<Str, Function>()
   for (name, function) in @release.system_declarations {
-    invariant every added, _ in brought { not @release.functions.has(added) }
+    invariant every added, _ in brought {
+      not @release.functions.has(added) and @release.declares_function(added)
+    }
 
     if @release.functions.has(name) { continue }
     if index.decide(name, edit @used_lines) is some(:public(_)) {

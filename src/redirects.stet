@@ -60,6 +60,13 @@ pub fn find(
     }
   }
 
+  // Every entry lapses between releases that declare the same functions.
+  claim if succeeds
+      and older.has_only_functions_of(newer)
+      and identical(old_names, newer.function_names()) {
+    result.is_empty()
+  }
+
   var found = Map<Str, Redirect>()
   in_system = newer.system_declarations.group_by(((name, _)) => name)
   for position, entry in reverse entries {

@@ -316,6 +316,11 @@ pub spec fn Release.declares_function(self, name: Str) -> Bool {
   @functions.has(name) or any (known, _) in @system_declarations { known == name }
 }
 
+// Whether the other release declares each of this one's public functions.
+pub spec fn Release.has_only_functions_of(self, other: Release) -> Bool {
+  every name, _ in @functions { other.declares_function(name) }
+}
+
 pub fn Release.function_names(self) -> Set<Str> {
   claim every name: Str { result.has(name) == @declares_function(name) }
 
