@@ -206,6 +206,7 @@ fn compare_sources(
   newer = apply_policy(rules, new_file, new_release, old_handles)
   check_has_functions(old_file, older.release)
 
+  // A release declares the same functions as itself, so every redirect lapses.
   prove if old_source == new_source { redirected.is_empty() }
   as_called = redirects.follow(redirected, take newer.release)
   releases = Releases { older: older.release, newer: as_called }

@@ -391,7 +391,6 @@ fn Walk.relate(
     }
     :depends_on(subject) => {
       prove shows_at(releases.older, types.0, Depth { layers: depth }, subject)
-      prove shows(releases.older, types.0, subject)
       id = @visit(subject, origin, exposure)
       if is_in_slot { held = id }
     }
