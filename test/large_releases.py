@@ -66,6 +66,17 @@ compare(
     ["typedef void (*t0)(int);"] + records("typedef void (*tTHIS)(tLAST, tLAST);") + [f"void f(t{SIZE});"],
     "(int)", "(long)", "1 break from 1 root cause.",
 )
+compare(
+    "many anonymous unions",
+    ["struct r { long id; union { short x; };"] + records("long pTHIS; union { short mTHIS; };")
+    + ["}; void f(struct r *);"],
+    "short x;", "short x; int y;", "1 break from 1 root cause.",
+)
+compare(
+    "many variable lengths",
+    records("int gTHIS; void fTHIS(int n, char a[2 * n], char (__attribute((unused)) *b)[(gTHIS)]);"),
+    "int n", "long n", "1 break from 1 root cause.",
+)
 
 
 def run_with_policy(name, command, entries, code, other="new.h"):
@@ -131,5 +142,19 @@ def check_many_redirects():
     assert sum(line.startswith("Unused") for line in report) == SIZE
 
 
+def check_many_uses():
+    """Splits a handle, and makes an integer of an enum whose choices all move, at every function."""
+    choices = " ".join(records("CTHIS,"))
+    with open("old.h", "w") as old, open("new.h", "w") as new:
+        old.write("\n".join([f"enum e {{ {choices} }};"] + records("void fTHIS(struct db *, enum e);")))
+        uses = "\n".join(records("void fTHIS(struct xdb *, int);")).replace("xdb", "cur", 1)
+        new.write(f"enum e {{ X }}; enum other {{ {choices} }};\n{uses}")
+
+    report = run_with_policy("a split handle", "compare", [], 1)
+    assert f"{SIZE:,} breaks from {SIZE:,} root causes." in report
+    assert f"Compared {SIZE:,} functions, 0 records and 1 enum." in report
+
+
+check_many_uses()
 check_large_policy()
 check_many_redirects()
