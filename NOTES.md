@@ -5,14 +5,19 @@
   int b; }; char reserved[8]; }`? It's taken for reserved room, so new fields may have it unreported.
 
 ## Rules that must always hold
+The known limits are those in README.md. They're exceptions to the other rules on this page too.
+
 1. A release compared with itself has no findings, whatever the policy, even if its comments or
    spacing differ.
 2. A record that callers only hold by an opaque handle may grow without being flagged.
 3. If an old program can reach a field that moved, a size that changed or a choice that was
-   renumbered, I'm told, however deep or recursive the types are. Only my policy can waive that.
-4. Every reported break gives exact old and new values: those that the C compiler would use.
+   renumbered, I'm told, however deep or recursive the types are. Apart from the known limits, only my
+   policy can waive that.
+4. Every reported break gives exact old and new values: those that the C compiler would use. The known
+   exception is the alignment of a record that's only named by an aligned typedef.
 5. Every reported break has a real chain of types from a public function.
-6. Each break that I haven't accepted is listed once, under an edit that caused it.
+6. Each break that I haven't accepted is listed once, under an edit that caused it. The known exception
+   is a type with several edits, where it may be under another of those.
 7. A declaration that the checker can't lay out is refused, and never guessed at.
 8. `compare` only exits with 0 if it compared at least one public function, whatever the policy. A
    function whose removal is accepted counts, even if that goes for every one.
@@ -34,8 +39,8 @@
   counts as one that callers allocate, even if the library only ever returns pointers to it.
 - Exported variables, and enums that no public function reaches, aren't compared.
 - Nothing is compared behind something that's already reported as broken: a function or a field that
-  was removed, a slot with another kind of type, or an unnamed parameter of a list whose length
-  changed. A change behind it only shows once that's mended, and not when it's accepted.
+  was removed, a slot with another kind of type, or an unnamed or renamed parameter of a list whose
+  length changed. A change behind it only shows once that's mended, and not when it's accepted.
 
 **What breaks**
 - Fields, choices and parameters are matched by name. Of the rest, two with the same offset and
@@ -45,7 +50,7 @@
   compared because of this. A choice that moves and keeps its value is judged as if its name were
   gone, and as a new choice in its new enum.
 - New functions break nothing, and nor does dropping a synonym of a kept choice. Nor do new choices,
-  unless they renumber others or change their enum's size or sign.
+  unless they renumber others or change their enum's size, or the sign of a bit-field that holds it.
 - A new field in old padding is a break, since old programs don't fill it in.
 - An anonymous union's new member is a new field if it takes any old padding of a struct around it,
   also where a new union wraps an old or reserved field. It's fine if it fits in reserved room or in
@@ -100,7 +105,8 @@
 - A length, a named bit-field's width or a value that's worked out from a choice is traced to the
   edit that renumbered it, if a public function reaches that enum. One from `sizeof` is a root cause
   of its own, and so is an alignment or an unnamed bit-field's width.
-- Root causes are in the order of their lines. A removal has its line in the old file.
+- Root causes are in the order of their lines. A removal has its line in the old file, except that a
+  record whose definition was removed has the line that still declares it in the new one.
 - A chain is a shortest one, in the old release's names. Typedefs are expanded, except in parameter
   lists, and a type with no tag goes by its first typedef's name, as in `struct point_t`. For an
   opaque record, that may be a typedef of a pointer to it.
