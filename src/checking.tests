@@ -1,22 +1,35 @@
 // Helpers for tests that compare two releases.
 import ./compare
+import ./findings { Cause }
 import ./parser
 import ./report { Report }
 import ./walk { Releases }
 
+// Compares two releases with no policy, and passes on their root causes and the report on them.
+fn with_findings<T: Owned>(old_source: Str, new_source: Str, use: fn(Report, [Cause]) -> T) -> T {
+  (older, newer) = (parser.parse(old_source), parser.parse(new_source))
+  releases = Releases { older, newer }
+  walked = walk.walk(releases)
+  written = Report { releases, walked, old_file: "old.h", new_file: "new.h" }
+  use(written, compare.compare(releases, walked))
+}
+
 // Returns a line for each root cause, in the form "cause | break | break".
 pub fn check(old_source: Str, new_source: Str) -> List<Text> {
-  older = parser.parse(old_source)
-  newer = parser.parse(new_source)
-  releases = Releases { older, newer }
-  compare.compare(releases, walk.walk(releases)).map(cause => {
-    breaks = cause.breaks.map(found => "{found.aspect}: {found.older} -> {found.newer}")
-    "{cause.summary} | {breaks.join(" | ")}"
-  })
+  with_findings(old_source, new_source, (_, causes) => causes.map(in_one_line))
+}
+
+fn in_one_line(cause: Cause) -> Text {
+  "{cause.summary} | {cause.breaks.map(found => found.change()).join(" | ")}"
 }
 
 pub fn is_compatible(old_source: Str, new_source: Str) -> Bool {
   check(old_source, new_source).is_empty()
+}
+
+// Compares two lists of members, in a struct that callers allocate.
+pub fn check_struct(older: Str, newer: Str) -> List<Text> {
+  check("struct s \{ {older} }; void f(struct s *);", "struct s \{ {newer} }; void f(struct s *);")
 }
 
 // One break, with the lines that it's under.
@@ -25,17 +38,11 @@ pub data Printed { cause: Text, subject: Text, chain: Text, change: Text }
 pub data Output { breaks: List<Printed>, closing: List<Text> }
 
 pub fn print_report(old_source: Str, new_source: Str) -> Output {
-  older = parser.parse(old_source)
-  newer = parser.parse(new_source)
-  releases = Releases { older, newer }
-  walked = walk.walk(releases)
-  var bytes = List<u8>()
-  Report { releases, walked, old_file: "old.h", new_file: "new.h" }.write(
-    compare.compare(releases, walked),
-    piece => bytes.extend(piece),
-  )
-
-  read_report(bytes.utf8_lossy())
+  with_findings(old_source, new_source, (written, causes) => {
+    var bytes = List<u8>()
+    written.write(causes, piece => bytes.extend(piece))
+    read_report(bytes.utf8_lossy())
+  })
 }
 
 pub fn read_report(text: Str) -> Output {

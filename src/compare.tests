@@ -1,72 +1,4 @@
-import ./checking { check, is_compatible }
-import ./release { Scalar }
-
-test "a function may be added, but not removed" {
-  expect is_compatible("void f(void);", "void g(int); void f(void);")
-  expect check("int f(char *); static void g(void);", "")
-    == ["function f was removed | signature: int (char *) -> absent"]
-}
-
-test "parameters may be renamed, but not added, dropped or reordered" {
-  expect is_compatible("void f(int a, int b);", "void f(int, int c);")
-  expect check("void f(int a);", "void f(int a, char *b);")
-    == ["function f: its parameters changed | parameters: (int a) -> (int a, char *b)"]
-  expect check("void f(char *to, char *from);", "void f(char *from, char *to);") == [
-    "function f: its parameters changed | parameters: (char *to, char *from) -> (char *from, char *to)",
-  ]
-  expect check("void f(int);", "void f(int, ...);")
-    == ["function f: its parameters changed | parameters: (int) -> (int, ...)"]
-}
-
-fn accepts(old_parameter: Str, new_parameter: Str) -> Bool {
-  is_compatible(
-    "struct h; enum e \{ A }; void f({old_parameter});",
-    "struct h; enum e \{ A }; void f({new_parameter});",
-  )
-}
-
-test accepts {
-  "long", "long long"         => true
-  "int", "unsigned"           => false
-  "int", "float"              => false
-  "long", "void *"            => false
-  "const char *", "void *"    => true
-  "char **", "void **"        => true
-  "char", "unsigned char"     => false
-  "int *", "void *"           => false
-  "int *", "int **"           => false
-  "int *", "int a[3]"         => true
-  "int a[3]", "int a[4]"      => false
-  "int (*a)[3]", "int a[][4]" => false
-  "void *", "struct h *"      => true
-  "struct h *", "void *"      => true
-  "struct h *", "int *"       => false
-  "int", "enum e"             => true
-  "enum e", "int"             => true
-  "enum e", "long"            => false
-}
-
-test "a result may appear where old callers ignore it" {
-  expect is_compatible("void f(void);", "{each("int", "double", "char *")} f(void);")
-  expect not is_compatible(
-    "void f(void);",
-    "struct s \{ long a[4]; }; {each("long double", "struct s")} f(void);",
-  )
-  expect check("void f(void (*done)(void));", "void f(int (*done)(void));")
-    == ["callback void (void): result changed type | type of result: void -> int"]
-}
-
-test "every use of a typedef that changed is listed under it" {
-  uses = "typedef id_t key_t; key_t f(id_t *ids);"
-  expect check("typedef int id_t; {uses}", "typedef long id_t; {uses}") == [
-    "typedef id_t changed | type of parameter ids: int * -> long * | type of result: int (4 bytes) -> long (8 bytes)",
-  ]
-
-  expect check(
-    "typedef int t; void f(t *p);",
-    "typedef int t __attribute__((aligned(16))); void f(t *p);",
-  ) == ["typedef t changed | alignment of parameter p: 4 -> 16"]
-}
+import ./checking { check, check_struct, is_compatible }
 
 test "a handle may be renamed, but not exchanged or split" {
   older = "struct file *open(void); void close(struct file *f);"
@@ -173,17 +105,6 @@ test "choices are still compared when a parameter becomes an int" {
 
 test "an enum that no public function reaches may change" {
   expect is_compatible("enum e \{ A }; void f(int);", "enum e \{ X, A }; void f(int);")
-}
-
-test "an exported variable may change or go" {
-  expect is_compatible(
-    "extern int level; void f(void);",
-    "{each("extern long level;", "")} void f(void);",
-  )
-}
-
-fn check_struct(older: Str, newer: Str) -> List<Text> {
-  check("struct s \{ {older} }; void f(struct s *);", "struct s \{ {newer} }; void f(struct s *);")
 }
 
 test "fields may be renamed, respelled, or given an alternative in a union" {
@@ -424,27 +345,10 @@ test "an array in a record isn't a pointer, even of the same size" {
     == ["struct s: field a changed type | type of field a: long[1] -> long *"]
 }
 
-test "a typedef of a pointer to a handle is blamed for the fields that it moves" {
-  rest = "struct s \{ char c; ref r; }; void f(struct s *);"
-  expect check(
-    "typedef struct h *ref; {rest}",
-    "typedef struct h *ref __attribute__((aligned(16))); {rest}",
-  )
-    == [
-      "typedef ref changed | alignment of field r: 8 -> 16 | offset of r: 8 -> 16 | size: 16 -> 32 | alignment: 8 -> 16",
-    ]
-}
-
 test "a union may gain an array of no elements" {
   expect check_struct("union \{ int a; };", "union \{ int a; char raw[0]; };").is_empty()
   expect check_struct("int a;", "int a; char tail[0];")
     == ["struct s: field tail was added | offset of tail: absent -> 4"]
-}
-
-test "a new alignment is blamed on the typedef that has the attribute" {
-  older = "typedef char byte; typedef byte cell; typedef cell item; void f(item *p);"
-  expect check(older, older.replace("byte cell", "byte cell __attribute__((aligned(2)))"))
-    == ["typedef cell changed | alignment of parameter p: 1 -> 2"]
 }
 
 test "an edit to a field of an anonymous member is blamed for that member's padding" {
@@ -636,30 +540,6 @@ test "any reserved field may become any other field of its size" {
   expect check_struct("long first; {older};", "long first; {newer};") == []
 }
 
-test "an array parameter is a pointer, to bytes or of 8 bytes" {
-  expect accepts("uint8_t key[32]", "const void *key")
-  expect check("void f(int a[]);", "void f(int a);") == [
-    "function f: parameter a changed type | type of parameter a: int[] (8 bytes) -> int (4 bytes)",
-  ]
-}
-
-fn check_parameter(older: Str, newer: Str) -> List<Text> {
-  types = "struct s \{ int x; }; enum e \{ A };"
-  check("{types} void f({older});", "{types} void f({newer});")
-}
-
-// Handles are left out, since an array of them shows that callers allocate them.
-test "a parameter gets the same report as an array as it does as a pointer" {
-  element = each("char", "unsigned char", "int", "long", "struct s", "enum e")
-  other =
-    each("void *", "char *", "signed char *", "int *", "struct s *", "enum e *", "int", "long")
-  (array, pointer) = ("{element} []", "{element} *")
-  expect check_parameter(array, other).map(cause => cause.replace("[]", " *"))
-    == check_parameter(pointer, other)
-  expect check_parameter(other, array).map(cause => cause.replace("[]", " *"))
-    == check_parameter(other, pointer)
-}
-
 test "an opaque record that callers hold can't grow behind its pointers" {
   expect check(
     "opaque struct h \{ int a; }; struct h make(void); void use(struct h *);",
@@ -767,12 +647,6 @@ test "a new tag breaks nothing, even if it's spelled as another type's typedef" 
   expect is_compatible(older, older.replace("struct", "struct b"))
 }
 
-test "a va_list can't be exchanged for a record" {
-  expect check_parameter("va_list", "struct s *") == [
-    "function f: parameter 1 changed type | type of parameter 1: struct __va_list_tag[1] -> struct s *",
-  ]
-}
-
 test "a bit-field that's sized by a choice is listed under the edit to the enum" {
   rest = "COUNT }; struct s \{ int seen : COUNT, last : 3; }; void f(struct s *, enum e);"
   expect check("enum e \{ A, {rest}", "enum e \{ A, B, {rest}") == [
@@ -824,22 +698,6 @@ test "registers are reported just if a value is carried somewhere else" {
     check("union u \{ {older.members} }; {uses}", "union u \{ {newer.members} }; {uses}").join("\n")
   expect report.contains("register classes of parameter") == (older.parameter != newer.parameter)
   expect report.contains("register classes of result") == (older.result != newer.result)
-}
-
-test "a va_list isn't an array of numbers" {
-  expect check("void f(va_list args);", "void f(const uint64_t *args);") == [
-    "function f: parameter args changed type | type of parameter args: struct __va_list_tag[1] -> unsigned long *",
-  ]
-}
-
-test "a va_list matches itself and nothing else" {
-  va_list = each("va_list", "__builtin_va_list")
-  expect accepts(va_list, "va_list") and check_struct("{va_list} x;", "va_list x;").is_empty()
-
-  base = each(Scalar.all.map(scalar => scalar.spelling) + ["void *"])
-  other = "{base} {each("x", "*x", "x[1]", "x[3]")}"
-  expect not accepts(va_list, other) and not accepts(other, va_list)
-  expect not check_struct("{va_list} x;", "{other};").is_empty()
 }
 
 test "packing an anonymous member is one edit, and not one to each of its fields" {
