@@ -5,7 +5,27 @@ import ./model/editing { edited }
 import ./model/generating { Generator }
 import ./model/library { Library }
 
-fn with_tool(scene: fn()) { scenarios.run(main, autostart: false, files: [], scene) }
+pub fn with_tool(scene: fn()) { scenarios.run(main, autostart: false, files: [], scene) }
+
+pub fn compare_texts(old_source: Str, new_source: Str) -> CommandResult {
+  write_file("old.h", old_source)
+  write_file("new.h", new_source)
+  run_command("compare old.h new.h")
+}
+
+pub fn run_with_policy(
+  command: Str,
+  old_source: Str,
+  new_source: Str,
+  rules: Str,
+) -> CommandResult {
+  write_file("old.h", old_source)
+  write_file("new.h", new_source)
+  write_file("abi.policy", rules)
+  run_command("{command} old.h new.h --policy abi.policy")
+}
+
+pub const no_functions = "abicheck: old.h: no public functions"
 
 test "layout lists each type that's defined" with scenarios {
   with_tool(() => {
@@ -39,12 +59,6 @@ test "input that can't be used exits with 2, and says where" with scenarios {
       == CommandResult { exit_code: 2, stderr: "abicheck: b.h: no such file or folder\n" }
     expect run_command("layout").exit_code == 2
   })
-}
-
-fn compare_texts(old_source: Str, new_source: Str) -> CommandResult {
-  write_file("old.h", old_source)
-  write_file("new.h", new_source)
-  run_command("compare old.h new.h")
 }
 
 test "compare exits with 0 if nothing breaks, and says what it compared" with scenarios {
@@ -112,39 +126,6 @@ test "what moves in outer records is listed under the edit to the inner one" wit
       }
   })
 }
-
-test "the report tells a handle from an opaque record that callers hold after all" with scenarios {
-  with_tool(() => {
-    older = """
-      opaque struct session \{ int fd; };
-      opaque struct lock \{ int state; };
-      void send(struct session *s, struct lock *held);
-      struct lock make_lock(void);
-      """
-
-    expect compare_texts(
-      older,
-      older.replace("int state;", "int state, owner;").replace("int fd", "long fd"),
-    )
-      == CommandResult {
-        exit_code: 1,
-        stdout: """
-          1. struct lock: field owner was added (new.h:2)
-             struct lock, which is marked opaque, but which callers pass or receive by value
-               via make_lock() > result: struct lock
-               offset of owner: absent -> 4
-               size: 4 -> 8
-
-          2 breaks from 1 root cause.
-          Compared 2 functions, 1 record and 0 enums.
-          Held only by handle, and free to change: struct session.
-
-          """,
-      }
-  })
-}
-
-const no_functions = "abicheck: old.h: no public functions"
 
 test "an old release with no public function is refused" with scenarios {
   with_tool(() => {
@@ -294,13 +275,6 @@ test "an array that's sized by a choice is listed under its move" with scenarios
           """,
       }
   })
-}
-
-fn run_with_policy(command: Str, old_source: Str, new_source: Str, rules: Str) -> CommandResult {
-  write_file("old.h", old_source)
-  write_file("new.h", new_source)
-  write_file("abi.policy", rules)
-  run_command("{command} old.h new.h --policy abi.policy")
 }
 
 test "a private function isn't counted, and starts no chain" with scenarios {
@@ -1408,49 +1382,6 @@ test "a new tag doesn't hide that one type was put in place of another" with sce
 
         2 breaks from 2 root causes.
         Compared 4 functions, 1 record and 1 enum.
-
-        """,
-    }
-  })
-}
-
-test "a handle whose uses get different new names is reported at each of them" with scenarios {
-  with_tool(() => {
-    older = """
-      struct db; struct cur;
-      void db_sync(struct db *d);
-      struct db *db_open(void);
-      void db_close(struct db *d);
-      struct cur *cur_new(void);
-      """
-    newer = """
-      struct xdb; struct cur;
-      void db_sync(struct cur *d);
-      struct xdb *db_open(void);
-      void db_close(struct xdb *d);
-      struct cur *cur_new(void);
-      """
-    expect compare_texts(older, newer) == CommandResult {
-      exit_code: 1,
-      stdout: """
-        1. function db_sync: parameter d changed type (new.h:2)
-           function db_sync
-             via db_sync()
-             type of parameter d: struct db * -> struct cur *
-
-        2. function db_open: result changed type (new.h:3)
-           function db_open
-             via db_open()
-             type of result: struct db * -> struct xdb *
-
-        3. function db_close: parameter d changed type (new.h:4)
-           function db_close
-             via db_close()
-             type of parameter d: struct db * -> struct xdb *
-
-        3 breaks from 3 root causes.
-        Compared 4 functions, 0 records and 0 enums.
-        Held only by handle, and free to change: struct db, struct cur.
 
         """,
     }
