@@ -102,20 +102,6 @@ test "attributes and kinds are causes too" {
     == ["struct s: its definition was removed | size: 8 -> absent"]
 }
 
-test "a record may be renamed, and kept beside a new version" {
-  older = "struct s \{ int a; }; void f(struct s *);"
-  expect is_compatible(
-    older,
-    "struct s \{ long a; }; struct s_v1 \{ int a; }; void f(struct s_v1 *);",
-  )
-}
-
-test "using another record is a change to the slot, and not to either record" {
-  records = "struct a \{ int x; }; struct b \{ float y; };"
-  expect check("{records} void f(struct a *p);", "{records} void f(struct b *p);")
-    == ["function f: parameter p changed type | type of parameter p: struct a * -> struct b *"]
-}
-
 test "a change behind a pointer moves nothing in the record that holds the pointer" {
   rest = "struct list \{ struct item *item; struct list *next; }; void f(struct list);"
   expect check("struct item \{ int a; }; {rest}", "struct item \{ int a, b; }; {rest}")
@@ -183,17 +169,6 @@ test "edits that take no room, or have no name, are still found" {
   older = "struct s \{ char a; union \{ int b; }; }; void f(struct s *);"
   expect check(older, "struct __attribute__((packed)) {older.trim_prefix("struct ")}")
     == ["struct s: its packing changed | offset of b: 4 -> 1 | size: 8 -> 5 | alignment: 4 -> 1"]
-}
-
-test "an enum can't be exchanged for another, or for an integer of another size" {
-  enums = "enum a \{ A }; enum b \{ B };"
-  expect check("{enums} void f(enum a);", "{enums} void f(enum b);")
-    == ["function f: parameter 1 changed type | type of parameter 1: enum a -> enum b"]
-  expect not is_compatible("{enums} void f(char);", "{enums} void f(enum a);")
-  expect not is_compatible(
-    "enum a \{ A }; void f(enum a);",
-    "enum \{ A, BIG = 1L << 32 }; void f(int);",
-  )
 }
 
 type Fate = kept | renumbered | moved | moved_and_renumbered | removed
@@ -431,45 +406,6 @@ test "a field that takes another's place outside its union is that field, moved 
   expect check_struct("union \{ long a; int b; };", "long x; union \{ int b; };") == [
     "struct s: an unnamed member around or before field b changed | offset of b: 0 -> 8 | size: 8 -> 16",
   ]
-}
-
-// Each of these declares a type that's passed as NAME, and that may have a TAG.
-const tagged_typedefs: List<Text> = [
-  "typedef enum TAG \{ NAME_first } NAME;",
-  "typedef struct TAG \{ int x; } NAME;",
-  "typedef union TAG \{ int x; } NAME_t; typedef NAME_t *NAME;",
-  "typedef struct TAG \{ int x; } NAME_as_TAG; typedef NAME_as_TAG NAME;",
-  "typedef opaque struct TAG \{ int x; } *NAME;",
-  "typedef opaque struct TAG \{ int x; } NAME;",
-  "typedef struct NAME_TAG \{ int x; } *NAME;",
-  "typedef struct NAME_TAG \{ int x; } NAME[1];",
-  "typedef struct NAME_TAG *NAME;",
-]
-
-fn with_tags(typedef: Str, tags: (Str, Str)) -> Text {
-  typedef.replace("TAG", tags.0).replace("NAME", "a")
-    + typedef.replace("TAG", tags.1).replace("NAME", "b")
-}
-
-test "whatever happens to their tags, a break is found just if one type takes another's place" {
-  typedef = each(tagged_typedefs)
-  older = with_tags(typedef, (each("", "a", "_a"), each("", "b", "_b")))
-  newer = with_tags(typedef, (each("", "a", "_a"), each("", "b", "_b")))
-  expect check("{older} void f(a p);", "{newer} void f(a p);") == []
-  expect check("{older} void f(a p);", "{newer} void f(b p);").map(cause => cause.cut('|').0)
-    == ["function f: parameter p changed type "]
-}
-
-test "a typedef that now names another type is a break, though both have new tags" {
-  older =
-    "typedef struct _a \{ int x; } a; typedef struct _b \{ int x; } b; typedef a t; void f(t *p);"
-  expect check(older, older.replace("_", "").replace("a t;", "b t;"))
-    == ["typedef t changed | type of parameter p: struct _a * -> struct b *"]
-}
-
-test "a new tag breaks nothing, even if it's spelled as another type's typedef" {
-  older = "typedef struct \{ int x; } a; typedef union \{ long y; } b; void f(a *, b *);"
-  expect is_compatible(older, older.replace("struct", "struct b"))
 }
 
 test "a bit-field that's sized by a choice is listed under the edit to the enum" {

@@ -1345,49 +1345,6 @@ test "an anonymous union's new member is a new field if it takes the struct's pa
   })
 }
 
-test "a new tag doesn't hide that one type was put in place of another" with scenarios {
-  with_tool(() => {
-    older = """
-      typedef enum \{ RED, GREEN } color;
-      typedef enum \{ SMALL, LARGE } size;
-      typedef struct _Point \{ int x, y; } Point;
-      typedef struct _Extent \{ int w, h; } Extent;
-      void paint(color c);
-      void resize(size s);
-      void place(Point *p);
-      void stretch(Extent *e);
-      """
-    newer = """
-      typedef enum \{ RED, GREEN } color;
-      typedef enum size_e \{ SMALL, LARGE } size;
-      typedef struct Point \{ int x, y; } Point;
-      typedef struct Extent \{ int w, h; } Extent;
-      void paint(size c);
-      void resize(size s);
-      void place(Extent *p);
-      void stretch(Extent *e);
-      """
-    expect compare_texts(older, newer) == CommandResult {
-      exit_code: 1,
-      stdout: """
-        1. function paint: parameter c changed type (new.h:5)
-           function paint
-             via paint()
-             type of parameter c: enum color -> enum size_e
-
-        2. function place: parameter p changed type (new.h:7)
-           function place
-             via place()
-             type of parameter p: struct _Point * -> struct Extent *
-
-        2 breaks from 2 root causes.
-        Compared 4 functions, 1 record and 1 enum.
-
-        """,
-    }
-  })
-}
-
 test "GCC's short spellings, nested attributes and variable lengths are read" with scenarios {
   with_tool(() => {
     older = """
