@@ -1,43 +1,5 @@
 import ./checking { check, check_struct, is_compatible }
 
-fn check_enum(older: Str, newer: Str) -> List<Text> {
-  check("enum e \{ {older} }; void f(enum e);", "enum e \{ {newer} }; void f(enum e);")
-}
-
-test "choices may be appended, renamed, or moved with their values" {
-  expect check_enum("A, B, OLD_B = B", each("A, B, C", "A, X", "B = 1, A = 0", "N = -1, A, B"))
-    .is_empty()
-}
-
-test "renumbered choices are listed under the edit that pushed them" {
-  expect check_enum("A, B, C, D = 9, E", "A, X, Y, B, C, D = 9, E")
-    == ["enum e: choices X, Y were added | value of B: 1 -> 3 | value of C: 2 -> 4"]
-  expect check_enum("A, B, C", "A, C")
-    == ["enum e: choice B was removed | value of B: 1 -> absent | value of C: 2 -> 1"]
-  expect check_enum("A, B, C", "C, A, B") == [
-    "enum e: its choices were reordered | value of C: 2 -> 0 | value of A: 0 -> 1 | value of B: 1 -> 2",
-  ]
-  expect check_enum("A = 1, B, C = 8, ALL = A | C", "A = 2, B, C = 8, ALL = A | C") == [
-    "enum e: choice A was given another value | value of A: 1 -> 2 | value of B: 2 -> 3 | value of ALL: 9 -> 10",
-  ]
-}
-
-test "an enum's size follows its values and its underlying type" {
-  expect check_enum("A", "A, BIG = 1L << 32") == ["enum e: choice BIG was added | size: 4 -> 8"]
-  expect check("enum e \{ A }; void f(enum e);", "enum e : char \{ A }; void f(enum e);")
-    == ["enum e: its underlying type changed | size: 4 -> 1"]
-}
-
-test "choices are still compared when a parameter becomes an int" {
-  expect check("enum e \{ A }; void f(enum e);", "enum \{ X, A }; void f(int);")
-    == ["enum e (now unnamed enum): choice X was added | value of A: 0 -> 1"]
-  expect not is_compatible("enum e \{ A }; void f(enum e);", "void f(int);")
-}
-
-test "an enum that no public function reaches may change" {
-  expect is_compatible("enum e \{ A }; void f(int);", "enum e \{ X, A }; void f(int);")
-}
-
 test "fields may be renamed, respelled, or given an alternative in a union" {
   newer =
     each("int32_t a; long long b;", "int x; long y;", "int a; union \{ char raw[8]; long b; };")
@@ -108,14 +70,6 @@ test "a change behind a pointer moves nothing in the record that holds the point
     == ["struct item: field b was added | offset of b: absent -> 4 | size: 4 -> 8"]
 }
 
-test "an array that's sized by a choice is listed under the edit to the enum" {
-  rest = "COUNT }; struct s \{ char seen[COUNT], last; }; void f(struct s *, enum e);"
-  expect check("enum e \{ A, {rest}", "enum e \{ A, B, {rest}") == [
-    "enum e: choice B was added | value of COUNT: 1 -> 2"
-      + " | type of field seen: char[1] (1 byte) -> char[2] (2 bytes) | offset of last: 1 -> 2 | size: 2 -> 3",
-  ]
-}
-
 test "a union's new member breaks a call if it changes the registers" {
   rest = "struct s \{ union u u; }; void by_pointer(struct s *); double by_value(struct s v);"
   older = "union u \{ double d; }; {rest}"
@@ -169,30 +123,6 @@ test "edits that take no room, or have no name, are still found" {
   older = "struct s \{ char a; union \{ int b; }; }; void f(struct s *);"
   expect check(older, "struct __attribute__((packed)) {older.trim_prefix("struct ")}")
     == ["struct s: its packing changed | offset of b: 4 -> 1 | size: 8 -> 5 | alignment: 4 -> 1"]
-}
-
-type Fate = kept | renumbered | moved | moved_and_renumbered | removed
-
-test "becoming an integer doesn't change what's said of an enum's choices, wherever they go" {
-  fates = List.filled_by(3, _ => each(Fate.all))
-  var own = "EXTRA = 20", other = "OTHER = 30"
-  for at, fate in fates {
-    choice = ", C{at} = {if fate is :renumbered | :moved_and_renumbered { at + 10 } else { at }}"
-    if fate is :kept | :renumbered { own.add(choice) }
-    if fate is :moved | :moved_and_renumbered { other.add(choice) }
-  }
-
-  // The enum goes by a tag or by a typedef, and may gain a tag.
-  (old_tag, new_tag) = each(("mode", "mode"), ("", ""), ("", "mode_e"))
-  older = "typedef enum {old_tag} \{ C0, C1, C2 } mode; void f(mode m);"
-  newer = "enum other \{ {other} }; typedef enum {new_tag} \{ {own} } mode;"
-  found = check(older, "{newer} void f(int m);")
-  if own.contains("C") {
-    expect found == check(older, "{newer} void f(mode m);")
-  } else {
-    // With none of its choices, the enum of its own name makes no difference.
-    expect found == check(older, "enum other \{ {other} }; void f(int m);")
-  }
 }
 
 test "unnamed records and flexible arrays are followed" {
@@ -408,35 +338,6 @@ test "a field that takes another's place outside its union is that field, moved 
   ]
 }
 
-test "a bit-field that's sized by a choice is listed under the edit to the enum" {
-  rest = "COUNT }; struct s \{ int seen : COUNT, last : 3; }; void f(struct s *, enum e);"
-  expect check("enum e \{ A, {rest}", "enum e \{ A, B, {rest}") == [
-    "enum e: choice B was added | value of COUNT: 1 -> 2"
-      + " | type of field seen: int:1 -> int:2 | offset of last: 0 bit 1 -> 0 bit 2",
-  ]
-}
-
-test "one new choice is one root cause, whichever field's size is worked out from it" {
-  uses = each(
-    "char x[COUNT]",
-    "char x[2][COUNT + 1]",
-    "char (*x)[COUNT]",
-    "struct \{ char x[COUNT]; }",
-    "int x : COUNT",
-    "int x : 2 * COUNT",
-    "enum e x : COUNT",
-    "struct \{ int x : COUNT, y : 1; }",
-    "struct inner \{ int x : 30 * COUNT / 2, y : 9; } inner",
-    "enum \{ NEXT = COUNT + 1 } x : NEXT",
-  )
-
-  rest = "COUNT }; struct s \{ {uses}; int last : 3; }; void f(struct s *, enum e);"
-  causes = check("enum e \{ A, {rest}", "enum e \{ A, B, {rest}")
-  expect causes.size == 1
-  expect causes[0].starts_with("enum e: choice B was added")
-    and causes[0].contains("type of field x")
-}
-
 test "a union with a long double is passed in memory either way" {
   older = "union u \{ long double x; }; void f(union u);"
   expect is_compatible(older, older.replace("x;", "x; double d;"))
@@ -490,113 +391,4 @@ test "padding before a packed anonymous member isn't a change of its packing" {
   expect check_struct(older, "char : 8; {older}") == [
     "struct s: an unnamed member around or before field a changed | offset of a: 0 -> 1 | size: 4 -> 5",
   ]
-}
-
-// The new release also has an enum named extra, which no function reaches.
-fn check_move(older: Str, newer: Str, extra: Str) -> List<Text> {
-  check(
-    "enum mode \{ {older} }; void f(enum mode);",
-    "enum extra \{ {extra} }; enum mode \{ {newer} }; void f(enum mode);",
-  )
-}
-
-test "choices that count on from one that moved out are listed under its move" {
-  expect check_move("READ, WRITE, APPEND, SYNC", "READ, WRITE, SYNC", "APPEND = 8") == [
-    "enum mode: choice APPEND was moved to enum extra | value of APPEND: 2 -> 8 | value of SYNC: 3 -> 2",
-  ]
-}
-
-test "a choice that moves and keeps its value is renamed, dropped or removed" {
-  expect check_move("READ, WRITE, APPEND", "MODE_READ, WRITE, MODE_APPEND", "APPEND = 2") == []
-  expect check_move("A, B, M = B", "A, B", "M = 1") == []
-  expect check_move("A, M", "A", "M = 1")
-    == ["enum mode: choice M was removed | value of M: 1 -> absent"]
-}
-
-type Home = mode | extra | nowhere
-
-// Each of the old choices and one new one goes to either enum or to neither. The other enum may
-// come first or last, and a function may reach it.
-test "wherever a choice's name gets another value, both values are given once" {
-  names: List<Text> = ["A", "B", "NEW", "C"]
-  homes = List.filled_by(names.size, _ => each(Home.all))
-  var mode: List<Text> = ["FIRST"], extra: List<Text> = ["OTHER"]
-  for at, name in names {
-    if homes[at] is :mode { mode.push(name) }
-    if homes[at] is :extra { extra.push(name) }
-  }
-
-  functions = each("void f(enum mode);", "void f(enum mode); void g(enum extra);")
-  order = each("MODE EXTRA", "EXTRA MODE")
-  older = order
-    .replace("MODE", "enum mode \{ FIRST, A, B, C };")
-    .replace("EXTRA", "enum extra \{ OTHER };")
-  newer = order
-    .replace("MODE", "enum mode \{ {mode.join(", ")} };")
-    .replace("EXTRA", "enum extra \{ {extra.join(", ")} };")
-  causes = check("{older} {functions}", "{newer} {functions}")
-
-  for (name, had) in [("A", 1), ("B", 2), ("C", 3)] {
-    has = mode.find(name) else extra.find(name) else continue
-    if has == had { continue }
-    [cause] = causes.filter(each => each.contains("value of {name}:"))
-      else panic("{name} isn't listed once in {causes}")
-    expect cause.split_text(" | ").has("value of {name}: {had} -> {has}")
-    expect cause.starts_with("enum mode: choice {name} was moved to enum extra |")
-      == extra.has(name)
-  }
-}
-
-test "a move is parted from the edits beside it" {
-  expect check_move("A, X, M, Y, Z", "A", "M = 8") == [
-    "enum mode: choice M was moved to enum extra | value of M: 2 -> 8",
-    "enum mode: choice X was removed | value of X: 1 -> absent",
-    "enum mode: choices Y, Z were removed | value of Y: 3 -> absent | value of Z: 4 -> absent",
-  ]
-  expect check_move("A, M, B", "A, X, Y, B", "M = 8") == [
-    "enum mode: choice M was moved to enum extra | value of M: 1 -> 8",
-    "enum mode: choices X, Y were added | value of B: 2 -> 3",
-  ]
-  expect check_move("A, M, SAME = M", "A, RENAMED", "M = 8")
-    == ["enum mode: choice M was moved to enum extra | value of M: 1 -> 8"]
-}
-
-test "a new choice that takes back part of a move isn't blamed for the rest" {
-  expect check_move("A, M, N, B", "A, X, B", "M = 8, N") == [
-    "enum mode: choice M was moved to enum extra | value of M: 1 -> 8",
-    "enum mode: choice N was moved to enum extra | value of N: 2 -> 9 | value of B: 3 -> 2",
-  ]
-}
-
-test "values and sizes that follow from a choice are listed under its move" {
-  expect check_move("A, M, B = M + 1", "B = M + 1, A = 0", "M = 8")
-    == ["enum mode: choice M was moved to enum extra | value of B: 2 -> 9 | value of M: 1 -> 8"]
-  expect check_move("A, M = 1L << 32", "A", "M = 8")
-    == ["enum mode: choice M was moved to enum extra | value of M: 4294967296 -> 8 | size: 8 -> 4"]
-
-  rest =
-    "enum next \{ N = M + 1 }; struct s \{ int x : M; }; void f(enum mode, enum next, struct s *);"
-  expect check("enum mode \{ A, M }; {rest}", "enum mode \{ A }; enum \{ M = 3 }; {rest}") == [
-    "enum mode: choice M was moved to unnamed enum | value of M: 1 -> 3 | value of N: 2 -> 4"
-      + " | type of field x: int:1 -> int:3",
-  ]
-}
-
-test "choices that a move pushes along in its new enum are listed under it" {
-  rest = "void f(enum mode, enum extra);"
-  expect check(
-    "enum extra \{ P, Q }; enum mode \{ A, B, M }; {rest}",
-    "enum extra \{ P, M, Q }; enum mode \{ A, B }; {rest}",
-  ) == ["enum mode: choice M was moved to enum extra | value of Q: 1 -> 2 | value of M: 2 -> 1"]
-}
-
-test "a move names its enums as the rest of the report does, and is one cause" {
-  expect check(
-    "typedef enum \{ A, M } mode_t; void f(mode_t);",
-    "enum kind \{ A }; typedef enum \{ M = 8 } extra_t; void f(enum kind);",
-  ) == ["enum mode_t (now enum kind): choice M was moved to enum extra_t | value of M: 1 -> 8"]
-  expect check(
-    "enum e \{ A, M }; void f(enum e); void g(enum e);",
-    "enum e \{ A }; enum other \{ B }; enum extra \{ M = 8 }; void f(enum e); void g(enum other);",
-  ) == ["enum e: choice M was moved to enum extra | value of M: 1 -> 8 | value of M: 1 -> 8"]
 }

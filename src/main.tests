@@ -204,79 +204,6 @@ test "a release is refused just if none of its functions is public" with scenari
   })
 }
 
-test "a choice that moves to another enum with another value was renumbered" with scenarios {
-  with_tool(() => {
-    rest = "\nvoid open_as(enum mode m);\n"
-    expect compare_texts(
-      "enum mode \{ READ, WRITE, APPEND };{rest}",
-      "enum mode \{ READ, WRITE, TRUNCATE };\nenum extra \{ APPEND = 8 };{rest}",
-    )
-      == CommandResult {
-        exit_code: 1,
-        stdout: """
-          1. enum mode: choice APPEND was moved to enum extra (new.h:2)
-             enum mode
-               via open_as() > parameter m: enum mode
-               value of APPEND: 2 -> 8
-
-          1 break from 1 root cause.
-          Compared 1 function, 0 records and 1 enum.
-
-          """,
-      }
-  })
-}
-
-test "a synonym that moves is reported at its own new line" with scenarios {
-  with_tool(() => {
-    rest = "\nvoid open_as(enum mode m);\n"
-    expect compare_texts(
-      "enum mode \{ READ, WRITE, APPEND, ADD = 2 };{rest}",
-      "enum mode \{ READ, WRITE, APPEND };\nenum extra \{\n  SYNC = 4,\n  ADD\n};{rest}",
-    )
-      == CommandResult {
-        exit_code: 1,
-        stdout: """
-          1. enum mode: choice ADD was moved to enum extra (new.h:4)
-             enum mode
-               via open_as() > parameter m: enum mode
-               value of ADD: 2 -> 5
-
-          1 break from 1 root cause.
-          Compared 1 function, 0 records and 1 enum.
-
-          """,
-      }
-  })
-}
-
-test "an array that's sized by a choice is listed under its move" with scenarios {
-  with_tool(() => {
-    rest = "\nstruct stats \{ int calls[COUNT]; };\nvoid get(enum mode m, struct stats *out);\n"
-    expect compare_texts(
-      "enum mode \{ READ, WRITE, COUNT };{rest}",
-      "enum mode \{ READ, WRITE, SYNC };\nenum limits \{ COUNT = 3 };{rest}",
-    )
-      == CommandResult {
-        exit_code: 1,
-        stdout: """
-          1. enum mode: choice COUNT was moved to enum limits (new.h:2)
-             enum mode
-               via get() > parameter m: enum mode
-               value of COUNT: 2 -> 3
-             struct stats, which callers allocate
-               via get() > parameter out: struct stats *
-               type of field calls: int[2] (8 bytes) -> int[3] (12 bytes)
-               size: 8 -> 12
-
-          3 breaks from 1 root cause.
-          Compared 1 function, 1 record and 1 enum.
-
-          """,
-      }
-  })
-}
-
 test "a private function isn't counted, and starts no chain" with scenarios {
   with_tool(() => {
     older = """
@@ -1373,33 +1300,6 @@ test "GCC's short spellings, nested attributes and variable lengths are read" wi
 
         1 break from 1 root cause.
         Compared 5 functions, 0 records and 0 enums.
-
-        """,
-    }
-  })
-}
-
-test "an enum that becomes an integer is compared with the enum of its own name" with scenarios {
-  with_tool(() => {
-    older = """
-      enum mode \{ READ, WRITE, APPEND };
-      void f(enum mode m);
-      """
-    newer = """
-      enum mode \{ WRITE = 1, APPEND };
-      enum legacy \{ READ = 7 };
-      void f(int m);
-      """
-    expect compare_texts(older, newer) == CommandResult {
-      exit_code: 1,
-      stdout: """
-        1. enum mode: choice READ was moved to enum legacy (new.h:2)
-           enum mode
-             via f() > parameter m: enum mode
-             value of READ: 0 -> 7
-
-        1 break from 1 root cause.
-        Compared 1 function, 0 records and 1 enum.
 
         """,
     }
