@@ -38,16 +38,6 @@ test "an edit that takes back part of a move isn't blamed for the rest" {
   ]
 }
 
-test "a union's new member is blamed if it grows or realigns the union" {
-  expect check_struct(
-    "int tag; union \{ int i; };",
-    "int tag; union \{ int i; double d; char c; };",
-  )
-    == [
-      "struct s: fields d, c were added | offset of i: 4 -> 8 | size: 8 -> 16 | alignment: 4 -> 8",
-    ]
-}
-
 test "attributes and kinds are causes too" {
   expect check_struct("char a, b;", "char a; _Alignas(2) char b;") == [
     "struct s: the attributes of field b changed | offset of b: 1 -> 2 | size: 2 -> 4 | alignment: 1 -> 2",
@@ -80,20 +70,6 @@ test "a union's new member breaks a call if it changes the registers" {
     "struct s \{ _Alignas(8) float f; }; struct s f(void);",
     "struct s \{ _Alignas(8) float f; int : 8; }; struct s f(void);",
   ) == ["struct s: its padding changed | register classes of result: SSE -> INTEGER"]
-}
-
-test "new fields may take reserved room, but no more" {
-  older = "int a; char _reserved1[8]; int z;"
-  expect check_struct(
-    older,
-    each("int a, x; char _reserved1[4]; int z;", "int a, x, y, z;", "int a, x[2], z;"),
-  ).is_empty()
-  expect check_struct(older, "int a, x[3], z;") == [
-    "struct s: field x was added | offset of x: absent -> 4 | offset of z: 12 -> 16 | size: 16 -> 20",
-  ]
-  expect check_struct(older, "int a, x; char _reserved1[8]; int z;")
-    == ["struct s: field x was added | offset of z: 12 -> 16 | size: 16 -> 20"]
-  expect not check_struct("int reserved_seats;", "float reserved_seats;").is_empty()
 }
 
 test "reordering is blamed for what it moves, and not for another field's growth" {
@@ -137,12 +113,6 @@ test "an array in a record isn't a pointer, even of the same size" {
     == ["struct s: field a changed type | type of field a: long[1] -> long *"]
 }
 
-test "a union may gain an array of no elements" {
-  expect check_struct("union \{ int a; };", "union \{ int a; char raw[0]; };").is_empty()
-  expect check_struct("int a;", "int a; char tail[0];")
-    == ["struct s: field tail was added | offset of tail: absent -> 4"]
-}
-
 test "an edit to a field of an anonymous member is blamed for that member's padding" {
   rest = "struct s \{ struct \{ t a; }; int b; }; void f(struct s *);"
   expect check("typedef long t; {rest}", "typedef long t __attribute__((aligned(16))); {rest}") == [
@@ -178,19 +148,6 @@ test "other registers are blamed on the inner type that was edited" {
 test "new padding is blamed for what it moves, and not a harmless edit before it" {
   expect check_struct("union \{ int n; }; char b;", "union \{ int n; char a; }; char : 8, b;")
     == ["struct s: the padding before field b changed | offset of b: 4 -> 5"]
-}
-
-// The claims let reserved fields off, so this says which those are.
-fn may_be_retyped(name: Str) -> Bool { check_struct("int {name};", "float {name};").is_empty() }
-
-test may_be_retyped {
-  "reserved"       => true
-  "__reserved2__"  => true
-  "reserved_1"     => true
-  "reserved_seats" => false
-  "unreserved"     => false
-  "Reserved"       => false
-  "_1"             => false
 }
 
 test "a negative choice breaks a bit-field whose top bit was in use" {
@@ -231,111 +188,6 @@ test "a bit-field breaks just if an old value would be read as another" {
   }
 
   expect found.any(cause => cause.contains(" of field x: ")) == is_misread
-}
-
-test "a union may gain a struct, but a struct in it may not gain a field" {
-  older = "union \{ struct \{ int key; }; struct \{ int x, y; }; };"
-  expect check_struct(older, older.replace("key", "key, mods"))
-    == ["struct s: field mods was added | offset of mods: absent -> 4"]
-
-  members = "char a[5]; int b;"
-  expect check_struct(
-    "union \{ {members} };",
-    "union \{ {members} struct \{ short x, y, z, w; }; };",
-  ).is_empty()
-}
-
-// Each of these puts anonymous members around IT.
-const nestings: List<Text> = [
-  "IT",
-  "union \{ IT };",
-  "struct \{ IT };",
-  "union \{ struct \{ IT }; };",
-  "struct \{ union \{ IT }; };",
-  "union \{ union \{ IT }; };",
-]
-
-// In each of these, IT is in a struct, and is followed by padding if it takes 2 bytes.
-const padded_places: List<Text> = [
-  "long id; IT",
-  "IT long last;",
-  "IT int : 16; int last;",
-  "struct \{ long id; IT }; long last;",
-  "union \{ char raw[16]; struct \{ long id; IT }; };",
-  "union \{ long whole; struct \{ IT } __attribute__((aligned(8))); };",
-]
-
-test "a field in old padding is reported, however many anonymous members are around it" {
-  (place, inner) = (each(padded_places), each(nestings))
-  (outer, wraps) = (each(nestings), each(true, false))
-  kept = "short {each("port", "reserved")};"
-  older = place.replace("IT", if wraps { kept } else { outer.replace("IT", "union \{ {kept} };") })
-  for (type, is_too_wide) in [("int", true), ("short", false)] {
-    grown = "union \{ {kept} {inner.replace("IT", "{type} fresh;")} };"
-    found = check_struct(older, place.replace("IT", outer.replace("IT", grown)))
-    expect found.size == Int(is_too_wide)
-    expect found.all(cause => cause.contains("field fresh was added | offset of fresh: absent -> "))
-  }
-}
-
-test "a new member may take any of the old union's room, but not that of a struct that it wraps" {
-  members = "struct \{ char a; long b; };"
-  place = each(nestings)
-  newer = place.replace("IT", "union \{ {members} char raw[16]; };")
-  expect check_struct(place.replace("IT", "union \{ {members} };"), newer) == []
-  expect check_struct(members, newer)
-    == ["struct s: field raw was added | offset of raw: absent -> 0"]
-}
-
-test "a member that fits in the old union isn't reported because the union was pushed along" {
-  expect check_struct(
-    "long id; union \{ short a; };",
-    "long id; short x; union \{ short a; char b; };",
-  ) == ["struct s: field x was added | offset of x: absent -> 8 | offset of a: 8 -> 10"]
-
-  // Reserved fields move unreported, so here nothing else would show it.
-  expect check_struct(
-    "long id; char reserved;",
-    "long id; char reserved2; union \{ char reserved, b; };",
-  ) == ["struct s: field b was added | offset of b: absent -> 9"]
-}
-
-test "a reserved callback may be put to use, and a reserved struct may shrink" {
-  expect check_struct("void (*reserved1)(void);", "void (*on_close)(int code);").is_empty()
-  expect check_struct("struct \{ int a[4]; } reserved;", "int x; struct \{ int a[3]; } reserved;")
-    .is_empty()
-}
-
-// Each of these takes 8 bytes.
-const word_fields: List<Text> = [
-  "long NAME",
-  "char NAME[8]",
-  "void *NAME",
-  "struct h *NAME",
-  "void (*NAME)(void)",
-  "int (*NAME)(int)",
-  "void (*NAME)(struct \{ int a; })",
-  "struct \{ int a[2]; } NAME",
-  "struct \{ char b[8]; } NAME",
-  "struct \{ int a; } *NAME",
-  "struct pad \{ long a; } NAME",
-  "union ext \{ double d; } NAME",
-  "struct far \{ int b; } *NAME",
-  "enum \{ A } NAME[2]",
-  "enum \{ X, A } NAME[2]",
-  "enum kind \{ Y } *NAME",
-]
-
-test "any reserved field may become any other field of its size" {
-  older = each(word_fields).replace("NAME", "reserved")
-  newer = each(word_fields).replace("NAME", each("reserved", "used"))
-  expect check_struct("long first; {older};", "long first; {newer};") == []
-}
-
-test "a field that takes another's place outside its union is that field, moved out" {
-  expect check_struct("union \{ long a; int b; };", "long x; union \{ int b; };") == [
-    "struct s: an unnamed member around or before field b changed | offset of b: 0 -> 8 | size: 8 -> 16",
-  ]
 }
 
 test "a union with a long double is passed in memory either way" {

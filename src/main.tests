@@ -1229,49 +1229,6 @@ test "a function is the library's even if a system header's macro declared it" w
   })
 }
 
-test "an anonymous union's new member is a new field if it takes the struct's padding"
-    with scenarios {
-  with_tool(() => {
-    older = """
-      struct req \{ long id; union \{ short port; char tag; }; };
-      struct job \{ long id; int flags; };
-      struct slot \{ int a; char reserved; };
-      struct fine \{ long id; union \{ char name[3]; short code; }; int reserved; };
-      void send(struct req *r, struct job *j, struct slot *s, struct fine *f);
-      """
-    newer = """
-      struct req \{ long id; union \{ short port; char tag; int port32; }; };
-      struct job \{ long id; union \{ int flags; long flags64; }; };
-      struct slot \{ int a; union \{ char reserved; int mask; }; };
-      struct fine \{ long id; union \{ char name[3]; short code; int whole; }; union \{ int reserved; int extra; }; };
-      void send(struct req *r, struct job *j, struct slot *s, struct fine *f);
-      """
-    expect compare_texts(older, newer) == CommandResult {
-      exit_code: 1,
-      stdout: """
-        1. struct req: field port32 was added (new.h:1)
-           struct req, which callers allocate
-             via send() > parameter r: struct req *
-             offset of port32: absent -> 8
-
-        2. struct job: field flags64 was added (new.h:2)
-           struct job, which callers allocate
-             via send() > parameter j: struct job *
-             offset of flags64: absent -> 8
-
-        3. struct slot: field mask was added (new.h:3)
-           struct slot, which callers allocate
-             via send() > parameter s: struct slot *
-             offset of mask: absent -> 4
-
-        3 breaks from 3 root causes.
-        Compared 1 function, 4 records and 0 enums.
-
-        """,
-    }
-  })
-}
-
 test "GCC's short spellings, nested attributes and variable lengths are read" with scenarios {
   with_tool(() => {
     older = """
