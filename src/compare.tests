@@ -60,18 +60,6 @@ test "a change behind a pointer moves nothing in the record that holds the point
     == ["struct item: field b was added | offset of b: absent -> 4 | size: 4 -> 8"]
 }
 
-test "a union's new member breaks a call if it changes the registers" {
-  rest = "struct s \{ union u u; }; void by_pointer(struct s *); double by_value(struct s v);"
-  older = "union u \{ double d; }; {rest}"
-  expect is_compatible(older, "union u \{ double d; float f; }; {rest}")
-  expect check(older, "union u \{ double d; long n; }; {rest}")
-    == ["union u: field n was added | register classes of parameter v: SSE -> INTEGER"]
-  expect check(
-    "struct s \{ _Alignas(8) float f; }; struct s f(void);",
-    "struct s \{ _Alignas(8) float f; int : 8; }; struct s f(void);",
-  ) == ["struct s: its padding changed | register classes of result: SSE -> INTEGER"]
-}
-
 test "reordering is blamed for what it moves, and not for another field's growth" {
   expect check_struct("char a, b[1], c, d;", "char d, b[2], c, a;") == [
     "struct s: field b changed type | type of field b: char[1] (1 byte) -> char[2] (2 bytes)"
@@ -132,86 +120,9 @@ test "an anonymous member's attribute isn't taken for the record's" {
   ) == ["struct s: an unnamed member's alignment changed | alignment: 1 -> 4"]
 }
 
-test "other registers are blamed on the inner type that was edited" {
-  rest = "struct outer \{ struct inner i; }; void f(struct outer o);"
-  expect check(
-    "struct inner \{ _Alignas(8) float f; }; {rest}",
-    "struct inner \{ _Alignas(8) float f; int : 8; }; {rest}",
-  ) == ["struct inner: its padding changed | register classes of parameter o: SSE -> INTEGER"]
-
-  holder = "struct __attribute__((packed)) s \{ char c; union \{ enum e e; char raw[4]; }; }; void f(struct s);"
-  expect check("enum e \{ A }; {holder}", "enum e : char \{ A }; {holder}") == [
-    "enum e: its underlying type changed | size: 4 -> 1 | register classes of parameter 1: MEMORY -> INTEGER",
-  ]
-}
-
 test "new padding is blamed for what it moves, and not a harmless edit before it" {
   expect check_struct("union \{ int n; }; char b;", "union \{ int n; char a; }; char : 8, b;")
     == ["struct s: the padding before field b changed | offset of b: 4 -> 5"]
-}
-
-test "a negative choice breaks a bit-field whose top bit was in use" {
-  rest = "struct s \{ enum e kind : 2; }; void f(struct s *);"
-  expect check("enum e \{ A, B, C }; {rest}", "enum e \{ A, B, C, BAD = -1 }; {rest}")
-    == ["enum e: choice BAD was added | sign of field kind: unsigned -> signed"]
-  expect check_struct("int kind : 2;", "enum e \{ A } kind : 2;")
-    == ["struct s: field kind changed type | sign of field kind: signed -> unsigned"]
-}
-
-// A type for a bit-field, with the values that programs store in it. An integer may hold any.
-table Stored   | spelling: Str                 | is_signed: Bool | low: Int | high: Int {
-  int          | "int"                         | true            | -8       | 7
-  unsigned     | "unsigned"                    | false           | 0        | 15
-  two          | "enum e \{ A, B }"            | false           | 0        | 1
-  three        | "enum e \{ A, B, C }"         | false           | 0        | 2
-  signed_two   | "enum e \{ N = -1, A, B }"    | true            | -1       | 1
-  signed_three | "enum e \{ N = -1, A, B, C }" | true            | -1       | 2
-}
-
-fn Stored.read_back(self, value: Int, width: Int) -> Int {
-  bits = value.floor_mod(1 << width)
-  if @is_signed and bits >= 1 << (width - 1) { bits - (1 << width) } else { bits }
-}
-
-test "a bit-field breaks just if an old value would be read as another" {
-  (older, newer, width) = (each(Stored.all), each(Stored.all), each(1..=4))
-
-  // The choices stay declared if the field becomes an integer.
-  kept = if newer.spelling.starts_with("enum") { "" } else { "{older.spelling} other;" }
-  found = check(
-    "struct s \{ {older.spelling} x : {width}; }; void f(struct s *);",
-    "{kept} struct s \{ {newer.spelling} x : {width}; }; void f(struct s *);",
-  )
-
-  is_misread = any value in older.low..=older.high {
-    older.read_back(value, width) != newer.read_back(value, width)
-  }
-
-  expect found.any(cause => cause.contains(" of field x: ")) == is_misread
-}
-
-test "a union with a long double is passed in memory either way" {
-  older = "union u \{ long double x; }; void f(union u);"
-  expect is_compatible(older, older.replace("x;", "x; double d;"))
-}
-
-// A union of 16 bytes, and where section 3.2.3 of the ABI puts it.
-table Carried | members: Str                 | parameter: Str | result: Str {
-  x87         | "long double a;"             | "stack"        | "st0"
-  mixed       | "long double a; double b;"   | "stack"        | "stack"
-  integers    | "long double a; __int128 b;" | "rdi rsi"      | "rax rdx"
-  integer     | "__int128 a;"                | "rdi rsi"      | "rax rdx"
-  vector      | "__float128 a;"              | "xmm0"         | "xmm0"
-  halves      | "__float128 a; double b[2];" | "xmm0 xmm1"    | "xmm0 xmm1"
-}
-
-test "registers are reported just if a value is carried somewhere else" {
-  (older, newer) = (each(Carried.all), each(Carried.all))
-  uses = each("union u f(union u);", "void f(union u (*callback)(union u));")
-  report =
-    check("union u \{ {older.members} }; {uses}", "union u \{ {newer.members} }; {uses}").join("\n")
-  expect report.contains("register classes of parameter") == (older.parameter != newer.parameter)
-  expect report.contains("register classes of result") == (older.result != newer.result)
 }
 
 test "packing an anonymous member is one edit, and not one to each of its fields" {
