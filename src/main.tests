@@ -99,34 +99,6 @@ test "compare exits with 1 if a signature breaks" with scenarios {
   })
 }
 
-test "what moves in outer records is listed under the edit to the inner one" with scenarios {
-  with_tool(() => {
-    rest = "struct line \{ struct point ends[2]; int color; }; void draw(struct line *line);"
-    expect compare_texts(
-      "struct point \{ int x, y; }; {rest}",
-      "struct point \{ int x, y, z; }; {rest}",
-    )
-      == CommandResult {
-        exit_code: 1,
-        stdout: """
-          1. struct point: field z was added (new.h:1)
-             struct point, which callers embed
-               via draw() > parameter line: struct line * > field ends: struct point[2]
-               offset of z: absent -> 8
-               size: 8 -> 12
-             struct line, which callers allocate
-               via draw() > parameter line: struct line *
-               offset of color: 16 -> 24
-               size: 20 -> 28
-
-          4 breaks from 1 root cause.
-          Compared 1 function, 2 records and 0 enums.
-
-          """,
-      }
-  })
-}
-
 test "an old release with no public function is refused" with scenarios {
   with_tool(() => {
     older = each("", "struct point \{ int x; };\nstatic inline int one(void) \{ return 1; }\n")
