@@ -1,6 +1,7 @@
 // These tests run the real main on a simulated machine.
 import server/scenarios { CommandResult, run_command, write_file }
 import ./checking { Printed, read_report }
+import ./drawing { draw_policy, draw_redirects, with_system_lines }
 import ./model/editing { edited }
 import ./model/generating { Generator }
 import ./model/library { Library }
@@ -417,53 +418,6 @@ test "an entry for such a handle does nothing if only the new release has it" wi
   })
 }
 
-// A library's source, in which the declarations at these positions are in a system header.
-fn with_system_lines(library: Library, positions: Set<Int>) -> Text {
-  var text = ""
-  for at, line in library.source().lines() {
-    header = if positions.has(at - 1) { `"sys.h" 3` } else { `"lib.h"` }
-    text.add("# 1 {header}\n{line}\n")
-  }
-
-  text
-}
-
-// The entries that a maintainer could have written, and the edits that they stand for.
-data Drawn {
-  entries: List<Text> = [],
-  system: Set<Int> = Set(),  // These are the declarations that are in a system header.
-  private_count: Int = 0,
-  older: Library,
-  newer: Library,
-}
-
-fn draw_policy(older: Library, newer: Library, edit generator: Generator) -> Drawn {
-  var drawn = Drawn { older, newer }
-  for n, declaration in older.declarations {
-    if edit drawn.older.declarations[n].definition is :record(record) and generator.one_in(3) {
-      drawn.entries.push("opaque {older.title(n)}")
-      record.is_marked = true
-    }
-
-    if declaration.definition is not :function(_) { continue }
-    is_system = generator.one_in(3)
-    var is_public = not is_system
-    for _ in 0..generator.below(3) {
-      is_public = generator.one_in(2)
-      pattern = "{["", "*"][generator.below(2)]}{declaration.name}"
-      drawn.entries.push("{if is_public { "public" } else { "private" }} {pattern}")
-    }
-
-    if is_system { drawn.system.add(n) }
-    if is_public { continue }
-    if not is_system { drawn.private_count += 1 }
-    drawn.older.declarations[n].definition = :nothing
-    drawn.newer.declarations[n].definition = :nothing
-  }
-
-  drawn
-}
-
 test "a policy gives the report that editing the releases would" (seed: u64) with scenarios {
   with_tool(() => {
     var generator = Generator.new(seed)
@@ -485,230 +439,6 @@ test "a policy gives the report that editing the releases would" (seed: u64) wit
       left_out = drawn.private_count.with_noun("private function", "private functions")
       stdout = "{plain.stdout}Left out: {left_out} and 0 accepted breaks.\n"
       expect ran == CommandResult { ..plain, stdout }
-    }
-  })
-}
-
-const old_shapes = """
-  enum blend \{ NONE, ALPHA };
-  struct point \{ int x, y; };
-  struct shape \{ struct point origin; enum blend blend; };
-  struct hooks \{ void (*begin)(int); void (*end)(int); };
-  void draw(struct shape *s, struct hooks *h);
-
-  """
-
-const new_shapes = """
-  enum blend \{ NONE, MASK, ALPHA };
-  struct point \{ int x, y, z, w; };
-  struct shape \{ struct point origin; enum blend blend; };
-  struct hooks \{ void (*begin)(long); void (*end)(long); };
-  void draw(struct shape *s, struct hooks *h);
-
-  """
-
-const shapes_policy = """
-  accept enum blend: value of ALPHA: 1 -> 2
-  accept struct point: offset of z: absent -> 8
-  accept struct point: size: 8 -> 12
-  accept struct shape: offset of blend: 8 -> 16
-  accept struct shape: size: 12 -> 20
-  accept callback void (int): type of parameter 1: int (4 bytes) -> long (8 bytes)
-
-  """
-
-test "accepted breaks aren't printed, numbered or counted" with scenarios {
-  with_tool(() => {
-    expect run_with_policy("compare", old_shapes, new_shapes, shapes_policy) == CommandResult {
-      exit_code: 1,
-      stdout: """
-        1. struct point: fields z, w were added (new.h:2)
-           struct point, which callers embed
-             via draw() > parameter s: struct shape * > field origin: struct point
-             offset of w: absent -> 12
-             size: 8 -> 16
-
-        2. callback void (int): parameter 1 changed type (new.h:4)
-           callback void (int)
-             via draw() > parameter h: struct hooks * > field end: void (*)(int)
-             type of parameter 1: int (4 bytes) -> long (8 bytes)
-
-        3 breaks from 2 root causes.
-        Compared 1 function, 3 records and 1 enum.
-        Left out: 0 private functions and 5 accepted breaks.
-        Unused policy line 3: accept struct point: size: 8 -> 12
-
-        """,
-    }
-  })
-}
-
-test "an entry accepts nothing unless it reads exactly as the break does" with scenarios {
-  with_tool(() => {
-    older = "struct a \{ int x; }; void f(struct a *);"
-    newer = "struct b \{ int x[10]; }; void f(struct b *);"
-    exact = "accept struct a (now struct b): size: 4 -> 40"
-    entry = each(
-      exact,
-      exact.replace("40", "4"),
-      exact.replace("40", "400"),
-      exact.replace("40", "*"),
-      exact.replace(" -> ", "->"),
-      exact.replace("size: ", "size:  "),
-      exact.replace(": 4 -> 40", ""),
-      exact.replace(" (now struct b)", ""),
-      exact.replace("b)", "b), which callers allocate"),
-    )
-
-    ran = run_with_policy("compare", older, newer, entry)
-    expect ran.exit_code == 1
-    expect ran.stdout.contains("     size: 4 -> 40\n") == (entry != exact)
-    expect ran.stdout.ends_with("Unused policy line 1: {entry}\n") == (entry != exact)
-  })
-}
-
-test "what lies behind an accepted break stays uncompared" with scenarios {
-  with_tool(() => {
-    older = "struct a \{ int x; }; void f(struct a *);"
-    entry = "accept function f: signature: void (struct a *) -> absent"
-    expect run_with_policy("compare", older, "struct a \{ long x; };", "{entry}\n{entry}")
-      == CommandResult {
-        stdout: """
-          No breaks.
-          Compared 1 function, 0 records and 0 enums.
-          Left out: 0 private functions and 1 accepted break.
-          Unused policy line 2: {entry}
-
-          """,
-      }
-  })
-}
-
-fn entry_for(found: Printed) -> Text { "accept {found.title()}: {found.change}" }
-
-fn unnumbered(found: Printed) -> Printed {
-  Printed { ..found, cause: found.cause.cut(' ').1 else panic("a cause has a number") }
-}
-
-test "each entry hides the first break left that reads as it does" (seed: u64) with scenarios {
-  with_tool(() => {
-    var generator = Generator.new(seed)
-    older = generator.library()
-    newer = edited(older, edit generator, 1 + generator.below(24)).0
-    plain = compare_texts(older.source(), newer.source())
-    if plain.exit_code == 2 { return }
-    all = read_report(plain.stdout)
-
-    var entries = List<Text>()
-    for found in all.breaks {
-      for _ in 0..generator.below(3) {
-        entry = entry_for(found) + if generator.one_in(4) { "0" } else { "" }
-        entries.insert(generator.below(entries.size + 1), entry)
-      }
-    }
-
-    var left = all.breaks.map(unnumbered), unused = List<Text>()
-    for at, entry in entries {
-      match left.find_where(found => entry_for(found) == entry) {
-        some(first) => _ = left.remove(first)
-        none => unused.push("Unused policy line {at + 1}: {entry}")
-      }
-    }
-
-    ran = run_with_policy("compare", older.source(), newer.source(), entries.join("\n"))
-    expect ran.exit_code == if left.is_empty() { 0 } else { 1 }
-    expect ran.stdout.ends_with(unused.map(line => "{line}\n").join(""))
-    printed = read_report(ran.stdout.cut_text("Unused policy line").0)
-    expect printed.breaks.map(unnumbered) == left
-
-    causes = printed.breaks.chunks_by(found => found.cause[..]).list()
-    expect every at, cause in causes { cause[0].cause.starts_with("{at + 1}. ") }
-    verdict: Text = if left.is_empty() {
-      "No breaks."
-    } else {
-      "{left.size.with_noun("break", "breaks")} from {causes.size.with_noun("root cause", "root causes")}."
-    }
-
-    hidden = (all.breaks.size - left.size).with_noun("accepted break", "accepted breaks")
-    expect printed.closing
-      == [verdict] + all.closing[1..] + ["Left out: 0 private functions and {hidden}."]
-  })
-}
-
-test "accept writes the entries that the policy lacks" with scenarios {
-  with_tool(() => {
-    entries = """
-      # struct point: fields z, w were added
-      accept struct point: offset of w: absent -> 12
-      accept struct point: size: 8 -> 16
-      # callback void (int): parameter 1 changed type
-      accept callback void (int): type of parameter 1: int (4 bytes) -> long (8 bytes)
-
-      """
-
-    expect run_with_policy("accept", old_shapes, new_shapes, shapes_policy)
-      == CommandResult { stdout: entries }
-    expect run_with_policy("compare", old_shapes, new_shapes, shapes_policy + entries)
-      == CommandResult {
-        stdout: """
-          No breaks.
-          Compared 1 function, 3 records and 1 enum.
-          Left out: 0 private functions and 8 accepted breaks.
-          Unused policy line 3: accept struct point: size: 8 -> 12
-
-          """,
-      }
-
-    expect run_with_policy("accept", old_shapes, new_shapes, shapes_policy + entries)
-      == CommandResult {}
-  })
-}
-
-test "accept needs no policy, and its entries work whatever a label has in it" with scenarios {
-  with_tool(() => {
-    label = each("f", " a: b ", "a, which b", "#", "a\rb", "é*")
-    (older, newer) = ("int f(void) __asm__(\"{label}\");", "int g(void);")
-    expect compare_texts(older, newer).exit_code == 1
-    entries =
-      "# function {label} was removed\naccept function {label}: signature: int (void) -> absent\n"
-    expect run_command("accept old.h new.h") == CommandResult { stdout: entries }
-    expect run_with_policy("compare", older, newer, entries).exit_code == 0
-  })
-}
-
-test "with what accept prints appended, any policy lets compare pass" (seed: u64) with scenarios {
-  with_tool(() => {
-    var generator = Generator.new(seed)
-    older = generator.library()
-    newer = edited(older, edit generator, 1 + generator.below(24)).0
-    drawn = draw_policy(older, newer, edit generator)
-    old_source = with_system_lines(older, drawn.system)
-    new_source = with_system_lines(newer, drawn.system)
-    var rules = drawn.entries.map(entry => "{entry}\n").join("")
-    for line in run_with_policy("accept", old_source, new_source, rules).stdout.lines() {
-      if generator.one_in(3) { rules.add("{line}\n") }
-    }
-
-    compared = run_with_policy("compare", old_source, new_source, rules)
-    written = run_with_policy("accept", old_source, new_source, rules)
-    if compared.exit_code == 2 {
-      expect written == compared
-      return
-    }
-
-    var expected = ""
-    for cause in read_report(compared.stdout.cut_text("Unused policy").0).breaks
-        .chunks_by(found => found.cause[..]) {
-      expected.add("# {unnumbered(cause[0]).cause.cut_last('(').0.trim_end()}\n")
-      for found in cause { expected.add("{entry_for(found)}\n") }
-    }
-
-    expect written == CommandResult { stdout: expected }
-    rules.add(written.stdout)
-    expect run_with_policy("compare", old_source, new_source, rules).exit_code == 0
-    for source in [old_source, new_source] {
-      itself = run_with_policy("compare", source, source, rules)
-      expect itself.stdout.starts_with("No breaks.") or itself.stderr.starts_with(no_functions)
     }
   })
 }
@@ -940,33 +670,6 @@ test "a target's declarations only have to agree if its entry decides" with scen
         stderr: "abicheck: new.h:4: g was already declared with another type\n",
       }
   })
-}
-
-fn has_function(library: Library, name: Str) -> Bool {
-  library.declarations.any(each => each.name == name and each.definition is :function(_))
-}
-
-// Draws `redirect` entries among a library's functions. Also returns, for each old function that's
-// redirected, the positions of the entry that decides and of its target.
-fn draw_redirects(
-  public: Library,
-  older: Library,
-  newer: Library,
-  edit generator: Generator,
-) -> (List<Text>, Map<Text, (Int, Int)>) {
-  var entries = List<Text>(), targets = Map<Text, (Int, Int)>()
-  for at in 0..generator.below(8) {
-    // The last four declarations are functions, unless they're missing. The one before is a record.
-    count = public.declarations.size
-    (had, m) = (public.declarations[count - 1 - generator.below(5)], count - 1 - generator.below(5))
-    entries.push("redirect {had.name} to {newer.declarations[m].name}")
-    has_lapsed = has_function(older, newer.declarations[m].name) and has_function(newer, had.name)
-    if had.definition is :function(_) and newer.definition(m) is :function(_) and not has_lapsed {
-      targets[had.name] = (at, m)
-    }
-  }
-
-  (entries, targets)
 }
 
 // A release in which each redirected function is declared as its target is, on the target's line.
