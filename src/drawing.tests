@@ -1,4 +1,5 @@
 // Draws policies for the model's generated libraries.
+import ./markers { own_header, system_header }
 import ./model/generating { Generator }
 import ./model/library { Library }
 
@@ -6,8 +7,8 @@ import ./model/library { Library }
 pub fn with_system_lines(library: Library, positions: Set<Int>) -> Text {
   var text = ""
   for at, line in library.source().lines() {
-    header = if positions.has(at - 1) { `"sys.h" 3` } else { `"lib.h"` }
-    text.add("# 1 {header}\n{line}\n")
+    header = if positions.has(at - 1) { system_header } else { own_header }
+    text.add("{header}{line}\n")
   }
 
   text

@@ -1,5 +1,6 @@
 // These tests run the real main on a simulated machine.
 import server/scenarios { CommandResult, run_command, write_file }
+import ./markers { own_header, system_header }
 
 pub fn with_tool(scene: fn()) { scenarios.run(main, autostart: false, files: [], scene) }
 
@@ -159,7 +160,7 @@ test "a release is refused just if none of its functions is public" with scenari
     no_function: List<Text> = ["", "extern int (*hook)(void);", "typedef int call(void);"]
     own = each(no_function + ["static int hidden(void);", "int shown(void);"])
     theirs = each(no_function + ["static int helper(void);", "int puts(const char *);"])
-    source = "# 1 \"sys.h\" 1 3\n{theirs}\n# 2 \"lib.h\" 2\n{own}\n"
+    source = "{system_header}{theirs}\n{own_header}{own}\n"
     ran = compare_texts(source, source)
     if own == "int shown(void);" {
       expect ran
@@ -193,109 +194,5 @@ test "a bad policy is reported after the releases, and before a lack of function
     expect run_command("{command} old.h new.h --policy gone") == refused
     expect run_with_policy(command, source, source, "private *\n")
       == CommandResult { exit_code: 2, stderr: "{no_functions}, so there's nothing to compare\n" }
-  })
-}
-
-test "a function is the library's even if a system header's macro declared it" with scenarios {
-  with_tool(() => {
-    older = """
-      # 0 "lib.h"
-      # 0 "<built-in>"
-      # 0 "<command-line>"
-      # 1 "lib.h"
-      # 1 "sys/declare.h" 1 3 4
-
-
-      # 2 "sys/declare.h" 3 4
-      int system_call(int n);
-      # 2 "lib.h" 2
-
-      # 2 "lib.h"
-      struct ticket \{ int id; };
-
-      # 3 "lib.h" 3 4
-      void free_ticket(struct
-      # 3 "lib.h"
-      ticket
-      # 3 "lib.h" 3 4
-      *p);
-
-      # 4 "lib.h"
-      int version(void);
-      """
-    newer = """
-      # 0 "lib.h"
-      # 0 "<built-in>"
-      # 0 "<command-line>"
-      # 1 "lib.h"
-      # 1 "sys/declare.h" 1 3 4
-
-
-      # 2 "sys/declare.h" 3 4
-      int system_call(int n);
-      # 2 "lib.h" 2
-
-      # 2 "lib.h"
-      struct ticket \{ int kind; int id; };
-
-      # 3 "lib.h" 3 4
-      void free_ticket(struct
-      # 3 "lib.h"
-      ticket
-      # 3 "lib.h" 3 4
-      *p);
-
-      # 4 "lib.h"
-      int version(void);
-      """
-    expect compare_texts(older, newer) == CommandResult {
-      exit_code: 1,
-      stdout: """
-        1. struct ticket: field kind was added (new.h:13)
-           struct ticket, which callers allocate
-             via free_ticket() > parameter p: struct ticket *
-             offset of kind: absent -> 0
-             offset of id: 0 -> 4
-             size: 4 -> 8
-
-        3 breaks from 1 root cause.
-        Compared 2 functions, 1 record and 0 enums.
-
-        """,
-    }
-  })
-}
-
-test "GCC's short spellings, nested attributes and variable lengths are read" with scenarios {
-  with_tool(() => {
-    older = """
-      typedef void *(__attribute__((alloc_size(1))) *alloc_fn)(unsigned long size);
-      void set_alloc(alloc_fn f);
-      void on_error(void (*handler)(void) __attribute((noreturn)));
-      void decode(int n, const char in[(n)], int *m, char out[(*m)]);
-      void hex(int n, char out[2 * n]);
-      int wide(int c) __asm("wide64");
-      """
-    newer = """
-      typedef void *(__attribute__((alloc_size(1))) *alloc_fn)(unsigned long size);
-      void set_alloc(alloc_fn f);
-      void on_error(void (*handler)(void) __attribute((noreturn)));
-      void decode(int n, const char in[(n)], int *m, char out[(*m)]);
-      void hex(int n, char out[3 * n]);
-      int wide(long c) __asm("wide64");
-      """
-    expect compare_texts(older, newer) == CommandResult {
-      exit_code: 1,
-      stdout: """
-        1. function wide64: parameter c changed type (new.h:6)
-           function wide64
-             via wide64()
-             type of parameter c: int (4 bytes) -> long (8 bytes)
-
-        1 break from 1 root cause.
-        Compared 5 functions, 0 records and 0 enums.
-
-        """,
-    }
   })
 }

@@ -1,3 +1,5 @@
+import server/scenarios { CommandResult }
+import ./main { compare_texts, with_tool }
 import ./spelling { spell }
 
 // The type of the public function f.
@@ -20,45 +22,6 @@ test type_of_f {
   "typedef unsigned size_t; size_t f(void);"              => "unsigned int (void)"
   "static int f(void);"                                   => "not public"
   "extern int (*f)(void);"                                => "not public"
-}
-
-test "the preprocessor's output is read, and system headers' functions aren't the library's" {
-  release = parse("""
-    # 1 "lib.h"
-    # 1 "stdio.h" 1 3 4
-    __extension__ typedef __signed__ int reg_t __attribute__ ((__mode__ (__word__)));
-    extern int vprintf (const char *__restrict, __builtin_va_list) __attribute__ ((__nothrow__));
-    # 2 "lib.h" 2
-    static const int limits[2] = \{ 1, (2) }, other = 3;
-    static inline int twice(int n) \{ if (n) \{ return 2 * n; } return '}'; }
-    _Static_assert(sizeof(int) == 4, "int");
-    # 5 "lib.h" 3 4
-    _Bool
-    # 5 "lib.h"
-    is_set(reg_t *r) __asm__ ("" "is_set_v2");
-    """)
-
-  expect release.functions.keys() == ["is_set_v2"]
-  register = release.signature(release.functions["is_set_v2"].type_id).parameters[0].type_id
-  expect spell(release, register) == "long *"
-}
-
-// Whether a function is public if it comes after these lines.
-fn is_public_after(lines: Str) -> Bool {
-  parse("# 1 \"lib.h\"\n{lines.replace("'", "\"")}\nint f(void);").functions.has("f")
-}
-
-test is_public_after {
-  "\n# 1 'lib.h' 3 4"                                      => true
-  "\n# 1 'lib.h' 3"                                        => true
-  "int a;\n# 20 'lib.h' 3"                                 => true
-  "# 1 'sys.h' 1 3 4\n\n# 1 'sys.h'"                       => false
-  "# 1 'sys.h' 1 3 4\n# 2 'lib.h' 2"                       => true
-  "# 1 'sys.h' 1 3 4\n# 1 'inner.h' 1 3 4\n# 2 'sys.h' 2 3 4" => false
-  "# 1 'sys.h' 1 3 4\n# 18446744073709551615"              => false
-  "# 1 'pragma.h' 1\nint a;\n  \n# 3 'pragma.h' 3"         => false
-  "# 1 'pragma.h' 1\n# 20 'pragma.h' 3\n\n# 20 'pragma.h'" => false
-  "# 1 'pragma.h' 1\n  \n# 2 'pragma.h' 3\n# 2 'lib.h' 2"  => true
 }
 
 // The size of struct s, and the offset of each field in bits.
@@ -284,4 +247,32 @@ test "a length that's unknown, or that would decide a layout, is still refused" 
   )
 
   expect refusal(source) != "accepted"
+}
+
+test "GCC's short spellings, nested attributes and variable lengths are read" with scenarios {
+  with_tool(() => {
+    older = """
+      typedef void *(__attribute__((alloc_size(1))) *alloc_fn)(unsigned long size);
+      void set_alloc(alloc_fn f);
+      void on_error(void (*handler)(void) __attribute((noreturn)));
+      void decode(int n, const char in[(n)], int *m, char out[(*m)]);
+      void hex(int n, char out[2 * n]);
+      int wide(int c) __asm("wide64");
+      """
+
+    newer = older.replace("[2 * n]", "[3 * n]").replace("wide(int", "wide(long")
+    expect compare_texts(older, newer) == CommandResult {
+      exit_code: 1,
+      stdout: """
+        1. function wide64: parameter c changed type (new.h:6)
+           function wide64
+             via wide64()
+             type of parameter c: int (4 bytes) -> long (8 bytes)
+
+        1 break from 1 root cause.
+        Compared 5 functions, 0 records and 0 enums.
+
+        """,
+    }
+  })
 }

@@ -2,6 +2,7 @@
 import server/scenarios { CommandResult }
 import ./drawing { draw_policy, draw_redirects, with_system_lines }
 import ./main { compare_texts, no_functions, run_with_policy, with_tool }
+import ./markers { own_header, system_header }
 import ./model/editing { edited }
 import ./model/generating { Generator }
 import ./parser
@@ -135,9 +136,6 @@ test "no pattern matches a static function" {
     == "g, 0 private, used []"
 }
 
-const system = "\n# 1 \"sys.h\" 1 3\n"
-const own = "\n# 1 \"lib.h\"\n"
-
 test "public brings in functions of system headers, but not static ones" with scenarios {
   with_tool(() => {
     older = """
@@ -181,18 +179,20 @@ test "public brings in functions of system headers, but not static ones" with sc
 }
 
 test "a system header's function is brought in at its place, and never counts as left out" {
-  source = "int a(void);{system}int b(void), c(void), d(void) __asm__(\"e\");{own}int f(void);"
+  theirs = `int b(void), c(void), d(void) __asm__("e");`
+  source = "int a(void);\n{system_header}{theirs}\n{own_header}int f(void);"
   expect select(source, "public *\nprivate c") == "a b e f, 0 private, used [1, 2]"
   expect select(source, "private *\npublic e\npublic d") == "e, 2 private, used [1, 2]"
 }
 
 test "public doesn't bring in a static function, however often it's declared" {
-  source = "{system}static int f(void);{each(system, own)}int f(void) \{ return 1; }"
+  header = each(system_header, own_header)
+  source = "{system_header}static int f(void);\n{header}int f(void) \{ return 1; }"
   expect select(source, "public f") == ", 0 private, used []"
 }
 
 test "a function that the library declares too keeps that declaration, and is counted once" {
-  source = "{system}int f(int theirs), g(void);{own}int f(int ours);"
+  source = "{system_header}int f(int theirs), g(void);\n{own_header}int f(int ours);"
   release = apply_to_old(source, "public *").release
   expect release.signature(release.functions["f"].type_id).parameters[0].name == "ours"
   expect select(source, "private *") == ", 1 private, used [1]"
@@ -200,7 +200,7 @@ test "a function that the library declares too keeps that declaration, and is co
 
 test "a system header's declarations only have to agree if they're brought in" with scenarios {
   with_tool(() => {
-    older = "int f(void);\n# 1 \"sys.h\" 1 3\nint g(int);\n"
+    older = "int f(void);\n{system_header}int g(int);\n"
     newer = "{older}int g(long);\n"
     expect compare_texts(older, newer).exit_code == 0
     expect run_with_policy("compare", older, newer, "public *\nprivate g").exit_code == 0

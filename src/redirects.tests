@@ -3,6 +3,7 @@ import server/scenarios { CommandResult }
 import ./checking { read_report }
 import ./drawing { draw_policy, draw_redirects, with_system_lines }
 import ./main { compare_texts, no_functions, run_with_policy, with_tool }
+import ./markers { own_header, system_header }
 import ./model/editing { edited }
 import ./model/generating { Generator }
 import ./model/library { Library }
@@ -186,18 +187,16 @@ test "only a function is a target" {
   expect resolve(three, newer, "redirect a to b") == ", used []"
 }
 
-const system = "# 1 \"sys.h\" 1 3\n"
-
 test "a target may be in a system header, unless it's static" {
-  newer =
-    "{system}int x(void);\nint x(void), z(void);\nstatic int y(void);\n# 1 \"lib.h\"\nint z(void);"
+  theirs = "int x(void);\nint x(void), z(void);\nstatic int y(void);"
+  newer = "{system_header}{theirs}\n{own_header}int z(void);"
   expect resolve(three, newer, "redirect a to x\nredirect b to y\nredirect c to z")
     == "z:6 c:6 a:2, used [1, 3]"
 }
 
 test "a target's declarations only have to agree if its entry decides" with scenarios {
   with_tool(() => {
-    (older, newer) = ("int f(int);", "int h(int);\n# 1 \"sys.h\" 1 3\nint g(int);\nint g(long);\n")
+    (older, newer) = ("int f(int);", "int h(int);\n{system_header}int g(int);\nint g(long);\n")
     expect run_with_policy("compare", older, newer, "redirect f to g\nredirect f to h").exit_code
       == 0
     expect run_with_policy("compare", older, newer, "redirect f to h\nredirect f to g")
@@ -349,17 +348,18 @@ test "a redirect lapses whether or not it would give a break, or the texts are t
 }
 
 // The ways in which a release may have a function, and whether programs can then link to it.
-table Presence  | source: Str                             | has_symbol: Bool {
-  missing       | ""                                      | false
-  own           | "int NAME(TYPE);"                       | true
-  labeled       | `int other_NAME(TYPE) __asm__("NAME");` | true
-  system        | "\n# 1 \"sys.h\" 1 3\nint NAME(TYPE);\n# 2 \"lib.h\" 2\n" | true
-  static        | "static int NAME(TYPE);"                | false
-  system_static | "\n# 1 \"sys.h\" 1 3\nstatic int NAME(TYPE);\n# 2 \"lib.h\" 2\n" | false
+table Presence  | source: Str                             | is_system: Bool | has_symbol: Bool {
+  missing       | ""                                      | false           | false
+  own           | "int NAME(TYPE);"                       | false           | true
+  labeled       | `int other_NAME(TYPE) __asm__("NAME");` | false           | true
+  system        | "int NAME(TYPE);"                       | true            | true
+  static        | "static int NAME(TYPE);"                | false           | false
+  system_static | "static int NAME(TYPE);"                | true            | false
 }
 
 fn Presence.declare(self, name: Str, type: Str) -> Text {
-  @source.replace("NAME", name).replace("TYPE", type)
+  declaration = @source.replace("NAME", name).replace("TYPE", type)
+  if @is_system { "\n{system_header}{declaration}\n{own_header}" } else { declaration }
 }
 
 test "a function is compared with whichever one the old release's programs will call"
@@ -393,7 +393,7 @@ fn with_targets(public: Library, whole: Library, targets: Map<Text, (Int, Int)>)
     lines[m + 1].add(renamed.source().lines()[m + 1])
   }
 
-  lines.map(line => "# 1 \"lib.h\"\n{line}\n").join("")
+  lines.map(line => "{own_header}{line}\n").join("")
 }
 
 test "redirects give the report that declaring each target by the old name would" (seed: u64)
