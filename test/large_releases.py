@@ -4,16 +4,21 @@ import os
 import subprocess
 import sys
 import time
+from pathlib import Path
 
 SIZE = int(sys.argv[1]) if len(sys.argv) > 1 else 100_000
+SYSTEM_HEADER = '# 1 "lib.h" 3'
+
+
+def write_releases(older, newer):
+    Path("old.h").write_text(older)
+    Path("new.h").write_text(newer)
 
 
 def compare(name, lines, old_text, new_text, verdict):
     """Compares a release with itself, and then with a copy that has one edit."""
     source = "\n".join(lines)
-    with open("old.h", "w") as old, open("new.h", "w") as new:
-        old.write(source)
-        new.write(source.replace(old_text, new_text, 1))
+    write_releases(source, source.replace(old_text, new_text, 1))
 
     for other, code, expected in [("old.h", 0, "No breaks."), ("new.h", 1, verdict)]:
         start = time.monotonic()
@@ -97,12 +102,10 @@ def check_large_policy():
     """Names every function and record, and accepts breaks that differ and breaks that read the same."""
     source = "\n".join(
         records("struct hTHIS { int x; }; struct rTHIS { int x; }; void _pTHIS(struct hTHIS);")
-        + ['# 1 "lib.h" 3']
+        + [SYSTEM_HEADER]
         + records("void fTHIS(struct hTHIS *, struct rTHIS *, void (*)(int x));")
     )
-    with open("old.h", "w") as old, open("new.h", "w") as new:
-        old.write(source)
-        new.write(source.replace("int x", "float x"))
+    write_releases(source, source.replace("int x", "float x"))
 
     entries = records("public fTHIS") + records("opaque struct hTHIS")
     entries += [f"private _p*{n}" for n in range(100)]
@@ -124,12 +127,10 @@ def check_many_redirects():
     kept = "\n".join(
         ["struct v0 { float x; };"]
         + records("struct vTHIS { struct vLAST *p; };")
-        + ['# 1 "lib.h" 3']
+        + [SYSTEM_HEADER]
         + records(f"void _fTHIS(hTHIS, struct v{SIZE} *);")
     )
-    with open("old.h", "w") as old, open("new.h", "w") as new:
-        old.write(source)
-        new.write(source.replace("int x; } *", "long x; } *") + "\n" + kept)
+    write_releases(source, source.replace("int x; } *", "long x; } *") + "\n" + kept)
 
     entries = records("opaque struct hTHIS") + records("redirect fTHIS to gTHIS")
     report = run_with_policy("redirecting to itself", "compare", entries, 0, other="old.h")
@@ -145,10 +146,11 @@ def check_many_redirects():
 def check_many_uses():
     """Splits a handle, and makes an integer of an enum whose choices all move, at every function."""
     choices = " ".join(records("CTHIS,"))
-    with open("old.h", "w") as old, open("new.h", "w") as new:
-        old.write("\n".join([f"enum e {{ {choices} }};"] + records("void fTHIS(struct db *, enum e);")))
-        uses = "\n".join(records("void fTHIS(struct xdb *, int);")).replace("xdb", "cur", 1)
-        new.write(f"enum e {{ X }}; enum other {{ {choices} }};\n{uses}")
+    uses = "\n".join(records("void fTHIS(struct xdb *, int);")).replace("xdb", "cur", 1)
+    write_releases(
+        "\n".join([f"enum e {{ {choices} }};"] + records("void fTHIS(struct db *, enum e);")),
+        f"enum e {{ X }}; enum other {{ {choices} }};\n{uses}",
+    )
 
     report = run_with_policy("a split handle", "compare", [], 1)
     assert f"{SIZE:,} breaks from {SIZE:,} root causes." in report
