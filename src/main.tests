@@ -44,6 +44,42 @@ test "layout lists each type that's defined" with scenarios {
   })
 }
 
+test "layout lists bit-fields, anonymous members and packed records" with scenarios {
+  with_tool(() => {
+    source = """
+      struct packet \{ unsigned char kind : 3, last : 1; short size; union \{ int id; float ratio; }; char tail[]; };
+      typedef struct __attribute__((packed)) \{ char tag; double value; } sample;
+      enum level \{ LOW = -1, HIGH };
+      """
+
+    write_file("lib.h", source)
+    expect run_command("layout lib.h") == CommandResult {
+      stdout: """
+        struct packet: 8 bytes, aligned to 4
+          passed as INTEGER
+          kind: unsigned char:3, at 0
+          last: unsigned char:1, at 0 bit 3
+          size: short, at 2
+          id: int, at 4
+          ratio: float, at 4
+          tail: char[], at 8
+        unnamed union: 4 bytes, aligned to 4
+          passed as INTEGER
+          id: int, at 0
+          ratio: float, at 0
+        struct sample: 9 bytes, aligned to 1
+          passed as MEMORY
+          tag: char, at 0
+          value: double, at 1
+        enum level: 4 bytes
+          LOW = -1
+          HIGH = 0
+
+        """,
+    }
+  })
+}
+
 test "input that can't be used exits with 2, and says where" with scenarios {
   with_tool(() => {
     write_file("a.h", "\nint f(thing);;\nthing g(void);")
@@ -122,6 +158,16 @@ test "an old release that's all system headers is refused, with a way out" with 
         stderr: "{no_functions}, since those in system headers don't count. To count the library's"
           + " own, copy its headers to another folder, and name that with -I when you run `cc -E`\n",
       }
+  })
+}
+
+test "even a system header's static function gets that way out" with scenarios {
+  with_tool(() => {
+    helper = "static inline int helper(void) \{ return 0; }"
+    older = "{system_header}{helper}\n{own_header}struct point \{ int x; };\n"
+    ran = compare_texts(older, "int own(void);\n")
+    expect (ran.exit_code, ran.stdout) == (2, "")
+    expect ran.stderr.starts_with("{no_functions}, since those in system headers don't count.")
   })
 }
 

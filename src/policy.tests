@@ -211,6 +211,22 @@ test "a system header's declarations only have to agree if they're brought in" w
   })
 }
 
+test "the first declaration that disagrees is refused, in the old release too" with scenarios {
+  with_tool(() => {
+    older = "int own(void);\n{system_header}int probe(int n);\nint probe(long n);\n"
+    expect run_with_policy("compare", older, "int own(void);\n", "public probe\n")
+      == CommandResult {
+        exit_code: 2,
+        stderr: "abicheck: old.h:4: probe was already declared with another type\n",
+      }
+
+    // The file's order decides, and not that of the functions' first declarations.
+    several = "{system_header}int a(int), b(int);\nint b(long), a(long);\nint b(char);\n"
+    expect run_with_policy("compare", several, "", "public *").stderr
+      == "abicheck: old.h:3: b was already declared with another type\n"
+  })
+}
+
 test "a policy marks a handle, and only public functions overrule it" with scenarios {
   with_tool(() => {
     older = """
@@ -348,6 +364,53 @@ test "an entry for such a handle does nothing if only the new release has it" wi
     expect run_with_policy("compare", older, newer, "opaque struct session") == CommandResult {
       exit_code: 1,
       stdout: "{plain.stdout}Unused policy line 1: opaque struct session\n",
+    }
+  })
+}
+
+test "unused entries of every kind are listed by their lines" with scenarios {
+  with_tool(() => {
+    older = """
+      struct conn \{ int fd; };
+      int dial(struct conn *c, int port);
+      int ping(int tries);
+      void _trace(void);
+      """
+    newer = """
+      struct conn \{ long id; int fd; };
+      int dial(struct conn *c, int port, int flags);
+      int ping(long tries);
+      {system_header}int dial_v1(struct conn *c, int port);
+      int dial_v1(struct conn *c, int port);
+      int clash(int n);
+      int clash(long n);
+      """
+    rules = """
+      # Kept for old programs.
+
+      redirect dial to clash
+      redirect dial to dial_v1
+
+      private test_*
+      private _*
+      # Handles.
+      opaque union conn
+      opaque struct conn
+      accept function ping: type of parameter tries: int (4 bytes) -> long (8 bytes)
+      accept function ping: type of parameter tries: int (4 bytes) -> long (8 bytes)
+      """
+    expect run_with_policy("compare", older, newer, rules) == CommandResult {
+      stdout: """
+        No breaks.
+        Compared 2 functions, 0 records and 0 enums.
+        Held only by handle, and free to change: struct conn.
+        Left out: 1 private function and 1 accepted break.
+        Unused policy line 3: redirect dial to clash
+        Unused policy line 6: private test_*
+        Unused policy line 9: opaque union conn
+        Unused policy line 12: accept function ping: type of parameter tries: int (4 bytes) -> long (8 bytes)
+
+        """,
     }
   })
 }

@@ -207,6 +207,18 @@ test "a target's declarations only have to agree if its entry decides" with scen
   })
 }
 
+test "a target that disagrees is refused before a function that's brought in" with scenarios {
+  with_tool(() => {
+    newer = "{system_header}int brought(int), g(int);\nint brought(long);\nint g(long);\n"
+    expect run_with_policy(
+      "compare",
+      "int f(int);",
+      newer,
+      "public brought\nredirect f to g",
+    ).stderr == "abicheck: new.h:4: g was already declared with another type\n"
+  })
+}
+
 test "a redirect of any other form is refused" with scenarios {
   with_tool(() => {
     rules = "# The word \"to\" is missing.\nredirect f f_v1\n"

@@ -85,6 +85,60 @@ test "attributes and kinds are causes too" {
     == ["struct s: its definition was removed | size: 8 -> absent"]
 }
 
+test "a change of packing, of kind or of padding is the cause of its record's new size"
+    with scenarios {
+  with_tool(() => {
+    older = """
+      struct head \{ char kind; int size; };
+      struct body \{ char kind; struct \{ char flag; int count; }; };
+      struct cell \{ int row; int column; };
+      struct gap \{ char first; char second; };
+      void put(struct head *h, struct body *b, struct cell *c, struct gap *g);
+      """
+    newer = """
+      struct __attribute__((packed)) head \{ char kind; int size; };
+      struct body \{ char kind; struct __attribute__((packed)) \{ char flag; int count; }; };
+      union cell \{ int row; int column; };
+      struct gap \{ char first; char second; char : 8; };
+      void put(struct head *h, struct body *b, union cell *c, struct gap *g);
+      """
+    expect compare_texts(older, newer) == CommandResult {
+      exit_code: 1,
+      stdout: """
+        1. struct head: its packing changed (new.h:1)
+           struct head, which callers allocate
+             via put() > parameter h: struct head *
+             offset of size: 4 -> 1
+             size: 8 -> 5
+             alignment: 4 -> 1
+
+        2. struct body: an unnamed member's packing changed (new.h:2)
+           struct body, which callers allocate
+             via put() > parameter b: struct body *
+             offset of flag: 4 -> 1
+             offset of count: 8 -> 2
+             size: 12 -> 6
+             alignment: 4 -> 1
+
+        3. struct cell (now union cell): it became a union (new.h:3)
+           struct cell (now union cell), which callers allocate
+             via put() > parameter c: struct cell *
+             offset of column: 4 -> 0
+             size: 8 -> 4
+
+        4. struct gap: its padding changed (new.h:4)
+           struct gap, which callers allocate
+             via put() > parameter g: struct gap *
+             size: 2 -> 3
+
+        10 breaks from 4 root causes.
+        Compared 1 function, 4 records and 0 enums.
+
+        """,
+    }
+  })
+}
+
 test "edits that take no room, or have no name, are still found" {
   expect check_struct("char a, b;", "char a; short none[0]; char b;") == [
     "struct s: field none was added | offset of none: absent -> 2 | offset of b: 1 -> 2 | size: 2 -> 4 | alignment: 1 -> 2",

@@ -240,6 +240,45 @@ test "a wrong handle is reported even inside the renamed record itself" {
     ]
 }
 
+test "a handle that's split inside its own record is compared, beside one that's only renamed"
+    with scenarios {
+  with_tool(() => {
+    older = """
+      opaque struct node \{ struct node *next; };
+      struct log;
+      void visit(struct node n);
+      void write_to(struct log *l);
+      void flush(struct log *l);
+      """
+    newer = """
+      opaque struct item \{ struct cursor *next; };
+      struct journal;
+      void visit(struct item n);
+      void write_to(struct journal *l);
+      void flush(void *l);
+      """
+    expect compare_texts(older, newer) == CommandResult {
+      exit_code: 1,
+      stdout: """
+        1. struct node (now struct item): field next changed type (new.h:1)
+           struct node (now struct item), which is marked opaque, but which callers pass or receive by value
+             via visit() > parameter n: struct node
+             type of field next: struct node * -> struct cursor *
+
+        2. function visit: parameter n changed type (new.h:3)
+           function visit
+             via visit()
+             type of parameter n: struct node -> struct item
+
+        2 breaks from 2 root causes.
+        Compared 3 functions, 1 record and 0 enums.
+        Held only by handle, and free to change: struct log.
+
+        """,
+    }
+  })
+}
+
 test "what's behind a handle's reported uses doesn't count against another handle" {
   expect check(
     "opaque struct h \{ struct db *d; }; void f(struct h a, struct h b, struct db *d);",

@@ -30,6 +30,34 @@ test "new fields may take reserved room, but no more" {
   expect not check_struct("int reserved_seats;", "float reserved_seats;").is_empty()
 }
 
+test "padding that a reserved field lies over is reserved room" with scenarios {
+  with_tool(() => {
+    older = """
+      struct covered \{ union \{ struct \{ char a; int b; }; char reserved[8]; }; };
+      struct bare \{ union \{ struct \{ char a; int b; }; char raw[8]; }; };
+      void put(struct covered *c, struct bare *b);
+      """
+    newer = """
+      struct covered \{ union \{ struct \{ char a; char fresh; int b; }; char reserved[8]; }; };
+      struct bare \{ union \{ struct \{ char a; char fresh; int b; }; char raw[8]; }; };
+      void put(struct covered *c, struct bare *b);
+      """
+    expect compare_texts(older, newer) == CommandResult {
+      exit_code: 1,
+      stdout: """
+        1. struct bare: field fresh was added (new.h:2)
+           struct bare, which callers allocate
+             via put() > parameter b: struct bare *
+             offset of fresh: absent -> 1
+
+        1 break from 1 root cause.
+        Compared 1 function, 2 records and 0 enums.
+
+        """,
+    }
+  })
+}
+
 test "a reserved callback may be put to use, and a reserved struct may shrink" {
   expect check_struct("void (*reserved1)(void);", "void (*on_close)(int code);").is_empty()
   expect check_struct("struct \{ int a[4]; } reserved;", "int x; struct \{ int a[3]; } reserved;")
