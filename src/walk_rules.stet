@@ -64,6 +64,14 @@ pub spec fn shows_at(older: Release, id: TypeId, depth: Depth, subject: Subject)
     and not is_behind_handle(older, id, depth.layers)
 }
 
+spec fn is_behind_pointer(older: Release, id: TypeId, depth: Int) -> Bool {
+  depth > 0
+    and older.inside(id, depth - 1) is some(holder)
+    and older.find_form(holder) is some(:pointer(_))
+}
+
+spec fn Cores.has_same_layers(self) -> Bool { @resizing is none and @realignment is none }
+
 pub spec fn is_behind_handle(older: Release, id: TypeId, depth: Int) -> Bool {
   depth > 0 and older.inside(id, depth - 1) is some(holder) and older.is_handle(holder)
 }
