@@ -1,11 +1,29 @@
-// Finds the records and enums that both releases declare, by a tag or by a typedef.
+// Says what became of the names of a release's records and enums.
+//
+// A type may be declared by a tag and by several typedefs. Any of those shows that the other
+// release still has the type, so its namesake goes by all of them. But a report only gives it one
+// name, and that alone tells whether a handle was renamed: one whose tag changes is, even if it
+// keeps a typedef.
 import ./release { Release, TypeId }
 
-// Each map leads from a type to the one that has its name in the other release.
-pub type Namesakes { of_older: Map<TypeId, TypeId>, of_newer: Map<TypeId, TypeId> }
+pub type Namesakes {
+  // Each map leads from a type to the one that has any of its names in the other release.
+  of_older: Map<TypeId, TypeId>,
+  of_newer: Map<TypeId, TypeId>,
+  reported_names: Set<Str>,  // These are what a report would call the new release's types.
+}
 
 pub fn Namesakes.new(older: Release, newer: Release) -> Namesakes {
-  Namesakes { of_older: match_names(older, newer), of_newer: match_names(newer, older) }
+  Namesakes {
+    of_older: match_names(older, newer),
+    of_newer: match_names(newer, older),
+    reported_names: newer.type_names(),
+  }
+}
+
+// Whether no new type has the name that a report gives an old one, if it gives it any.
+pub fn Namesakes.is_gone(self, name: Str?) -> Bool {
+  not (name is some(known) and @reported_names.has(known))
 }
 
 pub fn Namesakes.in_newer(self, older: TypeId) -> TypeId? { @of_older.get(older) }

@@ -3,7 +3,7 @@
 // Two types are paired if they're used in the same place, unless their names show that one was put
 // in place of the other. The walk is breadth first and visits each pair once, so it ends on
 // recursive types, and each pair's chain is a shortest one.
-part walk_layers, walk_rules, walk_slots
+part walk_handles, walk_layers, walk_rules, walk_slots
 
 import ./choices { ChoiceIndex }
 import ./matching { Item, Step }
@@ -49,23 +49,14 @@ pub data Pair {
   relations: List<Relation> = [],  // There's one for each step, and then one for a result.
 }
 
-// The handles that earlier passes found to be split.
-data KnownSplits {
-  reported: Set<RecordId> = Set(),    // Each use of these is a mismatch.
-  unfollowed: Set<RecordId> = Set(),  // These aren't compared, even if callers hold them by value.
-}
-
 pub type Walk {
   pub readonly pairs: List<Pair> = [],
   pub readonly handles: Set<RecordId> = Set(),
   pub readonly new_choices: ChoiceIndex,
   seen: Map<Subject, PairId> = Map(),
   namesakes: Namesakes,
-  new_names: Set<Str>,
   heirs: Map<EnumerationId, EnumerationId?> = Map(),  // This remembers what `find_heir` gave.
-  renamed_handles: Map<RecordId, RecordId> = Map(),
-  split_handles: Set<RecordId> = Set(),  // The uses of these got more than one new name.
-  known_splits: KnownSplits,
+  renamings: Renamings,
 }
   claim every pair in @pairs { matching.all_count_on(pair.steps) }
   claim every subject, id in @seen { @pairs.get(Int(id))?.subject == subject }
@@ -79,18 +70,14 @@ pub fn walk(releases: Releases) -> Walk {
   claim is_complete(releases, result.pairs)
   claim result.new_choices.is_of(releases.newer)
 
-  // No use of a renamed handle can be judged until all of them have been seen.
-  trusting = walk_once(releases, KnownSplits {})
-  if trusting.split_handles.is_empty() { return trusting }
-
-  // A handle's other name may only turn up inside the record of a split one. So the walk only stops
-  // at the handles that are split without looking there, and reports all that it then finds.
-  unfollowed = walk_once(releases, KnownSplits { unfollowed: trusting.split_handles }).split_handles
-  reported = walk_once(releases, KnownSplits { unfollowed }).split_handles
-  walk_once(releases, KnownSplits { reported, unfollowed })
+  // No use of a renamed handle can be judged until all of them have been seen. So this takes every
+  // renaming on trust, and only starts again if one turns out to be split.
+  trusting = walk_once(releases, Splits {})
+  if trusting.renamings.split.is_empty() { return trusting }
+  walk_once(releases, settle_splits(releases, trusting.renamings.split))
 }
 
-fn walk_once(releases: Releases, take known_splits: KnownSplits) -> Walk {
+fn walk_once(releases: Releases, take known: Splits) -> Walk {
   claim if releases.are_same() { result.is_unchanged() }
   claim has_real_chains(releases.older, result.pairs)
   claim are_matched(releases, result.pairs)
@@ -98,9 +85,8 @@ fn walk_once(releases: Releases, take known_splits: KnownSplits) -> Walk {
   claim result.new_choices.is_of(releases.newer)
 
   var walked = Walk {
-    known_splits,
+    renamings: Renamings { known },
     namesakes: Namesakes.new(releases.older, releases.newer),
-    new_names: releases.newer.type_names(),
     new_choices: ChoiceIndex.new(releases.newer),
   }
 

@@ -1,6 +1,13 @@
 // Decides how the two types of a field, a parameter or a result relate.
 part of walk
 
+type Verdict =
+  | same
+  | different
+  | handle               // Callers only hold a pointer, so what it leads to is free to change.
+  | depends_on(Subject)  // These two are compared in turn.
+  | split(Subject)       // This is a change of type, but the two are compared even so.
+
 // Judges a slot's two types, and visits the pair that's inside them, if there is one.
 fn Walk.relate(
   edit self,
@@ -28,14 +35,7 @@ fn Walk.relate(
   }
 
   cores = releases.find_cores(types, slot)
-  var is_split = false
-  if not is_reserved
-      and @find_renaming(releases, cores.older, cores.newer) is some((handle, successor)) {
-    if @renamed_handles.get_or_insert(handle, successor) != successor { @split_handles.add(handle) }
-    is_split = @known_splits.reported.has(handle)
-  }
-
-  var verdict = @pair_cores(releases, cores)
+  var verdict = @pair_cores(releases, cores, is_reserved)
   if is_reserved { verdict = releases.judge_reserved(cores, verdict) }
 
   proof has_one_core(releases.older, types.0, cores.depth.layers)
@@ -44,8 +44,8 @@ fn Walk.relate(
       and exposed_at(releases.older, types.0, cores.depth.layers) is none
   }
 
-  mismatch = releases.find_mismatch(cores, if is_split { :different } else { verdict })
-  :depends_on(subject) = verdict else return Relation { mismatch }
+  mismatch = releases.find_mismatch(cores, verdict)
+  (:depends_on(subject) | :split(subject)) = verdict else return Relation { mismatch }
   prove shows_at(releases.older, types.0, cores.depth, subject)
   id = @visit(subject, :slot(owner, slot), exposure(cores.position, slot))
   Relation { mismatch, held: if cores.position is :in_slot { id } else { none } }
@@ -59,15 +59,16 @@ fn exposure(position: Position, slot: Slot) -> Exposure {
 // A slot gets one mismatch at most. Another length or type says more than another alignment does.
 fn Releases.find_mismatch(self, cores: Cores, verdict: Verdict) -> Mismatch? {
   cores.resizing else match verdict {
-    :different => some(Mismatch { kind: :type_changed, alias: cores.alias })
+    :different | :split(_) => some(Mismatch { kind: :type_changed, alias: cores.alias })
     :handle => cores.realignment  // Callers know nothing of the record's own alignment.
     :same | :depends_on(_) =>
       cores.realignment else @realignment(cores.older, cores.newer, cores.alias)
   }
 }
 
-// A reserved field may be given any other type, so the new one is only taken for a version of the
-// old one if they have the same name. Two without a name are the same if they take the same room.
+// Anywhere else, a type with a new name is taken to be renamed. But a reserved field may be given
+// any type, so there the two are only compared if a report would give them the same name. Two that
+// have no name are the same if they take the same room.
 fn Releases.judge_reserved(self, cores: Cores, verdict: Verdict) -> Verdict {
   :depends_on(subject) = verdict else return verdict
   match @names(subject) {
@@ -85,12 +86,12 @@ fn Releases.names(self, subject: Subject) -> (Str?, Str?) {
   }
 }
 
-type Verdict = same | different | handle | depends_on(Subject)
-
-// Judges the two types that are left when no more can be peeled off.
-fn Walk.pair_cores(edit self, releases: Releases, cores: Cores) -> Verdict {
+fn Walk.pair_cores(edit self, releases: Releases, cores: Cores, is_reserved: Bool) -> Verdict {
   claim identical(@pairs, old @pairs) and identical(@seen, old @seen)
-  claim if result is :depends_on(subject) { is_old_type(releases.older, subject, cores.older) }
+  claim if result is :depends_on(subject) | :split(subject) {
+    is_old_type(releases.older, subject, cores.older)
+  }
+
   claim if result is :same | :handle {
     match releases.older.find_form(cores.older) {
       some(:void | :scalar(_)) => true
@@ -101,32 +102,18 @@ fn Walk.pair_cores(edit self, releases: Releases, cores: Cores) -> Verdict {
   }
 
   Releases { older, newer } = releases
-  (a, b, is_pointee) = (cores.older, cores.newer, cores.position is :pointee)
-  if is_pointee and older.form(a) is :record(x) and older.records[x].is_opaque() {
-    @handles.add(x)
-    return if @is_same_handle(releases, a, b) { :handle } else { :different }
-  }
-
+  (a, b) = (cores.older, cores.newer)
   is_indirect = cores.position is :pointee | :parameter_element
   if is_indirect and is_raw_memory(older, a) and is_raw_memory(newer, b) { return :same }
   match (older.form(a), newer.form(b)) {
+    (:record(x), _) if older.records[x].is_opaque() => @pair_opaque(releases, cores, x, is_reserved)
     (:void, :void) => :same
-    (:void, :record(y)) if is_pointee and newer.records[y].is_declared_opaque() => :handle
+    (:void, :record(y)) if cores.position is :pointee and newer.records[y].is_declared_opaque() =>
+      :handle
     (:function(_), :function(_)) => :depends_on(:signature(older.resolve(a), newer.resolve(b)))
-    (:record(x), :record(y)) => if @is_swap(releases, a, b) {
-      :different
-    } else if older.records[x].is_marked_opaque() and not @is_same_handle(releases, a, b) {
-      :different  // Its pointers aren't followed, so they have to lead to this same record.
-    } else if older.records[x].body is none {
-      :handle  // This is a parameter or a result that no old program could have used.
-    } else {
-      :depends_on(:record(x, y))
-    }
-    (:enumeration(x), :enumeration(y)) => if @is_swap(releases, a, b) {
-      :different
-    } else {
+    (:record(x), :record(y)) if not @is_swap(releases, cores) => :depends_on(:record(x, y))
+    (:enumeration(x), :enumeration(y)) if not @is_swap(releases, cores) =>
       :depends_on(:enumeration(x, y))
-    }
     (:enumeration(x), :scalar(y)) => @pair_enum_with_integer(releases, a, x, y)
     (:scalar(x), :enumeration(y)) => if x.is_integer()
         and x.size == newer.enumerations[y].scalar.size {
@@ -146,27 +133,10 @@ fn is_raw_memory(release: Release, id: TypeId) -> Bool {
 
 // Whether one type was put in place of another, given that both releases declare both. Any other
 // change of name is a renaming.
-fn Walk.is_swap(self, releases: Releases, a: TypeId, b: TypeId) -> Bool {
+fn Walk.is_swap(self, releases: Releases, cores: Cores) -> Bool {
   Releases { older, newer } = releases
-  older.name(a) != newer.name(b) and @namesakes.are_distinct(older.resolve(a), newer.resolve(b))
-}
-
-// A handle may be renamed, or become a `void *`. But old programs pass it from one function to
-// another, so it can't be split into two types.
-fn Walk.is_same_handle(self, releases: Releases, a: TypeId, b: TypeId) -> Bool {
-  if releases.newer.form(b) is not :record(_) { return releases.newer.form(b) is :void }
-  if releases.older.name(a) == releases.newer.name(b) { return true }
-  (handle, _) = @find_renaming(releases, a, b) else return false
-  not @known_splits.unfollowed.has(handle) and not @is_swap(releases, a, b)
-}
-
-// Returns the two records, if the old one is a handle whose name is gone.
-fn Walk.find_renaming(self, releases: Releases, a: TypeId, b: TypeId) -> (RecordId, RecordId)? {
-  (:record(handle), :record(id)) = (releases.older.form(a), releases.newer.form(b)) else return none
-  had = releases.older.records[handle]
-  if not had.is_opaque() or had.name == releases.newer.records[id].name { return none }
-  if had.name is some(name) and @new_names.has(name) { return none }
-  (handle, id)
+  older.name(cores.older) != newer.name(cores.newer)
+    and @namesakes.are_distinct(older.resolve(cores.older), newer.resolve(cores.newer))
 }
 
 // An enum may become an integer of its size, as long as its choices are still there to be compared.
