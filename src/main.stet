@@ -68,15 +68,12 @@ fn apply_policy(
 fn find_redirects(
   rules: Policy,
   older: Release,
-  old_names: Set<Str>,
   new_file: cli.File,
   newer: Release,
 ) -> Map<Str, Redirect> {
   from rules
 
-  redirects.find(rules.entries, older, old_names, newer) catch lexer.Invalid(e) {
-    fail refusal(new_file, e)
-  }
+  redirects.find(rules.entries, older, newer) catch lexer.Invalid(e) { fail refusal(new_file, e) }
 }
 
 fn refusal(file: cli.File, invalid: lexer.Invalid) -> Unusable {
@@ -88,7 +85,7 @@ fn check_has_functions(file: cli.File, older: Release) {
   claim fails == older.functions.is_empty()
 
   if not older.functions.is_empty() { return }
-  explanation: Text = if older.has_system_functions {
+  explanation: Text = if not older.system_functions.is_empty() {
     "since those in system headers don't count. To count the library's own, copy its headers to"
       + " another folder, and name that with -I when you run `cc -E`"
   } else {
@@ -160,13 +157,10 @@ fn compare_sources(
                   and identical(given, has)
                   and any redirects.follow(sent, unsent) returned as_called {
                     identical((unsent, as_called), (applied.release, compared.newer))
-                      and any redirects.find(listed, public, old_names, declared) returned wanted {
+                      and any redirects.find(listed, public, declared) returned wanted {
                         listed == entries
                           and identical((public, declared), (compared.older, has))
                           and identical(sent, wanted)
-                          and any parse_release(_, first) returned had {
-                            first == old_source and identical(old_names, had.function_names())
-                          }
                       }
                   }
               }
@@ -200,9 +194,8 @@ fn compare_sources(
   }
 
   old_handles = policy.handle_names(old_release)
-  old_functions = old_release.function_names()
   older = apply_policy(rules, old_file, old_release, old_handles)
-  redirected = find_redirects(rules, older.release, old_functions, new_file, new_release)
+  redirected = find_redirects(rules, older.release, new_file, new_release)
   newer = apply_policy(rules, new_file, new_release, old_handles)
   check_has_functions(old_file, older.release)
 

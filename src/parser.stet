@@ -6,7 +6,7 @@ import ./layout { Alignment, BitWidth, ByteCount, Member }
 import ./lexer { Invalid, Lexer }
 import ./release {
   Alias, Array, Body, Choice, Enumeration, Field, Function, Parameter, PlacedMember, Record,
-  RecordId, Release, Scalar, Signature, TypeId,
+  RecordId, Release, Scalar, Signature, SystemFunctions, TypeId, conflict, declare,
 }
 
 // C promises 63 levels of nested records, declarators and parentheses. This guards the stack.
@@ -51,7 +51,7 @@ pub fn parse(source: Str) -> Release {
   parser.lexer = Lexer.new(source)
   parser.parse_file()
   parser.release.functions = parser.functions_by_symbol()
-  parser.release.system_declarations = parser.system_declarations_by_symbol()
+  parser.release.system_functions = parser.system_functions_by_symbol()
   parser.release
 }
 
@@ -81,7 +81,6 @@ fn Parser.parse_declaration(edit self) {
       if label is some(symbol) { _ = @labels.get_or_insert(name, symbol) }
       function = Function { type_id: declared.type_id, line: declared.line }
       if @lexer.header.is_system {
-        @release.has_system_functions = true
         @system_declarations.push((name, function))
       } else if not @static_functions.has(name) {
         declare_function(edit @functions, @release, name, function)
@@ -190,14 +189,21 @@ fn Parser.functions_by_symbol(self) -> Map<Str, Function> {
   by_symbol
 }
 
-fn Parser.system_declarations_by_symbol(self) -> List<(Str, Function)> {
-  @system_declarations
-    .filter(((name, _)) => not @static_functions.has(name))
-    .map(((name, function)) => (@labels.get(name) else name, function))
+fn Parser.system_functions_by_symbol(self) -> SystemFunctions {
+  var found = SystemFunctions.new()
+  for (name, function) in @system_declarations {
+    if @static_functions.has(name) {
+      found.add_static()
+    } else {
+      found.add(@release, @labels.get(name) else name, function)
+    }
+  }
+
+  found
 }
 
 // Keeps a function's first declaration, and refuses a later one that disagrees with it.
-pub fn declare_function(
+fn declare_function(
   edit functions: Map<Str, Function>,
   release: Release,
   name: Str,
@@ -205,10 +211,7 @@ pub fn declare_function(
 ) {
   from name
 
-  earlier = functions.get_or_insert(name, function).type_id
-  if not release.is_same_type(earlier, function.type_id) {
-    fail Invalid { line: function.line, message: "{name} was already declared with another type" }
-  }
+  if not declare(edit functions, release, name, function) { fail conflict(name, function.line) }
 }
 
 fn Parser.find_typedef(self, name: Str) -> TypeId? {

@@ -1,7 +1,6 @@
 // What a library's maintainer says once, in a file, about every comparison.
 import ./layout { Kind }
 import ./lexer { Invalid }
-import ./parser
 import ./patterns
 import ./release { Function, Record, Release }
 
@@ -48,9 +47,8 @@ fn parse_rule(text: Str) -> Rule? {
   }
 }
 
-// A release as the policy has it. `private_count` is how many of its public functions were left
-// out, and `used_lines` has the entries that are about something in it.
-pub data Applied { release: Release, private_count: Int = 0, used_lines: Set<Int> = Set() }
+// A release as the policy has it. `used_lines` has the entries that are about something in it.
+pub data Applied { release: Release, used_lines: Set<Int> = Set() }
 
 pub spec fn calls_private(entries: [Entry], name: Str) -> Bool {
   any entry in entries {
@@ -81,7 +79,7 @@ pub fn handle_names(release: Release) -> Set<(Kind, Str)> {
 pub fn Policy.apply(self, take release: Release, old_handles: Set<(Kind, Str)>) -> Applied {
   claim if @entries.is_empty() { succeeds and identical(result.release, old release) }
   claim if succeeds { result.release.has_types_of(old release) }
-  claim if succeeds { result.release.has_only_functions_of(old release) }
+  claim if succeeds { result.release.has_functions_of(old release) }
 
   // A function is only left out, and a record is only marked, if an entry says so.
   claim if succeeds {
@@ -111,16 +109,19 @@ fn Applied.drop_private_functions(edit self, index: PatternIndex) {
   }
 
   claim every name, _ in @release.functions { (old @release).functions.has(name) }
+  claim @release.has_functions_of(old @release)
 
   var dropped = Set<Str>()
-  for name, _ in @release.functions {
+  for name, function in @release.functions {
     invariant every gone in dropped { calls_private(index.entries, gone) }
 
-    if index.decide(name, edit @used_lines) is some(:private(_)) { dropped.add(name) }
+    if index.decide(name, edit @used_lines) is some(:private(_)) {
+      dropped.add(name)
+      @release.private_functions[name] = function
+    }
   }
 
   @release.functions.retain((name, _) => not dropped.has(name))
-  @private_count = dropped.size
 }
 
 fn Applied.bring_in_system_functions(edit self, index: PatternIndex) {
@@ -128,20 +129,19 @@ fn Applied.bring_in_system_functions(edit self, index: PatternIndex) {
     @release.functions.get(name) == function
   }
 
-  claim @release.has_only_functions_of(old @release)
+  claim @release.has_functions_of(old @release)
 
   var brought = Map<Str, Function>()
-  for (name, function) in @release.system_declarations {
+  for name, function in @release.system_functions.by_symbol {
     invariant every added, _ in brought {
       not @release.functions.has(added) and @release.declares_function(added)
     }
 
     if @release.functions.has(name) { continue }
-    if index.decide(name, edit @used_lines) is some(:public(_)) {
-      parser.declare_function(edit brought, @release, name, function)
-    }
+    if index.decide(name, edit @used_lines) is some(:public(_)) { brought[name] = function }
   }
 
+  @release.system_functions.check(brought)
   if brought.is_empty() { return }
   for name, function in brought { @release.functions[name] = function }
 

@@ -62,7 +62,7 @@ fn apply_to_old(source: Str, policy_source: Str) -> Applied {
 fn select(source: Str, policy_source: Str) -> Text {
   applied = apply_to_old(source, policy_source)
   names = applied.release.functions.keys().join(" ")
-  "{names}, {applied.private_count} private, used {applied.used_lines.keys().sorted()}"
+  "{names}, {applied.release.private_functions.size} private, used {applied.used_lines.keys().sorted()}"
 }
 
 test "a private function isn't counted, and starts no chain" with scenarios {

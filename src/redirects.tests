@@ -12,7 +12,7 @@ import ./parser
 // The line that each function of the new release is at for old programs, and the entries used.
 fn resolve(old_source: Str, new_source: Str, policy_source: Str) -> Text {
   (older, newer) = (parser.parse(old_source), parser.parse(new_source))
-  found = find(policy.parse(policy_source).entries, older, older.function_names(), newer)
+  found = find(policy.parse(policy_source).entries, older, newer)
   lines = follow(found, newer).functions.map((name, function) => "{name}:{function.line}")
   "{lines.join(" ")}, used {found.map((_, redirect) => redirect.position + 1).sorted()}"
 }

@@ -1,7 +1,10 @@
-// One release of a library: its types, with their layouts, and its public functions. Names are
+// One release of a library: its types, with their layouts, and its functions. Names are
 // borrowed from the source text.
+part symbols
+
 import ./constant
 import ./layout { Alignment, BitCount, ByteCount, Member, Shape }
+import ./lexer { Invalid }
 
 pub type TypeId = index of Release.types
 pub type RecordId = index of Release.records
@@ -134,8 +137,6 @@ pub data Choice {
   mentions: List<Str>,  // These are the choices that its value is worked out from.
 }
 
-pub data Function { type_id: TypeId, line: Int }
-
 type Entry {
   form: Form,
   resolved: TypeId?,  // For an alias, this is the type at the end of its chain of aliases.
@@ -150,10 +151,10 @@ pub type Release {
   pub tags: Map<Str, TypeId> = Map(),
   // This has the record or enum that a typedef is of, or is of pointers to or arrays of.
   pub typedef_names: Map<Str, TypeId> = Map(),
-  pub functions: Map<Str, Function> = Map(),
-  pub has_system_functions: Bool = false,  // Those in system headers aren't among `functions`.
-  // These are their declarations, in order and by symbol, unless they're static.
-  pub system_declarations: List<(Str, Function)> = [],
+  // These three all go by symbol, and the first that has one decides what it is.
+  pub functions: Map<Str, Function> = Map(),          // These are public, and so are compared.
+  pub private_functions: Map<Str, Function> = Map(),  // A policy has left these out.
+  pub system_functions: SystemFunctions = SystemFunctions {},
 }
   claim every entry in @types { entry.is_resolved_in(@types) }
 
@@ -309,25 +310,6 @@ pub fn Release.pointee(self, id: TypeId) -> TypeId? {
     :array(array) => array.element
     else => none
   }
-}
-
-// Whether programs could link to a function of this name, in the library or in the system.
-pub spec fn Release.declares_function(self, name: Str) -> Bool {
-  @functions.has(name) or any (known, _) in @system_declarations { known == name }
-}
-
-// Whether the other release declares each of this one's public functions.
-pub spec fn Release.has_only_functions_of(self, other: Release) -> Bool {
-  every name, _ in @functions { other.declares_function(name) }
-}
-
-pub fn Release.function_names(self) -> Set<Str> {
-  claim every name: Str { result.has(name) == @declares_function(name) }
-
-  var names = Set<Str>()
-  for name, _ in @functions { names.add(name) }
-  for (name, _) in @system_declarations { names.add(name) }
-  names
 }
 
 // The name that a report gives this type, if it's a record or an enum that has one.

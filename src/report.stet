@@ -112,7 +112,7 @@ pub fn policy_summary(
   redirected: Map<Str, Redirect>,
   accepted: Accepted,
 ) -> Text {
-  var text = "Left out: {count(older.private_count, "private function")}"
+  var text = "Left out: {count(older.release.private_functions.size, "private function")}"
   text.add(" and {count(accepted.places.size, "accepted break")}.\n")
   for position, entry in rules.entries {
     if older.used_lines.has(entry.line) or accepted.places.has(position) { continue }
