@@ -4,12 +4,12 @@ import io
 import system
 import ./accepting
 import ./compare
-import ./layout { Kind }
 import ./lexer
 import ./listing
 import ./parser
 import ./policy { Applied, Policy }
-import ./redirects { Redirect }
+import ./preparing { Refusal }
+import ./redirects
 import ./release { Release }
 import ./report { Report }
 import ./walk { Releases }
@@ -52,28 +52,6 @@ fn parse_policy(file: cli.File, source: Str) -> Policy {
   from source
 
   policy.parse(source) catch lexer.Invalid(e) { fail refusal(file, e) }
-}
-
-fn apply_policy(
-  rules: Policy,
-  file: cli.File,
-  take release: Release,
-  old_handles: Set<(Kind, Str)>,
-) -> Applied {
-  from release, rules, old_handles
-
-  rules.apply(release, old_handles) catch lexer.Invalid(e) { fail refusal(file, e) }
-}
-
-fn find_redirects(
-  rules: Policy,
-  older: Release,
-  new_file: cli.File,
-  newer: Release,
-) -> Map<Str, Redirect> {
-  from rules
-
-  redirects.find(rules.entries, older, newer) catch lexer.Invalid(e) { fail refusal(new_file, e) }
 }
 
 fn refusal(file: cli.File, invalid: lexer.Invalid) -> Unusable {
@@ -193,25 +171,22 @@ fn compare_sources(
     Policy { entries: [] }
   }
 
-  old_handles = policy.handle_names(old_release)
-  older = apply_policy(rules, old_file, old_release, old_handles)
-  redirected = find_redirects(rules, older.release, new_file, new_release)
-  newer = apply_policy(rules, new_file, new_release, old_handles)
-  check_has_functions(old_file, older.release)
+  prepared = preparing.prepare(rules, old_release, new_release) catch Refusal(refused) {
+    match refused {
+      :in_older(invalid) => fail refusal(old_file, invalid)
+      :in_newer(invalid) => fail refusal(new_file, invalid)
+    }
+  }
 
-  // A release declares the same functions as itself, so every redirect lapses.
-  prove if old_source == new_source { redirected.is_empty() }
-  as_called = redirects.follow(redirected, take newer.release)
-  releases = Releases { older: older.release, newer: as_called }
+  check_has_functions(old_file, prepared.older)
+  releases = prepared.releases()
   walked = walk.walk(releases)
   accepted = accepting.accept(rules.entries, releases, walked, compare.compare(releases, walked))
   written = Report { releases, walked, old_file: old_file.text(), new_file: new_file.text() }
   io.with_stdout(add => match output {
     :report => {
       written.write(accepted.left, add)
-      if policy_file is not none {
-        add(report.policy_summary(rules, older, redirected, accepted))
-      }
+      if policy_file is not none { add(report.policy_summary(rules, prepared, accepted)) }
     }
     :entries => written.write_entries(accepted.left, add)
   })

@@ -11,7 +11,8 @@ pub type Rule =
   | redirect(name: Str, other: Str)
   | accept(quoted: Str)  // This is the subject and the break together.
 
-// `text` is the whole line, without the blanks around it.
+// `text` is the whole line, without the blanks around it. `line` is only for the report, and all
+// else goes by an entry's position in its policy.
 pub data Entry { line: Int, text: Str, rule: Rule }
 
 pub data Policy { entries: List<Entry> }
@@ -47,8 +48,9 @@ fn parse_rule(text: Str) -> Rule? {
   }
 }
 
-// A release as the policy has it. `used_lines` has the entries that are about something in it.
-pub data Applied { release: Release, used_lines: Set<Int> = Set() }
+// A release as the policy has it. `used` has the position of each entry that's about something
+// in it.
+pub data Applied { release: Release, used: Set<Size> = Set() }
 
 pub spec fn calls_private(entries: [Entry], name: Str) -> Bool {
   any entry in entries {
@@ -115,7 +117,7 @@ fn Applied.drop_private_functions(edit self, index: PatternIndex) {
   for name, function in @release.functions {
     invariant every gone in dropped { calls_private(index.entries, gone) }
 
-    if index.decide(name, edit @used_lines) is some(:private(_)) {
+    if index.decide(name, edit @used) is some(:private(_)) {
       dropped.add(name)
       @release.private_functions[name] = function
     }
@@ -138,7 +140,7 @@ fn Applied.bring_in_system_functions(edit self, index: PatternIndex) {
     }
 
     if @release.functions.has(name) { continue }
-    if index.decide(name, edit @used_lines) is some(:public(_)) { brought[name] = function }
+    if index.decide(name, edit @used) is some(:public(_)) { brought[name] = function }
   }
 
   @release.system_functions.check(brought)
@@ -181,8 +183,8 @@ fn Applied.mark_handles(edit self, entries: [Entry], old_handles: Set<(Kind, Str
     }
   }
 
-  for entry in entries {
-    if entry.rule is :opaque(kind, name) and found.has((kind, name)) { @used_lines.add(entry.line) }
+  for position, entry in entries {
+    if entry.rule is :opaque(kind, name) and found.has((kind, name)) { @used.add(position) }
   }
 }
 
@@ -209,12 +211,12 @@ fn PatternIndex.new(entries: [Entry]) -> PatternIndex {
 }
 
 // Returns the rule of the last entry that matches a name, and notes each one that does as used.
-fn PatternIndex.decide(self, name: Str, edit used_lines: Set<Int>) -> Rule? {
+fn PatternIndex.decide(self, name: Str, edit used: Set<Size>) -> Rule? {
   claim if result is some(:private(_)) { calls_private(@entries, name) }
 
   var matching = @starred.filter(at => @entries[at].rule.matches(name))
   if @by_name.get(name) is some(exact) { matching.extend(exact) }
-  for at in matching { used_lines.add(@entries[at].line) }
+  used.extend(matching)
   @entries[try matching.max()].rule
 }
 

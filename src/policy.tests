@@ -58,11 +58,14 @@ fn apply_to_old(source: Str, policy_source: Str) -> Applied {
   parse(policy_source).apply(release, handle_names(release))
 }
 
+// These tests' policies have an entry on every line.
+fn used_lines(applied: Applied) -> List<Int> { applied.used.map(position => position + 1).sorted() }
+
 // The functions that are left, how many were left out, and the lines that were used.
 fn select(source: Str, policy_source: Str) -> Text {
   applied = apply_to_old(source, policy_source)
   names = applied.release.functions.keys().join(" ")
-  "{names}, {applied.release.private_functions.size} private, used {applied.used_lines.keys().sorted()}"
+  "{names}, {applied.release.private_functions.size} private, used {used_lines(applied)}"
 }
 
 test "a private function isn't counted, and starts no chain" with scenarios {
@@ -298,14 +301,14 @@ test "opaque marks each record of that kind and name, and is used even if it was
   marked = applied.release.records.filter(record => record.is_marked_opaque())
   expect marked.map(record => record.title())
     == ["struct a", "struct a", "struct d", "struct e", "struct f"]
-  expect applied.used_lines == Set.of([1, 4, 5, 6, 8])
+  expect used_lines(applied) == [1, 4, 5, 6, 8]
 }
 
 // The records that are marked, and the lines that were used.
 fn mark(source: Str, policy_source: Str) -> Text {
   applied = apply_to_old(source, policy_source)
   marked = applied.release.records.filter(record => record.is_marked_opaque())
-  "{marked.map(record => record.title()).join(", ")}, used {applied.used_lines.keys().sorted()}"
+  "{marked.map(record => record.title()).join(", ")}, used {used_lines(applied)}"
 }
 
 test "opaque marks a record just if a mark in the release would give it that name" {

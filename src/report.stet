@@ -2,8 +2,8 @@
 import ./accepting { Accepted }
 import ./chains
 import ./findings { Cause, Site }
-import ./policy { Applied, Policy }
-import ./redirects { Redirect }
+import ./policy { Policy }
+import ./preparing { Prepared }
 import ./walk { Exposure, Pair, Releases, Walk }
 import ./release { EnumerationId, RecordId }
 
@@ -106,17 +106,14 @@ fn Report.free_handles(self, take handles: Set<RecordId>) -> Set<RecordId> {
 }
 
 // Says what a policy left out, and which of its entries did nothing.
-pub fn policy_summary(
-  rules: Policy,
-  older: Applied,
-  redirected: Map<Str, Redirect>,
-  accepted: Accepted,
-) -> Text {
-  var text = "Left out: {count(older.release.private_functions.size, "private function")}"
+pub fn policy_summary(rules: Policy, prepared: Prepared, accepted: Accepted) -> Text {
+  var text = "Left out: {count(prepared.older.private_functions.size, "private function")}"
   text.add(" and {count(accepted.places.size, "accepted break")}.\n")
+
+  var used = copy prepared.used
+  used.extend(accepted.places.keys())
   for position, entry in rules.entries {
-    if older.used_lines.has(entry.line) or accepted.places.has(position) { continue }
-    if entry.rule is :redirect(name, _) and redirected.get(name)?.position == position { continue }
+    if used.has(position) { continue }
     text.add("Unused policy line {entry.line}: {entry.text}\n")
   }
 
