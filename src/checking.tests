@@ -1,5 +1,5 @@
 // Helpers for tests that compare two releases.
-import ./compare
+import ./assessing
 import ./findings { Cause }
 import ./parser
 import ./report { Report }
@@ -9,9 +9,9 @@ import ./walk { Releases }
 fn with_findings<T: Owned>(old_source: Str, new_source: Str, use: fn(Report, [Cause]) -> T) -> T {
   (older, newer) = (parser.parse(old_source), parser.parse(new_source))
   releases = Releases { older, newer }
-  walked = walk.walk(releases)
-  written = Report { releases, walked, old_file: "old.h", new_file: "new.h" }
-  use(written, compare.compare(releases, walked))
+  outcome = assessing.assess([], releases)
+  written = Report { releases, walked: outcome.walked, old_file: "old.h", new_file: "new.h" }
+  use(written, outcome.accepted.left)
 }
 
 // Returns a line for each root cause, in the form "cause | break | break".

@@ -2,14 +2,13 @@
 import cli
 import io
 import system
-import ./accepting
+import ./assessing { Outcome }
 import ./compare
 import ./lexer
 import ./listing
 import ./parser
-import ./policy { Applied, Policy }
+import ./policy { Entry, Policy }
 import ./preparing { Refusal }
-import ./redirects
 import ./release { Release }
 import ./report { Report }
 import ./walk { Releases }
@@ -31,31 +30,29 @@ data Comparing {
 Options is cli.Cli { command as "COMMAND" }
 Comparing is cli.Cli { policy as "--policy FILE" }
 
-// How the breaks are printed.
+// `compare` prints a report, and `accept` prints entries for a policy.
 type Output = report | entries
 
 data Unusable { message: Text }
 
+data Source { file: cli.File, text: Text }
+
 // Comments in old headers are often Latin-1. Anywhere else, the lexer refuses what isn't ASCII.
-fn read_source(file: cli.File) -> Text {
+fn read_source(file: cli.File) -> Source {
   contents = io.read(file.path()) catch e { fail Unusable { message: "{e.unquoted()}" } }
-  contents.utf8_lossy()
+  Source { file, text: contents.utf8_lossy() }
 }
 
-fn parse_release(file: cli.File, source: Str) -> Release {
-  from source
-
-  parser.parse(source) catch lexer.Invalid(e) { fail refusal(file, e) }
+fn Source.refusal(self, invalid: lexer.Invalid) -> Unusable {
+  Unusable { message: "{@file.text()}:{invalid.line}: {invalid.message}" }
 }
 
-fn parse_policy(file: cli.File, source: Str) -> Policy {
-  from source
-
-  policy.parse(source) catch lexer.Invalid(e) { fail refusal(file, e) }
+fn parse_release(source: Source) -> Release {
+  parser.parse(source.text) catch lexer.Invalid(e) { fail source.refusal(e) }
 }
 
-fn refusal(file: cli.File, invalid: lexer.Invalid) -> Unusable {
-  Unusable { message: "{file.text()}:{invalid.line}: {invalid.message}" }
+fn parse_policy(source: Source) -> Policy {
+  policy.parse(source.text) catch lexer.Invalid(e) { fail source.refusal(e) }
 }
 
 // An old release with no public function would pass against any new one.
@@ -73,142 +70,107 @@ fn check_has_functions(file: cli.File, older: Release) {
   fail Unusable { message: "{file.text()}: no public functions, {explanation}" }
 }
 
-fn compare_files(
-  old_file: cli.File,
-  new_file: cli.File,
-  policy_file: cli.File?,
-  output: Output,
-) -> u8 {
-  compare_sources(
-    old_file,
-    read_source(old_file),
-    new_file,
-    read_source(new_file),
-    policy_file,
-    output,
-  )
+spec fn was_parsed(source: Source, release: Release) -> Bool {
+  any parse_release(own) returned parsed { own.text == source.text and identical(parsed, release) }
 }
 
-fn compare_sources(
-  old_file: cli.File,
-  old_source: Str,
-  new_file: cli.File,
-  new_source: Str,
-  policy_file: cli.File?,
-  output: Output,
-) -> u8 {
+// The releases are what a policy with these entries made of the two sources.
+spec fn were_prepared(releases: Releases, entries: [Entry], older: Source, newer: Source) -> Bool {
+  any preparing.prepare(rules, had, has) returned prepared {
+    rules.entries == entries
+      and was_parsed(older, had)
+      and was_parsed(newer, has)
+      and identical((prepared.older, prepared.newer), (releases.older, releases.newer))
+  }
+}
+
+// Returns the exit code.
+fn compare_sources(older: Source, newer: Source, policy_file: cli.File?, output: Output) -> u8 {
   // A release compared with itself has no findings, whatever the policy.
-  claim if succeeds and old_source == new_source { result == 0 }
+  claim if succeeds and older.text == newer.text {
+    result == 0 and every assessing.assess(_, _) returned outcome { outcome.is_clean() }
+  }
 
-  // Without a policy, the exit code is 0 only if the old text was compared with the new one, and
-  // nothing was found.
-  claim if succeeds and result == 0 and policy_file is none {
+  // The two texts were compared as the policy has them, with at least one public function, and
+  // `compare` exits with 0 just if the policy's entries left no break.
+  claim if succeeds {
+    any assessing.assess(entries, releases) returned outcome {
+      were_prepared(releases, entries, older, newer)
+        and not releases.older.functions.is_empty()
+        and (result == 0) == (output is :entries or outcome.is_clean())
+    }
+  }
+
+  // Without a policy, they were compared as they are, and it exits with 0 just if nothing was
+  // found.
+  claim if succeeds and policy_file is none {
     any compare.compare(compared, _) returned found {
-      found.is_empty()
-        and any parse_release(_, first) returned had {
-          first == old_source and identical(had, compared.older)
-        }
-        and any parse_release(_, second) returned has {
-          second == new_source and identical(has, compared.newer)
-        }
-    }
-  }
-
-  // With one, they were compared as it has them, and its entries accepted all that was found.
-  claim if succeeds and result == 0 {
-    any compare.compare(compared, followed) returned found {
-      any accepting.accept(entries, releases, walked, offered) returned accepted {
-        identical((releases, walked, offered), (compared, followed, found))
-          and accepted.left.is_empty()
-          and any parse_release(_, first) returned had {
-            first == old_source
-              and any Policy.apply(rules, given, _) returned applied {
-                rules.entries == entries
-                  and identical(given, had)
-                  and identical(applied.release, compared.older)
-              }
-          }
-          and any parse_release(_, second) returned has {
-            second == new_source
-              and any Policy.apply(rules, given, _) returned applied {
-                rules.entries == entries
-                  and identical(given, has)
-                  and any redirects.follow(sent, unsent) returned as_called {
-                    identical((unsent, as_called), (applied.release, compared.newer))
-                      and any redirects.find(listed, public, declared) returned wanted {
-                        listed == entries
-                          and identical((public, declared), (compared.older, has))
-                          and identical(sent, wanted)
-                      }
-                  }
-              }
-          }
-      }
-    }
-  }
-
-  // It's never 0 unless the old release has public functions, and each was followed into the new
-  // one. One that's gone can only be let off by a break that was found, and so accepted.
-  claim if succeeds and result == 0 {
-    any compare.compare(compared, followed) returned found {
-      not compared.older.functions.is_empty() and every name, function in compared.older.functions {
-        if compared.newer.functions.has(name) {
-          walk.has_function(followed.pairs, function.type_id)
-        } else {
-          not found.is_empty()
-        }
-      }
+      was_parsed(older, compared.older)
+        and was_parsed(newer, compared.newer)
+        and (result == 0) == (output is :entries or found.is_empty())
     }
   }
 
   // Errors in the releases come before any in the policy.
-  old_release = parse_release(old_file, old_source)
-  new_release = parse_release(new_file, new_source)
-  policy_source: Text = if policy_file is some(file) { read_source(file) } else { "" }
-  rules = if policy_file is some(file) {
-    parse_policy(file, policy_source)
+  (had, has) = (parse_release(older), parse_release(newer))
+  policy_source: Source? = if policy_file is some(file) { read_source(file) } else { none }
+  rules = if policy_source is some(source) { parse_policy(source) } else { Policy { entries: [] } }
+  prepared = preparing.prepare(rules, had, has) catch Refusal(refusal) {
+    match refusal {
+      :in_older(invalid) => fail older.refusal(invalid)
+      :in_newer(invalid) => fail newer.refusal(invalid)
+    }
+  }
+
+  check_has_functions(older.file, prepared.older)
+  outcome = assessing.assess(rules.entries, prepared.releases())
+  written = Report {
+    releases: prepared.releases(),
+    walked: outcome.walked,
+    old_file: older.file.text(),
+    new_file: newer.file.text(),
+  }
+
+  if output is :entries { return print_entries(written, outcome) }
+  summary: Text = if policy_file is none {
+    ""
   } else {
-    Policy { entries: [] }
+    report.policy_summary(rules, prepared, outcome.accepted)
   }
 
-  prepared = preparing.prepare(rules, old_release, new_release) catch Refusal(refused) {
-    match refused {
-      :in_older(invalid) => fail refusal(old_file, invalid)
-      :in_newer(invalid) => fail refusal(new_file, invalid)
-    }
-  }
+  print_report(written, outcome, summary)
+}
 
-  check_has_functions(old_file, prepared.older)
-  releases = prepared.releases()
-  walked = walk.walk(releases)
-  accepted = accepting.accept(rules.entries, releases, walked, compare.compare(releases, walked))
-  written = Report { releases, walked, old_file: old_file.text(), new_file: new_file.text() }
-  io.with_stdout(add => match output {
-    :report => {
-      written.write(accepted.left, add)
-      if policy_file is not none { add(report.policy_summary(rules, prepared, accepted)) }
-    }
-    :entries => written.write_entries(accepted.left, add)
+fn print_report(written: Report, outcome: Outcome, summary: Str) -> u8 {
+  proved require walk.has_real_chains(written.releases.older, written.walked.pairs)
+  claim if succeeds { (result == 0) == outcome.is_clean() }
+
+  io.with_stdout(add => {
+    written.write(outcome.accepted.left, add)
+    add(summary)
   })
 
-  if accepted.left.is_empty() { 0 } else { 1 }
+  if outcome.is_clean() { 0 } else { 1 }
+}
+
+fn print_entries(written: Report, outcome: Outcome) -> u8 {
+  io.with_stdout(add => written.write_entries(outcome.accepted.left, add))
+  0
 }
 
 fn list_file(file: cli.File) -> u8 {
   source = read_source(file)
-  output = listing.list_layouts(parse_release(file, source))
+  output = listing.list_layouts(parse_release(source))
   io.with_stdout(add => add(output))
   0
 }
 
 fn run(command: Command) -> u8 {
   match command {
-    :compare(old_file, new_file, options) =>
-      compare_files(old_file, new_file, options.policy, :report)
-    :accept(old_file, new_file, options) => {
-      _ = compare_files(old_file, new_file, options.policy, :entries)
-      0
-    }
+    :compare(older, newer, options) =>
+      compare_sources(read_source(older), read_source(newer), options.policy, :report)
+    :accept(older, newer, options) =>
+      compare_sources(read_source(older), read_source(newer), options.policy, :entries)
     :layout(file) => list_file(file)
   }
 }
