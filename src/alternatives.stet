@@ -1,7 +1,6 @@
 // Finds the new fields that are safe as a union's new members, since old programs go on using the
 // members that it kept.
-import ./drift { Span }
-import ./layout { Kind }
+import ./layout { Kind, Span }
 import ./matching { Kept }
 import ./release { Body, Field, Release }
 import ./room { Room }
@@ -89,7 +88,7 @@ pub fn find(older: Outline, newer: Outline, kept: [Kept], added: [Size]) -> Set<
     group = home else continue
     if newer.groups[group].kind is :struct { continue }
     place = old_place(older, newer, newer.groups[group], kept_in[group], old_counts)
-    found.extend(fields.filter(at => place.allows(drift.span(newer.fields[at]))))
+    found.extend(fields.filter(at => place.allows(newer.fields[at].span())))
   }
 
   found
@@ -113,22 +112,39 @@ fn old_place(
 ) -> OldPlace {
   from older
 
-  var spans = members.map(kept => drift.span(older.fields[kept.older]))
+  var spans = members.map(kept => older.fields[kept.older].span())
   var structs = List<read Group>()
   for at, count in older.tally(members.map(kept => kept.older)) {
     group = older.groups[at]
-    has_others = count < old_counts[at]
-    if group.kind is :union {
-      if not has_others { spans.push(group.span) }
-    } else if has_others or (count == members.size and group.union_depth <= union.union_depth) {
-      // Any other struct was a member of the union, so the other members may overlap its padding.
-      structs.push(group)
+    has_outsiders = count < old_counts[at]
+    is_deeper = group.union_depth > union.union_depth
+    match role(group.kind, has_outsiders, has_every_member: count == members.size, is_deeper) {
+      :old_union => spans.push(group.span)
+      :outer_struct => structs.push(group)
+      :outer_union | :member => {}
     }
   }
 
   anchor = members.first_where(kept => not older.fields[kept.older].is_reserved())
   shift = anchor.map(kept => newer.fields[kept.newer].offset - older.fields[kept.older].offset)
   OldPlace { room: Room.of(spans), structs, shift: shift else 0 }
+}
+
+// What an old group was to a union, given that it had some of the union's kept fields.
+type Role =
+  | old_union  // It was the union itself, or a union among its members.
+  | outer_union
+  | outer_struct  // Its padding isn't the union's to take.
+  | member        // It was a struct in the union, so the other members may overlap its padding.
+
+// An outsider is a kept field that isn't in the union. Without one, a struct was only around the
+// union if it had every member, and wasn't inside more unions than this one is.
+table role(kind: Kind, has_outsiders: Bool, has_every_member: Bool, is_deeper: Bool) -> Role {
+  :union  | true  | _    | _     => :outer_union
+  :union  | false | _    | _     => :old_union
+  :struct | true  | _    | _     => :outer_struct
+  :struct | false | true | false => :outer_struct
+  :struct | false | _    | _     => :member
 }
 
 fn OldPlace.allows(self, span: Span) -> Bool {

@@ -5,8 +5,8 @@ import ./alternatives { Outline }
 import ./chains
 import ./choices { ChoiceIndex }
 import ./constant
-import ./drift { Drift, Span, span }
-import ./layout { Member }
+import ./drift { Drift }
+import ./layout { Member, Span }
 import ./measures { Change, Measure, absent }
 import ./registers { Classifier }
 import ./room { Room }

@@ -48,9 +48,9 @@ spec fn Comparison.follows_field(self, bodies: Bodies, at: Int) -> Bool {
 fn Bodies.old_field(self, step: Step) -> Field? { @older.fields[try step.older()] }
 fn Bodies.new_field(self, step: Step) -> Field? { @newer.fields[try step.newer()] }
 
-// Where a step's field is in the old release and in the new one.
+// Where a step's field is in each release. It's empty in one that doesn't have it.
 fn Bodies.spans(self, step: Step) -> (Span, Span) {
-  (@old_field(step).map(span) else Span {}, @new_field(step).map(span) else Span {})
+  (@old_field(step)?.span() else Span {}, @new_field(step)?.span() else Span {})
 }
 
 fn Comparison.compare_records(
@@ -199,8 +199,9 @@ fn Comparison.report_added_and_removed(edit self, bodies: Bodies, runs: [CauseId
     bodies.pair.steps.filter_map(step => if step is :added(at) { at } else { none }),
   )
 
-  kept_room = Room.of(kept.map(both => span(bodies.newer.fields[both.newer])))
-  reserved_room = Room.of(bodies.older.fields.filter(field => field.is_reserved()).map(span))
+  kept_room = Room.of(kept.map(both => bodies.newer.fields[both.newer].span()))
+  reserved = bodies.older.fields.filter(field => field.is_reserved())
+  reserved_room = Room.of(reserved.map(field => field.span()))
   for at, step in bodies.pair.steps {
     cause = runs[at] else continue
     if bodies.old_field(step) is some(gone) and not gone.is_reserved() {
@@ -209,7 +210,7 @@ fn Comparison.report_added_and_removed(edit self, bodies: Bodies, runs: [CauseId
 
     if step is :added(new_at) and not safe_members.has(new_at) {
       fresh = bodies.newer.fields[new_at]
-      room = span(fresh)
+      room = fresh.span()
       is_between_kept = room.bits == 0 and kept_room.overlaps(room)
       if fresh.is_reserved() or reserved_room.contains(room) or is_between_kept { continue }
       @add_change(cause, bodies.site, :offset(fresh.name), none, fresh.offset)

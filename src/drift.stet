@@ -1,20 +1,13 @@
 // While a record's fields are compared in order, tracks which edit has pushed the rest of them
 // along.
 import ./findings { CauseId }
-import ./release { Field }
+import ./layout { Span }
 
 pub type Drift {
   old_end: Int = 0,  // This is the bit at which the old release's fields so far end.
   new_end: Int = 0,
   cause: CauseId? = none,
 }
-
-// A field's first bit and its width. One that a release doesn't have is empty.
-pub data Span { start: Int = 0, bits: Int = 0 }
-
-pub fn span(field: Field) -> Span { Span { start: field.offset, bits: field.member.bits() } }
-
-pub fn Span.end(self) -> Int { @start + @bits }
 
 pub fn Drift.new() -> Drift { Drift {} }
 

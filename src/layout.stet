@@ -13,6 +13,11 @@ pub type Kind = struct | union
 
 pub data Shape { size: ByteCount, alignment: Alignment }
 
+// A run of bits in a record.
+pub data Span { start: Int = 0, bits: Int = 0 }
+
+pub fn Span.end(self) -> Int { @start + @bits }
+
 pub data Member {
   shape: Shape,
   bit_width: BitWidth? = none,

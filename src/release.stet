@@ -3,7 +3,7 @@
 part symbols
 
 import ./constant
-import ./layout { Alignment, BitCount, ByteCount, Member, Shape }
+import ./layout { Alignment, BitCount, ByteCount, Member, Shape, Span }
 import ./lexer { Invalid }
 
 pub type TypeId = index of Release.types
@@ -371,6 +371,8 @@ pub fn Record.title(self) -> Text {
 pub fn Enumeration.title(self) -> Text {
   if @name is some(name) { "enum {name}" } else { "unnamed enum" }
 }
+
+pub fn Field.span(self) -> Span { Span { start: @offset, bits: @member.bits() } }
 
 const numbering = ascii_set("_0123456789")
 

@@ -1,5 +1,5 @@
 // A set of bits in a record.
-import ./drift { Span }
+import ./layout { Span }
 
 pub type Room { spans: List<Span> }  // These are in order, and no two of them touch.
 
