@@ -1,10 +1,16 @@
 // Traces a field's new offset, and a record's new size and alignment, to an edit.
+//
+// A move and a new size are both blamed on the first of these that applies:
+// 1. A change between struct and union, since that lays every field out afresh.
+// 2. The order of the fields, or an edit that the drift shows to have pushed this far.
+// 3. An edit that changes padding in a way that the drift doesn't see. That's only a guess, so it
+//    comes after what can be traced.
+// 4. The unnamed members, since nothing else is left.
 part of compare
 
 // What's known about the fields of a record that have been compared so far.
 data Moves {
   drift: Drift,
-  rearranged: CauseId?,  // This edit moved everything, as by making a union of a struct.
   reordering: CauseId? = none,
   // This is the last edit to a field of an anonymous member, if the unnamed members are otherwise
   // the same. It can change that member's padding, which the drift doesn't see.
@@ -13,21 +19,16 @@ data Moves {
   last_cause: CauseId? = none,  // because of this edit.
 }
 
-fn Comparison.find_moved_fields(
-  edit self,
-  bodies: Bodies,
-  edits: [Blame],
-  rearranged: CauseId?,
-) -> Moves {
+fn Comparison.find_moved_fields(edit self, bodies: Bodies, edits: [Blame]) -> Moves {
   proved require @is_comparing(bodies)
   claim @has_more_than(old self)
   claim @findings.has_breaks() or every step in bodies.pair.steps { not bodies.moves_field(step) }
   claim if bodies.is_unchanged() { identical(self, old self) }
 
-  var moves = Moves { drift: Drift.new(), rearranged }
+  var moves = Moves { drift: Drift.new() }
   realignments = bodies.realignments(edits)
   for at, step in bodies.pair.steps {
-    if bodies.repadded is none and bodies.is_nested(step) {
+    if bodies.record_edits.repadded is none and bodies.is_nested(step) {
       moves.nested_edit = edits[at].alignment else edits[at].size else moves.nested_edit
     }
 
@@ -102,7 +103,7 @@ fn Comparison.blame_move(
   kept: Kept,
   realigned_by: CauseId?,
 ) -> CauseId {
-  if moves.rearranged is some(cause) { return cause }
+  if bodies.record_edits.rearranged is some(cause) { return cause }
   had = bodies.older.fields[kept.older]
   has = bodies.newer.fields[kept.newer]
   title = @title(bodies.pair)
@@ -111,10 +112,8 @@ fn Comparison.blame_move(
     return @findings.add_cause_once(edit moves.reordering, summary, :new_line(has.line))
   }
 
-  explained = moves.drift.explain(unit(had), unit(has), realigned_by)
-    else bodies.repacked
-    else bodies.nested_repacked
-    else moves.nested_edit
+  explained =
+    moves.drift.explain(unit(had), unit(has), realigned_by) else bodies.untraced_edit(moves)
   if explained is some(cause) { return cause }
 
   // All that's left is an edit to a member that has no name.
@@ -127,8 +126,27 @@ fn Comparison.blame_move(
   @findings.add_cause("{title}: {unnamed} before field {had.name} changed", :new_line(has.line))
 }
 
-// Says why a record's size changed.
-fn Bodies.explain_size(self, edits: [Blame], moves: Moves, realigned_by: CauseId?) -> CauseId? {
+fn Comparison.blame_size(
+  edit self,
+  bodies: Bodies,
+  edits: [Blame],
+  moves: Moves,
+  realigned_by: CauseId?,
+) -> CauseId {
+  bodies.record_edits.rearranged
+    else bodies.trace_size(edits, moves, realigned_by)
+    else bodies.untraced_edit(moves)
+    else bodies.record_edits.repadded
+    else @blame_padding(bodies.pair, bodies.line)
+}
+
+// Of the edits whose padding the drift doesn't see, returns the one that reaches the most fields.
+fn Bodies.untraced_edit(self, moves: Moves) -> CauseId? {
+  @record_edits.repacked else @record_edits.nested_repacked else moves.nested_edit
+}
+
+// Finds the edit that moved the record's end, by following its fields.
+fn Bodies.trace_size(self, edits: [Blame], moves: Moves, realigned_by: CauseId?) -> CauseId? {
   had = @older.shape
   has = @newer.shape
   if @pair.steps.all(step => step is not :kept(Kept { is_in_order: false, .. })) {
@@ -187,10 +205,13 @@ fn Comparison.blame_alignment(edit self, bodies: Bodies, edits: [Blame]) -> Caus
     }
   }
 
-  bodies.repacked
-    else if bodies.older.min_alignment != bodies.newer.min_alignment {
-      @blame_record(bodies, "its alignment attribute changed")
-    } else {
-      bodies.nested_repacked else @blame_record(bodies, "an unnamed member's alignment changed")
-    }
+  // No field asks for it, so the edit was to an attribute: the record's own, or else a member's.
+  Bodies { pair, line, record_edits, .. } = bodies
+  if record_edits.repacked is some(cause) { return cause }
+  if bodies.older.min_alignment != bodies.newer.min_alignment {
+    return @blame_record(pair, line, "its alignment attribute changed")
+  }
+
+  record_edits.nested_repacked
+    else @blame_record(pair, line, "an unnamed member's alignment changed")
 }

@@ -9,11 +9,16 @@ data Bodies {
   newer: read Body,
   old_kind: layout.Kind,
   new_kind: layout.Kind,
-  line: Int,                  // This is where the new one is defined.
-  repacked: CauseId? = none,  // This is the edit that packed or unpacked it.
-  repadded: CauseId? = none,  // This is the edit to its unnamed members, apart from their fields.
-  // This is the edit that packed or unpacked one of its anonymous members.
-  nested_repacked: CauseId? = none,
+  line: Int,  // This is where the new one is defined.
+  record_edits: RecordEdits,
+}
+
+// The edits to a record that aren't to any of its fields. Each is none if it wasn't made.
+data RecordEdits {
+  repacked: CauseId? = none,         // It was packed or unpacked.
+  repadded: CauseId? = none,         // Its unnamed members changed, apart from their fields.
+  nested_repacked: CauseId? = none,  // One of its anonymous members was packed or unpacked.
+  rearranged: CauseId? = none,       // A struct became a union, or the reverse.
 }
 
 spec fn Bodies.is_unchanged(self) -> Bool { @pair.is_unchanged() and identical(@older, @newer) }
@@ -72,12 +77,12 @@ fn Comparison.compare_records(
 
   old_body = older.body else ruled_out("the walk only pairs a record that the old release defines")
   new_body = newer.body else {
-    cause = @findings.add_cause("{@title(pair)}: its definition was removed", :new_line(newer.line))
+    cause = @blame_record(pair, newer.line, "its definition was removed")
     @add_change(cause, site, :size, old_body.shape.size, none)
     return Blame {}
   }
 
-  var bodies = Bodies {
+  bodies = Bodies {
     site,
     pair,
     older: old_body,
@@ -85,40 +90,18 @@ fn Comparison.compare_records(
     old_kind: older.kind,
     new_kind: newer.kind,
     line: newer.line,
+    record_edits: @find_record_edits(pair, older.kind, old_body, newer, new_body),
   }
 
-  repacked = @blame_if(old_body.is_packed != new_body.is_packed, bodies, "its packing changed")
-  bodies.repacked = repacked
-  (old_unnamed, new_unnamed) =
-    (unnamed_members(@older, old_body), unnamed_members(@newer, new_body))
-  bodies.repadded = @blame_if(old_unnamed != new_unnamed, bodies, "its padding changed")
-  is_nested_repacked = has_other_packing(old_unnamed, new_unnamed)
-  bodies.nested_repacked =
-    @blame_if(is_nested_repacked, bodies, "an unnamed member's packing changed")
-  rearranged = @blame_if(older.kind != newer.kind, bodies, "it became a {newer.kind.name}")
   edits = @compare_fields(bodies)
   @find_changed_signs(bodies)
-  moves = @find_moved_fields(bodies, edits, rearranged)
+  moves = @find_moved_fields(bodies, edits)
 
-  had = old_body.shape
-  has = new_body.shape
-  var blame = Blame {
-    contents: rearranged
-      else moves.reordering
-      else edits.first_where(edited => edited.contents is not none)?.contents
-      else bodies.repadded,
-  }
-
+  (had, has) = (old_body.shape, new_body.shape)
+  var blame = Blame {}
   if had.alignment != has.alignment { blame.alignment = @blame_alignment(bodies, edits) }
   if had.size != has.size {
-    cause = rearranged
-      else bodies.explain_size(edits, moves, blame.alignment)
-      else repacked
-      else bodies.nested_repacked
-      else moves.nested_edit
-      else bodies.repadded
-      else @blame_record(bodies, "its padding changed")
-
+    cause = @blame_size(bodies, edits, moves, blame.alignment)
     @add_change(cause, site, :size, had.size, has.size)
     blame.size = cause
   }
@@ -127,16 +110,52 @@ fn Comparison.compare_records(
     @add_change(cause, site, :alignment, had.alignment, has.alignment)
   }
 
-  blame.contents = blame.contents else blame.size
+  // An edit that may have moved any field comes before one to a single field.
+  blame.contents = bodies.record_edits.rearranged
+    else moves.reordering
+    else edits.first_where(edited => edited.contents is not none)?.contents
+    else bodies.record_edits.repadded
+    else blame.size
   blame
 }
 
-fn Comparison.blame_record(edit self, bodies: Bodies, what: Str) -> CauseId {
-  @findings.add_cause("{@title(bodies.pair)}: {what}", :new_line(bodies.line))
+// These causes share a line, so the report lists them in this order.
+fn Comparison.find_record_edits(
+  edit self,
+  pair: Pair,
+  old_kind: layout.Kind,
+  old_body: Body,
+  newer: Record,
+  new_body: Body,
+) -> RecordEdits {
+  (had, has) = (unnamed_members(@older, old_body), unnamed_members(@newer, new_body))
+  line = newer.line
+  var found = RecordEdits {}
+  if old_body.is_packed != new_body.is_packed {
+    found.repacked = @blame_record(pair, line, "its packing changed")
+  }
+
+  if had != has { found.repadded = @blame_padding(pair, line) }
+  if has_other_packing(had, has) {
+    found.nested_repacked = @blame_record(pair, line, "an unnamed member's packing changed")
+  }
+
+  if old_kind != newer.kind {
+    found.rearranged = @blame_record(pair, line, "it became a {newer.kind.name}")
+  }
+
+  found
 }
 
-fn Comparison.blame_if(edit self, happened: Bool, bodies: Bodies, what: Str) -> CauseId? {
-  if happened { @blame_record(bodies, what) } else { none }
+// `line` is where the new record is defined.
+fn Comparison.blame_record(edit self, pair: Pair, line: Int, what: Str) -> CauseId {
+  @findings.add_cause("{@title(pair)}: {what}", :new_line(line))
+}
+
+// This is also the last resort for a record's size or registers. If no edit to anything with a name
+// explains those, then the edit was to its padding.
+fn Comparison.blame_padding(edit self, pair: Pair, line: Int) -> CauseId {
+  @blame_record(pair, line, "its padding changed")
 }
 
 // Reports the fields that were added, removed or given another type. Returns, for each step, the
@@ -242,12 +261,13 @@ fn Comparison.compare_field(
   if had.member.alignment() == has.member.alignment() and not is_bit_field { return blame }
 
   is_repacked = had.member.is_packed != has.member.is_packed
-  blame.alignment = if is_repacked and bodies.repacked is not none {
-    bodies.repacked
+  RecordEdits { repacked, nested_repacked, .. } = bodies.record_edits
+  blame.alignment = if is_repacked and repacked is not none {
+    repacked
   } else if is_repacked
       and had.is_marked_packed == has.is_marked_packed
-      and bodies.nested_repacked is not none {
-    bodies.nested_repacked
+      and nested_repacked is not none {
+    nested_repacked
   } else if is_repacked or had.member.min_alignment != has.member.min_alignment {
     @findings.add_cause(
       "{@title(bodies.pair)}: the attributes of field {had.name} changed",

@@ -59,11 +59,7 @@ fn Comparison.compare_signatures(
     } else if relation.held is some(held)
         and @changed_registers(held, is_parameter: at < pair.steps.size) is some((had, has, line)) {
       slot = @describe_slot(pair, at, older, newer)
-      cause = @blames[held].contents else @findings.add_cause(
-        "{@title(@pairs[Int(held)])}: its padding changed",
-        :new_line(line),
-      )
-
+      cause = @blames[held].contents else @blame_padding(@pairs[Int(held)], line)
       @blames[held].contents = cause
       @add_break(cause, site, "register classes of {slot.label}", had, has)
     }
