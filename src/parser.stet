@@ -1,5 +1,5 @@
 // Reads C declarations into a Release, laying out each record where its definition ends.
-part attributes, declarators, enums, expressions, records
+part attributes, declarators, enums, expressions, functions, records, typedefs
 
 import ./constant { Constant, Operator }
 import ./layout { Alignment, BitWidth, ByteCount, Member }
@@ -69,26 +69,16 @@ fn Parser.parse_declaration(edit self) {
   loop {
     declared = @parse_declared(specifiers)
     name = declared.name else fail @lexer.expected("a name")
-    label = @parse_symbol()
+    label = @parse_label()
     @skip_attributes()
-    if not specifiers.is_typedef { @globals.add(name) }
     if specifiers.is_typedef {
-      alignment = declared.attributes.alignment
-      @define_typedef(Alias { name, target: declared.type_id, line: declared.line, alignment })
-      if declared.is_qualified { @qualified_typedefs.add(@typedefs[name]) }
+      @define_typedef(name, declared)
     } else if @release.form(declared.type_id) is :function(_) {
-      if specifiers.is_static { @static_functions.add(name) }
-      if label is some(symbol) { _ = @labels.get_or_insert(name, symbol) }
-      function = Function { type_id: declared.type_id, line: declared.line }
-      if @lexer.header.is_system {
-        @system_declarations.push((name, function))
-      } else if not @static_functions.has(name) {
-        declare_function(edit @functions, @release, name, function)
-      }
-
-      if @lexer.token.text == "\{" { return @lexer.skip_group() }
-    } else if @lexer.eat("=") {
-      while @lexer.token.text is not "," | ";" { @lexer.skip_group() }
+      @declare_function(name, declared, label, specifiers.is_static)
+      if @lexer.token.text == "\{" { return @lexer.skip_group() }  // No semicolon follows a body.
+    } else {
+      @globals.add(name)
+      @skip_initializer()
     }
 
     if not @lexer.eat(",") { break }
@@ -97,15 +87,9 @@ fn Parser.parse_declaration(edit self) {
   @lexer.demand(";")
 }
 
-// Reads a label such as `__asm__("open64")`, which is the name that programs are linked to.
-fn Parser.parse_symbol(edit self) -> Str? {
-  if not @lexer.eat("__asm__") { return none }
-  @lexer.demand("(")
-  _ = @lexer.eat(`""`)  // This is the platform's prefix for symbols.
-  if @lexer.token.kind is not :string { fail @lexer.expected("a symbol in quotes") }
-  quoted = @lexer.advance().text
-  @lexer.demand(")")
-  quoted[1..quoted.size - 1]
+fn Parser.skip_initializer(edit self) {
+  if not @lexer.eat("=") { return }
+  while @lexer.token.text is not "," | ";" { @lexer.skip_group() }
 }
 
 fn Parser.skip_static_assertion(edit self) -> Bool {
@@ -113,109 +97,6 @@ fn Parser.skip_static_assertion(edit self) -> Bool {
   @lexer.skip_group()
   @lexer.demand(";")
   true
-}
-
-fn Parser.define_typedef(edit self, alias: Alias) {
-  from alias
-
-  if @typedefs.get(alias.name) is some(earlier) {
-    alignment = alias.alignment else @release.alias_alignment(alias.target)
-    if @release.is_same_type(earlier, alias.target)
-        and alignment == @release.alias_alignment(earlier) {
-      return
-    }
-
-    fail Invalid { line: alias.line, message: "{alias.name} was already defined as another type" }
-  }
-
-  if alias.alignment is some(alignment) { @check_aligned_typedef(alias.target, alignment) }
-  if @release.declared_form(alias.target) is :record(id) {
-    edit record = @release.records[id]
-    record.name = record.name else alias.name
-  } else if @release.declared_form(alias.target) is :enumeration(id) {
-    edit enumeration = @release.enumerations[id]
-    enumeration.name = enumeration.name else alias.name
-  } else if @record_behind(alias.target) is some(id) and @release.records[id].name is none {
-    // Handles are told apart by name, and this may be the only one that this handle gets.
-    edit record = @release.records[id]
-    if record.is_marked_opaque() {
-      record.name = alias.name
-    } else {
-      record.handle_name = record.handle_name else alias.name
-    }
-  }
-
-  core = @written_core(alias.target)
-  if @release.form(core) is :record(_) | :enumeration(_) {
-    @release.typedef_names[alias.name] = core
-  }
-
-  @typedefs[alias.name] = @release.add(:alias(alias))
-}
-
-// The type that's left when one declarator's pointers and arrays are taken off.
-fn Parser.written_core(self, outermost: TypeId) -> TypeId {
-  var id = outermost
-  loop {
-    id = match @release.declared_form(id) {
-      :pointer(target) => target
-      :array(array) => array.element
-      else => return @release.resolve(id)
-    }
-  }
-}
-
-fn Parser.record_behind(self, pointer: TypeId) -> RecordId? {
-  var id = pointer
-  while @release.declared_form(id) is :pointer(target) { id = target }
-  if @release.declared_form(id) is :record(record) { record } else { none }
-}
-
-// GCC doesn't always keep the alignment that a typedef gives to a type whose size isn't known yet.
-fn Parser.check_aligned_typedef(edit self, target: TypeId, alignment: Alignment) {
-  if @is_open_array(target) { fail @lexer.error("an aligned array needs a length") }
-  if @release.form(target) is :record(id) and @release.records[id].body is none {
-    edit least = @early_alignments.get_or_insert(id, alignment)
-    least = min(least, alignment)
-  }
-}
-
-fn Parser.functions_by_symbol(self) -> Map<Str, Function> {
-  var by_symbol = Map<Str, Function>()
-  for name, function in @functions {
-    declare_function(edit by_symbol, @release, @labels.get(name) else name, function)
-  }
-
-  by_symbol
-}
-
-fn Parser.system_functions_by_symbol(self) -> SystemFunctions {
-  var found = SystemFunctions.new()
-  for (name, function) in @system_declarations {
-    if @static_functions.has(name) {
-      found.add_static()
-    } else {
-      found.add(@release, @labels.get(name) else name, function)
-    }
-  }
-
-  found
-}
-
-// Keeps a function's first declaration, and refuses a later one that disagrees with it.
-fn declare_function(
-  edit functions: Map<Str, Function>,
-  release: Release,
-  name: Str,
-  function: Function,
-) {
-  from name
-
-  if not declare(edit functions, release, name, function) { fail conflict(name, function.line) }
-}
-
-fn Parser.find_typedef(self, name: Str) -> TypeId? {
-  @typedefs.get(name) else @standard_typedefs.get(name)
 }
 
 type Keyword = qualifier | storage | sign | length | basic | tagged | attribute | unsupported
