@@ -119,5 +119,9 @@ fn Parser.set_alignment(self, edit attributes: Attributes, value: i128) {
 fn Parser.skip_attributes(edit self) {
   var attributes = Attributes {}
   @parse_attributes(edit attributes)
+  @refuse_layout(attributes)
+}
+
+fn Parser.refuse_layout(self, attributes: Attributes) {
   if attributes != Attributes {} { fail @lexer.error("a layout attribute isn't supported here") }
 }

@@ -2,9 +2,9 @@
 import ./release { Choice, EnumerationId, Release }
 
 // Where a release declares a choice, and with what value.
-pub data Declared { owner: EnumerationId, value: i128, line: Int }
+pub data IndexedChoice { owner: EnumerationId, value: i128, line: Int }
 
-pub type ChoiceIndex { by_name: Map<Str, Declared> }
+pub type ChoiceIndex { by_name: Map<Str, IndexedChoice> }
 
 // The index has all of this release's choices, and no others.
 pub spec fn ChoiceIndex.is_of(self, release: Release) -> Bool {
@@ -22,20 +22,20 @@ pub spec fn ChoiceIndex.is_of(self, release: Release) -> Bool {
 pub fn ChoiceIndex.new(release: Release) -> ChoiceIndex {
   claim result.is_of(release)
 
-  var by_name = Map<Str, Declared>()
+  var by_name = Map<Str, IndexedChoice>()
   for owner: EnumerationId, enumeration in release.enumerations {
     for choice in enumeration.choices {
-      by_name[choice.name] = Declared { owner, value: choice.value, line: choice.line }
+      by_name[choice.name] = IndexedChoice { owner, value: choice.value, line: choice.line }
     }
   }
 
   ChoiceIndex { by_name }
 }
 
-pub fn ChoiceIndex.get(self, name: Str) -> Declared? { @by_name.get(name) }
+pub fn ChoiceIndex.get(self, name: Str) -> IndexedChoice? { @by_name.get(name) }
 
 // Finds another release's choice, if it has a different value here.
-pub fn ChoiceIndex.find_renumbered(self, choice: Choice) -> Declared? {
+pub fn ChoiceIndex.find_renumbered(self, choice: Choice) -> IndexedChoice? {
   declared = try @get(choice.name)
   if declared.value == choice.value { none } else { declared }
 }

@@ -208,9 +208,6 @@ fn Parser.parse_type_name(edit self) -> TypeId {
     fail @lexer.error("expected a type alone, but found '{name}'")
   }
 
-  if declared.attributes != Attributes {} {
-    fail @lexer.error("a layout attribute isn't supported here")
-  }
-
+  @refuse_layout(declared.attributes)
   declared.type_id
 }

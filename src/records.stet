@@ -104,7 +104,7 @@ fn Parser.parse_member(edit self, specifiers: Specifiers, is_alone: Bool) -> Dec
       fail @lexer.expected("a field's name")
     }
 
-    if attributes != Attributes {} { fail @lexer.error("a layout attribute isn't supported here") }
+    @refuse_layout(attributes)
   }
 
   shape = @release.shape(declared.type_id)

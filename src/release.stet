@@ -137,7 +137,7 @@ pub data Choice {
   mentions: List<Str>,  // These are the choices that its value is worked out from.
 }
 
-type Entry {
+type StoredType {
   form: Form,
   resolved: TypeId?,  // For an alias, this is the type at the end of its chain of aliases.
   shape: Shape?,      // An alias or a record has none here, since a record may be defined later.
@@ -145,7 +145,7 @@ type Entry {
 }
 
 pub type Release {
-  types: List<Entry> = [],
+  types: List<StoredType> = [],
   pub records: List<Record> = [],
   pub enumerations: List<Enumeration> = [],
   pub tags: Map<Str, TypeId> = Map(),
@@ -156,10 +156,10 @@ pub type Release {
   pub private_functions: Map<Str, Function> = Map(),  // A policy has left these out.
   pub system_functions: SystemFunctions = SystemFunctions {},
 }
-  claim every entry in @types { entry.is_resolved_in(@types) }
+  claim every stored in @types { stored.is_resolved_in(@types) }
 
 // An alias leads in one step to a type that isn't one.
-spec fn Entry.is_resolved_in(self, types: [Entry]) -> Bool {
+spec fn StoredType.is_resolved_in(self, types: [StoredType]) -> Bool {
   id = @resolved else return @form is not :alias(_)
   types.get(Int(id)) is some(target) and target.resolved is none and target.form is not :alias(_)
 }
@@ -170,7 +170,7 @@ pub fn Release.new() -> Release { Release {} }
 pub fn Release.add_array(edit self, take array: Array) -> TypeId? {
   element = try @shape(array.element)
   size = try ByteCount.of(try element.size.checked_mul(array.length else 0))
-  @push(Entry { form: :array(array), resolved: none, shape: Shape { ..element, size } })
+  @push(StoredType { form: :array(array), resolved: none, shape: Shape { ..element, size } })
 }
 
 pub fn Release.add(edit self, take form: Form) -> TypeId {
@@ -183,9 +183,9 @@ pub fn Release.add(edit self, take form: Form) -> TypeId {
     :void | :array(_) | :function(_) | :record(_) | :alias(_) => none
   }
 
-  :alias(alias) = form else return @push(Entry { form, resolved: none, shape })
+  :alias(alias) = form else return @push(StoredType { form, resolved: none, shape })
   alias_alignment = alias.alignment else @alias_alignment(alias.target)
-  @push(Entry { form, resolved: @resolve(alias.target), shape, alias_alignment })
+  @push(StoredType { form, resolved: @resolve(alias.target), shape, alias_alignment })
 }
 
 pub fn Release.add_record(edit self, take record: Record) -> TypeId {
@@ -198,10 +198,10 @@ pub fn Release.add_enumeration(edit self, take enumeration: Enumeration) -> Type
   @add(:enumeration(EnumerationId.at(@enumerations, @enumerations.size - 1)))
 }
 
-fn Release.push(edit self, take entry: Entry) -> TypeId {
-  proved require entry.is_resolved_in(@types)
+fn Release.push(edit self, take stored: StoredType) -> TypeId {
+  proved require stored.is_resolved_in(@types)
 
-  @types.push(entry)
+  @types.push(stored)
   TypeId.at(@types, @types.size - 1)
 }
 
@@ -220,8 +220,8 @@ pub fn Release.form(self, id: TypeId) -> read Form {
 
 // This is `form` for claims, which need an answer for any id.
 pub spec fn Release.find_form(self, id: TypeId) -> Form? {
-  entry = try @types.get(Int(id))
-  (try @types.get(Int(entry.resolved else id))).form
+  stored = try @types.get(Int(id))
+  (try @types.get(Int(stored.resolved else id))).form
 }
 
 // The type that's left when this many pointers and arrays are taken off.
@@ -253,8 +253,13 @@ pub spec fn Release.find_body(self, id: RecordId) -> Body? { (try @records.get(I
 
 // Returns none for void, a function and a record that isn't defined.
 pub fn Release.shape(self, id: TypeId) -> Shape? {
-  entry = @types[@resolve(id)]
-  shape = try if entry.form is :record(record) { @records[record].body?.shape } else { entry.shape }
+  stored = @types[@resolve(id)]
+  shape = try if stored.form is :record(record) {
+    @records[record].body?.shape
+  } else {
+    stored.shape
+  }
+
   Shape { size: shape.size, alignment: @alias_alignment(id) else shape.alignment }
 }
 
