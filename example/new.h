@@ -1,10 +1,11 @@
-#include <stdint.h>
+#ifndef CANVAS_H
+#define CANVAS_H
 
-opaque struct canvas { int width, height; void *cache; };
+struct canvas { int width, height, dirty; };
 
-enum blend { BLEND_NONE, BLEND_MASK, BLEND_ALPHA, BLEND_ADD };
+enum blend { BLEND_NONE, BLEND_ALPHA, BLEND_ADD };
 
-struct point { int32_t x, y, z; };
+struct point { int x, y, z; };
 
 struct shape {
   struct point origin;
@@ -12,5 +13,8 @@ struct shape {
   struct shape *next;
 };
 
-struct canvas *canvas_open(int width, int height);
+struct canvas *canvas_open(int width, int height, int flags);
+struct canvas *canvas_open_v1(int width, int height);
 void canvas_draw(struct canvas *canvas, const struct shape *shapes);
+
+#endif

@@ -1,10 +1,11 @@
-#include <stdint.h>
+#ifndef CANVAS_H
+#define CANVAS_H
 
-opaque struct canvas { int width, height; };
+struct canvas { int width, height; };
 
 enum blend { BLEND_NONE, BLEND_ALPHA, BLEND_ADD };
 
-struct point { int32_t x, y; };
+struct point { int x, y; };
 
 struct shape {
   struct point origin;
@@ -14,3 +15,6 @@ struct shape {
 
 struct canvas *canvas_open(int width, int height);
 void canvas_draw(struct canvas *canvas, const struct shape *shapes);
+void _canvas_flush(struct canvas *canvas);
+
+#endif

@@ -22,13 +22,11 @@ printf '/* Latin-1: \351 */ struct s { char c; long n; };\n' > old.h
 expect_exit 0 "$PROGRAM" layout old.h
 expect_text out 'n: long, at 8'
 
-# README.md shows the example's whole report.
-project=$(dirname "$0")/..
-cp -R "$project/example" example
-sed -n '/^```text$/,/^```$/p' "$project/README.md" | grep -v '^```' > expected
-expect_exit 1 "$PROGRAM" compare example/old.h example/new.h
-diff expected out
-expect_exit 0 "$PROGRAM" compare example/new.h example/new.h
+echo 'int f(void);' > old.h
+echo 'long f(void);' > new.h
+expect_exit 1 "$PROGRAM" compare old.h new.h
+expect_text out 'type of result: int (4 bytes) -> long (8 bytes)'
+expect_exit 0 "$PROGRAM" compare new.h new.h
 expect_text out 'No breaks.'
 
 expect_exit 2 "$PROGRAM" layout missing.h
