@@ -207,7 +207,8 @@ that isn't `static`. Those unused entries don't change the exit code.
   already there.
 - A real field that's named `reserved` isn't checked, so it may go from `long` to `double`. A field may
   also be taken out of use by giving it that name.
-- A `void *` for a caller's buffer may become a handle, as when `fill(void *)` becomes `fill(struct a *)`.
+- A `void *` for a caller's buffer may become a handle, as when `fill(void *)` becomes
+  `fill(struct a *)`.
 - A function may lose `noreturn`, or become `inline` and so have no symbol.
 - Nothing compares an enum whose choices are only passed as plain ints, an exported variable's record,
   or a handle whose fields a `static inline` function reads.
@@ -295,9 +296,10 @@ releases after the policy has left out private functions, marked handles and app
   aren't.
 - **Which new function or type an old one is compared with is only tested.** So it's proved that a
   redirect's target takes the old name, but not that the old function is then compared with it.
-- **Every other kind of break is only tested.** No proof says that the checker finds, or rightly reports,
-  a changed parameter list, a new field in padding or elsewhere, or another type for a field, a parameter
-  or a result. Nor does any cover registers, a bit-field's width or sign, or a typedef's alignment.
+- **Every other kind of break is only tested.** No proof says that the checker finds, or rightly
+  reports, a changed parameter list, a new field in padding or elsewhere, or another type for a field, a
+  parameter or a result. Nor does any cover registers, a bit-field's width or sign, or a typedef's
+  alignment.
 - **The report's text is only tested,** including its line numbers, its counts and the unused entries.
 
 Every run checks its indexes and arithmetic, that a break's old and new texts differ, and that an
