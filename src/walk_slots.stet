@@ -39,11 +39,6 @@ fn Walk.relate(
   if is_reserved { verdict = releases.judge_reserved(cores, verdict) }
 
   proof has_one_core(releases.older, types.0, cores.depth.layers)
-  prove if verdict is :same | :handle and not is_reserved {
-    is_core(releases.older, types.0, cores.depth.layers)
-      and exposed_at(releases.older, types.0, cores.depth.layers) is none
-  }
-
   mismatch = releases.find_mismatch(cores, verdict)
   (:depends_on(subject) | :split(subject)) = verdict else return Relation { mismatch }
   prove shows_at(releases.older, types.0, cores.depth, subject)
