@@ -74,7 +74,8 @@ pub fn walk(releases: Releases) -> Walk {
   // renaming on trust, and only starts again if one turns out to be split.
   trusting = walk_once(releases, Splits {})
   if trusting.renamings.split.is_empty() { return trusting }
-  walk_once(releases, settle_splits(releases, trusting.renamings.split))
+  suspected = take trusting.renamings.split  // This frees the rest of that walk.
+  walk_once(releases, settle_splits(releases, suspected))
 }
 
 fn walk_once(releases: Releases, take known: Splits) -> Walk {
